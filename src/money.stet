@@ -1,0 +1,98 @@
+// Amounts as registers write them, and their exact value in fils, a hundredth of a dirham.
+
+// Ten trillion dirhams either way, which leaves room to add and compare amounts without overflow.
+pub const max_fils = 1_000_000_000_000_000
+
+pub type Fils = Int where -max_fils <= it <= max_fils
+
+pub table Unit | in_fils: Int {
+  dirhams      | 100
+  fils         | 1
+}
+
+// The decimal mark. The other sign may then group thousands.
+pub table Mark | sign: Ascii | grouping: Ascii {
+  point        | '.'         | ','
+  comma        | ','         | '.'
+}
+
+// The number `digits / scale`, so 12.50 is 1250 / 100.
+pub data Number { digits: Int, scale: Scale }
+
+pub type Scale = Int where it >= 1
+
+// Returns none if the amount isn't a whole number of fils, or is beyond `max_fils`.
+pub fn Number.to_fils(self, unit: Unit) -> Fils? {
+  spec worth = if unit is :dirhams { @digits * 100 } else { @digits }
+  claim if result is some(fils) { fils * @scale == worth }
+  claim if result is none { worth % @scale != 0 or (worth / @scale).abs() > max_fils }
+
+  scaled = i128(@digits) * i128(unit.in_fils)
+  if scaled % i128(@scale) != 0 { return none }
+  Fils.of(try Int.of(scaled / i128(@scale)))
+}
+
+// The ways to write the currency, in lower case. A longer one comes before its own prefix.
+pub const dirham_names: List<Text> = [
+  "aed", "dirhams", "dirham", "dhs.", "dhs", "dh", "د.إ.", "د.إ",
+]
+
+// Reads an amount such as 1,250.50, AED -3, (12.00) or 12.00-.
+pub fn parse(cell: Str, mark: Mark) -> Number? {
+  lower = cell.lower_ascii()
+  (is_negative, unsigned) = split_sign(without_currency(lower))
+  (whole, fraction) = without_currency(unsigned).cut(mark.sign)
+  if fraction == "" or (whole.is_empty() and fraction is none) { return none }
+
+  var digits = try parse_whole(whole, mark), scale = 1
+  for byte in (fraction else "").bytes {
+    digits = try append_digit(digits, byte)
+    scale = try scale.checked_mul(10)
+  }
+
+  Number { digits: if is_negative { -digits } else { digits }, scale }
+}
+
+fn without_currency(text: Str) -> Str {
+  for name in dirham_names {
+    if (text.strip_prefix(name) else text.strip_suffix(name)) is some(rest) { return rest.trim() }
+  }
+
+  text
+}
+
+fn split_sign(text: Str) -> (Bool, Str) {
+  if text.strip_prefix("(")?.strip_suffix(")") is some(rest) { return (true, rest) }
+  if (text.strip_prefix("-") else text.strip_suffix("-")) is some(rest) { return (true, rest) }
+  (false, text.trim_prefix("+"))
+}
+
+// Groups are checked, so that 12,50 can't pass for 1250. Indian ones, as in 1,25,000, are allowed.
+fn parse_whole(text: Str, mark: Mark) -> Int? {
+  separator: Ascii = if text.has(' ') { ' ' } else if text.has('\'') { '\'' } else { mark.grouping }
+  groups = text.split(separator).list()
+  var digits = 0
+  for index, group in groups {
+    is_well_formed = if index == 0 {
+      groups.size == 1 or (1 <= group.size <= 3 and not group.starts_with("0"))
+    } else {
+      group.size == 3 or (group.size == 2 and index < groups.size - 1)
+    }
+
+    if not is_well_formed { return none }
+    for byte in group.bytes { digits = try append_digit(digits, byte) }
+  }
+
+  digits
+}
+
+fn append_digit(digits: Int, byte: u8) -> Int? {
+  shifted = try digits.checked_mul(10)
+  shifted.checked_add(Int(try byte.to_digit(10)))
+}
+
+// Writes an amount for a person, as in AED 1,250.50.
+pub fn show(fils: Fils) -> Text {
+  sign = if fils < 0 { "-" } else { "" }
+  "AED {sign}{(fils.abs() / 100).with_commas()}.{(fils.abs() % 100).zero_pad(2)}"
+}
