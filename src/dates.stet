@@ -1,0 +1,147 @@
+// Dates as registers write them. Nothing here guesses which part is the day.
+import time { Date }
+
+pub table Order | label: Str {
+  day_first     | "day-first"
+  month_first   | "month-first"
+  year_first    | "year-first"
+}
+
+// A column of dates, read in one order throughout. `order` is none if the column doesn't show it,
+// as when its only date is 01/01/2027.
+pub data Column { order: Order?, days: List<Date> }
+
+pub type ColumnError = ambiguous | no_reading
+
+// Reads the cells in the established order. Without one, all the orders that can read every cell
+// have to agree on the dates.
+pub fn read_column(cells: [Text], established: Order?) -> Column {
+  claim if established is some(order) {
+    if read_all(cells, order) is some(days) {
+      succeeds and result.days == days and result.order == order
+    } else {
+      fails
+    }
+  }
+
+  // Whichever order the shop really meant, these are its dates, and no other order is learned.
+  claim if established is none and succeeds {
+    every meant: Order {
+      if read_all(cells, meant) is some(days) {
+        result.days == days and (result.order is none or result.order == meant)
+      }
+    }
+  }
+
+  // A column with just one reading isn't refused.
+  claim if established is none and fails {
+    every meant: Order {
+      if read_all(cells, meant) is some(days) {
+        any other: Order { read_all(cells, other) is some(rival) and rival != days }
+      }
+    }
+  }
+
+  if established is some(order) {
+    return Column { order, days: read_all(cells, order) else fail ColumnError.no_reading }
+  }
+
+  var column: Column? = none
+  add_reading(edit column, cells, :day_first)
+  add_reading(edit column, cells, :month_first)
+  add_reading(edit column, cells, :year_first)
+  column else fail ColumnError.no_reading
+}
+
+fn add_reading(edit column: Column?, cells: [Text], order: Order) {
+  days = read_all(cells, order) else return
+  if column is some(earlier) and earlier.days != days { fail ColumnError.ambiguous }
+  column = Column { order: if column is none { order } else { none }, days }
+}
+
+pub fn read_all(cells: [Text], order: Order) -> List<Date>? {
+  var days = List<Date>()
+  for cell in cells { days.push(try parse(cell, order)) }
+  days
+}
+
+pub fn is_date(cell: Str) -> Bool { Order.all.any(order => parse(cell, order) is not none) }
+
+// Reads a date such as 6/1/27, 2027-01-06, 20270106 or Jan 6, 2027, which a time may follow. Years
+// run from 2000 to 2099.
+pub fn parse(cell: Str, order: Order) -> Date? {
+  if time.parse(cell) is some(moment) {
+    day = day_in_dubai(moment)
+    return if order is :year_first and 2000 <= day.year <= 2099 { day } else { none }
+  }
+
+  [a, b, c] = split_parts(try without_time(cell), order) else return none
+  (year, month, day) = match order {
+    :day_first => (c, b, a)
+    :month_first => (c, a, b)
+    :year_first => (a, b, c)
+  }
+
+  Date.of(try parse_year(year), try parse_month(month), try parse_small(day))
+}
+
+// Dubai is four hours ahead of UTC all year.
+pub fn day_in_dubai(moment: Moment) -> Date { time.date(moment + 4h) }
+
+// Describes how a date is written, whatever its order, as in nn/nn/yyyy or nn-mon-nn.
+pub fn style(cell: Str) -> Text {
+  date = without_time(cell) else cell
+  var described = "", at = 0
+  for part in date.split_in(separators) {
+    described.add(style_of_part(part))
+    at += part.size + 1
+    if at <= date.size { described.add(date[at - 1..at]) }
+  }
+
+  described
+}
+
+fn style_of_part(part: Str) -> Str {
+  if part.bytes.any(byte => byte.is_letter()) { return "mon" }
+  match part.size {
+    0 => ""
+    1 | 2 => "nn"
+    4 => "yyyy"
+    else => "nnnnnnnn"
+  }
+}
+
+const separators = ascii_set("/-., ")
+const clock_signs = ascii_set("0123456789:.")
+
+// Returns none for a time that isn't plainly local, since another zone may be on another day.
+fn without_time(cell: Str) -> Str? {
+  colon = cell.find(':') else return cell
+  start = try cell.bytes[..colon].find_last_where(byte => byte is ' ' | 'T')
+  rest = cell[cell.bytes.skip(start + 1, clock_signs)..].trim().lower_ascii()
+  if rest is "" | "am" | "pm" or time.parse(cell) is not none { cell[..start].trim() } else { none }
+}
+
+fn split_parts(date: Str, order: Order) -> List<Str> {
+  if date.size == 8 and date.bytes.all(byte => byte.is_digit()) {
+    first = if order is :year_first { 4 } else { 2 }
+    return [date[..first], date[first..first + 2], date[first + 2..]]
+  }
+
+  date.split_in(separators).filter(part => not part.is_empty())
+}
+
+fn parse_small(part: Str) -> Int? {
+  if part.size <= 2 { part.parse_digits(10) } else { none }
+}
+
+fn parse_year(part: Str) -> Int? {
+  digits = if part.size == 4 { try part.strip_prefix("20") } else { part }
+  if digits.size == 2 { 2000 + try parse_small(digits) } else { none }
+}
+
+fn parse_month(part: Str) -> Int? {
+  if part.size < 3 { return parse_small(part) }
+  lower = part.lower_ascii()
+  1 + try time.month_names.find_where(name => name.lower_ascii().starts_with(lower))
+}
