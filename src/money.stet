@@ -53,6 +53,8 @@ pub fn parse(cell: Str, mark: Mark) -> Number? {
   Number { digits: if is_negative { -digits } else { digits }, scale }
 }
 
+pub fn is_amount(cell: Str) -> Bool { Mark.all.any(mark => parse(cell, mark) is not none) }
+
 fn without_currency(text: Str) -> Str {
   for name in dirham_names {
     if (text.strip_prefix(name) else text.strip_suffix(name)) is some(rest) { return rest.trim() }

@@ -1,0 +1,155 @@
+// Turns a file's bytes into rows of cells, without deciding what any column means.
+import csv
+import unicode
+import ./dates
+import ./money
+
+// The file can't be converted as it is. `why` is a sentence for the operator.
+pub data Unreadable { why: Text }
+
+pub table Separator | sign: csv.Separator | label: Str {
+  comma             | ','                 | "commas"
+  semicolon         | ';'                 | "semicolons"
+  tab               | '\t'                | "tabs"
+  bar               | '|'                 | "bars"
+}
+
+pub data Row { line: Int, cells: List<Text> }
+
+// There's at least one row, and each has a cell for every name.
+pub type Sheet {
+  pub readonly separator: Separator,
+  pub readonly names: List<Text>,  // These are all empty if the file has no header.
+  pub readonly rows: List<Row>,
+  pub readonly footer: Row?,  // A last row that gives the total. It may be short of cells.
+  pub readonly ends_with_line_break: Bool,
+}
+
+pub fn Sheet.column(self, index: Int) -> List<Text> { @rows.map(row => copy row.cells[index]) }
+
+pub fn parse(contents: [u8]) -> Sheet {
+  text = decode(contents)
+  sign = csv.guess_separator(text)
+  separator = Separator.all.first_where(known => known.sign == sign)
+    else panic("the guess is one of these four")
+  var rows = read_rows(text, sign)
+  names = take_header(edit rows)
+  footer = take_footer(edit rows)
+  if rows.is_empty() { fail Unreadable { why: "It has no rows of sales." } }
+  if rows.first_where(row => row.cells.size != names.size) is some(row) {
+    fail Unreadable {
+      why: "Line {row.line} has {row.cells.size.with_noun("cell", "cells")}, not {names.size}.",
+    }
+  }
+
+  ends_with_line_break = text.ends_with("\n") or text.ends_with("\r")
+  Sheet { separator, names, rows, footer, ends_with_line_break }
+}
+
+// Older code pages are read as Latin-1. That garbles Arabic names, but in the same way each day,
+// and leaves dates and amounts alone.
+fn decode(contents: [u8]) -> Text {
+  text = match contents {
+    [0xff, 0xfe, ..] => decode_utf16(contents[2..], is_little_endian: true)
+    [0xfe, 0xff, ..] => decode_utf16(contents[2..], is_little_endian: false)
+    else => if contents.utf8() is some(utf8) { copy utf8 } else { Text.from_latin1(contents) }
+  }
+
+  if text.has(0) {
+    fail Unreadable { why: "It isn't plain text. A workbook has to be sent as CSV." }
+  }
+
+  text
+}
+
+fn decode_utf16(contents: [u8], is_little_endian: Bool) -> Text {
+  var units = List<u16>()
+  for at in 0..contents.size by 2 {
+    unit = if is_little_endian { contents.le16(at) } else { contents.be16(at) }
+    units.push(unit else fail Unreadable { why: "Its UTF-16 text is cut off." })
+  }
+
+  Text.from_utf16(units)
+}
+
+fn read_rows(text: Str, separator: csv.Separator) -> List<Row> {
+  leniency = csv.Leniency { quotes: :allow_bare, trim_around_quotes: true, allow_lone_cr: true }
+  repaired = csv.repair(text, separator, leniency)
+  var reader = csv.reader(repaired, separator), rows = List<Row>()
+  while reader.next() catch e {
+    fail Unreadable { why: "On line {e.line}, {e.kind.message()}." }
+  } {
+    cells = reader.row.map(cell => clean(cell))
+    if cells.any(cell => not cell.is_empty()) { rows.push(Row { line: reader.line, cells }) }
+  }
+
+  rows
+}
+
+// Trims a cell, writes Arabic digits and signs in ASCII, and drops invisible direction marks.
+fn clean(cell: Str) -> Text {
+  if cell.is_ascii() { return copy cell.trim() }
+  var cleaned = ""
+  for char in cell.chars {
+    match char {
+      '\u{66b}' => cleaned.add(".")
+      '\u{66c}' => cleaned.add(",")
+      '\u{2212}' => cleaned.add("-")
+      '\u{a0}' | '\u{202f}' => cleaned.add(" ")
+      else => if unicode.digit_value(char) is some(digit) {
+        cleaned.add_int(digit)
+      } else if not unicode.is_default_ignorable(char) {
+        cleaned.push_char(char)
+      }
+    }
+  }
+
+  copy cleaned.trim()
+}
+
+// Removes the header and any titles above it, and returns the columns' names. A title has one cell
+// that isn't blank, and a header has no date or number.
+fn take_header(edit rows: List<Row>) -> List<Text> {
+  start = rows.find_where(row => row.cells.count(cell => not cell.is_empty()) > 1)
+    else fail Unreadable { why: "It has no rows with both a date and an amount." }
+  if rows[start].cells.any(cell => dates.is_date(cell) or money.is_amount(cell)) {
+    return rows[start].cells.map(_ => "")
+  }
+
+  names = copy rows[start].cells
+  rows.remove_range(0, start + 1)
+  names
+}
+
+const total_labels: List<Text> = [
+  "total", "totals", "grand total", "subtotal", "sub total", "المجموع", "الإجمالي",
+]
+
+fn says_total(row: Row) -> Bool {
+  row.cells.any(
+    cell => total_labels.any(label => cell.trim_suffix(":").equals_no_case_ascii(label))
+  )
+}
+
+// Totals mustn't be counted as sales, unless they're all that the file has.
+fn take_footer(edit rows: List<Row>) -> Row? {
+  first = try rows.find_where(row => says_total(row))
+  if rows.all(row => says_total(row)) { return none }
+  if first < rows.size - 1 {
+    fail Unreadable {
+      why: "Line {rows[first].line} is a total among the sales, and would count twice.",
+    }
+  }
+
+  rows.pop()
+}
+
+// Quotes a shop's text for the operator, shortened and with nothing that a terminal would obey.
+pub fn quote(text: Str) -> Text {
+  var quoted = "\""
+  for char in text.first_bytes(60).chars {
+    quoted.push_char(if char.is_unsafe_to_print() or Int(char) < 32 { '?' } else { char })
+  }
+
+  quoted + if text.size > 60 { "...\"" } else { "\"" }
+}

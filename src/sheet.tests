@@ -1,0 +1,58 @@
+fn shown(contents: [u8]) -> Text {
+  sheet = parse(contents) catch e { return e.why }
+  "{sheet.names.join("/")}: {sheet.rows.map(row => row.cells.join("/")).join(" ")}"
+}
+
+test "each separator and line ending is found" (separator: Separator) {
+  text = "Date,Amount\n2027-01-06,12.50\n"
+    .replace(",", "{Char(separator.sign)}")
+    .replace("\n", each("\n", "\r\n", "\r"))
+  expect parse(text).separator == separator and parse(text).ends_with_line_break
+  expect shown(text) == "Date/Amount: 2027-01-06/12.50"
+}
+
+test "titles, blank rows, quotes and a byte-order mark are seen through" {
+  expect shown("\u{feff}Daily report,\n\nDate, Amount\n,\n2027-01-06, \"1,250\"\n")
+    == "Date/Amount: 2027-01-06/1,250"
+}
+
+test "a file without a header keeps its first row, even if that's damaged" {
+  expect shown("06/01/2027;12,50\n") == "/: 06/01/2027/12,50"
+  expect shown("05/01/2027,\n06/01/2027,7\n") == "/: 05/01/2027/ 06/01/2027/7"
+}
+
+test "a first row whose date is damaged isn't taken for a header" {
+  expect shown("32/01/2027,5\n06/01/2027,7\n") == "/: 32/01/2027/5 06/01/2027/7"
+}
+
+test "UTF-16, older code pages and Arabic digits are read" {
+  var little: List<u8> = [0xff, 0xfe], big: List<u8> = [0xfe, 0xff]
+  for byte in "a\tb\n1\t2\n".bytes {
+    little.put_le16(byte)
+    big.put_be16(byte)
+  }
+
+  expect shown(little) == "a/b: 1/2" and shown(big) == "a/b: 1/2"
+  expect shown(little[..little.size - 1]) == "Its UTF-16 text is cut off."
+  expect shown(concat(["caf", [0xe9], ",b\n1,2\n"])) == "café/b: 1/2"
+  expect shown("a,b\n\u{200f}٠٦/٠١/٢٠٢٧,١٬٢٥٠٫٥\n") == "a/b: 06/01/2027/1,250.5"
+}
+
+test "a total is kept apart from the sales" {
+  expect shown("a,b\nx,1\ny,2\nTOTAL:,3\n") == "a/b: x/1 y/2"
+  expect shown("a,b\nTotal,1\nTotal,2\n") == "a/b: Total/1 Total/2"
+  expect shown("a,b\nx,1\nTotal,1\ny,2\n")
+    == "Line 3 is a total among the sales, and would count twice."
+}
+
+test "a broken file is explained" {
+  expect shown("") == "It has no rows with both a date and an amount."
+  expect shown("Date,Amount\n") == "It has no rows of sales."
+  expect shown("Date,Amount\n06/01/2027,1,250\n") == "Line 2 has 3 cells, not 2."
+  expect shown("Date,Amount\n06/01/2027,\"12\n") == "On line 2, a quote isn't closed."
+  expect shown("PK\u{3}\u{4}\u{0}") == "It isn't plain text. A workbook has to be sent as CSV."
+}
+
+expect quote("a\u{1b}[2J\nb") == `"a?[2J?b"`
+
+test "no bytes make the parser panic" (contents: List<u8>) { _ = shown(contents) }
