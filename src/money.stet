@@ -53,6 +53,40 @@ pub fn parse(cell: Str, mark: Mark) -> Number? {
   Number { digits: if is_negative { -digits } else { digits }, scale }
 }
 
+// A column of amounts with one decimal mark throughout. `mark` is none if no cell shows it.
+pub data Column { mark: Mark?, numbers: List<Number> }
+
+pub type ColumnError = ambiguous | no_reading
+
+// Reads the cells with the established mark. Without one, 1,250 could be two amounts.
+pub fn read_column(cells: [Text], established: Mark?) -> Column {
+  claim if succeeds {
+    every meant: Mark {
+      if (established is none or established == meant) and read_all(cells, meant) is some(numbers) {
+        result.numbers == numbers
+      }
+    }
+  }
+
+  if established is some(mark) {
+    return Column { mark, numbers: read_all(cells, mark) else fail ColumnError.no_reading }
+  }
+
+  match (read_all(cells, :point), read_all(cells, :comma)) {
+    (some(numbers), none) => Column { mark: :point, numbers }
+    (none, some(numbers)) => Column { mark: :comma, numbers }
+    (some(numbers), some(others)) if numbers == others => Column { mark: none, numbers }
+    (some(_), some(_)) => fail ColumnError.ambiguous
+    (none, none) => fail ColumnError.no_reading
+  }
+}
+
+fn read_all(cells: [Text], mark: Mark) -> List<Number>? {
+  var numbers = List<Number>()
+  for cell in cells { numbers.push(try parse(cell, mark)) }
+  numbers
+}
+
 pub fn is_amount(cell: Str) -> Bool { Mark.all.any(mark => parse(cell, mark) is not none) }
 
 fn without_currency(text: Str) -> Str {

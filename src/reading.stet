@@ -1,0 +1,158 @@
+// Converts a sheet to a total for each day, given a plan for how to read it.
+import time { Date }
+import ./dates { Order }
+import ./money { Fils, Mark, Unit }
+import ./sheet { Row, Separator, Sheet, Unreadable, quote }
+
+// An order or a mark of none isn't established, and has to be plain from the file itself.
+pub data Plan { date_column: Size, amount_column: Size, order: Order?, mark: Mark?, unit: Unit }
+
+// How a file is written.
+pub data Format {
+  separator: Separator,
+  names: List<Text>,
+  date_style: Text,
+  ends_with_line_break: Bool,
+  plan: Plan,
+}
+
+pub data Reading { format: Format, days: Map<Date, Fils> }
+
+// The file has more than one reading.
+pub type Ambiguity = date_order | decimal_mark
+
+// The plan's columns have to be in the sheet. The result's plan has any order or mark that the
+// file itself has shown.
+pub fn convert(file: Sheet, plan: Plan) -> Reading {
+  check_currency(file, plan.amount_column)
+  date_style = sole_date_style(file, plan.date_column)
+  dated = read_dates(file, plan)
+  priced = read_numbers(file, plan)
+
+  var sales = List<Sale>()
+  for index, row in file.rows {
+    fils = priced.numbers[index].to_fils(plan.unit)
+      else fail bad_cell(row, plan.amount_column, "isn't a whole number of fils, or is too large")
+    sales.push(Sale { day: dated.days[index], fils })
+  }
+
+  learned = Plan { ..plan, order: dated.order, mark: priced.mark }
+  if file.footer is some(footer) { check_total(footer, sales, learned) }
+  Reading {
+    format: Format {
+      separator: file.separator,
+      names: file.names,
+      date_style,
+      ends_with_line_break: file.ends_with_line_break,
+      plan: learned,
+    },
+    days: total_by_day(sales) else fail Unreadable { why: "A day's total is too large." },
+  }
+}
+
+fn bad_cell(row: Row, column: Size, complaint: Str) -> Unreadable {
+  Unreadable { why: "On line {row.line}, {quote(row.cells[column])} {complaint}." }
+}
+
+// A spreadsheet that has swapped some days and months usually leaves those dates in another style.
+fn sole_date_style(file: Sheet, column: Size) -> Text {
+  style = dates.style(file.rows[0].cells[column])
+  for row in file.rows {
+    cell = row.cells[column]
+    if not dates.is_date(cell) { fail bad_cell(row, column, "isn't a date") }
+    if dates.style(cell) != style {
+      fail bad_cell(row, column, "isn't written like the first date")
+    }
+  }
+
+  style
+}
+
+fn read_dates(file: Sheet, plan: Plan) -> dates.Column {
+  column = plan.date_column
+  dates.read_column(file.column(column), plan.order) catch e {
+    if e is :ambiguous { fail Ambiguity.date_order }
+    order = plan.order else fail Unreadable { why: "Its dates aren't all in one order." }
+    row = file.rows.first_where(row => dates.parse(row.cells[column], order) is none)
+      else panic("some cell had no reading")
+    fail bad_cell(row, column, "isn't a {order.label} date")
+  }
+}
+
+fn read_numbers(file: Sheet, plan: Plan) -> money.Column {
+  column = plan.amount_column
+  money.read_column(file.column(column), plan.mark) catch e {
+    if e is :ambiguous { fail Ambiguity.decimal_mark }
+    if file.rows.first_where(row => not money.is_amount(row.cells[column])) is some(row) {
+      fail bad_cell(row, column, "isn't an amount in dirhams")
+    }
+
+    mark = plan.mark else fail Unreadable { why: "Its amounts mix decimal points and commas." }
+    row = file.rows.first_where(row => money.parse(row.cells[column], mark) is none)
+      else panic("some cell had no reading")
+    fail bad_cell(row, column, "isn't an amount with a decimal {mark.name}")
+  }
+}
+
+// Returns whether a column's name has one of these lower-case words.
+pub fn mentions(name: Str, words: [Text]) -> Bool {
+  breaks = ascii_set(" _-/.:()[]")
+  name.lower_ascii().split_in(breaks).any(word => words.any(listed => listed == word))
+}
+
+const foreign_currencies: List<Text> = [
+  "usd", "eur", "gbp", "sar", "qar", "omr", "kwd", "bhd", "inr", "cny", "$", "€", "£",
+]
+
+fn check_currency(file: Sheet, amount_column: Size) {
+  name = file.names[amount_column]
+  if mentions(name, foreign_currencies) {
+    fail Unreadable { why: "The column {quote(name)} isn't in dirhams." }
+  }
+
+  column = file.names.find_where(
+    other => other.lower_ascii() is "currency" | "currency code" | "ccy"
+  ) else return
+  for row in file.rows {
+    currency = row.cells[column].lower_ascii()
+    if not (currency is "" | "784" or money.dirham_names.has(currency)) {
+      fail bad_cell(row, column, "is a currency other than dirhams")
+    }
+  }
+}
+
+fn check_total(footer: Row, sales: [Sale], plan: Plan) {
+  cell = footer.cells.get(plan.amount_column) else ""
+  sum = sales.sum(sale => i128(sale.fils))
+  marks = Mark.all.filter(mark => plan.mark is none or plan.mark == mark)
+  if not marks.any(
+    mark => money.parse(cell, mark)?.to_fils(plan.unit) is some(fils) and fils == sum
+  ) {
+    fail Unreadable {
+      why: "The total on line {footer.line}, {quote(cell)}, isn't the sum of the rows.",
+    }
+  }
+}
+
+data Sale { day: Date, fils: Fils }
+
+// Returns none if a total leaves the range of Fils.
+fn total_by_day(sales: [Sale]) -> Map<Date, Fils>? {
+  claim if result is some(totals) { are_totals_of(totals, sales) }
+
+  var totals = Map<Date, Fils>()
+  for index, sale in sales {
+    invariant are_totals_of(totals, sales[..index])
+
+    totals[sale.day] = try Fils.of((totals.get(sale.day) else 0) + sale.fils)
+  }
+
+  totals
+}
+
+spec fn are_totals_of(totals: Map<Date, Fils>, sales: [Sale]) -> Bool {
+  every day: Date {
+    totals.has(day) == sales.any(sale => sale.day == day)
+      and (totals.get(day) else 0) == sales.sum(sale => if sale.day == day { sale.fils } else { 0 })
+  }
+}

@@ -1,0 +1,91 @@
+const unaided = Plan { date_column: 0, amount_column: 1, order: none, mark: none, unit: :dirhams }
+
+fn shown(text: Str, plan: Plan = unaided) -> Text {
+  reading = convert(sheet.parse(text), plan) catch e {
+    return match e {
+      Unreadable(problem) => problem.why
+      Ambiguity(kind) => "which {kind.name}?"
+    }
+  }
+
+  reading.days.map((day, fils) => "{day}={fils}").join(" ")
+}
+
+test "rows add up by day, with refunds" {
+  expect shown("D;A\n13/01/2027;0,10\n12/01/2027;1.000,00\n13/01/2027;0,20\n12/01/2027;(5,00)\n")
+    == "2027-01-13=30 2027-01-12=99500"
+}
+
+test "the format has what the file showed" {
+  format = convert(sheet.parse("D;A\n13.01.2027;0,10"), unaided).format
+  expect format == Format {
+    separator: :semicolon,
+    names: ["D", "A"],
+    date_style: "nn.nn.yyyy",
+    ends_with_line_break: false,
+    plan: Plan { ..unaided, order: :day_first, mark: :comma },
+  }
+}
+
+test "neither an order nor a decimal mark is guessed" {
+  text = "D;A\n06/01/2027;1.250\n"
+  expect shown(text) == "which date_order?"
+  expect shown(text, Plan { ..unaided, order: :day_first }) == "which decimal_mark?"
+  expect shown(text, Plan { ..unaided, order: :day_first, mark: :comma }) == "2027-01-06=125000"
+  expect shown(text, Plan { ..unaided, order: :month_first, mark: :point }) == "2027-06-01=125"
+}
+
+test "one bad date refuses the whole file" {
+  expect shown("D,A\n13/01/2027,1\nsoon,2\n") == `On line 3, "soon" isn't a date.`
+  expect shown("D,A\n13/01/2027,1\n01/14/2027,2\n") == "Its dates aren't all in one order."
+  expect shown("D,A\n13/01/2027,1\n1/12/27,2\n")
+    == `On line 3, "1/12/27" isn't written like the first date.`
+  expect shown("D,A\n01/14/2027,2\n", Plan { ..unaided, order: :day_first })
+    == `On line 2, "01/14/2027" isn't a day-first date.`
+}
+
+test "one bad amount refuses the whole file" {
+  expect shown("D;A\n2027-01-06;1\n2027-01-06;\n") == `On line 3, "" isn't an amount in dirhams.`
+  expect shown("D;A\n2027-01-06;1.5\n2027-01-06;1,5\n")
+    == "Its amounts mix decimal points and commas."
+  expect shown("D;A\n2027-01-06;1,5\n", Plan { ..unaided, mark: :point })
+    == `On line 2, "1,5" isn't an amount with a decimal point.`
+  expect shown("D;A\n2027-01-06;0.125\n")
+    == `On line 2, "0.125" isn't a whole number of fils, or is too large.`
+  expect shown("D;A\n" + "2027-01-06;9000000000000\n".repeat(2)) == "A day's total is too large."
+}
+
+test "a total has to match, and isn't counted" {
+  expect shown("D,A\n2027-01-06,1\n2027-01-06,2\nTotal,3.00\n") == "2027-01-06=300"
+  expect shown("D,A\n2027-01-06,1\nTotal,3\n")
+    == `The total on line 3, "3", isn't the sum of the rows.`
+}
+
+test "another currency is refused" {
+  expect shown("D,Sales (USD)\n2027-01-06,1\n") == `The column "Sales (USD)" isn't in dirhams.`
+  expect shown("D,A,Currency\n2027-01-06,1,AED\n2027-01-06,1,USD\n")
+    == `On line 3, "USD" is a currency other than dirhams.`
+}
+
+type Day = Int where 1 <= it <= 3
+
+test "a written file converts to the totals that it was made from" (
+  first: (Day, i32),
+  rest: List<(Day, i32)>,
+  separator: Separator,
+  mark: Mark,
+  is_day_first: Bool,
+) {
+  between = Char(separator.sign)
+  var text = "Date{between}Amount\n", expected = Map<Date, Fils>()
+  for (day, fils) in [first] + rest {
+    date = if is_day_first { "{day}/2/2027" } else { "2/{day}/2027" }
+    pointed = money.show(fils)
+    amount = if mark is :point { pointed } else { pointed.replace(",", " ").replace(".", ",") }
+    text.add("{date}{between}\"{amount}\"\n")
+    expected.get_or_insert(Date.of(2027, 2, day) else panic("that's a date"), 0) += fils
+  }
+
+  order: Order = if is_day_first { :day_first } else { :month_first }
+  expect convert(sheet.parse(text), Plan { ..unaided, order }).days == expected
+}
