@@ -1,0 +1,60 @@
+import ./reading { Plan }
+
+type Day = Int where 1 <= it <= 4
+
+fn reading_of(totals: [(Day, Fils)]) -> Reading {
+  plan = Plan { date_column: 0, amount_column: 1, order: none, mark: none, unit: :fils }
+  Reading {
+    format: Format {
+      separator: :comma,
+      names: [],
+      date_style: "",
+      ends_with_line_break: true,
+      plan,
+    },
+    days: Map.of(
+      totals,
+      ((day, fils)) => (Date.of(2027, 1, day) else panic("that's a date"), fils),
+    ),
+  }
+}
+
+fn Ledger.shown(self) -> Text {
+  @days.map((day, figure) => "{day.day}={figure.fils}").sorted().join(" ")
+}
+
+test "a resent day replaces the earlier figure, and leaves the other days" {
+  var ledger = Ledger.new()
+  ledger.post(1, reading_of([(1, 100), (2, 200)]), by_person: true)
+  ledger.post(2, reading_of([(2, 150), (3, 300)]), by_person: false)
+  expect ledger.shown() == "1=100 2=150 3=300"
+  expect ledger.recent_figures(2).map(figure => figure.fils) == [150, 300]
+}
+
+test "reading a delivery again withdraws its mistaken days" {
+  var ledger = Ledger.new()
+  ledger.post(1, reading_of([(1, 100)]), by_person: true)
+  ledger.post(1, reading_of([(2, 100)]), by_person: true)
+  expect ledger.shown() == "2=100"
+}
+
+test "a confirmed figure stays so until its amount changes" {
+  var ledger = Ledger.new()
+  ledger.post(1, reading_of([(1, 100), (2, 200)]), by_person: true)
+  ledger.post(2, reading_of([(1, 100), (2, 201)]), by_person: false)
+  expect ledger.recent_figures(2).map(figure => figure.is_confirmed) == [true, false]
+}
+
+test "the figures don't depend on the order of acceptance, and survive saving" (
+  deliveries: List<(u8, List<(Day, Fils)>)>,
+) {
+  var in_order = Ledger.new(), shuffled = Ledger.new()
+  for index, delivery in deliveries { in_order.post(index + 1, reading_of(delivery.1), false) }
+  indexes = List.filled_by(deliveries.size, index => index)
+  for index in indexes.sorted_by(at => deliveries[at].0) {
+    shuffled.post(index + 1, reading_of(deliveries[index].1), true)
+  }
+
+  expect shuffled.shown() == in_order.shown()
+  expect json.decode_saved<Ledger>(json.encode(shuffled)) == shuffled
+}
