@@ -19,7 +19,10 @@ pub data Format {
 pub data Reading { format: Format, days: Map<Date, Fils> }
 
 // The file has more than one reading.
-pub type Ambiguity = date_order | decimal_mark
+pub table Ambiguity | why: Str {
+  date_order        | "Its dates can be read in more than one order, and none is established for them."
+  decimal_mark      | "Its amounts can be read with a decimal point or a decimal comma."
+}
 
 // The plan's columns have to be in the sheet. The result's plan has any order or mark that the
 // file itself has shown.

@@ -1,0 +1,106 @@
+// The signs that a file's dates or units have changed, although it can still be read. Each doubt is
+// a sentence for the operator.
+import time { Date }
+import ./dates { Order }
+import ./ledger { Ledger }
+import ./money { Fils }
+
+const remembered_days = 28
+
+// A good weekend is within this factor of a usual day, and a switch to fils is far beyond it.
+const tolerance = 5
+
+// `usual` is the median recent day with sales. `exceptions` are the recent days far from it that a
+// person accepted, so that a real change of level only has to be accepted once.
+pub data Typical { usual: Fils?, exceptions: List<Fils> }
+
+pub fn typical(shop: Ledger) -> Typical {
+  recent = shop.recent_figures(remembered_days)
+  usual = median_sales(recent.map(figure => figure.fils))
+  exceptions = recent.filter(figure => figure.is_confirmed and not is_near(figure.fils, usual))
+  Typical { usual, exceptions: exceptions.map(figure => figure.fils) }
+}
+
+pub fn median_sales(totals: [Fils]) -> Fils? {
+  sales = totals.filter(fils => fils > 0).sorted()
+  sales.get(sales.size / 2)
+}
+
+fn is_near(fils: Fils, other: Fils?) -> Bool {
+  level = other else return false
+  fils.sign() == level.sign()
+    and fils.abs() <= level.abs() * tolerance
+    and level.abs() <= fils.abs() * tolerance
+}
+
+pub fn Typical.allows(self, fils: Fils) -> Bool {
+  is_near(fils, @usual) or @exceptions.any(exception => is_near(fils, exception))
+}
+
+// If a day would pass, the same day in the wrong unit wouldn't, unless a person has lately accepted
+// an exception.
+pub proof fn wrong_unit_is_noticed(known: Typical, fils: Fils, inflated: Fils) {
+  require known.exceptions.is_empty(), fils != 0, inflated == fils * 100
+
+  claim not (known.allows(fils) and known.allows(inflated))
+}
+
+pub fn about_amounts(days: Map<Date, Fils>, shop: Ledger) -> Text? {
+  claim (result is none) == every day, fils in days {
+    shop.days.get(day)?.fils == fils or typical(shop).allows(fils)
+  }
+
+  known = typical(shop)
+  var example: (Date, Fils)? = none
+  for day, fils in days {
+    if shop.days.get(day)?.fils != fils and not known.allows(fils) {
+      example = (day, fils)
+      break
+    }
+  }
+
+  (day, fils) = try example
+  total = "The total for {day} is {money.show(fils)}"
+  usual = known.usual else return "{total}, and this shop has no usual day to compare it with."
+  hint = if fils >= usual * 20 {
+    " The register may have switched from dirhams to fils."
+  } else if 0 < fils * 20 <= usual {
+    " The unit may have changed, or most of the day may be missing."
+  } else {
+    ""
+  }
+
+  "{total}, but a usual day is {money.show(usual)}.{hint}"
+}
+
+// `days` are the `cells` as they were read, and there's at least one.
+pub fn about_dates(cells: [Text], days: [Date], shop: Ledger, arrived: Date) -> Text? {
+  latest = days.max() else panic("a sheet has rows")
+  known = shop.days.keys()
+  for order in Order.all {
+    rival = dates.read_all(cells, order)?.max() else continue
+    if timeliness(rival, arrived, known.max()) > timeliness(latest, arrived, known.max()) {
+      return "Its last day would be {latest}, but read {order.label} it's {rival}, which is likelier. "
+        + "The date order may have changed."
+    }
+  }
+
+  if latest > arrived {
+    return "It has sales for {latest}, but it arrived on {arrived}."
+  }
+
+  if known.min() is some(first) and time.days_between(latest, first) > 366 {
+    return "Its last day is {latest}, over a year before this shop's first. The clock may be wrong."
+  }
+
+  none
+}
+
+// Ranks how well a day suits a daily file. It's usually just before the file's arrival, and in a
+// backlog it's close to the newest day that the shop has sent.
+fn timeliness(day: Date, arrived: Date, newest: Date?) -> Int {
+  fortnight = 14
+  if day > arrived { return 0 }
+  if time.days_between(day, arrived) <= fortnight { return 2 }
+  if newest is some(last) and time.days_between(day, last).abs() <= fortnight { 1 } else { 0 }
+}

@@ -1,0 +1,73 @@
+// Decides whether an upload fits its shop's profile.
+import time { Date }
+import ./doubts
+import ./ledger { Ledger }
+import ./reading { Ambiguity, Format, Reading }
+import ./sheet { Sheet, Unreadable, quote }
+
+// The reasons are sentences for the operator.
+pub type Verdict = fits(Reading) | doubtful(reasons: List<Text>)
+
+pub fn judge(file: Sheet, shop: Ledger, arrived: Date) -> Verdict {
+  // Without a person, a shop gets no profile, and what its profile has established doesn't change.
+  claim if result is :fits(found) { shop.format is some(known) and keeps(found.format, known) }
+  claim if result is :doubtful(reasons) { reasons.size > 0 }
+
+  known = shop.format else return :doubtful(["This shop has no accepted file to compare it with."])
+  changes = layout_changes(file, known)
+  if not changes.is_empty() { return :doubtful(changes) }
+
+  found = reading.convert(file, known.plan) catch e {
+    return match e {
+      Unreadable(problem) => :doubtful([problem.why])
+      Ambiguity(kind) => :doubtful([copy kind.why])
+    }
+  }
+
+  var reasons = List<Text>()
+  if found.format.date_style != known.date_style {
+    reasons.push("Its dates are written {found.format.date_style}, and not {known.date_style}.")
+  }
+
+  if known.ends_with_line_break and not file.ends_with_line_break {
+    reasons.push("Its last line isn't finished, so the upload may have been cut off.")
+  }
+
+  cells = file.column(known.plan.date_column)
+  if doubts.about_dates(cells, found.days.keys(), shop, arrived) is some(doubt) {
+    reasons.push(doubt)
+  }
+
+  if doubts.about_amounts(found.days, shop) is some(doubt) { reasons.push(doubt) }
+  if reasons.is_empty() { :fits(found) } else { :doubtful(reasons) }
+}
+
+spec fn keeps(now: Format, was: Format) -> Bool {
+  (now.separator == was.separator and now.names == was.names and now.date_style == was.date_style)
+    and now.plan.date_column == was.plan.date_column
+    and now.plan.amount_column == was.plan.amount_column
+    and now.plan.unit == was.plan.unit
+    and (was.plan.order is none or now.plan.order == was.plan.order)
+    and (was.plan.mark is none or now.plan.mark == was.plan.mark)
+}
+
+fn layout_changes(file: Sheet, known: Format) -> List<Text> {
+  var changes = List<Text>()
+  if file.separator != known.separator {
+    changes.push("It's separated by {file.separator.label}, and not by {known.separator.label}.")
+  }
+
+  if file.names != known.names {
+    changes.push(
+      "It has {describe_columns(file.names)}, where it used to have {describe_columns(known.names)}."
+    )
+  }
+
+  changes
+}
+
+pub fn describe_columns(names: [Text]) -> Text {
+  if names.all(name => name.is_empty()) { return "{names.size} columns with no header" }
+  shown = names.first_items(40).map(name => quote(name)).join(", ")
+  "the columns {shown}{if names.size > 40 { " and {names.size - 40} more" } else { "" }}"
+}

@@ -1,0 +1,86 @@
+import ./helpers { bakery, confirm, date, day_first }
+import ./reading { Plan }
+
+fn verdict(text: Str, shop: Ledger = bakery(), arrived: Str = "2027-06-03") -> Text {
+  match judge(sheet.parse(text), shop, date(arrived)) {
+    :fits(found) => found.days.map((day, fils) => "{day}={fils}").join(" ")
+    :doubtful(reasons) => reasons.join(" ")
+  }
+}
+
+test "a file like the others fits, and its date is read in the established order" {
+  expect verdict("Date,Sales\n02/06/2027,1250.5\n") == "2027-06-02=125050"
+}
+
+test "a shop's first file is held" {
+  expect verdict("Date,Sales\n2027-06-02,1.00\n", Ledger.new())
+    == "This shop has no accepted file to compare it with."
+}
+
+test "a change of layout is held" {
+  expect verdict("Date;Sales\n02/06/2027;1000\n")
+    == "It's separated by semicolons, and not by commas."
+  expect verdict("Sales,Date\n1000,02/06/2027\n")
+    == `It has the columns "Sales", "Date", where it used to have the columns "Date", "Sales".`
+  expect verdict("02/06/2027,1000\n").starts_with("It has 2 columns with no header, where")
+  expect verdict("Date,Sales\n02-06-2027,1000\n")
+    == "Its dates are written nn-nn-yyyy, and not nn/nn/yyyy."
+  expect verdict("Date,Sales\n02/06/2027,\"1000,50\"\n").ends_with("with a decimal point.")
+  expect verdict("Date,Sales\n02/06/2027,1000").contains("cut off")
+}
+
+test "a silent switch to month-first is held on every day of the year that it matters" {
+  day = date("2028-01-01").plus_days(each(0..366)) else panic("that's a date")
+  eve = day.plus_days(-1) else panic("that's a date")
+  var shop = bakery()
+  confirm(edit shop, "Date,Sales\n{eve.day}/{eve.month}/{eve.year},1000\n")
+  arrived = "{day.plus_days(1) else panic("that's a date")}"
+  expect verdict("Date,Sales\n{day.day}/{day.month}/2028,900\n", shop, arrived) == "{day}=90000"
+  switched = verdict("Date,Sales\n{day.month}/{day.day}/2028,900\n", shop, arrived)
+  if day.day == day.month {
+    expect switched == "{day}=90000"
+  } else {
+    expect switched.ends_with(if day.day > 12 { "day-first date." } else { "may have changed." })
+  }
+}
+
+test "a backlog fits, unless it has switched" {
+  expect verdict("Date,Sales\n02/06/2027,900\n", arrived: "2028-03-01") == "2027-06-02=90000"
+  expect verdict("Date,Sales\n06/02/2027,900\n", arrived: "2028-03-01").ends_with("changed.")
+}
+
+test "a wrong clock is held" {
+  expect verdict("Date,Sales\n04/06/2027,900\n")
+    == "It has sales for 2027-06-04, but it arrived on 2027-06-03."
+  expect verdict("Date,Sales\n01/01/2000,900\n").ends_with("The clock may be wrong.")
+}
+
+test "an order that no file has shown isn't guessed, and is learned from one that shows it" {
+  var shop = Ledger.new()
+  confirm(edit shop, "Date,Sales\n05/05/2027,1000\n", Plan { ..day_first, order: none })
+  expect verdict("Date,Sales\n02/06/2027,900\n", shop) == Ambiguity.date_order.why
+  expect judge(sheet.parse("Date,Sales\n05/31/2027,900\n"), shop, date("2027-06-01"))
+      is :fits(found)
+    and found.format.plan.order == :month_first
+}
+
+test "a day has to be within a factor of five of the usual one" {
+  expect verdict("Date,Sales\n02/06/2027,{each("200.00", "5000.00")}\n").starts_with("2027-06-02=")
+  expect verdict("Date,Sales\n02/06/2027,{each("199.99", "5000.01", "0", "-1000")}\n")
+    .ends_with("but a usual day is AED 1,000.00.")
+  expect verdict("Date,Sales\n01/06/2027,1100\n02/06/2027,105000\n")
+    == "The total for 2027-06-02 is AED 105,000.00, but a usual day is AED 1,000.00. "
+      + "The register may have switched from dirhams to fils."
+}
+
+test "an accepted exception lets its like through for a while" {
+  var shop = bakery()
+  confirm(edit shop, "Date,Sales\n02/06/2027,9000\n")
+  expect verdict("Date,Sales\n03/06/2027,9500\n", shop) == "2027-06-03=950000"
+  for day in 3..=30 { confirm(edit shop, "Date,Sales\n{day}/06/2027,1000\n") }
+  expect verdict("Date,Sales\n30/06/2027,9500\n", shop, "2027-07-01").starts_with("The total")
+
+  // A month-to-date file repeats the figure, which is no news.
+  expect verdict("Date,Sales\n02/06/2027,9000\n30/06/2027,900\n", shop, "2027-07-01")
+    == "2027-06-02=900000 2027-06-30=90000"
+}
