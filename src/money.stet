@@ -89,6 +89,13 @@ fn read_all(cells: [Text], mark: Mark) -> List<Number>? {
 
 pub fn is_amount(cell: Str) -> Bool { Mark.all.any(mark => parse(cell, mark) is not none) }
 
+// An amount in fils would have no currency, and no decimal places.
+pub fn looks_like_dirhams(cell: Str) -> Bool {
+  lower = cell.lower_ascii()
+  dirham_names.any(name => lower.contains(name))
+    or Mark.all.filter_map(mark => parse(cell, mark)).all(number => number.scale > 1)
+}
+
 fn without_currency(text: Str) -> Str {
   for name in dirham_names {
     if (text.strip_prefix(name) else text.strip_suffix(name)) is some(rest) { return rest.trim() }

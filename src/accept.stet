@@ -1,0 +1,185 @@
+// Works out how to read a file that a person has accepted. What the file, the profile and the
+// person's answers leave open becomes a question.
+import time { Date }
+import ./answers { Answers }
+import ./dates { Order }
+import ./doubts
+import ./ledger { Ledger }
+import ./money { Mark, Unit }
+import ./reading { Ambiguity, Format, Plan, Reading, mentions }
+import ./sheet { Sheet, Unreadable }
+
+// Each choice is the answers so far, and one more.
+pub data Question { why: Text, choices: List<Answers> }
+
+pub fn resolve(file: Sheet, given: Answers, shop: Ledger, arrived: Date) -> Reading {
+  date_column = choose_date_column(file, given, shop)
+  amount_column = choose_amount_column(file, given, shop, date_column)
+  order = established_order(file, date_column, given, shop, arrived)
+  plan = Plan {
+    date_column,
+    amount_column,
+    order,
+    mark: given.mark,
+    unit: given.unit else :dirhams,
+  }
+
+  read_amounts(file, plan, given, shop) catch Ambiguity(kind) {
+    choices = match kind {
+      :date_order => Order.all.map(each_order => Answers { ..given, order: each_order })
+      :decimal_mark => Mark.all.map(mark => Answers { ..given, mark })
+    }
+
+    fail Question { why: kind.why, choices }
+  }
+}
+
+fn choose_date_column(file: Sheet, given: Answers, shop: Ledger) -> Size {
+  if given.date_column is some(column) { return existing_column(file, column) }
+  candidates = columns_where(file, cell => dates.is_date(cell))
+  if shop.format is some(known)
+      and candidates.filter(at => is_same_column(file, at, known, known.plan.date_column))
+        is [same] {
+    return same
+  }
+
+  if candidates is [only] { return only }
+  if candidates.is_empty() {
+    fail Unreadable { why: "Line {file.rows[0].line} has no date." }
+  }
+
+  fail Question {
+    why: "More than one column could be the date.",
+    choices: candidates.map(column => Answers { ..given, date_column: column }),
+  }
+}
+
+fn choose_amount_column(file: Sheet, given: Answers, shop: Ledger, date_column: Size) -> Size {
+  if given.amount_column is some(column) { return existing_column(file, column) }
+  numeric = columns_where(file, cell => money.is_amount(cell)).filter(at => at != date_column)
+  if shop.format is some(known)
+      and numeric.filter(at => is_same_column(file, at, known, known.plan.amount_column))
+        is [same] {
+    return same
+  }
+
+  candidates = numeric.filter(at => not is_count_or_code(file.names[at]))
+  if candidates is [only] { return only }
+  if candidates.is_empty() {
+    fail Unreadable { why: "Line {file.rows[0].line} has no amount." }
+  }
+
+  fail Question {
+    why: "More than one column could be the amount.",
+    choices: candidates.map(column => Answers { ..given, amount_column: column }),
+  }
+}
+
+fn existing_column(file: Sheet, column: Size) -> Size {
+  if column >= file.names.size { fail Unreadable { why: "It has no column {column + 1}." } }
+  column
+}
+
+fn columns_where(file: Sheet, suits: fn(Str) -> Bool) -> List<Size> {
+  var columns = List<Size>()
+  for column, cell in file.rows[0].cells {
+    if suits(cell) { columns.push(column) }
+  }
+
+  columns
+}
+
+// A column is known by its name, or by its place if it has none.
+fn is_same_column(file: Sheet, column: Size, known: Format, known_column: Size) -> Bool {
+  name = file.names[column]
+  if name.is_empty() { return file.names == known.names and column == known_column }
+  name.equals_no_case_ascii(known.names[known_column])
+}
+
+const money_words: List<Text> = ["amount", "total", "value", "net", "gross", "price", "aed", "fils"]
+
+const count_words: List<Text> = [
+  "qty", "quantity", "count", "items", "transactions", "no", "number", "id", "code", "sku",
+  "receipt", "invoice", "till",
+]
+
+fn is_count_or_code(name: Str) -> Bool {
+  mentions(name, count_words) and not mentions(name, money_words)
+}
+
+// The shop's order only carries over to dates that look as they did, and that it reads without a
+// doubt. Otherwise the order may be the very thing that has changed.
+fn established_order(
+  file: Sheet,
+  column: Size,
+  given: Answers,
+  shop: Ledger,
+  arrived: Date,
+) -> Order? {
+  claim result == given.order or (given.order is none and result == shop.format?.plan.order)
+
+  if given.order is some(order) { return order }
+  known = try shop.format
+  order = try known.plan.order
+  cells = file.column(column)
+  days = try dates.read_all(cells, order)
+  is_unchanged = is_same_column(file, column, known, known.plan.date_column)
+    and dates.style(cells[0]) == known.date_style
+  if is_unchanged and doubts.about_dates(cells, days, shop, arrived) is none { order } else { none }
+}
+
+// Settles the plan's mark and unit. The shop's own carry over if they give typical amounts.
+fn read_amounts(file: Sheet, plan: Plan, given: Answers, shop: Ledger) -> Reading {
+  var unit: Unit? = none
+  if shop.format is some(known)
+      and is_same_column(file, plan.amount_column, known, known.plan.amount_column) {
+    unit = known.plan.unit
+    as_before = Plan {
+      ..plan,
+      mark: given.mark else known.plan.mark,
+      unit: given.unit else known.plan.unit,
+    }
+
+    if try_convert(file, as_before) is some(found)
+        and doubts.about_amounts(found.days, shop) is none {
+      return found
+    }
+  }
+
+  if given.unit is not none { return reading.convert(file, plan) }
+  question = Question {
+    why: "Its amounts could be in dirhams or in fils.",
+    choices: Unit.all.map(each_unit => Answers { ..given, unit: each_unit }),
+  }
+
+  likely = unit else evident_unit(file, plan.amount_column) else fail question
+  found = reading.convert(file, Plan { ..plan, unit: likely }) catch Unreadable(problem) {
+    if likely is :fils { fail question }  // 12.50 can't be fils, but it can be dirhams.
+    fail problem
+  }
+
+  if suits_other_unit(found, shop) { fail question }
+  found
+}
+
+fn try_convert(file: Sheet, plan: Plan) -> Reading? {
+  reading.convert(file, plan) catch _ { none }
+}
+
+fn evident_unit(file: Sheet, column: Size) -> Unit? {
+  name = file.names[column]
+  if mentions(name, ["fils"]) { return :fils }
+  shows_dirhams = mentions(name, money.dirham_names)
+    or file.rows.any(row => money.looks_like_dirhams(row.cells[column]))
+  if shows_dirhams { :dirhams } else { none }
+}
+
+// The units differ by a factor of 100, so the other is nearer to a usual day beyond a factor of 10.
+fn suits_other_unit(found: Reading, shop: Ledger) -> Bool {
+  usual = doubts.typical(shop).usual else return false
+  level = doubts.median_sales(found.days.values()) else return false
+  match found.format.plan.unit {
+    :dirhams => level >= usual * 10
+    :fils => level * 10 <= usual
+  }
+}

@@ -1,0 +1,77 @@
+import ./helpers { bakery, confirm, date, day_first }
+
+// Accepts a file by the folders in `path`, and describes the figures or the question.
+fn accepted(text: Str, path: Str = "", shop: Ledger = Ledger.new()) -> Text {
+  given = answers.parse(path.split('/').filter(name => name != "")) else panic("those are answers")
+  found = resolve(sheet.parse(text), given, shop, date("2027-06-03")) catch e {
+    return match e {
+      Unreadable(problem) => problem.why
+      Question(question) => question.choices.map(choice => choice.folders().join("/")).join(" or ")
+    }
+  }
+
+  found.days.map((day, fils) => "{day}={fils}").join(" ")
+}
+
+const any_order = "day-first or month-first or year-first"
+
+test "a plain first file needs no answers" {
+  expect accepted("Receipt No,Date,Qty,Sales\n71,31/05/2027,2,12.50\n") == "2027-05-31=1250"
+  expect accepted("2027-05-31;12,50\n") == "2027-05-31=1250"
+  expect accepted("Date,Sales (fils)\n2027-05-31,1250\n") == "2027-05-31=1250"
+  expect accepted("Date,Sales\n2027-05-31,AED 1250\n") == "2027-05-31=125000"
+}
+
+test "acceptance alone doesn't settle a date with two readings" {
+  text = "Date,Sales\n02/06/2027,12.50\n"
+  expect accepted(text) == any_order
+  expect accepted(text, "day-first") == "2027-06-02=1250"
+  expect accepted(text, "month-first") == "2027-02-06=1250"
+}
+
+test "an open column, unit or mark is asked about" {
+  expect accepted("Date,Net,Gross\n2027-05-31,10.00,10.50\n")
+    == "amount-column-2 or amount-column-3"
+  expect accepted("Sold,Sent,Net\n2027-05-30,2027-05-31,1.00\n") == "date-column-1 or date-column-2"
+  expect accepted("Date,Sales\n2027-05-31,{each("1250", "\"1,250\"")}\n") == "dirhams or fils"
+  expect accepted("Date;AED\n2027-05-31;1.250\n") == "decimal-point or decimal-comma"
+  expect accepted(
+    "Date;Net;Gross\n02/06/2027;1;1.250\n",
+    "amount-column-3/day-first/decimal-comma/fils",
+  ) == "2027-06-02=1250"
+}
+
+test "an answer can't force a reading that the file doesn't have" {
+  expect accepted("Date,Sales\n31/05/2027,1.00\n", "month-first").ends_with("month-first date.")
+  expect accepted("Date,Sales\n31/05/2027,1.50\n", "fils").contains("whole number of fils")
+  expect accepted("Date,Sales\n31/05/2027,1.50\n", "amount-column-3") == "It has no column 3."
+  expect accepted("Date,Sales\nsoon,1.50\n") == "Line 2 has no date."
+  expect accepted("Date,Sales\n31/05/2027,none\n") == "Line 2 has no amount."
+}
+
+test "what hasn't changed carries over to a new layout" {
+  expect accepted("VAT;Sales;Date\n50;1000;02/06/2027\n", shop: bakery()) == "2027-06-02=100000"
+  expect accepted("Date;Sales\n02/06/2027;1.000,50\n", shop: bakery()) == "2027-06-02=100050"
+}
+
+test "the old order doesn't carry over to dates that have changed" {
+  changed = each("Date,Sales\n06/02/2027", "Date,Sales\n02-06-2027", "Day,Sales\n02/06/2027")
+  expect accepted("{changed},1000.00\n", shop: bakery()) == any_order
+  expect accepted("Date,Sales\n05/31/2027,1000.00\n", shop: bakery()) == "2027-05-31=100000"
+}
+
+test "a hundredfold day is asked about, and a merely good or bad one isn't" {
+  text = "Date,Sales\n02/06/2027,{each("105000", "105000.00")}\n"
+  expect accepted(text, shop: bakery()) == "dirhams or fils"
+  expect accepted(text, "fils", bakery()) == "2027-06-02=105000"
+  expect accepted(text, "dirhams", bakery()) == "2027-06-02=10500000"
+  expect accepted("Date,Sales\n02/06/2027,8000\n", shop: bakery()) == "2027-06-02=800000"
+  expect accepted("Date,Sales\n02/06/2027,10\n", shop: bakery()) == "2027-06-02=1000"
+}
+
+test "a shop that leaves fils is asked about" {
+  var shop = Ledger.new()
+  confirm(edit shop, "Date,Sales\n01/06/2027,100000\n", Plan { ..day_first, unit: :fils })
+  expect accepted("Date,Sales\n02/06/2027,{each("1000", "1000.50")}\n", shop: shop)
+    == "dirhams or fils"
+}

@@ -1,0 +1,56 @@
+// What the operator says about a file, by the folder below accept/ that it's dragged into. Folders
+// nest, as in accept/day-first/fils.
+import ./dates { Order }
+import ./money { Mark, Unit }
+
+pub data Answers {
+  date_column: Size? = none,  // These count from 0, and their folders' names count from 1.
+  amount_column: Size? = none,
+  order: Order? = none,
+  mark: Mark? = none,
+  unit: Unit? = none,
+}
+
+pub fn Answers.folders(self) -> List<Text> {
+  var names = List<Text>()
+  if @date_column is some(column) { names.push("date-column-{column + 1}") }
+  if @amount_column is some(column) { names.push("amount-column-{column + 1}") }
+  if @order is some(order) { names.push(copy order.label) }
+  if @mark is some(mark) { names.push("decimal-{mark.name}") }
+  if @unit is some(unit) { names.push(copy unit.name) }
+  names
+}
+
+// The folder for these answers, below the top one.
+pub fn Answers.path(self) -> Text { (["accept"] + @folders()).join("/") }
+
+// Returns none if a name isn't an answer, or answers the same question as another.
+pub fn parse(folders: [Str]) -> Answers? {
+  var answers = Answers {}
+  for name in folders {
+    if name.strip_prefix("date-column-") is some(number) {
+      answers.date_column = try parse_column(number)
+    } else if name.strip_prefix("amount-column-") is some(number) {
+      answers.amount_column = try parse_column(number)
+    } else if name.strip_prefix("decimal-") is some(mark) {
+      answers.mark = try Mark.from_name(mark)
+    } else if Unit.from_name(name) is some(unit) {
+      answers.unit = unit
+    } else {
+      answers.order = try Order.all.first_where(order => order.label == name)
+    }
+  }
+
+  if answers.folders().size == folders.size { answers } else { none }
+}
+
+fn parse_column(number: Str) -> Size? { Size.of((try number.parse_digits(10)) - 1) }
+
+test "answers are read back from their folders" (answers: Answers) {
+  names = answers.folders()
+  expect parse(names.map(name => name[..])) == answers
+}
+
+expect parse(["fils", "day-first"])?.path() == "accept/day-first/fils"
+expect parse(["day-first", "month-first"]) is none
+expect parse(["later"]) is none and parse(["amount-column-0"]) is none
