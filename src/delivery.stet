@@ -1,0 +1,45 @@
+// One upload. Its file's name says all that's known about it, as in
+// bakery~000012~2027-01-07~sales.csv, so it can be dragged anywhere and still be recognized.
+import time { Date }
+
+// With these sizes, a file's name stays well inside Linux's 255 bytes.
+const max_shop_bytes = 100
+const kept_name_bytes = 80
+
+pub data Delivery { shop: Text, number: Int, arrived: Date }
+
+pub fn is_shop_name(name: Str) -> Bool {
+  1 <= name.size <= max_shop_bytes and not name.has('~') and not is_temporary(name)
+}
+
+// Programs often give a file such a name until it's complete.
+pub fn is_temporary(name: Str) -> Bool {
+  name.starts_with(".") or ["~", ".part", ".filepart", ".tmp"].any(end => name.ends_with(end))
+}
+
+pub fn Delivery.file_name(self, uploaded_as: Str) -> Text {
+  "{@shop}~{@number.zero_pad(6)}~{@arrived}~{uploaded_as.last_bytes(kept_name_bytes)}"
+}
+
+pub fn Delivery.note_name(self) -> Text { "{@shop}~{@number.zero_pad(6)}.why.txt" }
+
+pub fn is_note(name: Str) -> Bool { name.count("~") == 1 and name.ends_with(".why.txt") }
+
+pub fn parse(file_name: Str) -> Delivery? {
+  [shop, number, arrived, _, ..] = file_name.split('~').list() else return none
+  if not is_shop_name(shop) { return none }
+  Delivery { shop, number: try number.parse_digits(10), arrived: try Date.parse(arrived) }
+}
+
+test "a delivery is known by its name, whatever the upload was called" (
+  number: u32,
+  arrived: Date,
+  uploaded_as: Text,
+) {
+  delivery = Delivery { shop: "H&M", number, arrived }
+  name = delivery.file_name(uploaded_as + each("", ".why.txt"))
+  expect parse(name) == delivery and not is_note(name)
+  expect parse(delivery.note_name()) is none and is_note(delivery.note_name())
+}
+
+expect parse("sales.csv") is none and parse("..~1~2027-01-07~a") is none

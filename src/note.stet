@@ -1,0 +1,104 @@
+// The note that's kept beside a held file. It says why the file is held, and shows what each way of
+// accepting it would put in the table.
+import ./accept { Question }
+import ./answers { Answers }
+import ./delivery { Delivery }
+import ./ledger { Ledger }
+import ./reading { Reading }
+import ./sheet { Sheet, Unreadable, quote }
+import ./money
+
+// A file with many columns has too many readings to try or to list.
+const max_trials = 24
+const days_shown = 5
+
+// `folders` are those that the text tells the operator to drag the file into.
+pub data Note { text: Text, folders: List<Text> }
+
+// `file` is none if it couldn't be split into rows.
+pub fn write(upload: Delivery, reasons: [Text], file: read Sheet?, shop: Ledger) -> Note {
+  var text = "Delivery {upload.number} from {quote(upload.shop)} arrived on {upload.arrived}.\n\n"
+  text.add("Why it's held:\n")
+  for reason in reasons { text.add("- {reason}\n") }
+
+  outlook = if file is some(rows) { explore(rows, upload, shop) } else { Outlook {} }
+  for question in outlook.questions.filter(question => not reasons.has(question)) {
+    text.add("- {question}\n")
+  }
+
+  if outlook.choices.is_empty() and not outlook.is_partial {
+    if outlook.obstacle is some(why) and not reasons.has(why) { text.add("- {why}\n") }
+    text.add("\nIt can't be accepted as it is. Ask the shop to send it again.\n")
+    return Note { text, folders: [] }
+  }
+
+  text.add("\nTo accept it, drag it into the folder whose figures are right:\n")
+  for (given, found) in outlook.choices {
+    text.add("\n{given.path()}/\n{preview(found, upload, shop)}")
+  }
+
+  if outlook.is_partial {
+    text.add("\nIt has more readings. To choose one, make a folder such as ")
+    text.add("accept/date-column-1/amount-column-2/.\n")
+  }
+
+  Note { text, folders: outlook.choices.map(((given, _)) => given.path()) }
+}
+
+data Outlook {
+  choices: List<(Answers, Reading)> = [],
+  questions: List<Text> = [],
+  obstacle: Text? = none,  // Why the first reading that failed did so.
+  is_partial: Bool = false,
+}
+
+// Tries accepting the file, with each answer to each question that comes up.
+fn explore(file: Sheet, upload: Delivery, shop: Ledger) -> Outlook {
+  var outlook = Outlook {}, untried: List<Answers> = [Answers {}]
+  for _ in 0..max_trials {
+    given = untried.pop() else break
+    found = accept.resolve(file, given, shop, upload.arrived) catch e {
+      match e {
+        Unreadable(problem) => if outlook.obstacle is none { outlook.obstacle = problem.why }
+        Question(question) => {
+          _ = outlook.questions.push_unique(question.why)
+          untried.append(question.choices.reversed())
+        }
+      }
+
+      continue
+    }
+
+    outlook.choices.push((given, found))
+  }
+
+  outlook.is_partial = not untried.is_empty()
+  outlook
+}
+
+fn preview(found: Reading, upload: Delivery, shop: Ledger) -> Text {
+  plan = found.format.plan
+  var text = "  Dates are in {column_label(found.format.names, plan.date_column)}, "
+  text.add("and {plan.unit.name} in {column_label(found.format.names, plan.amount_column)}.\n")
+  days = found.days.keys().sorted()
+  for day in days.first_items(days_shown) {
+    effect = match shop.days.get(day) {
+      some(was) if was.delivery > upload.number =>
+        ", not used, since delivery {was.delivery} is later"
+      some(was) => ", in place of {money.show(was.fils)}"
+      none => ""
+    }
+
+    text.add("  {day}  {money.show(found.days[day])}{effect}\n")
+  }
+
+  if days.size > days_shown {
+    text.add("  and {days.size - days_shown} more, up to {days[days.size - 1]}\n")
+  }
+
+  text
+}
+
+fn column_label(names: [Text], column: Size) -> Text {
+  if names[column].is_empty() { "column {column + 1}" } else { quote(names[column]) }
+}
