@@ -5,20 +5,25 @@ import io
 import system
 import tasks
 import unix
+import ./accept { Question }
+import ./answers { Answers }
 import ./dates
 import ./delivery { Delivery }
 import ./judge
 import ./ledger { Ledger }
 import ./note
+import ./reading { Reading }
 import ./sheet { Sheet, Unreadable }
 import ./site { Site }
+import ./sales_table
 
 pub data Options { max_bytes: Size }
 
 pub type Intake {
   site: Site,
   options: Options,
-  ledgers: Map<Text, Ledger>,  // These are as they were last saved.
+  ledgers: Map<Text, Ledger>,   // These are as they were last saved.
+  is_table_stale: Bool = true,  // An earlier run may have stopped before it wrote the table.
   // A complaint is logged once for as long as it lasts, and not in every pass.
   complaints: Set<Text> = Set(),
   earlier_complaints: Set<Text> = Set(),
@@ -35,7 +40,15 @@ pub fn Intake.run_pass(edit self) {
   @has_failed = false
   @site.make_folders() catch e { @report(e) }
   @resume_working() catch e { @report(e) }
+  @take_acceptances([]) catch e { @report(e) }
   @take_all_uploads() catch e { @report(e) }
+  @publish() catch e { @report(e) }
+}
+
+fn Intake.publish(edit self) {
+  if not @is_table_stale { return }
+  @site.top.save("sales.csv", sales_table.write(@ledgers))
+  @is_table_stale = false
 }
 
 fn Intake.complain(edit self, message: LogLine) {
@@ -108,7 +121,7 @@ fn Intake.files_by_arrival(edit self, folder: Str) -> List<(Text, unix.Metadata)
     metadata = file_details.metadata_in(@site.top, path) else continue
     if metadata.kind is :file {
       files.push((name, metadata))
-    } else {
+    } else if metadata.kind is not :folder or folder.starts_with("inbox/") {
       @complain("{path} is ignored: it isn't a regular file")
     }
   }
@@ -128,21 +141,95 @@ fn Intake.read_sheet(self, path: Str) -> Sheet {
   sheet.parse(contents)
 }
 
-// Judges a delivery that nobody has accepted.
+// Judges a delivery that no person has accepted.
 fn Intake.review(edit self, folder: Str, name: Str, upload: Delivery) {
+  if @is_accepted(upload) { return @archive(folder, name, upload) }
   file = @read_sheet("{folder}/{name}") catch Unreadable(problem) {
     return @hold(folder, name, upload, [problem.why], none)
   }
 
-  if judge.judge(file, @ledger_of(upload.shop), upload.arrived) is :doubtful(reasons) {
-    @hold(folder, name, upload, reasons, file)
+  match judge.judge(file, @ledger_of(upload.shop), upload.arrived) {
+    :doubtful(reasons) => @hold(folder, name, upload, reasons, file)
+    :fits(found) => {
+      @post(upload, found, by_person: false)
+      Log.line("converted {name}")
+      @archive(folder, name, upload)
+    }
   }
+}
+
+// Deals with the files in one folder below accept/, and in the folders inside it.
+fn Intake.take_acceptances(edit self, below: [Text]) {
+  folder = (["accept"] + below).join("/")
+  given = answers.parse(below.map(name => name[..]))
+    else return @complain("{folder} is ignored: it isn't named for an answer")
+  for entry in @site.top.list(folder) {
+    if entry.stat.kind is :folder {
+      @take_acceptances(below + [entry.name]) catch e { @report(e) }
+    }
+  }
+
+  for (name, _) in @files_by_arrival(folder) {
+    if @recognize(name) is some(upload) {
+      @accept_file(folder, name, upload, given) catch e { @report(e) }
+    } else if delivery.is_note(name) {
+      @site.top.remove("{folder}/{name}")  // It was dragged along with its file.
+    } else {
+      @complain("{folder}/{name} is ignored: it hasn't the name of a held file")
+    }
+  }
+}
+
+fn Intake.accept_file(edit self, folder: Str, name: Str, upload: Delivery, given: Answers) {
+  file = @read_sheet("{folder}/{name}") catch Unreadable(problem) {
+    return @send_back(folder, name, upload, problem.why, none)
+  }
+
+  found = accept.resolve(file, given, @ledger_of(upload.shop), upload.arrived) catch e {
+    why = match e {
+      Unreadable(problem) => problem.why
+      Question(question) => question.why
+    }
+
+    return @send_back(folder, name, upload, why, file)
+  }
+
+  @post(upload, found, by_person: true)
+  Log.line("accepted {name}")
+  @archive(folder, name, upload)
+}
+
+// Returns a file that couldn't be accepted to where it came from.
+fn Intake.send_back(self, folder: Str, name: Str, upload: Delivery, why: Str, file: read Sheet?) {
+  if @is_accepted(upload) {
+    Log.line("{name} keeps its earlier reading: {system.unquoted_line(why)}")
+    @archive(folder, name, upload)
+  } else {
+    @hold(folder, name, upload, ["It came back from {folder}/. {why}"], file)
+  }
+}
+
+fn Intake.is_accepted(self, upload: Delivery) -> Bool {
+  @ledgers.get(upload.shop) is some(shop) and shop.accepted.has(upload.number)
+}
+
+fn Intake.post(edit self, upload: Delivery, found: Reading, by_person: Bool) {
+  var shop = @ledger_of(upload.shop)
+  shop.post(upload.number, found, by_person)
+  @save(upload.shop, shop)
+  @is_table_stale = true
+}
+
+fn Intake.archive(self, folder: Str, name: Str, upload: Delivery) {
+  note_path = "held/{upload.shop}/{upload.note_name()}"
+  if @site.top.exists(note_path) { @site.top.remove(note_path) }
+  @site.move("{folder}/{name}", "archive/{upload.shop}", name)
 }
 
 fn Intake.hold(self, folder: Str, name: Str, upload: Delivery, reasons: [Text], file: read Sheet?) {
   held = "held/{upload.shop}"
   written = note.write(upload, reasons, file, @ledger_of(upload.shop))
-  @site.top.make_folders(held)
+  for needed in written.folders + [held] { @site.top.make_folders(needed) }
   @site.top.save("{held}/{upload.note_name()}", written.text)
   @site.move("{folder}/{name}", held, name)
   Log.line("held {name}: {system.unquoted_line(reasons.join(" "))}")

@@ -1,6 +1,7 @@
 // sales-intake once FOLDER
 //
-// Takes shops' sales files from FOLDER/inbox, and holds those that don't fit their shop's profile.
+// Takes shops' sales files from FOLDER/inbox. Those that fit their shop's profile go into
+// FOLDER/sales.csv, and the others are held until someone drags them into FOLDER/accept.
 import cli
 import io
 import ./intake { Intake }

@@ -1,5 +1,6 @@
 // These tests run the real main on a simulated machine, whose date is 1 March 2027.
 import file_details
+import io
 import server/scenarios { CommandResult, main_host, read_file, run_command, wait, write_file }
 
 fn with_mall(scene: fn()) { scenarios.run(main, autostart: false, scene) }
@@ -80,5 +81,121 @@ test "a damaged ledger stops the program, and isn't overwritten" with scenarios 
     ran = run_command("once mall")
     expect ran.exit_code == 1 and ran.stderr.contains("state/cafe.json is damaged")
     expect read_file("mall/state/cafe.json") == "\{" and files_in("inbox") == ["cafe/sales.csv"]
+  })
+}
+
+fn path_of(stage: Str, shop: Str, number: Int) -> Text? {
+  prefix = "{shop}/{shop}~{number.zero_pad(6)}~"
+  files_in(stage).first_where(path => path.starts_with(prefix)).map(path => "{stage}/{path}")
+}
+
+// Moves a delivery as the operator would.
+fn drag(shop: Str, number: Int, into: Str, stage: Str = "held") {
+  from = path_of(stage, shop, number) else panic("{shop} has no delivery {number} in {stage}")
+  name = from.cut_last('/').1 else panic("it's in a folder")
+  main_host().run_function(() => {
+    {
+      mall = io.Folder.open_to_edit("mall")
+      mall.make_folders(into)
+      mall.rename(from, "{into}/{name}")
+    } catch e {
+      panic("{e}")
+    }
+  })
+
+  wait(1s)
+}
+
+// The table's rows, without its header.
+fn rows() -> List<Text> {
+  text = read_file("mall/sales.csv") else ""
+  lines = text.lines().map(line => copy line)
+  expect lines.first() == "shop,date,amount_fils,delivery"
+  copy lines[1..]
+}
+
+// Gives the cafe a profile: day-first, and about 1,000 dirhams a day.
+fn open_cafe() {
+  upload("cafe/sales.csv", "Date,Sales\n20/02/2027,1000.00\n")
+  _ = once()
+  drag("cafe", 1, "accept")
+  _ = once()
+}
+
+test "after an acceptance, files that fit are converted, and a resent day is replaced"
+    with scenarios {
+  with_mall(() => {
+    open_cafe()
+    upload("cafe/sales.csv", "Date,Sales\n21/02/2027,600.10\n21/02/2027,600.20\n12/02/2027,900\n")
+    upload("cafe/again.csv", "Date,Sales\n20/02/2027,1100.00\n")
+    _ = once()
+    expect rows()
+      == ["cafe,2027-02-12,90000,2", "cafe,2027-02-20,110000,3", "cafe,2027-02-21,120030,2"]
+    expect files_in("held").is_empty() and files_in("archive").size == 3
+  })
+}
+
+test "an ambiguous file comes back until its order is given" with scenarios {
+  with_mall(() => {
+    upload("cafe/sales.csv", "Date,Sales\n02/01/2027,1000.00\n")
+    _ = once()
+    drag("cafe", 1, "accept")
+    _ = once()
+    expect rows().is_empty() and note_of("cafe", 1).contains("It came back from accept/. Its dates")
+    drag("cafe", 1, "accept/month-first")
+    _ = once()
+    expect rows() == ["cafe,2027-02-01,100000,1"]
+  })
+}
+
+test "held files teach the profile nothing, however many there are" with scenarios {
+  with_mall(() => {
+    open_cafe()
+    for day in 21..=25 {
+      upload("cafe/{day}.csv", "Date,Sales\n{day}/02/2027,100000\n")
+    }
+
+    upload("cafe/26.csv", "Date,Sales\n26/02/2027,950.00\n")
+    expect once().count("held") == 5
+    expect rows() == ["cafe,2027-02-20,100000,1", "cafe,2027-02-26,95000,7"]
+  })
+}
+
+test "an old file that's accepted late doesn't overwrite a resend" with scenarios {
+  with_mall(() => {
+    open_cafe()
+    upload("cafe/a.csv", "Date,Sales\n21/02/2027,7000.00\n22/02/2027,800.00\n")
+    upload("cafe/b.csv", "Date,Sales\n21/02/2027,700.00\n")
+    _ = once()
+    drag("cafe", 2, "accept")
+    _ = once()
+    expect rows()[1..] == ["cafe,2027-02-21,70000,3", "cafe,2027-02-22,80000,2"]
+  })
+}
+
+test "a mistaken acceptance is corrected from the archive" with scenarios {
+  with_mall(() => {
+    upload("cafe/sales.csv", "Date,Sales\n02/01/2027,1000.00\n")
+    _ = once()
+    drag("cafe", 1, "accept/day-first")
+    _ = once()
+    drag("cafe", 1, "accept/year-first", "archive")
+    expect once().contains("keeps its earlier reading") and rows() == ["cafe,2027-01-02,100000,1"]
+    drag("cafe", 1, "accept/month-first", "archive")
+    _ = once()
+    expect rows() == ["cafe,2027-02-01,100000,1"] and files_in("archive").size == 1
+  })
+}
+
+test "only a held file in a folder that's an answer is accepted" with scenarios {
+  with_mall(() => {
+    upload("cafe/sales.csv", "Date,Sales\n20/02/2027,1000.00\n")
+    _ = once()
+    drag("cafe", 1, "accept/later")
+    for name in ["sales.csv", "cafe~000002~2027-03-01~a.csv", "cafe~000001.why.txt"] {
+      write_file("mall/accept/{name}", "Date,Sales\n20/02/2027,1000.00\n")
+    }
+
+    expect once().count("is ignored") == 3 and files_in("accept").size == 3 and rows().is_empty()
   })
 }

@@ -22,12 +22,12 @@ pub fn write(upload: Delivery, reasons: [Text], file: read Sheet?, shop: Ledger)
   for reason in reasons { text.add("- {reason}\n") }
 
   outlook = if file is some(rows) { explore(rows, upload, shop) } else { Outlook {} }
-  for question in outlook.questions.filter(question => not reasons.has(question)) {
+  for question in outlook.questions.filter(question => not is_given(question, reasons)) {
     text.add("- {question}\n")
   }
 
   if outlook.choices.is_empty() and not outlook.is_partial {
-    if outlook.obstacle is some(why) and not reasons.has(why) { text.add("- {why}\n") }
+    if outlook.obstacle is some(why) and not is_given(why, reasons) { text.add("- {why}\n") }
     text.add("\nIt can't be accepted as it is. Ask the shop to send it again.\n")
     return Note { text, folders: [] }
   }
@@ -44,6 +44,8 @@ pub fn write(upload: Delivery, reasons: [Text], file: read Sheet?, shop: Ledger)
 
   Note { text, folders: outlook.choices.map(((given, _)) => given.path()) }
 }
+
+fn is_given(why: Str, reasons: [Text]) -> Bool { reasons.any(reason => reason.ends_with(why)) }
 
 data Outlook {
   choices: List<(Answers, Reading)> = [],

@@ -14,7 +14,7 @@ pub fn Site.open(path: Path) -> Site { Site { top: io.Folder.open_or_create(path
 
 // Someone may remove an empty folder at any time, so this is called often.
 pub fn Site.make_folders(self) {
-  for folder in ["inbox", "working", "held", "archive", "state"] {
+  for folder in ["inbox", "working", "held", "accept", "archive", "state"] {
     if not @top.exists(folder) { @top.make_folders(folder) }
   }
 }
