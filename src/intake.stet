@@ -36,11 +36,19 @@ pub fn Intake.new(take home: Site, options: Options) -> Intake {
 }
 
 pub fn Intake.run_pass(edit self) {
+  // A profile and its figures only change for a file that fits, or one that's in accept/.
+  claim never uses Ledger.post except [Intake.review, Intake.accept_file]
+  claim never uses Intake.accept_file except [Intake.take_acceptances]
+
   @earlier_complaints = replace(edit @complaints, Set())
   @has_failed = false
   @site.make_folders() catch e { @report(e) }
   @resume_working() catch e { @report(e) }
   @take_acceptances([]) catch e { @report(e) }
+  for shop in @ledgers.keys() {
+    @reopen(shop) catch e { @report(e) }
+  }
+
   @take_all_uploads() catch e { @report(e) }
   @publish() catch e { @report(e) }
 }
@@ -143,6 +151,12 @@ fn Intake.read_sheet(self, path: Str) -> Sheet {
 
 // Judges a delivery that no person has accepted.
 fn Intake.review(edit self, folder: Str, name: Str, upload: Delivery) {
+  claim before Ledger.post(_, number, posted, by_person) {
+    last judge.judge returned :fits(posted) and number == upload.number and not by_person
+  }
+
+  claim if judge.judge returned :doubtful(_) { Site.save_ledger never called }
+
   if @is_accepted(upload) { return @archive(folder, name, upload) }
   file = @read_sheet("{folder}/{name}") catch Unreadable(problem) {
     return @hold(folder, name, upload, [problem.why], none)
@@ -156,6 +170,27 @@ fn Intake.review(edit self, folder: Str, name: Str, upload: Delivery) {
       @archive(folder, name, upload)
     }
   }
+}
+
+// Judges a shop's held files again, if a person has accepted one since they were last judged.
+fn Intake.reopen(edit self, shop: Str) {
+  if not @ledgers[shop].must_reopen { return }
+  folder = "held/{shop}"
+
+  // One that's let in may show the date order that an earlier one was waiting for.
+  loop {
+    accepted_before = @ledgers[shop].accepted.size
+    for name in @site.names(folder) {
+      upload = @recognize(name) else continue
+      if upload.shop == shop { @review(folder, name, upload) }
+    }
+
+    if @ledgers[shop].accepted.size == accepted_before { break }
+  }
+
+  var reopened = @ledger_of(shop)
+  reopened.finish_reopening()
+  @save(shop, reopened)
 }
 
 // Deals with the files in one folder below accept/, and in the folders inside it.
@@ -231,6 +266,7 @@ fn Intake.hold(self, folder: Str, name: Str, upload: Delivery, reasons: [Text], 
   written = note.write(upload, reasons, file, @ledger_of(upload.shop))
   for needed in written.folders + [held] { @site.top.make_folders(needed) }
   @site.top.save("{held}/{upload.note_name()}", written.text)
+  if folder == held { return }
   @site.move("{folder}/{name}", held, name)
   Log.line("held {name}: {system.unquoted_line(reasons.join(" "))}")
 }

@@ -199,3 +199,52 @@ test "only a held file in a folder that's an answer is accepted" with scenarios 
     expect once().count("is ignored") == 3 and files_in("accept").size == 3 and rows().is_empty()
   })
 }
+
+test "an acceptance reopens that shop's other held files, and no other shop's" with scenarios {
+  with_mall(() => {
+    open_cafe()
+    upload("cafe/a.csv", "Date;Sales\n21/02/2027;110000\n")
+    upload("cafe/b.csv", "Date;Sales\n22/02/2027;120000\n")
+    upload("cafe/c.csv", "Date|Sales\n23/02/2027|130000\n")
+    upload("toys/a.csv", "Date;Sales\n21/02/2027;110000\n")
+    _ = once()
+    drag("cafe", 3, "accept/fils")
+    _ = once()
+    expect rows()[1..] == ["cafe,2027-02-21,110000,2", "cafe,2027-02-22,120000,3"]
+    expect files_in("held").size == 4 and note_of("cafe", 4).contains("bars, and not by semicolons")
+  })
+}
+
+test "a reopened file can establish the order that an earlier one needs" with scenarios {
+  with_mall(() => {
+    for day in ["02/02", "12/02", "13/02"] { upload("cafe/{day[..2]}", "D,AED\n{day}/2027,900\n") }
+    _ = once()
+    drag("cafe", 1, "accept")
+    _ = once()
+    expect rows()
+      == ["cafe,2027-02-02,90000,1", "cafe,2027-02-12,90000,2", "cafe,2027-02-13,90000,3"]
+  })
+}
+
+test "a held file isn't let in by later uploads or a restart" with scenarios {
+  with_mall(() => {
+    open_cafe()
+    upload("cafe/a.csv", "Date,Sales\n21/02/2027,6000.00\n")
+    upload("cafe/b.csv", "Date,Sales\n22/02/2027,4000.00\n23/02/2027,4000.00\n")
+    _ = once()
+    _ = once()
+    expect path_of("held", "cafe", 2) is not none and rows().size == 3
+  })
+}
+
+test "a held file that was copied into accept/ is counted once" with scenarios {
+  with_mall(() => {
+    text = "Date,Sales\n20/02/2027,1000.00\n"
+    upload("cafe/a.csv", text)
+    _ = once()
+    write_file("mall/accept/cafe~000001~2027-03-01~a.csv", text)
+    _ = once()
+    expect rows() == ["cafe,2027-02-20,100000,1"]
+    expect files_in("held").is_empty() and files_in("archive").size == 2
+  })
+}
