@@ -13,26 +13,27 @@ import ./judge
 import ./ledger { Ledger }
 import ./note
 import ./reading { Reading }
+import ./settling { Readiness, Signs }
 import ./sheet { Sheet, Unreadable }
 import ./site { Site }
 import ./sales_table
 
-pub data Options { max_bytes: Size }
-
 pub type Intake {
   site: Site,
-  options: Options,
+  max_bytes: Size,
   ledgers: Map<Text, Ledger>,   // These are as they were last saved.
   is_table_stale: Bool = true,  // An earlier run may have stopped before it wrote the table.
   // A complaint is logged once for as long as it lasts, and not in every pass.
   complaints: Set<Text> = Set(),
   earlier_complaints: Set<Text> = Set(),
   pub readonly has_failed: Bool = false,  // Something in the last pass has to be tried again.
+  pub readonly next_due: Duration? = none,  // How soon a file that the last pass left may be ready.
+  finished: Set<Text> = Set(),  // The paths of files that were seen to be closed or renamed.
 }
 
-pub fn Intake.new(take home: Site, options: Options) -> Intake {
+pub fn Intake.new(take home: Site, max_bytes: Size) -> Intake {
   ledgers = home.load_ledgers()
-  Intake { site: home, options, ledgers }
+  Intake { site: home, max_bytes, ledgers }
 }
 
 pub fn Intake.run_pass(edit self) {
@@ -41,7 +42,7 @@ pub fn Intake.run_pass(edit self) {
   claim never uses Intake.accept_file except [Intake.take_acceptances]
 
   @earlier_complaints = replace(edit @complaints, Set())
-  @has_failed = false
+  (@has_failed, @next_due) = (false, none)
   @site.make_folders() catch e { @report(e) }
   @resume_working() catch e { @report(e) }
   @take_acceptances([]) catch e { @report(e) }
@@ -50,7 +51,32 @@ pub fn Intake.run_pass(edit self) {
   }
 
   @take_all_uploads() catch e { @report(e) }
-  @publish() catch e { @report(e) }
+  as_cleanup(() => @publish()) catch e { @report(e) }
+}
+
+// Keeps track of which files are complete, for when the system can't be asked.
+pub fn Intake.notice(edit self, path: Str, change: unix.Change) {
+  match change.kind {
+    :closed_after_write | :moved_here => if not change.was_listed { _ = @finished.add(path) }
+    :created | :written | :removed | :moved_away => _ = @finished.swap_remove(path)
+    :events_lost | :watch_ended => @finished.clear()
+    :metadata_changed | :unreadable => {}
+  }
+}
+
+// Returns none if the file is gone.
+fn Intake.readiness(edit self, path: Str) -> Readiness? {
+  metadata = try file_details.metadata_in(@site.top, path)
+  now = Clock.now()
+  state = settling.readiness(Signs {
+    since_changed: now - metadata.changed.moment(),
+    since_written: now - metadata.modified.moment(),
+    is_open: @site.top.is_open_for_writing(path),
+    was_finished: @finished.has(path),
+  })
+
+  if state is :wait(left) { @next_due = min(left, @next_due else left) }
+  state
 }
 
 fn Intake.publish(edit self) {
@@ -89,8 +115,13 @@ fn Intake.recognize(self, name: Str) -> Delivery? {
 fn Intake.resume_working(edit self) {
   for name in @site.names("working") {
     upload = @recognize(name) else continue
-    @review("working", name, upload) catch e { @report(e) }
+    @review_taken(name, upload) catch e { @report(e) }
   }
+}
+
+// A sender may have opened the file again just as it was taken. It's then left for a later pass.
+fn Intake.review_taken(edit self, name: Str, upload: Delivery) {
+  if @site.top.is_open_for_writing("working/{name}") != true { @review("working", name, upload) }
 }
 
 fn Intake.take_all_uploads(edit self) {
@@ -106,23 +137,32 @@ fn Intake.take_uploads(edit self, shop: Str) {
     return @complain("{folder} is ignored: it isn't a shop's folder")
   }
 
-  for (name, _) in @files_by_arrival(folder) {
-    var numbered = @ledger_of(shop)
-    upload = Delivery {
-      shop,
-      number: numbered.issue_number(),
-      arrived: dates.day_in_dubai(Clock.now()),
+  for name in @files_by_arrival(folder) {
+    match @readiness("{folder}/{name}") {
+      some(:ready) => @take_upload(shop, name)
+      some(:wait(_)) => return  // It may well be complete, so later files mustn't overtake it.
+      some(:still_open) => @complain("{folder}/{name} is still being written")
+      none => {}
     }
-
-    @save(shop, numbered)
-    new_name = upload.file_name(name)
-    @site.move("{folder}/{name}", "working", new_name)
-    @review("working", new_name, upload)
   }
 }
 
+fn Intake.take_upload(edit self, shop: Str, name: Str) {
+  var numbered = @ledger_of(shop)
+  number = numbered.issue_number()
+  @save(shop, numbered)
+
+  // The shop may have begun to send it again during that save. The number then goes unused.
+  path = "inbox/{shop}/{name}"
+  if @readiness(path) != :ready { return }
+  upload = Delivery { shop, number, arrived: dates.day_in_dubai(Clock.now()) }
+  new_name = upload.file_name(name)
+  @site.move(path, "working", new_name)
+  @review_taken(new_name, upload)
+}
+
 // A sender can set a file's modification time, but not the time of its last change.
-fn Intake.files_by_arrival(edit self, folder: Str) -> List<(Text, unix.Metadata)> {
+fn Intake.files_by_arrival(edit self, folder: Str) -> List<Text> {
   var files = List<(Text, unix.Metadata)>()
   for name in @site.names(folder) {
     path = "{folder}/{name}"
@@ -134,11 +174,11 @@ fn Intake.files_by_arrival(edit self, folder: Str) -> List<(Text, unix.Metadata)
     }
   }
 
-  files.sorted_by(((_, metadata)) => (metadata.changed, metadata.modified))
+  files.sorted_by(((_, metadata)) => (metadata.changed, metadata.modified)).map(((name, _)) => name)
 }
 
 fn Intake.read_sheet(self, path: Str) -> Sheet {
-  contents = @site.top.read(path, @options.max_bytes) catch e {
+  contents = @site.top.read(path, @max_bytes) catch e {
     match e.reason {
       :too_large => fail Unreadable { why: "It's larger than --max-megabytes allows." }
       :denied => fail Unreadable { why: "The watcher has no permission to read it." }
@@ -204,7 +244,8 @@ fn Intake.take_acceptances(edit self, below: [Text]) {
     }
   }
 
-  for (name, _) in @files_by_arrival(folder) {
+  for name in @files_by_arrival(folder) {
+    if @readiness("{folder}/{name}") != :ready { continue }
     if @recognize(name) is some(upload) {
       @accept_file(folder, name, upload, given) catch e { @report(e) }
     } else if delivery.is_note(name) {

@@ -1,11 +1,14 @@
-// sales-intake once FOLDER
+// sales-intake (watch | once) FOLDER
 //
 // Takes shops' sales files from FOLDER/inbox. Those that fit their shop's profile go into
 // FOLDER/sales.csv, and the others are held until someone drags them into FOLDER/accept.
 import cli
 import io
+import sockets
+import tasks
 import ./intake { Intake }
 import ./site { DamagedLedger, Site }
+import ./watcher
 
 // Converts shops' daily sales files to one table, and holds those that have changed shape.
 data Options {
@@ -14,13 +17,14 @@ data Options {
 }
 
 type Command =
-  | once(folder: cli.File)  // deal with the files that are waiting, and exit
+  | watch(folder: cli.File)  // deal with files as they arrive
+  | once(folder: cli.File)   // deal with the files that are waiting, and exit
 
 type Megabytes = Int where 1 <= it <= 1_000_000
 
 Options is cli.Cli { command as "COMMAND" }
 
-fn run_once(path: Path, options: intake.Options) -> u8 {
+fn with_intake<E>(path: Path, options: Options, run: fn(edit Intake) fails E) -> u8 {
   home = Site.open(path)
 
   // The system releases the lock however this process ends.
@@ -29,21 +33,32 @@ fn run_once(path: Path, options: intake.Options) -> u8 {
   }
 
   home.recover(path)
-  var work = Intake.new(home, options)
-  work.run_pass()
+  var work = Intake.new(home, max_bytes: options.max_megabytes * 1_000_000)
+  run(edit work)
   if work.has_failed { 1 } else { 0 }
+}
+
+fn dispatch(options: Options) -> u8 {
+  match options.command {
+    :watch(folder) =>
+      with_intake(folder.path(), options, (edit work) => watcher.watch(edit work, folder.path()))
+    :once(folder) => with_intake(folder.path(), options, (edit work) => watcher.run_once(edit work))
+  }
 }
 
 fn main() -> u8 {
   options = cli.read<Options>("sales-intake") catch e { return cli.report(e) }
-  limits = intake.Options { max_bytes: options.max_megabytes * 1_000_000 }
-  match options.command {
-    :once(folder) => run_once(folder.path(), limits)
-  } catch e {
-    match e {
-      io.Error(failure) => io.report(1, "sales-intake: {failure}")
-      DamagedLedger(damage) =>
-        io.report(1, "sales-intake: state/{damage.name} is damaged: {damage.why}")
+  (exit_code, received) = sockets.until_signal([:int, :term, :hup], 10s, () => {
+    dispatch(options) catch e {
+      if tasks.is_canceled() { return 1 }  // A signal makes file calls fail, which isn't news.
+      match e {
+        io.Error(failure) => io.report(1, "sales-intake: {failure}")
+        DamagedLedger(damage) =>
+          io.report(1, "sales-intake: state/{damage.name} is damaged: {damage.why}")
+      }
     }
-  }
+  })
+
+  if received is some(signal) { Signals.exit_with_signal(signal) }
+  exit_code
 }

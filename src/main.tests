@@ -1,7 +1,10 @@
 // These tests run the real main on a simulated machine, whose date is 1 March 2027.
 import file_details
 import io
-import server/scenarios { CommandResult, main_host, read_file, run_command, wait, write_file }
+import tasks
+import server/scenarios {
+  CommandResult, main_host, read_file, remove_file, run_command, start_command, wait, write_file,
+}
 
 fn with_mall(scene: fn()) { scenarios.run(main, autostart: false, scene) }
 
@@ -246,5 +249,52 @@ test "a held file that was copied into accept/ is counted once" with scenarios {
     _ = once()
     expect rows() == ["cafe,2027-02-20,100000,1"]
     expect files_in("held").is_empty() and files_in("archive").size == 2
+  })
+}
+
+test "the watcher deals with uploads and drags as they happen, until it's stopped" with scenarios {
+  with_mall(() => {
+    process = start_command("watch mall")
+    wait(5s)
+    upload("cafe/a.csv", "Date,Sales\n20/02/2027,1000.00\n")
+    upload("stray.csv", "")
+    wait(4s)
+    drag("cafe", 1, "accept")
+    wait(4s)
+    expect rows() == ["cafe,2027-02-20,100000,1"]
+    wait(5m)
+    expect process.stderr().count("stray.csv") == 1
+    expect run_command("once mall")
+      == CommandResult { exit_code: 1, stderr: "sales-intake: another copy is using mall\n" }
+    process.signal(:term)
+    expect process.wait_for_exit(5s) == 143
+  })
+}
+
+test "shops that upload at the same time each end with their last figure" with scenarios {
+  with_mall(() => {
+    _ = start_command("watch mall")
+    _ = tasks.map_index(3, shop => upload("s{shop}/first", "D,AED\n2027-02-20,1000\n"))
+    wait(5s)
+    _ = tasks.map_index(3, shop => {
+      drag("s{shop}", 1, "accept")
+      for turn in 1..=4 {
+        upload("s{shop}/{9 - turn}", "D,AED\n2027-02-20,1{shop}0{turn}\n")
+      }
+    })
+
+    wait(5s)
+    expect rows() == ["s0,2027-02-20,100400,5", "s1,2027-02-20,110400,5", "s2,2027-02-20,120400,5"]
+  })
+}
+
+test "one shop's trouble doesn't stop the others, and is tried again" with scenarios {
+  with_mall(() => {
+    write_file("mall/held/cafe", "This is in the way of a folder.")
+    for shop in ["cafe", "toys"] { upload("{shop}/a.csv", "Date,Sales\n20/02/2027,1.00\n") }
+    expect run_command("once mall").exit_code == 1 and path_of("held", "toys", 1) is not none
+    remove_file("mall/held/cafe")
+    _ = once()
+    expect path_of("held", "cafe", 1) is not none
   })
 }
