@@ -42,7 +42,12 @@ pub fn Intake.run_pass(edit self) {
   claim never uses Intake.accept_file except [Intake.take_acceptances]
 
   @earlier_complaints = replace(edit @complaints, Set())
-  (@has_failed, @next_due) = (false, none)
+  @next_due = none
+  if @has_failed {
+    @site.sync_folders() catch e { return @report(e) }
+  }
+
+  @has_failed = false
   @site.make_folders() catch e { @report(e) }
   @resume_working() catch e { @report(e) }
   @take_acceptances([]) catch e { @report(e) }
@@ -115,8 +120,17 @@ fn Intake.recognize(self, name: Str) -> Delivery? {
 fn Intake.resume_working(edit self) {
   for name in @site.names("working") {
     upload = @recognize(name) else continue
-    @review_taken(name, upload) catch e { @report(e) }
+    @resume(name, upload) catch e { @report(e) }
   }
+}
+
+fn Intake.resume(edit self, name: Str, upload: Delivery) {
+  for uploaded_as in @site.names("inbox/{upload.shop}") {
+    path = "inbox/{upload.shop}/{uploaded_as}"
+    if @site.is_same_file(path, "working/{name}") { @site.top.remove(path) }
+  }
+
+  @review_taken(name, upload)
 }
 
 // A sender may have opened the file again just as it was taken. It's then left for a later pass.

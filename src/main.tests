@@ -3,7 +3,8 @@ import file_details
 import io
 import tasks
 import server/scenarios {
-  CommandResult, main_host, read_file, remove_file, run_command, start_command, wait, write_file,
+  CommandResult, main_host, power_loss, read_file, remove_file, run_command, start_command, wait,
+  write_file,
 }
 
 fn with_mall(scene: fn()) { scenarios.run(main, autostart: false, scene) }
@@ -296,5 +297,50 @@ test "one shop's trouble doesn't stop the others, and is tried again" with scena
     remove_file("mall/held/cafe")
     _ = once()
     expect path_of("held", "cafe", 1) is not none
+  })
+}
+
+// The contents of the deliveries below a folder.
+fn deliveries_in(folder: Str) -> List<Text> {
+  paths = files_in(folder).filter(path => path.ends_with(".csv") and not path.contains("/."))
+  paths.map(path => read_file("mall/{folder}/{path}") else "").sorted()
+}
+
+// A failure can leave a number unused, so this drops the delivery column.
+fn figures() -> List<Text> { rows().map(row => copy row.cut_last(',').0) }
+
+test "whatever fails during intake, each upload ends in one place and counts once" with scenarios {
+  set_time_limit(120s)
+  with_mall(() => {
+    open_cafe()
+    sent = ["Date,Sales\n21/02/2027,800.00\n", "Date,Sales\n21/02/2027,900.00\n", "Date;Sales\n"]
+    for index, text in sent { upload("cafe/{9 - index}.csv", text) }
+    wait(5s)
+    simulate(() => { _ = run_command("once mall") })
+    _ = once()
+    power_loss()
+    expect figures() == ["cafe,2027-02-20,100000", "cafe,2027-02-21,90000"]
+    expect deliveries_in("archive")[1..] == [sent[0], sent[1]]
+      and deliveries_in("held") == [sent[2]]
+    expect files_in("inbox").is_empty() and files_in("working").is_empty()
+  })
+}
+
+test "whatever fails during an acceptance, the other files are reopened" with scenarios {
+  set_time_limit(120s)
+  with_mall(() => {
+    open_cafe()
+    sent = ["Date;Sales\n21/02/2027;80000\n", "Date;Sales\n22/02/2027;90000\n"]
+    for text in sent { upload("cafe/{text[11..13]}.csv", text) }
+    _ = once()
+    drag("cafe", 3, "accept/fils")
+    wait(5s)
+    simulate(() => { _ = run_command("once mall") })
+    _ = once()
+    power_loss()
+    expect rows()
+      == ["cafe,2027-02-20,100000,1", "cafe,2027-02-21,80000,2", "cafe,2027-02-22,90000,3"]
+    expect deliveries_in("archive")[1..] == [sent[0], sent[1]]
+    expect files_in("held").is_empty() and files_in("accept").is_empty()
   })
 }

@@ -1,5 +1,5 @@
-// The folder that the watcher keeps. A delivery only ever moves by a rename, so it's in exactly one
-// place even after a power failure. Shops write in this tree, so no link in it is followed.
+// The folder that the watcher keeps. A delivery only ever moves by a rename, so a power failure
+// can't lose it. Shops write in this tree, so no link in it is followed.
 import file_changes
 import io
 import json
@@ -22,8 +22,30 @@ pub fn Site.make_folders(self) {
 // Clears up after a run that was killed. The caller has to hold the lock.
 pub fn Site.recover(self, path: Path) {
   @make_folders()
-  for folder in ["", "state"] { @top.sync(folder) }  // Its last save may not have been durable yet.
+  @sync_folders()
   _ = file_changes.remove_temps(path) + file_changes.remove_temps("{path}/state")
+}
+
+// A move or a save that was cut off, or that failed, may be visible without being durable. Nothing
+// may be built on it until it is.
+pub fn Site.sync_folders(self) {
+  var folders: List<Text> = ["", "state", "working", "inbox", "held", "archive", "accept"]
+  for stage in ["inbox", "held", "archive"] { folders.append(@folders_in(stage)) }
+  var unvisited = @folders_in("accept")
+  while unvisited.pop() is some(folder) {
+    unvisited.append(@folders_in(folder))
+    folders.push(folder)
+  }
+
+  for folder in folders {
+    // Nothing can have been moved to or from a folder that can't be opened.
+    @top.sync(folder) catch io.Error { reason: :missing | :denied, .. } {}
+  }
+}
+
+fn Site.folders_in(self, folder: Str) -> List<Text> {
+  entries = @top.list(folder) catch io.Error { reason: :missing | :denied, .. } { [] }
+  entries.filter(entry => entry.stat.kind is :folder).map(entry => "{folder}/{entry.name}")
 }
 
 // Lists a folder, which may be missing, without the files that are still being made.
@@ -34,14 +56,24 @@ pub fn Site.names(self, folder: Str) -> List<Text> {
 
 // Moves a file into a folder. If the name is taken there, it gets a number after it.
 pub fn Site.move(self, from: Str, folder: Str, name: Str) {
+  require from.cut_last('/').0 != folder
+
   @top.make_folders(folder)
   var to = "{folder}/{name}", copies = 1
   while @top.stat(to) is not none {
+    if @is_same_file(from, to) { return @top.remove(from) }
     copies += 1
     to = "{folder}/{name}.{copies}"
   }
 
   @top.rename_new(from, to)
+}
+
+// On some disks, a power failure during a move can leave the file with both of its names.
+pub fn Site.is_same_file(self, path: Str, other_path: Str) -> Bool {
+  @top.stat(path) is some(file)
+    and @top.stat(other_path) is some(other)
+    and file.is_same_file(other)
 }
 
 pub fn Site.load_ledgers(self) -> Map<Text, Ledger> {
