@@ -1,4 +1,4 @@
-// sales-intake (watch | once) FOLDER
+// sales-intake (watch | once | status) FOLDER
 //
 // Takes shops' sales files from FOLDER/inbox. Those that fit their shop's profile go into
 // FOLDER/sales.csv, and the others are held until someone drags them into FOLDER/accept.
@@ -8,6 +8,7 @@ import sockets
 import tasks
 import ./intake { Intake }
 import ./site { DamagedLedger, Site }
+import ./status
 import ./watcher
 
 // Converts shops' daily sales files to one table, and holds those that have changed shape.
@@ -17,8 +18,9 @@ data Options {
 }
 
 type Command =
-  | watch(folder: cli.File)  // deal with files as they arrive
-  | once(folder: cli.File)   // deal with the files that are waiting, and exit
+  | watch(folder: cli.File)   // deal with files as they arrive
+  | once(folder: cli.File)    // deal with the files that are waiting, and exit
+  | status(folder: cli.File)  // show each shop's profile, even while a watcher runs
 
 type Megabytes = Int where 1 <= it <= 1_000_000
 
@@ -43,6 +45,10 @@ fn dispatch(options: Options) -> u8 {
     :watch(folder) =>
       with_intake(folder.path(), options, (edit work) => watcher.watch(edit work, folder.path()))
     :once(folder) => with_intake(folder.path(), options, (edit work) => watcher.run_once(edit work))
+    :status(folder) => {
+      io.write_stdout(status.report(Site.open_to_read(folder.path())))
+      0
+    }
   }
 }
 

@@ -344,3 +344,21 @@ test "whatever fails during an acceptance, the other files are reopened" with sc
     expect files_in("held").is_empty() and files_in("accept").is_empty()
   })
 }
+
+test "status shows each shop's profile" with scenarios {
+  with_mall(() => {
+    expect run_command("status mall").exit_code == 1
+    upload("toys/a.csv", "Date,Sales\n20/02/2027,1.00\n")
+    open_cafe()
+    expect run_command("status mall").stdout == """
+      "cafe": 0 held
+        Files have the columns "Date", "Sales", separated by commas.
+        Dates are in "Date", nn/nn/yyyy, day-first.
+        Amounts are in "Sales", in dirhams.
+        A usual day is AED 1,000.00, and the last day is 2027-02-20.
+      "toys": 1 held
+        No file has been accepted yet.
+
+      """
+  })
+}

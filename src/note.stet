@@ -101,6 +101,6 @@ fn preview(found: Reading, upload: Delivery, shop: Ledger) -> Text {
   text
 }
 
-fn column_label(names: [Text], column: Size) -> Text {
+pub fn column_label(names: [Text], column: Size) -> Text {
   if names[column].is_empty() { "column {column + 1}" } else { quote(names[column]) }
 }

@@ -12,6 +12,8 @@ pub data DamagedLedger { name: Text, why: Text }
 
 pub fn Site.open(path: Path) -> Site { Site { top: io.Folder.open_or_create(path) } }
 
+pub fn Site.open_to_read(path: Path) -> Site { Site { top: io.Folder.open_to_read(path) } }
+
 // Someone may remove an empty folder at any time, so this is called often.
 pub fn Site.make_folders(self) {
   for folder in ["inbox", "working", "held", "accept", "archive", "state"] {
