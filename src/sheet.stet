@@ -72,10 +72,14 @@ fn decode_utf16(contents: [u8], is_little_endian: Bool) -> Text {
   Text.from_utf16(units)
 }
 
+// This is as wide as a spreadsheet goes. One row of millions of cells would take gigabytes.
+const max_columns = 16_384
+
 fn read_rows(text: Str, separator: csv.Separator) -> List<Row> {
   leniency = csv.Leniency { quotes: :allow_bare, trim_around_quotes: true, allow_lone_cr: true }
   repaired = csv.repair(text, separator, leniency)
   var reader = csv.reader(repaired, separator), rows = List<Row>()
+  reader.max_cells = max_columns
   while reader.next() catch e {
     fail Unreadable { why: "On line {e.line}, {e.kind.message()}." }
   } {

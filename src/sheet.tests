@@ -50,6 +50,7 @@ test "a broken file is explained" {
   expect shown("Date,Amount\n") == "It has no rows of sales."
   expect shown("Date,Amount\n06/01/2027,1,250\n") == "Line 2 has 3 cells, not 2."
   expect shown("Date,Amount\n06/01/2027,\"12\n") == "On line 2, a quote isn't closed."
+  expect shown("1,".repeat(max_columns) + "1\n").starts_with("On line 1, ")
   expect shown("PK\u{3}\u{4}\u{0}") == "It isn't plain text. A workbook has to be sent as CSV."
 }
 
