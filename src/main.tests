@@ -362,3 +362,32 @@ test "status shows each shop's profile" with scenarios {
       """
   })
 }
+
+test "another user's file is taken once it's seen to be finished, or has long been quiet"
+    with scenarios {
+  with_mall(() => {
+    main_host().edit_disk(disk => disk.user = 1000)
+    for name in ["old.csv", ".new"] {
+      upload("cafe/{name}", "Date,Sales\n20/02/2027,1000.00\n")
+      main_host().edit_disk(disk => disk.user = 0)
+      main_host().run_function(() => {
+        file_details.chown("mall/inbox/cafe/{name}", 2000, none) catch e { panic("{e}") }
+      })
+
+      main_host().edit_disk(disk => disk.user = 1000)
+    }
+
+    _ = start_command("watch mall")
+    wait(4m)
+    expect files_in("held").is_empty()
+    wait(1m)
+    expect path_of("held", "cafe", 1) is not none
+    write_file("mall/inbox/cafe/.new", "Date,Sales\n21/02/2027,1000.00\n")
+    main_host().run_function(() => {
+      io.rename("mall/inbox/cafe/.new", "mall/inbox/cafe/new.csv") catch e { panic("{e}") }
+    })
+
+    wait(5s)
+    expect path_of("held", "cafe", 2) is not none
+  })
+}

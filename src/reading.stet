@@ -27,6 +27,16 @@ pub table Ambiguity | why: Str {
 // The plan's columns have to be in the sheet. The result's plan has any order or mark that the
 // file itself has shown.
 pub fn convert(file: Sheet, plan: Plan) -> Reading {
+  // No figure lands on a day that the shop didn't mean, in any order that it could have meant.
+  claim if succeeds {
+    every meant: Order {
+      if (plan.order is none or plan.order == meant)
+          and dates.read_all(file.column(plan.date_column), meant) is some(days) {
+        every day, _ in result.days { days.has(day) }
+      }
+    }
+  }
+
   check_currency(file, plan.amount_column)
   date_style = sole_date_style(file, plan.date_column)
   dated = read_dates(file, plan)
@@ -34,6 +44,8 @@ pub fn convert(file: Sheet, plan: Plan) -> Reading {
 
   var sales = List<Sale>()
   for index, row in file.rows {
+    invariant every sale in sales { dated.days.has(sale.day) }
+
     fils = priced.numbers[index].to_fils(plan.unit)
       else fail bad_cell(row, plan.amount_column, "isn't a whole number of fils, or is too large")
     sales.push(Sale { day: dated.days[index], fils })
