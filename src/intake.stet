@@ -305,9 +305,14 @@ fn Intake.is_accepted(self, upload: Delivery) -> Bool {
 
 fn Intake.post(edit self, upload: Delivery, found: Reading, by_person: Bool) {
   var shop = @ledger_of(upload.shop)
+  earlier_days = shop.days.keys()
   shop.post(upload.number, found, by_person)
+  withdrawn = earlier_days.filter(day => not shop.days.has(day))
   @save(upload.shop, shop)
   @is_table_stale = true
+  for day in withdrawn {
+    Log.line("withdrew {day}, for which {upload.shop} now has no figure")
+  }
 }
 
 fn Intake.archive(self, folder: Str, name: Str, upload: Delivery) {

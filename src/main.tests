@@ -186,7 +186,7 @@ test "a mistaken acceptance is corrected from the archive" with scenarios {
     drag("cafe", 1, "accept/year-first", "archive")
     expect once().contains("keeps its earlier reading") and rows() == ["cafe,2027-01-02,100000,1"]
     drag("cafe", 1, "accept/month-first", "archive")
-    _ = once()
+    expect once().contains("withdrew 2027-01-02")
     expect rows() == ["cafe,2027-02-01,100000,1"] and files_in("archive").size == 1
   })
 }
