@@ -21,3 +21,42 @@
 5. A file whose separator, columns, date style or size of amounts has changed is held, with a note
    that says why.
 6. No upload is lost, overwritten or counted twice, even if the power fails.
+
+## Other rules
+Reading a file
+- Cells are separated by commas, semicolons, tabs or bars, with at most 16,384 in a row. Text is
+  UTF-8, or UTF-16 with a byte-order mark, and anything else is read as Latin-1.
+- The header is optional, and has no date or number in it. Rows with one cell above it are titles.
+- A last row that says "Total" has to equal the sum, and isn't counted. A total among the sales, or
+  one bad date or amount, makes the whole file unacceptable. A blank amount is a bad one.
+- Years run from 2000 to 2099. A timestamp with an offset counts for the day that it is in Dubai.
+- All of a file's dates are in one order and style, so one such as 13/01/2027 settles the others.
+- Refunds are written -5, 5- or (5). Arabic digits are read. A file is unacceptable if it names
+  another currency in an amount, in the amount column's name or in a Currency column.
+
+What's held, besides a first file and a change of separator, header, date style or decimal mark
+- A file without a final line break, if the shop's last accepted file had one.
+- A day after the file's arrival, or a file that ends over a year before the shop's first day.
+- A file whose last date would be likelier in another order. The likeliest dates are in the 14 days
+  before arrival, and the next likeliest are within 14 days of the shop's newest day.
+- A day whose total is zero, negative, or over 5 times above or below the median of the 28 days that
+  were accepted last. It passes if it repeats the table's figure, or is within 5 times of an
+  exceptional day among those 28 that a person accepted.
+
+Accepting
+- The profile takes the format of the file that was accepted last. A shop has one format at a time.
+- The date order carries over only if the date column has the same name and style, and raises no
+  doubt. The unit is asked for if the other one is nearer to a usual day, or if a new amount column
+  has only whole numbers and names no unit.
+- Held files are judged again only after an acceptance, and not after other uploads or a restart.
+- A second copy of an accepted file that's left in held/ is archived, with a number after its name.
+
+Taking files
+- A shop's name is its folder's, of up to 100 bytes and without a ~. Links, pipes, subfolders and
+  files outside a shop's folder are logged and left.
+- Names that begin with a dot or end in ~, .part, .filepart or .tmp are ignored.
+- A file is taken 2 seconds after its last change, unless it's open for writing. Where Linux won't
+  say, as for another user's file, it has to be seen to close, or be unwritten for 5 minutes.
+- Deliveries are numbered for each shop in the order they were finished. A number may be skipped.
+- The watcher also looks every minute, and then retries what has failed. A damaged file in state/
+  stops it from starting, and so does a second copy on the same folder.

@@ -11,6 +11,10 @@ pub type Verdict = fits(Reading) | doubtful(reasons: List<Text>)
 pub fn judge(file: Sheet, shop: Ledger, arrived: Date) -> Verdict {
   // Without a person, a shop gets no profile, and what its profile has established doesn't change.
   claim if result is :fits(found) { shop.format is some(known) and keeps(found.format, known) }
+  claim if result is :fits(_) {
+    shop.format is some(known) and file.separator == known.separator and file.names == known.names
+  }
+
   claim if result is :doubtful(reasons) { reasons.size > 0 }
 
   known = shop.format else return :doubtful(["This shop has no accepted file to compare it with."])
