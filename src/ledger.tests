@@ -7,7 +7,7 @@ fn reading_of(totals: [(Day, Fils)]) -> Reading {
   Reading {
     format: Format {
       separator: :comma,
-      names: [],
+      names: ["Date", "Sales"],
       date_style: "",
       ends_with_line_break: true,
       plan,
@@ -57,4 +57,12 @@ test "the figures don't depend on the order of acceptance, and survive saving" (
 
   expect shuffled.shown() == in_order.shown()
   expect json.decode_saved<Ledger>(json.encode(shuffled)) == shuffled
+}
+
+test "a saved profile that points past its columns is refused" {
+  var ledger = Ledger.new()
+  ledger.post(1, reading_of([(1, 100)]), by_person: true)
+  expect json.decode_saved<Ledger>(json.encode(ledger).replace(`,"Sales"`, "")) fails json.Error {
+    ..,
+  }
 }

@@ -14,7 +14,7 @@ pub data Format {
   date_style: Text,
   ends_with_line_break: Bool,
   plan: Plan,
-}
+} where plan.date_column < names.size and plan.amount_column < names.size
 
 pub data Reading { format: Format, days: Map<Date, Fils> }
 
