@@ -391,3 +391,57 @@ test "another user's file is taken once it's seen to be finished, or has long be
     expect path_of("held", "cafe", 2) is not none
   })
 }
+
+// Gives the bakery a profile: a row for each item, and about 8,000 dirhams a day.
+fn open_bakery() {
+  upload("bakery/sales.csv", "Date,Item,Amount\n2027-01-01,Tea,8000.00\n")
+  _ = once()
+  drag("bakery", 1, "accept")
+  _ = once()
+}
+
+fn send_items(items: [Str]) {
+  lines = items.map(item => "2027-01-03,{item}\n").join("")
+  upload("bakery/sales.csv", "Date,Item,Amount\n{lines}")
+  _ = once()
+}
+
+test "a register's total row isn't added to its day" with scenarios {
+  label = each("Total Sales", "Daily Total", "Sub-total", "TOTAL AED", "Total for the day:")
+  with_mall(() => {
+    open_bakery()
+    send_items(["Tea,5000.00", "Cake,3000.00", "{label},8000.00"])
+    expect rows()[1..] == ["bakery,2027-01-03,800000,2"]
+  })
+}
+
+test "a first file's note leaves out its total row" with scenarios {
+  with_mall(() => {
+    send_items(["Tea,5000.00", "Cake,3000.00", "Total Sales,8000.00"])
+    expect note_of("bakery", 1).contains("2027-01-03  AED 8,000.00")
+  })
+}
+
+test "a total row that's wrong or among the sales is held, and can't be accepted" with scenarios {
+  with_mall(() => {
+    open_bakery()
+    send_items(["Tea,5000.00", "Cake,3000.00", "Total Sales,7999.00"])
+    send_items(["Tea,5000.00", "Total Sales,8000.00", "Cake,3000.00"])
+    for number in [2, 3] {
+      expect note_of("bakery", number).contains("It can't be accepted")
+      drag("bakery", number, "accept")
+      _ = once()
+      expect path_of("held", "bakery", number) is not none and rows().size == 1
+    }
+  })
+}
+
+test "a product called Total is a sale, and so is a total that stands alone" with scenarios {
+  with_mall(() => {
+    open_bakery()
+    send_items(["Tea,5000.00", "Cake,3000.00", "Colgate Total 75ml,20.00"])
+    upload("bakery/sales.csv", "Date,Item,Amount\n2027-01-04,Total Sales,7500.00\n")
+    _ = once()
+    expect rows()[1..] == ["bakery,2027-01-03,802000,2", "bakery,2027-01-04,750000,3"]
+  })
+}
