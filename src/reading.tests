@@ -89,3 +89,76 @@ test "a written file converts to the totals that it was made from" (
   order: Order = if is_day_first { :day_first } else { :month_first }
   expect convert(sheet.parse(text), Plan { ..unaided, order }).days == expected
 }
+
+// These are the words of README.md's rule.
+type TotalWord = total | totals | subtotal
+
+type OtherWord =
+  | sales
+  | sale
+  | daily
+  | day
+  | grand
+  | sub
+  | net
+  | gross
+  | amount
+  | value
+  | of
+  | the
+  | today
+  | aed
+  | dhs
+
+data Label { before: List<OtherWord>, word: TotalWord, after: List<OtherWord>, style: u8 }
+
+fn Label.written(self) -> Text {
+  words = @before.map(word => word.name) + [@word.name] + @after.map(word => word.name)
+  signs = [" ", "-", " for ", ": ", "_", " \u{2013} ", "/", ", ", "*", "."]
+  sign = signs[Int(@style) % signs.size]
+  text = if @style % 3 == 0 { "({words.join(sign)}):" } else { words.join(sign) }
+  if @style % 4 < 2 { text.upper_ascii() } else { text }
+}
+
+type Dirhams = Int where 1 <= it <= 9
+
+// Converts a file that has these rows, each a day, an item and its dirhams.
+fn shown_items(rows: [(Int, Text, Int)]) -> Text {
+  lines = rows.map(((day, item, dirhams)) => "2027-01-0{day};{item};{dirhams}\n")
+  text = "Date;Item;Amount\n{lines.join("")}"
+  shown(text, Plan { ..unaided, amount_column: 2 }) catch Unreadable(problem) { problem.why }
+}
+
+test "however a total is worded and wherever it is, it isn't added to the sales" (
+  label: Label,
+  first: Dirhams,
+  rest: List<Dirhams>,
+  place: u8,
+) {
+  var rows = ([first] + rest).map(dirhams => (1, copy "Tea", Int(dirhams)))
+  sum = rows.sum(row => row.2)
+  at = rows.size - Int(place) % (rows.size + 1)
+  rows.insert(at, (1, label.written(), sum))
+  expect shown_items(rows)
+    == if at == rows.size - 1 {
+      "2027-01-01={sum * 100}"
+    } else {
+      "Line {at + 2} is a total among the sales, and would count twice."
+    }
+}
+
+test "a label with any other word is a sale" (label: Label) {
+  other = each("Colgate", "75", "totally", "معجون")
+  item = each("{other} {label.written()}", "{label.written()} {other}", "Daily Sales")
+  expect shown_items([(1, "Tea", 1), (1, item, 1)]) == "2027-01-01=200"
+}
+
+test "in a file of nothing but totals, each day counts once" (first: Label, second: Label) {
+  (one, other) = (first.written(), second.written())
+  expect shown_items([(1, one, 5), (2, other, 5)]) == "2027-01-01=500 2027-01-02=500"
+  expect shown_items([(1, one, 5), (1, one, 3)]) == "2027-01-01=800"  // These are two tills.
+
+  // The last row sums the others, so the file is either read without it or refused.
+  summed = shown_items([(1, one, 5), (1, one, 3), (1, other, 8)])
+  expect summed == "2027-01-01=800" or summed.ends_with("would count twice.")
+}
