@@ -1,15 +1,9 @@
 # Notes
 
 ## Open questions about the spec
-1. **What makes a reading of a date plausible?** Here, any real calendar date is. So 06/01/2027 has
-   two readings even on 7 January, when one of them is in the future.
-2. **Does a reopened file need its own acceptance?** Here it doesn't. Once someone has accepted one
-   of a shop's files, its other held files are judged again, and those that now fit go in like any
-   upload that fits.
-3. **Which figures are "earlier" when a held file is accepted late?** Here, those that arrived
-   first. An old held file doesn't overwrite a day that the shop has sent again since.
-4. **What is a row of the common table?** Here, one shop's total for one day, since a day is what
-   gets replaced. Everything is in UAE dirhams, counted in fils, and no other currency is converted.
+1. **May a file of nothing but totals have several for one day?** Here they're added up, as for
+   several tills, unless one seems to sum the others. README.md says when that is. So two tills that
+   are both labeled "Total" and took exactly the same amount can't be accepted.
 
 ## Rules that must always hold
 1. A held file changes neither a profile nor the table until someone accepts it, or accepts another
@@ -21,8 +15,15 @@
 5. A file whose separator, columns, date style or size of amounts has changed is held, with a note
    that says why.
 6. No upload is lost, overwritten or counted twice, even if the power fails.
+7. A row that says it's a total is never added to the sales that it sums.
 
 ## Other rules
+The table
+- A row is one shop's total for one day. Everything is in UAE dirhams, counted in fils, and no other
+  currency is converted.
+- "Earlier" means that it arrived first. An old held file that's accepted late doesn't overwrite a
+  day that the shop has sent again since.
+
 Reading a file
 - Cells are separated by commas, semicolons, tabs or bars, with at most 16,384 in a row. Text is
   UTF-8, or UTF-16 with a byte-order mark, and anything else is read as Latin-1.
@@ -30,6 +31,8 @@ Reading a file
 - A last row that says "Total" has to equal the sum, and isn't counted. A total among the sales, or
   one bad date or amount, makes the whole file unacceptable. A blank amount is a bad one.
 - Years run from 2000 to 2099. A timestamp with an offset counts for the day that it is in Dubai.
+- Any real calendar date is a plausible reading. So 06/01/2027 has two even on 7 January, when one
+  of them is in the future.
 - All of a file's dates are in one order and style, so one such as 13/01/2027 settles the others.
 - Refunds are written -5, 5- or (5). Arabic digits are read. A file is unacceptable if it names
   another currency in an amount, in the amount column's name or in a Currency column.
@@ -49,6 +52,7 @@ Accepting
   doubt. The unit is asked for if the other one is nearer to a usual day, or if a new amount column
   has only whole numbers and names no unit.
 - Held files are judged again only after an acceptance, and not after other uploads or a restart.
+  Those that then fit go in like any upload that fits, with no acceptance of their own.
 - A second copy of an accepted file that's left in held/ is archived, with a number after its name.
 
 Taking files

@@ -53,6 +53,7 @@ pub fn convert(file: Sheet, plan: Plan) -> Reading {
 
   learned = Plan { ..plan, order: dated.order, mark: priced.mark }
   if file.footer is some(footer) { check_total(footer, sales, learned) }
+  if file.has_only_totals() { check_separate_totals(file.rows, sales) }
   Reading {
     format: Format {
       separator: file.separator,
@@ -145,6 +146,27 @@ fn check_total(footer: Row, sales: [Sale], plan: Plan) {
   ) {
     fail Unreadable {
       why: "The total on line {footer.line}, {quote(cell)}, isn't the sum of the rows.",
+    }
+  }
+}
+
+// A day's totals are added up, as for several tills. But if the last equals the rest of the day or
+// of the file, it may well be their sum, and nothing tells which.
+fn check_separate_totals(rows: [Row], sales: [Sale]) {
+  var sums = Map<Date, i128>(), last_rows = Map<Date, Size>()
+  for index, sale in sales {
+    sums.get_or_insert(sale.day, 0) += sale.fils
+    last_rows[sale.day] = index
+  }
+
+  whole = sums.values().sum()
+  for day, index in last_rows {
+    fils = sales[index].fils
+    shares_day = sums[day] != fils
+    if shares_day and (sums[day] == 2 * fils or whole == 2 * fils) {
+      fail Unreadable {
+        why: "Line {rows[index].line} equals the other totals together, and would count twice.",
+      }
     }
   }
 }

@@ -162,3 +162,12 @@ test "in a file of nothing but totals, each day counts once" (first: Label, seco
   summed = shown_items([(1, one, 5), (1, one, 3), (1, other, 8)])
   expect summed == "2027-01-01=800" or summed.ends_with("would count twice.")
 }
+
+test "a total below a subtotal isn't added to it" {
+  expect shown_items([(1, "Total Sales", 8), (1, "Total", 8)]) == "2027-01-01=800"
+  expect shown_items([(1, "Sub-total", 8), (1, "Total", 9)]).ends_with("isn't the sum of the rows.")
+  expect shown_items([(1, "Total", 5), (1, "Total", 3), (1, "Total", 8), (2, "Total", 1)])
+    == "Line 4 equals the other totals together, and would count twice."
+  expect shown_items([(1, "Total", 5), (2, "Total", 3), (2, "Total", 8)])
+    .starts_with("Line 4 equals")
+}

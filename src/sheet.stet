@@ -1,7 +1,8 @@
 // Turns a file's bytes into rows of cells, without deciding what any column means.
 import csv
+import time { Date }
 import unicode
-import ./dates
+import ./dates { Order }
 import ./money
 
 // The file can't be converted as it is. `why` is a sentence for the operator.
@@ -26,6 +27,8 @@ pub type Sheet {
 }
 
 pub fn Sheet.column(self, index: Int) -> List<Text> { @rows.map(row => copy row.cells[index]) }
+
+pub fn Sheet.has_only_totals(self) -> Bool { @rows.all(row => says_total(row)) }
 
 pub fn parse(contents: [u8]) -> Sheet {
   text = decode(contents)
@@ -125,20 +128,46 @@ fn take_header(edit rows: List<Row>) -> List<Text> {
   names
 }
 
-const total_labels: List<Text> = [
-  "total", "totals", "grand total", "subtotal", "sub total", "المجموع", "الإجمالي",
+const arabic_totals: List<Text> = ["المجموع", "الإجمالي"]
+const total_words: List<Text> = ["total", "totals", "subtotal"]
+
+// A label may have these too. Any other word makes it a product's name, as in Colgate Total 75ml.
+const label_words: List<Text> = [
+  "sales", "sale", "daily", "day", "grand", "sub", "net", "gross", "amount", "value", "for", "of",
+  "the", "today", "aed", "dhs",
 ]
 
-fn says_total(row: Row) -> Bool {
-  row.cells.any(
-    cell => total_labels.any(label => cell.trim_suffix(":").equals_no_case_ascii(label))
-  )
+fn is_total_label(cell: Str) -> Bool {
+  if arabic_totals.has(cell.trim_suffix(":")) { return true }
+  var has_total = false, rest = cell
+  while not rest.is_empty() {
+    (word, after) = unicode.split_prefix_where(rest, char => is_in_word(char))
+    if total_words.any(listed => word.equals_no_case_ascii(listed)) {
+      has_total = true
+    } else if not word.is_empty()
+        and not label_words.any(listed => word.equals_no_case_ascii(listed)) {
+      return false
+    }
+
+    rest = unicode.split_prefix_where(after, char => not is_in_word(char)).1
+  }
+
+  has_total
 }
 
-// Totals mustn't be counted as sales, unless they're all that the file has.
+fn is_in_word(char: Char) -> Bool { unicode.is_letter(char) or char.is_digit() }
+
+fn says_total(row: Row) -> Bool { row.cells.any(cell => is_total_label(cell)) }
+
+// Totals mustn't be counted as sales, unless they're all that the file has. Even then, one may sum
+// the others.
 fn take_footer(edit rows: List<Row>) -> Row? {
-  first = try rows.find_where(row => says_total(row))
-  if rows.all(row => says_total(row)) { return none }
+  first = try if rows.all(row => says_total(row)) {
+    find_total_of_totals(rows)
+  } else {
+    rows.find_where(row => says_total(row))
+  }
+
   if first < rows.size - 1 {
     fail Unreadable {
       why: "Line {rows[first].line} is a total among the sales, and would count twice.",
@@ -146,6 +175,23 @@ fn take_footer(edit rows: List<Row>) -> Row? {
   }
 
   rows.pop()
+}
+
+// Finds a row with a new label and no new day, such as "Grand Total" below "Sub-total".
+fn find_total_of_totals(rows: [Row]) -> Size? {
+  for at in 1..rows.size {
+    if labels_in(rows[at]) == labels_in(rows[at - 1]) { continue }
+    days_above = Set.of(days_in(rows[at - 1]))
+    if days_in(rows[at]).all(day => days_above.has(day)) { return at }
+  }
+
+  none
+}
+
+fn labels_in(row: Row) -> List<Text> { row.cells.filter(cell => is_total_label(cell)) }
+
+fn days_in(row: Row) -> List<Date> {
+  row.cells.flat_map(cell => Order.all.filter_map(order => dates.parse(cell, order)))
 }
 
 // Quotes a shop's text for the operator, shortened and with nothing that a terminal would obey.

@@ -45,6 +45,17 @@ test "a total is kept apart from the sales" {
     == "Line 3 is a total among the sales, and would count twice."
 }
 
+test "among totals, one with a new label and no new day is kept apart" {
+  days = "a,b,c\n13/01/2027,Daily Total,1\n14/01/2027,Daily Total,2\n"
+  expect parse("{days}{each("", "14/01/2027")},Grand Total,3\n").footer?.line == 4
+  expect parse("{days}15/01/2027,Total Sales,3\n").footer is none
+  expect shown("{days}14/01/2027,Total,3\n15/01/2027,Daily Total,4\n")
+    == "Line 4 is a total among the sales, and would count twice."
+}
+
+expect is_total_label("المجموع:") and is_total_label("*** Grand Total ***")
+expect not is_total_label("") and not is_total_label("Today's Total")
+
 test "a broken file is explained" {
   expect shown("") == "It has no rows with both a date and an amount."
   expect shown("Date,Amount\n") == "It has no rows of sales."
