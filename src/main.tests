@@ -445,3 +445,24 @@ test "a product called Total is a sale, and so is a total that stands alone" wit
     expect rows()[1..] == ["bakery,2027-01-03,802000,2", "bakery,2027-01-04,750000,3"]
   })
 }
+
+// Drags a file from archive/, and returns the log.
+fn correct(number: Int, into: Str) -> Text {
+  drag("cafe", number, "accept/{into}", "archive")
+  once()
+}
+
+test "a withdrawn day goes back to the delivery that it had replaced" with scenarios {
+  with_mall(() => {
+    upload("cafe/a.csv", "Date,Sales\n01/12/2026,1000.00\n")
+    _ = once()
+    drag("cafe", 1, "accept/day-first")
+    upload("cafe/b.csv", "Day,Sales\n12/01/2026,900.00\n")
+    _ = once()
+    drag("cafe", 2, "accept/month-first")
+    _ = once()
+    expect rows() == ["cafe,2026-12-01,90000,2"]
+    expect not correct(2, "day-first").contains("withdrew")
+    expect rows() == ["cafe,2026-01-12,90000,2", "cafe,2026-12-01,100000,1"]
+  })
+}
