@@ -66,3 +66,35 @@ test "a saved profile that points past its columns is refused" {
     ..,
   }
 }
+
+// With so few amounts, a delivery often repeats the one before, as month-to-date files do.
+type Amount = Int where 1 <= it <= 2
+
+// A delivery arrives, or a person has an earlier one read as other days.
+data Step { totals: List<(Day, Amount)>, rereads: u8? }
+
+test "each day always has the figure of the latest delivery that stands for it" (
+  steps: List<Step>,
+) {
+  var ledger = Ledger.new(), standing = List<Reading>()
+  for step in steps {
+    found = reading_of(step.totals.map(((day, amount)) => (day, Fils(amount))))
+    if step.rereads is some(pick) and not standing.is_empty() {
+      at = Int(pick) % standing.size
+      standing[at] = found
+      ledger.post(at + 1, found, by_person: true)
+    } else {
+      standing.push(found)
+      ledger.post(standing.size, found, by_person: false)
+    }
+
+    var expected = Map<Date, (Fils, Int)>()
+    for at, each_reading in standing {
+      for day, fils in each_reading.days { expected[day] = (fils, at + 1) }
+    }
+
+    expect Map.of_pairs(ledger.days.map((day, figure) => (day, (figure.fils, figure.delivery))))
+      == expected
+    ledger = json.decode_saved<Ledger>(json.encode(ledger))
+  }
+}
