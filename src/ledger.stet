@@ -4,6 +4,7 @@ import json { Json }
 import time { Date }
 import ./money { Fils }
 import ./reading { Format, Reading }
+import ./runs { Run }
 
 pub data Figure {
   fils: Fils,
@@ -20,7 +21,21 @@ pub type Ledger {
   // A person has accepted a file, and the other held files haven't all been judged again yet.
   pub readonly must_reopen: Bool = false,
   postings: Int = 0,
+  // A day goes back to one of these if its figure is withdrawn.
+  replaced: Map<Date, List<Run>> = Map(),
 }
+  // The table has the latest delivery that stands for each day.
+  claim every day, earlier in @replaced {
+    @days.get(day) is some(now) and every run in earlier { run.last.delivery <= now.delivery }
+  }
+
+  // Only an accepted delivery has figures.
+  claim every _, figure in @days { @accepted.has(figure.delivery) }
+  claim every _, earlier in @replaced {
+    every run in earlier {
+      every number in run.first..=run.last.delivery { @accepted.has(number) }
+    }
+  }
 
 pub Ledger is Json { is_saved = true }
 
@@ -54,16 +69,53 @@ pub fn Ledger.post(edit self, number: Int, accepted: Reading, by_person: Bool) {
     }
   }
 
-  // No day appears from nowhere, or stays from an earlier reading of this delivery.
-  claim every day, now in @days {
-    accepted.days.has(day) or (now.delivery != number and (old @days).get(day) == now)
+  // Even then it still stands, for the day to go back to. And none appears from nowhere.
+  claim every day: Date, figure: Figure {
+    if figure.delivery != number { @stands(day, figure) == (old self).stands(day, figure) }
   }
 
-  @postings += 1
-  @days = merged(@days, accepted.days, number, @postings, by_person)
-  @format = accepted.format
+  // Nothing stays from an earlier reading of this delivery.
+  claim every day: Date, figure: Figure {
+    if figure.delivery == number and @stands(day, figure) { accepted.days.get(day) == figure.fils }
+  }
+
+  if @accepted.has(number) { @withdraw(Set.of([number])) }
   @accepted.add(number)
+  @postings += 1
+  spec start = self
+  for day, fils in accepted.days {
+    invariant every any_day: Date, figure: Figure {
+      if figure.delivery != number {
+        @stands(any_day, figure) == start.stands(any_day, figure)
+      } else {
+        if @stands(any_day, figure) {
+          accepted.days.get(any_day) == figure.fils and not _rest.has(any_day)
+        }
+      }
+    }
+
+    invariant every any_day, was in start.days {
+      if was.delivery > number or not accepted.days.has(any_day) { @days.get(any_day) == was }
+    }
+
+    invariant every done, total in accepted.days {
+      _rest.has(done)
+        or is_superseded(start.days, done, number)
+        or has_figure(@days, done, total, number)
+    }
+
+    is_confirmed =
+      by_person or (@days.get(day) is some(was) and was.is_confirmed and was.fils == fils)
+    @enter(day, Figure { fils, delivery: number, posting: @postings, is_confirmed })
+  }
+
+  @format = accepted.format
   if by_person { @must_reopen = true }
+}
+
+// The figure is in the table, or would be but for a later delivery.
+spec fn Ledger.stands(self, day: Date, figure: Figure) -> Bool {
+  @days.get(day) == figure or (@replaced.get(day) is some(earlier) and runs.has(earlier, figure))
 }
 
 spec fn is_superseded(figures: Map<Date, Figure>, day: Date, number: Int) -> Bool {
@@ -74,30 +126,85 @@ spec fn has_figure(figures: Map<Date, Figure>, day: Date, fils: Fils, number: In
   figures.get(day) is some(figure) and figure.fils == fils and figure.delivery == number
 }
 
-fn merged(
-  figures: Map<Date, Figure>,
-  totals: Map<Date, Fils>,
-  number: Int,
-  posting: Int,
-  by_person: Bool,
-) -> Map<Date, Figure> {
-  var kept = copy figures
-  kept.retain((_, figure) => figure.delivery != number)
-  for day, fils in totals {
-    invariant every done, total in totals {
-      _rest.has(done)
-        or is_superseded(figures, done, number)
-        or has_figure(kept, done, total, number)
-    }
+// Of this figure and the one that the day has, the later delivery's goes in the table.
+fn Ledger.enter(edit self, day: Date, figure: Figure) {
+  proved require @accepted.has(figure.delivery)
 
-    was = figures.get(day)
-    if was is some(figure) and figure.delivery > number { continue }
-    is_confirmed =
-      by_person or (was is some(figure) and figure.is_confirmed and figure.fils == fils)
-    kept[day] = Figure { fils, delivery: number, posting, is_confirmed }
+  claim every any_day: Date, other: Figure {
+    @stands(any_day, other)
+      == ((any_day == day and other == figure) or (old self).stands(any_day, other))
   }
 
-  kept
+  claim every any_day, was in old @days {
+    if any_day != day or was.delivery >= figure.delivery { @days.get(any_day) == was }
+  }
+
+  match @days.get(day) {
+    none => @days[day] = figure
+    some(was) if was.delivery >= figure.delivery =>
+      runs.add(edit @replaced.get_or_insert(day, []), figure)
+    some(was) => {
+      runs.add(edit @replaced.get_or_insert(day, []), was)
+      @days[day] = figure
+    }
+  }
+}
+
+// Takes these deliveries out. Each of their days goes back to the latest one that still stands.
+fn Ledger.withdraw(edit self, numbers: Set<Int>) {
+  claim every day: Date, figure: Figure {
+    @stands(day, figure) == ((old self).stands(day, figure) and not numbers.has(figure.delivery))
+  }
+
+  claim every day, was in old @days { numbers.has(was.delivery) or @days.get(day) == was }
+  claim every number: Int {
+    @accepted.has(number) == ((old @accepted).has(number) and not numbers.has(number))
+  }
+
+  kept = @replaced_figures().filter(((_, figure)) => not numbers.has(figure.delivery))
+  @replaced = Map()
+  @days.retain((_, figure) => not numbers.has(figure.delivery))
+  @accepted.retain(number => not numbers.has(number))
+  @put_back(kept)
+}
+
+fn Ledger.put_back(edit self, figures: [(Date, Figure)]) {
+  proved require every (_, figure) in figures { @accepted.has(figure.delivery) }
+  proved require every (day, figure) in figures {
+    if @days.get(day) is some(now) { figure.delivery <= now.delivery }
+  }
+
+  claim every day: Date, figure: Figure {
+    @stands(day, figure) == (figures.has((day, figure)) or (old self).stands(day, figure))
+  }
+
+  claim every day, was in old @days { @days.get(day) == was }
+
+  for at, (day, figure) in figures {
+    invariant every any_day: Date, other: Figure {
+      @stands(any_day, other)
+        == (figures[..at].has((any_day, other)) or (old self).stands(any_day, other))
+    }
+
+    invariant every any_day, was in old @days { @days.get(any_day) == was }
+
+    @enter(day, figure)
+  }
+}
+
+fn Ledger.replaced_figures(self) -> List<(Date, Figure)> {
+  claim every day: Date, figure: Figure {
+    result.has((day, figure)) == (@replaced.get(day) is some(earlier) and runs.has(earlier, figure))
+  }
+
+  claim every (day, figure) in result {
+    @days.get(day) is some(now)
+      and figure.delivery <= now.delivery
+      and @accepted.has(figure.delivery)
+  }
+
+  @replaced.entry_list()
+    .flat_map(entry => runs.figures(entry.value).map(figure => (entry.key, figure)))
 }
 
 // Returns the figures that were accepted last, oldest first.
