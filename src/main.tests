@@ -466,3 +466,97 @@ test "a withdrawn day goes back to the delivery that it had replaced" with scena
     expect rows() == ["cafe,2026-01-12,90000,2", "cafe,2026-12-01,100000,1"]
   })
 }
+
+// The first of four files is accepted as fils by mistake, and the others follow it in.
+fn mistake_unit() {
+  for day in 1..=4 {
+    upload("cafe/{day}.csv", "Date,Sales\n2027-01-0{day},100{day}\n")
+  }
+
+  _ = once()
+  drag("cafe", 1, "accept/fils")
+  _ = once()
+  expect rows()[3] == "cafe,2027-01-04,1004,4"
+}
+
+fn rows_in_dirhams() -> List<Text> {
+  [1, 2, 3, 4].map(day => "cafe,2027-01-0{day},100{day}00,{day}")
+}
+
+// The numbers of the deliveries in the log's lines that have these words.
+fn logged(log: Str, words: Str) -> List<Int> {
+  lines = log.lines().filter(line => line.contains(words))
+  lines.filter_map(line => line.split('~').get(1)?.parse_digits(10))
+}
+
+test "a correction reaches the files that followed the mistake" with scenarios {
+  with_mall(() => {
+    mistake_unit()
+    log = correct(1, "dirhams")
+    expect rows() == rows_in_dirhams()
+    expect logged(log, "judging") == [2, 3, 4] and not log.contains("withdrew")
+    expect files_in("held").is_empty() and files_in("archive").size == 4
+    expect run_command("status mall").stdout.contains("A usual day is AED 1,003.00")
+  })
+}
+
+test "whatever fails during a correction, it's finished and no file is lost" with scenarios {
+  set_time_limit(120s)
+  with_mall(() => {
+    mistake_unit()
+    drag("cafe", 1, "accept/dirhams", "archive")
+    wait(5s)
+    simulate(() => { _ = run_command("once mall") })
+    _ = once()
+    power_loss()
+    expect rows() == rows_in_dirhams()
+    expect deliveries_in("archive").size == 4 and files_in("archive").size == 4
+    expect files_in("held").is_empty() and files_in("accept").is_empty()
+  })
+}
+
+fn send_net_and_gross(row: Str) {
+  upload("cafe/sales.csv", "Date,Net,Gross\n{row}\n")
+  _ = once()
+}
+
+// Gross is chosen for Net by mistake, and two files follow it in.
+fn mistake_column() {
+  send_net_and_gross("2027-01-01,1000.00,1050.00")
+  drag("cafe", 1, "accept/amount-column-3")
+  send_net_and_gross("2027-01-02,2000.00,2100.00")
+  send_net_and_gross("2027-01-01,,1155.00")
+  expect rows() == ["cafe,2027-01-01,115500,3", "cafe,2027-01-02,210000,2"]
+}
+
+test "a file that no longer fits is held, and its day goes back" with scenarios {
+  with_mall(() => {
+    mistake_column()
+    _ = correct(1, "amount-column-2")
+    expect rows() == ["cafe,2027-01-01,100000,1", "cafe,2027-01-02,200000,2"]
+    expect path_of("held", "cafe", 3) is not none and files_in("archive").size == 2
+    expect note_of("cafe", 3).contains(`On line 2, "" isn't an amount`)
+  })
+}
+
+test "a file that a person accepted keeps its reading, and is named" with scenarios {
+  with_mall(() => {
+    mistake_column()
+    send_net_and_gross("2027-01-03,15000.00,15750.00")
+    drag("cafe", 4, "accept/amount-column-3")
+    _ = once()
+    expect logged(correct(1, "amount-column-2"), "look at") == [4]
+    others: List<Text> = ["cafe,2027-01-01,100000,1", "cafe,2027-01-02,200000,2"]
+    expect rows() == others + ["cafe,2027-01-03,1575000,4"]
+    expect not correct(4, "amount-column-2").contains("look at")
+    expect rows() == others + ["cafe,2027-01-03,1500000,4"]
+  })
+}
+
+test "accepting a file again with the same reading changes no figure" with scenarios {
+  with_mall(() => {
+    mistake_unit()
+    before = rows()
+    expect correct(each(1, 3), "fils/decimal-point").lines().size == 1 and rows() == before
+  })
+}
