@@ -560,3 +560,96 @@ test "accepting a file again with the same reading changes no figure" with scena
     expect correct(each(1, 3), "fils/decimal-point").lines().size == 1 and rows() == before
   })
 }
+
+table Column | number: Int | base: Int {
+  net        | 2           | 1000
+  gross      | 3           | 1100
+}
+
+type Day = Int where 1 <= it <= 3
+
+// `pick` chooses any delivery so far, whether it's held or in the archive.
+type Action = send(Day, blank: Column?) | accept(pick: u8, Column)
+type Actions = List<Action> where it.size <= 8
+
+// The times are positions in the list of actions. `since` is that of the acceptance behind it.
+data Entered { column: Column, by_person: Bool, at: Int, since: Int }
+data Sent { day: Day, blank: Column?, entered: Entered? = none }
+
+// The ticket's rules, for a shop whose files only fail to fit if their amount is blank.
+data Model { files: List<Sent> = [], profile: Entered? = none }
+
+// Returns the numbers that the log has to name for a person to look at.
+fn Model.accept(edit self, index: Size, column: Column, now: Int) -> List<Int> {
+  var named = List<Int>(), since = now
+  if @files[index].blank == column { return named }
+  if @files[index].entered is some(was) {
+    if was.column == column { since = was.since }
+    for at in 0..@files.size {
+      other = @files[at].entered else continue
+      is_mistaken = was.column != column and other.column == was.column
+      if is_mistaken and at != index and other.at >= was.since {
+        if other.by_person { named.push(at + 1) } else { @files[at].entered = none }
+      }
+    }
+  }
+
+  @profile = Entered { column, by_person: true, at: now, since }
+  @files[index].entered = @profile
+  for at in 0..@files.size { @judge(at, now) }
+  named
+}
+
+fn Model.judge(edit self, index: Size, now: Int) {
+  known = @profile else return
+  edit file = @files[index]
+  if file.entered is none and file.blank != known.column {
+    file.entered = Entered { ..known, by_person: false, at: now }
+  }
+}
+
+fn Model.rows(self) -> List<Text> {
+  var latest = Map<Day, Text>()
+  for index, file in @files {
+    if file.entered is some(entered) {
+      latest[file.day] = "cafe,2027-01-0{file.day},{entered.column.base + index}00,{index + 1}"
+    }
+  }
+
+  latest.values().sorted()
+}
+
+test "after any uploads, acceptances and corrections, the table is as the rules say" (
+  actions: Actions,
+) with scenarios {
+  set_time_limit(120s)
+  with_mall(() => {
+    var model = Model {}
+    opening: List<Action> = [:send(1, none), :accept(0, :gross), :send(2, none)]
+    for now, action in opening + actions {
+      match action {
+        :send(day, blank) => {
+          index = model.files.size
+          cells =
+            Column.all.map(column => if blank == column { "" } else { "{column.base + index}.00" })
+          send_net_and_gross("2027-01-0{day},{cells.join(",")}")
+          model.files.push(Sent { day, blank })
+          model.judge(index, now)
+        }
+        :accept(pick, column) => {
+          index = Int(pick) % model.files.size
+          stage = if model.files[index].entered is none { "held" } else { "archive" }
+          drag("cafe", index + 1, "accept/amount-column-{column.number}", stage)
+          expect logged(once(), "look at").sorted() == model.accept(index, column, now)
+        }
+      }
+
+      expect rows() == model.rows()
+      for index, file in model.files {
+        expect (path_of("held", "cafe", index + 1) is none) == (file.entered is not none)
+      }
+
+      expect deliveries_in("held").size + deliveries_in("archive").size == model.files.size
+    }
+  })
+}
