@@ -4,6 +4,11 @@
 1. **May a file of nothing but totals have several for one day?** Here they're added up, as for
    several tills, unless one seems to sum the others. README.md says when that is. So two tills that
    are both labeled "Total" and took exactly the same amount can't be accepted.
+2. **Which is the mistaken acceptance if the corrected file went in by itself?** Here, the last one
+   before it went in. So files that went in between the two are judged again as well.
+3. **Does a file in a later layout have the mistaken reading?** Here it does if it has the very
+   choice that was corrected, for a column of the same name, since that choice carries over. It then
+   doesn't fit the corrected profile, and is held until a file of its own layout is accepted.
 
 ## Rules that must always hold
 1. A held file changes neither a profile nor the table until someone accepts it, or accepts another
@@ -16,6 +21,10 @@
    that says why.
 6. No upload is lost, overwritten or counted twice, even if the power fails.
 7. A row that says it's a total is never added to the sales that it sums.
+8. After a correction, no figure that went in by itself rests on the mistaken reading, even if the
+   power fails partway.
+9. A correction never lets an earlier delivery overwrite a later one that still stands, and never
+   loses a file.
 
 ## Other rules
 The table
@@ -54,6 +63,12 @@ Accepting
 - Held files are judged again only after an acceptance, and not after other uploads or a restart.
   Those that then fit go in like any upload that fits, with no acceptance of their own.
 - A second copy of an accepted file that's left in held/ is archived, with a number after its name.
+
+Correcting
+- Giving a date order or a decimal mark for a file that was read without one isn't a correction.
+- Accepting a file again, even with the same reading, makes it one that a person accepted. Like any
+  acceptance, it sets the profile, and the shop's held files are judged again.
+- A file that's to be judged again, but is no longer in archive/, loses its figures and is logged.
 
 Taking files
 - A shop's name is its folder's, of up to 100 bytes and without a ~. Links, pipes, subfolders and

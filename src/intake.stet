@@ -39,6 +39,7 @@ pub fn Intake.new(take home: Site, max_bytes: Size) -> Intake {
 pub fn Intake.run_pass(edit self) {
   // A profile and its figures only change for a file that fits, or one that's in accept/.
   claim never uses Ledger.post except [Intake.review, Intake.accept_file]
+  claim never uses Ledger.recall except [Intake.accept_file]
   claim never uses Intake.accept_file except [Intake.take_acceptances]
 
   @earlier_complaints = replace(edit @complaints, Set())
@@ -115,6 +116,13 @@ fn Intake.recognize(self, name: Str) -> Delivery? {
   upload = try delivery.parse(name)
   shop = try @ledgers.get(upload.shop)
   if 1 <= upload.number <= shop.last_number { upload } else { none }
+}
+
+fn Intake.deliveries_in(self, stage: Str, shop: Str) -> List<(Text, Delivery)> {
+  @site.names("{stage}/{shop}").filter_map(name => {
+    upload = try @recognize(name)
+    if upload.shop == shop { (name, upload) } else { none }
+  })
 }
 
 fn Intake.resume_working(edit self) {
@@ -219,7 +227,7 @@ fn Intake.review(edit self, folder: Str, name: Str, upload: Delivery) {
   match judge.judge(file, @ledger_of(upload.shop), upload.arrived) {
     :doubtful(reasons) => @hold(folder, name, upload, reasons, file)
     :fits(found) => {
-      @post(upload, found, by_person: false)
+      @post(@ledger_of(upload.shop), upload, found, by_person: false)
       Log.line("converted {name}")
       @archive(folder, name, upload)
     }
@@ -229,22 +237,49 @@ fn Intake.review(edit self, folder: Str, name: Str, upload: Delivery) {
 // Judges a shop's held files again, if a person has accepted one since they were last judged.
 fn Intake.reopen(edit self, shop: Str) {
   if not @ledgers[shop].must_reopen { return }
-  folder = "held/{shop}"
+  @judge_recalled(shop)
 
   // One that's let in may show the date order that an earlier one was waiting for.
   loop {
     accepted_before = @ledgers[shop].accepted.size
-    for name in @site.names(folder) {
-      upload = @recognize(name) else continue
-      if upload.shop == shop { @review(folder, name, upload) }
-    }
-
+    for (name, upload) in @deliveries_in("held", shop) { @review("held/{shop}", name, upload) }
     if @ledgers[shop].accepted.size == accepted_before { break }
   }
 
+  @name_suspects(shop)
   var reopened = @ledger_of(shop)
   reopened.finish_reopening()
   @save(shop, reopened)
+}
+
+// Judges the files whose figures a correction has withdrawn. Those that fit stay in the archive.
+fn Intake.judge_recalled(edit self, shop: Str) {
+  if @ledgers[shop].recalled.is_empty() { return }
+  if @has_failed { @site.sync_folders() }  // An earlier try may have left a move unfinished.
+  for (name, upload) in @deliveries_in("archive", shop) {
+    if not @ledgers[shop].recalled.has(upload.number) { continue }
+    Log.line("judging {name} again")
+    @review("archive/{shop}", name, upload)
+  }
+
+  held = Set.of(@deliveries_in("held", shop).map(((_, upload)) => upload.number))
+  for number in @ledgers[shop].recalled.difference(held) {
+    Log.line("withdrew delivery {number} from {shop}, whose file isn't in archive/ to be judged")
+  }
+
+  var judged = @ledger_of(shop)
+  judged.finish_recall()
+  @save(shop, judged)
+}
+
+fn Intake.name_suspects(self, shop: Str) {
+  suspects = @ledgers[shop].suspects
+  if suspects.is_empty() { return }
+  names = Map.of(@deliveries_in("archive", shop), ((name, upload)) => (upload.number, name))
+  for number in suspects.keys().sorted() {
+    name = names.get(number) else "delivery {number} from {shop}"
+    Log.line("look at {name}: a person accepted it with the mistaken reading, which it keeps")
+  }
 }
 
 // Deals with the files in one folder below accept/, and in the folders inside it.
@@ -271,6 +306,8 @@ fn Intake.take_acceptances(edit self, below: [Text]) {
 }
 
 fn Intake.accept_file(edit self, folder: Str, name: Str, upload: Delivery, given: Answers) {
+  // A correction that was cut off is finished before the profile can change again.
+  @judge_recalled(upload.shop)
   file = @read_sheet("{folder}/{name}") catch Unreadable(problem) {
     return @send_back(folder, name, upload, problem.why, none)
   }
@@ -284,9 +321,17 @@ fn Intake.accept_file(edit self, folder: Str, name: Str, upload: Delivery, given
     return @send_back(folder, name, upload, why, file)
   }
 
-  @post(upload, found, by_person: true)
+  // One save has both the new reading and the withdrawal of all that followed the old one.
+  var shop = @ledger_of(upload.shop)
+  earlier_days = shop.days.keys()
+  shop.recall(upload.number, found.format)
+  @post(shop, upload, found, by_person: true)
   Log.line("accepted {name}")
   @archive(folder, name, upload)
+  @judge_recalled(upload.shop)
+  for day in earlier_days.filter(day => not @ledgers[upload.shop].days.has(day)) {
+    Log.line("withdrew {day}, for which {upload.shop} now has no figure")
+  }
 }
 
 // Returns a file that couldn't be accepted to where it came from.
@@ -303,22 +348,17 @@ fn Intake.is_accepted(self, upload: Delivery) -> Bool {
   @ledgers.get(upload.shop) is some(shop) and shop.accepted.has(upload.number)
 }
 
-fn Intake.post(edit self, upload: Delivery, found: Reading, by_person: Bool) {
-  var shop = @ledger_of(upload.shop)
-  earlier_days = shop.days.keys()
+fn Intake.post(edit self, take shop: Ledger, upload: Delivery, found: Reading, by_person: Bool) {
   shop.post(upload.number, found, by_person)
-  withdrawn = earlier_days.filter(day => not shop.days.has(day))
   @save(upload.shop, shop)
   @is_table_stale = true
-  for day in withdrawn {
-    Log.line("withdrew {day}, for which {upload.shop} now has no figure")
-  }
 }
 
 fn Intake.archive(self, folder: Str, name: Str, upload: Delivery) {
   note_path = "held/{upload.shop}/{upload.note_name()}"
   if @site.top.exists(note_path) { @site.top.remove(note_path) }
-  @site.move("{folder}/{name}", "archive/{upload.shop}", name)
+  archived = "archive/{upload.shop}"
+  if folder != archived { @site.move("{folder}/{name}", archived, name) }
 }
 
 fn Intake.hold(self, folder: Str, name: Str, upload: Delivery, reasons: [Text], file: read Sheet?) {

@@ -1,7 +1,8 @@
 // All that's kept about one shop: how it writes its files, and its figure for each day. Only `post`
-// changes either of those.
+// and `recall` change either of those.
 import json { Json }
 import time { Date }
+import ./history { History }
 import ./money { Fils }
 import ./reading { Format, Reading }
 import ./runs { Run }
@@ -20,7 +21,13 @@ pub type Ledger {
   pub readonly accepted: Set<Int> = Set(),
   // A person has accepted a file, and the other held files haven't all been judged again yet.
   pub readonly must_reopen: Bool = false,
+  // A correction has withdrawn these, and they're still to be judged again.
+  pub readonly recalled: Set<Int> = Set(),
+  // A person accepted these with a reading that has since been corrected. They're listed until the
+  // reopening is finished.
+  pub readonly suspects: Set<Int> = Set(),
   postings: Int = 0,
+  history: History = History.new(),
   // A day goes back to one of these if its figure is withdrawn.
   replaced: Map<Date, List<Run>> = Map(),
 }
@@ -49,13 +56,41 @@ pub fn Ledger.issue_number(edit self) -> Int {
 }
 
 pub fn Ledger.finish_reopening(edit self) {
-  claim identical(self, Ledger { ..old self, must_reopen: false })
+  claim identical(self, Ledger { ..old self, must_reopen: false, suspects: @suspects })
 
   @must_reopen = false
+  @suspects.clear()
 }
 
-// Enters an accepted delivery. Posting one again replaces its earlier reading, which is how a
-// mistaken acceptance is corrected.
+pub fn Ledger.finish_recall(edit self) {
+  claim identical(self, Ledger { ..old self, recalled: @recalled })
+
+  @recalled.clear()
+}
+
+// Prepares for a person to accept this delivery. If that corrects its reading, those that followed
+// the mistake in by themselves are withdrawn.
+pub fn Ledger.recall(edit self, number: Int, corrected: Format) {
+  spec followers = (old @history).followers(number, corrected).by_itself
+
+  // None of their figures stays, even for a day to go back to. Every other figure does.
+  claim every day: Date, figure: Figure {
+    @stands(day, figure) == ((old self).stands(day, figure) and not followers.has(figure.delivery))
+  }
+
+  // None is forgotten before it has been judged again.
+  claim every other: Int {
+    @recalled.has(other) == ((old @recalled).has(other) or followers.has(other))
+  }
+
+  found = @history.followers(number, corrected)
+  @withdraw(found.by_itself)
+  @history.forget(found.by_itself)
+  @recalled.add_all(found.by_itself)
+  @suspects.add_all(found.by_person)
+}
+
+// Enters an accepted delivery. Posting one again replaces its earlier reading.
 pub fn Ledger.post(edit self, number: Int, accepted: Reading, by_person: Bool) {
   // Each of its days gets exactly its figure, unless a later delivery has already given that day.
   claim every day, fils in accepted.days {
@@ -110,6 +145,9 @@ pub fn Ledger.post(edit self, number: Int, accepted: Reading, by_person: Bool) {
   }
 
   @format = accepted.format
+  @history.record(number, accepted.format, by_person)
+  _ = @recalled.swap_remove(number)
+  _ = @suspects.swap_remove(number)
   if by_person { @must_reopen = true }
 }
 

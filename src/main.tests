@@ -653,3 +653,41 @@ test "after any uploads, acceptances and corrections, the table is as the rules 
     }
   })
 }
+
+test "a file that has left the archive loses its mistaken figures, and is logged" with scenarios {
+  with_mall(() => {
+    mistake_unit()
+    drag("cafe", 4, "elsewhere", "archive")
+    log = correct(1, "dirhams")
+    expect log.contains("withdrew delivery 4 from cafe") and log.contains("withdrew 2027-01-04")
+    expect rows() == rows_in_dirhams()[..3]
+  })
+}
+
+test "several files can be dragged to their correction at once" with scenarios {
+  with_mall(() => {
+    mistake_unit()
+    for number in each([1, 2], [3, 1]) { drag("cafe", number, "accept/dirhams", "archive") }
+    _ = once()
+    expect rows() == rows_in_dirhams() and files_in("archive").size == 4
+  })
+}
+
+test "whatever fails as a correction holds a file, it ends in one place" with scenarios {
+  set_time_limit(120s)
+  with_mall(() => {
+    mistake_column()
+    drag("cafe", 1, "accept/amount-column-2", "archive")
+    wait(5s)
+    simulate(() => { _ = run_command("once mall") })
+
+    // The table has either all of the mistake or none of it.
+    mistaken = rows().count(row => row.contains(",115500,") or row.contains(",210000,"))
+    expect mistaken == 0 or rows() == ["cafe,2027-01-01,115500,3", "cafe,2027-01-02,210000,2"]
+    _ = once()
+    power_loss()
+    expect rows() == ["cafe,2027-01-01,100000,1", "cafe,2027-01-02,200000,2"]
+    expect deliveries_in("held") == ["Date,Net,Gross\n2027-01-01,,1155.00\n"]
+    expect files_in("archive").size == 2 and note_of("cafe", 3).contains("isn't an amount")
+  })
+}

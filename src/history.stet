@@ -1,0 +1,90 @@
+// How each of a shop's accepted deliveries was read, so that a correction can find the others that
+// share its mistake.
+import json { Json }
+import ./reading { Format }
+
+// Deliveries that went in one after another with one format. One that a person accepted has a batch
+// of its own.
+data Batch {
+  format: Format,
+  by_person: Bool,
+  origin: Size,  // The position of the batch whose acceptance chose this reading.
+  numbers: Set<Int>,
+}
+
+// The oldest batch is first. Empty ones are kept, so that positions don't change.
+pub type History { batches: List<Batch> = [] }
+
+pub History is Json
+
+pub fn History.new() -> History { History {} }
+
+pub fn History.record(edit self, number: Int, format: Format, by_person: Bool) {
+  var batch = Batch { format, by_person, origin: @batches.size, numbers: Set.of([number]) }
+  if not by_person {
+    if edit @batches.last() is some(last) {
+      if not last.by_person and last.format == format {
+        last.numbers.add(number)
+        return
+      }
+
+      batch.origin = last.origin
+    }
+  } else if @batch_of(number) is some(was) and not is_correction(was.format, format) {
+    // Accepting it again doesn't make its reading any newer, or undo what was chosen for it.
+    batch.origin = was.origin
+    batch.format.plan.order = format.plan.order else was.format.plan.order
+    batch.format.plan.mark = format.plan.mark else was.format.plan.mark
+  }
+
+  @forget(Set.of([number]))
+  @batches.push(batch)
+}
+
+pub fn History.forget(edit self, numbers: Set<Int>) {
+  for edit batch in @batches { batch.numbers.retain(number => not numbers.has(number)) }
+}
+
+fn History.batch_of(self, number: Int) -> read Batch? {
+  @batches.first_where(batch => batch.numbers.has(number))
+}
+
+pub data Followers { by_itself: Set<Int> = Set(), by_person: Set<Int> = Set() }
+
+// Returns the other deliveries that have gone in, since this one's reading was chosen, with a
+// mistake that `corrected` puts right.
+pub fn History.followers(self, number: Int, corrected: Format) -> Followers {
+  var found = Followers {}
+  was = @batch_of(number) else return found
+  for at, batch in @batches {
+    if at < was.origin or not has_mistake(batch.format, was.format, corrected) { continue }
+    edit numbers = if batch.by_person { found.by_person } else { found.by_itself }
+    numbers.extend(batch.numbers.keys().filter(other => other != number))
+  }
+
+  found
+}
+
+fn is_correction(was: Format, now: Format) -> Bool { has_mistake(was, was, now) }
+
+// A choice carries over to a new layout whose column has the same name, and so does a mistake.
+fn has_mistake(format: Format, mistaken: Format, corrected: Format) -> Bool {
+  (plan, was, now) = (format.plan, mistaken.plan, corrected.plan)
+  in_dates = was.date_column != now.date_column or is_overruled(plan.order, was.order, now.order)
+  in_amounts = was.amount_column != now.amount_column
+    or is_overruled(plan.mark, was.mark, now.mark)
+    or (plan.unit == was.unit and was.unit != now.unit)
+  (in_dates and is_same_column(format, plan.date_column, mistaken, was.date_column))
+    or (in_amounts and is_same_column(format, plan.amount_column, mistaken, was.amount_column))
+}
+
+// An order or a mark of none means that the file reads the same with any, so it's no mistake.
+fn is_overruled<T: Equal>(used: T?, was: T?, now: T?) -> Bool {
+  used == was and was is not none and now is not none and was != now
+}
+
+fn is_same_column(format: Format, column: Size, other: Format, other_column: Size) -> Bool {
+  if format.names == other.names { return column == other_column }
+  name = format.names[column]
+  not name.is_empty() and name.equals_no_case_ascii(other.names[other_column])
+}

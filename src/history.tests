@@ -1,0 +1,63 @@
+import ./helpers { day_first }
+import ./reading { Plan }
+
+fn format_of(plan: Plan, header: Str = "Date,Net,Gross,Sent") -> Format {
+  names = header.split(',').map(name => copy name)
+  Format { separator: :comma, names, date_style: "", ends_with_line_break: true, plan }
+}
+
+// A person accepts delivery 1, and 2 follows it.
+fn begun(plan: Plan = day_first) -> History {
+  var history = History.new()
+  history.record(1, format_of(plan), by_person: true)
+  history.record(2, format_of(plan), by_person: false)
+  history
+}
+
+fn History.shown(self, number: Int, corrected: Plan) -> Text {
+  found = @followers(number, format_of(corrected))
+  "{found.by_itself.keys()} {found.by_person.keys()}"
+}
+
+const in_fils = Plan { ..day_first, unit: :fils }
+
+test "a change to any part of a reading is a correction" {
+  corrected = each(
+    Plan { ..day_first, date_column: 3 },
+    Plan { ..day_first, amount_column: 2 },
+    Plan { ..day_first, order: :month_first },
+    Plan { ..day_first, mark: :comma },
+    in_fils,
+  )
+
+  expect begun().shown(1, corrected) == "[2] []" and begun().shown(2, corrected) == "[] [1]"
+}
+
+test "an order or a mark that a file doesn't need is no correction" {
+  open = Plan { ..day_first, order: none, mark: none }
+  expect begun().shown(1, open) == "[] []" and begun(open).shown(1, day_first) == "[] []"
+
+  var history = begun()
+  history.record(1, format_of(open), by_person: true)
+  expect history.shown(1, Plan { ..day_first, order: :month_first }) == "[2] []"
+}
+
+test "a mistake is followed into a new layout only if its column is there" {
+  var history = begun()
+  history.record(
+    3,
+    format_of(Plan { ..day_first, amount_column: 2 }, "Day,VAT,NET"),
+    by_person: true,
+  )
+  history.record(4, format_of(day_first, "Date,Takings"), by_person: true)
+  history.record(5, format_of(day_first, "Date,Takings"), by_person: false)
+  expect history.shown(1, in_fils) == "[2] [3]"
+  expect history.shown(1, Plan { ..day_first, order: :month_first }) == "[2, 5] [4]"
+}
+
+test "what went in before the mistaken acceptance is left alone" {
+  var history = begun()
+  history.record(3, format_of(day_first), by_person: true)
+  history.record(4, format_of(day_first), by_person: false)
+  expect history.shown(3, in_fils) == "[4] []" and history.shown(1, in_fils) == "[2, 4] [3]"
+}
