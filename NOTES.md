@@ -68,6 +68,8 @@ Correcting
 - Giving a date order or a decimal mark for a file that was read without one isn't a correction.
 - Accepting a file again, even with the same reading, makes it one that a person accepted. Like any
   acceptance, it sets the profile, and the shop's held files are judged again.
+- Mistaken figures that a person accepted are left out while the shop's files are judged again,
+  including its held ones. After that they count toward a usual day until they're corrected.
 - A file that's to be judged again, but is no longer in archive/, loses its figures and is logged.
 
 Taking files

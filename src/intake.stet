@@ -224,7 +224,7 @@ fn Intake.review(edit self, folder: Str, name: Str, upload: Delivery) {
     return @hold(folder, name, upload, [problem.why], none)
   }
 
-  match judge.judge(file, @ledger_of(upload.shop), upload.arrived) {
+  match judge.judge(file, @ledger_of(upload.shop).without_suspects(), upload.arrived) {
     :doubtful(reasons) => @hold(folder, name, upload, reasons, file)
     :fits(found) => {
       @post(@ledger_of(upload.shop), upload, found, by_person: false)

@@ -90,6 +90,16 @@ pub fn Ledger.recall(edit self, number: Int, corrected: Format) {
   @suspects.add_all(found.by_person)
 }
 
+// Returns the ledger that files are judged against.
+pub fn Ledger.without_suspects(self) -> Ledger {
+  claim identical(result.format, @format)
+  claim every _, figure in result.days { not @suspects.has(figure.delivery) }
+
+  var trusted = copy self
+  if not @suspects.is_empty() { trusted.withdraw(@suspects) }
+  trusted
+}
+
 // Enters an accepted delivery. Posting one again replaces its earlier reading.
 pub fn Ledger.post(edit self, number: Int, accepted: Reading, by_person: Bool) {
   // Each of its days gets exactly its figure, unless a later delivery has already given that day.

@@ -691,3 +691,13 @@ test "whatever fails as a correction holds a file, it ends in one place" with sc
     expect files_in("archive").size == 2 and note_of("cafe", 3).contains("isn't an amount")
   })
 }
+
+test "a mistaken figure that a person accepted doesn't help a file to fit" with scenarios {
+  with_mall(() => {
+    mistake_unit()
+    upload("cafe/small.csv", "Date,Sales\n2027-01-05,12\n")
+    _ = correct(2, "fils")
+    _ = correct(1, "dirhams")
+    expect note_of("cafe", 5).contains("AED 12.00, but a usual day is AED 1,003.00")
+  })
+}
