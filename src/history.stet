@@ -45,6 +45,17 @@ pub fn History.forget(edit self, numbers: Set<Int>) {
   for edit batch in @batches { batch.numbers.retain(number => not numbers.has(number)) }
 }
 
+pub fn History.has(self, number: Int) -> Bool { @batch_of(number) is not none }
+
+pub fn History.first_format(self) -> Format? { @batches.first()?.format }
+
+// Adds a delivery that was accepted before the history began, with its first format.
+pub fn History.backdate(edit self, number: Int) {
+  require @batches.size > 0
+
+  @batches[0].numbers.add(number)
+}
+
 fn History.batch_of(self, number: Int) -> read Batch? {
   @batches.first_where(batch => batch.numbers.has(number))
 }

@@ -324,6 +324,7 @@ fn Intake.accept_file(edit self, folder: Str, name: Str, upload: Delivery, given
   // One save has both the new reading and the withdrawal of all that followed the old one.
   var shop = @ledger_of(upload.shop)
   earlier_days = shop.days.keys()
+  shop.recover_reading(upload.number, file)
   shop.recall(upload.number, found.format)
   @post(shop, upload, found, by_person: true)
   Log.line("accepted {name}")

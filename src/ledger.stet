@@ -6,6 +6,7 @@ import ./history { History }
 import ./money { Fils }
 import ./reading { Format, Reading }
 import ./runs { Run }
+import ./sheet { Sheet }
 
 pub data Figure {
   fils: Fils,
@@ -66,6 +67,22 @@ pub fn Ledger.finish_recall(edit self) {
   claim identical(self, Ledger { ..old self, recalled: @recalled })
 
   @recalled.clear()
+}
+
+// Earlier releases kept no history, but files that have gone in since may follow one of their
+// acceptances. They do if reading its file as they were read gives the figures that it has.
+pub fn Ledger.recover_reading(edit self, number: Int, file: Sheet) {
+  claim identical(self, Ledger { ..old self, history: @history })
+
+  if not @accepted.has(number) or @history.has(number) { return }
+  format = @history.first_format() else return
+  if file.names != format.names { return }
+  found = reading.convert(file, format.plan) catch _ { return }
+  all = @days.map((day, figure) => (day, figure)) + @replaced_figures()
+  own = all.filter(((_, figure)) => figure.delivery == number)
+  if not own.is_empty() and own.all(((day, figure)) => found.days.get(day) == figure.fils) {
+    @history.backdate(number)
+  }
 }
 
 // Prepares for a person to accept this delivery. If that corrects its reading, those that followed

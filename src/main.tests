@@ -701,3 +701,48 @@ test "a mistaken figure that a person accepted doesn't help a file to fit" with 
     expect note_of("cafe", 5).contains("AED 12.00, but a usual day is AED 1,003.00")
   })
 }
+
+// This is a folder as the release before corrections left it, with two files read as fils.
+fn open_old_folder() {
+  write_file(
+    "mall/state/cafe.json",
+    `{"last_number":2,"format":{"separator":"comma","names":["Date","Sales"],`
+      + `"date_style":"yyyy-nn-nn","ends_with_line_break":true,"plan":{"date_column":0,`
+      + `"amount_column":1,"order":"year_first","unit":"fils"}},"days":{`
+      + `"2027-01-01":{"fils":1001,"delivery":1,"posting":1,"is_confirmed":true},`
+      + `"2027-01-02":{"fils":1002,"delivery":2,"posting":2,"is_confirmed":false}},`
+      + `"accepted":[1,2],"must_reopen":false,"postings":2}`,
+  )
+
+  for day in 1..=2 {
+    path = "mall/archive/cafe/cafe~00000{day}~2027-01-07~{day}.csv"
+    write_file(path, "Date,Sales\n2027-01-0{day},100{day}\n")
+  }
+}
+
+test "correcting an earlier release's acceptance reaches what has gone in since" with scenarios {
+  with_mall(() => {
+    open_old_folder()
+    upload("cafe/3.csv", "Date,Sales\n2027-01-03,1003\n")
+    _ = once()
+    expect rows() == ["cafe,2027-01-01,1001,1", "cafe,2027-01-02,1002,2", "cafe,2027-01-03,1003,3"]
+    expect logged(correct(1, "dirhams"), "judging") == [3]
+    _ = correct(2, "dirhams")
+    expect rows() == rows_in_dirhams()[..3]
+  })
+}
+
+test "an earlier release's file that keeps its reading corrects nothing" with scenarios {
+  with_mall(() => {
+    open_old_folder()
+    for day in 3..=4 {
+      upload("cafe/{day}.csv", "Date,Sales\n2027-01-0{day},10.0{day}\n")
+    }
+
+    _ = once()
+    drag("cafe", 3, "accept/dirhams")
+    _ = once()
+    before = rows()
+    expect before.size == 4 and correct(1, "fils").lines().size == 1 and rows() == before
+  })
+}
