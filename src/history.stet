@@ -9,7 +9,7 @@ data Batch {
   format: Format,
   by_person: Bool,
   origin: Size,  // The position of the batch whose acceptance chose this reading.
-  numbers: Set<Int>,
+  numbers: List<Int>,
 }
 
 // The oldest batch is first. Empty ones are kept, so that positions don't change.
@@ -20,11 +20,11 @@ pub History is Json
 pub fn History.new() -> History { History {} }
 
 pub fn History.record(edit self, number: Int, format: Format, by_person: Bool) {
-  var batch = Batch { format, by_person, origin: @batches.size, numbers: Set.of([number]) }
+  var batch = Batch { format, by_person, origin: @batches.size, numbers: [number] }
   if not by_person {
     if edit @batches.last() is some(last) {
       if not last.by_person and last.format == format {
-        last.numbers.add(number)
+        last.numbers.push(number)
         return
       }
 
@@ -53,7 +53,7 @@ pub fn History.first_format(self) -> Format? { @batches.first()?.format }
 pub fn History.backdate(edit self, number: Int) {
   require @batches.size > 0
 
-  @batches[0].numbers.add(number)
+  @batches[0].numbers.push(number)
 }
 
 fn History.batch_of(self, number: Int) -> read Batch? {
@@ -70,7 +70,7 @@ pub fn History.followers(self, number: Int, corrected: Format) -> Followers {
   for at, batch in @batches {
     if at < was.origin or not has_mistake(batch.format, was.format, corrected) { continue }
     edit numbers = if batch.by_person { found.by_person } else { found.by_itself }
-    numbers.extend(batch.numbers.keys().filter(other => other != number))
+    numbers.extend(batch.numbers.filter(other => other != number))
   }
 
   found
