@@ -306,6 +306,10 @@ fn Intake.take_acceptances(edit self, below: [Text]) {
 }
 
 fn Intake.accept_file(edit self, folder: Str, name: Str, upload: Delivery, given: Answers) {
+  claim before Ledger.post(_, number, posted, by_person) {
+    if by_person { Ledger.recall(_, number, posted.format) called }
+  }
+
   // A correction that was cut off is finished before the profile can change again.
   @judge_recalled(upload.shop)
   file = @read_sheet("{folder}/{name}") catch Unreadable(problem) {
