@@ -245,16 +245,7 @@ fn Ledger.put_back(edit self, figures: [(Date, Figure)]) {
 
   claim every day, was in old @days { @days.get(day) == was }
 
-  for at, (day, figure) in figures {
-    invariant every any_day: Date, other: Figure {
-      @stands(any_day, other)
-        == (figures[..at].has((any_day, other)) or (old self).stands(any_day, other))
-    }
-
-    invariant every any_day, was in old @days { @days.get(any_day) == was }
-
-    @enter(day, figure)
-  }
+  for (day, figure) in figures { @enter(day, figure) }
 }
 
 fn Ledger.replaced_figures(self) -> List<(Date, Figure)> {

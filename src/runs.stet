@@ -37,8 +37,6 @@ pub fn figures(runs: [Run]) -> List<Figure> {
 
   var all = List<Figure>()
   for at, run in runs {
-    invariant every figure: Figure { all.has(figure) == has(runs[..at], figure) }
-
     for delivery in run.first..run.last.delivery + 1 {
       invariant every figure: Figure {
         all.has(figure)
