@@ -124,6 +124,9 @@ pub fn Ledger.post(edit self, number: Int, accepted: Reading, by_person: Bool) {
     if not is_superseded(old @days, day, number) { has_figure(@days, day, fils, number) }
   }
 
+  // Even then its figure stands, for the day to go back to.
+  claim every day, fils in accepted.days { @has_standing(day, fils, number) }
+
   // Another delivery's figure is lost only to a later delivery of that same day.
   claim every day, was in old @days {
     if was.delivery > number or (was.delivery < number and not accepted.days.has(day)) {
@@ -131,7 +134,7 @@ pub fn Ledger.post(edit self, number: Int, accepted: Reading, by_person: Bool) {
     }
   }
 
-  // Even then it still stands, for the day to go back to. And none appears from nowhere.
+  // One that's replaced still stands too. And none appears from nowhere.
   claim every day: Date, figure: Figure {
     if figure.delivery != number { @stands(day, figure) == (old self).stands(day, figure) }
   }
@@ -139,6 +142,17 @@ pub fn Ledger.post(edit self, number: Int, accepted: Reading, by_person: Bool) {
   // Nothing stays from an earlier reading of this delivery.
   claim every day: Date, figure: Figure {
     if figure.delivery == number and @stands(day, figure) { accepted.days.get(day) == figure.fils }
+  }
+
+  // It's counted, and sets the profile. Only a person's acceptance has the held files reopened.
+  claim every other: Int {
+    @accepted.has(other) == (other == number or (old @accepted).has(other))
+  }
+
+  claim @format == accepted.format and @last_number == old @last_number
+  claim @must_reopen == (by_person or old @must_reopen)
+  claim every other: Int {
+    @recalled.has(other) == (other != number and (old @recalled).has(other))
   }
 
   if @accepted.has(number) { @withdraw(Set.of([number])) }
@@ -166,6 +180,10 @@ pub fn Ledger.post(edit self, number: Int, accepted: Reading, by_person: Bool) {
         or has_figure(@days, done, total, number)
     }
 
+    invariant every done, total in accepted.days {
+      _rest.has(done) or @has_standing(done, total, number)
+    }
+
     is_confirmed =
       by_person or (@days.get(day) is some(was) and was.is_confirmed and was.fils == fils)
     @enter(day, Figure { fils, delivery: number, posting: @postings, is_confirmed })
@@ -181,6 +199,12 @@ pub fn Ledger.post(edit self, number: Int, accepted: Reading, by_person: Bool) {
 // The figure is in the table, or would be but for a later delivery.
 spec fn Ledger.stands(self, day: Date, figure: Figure) -> Bool {
   @days.get(day) == figure or (@replaced.get(day) is some(earlier) and runs.has(earlier, figure))
+}
+
+// This amount stands for the day, from the delivery that was posted last.
+spec fn Ledger.has_standing(self, day: Date, fils: Fils, delivery: Int) -> Bool {
+  @stands(day, Figure { fils, delivery, posting: @postings, is_confirmed: true })
+    or @stands(day, Figure { fils, delivery, posting: @postings, is_confirmed: false })
 }
 
 spec fn is_superseded(figures: Map<Date, Figure>, day: Date, number: Int) -> Bool {

@@ -98,3 +98,12 @@ test "each day always has the figure of the latest delivery that stands for it" 
     ledger = json.decode_saved<Ledger>(json.encode(ledger))
   }
 }
+
+test "a day can go back to an old file that was accepted after its resend" {
+  var ledger = Ledger.new()
+  ledger.post(2, reading_of([(1, 200)]), by_person: true)
+  ledger.post(1, reading_of([(1, 100)]), by_person: true)
+  expect ledger.shown() == "1=200"
+  ledger.post(2, reading_of([(2, 200)]), by_person: true)
+  expect ledger.shown() == "1=100 2=200"
+}
