@@ -66,6 +66,8 @@ Accepting
 
 Correcting
 - Giving a date order or a decimal mark for a file that was read without one isn't a correction.
+- The mistaken acceptance is the one that made the choice that's corrected. So correcting a file's
+  unit, and later its date order, still reaches all that has followed that order.
 - Accepting a file again, even with the same reading, makes it one that a person accepted. Like any
   acceptance, it sets the profile, and the shop's held files are judged again.
 - Mistaken figures that a person accepted are left out while the shop's files are judged again,

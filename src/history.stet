@@ -3,6 +3,15 @@
 import json { Json }
 import ./reading { Format }
 
+// The parts of a reading that a correction can change.
+table Choice    | is_about_dates: Bool {
+  date_column   | true
+  order         | true
+  amount_column | false
+  mark          | false
+  unit          | false
+}
+
 // Deliveries that went in one after another with one format. One that a person accepted has a batch
 // of its own.
 data Batch {
@@ -10,7 +19,11 @@ data Batch {
   by_person: Bool,
   origin: Size,  // The position of the batch whose acceptance chose this reading.
   numbers: List<Int>,
+  // If that acceptance wasn't the file's first, the choices that it kept date from these positions.
+  kept_since: Map<Choice, Size> = Map(),
 }
+
+fn Batch.origin_of(self, choice: Choice) -> Size { @kept_since.get(choice) else @origin }
 
 // The oldest batch is first. Empty ones are kept, so that positions don't change.
 pub type History { batches: List<Batch> = [] }
@@ -28,13 +41,17 @@ pub fn History.record(edit self, number: Int, format: Format, by_person: Bool) {
         return
       }
 
-      batch.origin = last.origin
+      (batch.origin, batch.kept_since) = (last.origin, last.kept_since)
     }
-  } else if @batch_of(number) is some(was) and not is_correction(was.format, format) {
-    // Accepting it again doesn't make its reading any newer, or undo what was chosen for it.
-    batch.origin = was.origin
-    batch.format.plan.order = format.plan.order else was.format.plan.order
-    batch.format.plan.mark = format.plan.mark else was.format.plan.mark
+  } else if @batch_of(number) is some(was) {
+    // Accepting it again doesn't make the choices that it keeps any newer, or undo them.
+    for choice in Choice.all {
+      if is_kept(choice, was.format, format) { batch.kept_since[choice] = was.origin_of(choice) }
+    }
+
+    edit plan = batch.format.plan
+    if is_kept(:order, was.format, format) { plan.order = plan.order else was.format.plan.order }
+    if is_kept(:mark, was.format, format) { plan.mark = plan.mark else was.format.plan.mark }
   }
 
   @forget(Set.of([number]))
@@ -62,13 +79,17 @@ fn History.batch_of(self, number: Int) -> read Batch? {
 
 pub data Followers { by_itself: Set<Int> = Set(), by_person: Set<Int> = Set() }
 
-// Returns the other deliveries that have gone in, since this one's reading was chosen, with a
-// mistake that `corrected` puts right.
+// Returns the other deliveries that have gone in, since a choice was made for this one, with
+// that choice, if `corrected` puts it right.
 pub fn History.followers(self, number: Int, corrected: Format) -> Followers {
   var found = Followers {}
   was = @batch_of(number) else return found
   for at, batch in @batches {
-    if at < was.origin or not has_mistake(batch.format, was.format, corrected) { continue }
+    is_follower = Choice.all.any(
+      choice => at >= was.origin_of(choice)
+        and has_mistake(choice, batch.format, was.format, corrected)
+    )
+    if not is_follower { continue }
     edit numbers = if batch.by_person { found.by_person } else { found.by_itself }
     numbers.extend(batch.numbers.filter(other => other != number))
   }
@@ -76,17 +97,29 @@ pub fn History.followers(self, number: Int, corrected: Format) -> Followers {
   found
 }
 
-fn is_correction(was: Format, now: Format) -> Bool { has_mistake(was, was, now) }
+// Choosing another column chooses afresh how it's read.
+fn is_kept(choice: Choice, was: Format, now: Format) -> Bool {
+  column: Choice = if choice.is_about_dates { :date_column } else { :amount_column }
+  not has_mistake(column, was, was, now) and not has_mistake(choice, was, was, now)
+}
 
 // A choice carries over to a new layout whose column has the same name, and so does a mistake.
-fn has_mistake(format: Format, mistaken: Format, corrected: Format) -> Bool {
+fn has_mistake(choice: Choice, format: Format, mistaken: Format, corrected: Format) -> Bool {
   (plan, was, now) = (format.plan, mistaken.plan, corrected.plan)
-  in_dates = was.date_column != now.date_column or is_overruled(plan.order, was.order, now.order)
-  in_amounts = was.amount_column != now.amount_column
-    or is_overruled(plan.mark, was.mark, now.mark)
-    or (plan.unit == was.unit and was.unit != now.unit)
-  (in_dates and is_same_column(format, plan.date_column, mistaken, was.date_column))
-    or (in_amounts and is_same_column(format, plan.amount_column, mistaken, was.amount_column))
+  is_wrong = match choice {
+    :date_column => was.date_column != now.date_column
+    :order => is_overruled(plan.order, was.order, now.order)
+    :amount_column => was.amount_column != now.amount_column
+    :mark => is_overruled(plan.mark, was.mark, now.mark)
+    :unit => plan.unit == was.unit and was.unit != now.unit
+  }
+
+  if not is_wrong { return false }
+  if choice.is_about_dates {
+    is_same_column(format, plan.date_column, mistaken, was.date_column)
+  } else {
+    is_same_column(format, plan.amount_column, mistaken, was.amount_column)
+  }
 }
 
 // An order or a mark of none means that the file reads the same with any, so it's no mistake.

@@ -61,3 +61,26 @@ test "what went in before the mistaken acceptance is left alone" {
   history.record(4, format_of(day_first), by_person: false)
   expect history.shown(3, in_fils) == "[4] []" and history.shown(1, in_fils) == "[2, 4] [3]"
 }
+
+test "a correction leaves the other choices as old as they were" {
+  var history = begun()
+  history.record(3, format_of(day_first, "Date,Takings"), by_person: true)
+  history.record(4, format_of(day_first, "Date,Takings"), by_person: false)
+  history.forget(history.followers(1, format_of(in_fils)).by_itself)
+  history.record(1, format_of(in_fils), by_person: true)
+  history.record(2, format_of(in_fils), by_person: false)
+  expect history.shown(1, Plan { ..in_fils, order: :month_first }) == "[4, 2] [3]"
+  expect history.shown(2, Plan { ..in_fils, order: :month_first }) == "[4] [3, 1]"
+}
+
+test "a corrected column's order and unit date from the correction" {
+  other = Plan { ..day_first, date_column: 3, amount_column: 2 }
+  var history = begun()
+  history.record(3, format_of(other), by_person: true)
+  history.record(4, format_of(other), by_person: false)
+  history.record(1, format_of(other), by_person: true)
+  expect history.shown(
+    1,
+    each(Plan { ..other, order: :month_first }, Plan { ..other, unit: :fils }),
+  ) == "[] []"
+}

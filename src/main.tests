@@ -702,6 +702,20 @@ test "a mistaken figure that a person accepted doesn't help a file to fit" with 
   })
 }
 
+test "a file's second correction reaches what followed its first acceptance" with scenarios {
+  with_mall(() => {
+    send_net_and_gross("01/02/2026,1000.00,1050.00")
+    drag("cafe", 1, "accept/amount-column-3/day-first")
+    send_net_and_gross("02/02/2026,1100.00,")
+    drag("cafe", 2, "accept/amount-column-2/day-first")
+    send_net_and_gross("03/02/2026,1200.00,1260.00")
+    _ = correct(1, "amount-column-2/day-first")
+    expect rows()[2] == "cafe,2026-02-03,120000,3"
+    expect logged(correct(1, "amount-column-2/month-first"), "judging") == [3]
+    expect not rows().has("cafe,2026-02-03,120000,3")
+  })
+}
+
 // This is a folder as the release before corrections left it, with two files read as fils.
 fn open_old_folder() {
   write_file(
