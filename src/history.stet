@@ -1,7 +1,9 @@
 // How each of a shop's accepted deliveries was read, so that a correction can find the others that
 // share its mistake.
+part history_rules
+
 import json { Json }
-import ./reading { Format }
+import ./reading { Format, Plan }
 
 // The parts of a reading that a correction can change.
 table Choice    | is_about_dates: Bool {
@@ -27,12 +29,22 @@ fn Batch.origin_of(self, choice: Choice) -> Size { @kept_since.get(choice) else 
 
 // The oldest batch is first. Empty ones are kept, so that positions don't change.
 pub type History { batches: List<Batch> = [] }
+  // No batch's reading was chosen after it went in.
+  claim every at, batch in @batches {
+    batch.origin <= at and every _, since in batch.kept_since { since <= at }
+  }
 
 pub History is Json
 
 pub fn History.new() -> History { History {} }
 
 pub fn History.record(edit self, number: Int, format: Format, by_person: Bool) {
+  claim @has_recorded(old self, number, format, by_person)
+  claim every choice in Choice.all {
+    @batches.last()?.origin_of(choice) is some(since)
+      and since == (old self).origin_for(choice, number, format, by_person)
+  }
+
   var batch = Batch { format, by_person, origin: @batches.size, numbers: [number] }
   if not by_person {
     if edit @batches.last() is some(last) {
@@ -59,6 +71,8 @@ pub fn History.record(edit self, number: Int, format: Format, by_person: Bool) {
 }
 
 pub fn History.forget(edit self, numbers: Set<Int>) {
+  claim @has_forgotten(old self, numbers)
+
   for edit batch in @batches { batch.numbers.retain(number => not numbers.has(number)) }
 }
 
@@ -82,13 +96,24 @@ pub data Followers { by_itself: Set<Int> = Set(), by_person: Set<Int> = Set() }
 // Returns the other deliveries that have gone in, since a choice was made for this one, with
 // that choice, if `corrected` puts it right.
 pub fn History.followers(self, number: Int, corrected: Format) -> Followers {
+  claim every other: Int, by_person: Bool {
+    result.has(other, by_person) == @followed(other, number, corrected, by_person)
+  }
+
   var found = Followers {}
   was = @batch_of(number) else return found
+  prove identical(@batch_with(number), some(was))
   for at, batch in @batches {
+    invariant every other: Int, by_person: Bool {
+      found.has(other, by_person)
+        == (other != number and has_follower(@batches[..at], was, other, corrected, by_person))
+    }
+
     is_follower = Choice.all.any(
       choice => at >= was.origin_of(choice)
         and has_mistake(choice, batch.format, was.format, corrected)
     )
+    prove is_follower == follows(batch.format, at, was, corrected)
     if not is_follower { continue }
     edit numbers = if batch.by_person { found.by_person } else { found.by_itself }
     numbers.extend(batch.numbers.filter(other => other != number))
@@ -105,6 +130,8 @@ fn is_kept(choice: Choice, was: Format, now: Format) -> Bool {
 
 // A choice carries over to a new layout whose column has the same name, and so does a mistake.
 fn has_mistake(choice: Choice, format: Format, mistaken: Format, corrected: Format) -> Bool {
+  claim result == shares_mistake(choice, format, mistaken, corrected)
+
   (plan, was, now) = (format.plan, mistaken.plan, corrected.plan)
   is_wrong = match choice {
     :date_column => was.date_column != now.date_column

@@ -1,5 +1,4 @@
 import ./helpers { day_first }
-import ./reading { Plan }
 
 fn format_of(plan: Plan, header: Str = "Date,Net,Gross,Sent") -> Format {
   names = header.split(',').map(name => copy name)

@@ -88,17 +88,29 @@ pub fn Ledger.recover_reading(edit self, number: Int, file: Sheet) {
 // Prepares for a person to accept this delivery. If that corrects its reading, those that followed
 // the mistake in by themselves are withdrawn.
 pub fn Ledger.recall(edit self, number: Int, corrected: Format) {
-  spec followers = (old @history).followers(number, corrected).by_itself
-
   // None of their figures stays, even for a day to go back to. Every other figure does.
   claim every day: Date, figure: Figure {
-    @stands(day, figure) == ((old self).stands(day, figure) and not followers.has(figure.delivery))
+    @stands(day, figure)
+      == ((old self).stands(day, figure)
+        and not (old self).is_misled(figure.delivery, number, corrected))
   }
 
-  // None is forgotten before it has been judged again.
+  // None is forgotten before it has been judged again, or passed over as if it were still accepted.
   claim every other: Int {
-    @recalled.has(other) == ((old @recalled).has(other) or followers.has(other))
+    is_misled = (old self).is_misled(other, number, corrected)
+    @recalled.has(other) == ((old @recalled).has(other) or is_misled)
+      and @accepted.has(other) == ((old @accepted).has(other) and not is_misled)
   }
+
+  // Those that a person accepted with the mistake are listed.
+  claim every other: Int {
+    @suspects.has(other)
+      == ((old @suspects).has(other)
+        or (old @history).followed(other, number, corrected, by_person: true))
+  }
+
+  // Every other delivery stays in the history, for a later correction to find.
+  claim @history.has_forgotten(old @history, (old @history).followers(number, corrected).by_itself)
 
   found = @history.followers(number, corrected)
   @withdraw(found.by_itself)
@@ -107,10 +119,18 @@ pub fn Ledger.recall(edit self, number: Int, corrected: Format) {
   @suspects.add_all(found.by_person)
 }
 
+// The other delivery went in by itself, with a mistake that `corrected` puts right in this one.
+spec fn Ledger.is_misled(self, other: Int, number: Int, corrected: Format) -> Bool {
+  @history.followed(other, number, corrected, by_person: false)
+}
+
 // Returns the ledger that files are judged against.
 pub fn Ledger.without_suspects(self) -> Ledger {
   claim identical(result.format, @format)
   claim every _, figure in result.days { not @suspects.has(figure.delivery) }
+  claim every day, figure in @days {
+    @suspects.has(figure.delivery) or result.days.get(day) == figure
+  }
 
   var trusted = copy self
   if not @suspects.is_empty() { trusted.withdraw(@suspects) }
@@ -154,6 +174,9 @@ pub fn Ledger.post(edit self, number: Int, accepted: Reading, by_person: Bool) {
   claim every other: Int {
     @recalled.has(other) == (other != number and (old @recalled).has(other))
   }
+
+  // How it was read is recorded, for a correction to find.
+  claim @history.has_recorded(old @history, number, accepted.format, by_person)
 
   if @accepted.has(number) { @withdraw(Set.of([number])) }
   @accepted.add(number)

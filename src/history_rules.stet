@@ -1,0 +1,185 @@
+// README.md's rules for a correction, as the claims on History state them.
+part of history
+
+// The other delivery shares a mistake that `corrected` puts right in this one, and went in since
+// that mistake was made.
+pub spec fn History.followed(
+  self,
+  other: Int,
+  number: Int,
+  corrected: Format,
+  by_person: Bool,
+) -> Bool {
+  other != number
+    and @batch_with(number) is some(mistaken)
+    and has_follower(@batches, mistaken, other, corrected, by_person)
+}
+
+spec fn History.batch_with(self, number: Int) -> Batch? {
+  @batches[try @batches.find_where(batch => batch.numbers.has(number))]
+}
+
+spec fn has_follower(
+  batches: [Batch],
+  mistaken: Batch,
+  other: Int,
+  corrected: Format,
+  by_person: Bool,
+) -> Bool {
+  any at, batch in batches {
+    batch.numbers.has(other)
+      and batch.by_person == by_person
+      and follows(batch.format, at, mistaken, corrected)
+  }
+}
+
+spec fn follows(format: Format, at: Int, mistaken: Batch, corrected: Format) -> Bool {
+  opaque
+  any choice in Choice.all {
+    at >= mistaken.origin_of(choice) and shares_mistake(choice, format, mistaken.format, corrected)
+  }
+}
+
+// The correction changes this choice, and `format` made it in the same way for the same column.
+spec fn shares_mistake(
+  choice: Choice,
+  format: Format,
+  mistaken: Format,
+  corrected: Format,
+) -> Bool {
+  (used, was, now) = (format.plan, mistaken.plan, corrected.plan)
+  same_dates = is_known_as(format, used.date_column, mistaken, was.date_column)
+  same_amounts = is_known_as(format, used.amount_column, mistaken, was.amount_column)
+  changes(choice, was, now) and match choice {
+    :date_column => same_dates
+    :order => same_dates and used.order == was.order
+    :amount_column => same_amounts
+    :mark => same_amounts and used.mark == was.mark
+    :unit => same_amounts and used.unit == was.unit
+  }
+}
+
+spec fn changes(choice: Choice, was: Plan, now: Plan) -> Bool {
+  match choice {
+    :date_column => now.date_column != was.date_column
+    :order => was.order is some(order) and now.order is some(other) and other != order
+    :amount_column => now.amount_column != was.amount_column
+    :mark => was.mark is some(mark) and now.mark is some(other) and other != mark
+    :unit => now.unit != was.unit
+  }
+}
+
+spec fn is_known_as(format: Format, column: Int, other: Format, other_column: Int) -> Bool {
+  if format.names == other.names { return column == other_column }
+  format.names.get(column) is some(name)
+    and other.names.get(other_column) is some(other_name)
+    and name != ""
+    and name.equals_no_case_ascii(other_name)
+}
+
+pub spec fn Followers.has(self, number: Int, by_person: Bool) -> Bool {
+  if by_person { @by_person.has(number) } else { @by_itself.has(number) }
+}
+
+// This is `earlier` with one more delivery, which comes last. The others are as they were.
+pub spec fn History.has_recorded(
+  self,
+  earlier: History,
+  number: Int,
+  format: Format,
+  by_person: Bool,
+) -> Bool {
+  @batches.last() is some(last)
+    and last.numbers.has(number)
+    and last.by_person == by_person
+    and is_filled_in(last.format, format)
+    and (by_person or last.format == format)
+    and @keeps_all_but(earlier, number)
+}
+
+// A choice dates from the last acceptance, if the file goes in by itself. A person makes it anew,
+// unless this file already had it for the same column.
+spec fn History.origin_for(
+  self,
+  choice: Choice,
+  number: Int,
+  format: Format,
+  by_person: Bool,
+) -> Int {
+  if not by_person { return @batches.last()?.origin_of(choice) else 0 }
+  was = @batch_with(number) else return @batches.size
+  column: Choice = if choice is :date_column | :order { :date_column } else { :amount_column }
+  is_new =
+    changes(choice, was.format.plan, format.plan) or changes(column, was.format.plan, format.plan)
+  if is_new { @batches.size } else { was.origin_of(choice) }
+}
+
+// An earlier reading may supply an order or a mark that this one didn't need.
+spec fn is_filled_in(kept: Format, given: Format) -> Bool {
+  kept.names == given.names
+    and kept.plan.date_column == given.plan.date_column
+    and kept.plan.amount_column == given.plan.amount_column
+    and kept.plan.unit == given.plan.unit
+    and (given.plan.order is none or kept.plan.order == given.plan.order)
+    and (given.plan.mark is none or kept.plan.mark == given.plan.mark)
+}
+
+spec fn History.keeps_all_but(self, earlier: History, number: Int) -> Bool {
+  earlier.batches.size <= @batches.size and every at, batch in @batches {
+    if earlier.batches.get(at) is some(was) {
+      is_read_alike(batch, was) and every other: Int {
+        other == number or batch.numbers.has(other) == was.numbers.has(other)
+      }
+    } else {
+      batch.numbers == [number]
+    }
+  }
+}
+
+pub spec fn History.has_forgotten(self, earlier: History, numbers: Set<Int>) -> Bool {
+  @batches.size == earlier.batches.size and every at, batch in @batches {
+    is_read_alike(batch, earlier.batches[at]) and every other: Int {
+      batch.numbers.has(other)
+        == (earlier.batches[at].numbers.has(other) and not numbers.has(other))
+    }
+  }
+}
+
+spec fn is_read_alike(batch: Batch, other: Batch) -> Bool {
+  identical(batch.format, other.format)
+    and batch.by_person == other.by_person
+    and batch.origin == other.origin
+    and identical(batch.kept_since, other.kept_since)
+}
+
+// No file slips past a correction. If one goes in by itself, read just as an earlier one was, then
+// any correction of the earlier one finds it.
+pub proof fn follower_is_found(
+  before: History,
+  after: History,
+  first: Int,
+  follower: Int,
+  format: Format,
+  corrected: Format,
+) {
+  require follower != first, before.batch_with(first)?.format == format
+  require after.has_recorded(before, follower, format, by_person: false)
+  require any choice in Choice.all { changes(choice, format.plan, corrected.plan) }
+
+  claim after.followed(follower, first, corrected, by_person: false)
+}
+
+// It's still found after any other file has gone in.
+pub proof fn follower_stays_found(
+  before: History,
+  after: History,
+  first: Int,
+  follower: Int,
+  other: Int,
+  corrected: Format,
+) {
+  require other != first, other != follower, after.keeps_all_but(before, other)
+  require before.followed(follower, first, corrected, by_person: false)
+
+  claim after.followed(follower, first, corrected, by_person: false)
+}
