@@ -40,6 +40,7 @@ pub fn Intake.run_pass(edit self) {
   // A profile and its figures only change for a file that fits, or one that's in accept/.
   claim never uses Ledger.post except [Intake.review, Intake.accept_file]
   claim never uses Ledger.recall except [Intake.accept_file]
+  claim never uses Site.save_ledger except [Intake.save]
   claim never uses Intake.accept_file except [Intake.take_acceptances]
 
   @earlier_complaints = replace(edit @complaints, Set())
@@ -107,6 +108,17 @@ fn Intake.report(edit self, failure: io.Error) {
 fn Intake.ledger_of(self, shop: Str) -> Ledger { @ledgers.get(shop) else Ledger.new() }
 
 fn Intake.save(edit self, shop: Str, take changed: Ledger) {
+  claim before Site.save_ledger(_, name, saved) { name == shop and identical(saved, changed) }
+  claim if succeeds {
+    identical(@ledgers.get(shop), some(changed))
+  } else {
+    identical(@ledgers, old @ledgers)
+  }
+
+  claim every other: Text {
+    other == shop or identical(@ledgers.get(other), (old @ledgers).get(other))
+  }
+
   @site.save_ledger(shop, changed)
   @ledgers[shop] = changed
 }
@@ -217,6 +229,21 @@ fn Intake.review(edit self, folder: Str, name: Str, upload: Delivery) {
     last judge.judge returned :fits(posted) and number == upload.number and not by_person
   }
 
+  // It's this file that's judged, and just its figures are added to what's saved.
+  claim before judge.judge(file, shop, arrived) {
+    last Intake.read_sheet(_, path) returned read
+      and read == file
+      and path == "{folder}/{name}"
+      and identical(shop, (old self).ledger_of(upload.shop).without_suspects())
+      and arrived == upload.arrived
+  }
+
+  claim before Site.save_ledger(_, shop, saved) {
+    last judge.judge returned :fits(found)
+      and shop == upload.shop
+      and saved.has_converted((old self).ledger_of(shop), upload.number, found)
+  }
+
   claim if judge.judge returned :doubtful(_) { Site.save_ledger never called }
 
   if @is_accepted(upload) { return @archive(folder, name, upload) }
@@ -310,6 +337,17 @@ fn Intake.accept_file(edit self, folder: Str, name: Str, upload: Delivery, given
     if by_person { Ledger.recall(_, number, posted.format) called }
   }
 
+  // What's posted is the reading of this very file, with the person's answers.
+  claim never uses Ledger.post except [Intake.post_accepted, Intake.judge_recalled]
+  claim before Intake.post_accepted(_, posted, file, found) {
+    posted == upload
+      and last Intake.read_sheet(_, path) returned read
+      and read == file
+      and path == "{folder}/{name}"
+      and last accept.resolve(file, given, _, upload.arrived) returned resolved
+      and identical(resolved, found)
+  }
+
   // A correction that was cut off is finished before the profile can change again.
   @judge_recalled(upload.shop)
   file = @read_sheet("{folder}/{name}") catch Unreadable(problem) {
@@ -325,18 +363,28 @@ fn Intake.accept_file(edit self, folder: Str, name: Str, upload: Delivery, given
     return @send_back(folder, name, upload, why, file)
   }
 
-  // One save has both the new reading and the withdrawal of all that followed the old one.
-  var shop = @ledger_of(upload.shop)
-  earlier_days = shop.days.keys()
-  shop.recover_reading(upload.number, file)
-  shop.recall(upload.number, found.format)
-  @post(shop, upload, found, by_person: true)
+  earlier_days = @ledgers[upload.shop].days.keys()
+  @post_accepted(upload, file, found)
   Log.line("accepted {name}")
   @archive(folder, name, upload)
   @judge_recalled(upload.shop)
   for day in earlier_days.filter(day => not @ledgers[upload.shop].days.has(day)) {
     Log.line("withdrew {day}, for which {upload.shop} now has no figure")
   }
+}
+
+// One save has both the new reading and the withdrawal of all that followed the old one.
+fn Intake.post_accepted(edit self, upload: Delivery, file: Sheet, found: Reading) {
+  claim before Site.save_ledger(_, name, saved) {
+    name == upload.shop and saved.has_accepted((old self).ledger_of(name), upload.number, found)
+  }
+
+  claim if succeeds { Site.save_ledger returned _ }
+
+  var shop = @ledger_of(upload.shop)
+  shop.recover_reading(upload.number, file)
+  shop.recall(upload.number, found.format)
+  @post(shop, upload, found, by_person: true)
 }
 
 // Returns a file that couldn't be accepted to where it came from.

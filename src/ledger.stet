@@ -1,5 +1,4 @@
-// All that's kept about one shop: how it writes its files, and its figure for each day. Only `post`
-// and `recall` change either of those.
+// All that's kept about one shop: how it writes its files, and its figure for each day.
 import json { Json }
 import time { Date }
 import ./history { History }
@@ -45,6 +44,13 @@ pub type Ledger {
     }
   }
 
+  // Only these two change a figure or the profile.
+  claim every pub method except [post, recall] {
+    identical(@days, old @days)
+      and identical(@replaced, old @replaced)
+      and identical(@format, old @format)
+  }
+
 pub Ledger is Json { is_saved = true }
 
 pub fn Ledger.new() -> Ledger { Ledger {} }
@@ -73,6 +79,7 @@ pub fn Ledger.finish_recall(edit self) {
 // acceptances. They do if reading its file as they were read gives the figures that it has.
 pub fn Ledger.recover_reading(edit self, number: Int, file: Sheet) {
   claim identical(self, Ledger { ..old self, history: @history })
+  claim if (old self).knows_reading(number) { identical(self, old self) }
 
   if not @accepted.has(number) or @history.has(number) { return }
   format = @history.first_format() else return
@@ -217,6 +224,58 @@ pub fn Ledger.post(edit self, number: Int, accepted: Reading, by_person: Bool) {
   _ = @recalled.swap_remove(number)
   _ = @suspects.swap_remove(number)
   if by_person { @must_reopen = true }
+}
+
+// This is `earlier`, after a delivery has gone in by itself.
+pub spec fn Ledger.has_converted(self, earlier: Ledger, number: Int, found: Reading) -> Bool {
+  @has_entered(number, found) and every day: Date, figure: Figure {
+    figure.delivery == number or @stands(day, figure) == earlier.stands(day, figure)
+  }
+}
+
+// This is `earlier`, after a person has accepted a delivery. No other delivery gains a figure, or
+// loses one without being listed to be judged again.
+pub spec fn Ledger.has_accepted(self, earlier: Ledger, number: Int, found: Reading) -> Bool {
+  keeps_others = every day: Date, figure: Figure {
+    figure.delivery == number
+      or @stands(day, figure) == earlier.stands(day, figure)
+      or (earlier.stands(day, figure) and @recalled.has(figure.delivery))
+  }
+
+  @has_entered(number, found)
+    and @must_reopen
+    and keeps_others
+    and (not earlier.knows_reading(number) or @has_recalled(earlier, number, found.format))
+}
+
+// Just the deliveries that followed a mistake in this one are withdrawn, and wait to be judged.
+spec fn Ledger.has_recalled(self, earlier: Ledger, number: Int, corrected: Format) -> Bool {
+  are_withdrawn = every day: Date, figure: Figure {
+    if figure.delivery != number and earlier.stands(day, figure) {
+      @stands(day, figure) != earlier.is_misled(figure.delivery, number, corrected)
+    }
+  }
+
+  are_withdrawn and every other: Int {
+    if earlier.is_misled(other, number, corrected) {
+      @recalled.has(other) and not @accepted.has(other)
+    }
+  }
+}
+
+// The delivery stands for just the figures that were found in it, and has set the profile.
+spec fn Ledger.has_entered(self, number: Int, found: Reading) -> Bool {
+  has_all = every day, fils in found.days { @has_standing(day, fils, number) }
+  has_no_more = every day: Date, figure: Figure {
+    if figure.delivery == number and @stands(day, figure) { found.days.get(day) == figure.fils }
+  }
+
+  has_all and has_no_more and @accepted.has(number) and @format == found.format
+}
+
+// This is only false of a delivery that an earlier release accepted.
+spec fn Ledger.knows_reading(self, number: Int) -> Bool {
+  @history.has(number) or not @accepted.has(number)
 }
 
 // The figure is in the table, or would be but for a later delivery.
