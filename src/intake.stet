@@ -4,6 +4,7 @@ import file_details
 import io
 import system
 import tasks
+import time { Date }
 import unix
 import ./accept { Question }
 import ./answers { Answers }
@@ -29,6 +30,15 @@ pub type Intake {
   pub readonly has_failed: Bool = false,  // Something in the last pass has to be tried again.
   pub readonly next_due: Duration? = none,  // How soon a file that the last pass left may be ready.
   finished: Set<Text> = Set(),  // The paths of files that were seen to be closed or renamed.
+  published: ProofOnly<Map<Text, Ledger>> = proof_only(Map()),  // sales.csv was written from these.
+}
+  // No figure changes without the table being due to be written again.
+  claim @is_table_stale or have_same_figures(@published, @ledgers)
+
+spec fn have_same_figures(ledgers: Map<Text, Ledger>, others: Map<Text, Ledger>) -> Bool {
+  every shop: Text, day: Date {
+    ledgers.get(shop)?.days.get(day) == others.get(shop)?.days.get(day)
+  }
 }
 
 pub fn Intake.new(take home: Site, max_bytes: Size) -> Intake {
@@ -42,6 +52,9 @@ pub fn Intake.run_pass(edit self) {
   claim never uses Ledger.recall except [Intake.accept_file]
   claim never uses Site.save_ledger except [Intake.save]
   claim never uses Intake.accept_file except [Intake.take_acceptances]
+
+  // It ends by bringing the table up to date, unless an earlier pass's failure is still in the way.
+  claim Intake.publish called or Site.sync_folders failed _
 
   @earlier_complaints = replace(edit @complaints, Set())
   @next_due = none
@@ -87,8 +100,18 @@ fn Intake.readiness(edit self, path: Str) -> Readiness? {
 }
 
 fn Intake.publish(edit self) {
+  claim before sales_table.write(ledgers) { identical(ledgers, old @ledgers) }
+  claim before io.Folder.save(_, path, contents) {
+    path == "sales.csv" and last sales_table.write returned text and contents == text.bytes
+  }
+
+  claim if succeeds {
+    not @is_table_stale and (io.Folder.save returned _ or not old @is_table_stale)
+  }
+
   if not @is_table_stale { return }
   @site.top.save("sales.csv", sales_table.write(@ledgers))
+  @published = proof_only(@ledgers)
   @is_table_stale = false
 }
 
@@ -108,6 +131,8 @@ fn Intake.report(edit self, failure: io.Error) {
 fn Intake.ledger_of(self, shop: Str) -> Ledger { @ledgers.get(shop) else Ledger.new() }
 
 fn Intake.save(edit self, shop: Str, take changed: Ledger) {
+  proved require @is_table_stale or identical(changed.days, @ledger_of(shop).days)
+
   claim before Site.save_ledger(_, name, saved) { name == shop and identical(saved, changed) }
   claim if succeeds {
     identical(@ledgers.get(shop), some(changed))
@@ -403,8 +428,8 @@ fn Intake.is_accepted(self, upload: Delivery) -> Bool {
 
 fn Intake.post(edit self, take shop: Ledger, upload: Delivery, found: Reading, by_person: Bool) {
   shop.post(upload.number, found, by_person)
-  @save(upload.shop, shop)
   @is_table_stale = true
+  @save(upload.shop, shop)
 }
 
 fn Intake.archive(self, folder: Str, name: Str, upload: Delivery) {

@@ -92,5 +92,11 @@ pub fn Site.load_ledgers(self) -> Map<Text, Ledger> {
 }
 
 pub fn Site.save_ledger(self, shop: Str, ledger: Ledger) {
+  claim before io.Folder.save(_, path, contents) {
+    path == "state/{shop}.json" and contents == json.encode(ledger).bytes
+  }
+
+  claim if succeeds { io.Folder.save returned _ }
+
   @top.save("state/{shop}.json", json.encode(ledger))
 }
