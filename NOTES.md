@@ -45,6 +45,7 @@ Reading a file
 - All of a file's dates are in one order and style, so one such as 13/01/2027 settles the others.
 - Refunds are written -5, 5- or (5). Arabic digits are read. A file is unacceptable if it names
   another currency in an amount, in the amount column's name or in a Currency column.
+- Dhs.50 is 50 dirhams. AED.50 could be that or half a dirham, so it's a bad amount.
 
 What's held, besides a first file and a change of separator, header, date style or decimal mark
 - A file without a final line break, if the shop's last accepted file had one.

@@ -98,7 +98,12 @@ pub fn looks_like_dirhams(cell: Str) -> Bool {
 
 fn without_currency(text: Str) -> Str {
   for name in dirham_names {
-    if (text.strip_prefix(name) else text.strip_suffix(name)) is some(rest) { return rest.trim() }
+    if text.strip_prefix(name) is some(rest) {
+      // AED.500 may be 500 dirhams or half of one, so it's left as it is, to be refused.
+      return if rest.starts_with(".") { text } else { rest.trim() }
+    }
+
+    if text.strip_suffix(name) is some(rest) { return rest.trim() }
   }
 
   text

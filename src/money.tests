@@ -20,6 +20,12 @@ test "what isn't plainly an amount in dirhams is refused" {
   expect parse(cell, :point) is none
 }
 
+test "a point that touches the currency isn't taken for a decimal point" {
+  expect parse(each("AED.500", "Dh.50", "-Dirhams.5", "Dhs..5"), each(Mark.all)) is none
+  expect fils(each("Dhs.50", "د.إ.50", "AED 50.00")) == 5000
+  expect fils(each("AED .50", "Dhs .50", ".50 AED", ".50AED", "AED-.50")).map(n => n.abs()) == 50
+}
+
 test "nothing is rounded, and nothing overflows" {
   expect fils(each("12.345", "0.30000000000000004", "10000000000000.01", "9".repeat(40))) is none
   expect fils("12.50", unit: :fils) is none
