@@ -1,4 +1,5 @@
 // Amounts as registers write them, and their exact value in fils, a hundredth of a dirham.
+part money_rules
 
 // Ten trillion dirhams either way, which leaves room to add and compare amounts without overflow.
 pub const max_fils = 1_000_000_000_000_000
@@ -39,18 +40,58 @@ pub const dirham_names: List<Text> = [
 
 // Reads an amount such as 1,250.50, AED -3, (12.00) or 12.00-.
 pub fn parse(cell: Str, mark: Mark) -> Number? {
+  // It has every digit of the cell and no other, and is a refund just if the cell is marked as one.
+  claim if result is some(number) {
+    number.digits == value_of(cell) * if is_refund(cell) { -1 } else { 1 }
+  }
+
+  claim if result is some(number) {
+    number.scale == 10.power(places(split_numeral(cell.lower_ascii()).1, mark))
+  }
+
   lower = cell.lower_ascii()
-  (is_negative, unsigned) = split_sign(without_currency(lower))
-  (whole, fraction) = without_currency(unsigned).cut(mark.sign)
+  (is_negative, numeral) = split_numeral(lower)
+  number = try parse_numeral(numeral, mark)
+  proof case_is_ignored(cell)
+  Number { ..number, digits: if is_negative { -number.digits } else { number.digits } }
+}
+
+// Takes off the currency and the sign, and says whether that was a minus.
+fn split_numeral(text: Str) -> (Bool, Str) {
+  claim is_core_of(result.1, text)
+  claim is_refund(text) == (result.0 or is_refund(result.1))
+
+  signed = without_currency(text)
+  (is_negative, unsigned) = split_sign(signed)
+  numeral = without_currency(unsigned)
+  proof core_of_core(unsigned, signed, text)
+  proof core_of_core(numeral, unsigned, text)
+  (is_negative, numeral)
+}
+
+fn parse_numeral(text: Str, mark: Mark) -> Number? {
+  claim if result is some(number) {
+    number.digits == value_of(text)
+      and number.scale == 10.power(places(text, mark))
+      and not is_refund(text)
+  }
+
+  (whole, fraction) = text.cut(mark.sign)
   if fraction == "" or (whole.is_empty() and fraction is none) { return none }
 
   var digits = try parse_whole(whole, mark), scale = 1
-  for byte in (fraction else "").bytes {
+  decimals = (fraction else "").bytes
+  for at, byte in decimals {
+    invariant digits == value_of(whole + decimals[..at]) and scale == 10.power(at)
+    invariant not is_refund(decimals[..at])
+
     digits = try append_digit(digits, byte)
     scale = try scale.checked_mul(10)
   }
 
-  Number { digits: if is_negative { -digits } else { digits }, scale }
+  prove if fraction is not none { text == whole + [mark.sign] + decimals } else { text == whole }
+  prove digits_in(text) == digits_in(whole + decimals)
+  Number { digits, scale }
 }
 
 // A column of amounts with one decimal mark throughout. `mark` is none if no cell shows it.
@@ -97,19 +138,31 @@ pub fn looks_like_dirhams(cell: Str) -> Bool {
 }
 
 fn without_currency(text: Str) -> Str {
+  claim is_core_of(result, text) and is_refund(result) == is_refund(text)
+
+  proof wrapping([], text, [])
   for name in dirham_names {
+    prove is_plain(name)
     if text.strip_prefix(name) is some(rest) {
+      proof trimming(name, rest, [])
+
       // AED.500 may be 500 dirhams or half of one, so it's left as it is, to be refused.
       return if rest.starts_with(".") { text } else { rest.trim() }
     }
 
-    if text.strip_suffix(name) is some(rest) { return rest.trim() }
+    if text.strip_suffix(name) is some(rest) {
+      proof trimming([], rest, name)
+      return rest.trim()
+    }
   }
 
   text
 }
 
 fn split_sign(text: Str) -> (Bool, Str) {
+  claim is_core_of(result.1, text) and is_refund(text) == (result.0 or is_refund(result.1))
+
+  proof signs_wrap(text)
   if text.strip_prefix("(")?.strip_suffix(")") is some(rest) { return (true, rest) }
   if (text.strip_prefix("-") else text.strip_suffix("-")) is some(rest) { return (true, rest) }
   (false, text.trim_prefix("+"))
@@ -117,10 +170,17 @@ fn split_sign(text: Str) -> (Bool, Str) {
 
 // Groups are checked, so that 12,50 can't pass for 1250. Indian ones, as in 1,25,000, are allowed.
 fn parse_whole(text: Str, mark: Mark) -> Int? {
+  claim if result is some(digits) { digits == value_of(text) and not is_refund(text) }
+
   separator: Ascii = if text.has(' ') { ' ' } else if text.has('\'') { '\'' } else { mark.grouping }
   groups = text.split(separator).list()
   var digits = 0
   for index, group in groups {
+    invariant digits == value_of_digits(groups[..index].flat_map(done => done.bytes), 10)
+    invariant every done in groups[..index] {
+      every byte in done.bytes { '0' <= byte <= '9' }
+    }
+
     is_well_formed = if index == 0 {
       groups.size == 1 or (1 <= group.size <= 3 and not group.starts_with("0"))
     } else {
@@ -128,13 +188,24 @@ fn parse_whole(text: Str, mark: Mark) -> Int? {
     }
 
     if not is_well_formed { return none }
-    for byte in group.bytes { digits = try append_digit(digits, byte) }
+    for at, byte in group.bytes {
+      invariant digits
+        == value_of_digits(groups[..index].flat_map(done => done.bytes) + group.bytes[..at], 10)
+      invariant every done in group.bytes[..at] { '0' <= done <= '9' }
+
+      digits = try append_digit(digits, byte)
+    }
   }
 
+  proof ungrouping(text, separator)
   digits
 }
 
 fn append_digit(digits: Int, byte: u8) -> Int? {
+  claim if result is some(longer) {
+    '0' <= byte <= '9' and longer == digits * 10 + digit_of(byte)
+  }
+
   shifted = try digits.checked_mul(10)
   shifted.checked_add(Int(try byte.to_digit(10)))
 }
