@@ -1,3 +1,5 @@
+import ./helpers { date }
+
 fn shown(cell: Str, order: Order) -> Text? { parse(cell, order).map(day => "{day}") }
 
 fn column(cells: [Text], established: Order? = none) -> Text {
@@ -59,6 +61,37 @@ test "a day is read back in its own order, and is never read as another without 
   expect read_column([cell], order).days == [day]
   unaided = read_column([cell], none) catch :ambiguous { return }
   expect unaided.days == [day]
+}
+
+// Writes a date's parts in an order.
+fn arranged(order: Order, day: Str, month: Str, year: Str, between: Str) -> Text {
+  match order {
+    :day_first => [day, month, year].join(between)
+    :month_first => [month, day, year].join(between)
+    :year_first => [year, month, day].join(between)
+  }
+}
+
+test "every day of a leap year is read back in each style, and never as another" {
+  order = each(Order.all)
+  time_of_day = each("", " 23:59:59", " 9:05 pm")
+  for day in date("2028-01-01").through(date("2028-12-31")) {
+    (dd, mm) = (day.day.zero_pad(2), day.month.zero_pad(2))
+    name = time.month_names[day.month - 1]
+    cells = [
+      arranged(order, "{day.day}", "{day.month}", "2028", "/"),
+      arranged(order, dd, mm, "28", "."),
+      arranged(order, dd, mm, "2028", ""),
+      arranged(order, dd, name[..3], "28", "-"),
+      arranged(order, dd, name, "2028", ", "),
+    ]
+
+    for cell in cells.map(written => written + time_of_day) {
+      expect read_column([cell], order).days == [day]
+      unaided = read_column([cell], none) catch :ambiguous { continue }
+      expect unaided.days == [day]
+    }
+  }
 }
 
 test "no text makes the parser panic" (start: Text, end: Text) {
