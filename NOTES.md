@@ -2,8 +2,8 @@
 
 ## Open questions about the spec
 1. **May a file of nothing but totals have several for one day?** Here they're added up, as for
-   several tills, unless one seems to sum the others. README.md says when that is. So two tills that
-   are both labeled "Total" and took exactly the same amount can't be accepted.
+   several tills, unless one seems to sum the others. README.md says when that is. So tills that are
+   all labeled "Total" can't be accepted if one took exactly as much as the others together.
 2. **Which is the mistaken acceptance if the corrected file went in by itself?** Here, the last one
    before it went in. So files that went in between the two are judged again as well.
 3. **Does a file in a later layout have the mistaken reading?** Here it does if it has the very

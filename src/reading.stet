@@ -150,20 +150,19 @@ fn check_total(footer: Row, sales: [Sale], plan: Plan) {
   }
 }
 
-// A day's totals are added up, as for several tills. But if the last equals the rest of the day or
-// of the file, it may well be their sum, and nothing tells which.
+// A day's totals are added up, as for several tills. But if one equals the rest of the day or of
+// the file, it may well be their sum, and nothing tells which.
 fn check_separate_totals(rows: [Row], sales: [Sale]) {
-  var sums = Map<Date, i128>(), last_rows = Map<Date, Size>()
-  for index, sale in sales {
+  var sums = Map<Date, i128>(), counts = Map<Date, Int>()
+  for sale in sales {
     sums.get_or_insert(sale.day, 0) += sale.fils
-    last_rows[sale.day] = index
+    counts.get_or_insert(sale.day, 0) += 1
   }
 
-  whole = sums.values().sum()
-  for day, index in last_rows {
-    fils = sales[index].fils
-    shares_day = sums[day] != fils
-    if shares_day and (sums[day] == 2 * fils or whole == 2 * fils) {
+  whole = sales.sum(sale => i128(sale.fils))
+  for index, sale in reverse sales {
+    if sale.fils == 0 or counts[sale.day] == 1 { continue }
+    if sums[sale.day] == 2 * sale.fils or whole == 2 * sale.fils {
       fail Unreadable {
         why: "Line {rows[index].line} equals the other totals together, and would count twice.",
       }

@@ -171,3 +171,20 @@ test "a total below a subtotal isn't added to it" {
   expect shown_items([(1, "Total", 5), (2, "Total", 3), (2, "Total", 8)])
     .starts_with("Line 4 equals")
 }
+
+test "among totals, one that sums the others is refused wherever it is" (
+  first: Dirhams,
+  rest: List<Dirhams>,
+  place: u8,
+) {
+  var rows = ([first] + rest).map(dirhams => (1, copy "Total", Int(dirhams)))
+  rows.insert(Int(place) % (rows.size + 1), (1, "Total", rows.sum(row => row.2)))
+  expect shown_items(rows).ends_with("would count twice.")
+}
+
+test "a file's total isn't added to a last day with no sales" {
+  expect shown_items([(1, "Total", 8), (2, "Total", 0), (2, "Total", 8)])
+    .starts_with("Line 4 equals")
+  expect shown_items([(1, "Total", 0), (1, "Total", 0)]) == "2027-01-01=0"
+  expect shown_items([(1, "Total", 8), (1, "Total", 0)]) == "2027-01-01=800"
+}
