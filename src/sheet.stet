@@ -17,7 +17,6 @@ pub table Separator | sign: csv.Separator | label: Str {
 
 pub data Row { line: Int, cells: List<Text> }
 
-// There's at least one row, and each has a cell for every name.
 pub type Sheet {
   pub readonly separator: Separator,
   pub readonly names: List<Text>,  // These are all empty if the file has no header.
@@ -25,12 +24,33 @@ pub type Sheet {
   pub readonly footer: Row?,  // A last row that gives the total. It may be short of cells.
   pub readonly ends_with_line_break: Bool,
 }
+  claim @rows.size > 0 and every row in @rows { row.cells.size == @names.size }
+
+  // No row that says it's a total is among sales, and nothing else is set aside as one.
+  claim are_apart(@rows)
+  claim if @footer is some(row) { says_total(row) }
+
+// Either no row is a total, or they all are, and each that has a new label has a new day too.
+spec fn are_apart(rows: [Row]) -> Bool {
+  (every row in rows { not says_total(row) })
+    or ((every row in rows { says_total(row) })
+      and every at in 1..rows.size { not is_relabeled(rows[at], rows[at - 1]) })
+}
+
+spec fn is_relabeled(row: Row, above: Row) -> Bool {
+  labels_in(row) != labels_in(above) and every day in days_in(row) { days_in(above).has(day) }
+}
 
 pub fn Sheet.column(self, index: Int) -> List<Text> { @rows.map(row => copy row.cells[index]) }
 
 pub fn Sheet.has_only_totals(self) -> Bool { @rows.all(row => says_total(row)) }
 
 pub fn parse(contents: [u8]) -> Sheet {
+  // No row is dropped or repeated. Each is a title or the header, a sale, or the total.
+  claim if succeeds {
+    last read_rows returned all and is_divided(all, result.rows, result.footer)
+  }
+
   text = decode(contents)
   sign = csv.guess_separator(text)
   separator = Separator.all.first_where(known => known.sign == sign)
@@ -47,6 +67,21 @@ pub fn parse(contents: [u8]) -> Sheet {
 
   ends_with_line_break = text.ends_with("\n") or text.ends_with("\r")
   Sheet { separator, names, rows, footer, ends_with_line_break }
+}
+
+spec fn is_divided(all: [Row], sales: [Row], footer: Row?) -> Bool {
+  end = if footer is none { all.size } else { all.size - 1 }
+  start = end - sales.size
+  start >= 0
+    and all[start..end] == sales
+    and all.get(end) == footer
+    and every row in all[..start] { is_heading(row) }
+}
+
+// The row can't be a sale, since it has just one cell, or has neither a date nor an amount.
+spec fn is_heading(row: Row) -> Bool {
+  row.cells.count(cell => cell != "") <= 1
+    or every cell in row.cells { not dates.is_date(cell) and not money.is_amount(cell) }
 }
 
 // Older code pages are read as Latin-1. That garbles Arabic names, but in the same way each day,
@@ -117,6 +152,13 @@ fn clean(cell: Str) -> Text {
 // Removes the header and any titles above it, and returns the columns' names. A title has one cell
 // that isn't blank, and a header has no date or number.
 fn take_header(edit rows: List<Row>) -> List<Text> {
+  claim if succeeds {
+    taken = old rows.size - rows.size
+    taken >= 0
+      and rows == (old rows)[taken..]
+      and every row in (old rows)[..taken] { is_heading(row) }
+  }
+
   start = rows.find_where(row => row.cells.count(cell => not cell.is_empty()) > 1)
     else fail Unreadable { why: "It has no rows with both a date and an amount." }
   if rows[start].cells.any(cell => dates.is_date(cell) or money.is_amount(cell)) {
@@ -162,6 +204,15 @@ fn says_total(row: Row) -> Bool { row.cells.any(cell => is_total_label(cell)) }
 // Totals mustn't be counted as sales, unless they're all that the file has. Even then, one may sum
 // the others.
 fn take_footer(edit rows: List<Row>) -> Row? {
+  claim if succeeds { are_apart(rows) }
+  claim if succeeds {
+    if result is some(footer) {
+      says_total(footer) and old rows == rows + [footer]
+    } else {
+      rows == old rows
+    }
+  }
+
   first = try if rows.all(row => says_total(row)) {
     find_total_of_totals(rows)
   } else {
@@ -179,6 +230,9 @@ fn take_footer(edit rows: List<Row>) -> Row? {
 
 // Finds a row with a new label and no new day, such as "Grand Total" below "Sub-total".
 fn find_total_of_totals(rows: [Row]) -> Size? {
+  claim if result is some(at) { 1 <= at < rows.size }
+  claim every at in 1..(result else rows.size) { not is_relabeled(rows[at], rows[at - 1]) }
+
   for at in 1..rows.size {
     if labels_in(rows[at]) == labels_in(rows[at - 1]) { continue }
     days_above = Set.of(days_in(rows[at - 1]))
