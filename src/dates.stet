@@ -33,6 +33,11 @@ pub fn read_column(cells: [Text], established: Order?) -> Column {
     }
   }
 
+  // Some order does give these dates.
+  claim if succeeds {
+    any order in Order.all { read_all(cells, order) == result.days }
+  }
+
   // A column with just one reading isn't refused.
   claim if established is none and fails {
     every meant: Order {

@@ -104,10 +104,14 @@ pub fn read_column(cells: [Text], established: Mark?) -> Column {
   claim if succeeds {
     every meant: Mark {
       if (established is none or established == meant) and read_all(cells, meant) is some(numbers) {
-        result.numbers == numbers
+        result.numbers == numbers and (result.mark is none or result.mark == meant)
       }
     }
   }
+
+  // Some mark does give these numbers, and an established one stays.
+  claim if succeeds { read_all(cells, result.mark else :point) == result.numbers }
+  claim if succeeds and established is not none { result.mark == established }
 
   if established is some(mark) {
     return Column { mark, numbers: read_all(cells, mark) else fail ColumnError.no_reading }
@@ -123,6 +127,11 @@ pub fn read_column(cells: [Text], established: Mark?) -> Column {
 }
 
 fn read_all(cells: [Text], mark: Mark) -> List<Number>? {
+  claim (result is none) == any cell in cells { parse(cell, mark) is none }
+  claim if result is some(numbers) {
+    numbers.size == cells.size and every at, cell in cells { parse(cell, mark) == numbers[at] }
+  }
+
   var numbers = List<Number>()
   for cell in cells { numbers.push(try parse(cell, mark)) }
   numbers

@@ -1,4 +1,6 @@
 // Converts a sheet to a total for each day, given a plan for how to read it.
+part reading_rules
+
 import time { Date }
 import ./dates { Order }
 import ./money { Fils, Mark, Unit }
@@ -37,6 +39,26 @@ pub fn convert(file: Sheet, plan: Plan) -> Reading {
     }
   }
 
+  // The days are the sums of the file's own cells, in any order and with any mark that the plan
+  // allows and that can read them all. There is such a way to read them.
+  claim if succeeds {
+    every order: Order, mark: Mark {
+      if can_read(file, plan, order, mark) { are_sums(result.days, file.rows, plan, order, mark) }
+    }
+  }
+
+  claim if succeeds {
+    any order in Order.all {
+      any mark in Mark.all { can_read(file, plan, order, mark) }
+    }
+  }
+
+  // The format is the file's own. It keeps all that the plan has settled, and only learns an order
+  // or a mark if no other can read the file.
+  claim if succeeds {
+    describes(result.format, file) and is_within(result.format.plan, plan)
+  }
+
   check_currency(file, plan.amount_column)
   date_style = sole_date_style(file, plan.date_column)
   dated = read_dates(file, plan)
@@ -45,6 +67,9 @@ pub fn convert(file: Sheet, plan: Plan) -> Reading {
   var sales = List<Sale>()
   for index, row in file.rows {
     invariant every sale in sales { dated.days.has(sale.day) }
+    invariant sales.size == index and every at, sale in sales {
+      sale.day == dated.days[at] and priced.numbers[at].to_fils(plan.unit) == sale.fils
+    }
 
     fils = priced.numbers[index].to_fils(plan.unit)
       else fail bad_cell(row, plan.amount_column, "isn't a whole number of fils, or is too large")
@@ -54,6 +79,14 @@ pub fn convert(file: Sheet, plan: Plan) -> Reading {
   learned = Plan { ..plan, order: dated.order, mark: priced.mark }
   if file.footer is some(footer) { check_total(footer, sales, learned) }
   if file.has_only_totals() { check_separate_totals(file.rows, sales) }
+  days = total_by_day(sales) else fail Unreadable { why: "A day's total is too large." }
+  prove every order: Order, mark: Mark {
+    if can_read(file, plan, order, mark) { are_sums(days, file.rows, plan, order, mark) }
+  } by {
+    prove are_sales_of(sales, file.rows, plan, order, mark)
+    sums_agree(days, sales, file.rows, plan, order, mark)
+  }
+
   Reading {
     format: Format {
       separator: file.separator,
@@ -62,7 +95,7 @@ pub fn convert(file: Sheet, plan: Plan) -> Reading {
       ends_with_line_break: file.ends_with_line_break,
       plan: learned,
     },
-    days: total_by_day(sales) else fail Unreadable { why: "A day's total is too large." },
+    days,
   }
 }
 
@@ -72,6 +105,10 @@ fn bad_cell(row: Row, column: Size, complaint: Str) -> Unreadable {
 
 // A spreadsheet that has swapped some days and months usually leaves those dates in another style.
 fn sole_date_style(file: Sheet, column: Size) -> Text {
+  claim if succeeds {
+    every row in file.rows { dates.style(row.cells[column]) == result }
+  }
+
   style = dates.style(file.rows[0].cells[column])
   for row in file.rows {
     cell = row.cells[column]
