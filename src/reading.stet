@@ -47,20 +47,63 @@ pub fn convert(file: Sheet, plan: Plan) -> Reading {
     }
   }
 
+  claim if succeeds { has_reading(file, plan) }
+
+  // A total below the sales is their sum. If the rows are all totals, none is the sum of the
+  // others.
   claim if succeeds {
-    any order in Order.all {
-      any mark in Mark.all { can_read(file, plan, order, mark) }
+    every order: Order, mark: Mark {
+      if can_read(file, plan, order, mark) {
+        has_right_total(file, plan, mark)
+          and (not file.has_only_totals() or are_separate(file.rows, plan, order, mark))
+      }
     }
   }
 
   // The format is the file's own. It keeps all that the plan has settled, and only learns an order
   // or a mark if no other can read the file.
   claim if succeeds {
-    describes(result.format, file) and is_within(result.format.plan, plan)
+    describes(result.format, file) and is_learned(result.format.plan, plan, file)
   }
 
   check_currency(file, plan.amount_column)
   date_style = sole_date_style(file, plan.date_column)
+  (sales, learned) = read_sales(file, plan)
+  if file.footer is some(footer) { check_total(footer, sales, learned) }
+  if file.has_only_totals() { check_separate_totals(file.rows, sales) }
+  days = total_by_day(sales) else fail Unreadable { why: "A day's total is too large." }
+  proof sums_agree(days, sales, file.rows, plan)
+  proof totals_agree(sales, file.rows, plan)
+  Reading {
+    format: Format {
+      separator: file.separator,
+      names: file.names,
+      date_style,
+      ends_with_line_break: file.ends_with_line_break,
+      plan: learned,
+    },
+    days,
+  }
+}
+
+// Returns a sale for each row, and the plan with any order or mark that the rows have shown.
+fn read_sales(file: Sheet, plan: Plan) -> (List<Sale>, Plan) {
+  claim if succeeds { has_reading(file, plan) and is_learned(result.1, plan, file) }
+  claim if succeeds {
+    every order: Order, mark: Mark {
+      if can_read(file, plan, order, mark) { are_sales_of(result.0, file.rows, plan, order, mark) }
+    }
+  }
+
+  claim if succeeds {
+    every meant: Order {
+      if (plan.order is none or plan.order == meant)
+          and dates.read_all(file.column(plan.date_column), meant) is some(days) {
+        every sale in result.0 { days.has(sale.day) }
+      }
+    }
+  }
+
   dated = read_dates(file, plan)
   priced = read_numbers(file, plan)
 
@@ -76,27 +119,7 @@ pub fn convert(file: Sheet, plan: Plan) -> Reading {
     sales.push(Sale { day: dated.days[index], fils })
   }
 
-  learned = Plan { ..plan, order: dated.order, mark: priced.mark }
-  if file.footer is some(footer) { check_total(footer, sales, learned) }
-  if file.has_only_totals() { check_separate_totals(file.rows, sales) }
-  days = total_by_day(sales) else fail Unreadable { why: "A day's total is too large." }
-  prove every order: Order, mark: Mark {
-    if can_read(file, plan, order, mark) { are_sums(days, file.rows, plan, order, mark) }
-  } by {
-    prove are_sales_of(sales, file.rows, plan, order, mark)
-    sums_agree(days, sales, file.rows, plan, order, mark)
-  }
-
-  Reading {
-    format: Format {
-      separator: file.separator,
-      names: file.names,
-      date_style,
-      ends_with_line_break: file.ends_with_line_break,
-      plan: learned,
-    },
-    days,
-  }
+  (sales, Plan { ..plan, order: dated.order, mark: priced.mark })
 }
 
 fn bad_cell(row: Row, column: Size, complaint: Str) -> Unreadable {
@@ -175,6 +198,8 @@ fn check_currency(file: Sheet, amount_column: Size) {
 }
 
 fn check_total(footer: Row, sales: [Sale], plan: Plan) {
+  claim if succeeds { states(footer, plan, sales.sum(sale => sale.fils)) }
+
   cell = footer.cells.get(plan.amount_column) else ""
   sum = sales.sum(sale => i128(sale.fils))
   marks = Mark.all.filter(mark => plan.mark is none or plan.mark == mark)
@@ -190,14 +215,24 @@ fn check_total(footer: Row, sales: [Sale], plan: Plan) {
 // A day's totals are added up, as for several tills. But if one equals the rest of the day or of
 // the file, it may well be their sum, and nothing tells which.
 fn check_separate_totals(rows: [Row], sales: [Sale]) {
+  claim succeeds == every sale in sales { not sums_others(sale, sales) }
+
   var sums = Map<Date, i128>(), counts = Map<Date, Int>()
-  for sale in sales {
+  for at, sale in sales {
+    invariant every day: Date {
+      (sums.get(day) else 0)
+          == sales[..at].sum(other => if other.day == day { other.fils } else { 0 })
+        and (counts.get(day) else 0) == sales[..at].count(other => other.day == day)
+    }
+
     sums.get_or_insert(sale.day, 0) += sale.fils
     counts.get_or_insert(sale.day, 0) += 1
   }
 
   whole = sales.sum(sale => i128(sale.fils))
   for index, sale in reverse sales {
+    invariant every later in sales[index..] { not sums_others(later, sales) }
+
     if sale.fils == 0 or counts[sale.day] == 1 { continue }
     if sums[sale.day] == 2 * sale.fils or whole == 2 * sale.fils {
       fail Unreadable {

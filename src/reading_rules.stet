@@ -6,7 +6,7 @@ spec fn day_in(row: Row, plan: Plan, order: Order) -> Date? {
 }
 
 spec fn number_in(row: Row, plan: Plan, mark: Mark) -> money.Number? {
-  money.parse(try row.cells.get(plan.amount_column), mark)
+  money.parse(row.cells.get(plan.amount_column) else "", mark)
 }
 
 spec fn fils_in(row: Row, plan: Plan, mark: Mark) -> Fils? {
@@ -22,6 +22,12 @@ pub spec fn can_read(file: Sheet, plan: Plan, order: Order, mark: Mark) -> Bool 
     }
 }
 
+spec fn has_reading(file: Sheet, plan: Plan) -> Bool {
+  any order in Order.all {
+    any mark in Mark.all { can_read(file, plan, order, mark) }
+  }
+}
+
 // Every row is a whole number of fils, and is counted once, for its own day.
 pub spec fn are_sums(
   days: Map<Date, Fils>,
@@ -33,12 +39,50 @@ pub spec fn are_sums(
   are_whole = every row in rows { fils_in(row, plan, mark) is not none }
   are_whole and every day: Date {
     days.has(day) == rows.any(row => day_in(row, plan, order) == day)
-      and (days.get(day) else 0) == rows.sum(row => if day_in(row, plan, order) == day {
-        fils_in(row, plan, mark) else 0
-      } else {
-        0
-      })
+      and (days.get(day) else 0) == sum_on(day, rows, plan, order, mark)
   }
+}
+
+spec fn sum_on(day: Date, rows: [Row], plan: Plan, order: Order, mark: Mark) -> Int {
+  rows.sum(row => if day_in(row, plan, order) == day { fils_in(row, plan, mark) else 0 } else { 0 })
+}
+
+spec fn sum_of(rows: [Row], plan: Plan, mark: Mark) -> Int {
+  rows.sum(row => fils_in(row, plan, mark) else 0)
+}
+
+spec fn has_right_total(file: Sheet, plan: Plan, mark: Mark) -> Bool {
+  footer = file.footer else return true
+  states(footer, plan, sum_of(file.rows, plan, mark))
+}
+
+spec fn states(footer: Row, plan: Plan, sum: Int) -> Bool {
+  any mark in Mark.all {
+    (plan.mark is none or plan.mark == mark)
+      and fils_in(footer, plan, mark) is some(fils)
+      and fils == sum
+  }
+}
+
+// No row that's added to another of its day equals the rest of that day, or of the file.
+spec fn are_separate(rows: [Row], plan: Plan, order: Order, mark: Mark) -> Bool {
+  every row in rows {
+    if day_in(row, plan, order) is some(day)
+        and fils_in(row, plan, mark) is some(fils)
+        and fils != 0
+        and rows.count(other => day_in(other, plan, order) == day) != 1 {
+      fils != sum_on(day, rows, plan, order, mark) - fils
+        and fils != sum_of(rows, plan, mark) - fils
+    }
+  }
+}
+
+spec fn sums_others(sale: Sale, sales: [Sale]) -> Bool {
+  rest_of_day = sales.sum(other => if other.day == sale.day { other.fils } else { 0 }) - sale.fils
+  rest_of_file = sales.sum(other => other.fils) - sale.fils
+  sale.fils != 0
+    and sales.count(other => other.day == sale.day) != 1
+    and (sale.fils == rest_of_day or sale.fils == rest_of_file)
 }
 
 pub spec fn describes(format: Format, file: Sheet) -> Bool {
@@ -60,21 +104,52 @@ pub spec fn is_within(learned: Plan, plan: Plan) -> Bool {
     and (plan.mark is none or learned.mark == plan.mark)
 }
 
+// What it settles rules out no way to read the file.
+spec fn is_learned(learned: Plan, plan: Plan, file: Sheet) -> Bool {
+  is_within(learned, plan) and every order: Order, mark: Mark {
+    if can_read(file, plan, order, mark) {
+      (learned.order is none or learned.order == order)
+        and (learned.mark is none or learned.mark == mark)
+    }
+  }
+}
+
 spec fn are_sales_of(sales: [Sale], rows: [Row], plan: Plan, order: Order, mark: Mark) -> Bool {
   sales.size == rows.size and every at, row in rows {
     day_in(row, plan, order) == sales[at].day and fils_in(row, plan, mark) == sales[at].fils
   }
 }
 
-proof fn sums_agree(
-  days: Map<Date, Fils>,
-  sales: [Sale],
-  rows: [Row],
-  plan: Plan,
-  order: Order,
-  mark: Mark,
-) {
-  require are_totals_of(days, sales), are_sales_of(sales, rows, plan, order, mark)
+proof fn sums_agree(days: Map<Date, Fils>, sales: [Sale], rows: [Row], plan: Plan) {
+  require are_totals_of(days, sales)
 
-  claim are_sums(days, rows, plan, order, mark)
+  claim every order: Order, mark: Mark {
+    if are_sales_of(sales, rows, plan, order, mark) { are_sums(days, rows, plan, order, mark) }
+  }
+}
+
+proof fn totals_agree(sales: [Sale], rows: [Row], plan: Plan) {
+  claim every order: Order, mark: Mark {
+    if are_sales_of(sales, rows, plan, order, mark) {
+      sum_of(rows, plan, mark) == sales.sum(sale => sale.fils)
+    }
+  }
+
+  claim every order: Order, mark: Mark {
+    if are_sales_of(sales, rows, plan, order, mark)
+        and every sale in sales { not sums_others(sale, sales) } {
+      are_separate(rows, plan, order, mark)
+    }
+  } by {
+    prove sum_of(rows, plan, mark) == sales.sum(sale => sale.fils)
+    prove every day: Date {
+      sum_on(day, rows, plan, order, mark)
+        == sales.sum(other => if other.day == day { other.fils } else { 0 })
+    }
+
+    prove every day: Date {
+      rows.count(other => day_in(other, plan, order) == day)
+        == sales.count(other => other.day == day)
+    }
+  }
 }
