@@ -15,6 +15,15 @@ const tolerance = 5
 pub data Typical { usual: Fils?, exceptions: List<Fils> }
 
 pub fn typical(shop: Ledger) -> Typical {
+  // Both come from the shop's own table, and no exception was let in without a person.
+  claim if result.usual is some(usual) {
+    usual > 0 and any _, figure in shop.days { figure.fils == usual }
+  }
+
+  claim every fils in result.exceptions {
+    any _, figure in shop.days { figure.fils == fils and figure.is_confirmed }
+  }
+
   recent = shop.recent_figures(remembered_days)
   usual = median_sales(recent.map(figure => figure.fils))
   exceptions = recent.filter(figure => figure.is_confirmed and not is_near(figure.fils, usual))
@@ -22,8 +31,31 @@ pub fn typical(shop: Ledger) -> Typical {
 }
 
 pub fn median_sales(totals: [Fils]) -> Fils? {
+  claim (result is none) == every fils in totals { fils <= 0 }
+  claim if result is some(median) { median > 0 and totals.has(median) }
+  claim if result is some(median) {
+    half = totals.count(fils => fils > 0) / 2
+    totals.count(fils => 0 < fils < median) <= half and totals.count(fils => fils > median) <= half
+  }
+
   sales = totals.filter(fils => fils > 0).sorted()
+  proof middle_is_median(sales)
   sales.get(sales.size / 2)
+}
+
+proof fn middle_is_median(sales: [Fils]) {
+  require sales.is_sorted()
+
+  claim if sales.get(sales.size / 2) is some(median) {
+    sales.count(fils => fils < median) <= sales.size / 2
+      and sales.count(fils => fils > median) <= sales.size / 2
+  }
+
+  half = sales.size / 2
+  if sales.get(half) is some(median) {
+    prove sales[half..].count(fils => fils < median) == 0
+    prove sales[..half + 1].count(fils => fils > median) == 0
+  }
 }
 
 fn is_near(fils: Fils, other: Fils?) -> Bool {
@@ -34,7 +66,20 @@ fn is_near(fils: Fils, other: Fils?) -> Bool {
 }
 
 pub fn Typical.allows(self, fils: Fils) -> Bool {
+  claim result
+    == ((@usual is some(usual) and is_like(fils, usual))
+      or any level in @exceptions { is_like(fils, level) })
+
   is_near(fils, @usual) or @exceptions.any(exception => is_near(fils, exception))
+}
+
+// Neither is more than five times the other, and both are sales, refunds or zero.
+pub spec fn is_like(fils: Int, level: Int) -> Bool {
+  if level < 0 {
+    5 * level <= fils and 5 * fils <= level
+  } else {
+    fils <= 5 * level and level <= 5 * fils
+  }
 }
 
 // If a day would pass, the same day in the wrong unit wouldn't, unless a person has lately accepted
@@ -48,6 +93,13 @@ pub proof fn wrong_unit_is_noticed(known: Typical, fils: Fils, inflated: Fils) {
 pub fn about_amounts(days: Map<Date, Fils>, shop: Ledger) -> Text? {
   claim (result is none) == every day, fils in days {
     shop.days.get(day)?.fils == fils or typical(shop).allows(fils)
+  }
+
+  // So no day passes that's unlike every figure that the shop has.
+  claim if result is none {
+    every _, fils in days {
+      any _, figure in shop.days { is_like(fils, figure.fils) }
+    }
   }
 
   known = typical(shop)
@@ -75,6 +127,22 @@ pub fn about_amounts(days: Map<Date, Fils>, shop: Ledger) -> Text? {
 
 // `days` are the `cells` as they were read, and there's at least one.
 pub fn about_dates(cells: [Text], days: [Date], shop: Ledger, arrived: Date) -> Text? {
+  claim days.max() is some(latest)
+    and (result is none) == is_believable(latest, cells, shop, arrived)
+
+  // So no day is in the future, and no file passes for an old one if another order makes it recent.
+  claim if result is none {
+    every day in days { day <= arrived }
+  }
+
+  claim every order: Order {
+    if result is none
+        and dates.read_all(cells, order)?.max() is some(rival)
+        and is_recent(rival, arrived) {
+      any day in days { is_recent(day, arrived) }
+    }
+  }
+
   latest = days.max() else panic("a sheet has rows")
   known = shop.days.keys()
   for order in Order.all {
@@ -94,6 +162,32 @@ pub fn about_dates(cells: [Text], days: [Date], shop: Ledger, arrived: Date) -> 
   }
 
   none
+}
+
+// These are NOTES.md's rules for a file's last day.
+spec fn is_believable(latest: Date, cells: [Text], shop: Ledger, arrived: Date) -> Bool {
+  known = shop.days.keys()
+  has_rival = any order in Order.all {
+    dates.read_all(cells, order)?.max() is some(rival)
+      and is_likelier(rival, latest, arrived, known.max())
+  }
+
+  is_too_old = known.min() is some(first) and time.days_between(latest, first) > 366
+  latest <= arrived and not has_rival and not is_too_old
+}
+
+spec fn is_likelier(day: Date, other: Date, arrived: Date, newest: Date?) -> Bool {
+  not is_recent(other, arrived)
+    and (is_recent(day, arrived)
+      or (is_backlog(day, arrived, newest) and not is_backlog(other, arrived, newest)))
+}
+
+pub spec fn is_recent(day: Date, arrived: Date) -> Bool {
+  day <= arrived and time.days_between(day, arrived) <= 14
+}
+
+spec fn is_backlog(day: Date, arrived: Date, newest: Date?) -> Bool {
+  day <= arrived and newest is some(last) and -14 <= time.days_between(day, last) <= 14
 }
 
 // Ranks how well a day suits a daily file. It's usually just before the file's arrival, and in a

@@ -1,5 +1,6 @@
 // Decides whether an upload fits its shop's profile.
 import time { Date }
+import ./dates
 import ./doubts
 import ./ledger { Ledger }
 import ./reading { Ambiguity, Format, Reading }
@@ -13,6 +14,34 @@ pub fn judge(file: Sheet, shop: Ledger, arrived: Date) -> Verdict {
   claim if result is :fits(found) { shop.format is some(known) and keeps(found.format, known) }
   claim if result is :fits(_) {
     shop.format is some(known) and file.separator == known.separator and file.names == known.names
+  }
+
+  // Its figures are its own cells', read as the profile says, and its dates are in the profile's
+  // style.
+  claim if result is :fits(found) {
+    shop.format is some(known)
+      and reading.convert(file, known.plan) returns converted
+      and identical(converted, found)
+      and every row in file.rows {
+        dates.style(row.cells[known.plan.date_column]) == known.date_style
+      }
+  }
+
+  // A file in the profile's layout that can be read is held if it raises a doubt, and only then.
+  claim if shop.format is some(known)
+      and file.separator == known.separator
+      and file.names == known.names {
+    if reading.convert(file, known.plan) returns found {
+      (result is :fits(_)) == raises_no_doubt(file, found, known, shop, arrived)
+    }
+  }
+
+  // No day goes in by itself that's in the future, or over five times off every figure of the
+  // shop's.
+  claim if result is :fits(found) {
+    every day, fils in found.days {
+      day <= arrived and any _, figure in shop.days { doubts.is_like(fils, figure.fils) }
+    }
   }
 
   claim if result is :doubtful(reasons) { reasons.size > 0 }
@@ -44,6 +73,21 @@ pub fn judge(file: Sheet, shop: Ledger, arrived: Date) -> Verdict {
 
   if doubts.about_amounts(found.days, shop) is some(doubt) { reasons.push(doubt) }
   if reasons.is_empty() { :fits(found) } else { :doubtful(reasons) }
+}
+
+spec fn raises_no_doubt(
+  file: Sheet,
+  found: Reading,
+  known: Format,
+  shop: Ledger,
+  arrived: Date,
+) -> Bool {
+  found.days.size > 0
+    and found.format.date_style == known.date_style
+    and (file.ends_with_line_break or not known.ends_with_line_break)
+    and doubts.about_dates(file.column(known.plan.date_column), found.days.keys(), shop, arrived)
+      is none
+    and doubts.about_amounts(found.days, shop) is none
 }
 
 spec fn keeps(now: Format, was: Format) -> Bool {

@@ -371,6 +371,11 @@ fn Ledger.replaced_figures(self) -> List<(Date, Figure)> {
 
 // Returns the figures that were accepted last, oldest first.
 pub fn Ledger.recent_figures(self, count: Size) -> List<Figure> {
+  claim result.size == min(count, @days.size)
+  claim every figure in result {
+    any _, recorded in @days { recorded == figure }
+  }
+
   entries = @days.entry_list().sorted_by(entry => (entry.value.posting, entry.key))
   entries.last_items(count).map(entry => entry.value)
 }

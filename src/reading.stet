@@ -47,7 +47,7 @@ pub fn convert(file: Sheet, plan: Plan) -> Reading {
     }
   }
 
-  claim if succeeds { has_reading(file, plan) }
+  claim if succeeds { has_reading(file, plan) and result.days.size > 0 }
 
   // A total below the sales is their sum. If the rows are all totals, none is the sum of the
   // others.
@@ -72,6 +72,7 @@ pub fn convert(file: Sheet, plan: Plan) -> Reading {
   if file.footer is some(footer) { check_total(footer, sales, learned) }
   if file.has_only_totals() { check_separate_totals(file.rows, sales) }
   days = total_by_day(sales) else fail Unreadable { why: "A day's total is too large." }
+  prove days.has(sales[0].day)
   proof sums_agree(days, sales, file.rows, plan)
   proof totals_agree(sales, file.rows, plan)
   Reading {
