@@ -1,5 +1,7 @@
 // Works out how to read a file that a person has accepted. What the file, the profile and the
 // person's answers leave open becomes a question.
+part accept_rules
+
 import time { Date }
 import ./answers { Answers }
 import ./dates { Order }
@@ -13,6 +15,18 @@ import ./sheet { Sheet, Unreadable }
 pub data Question { why: Text, choices: List<Answers> }
 
 pub fn resolve(file: Sheet, given: Answers, shop: Ledger, arrived: Date) -> Reading {
+  claim if succeeds { follows_answers(result.format.plan, given) }
+
+  // An order that nobody gave, and that doesn't carry over, is left open, as is such a mark. The
+  // figures then have to be the same whichever was meant.
+  claim if succeeds {
+    used = result.format.plan
+    order = given.order else carried_order(file, used.date_column, shop, arrived)
+    is_read_with(result, file, Plan { ..used, order, mark: given.mark }, shop)
+  }
+
+  claim if succeeds and given.unit is none { has_plain_unit(result, file, shop) }
+
   date_column = choose_date_column(file, given, shop)
   amount_column = choose_amount_column(file, given, shop, date_column)
   order = established_order(file, date_column, given, shop, arrived)
@@ -91,6 +105,8 @@ fn columns_where(file: Sheet, suits: fn(Str) -> Bool) -> List<Size> {
 
 // A column is known by its name, or by its place if it has none.
 fn is_same_column(file: Sheet, column: Size, known: Format, known_column: Size) -> Bool {
+  claim result == is_known_column(file, column, known, known_column)
+
   name = file.names[column]
   if name.is_empty() { return file.names == known.names and column == known_column }
   name.equals_no_case_ascii(known.names[known_column])
@@ -116,7 +132,7 @@ fn established_order(
   shop: Ledger,
   arrived: Date,
 ) -> Order? {
-  claim result == given.order or (given.order is none and result == shop.format?.plan.order)
+  claim result == (given.order else carried_order(file, column, shop, arrived))
 
   if given.order is some(order) { return order }
   known = try shop.format
@@ -130,6 +146,25 @@ fn established_order(
 
 // Settles the plan's mark and unit. The shop's own carry over if they give typical amounts.
 fn read_amounts(file: Sheet, plan: Plan, given: Answers, shop: Ledger) -> Reading {
+  proved require plan.mark == given.mark and plan.unit == (given.unit else :dirhams)
+
+  claim if succeeds {
+    used = result.format.plan
+    used.date_column == plan.date_column
+      and used.amount_column == plan.amount_column
+      and (plan.order is none or used.order == plan.order)
+      and (given.mark is none or used.mark == given.mark)
+      and if given.unit is some(unit) {
+        used.unit == unit
+      } else {
+        has_plain_unit(result, file, shop)
+      }
+  }
+
+  claim if succeeds {
+    is_read_with(result, file, Plan { ..plan, unit: result.format.plan.unit }, shop)
+  }
+
   var unit: Unit? = none
   if shop.format is some(known)
       and is_same_column(file, plan.amount_column, known, known.plan.amount_column) {

@@ -82,8 +82,7 @@ spec fn raises_no_doubt(
   shop: Ledger,
   arrived: Date,
 ) -> Bool {
-  found.days.size > 0
-    and found.format.date_style == known.date_style
+  found.format.date_style == known.date_style
     and (file.ends_with_line_break or not known.ends_with_line_break)
     and doubts.about_dates(file.column(known.plan.date_column), found.days.keys(), shop, arrived)
       is none

@@ -41,13 +41,7 @@ pub fn convert(file: Sheet, plan: Plan) -> Reading {
 
   // The days are the sums of the file's own cells, in any order and with any mark that the plan
   // allows and that can read them all. There is such a way to read them.
-  claim if succeeds {
-    every order: Order, mark: Mark {
-      if can_read(file, plan, order, mark) { are_sums(result.days, file.rows, plan, order, mark) }
-    }
-  }
-
-  claim if succeeds { has_reading(file, plan) and result.days.size > 0 }
+  claim if succeeds { result.is_of(file, plan) and result.days.size > 0 }
 
   // A total below the sales is their sum. If the rows are all totals, none is the sum of the
   // others.

@@ -14,7 +14,7 @@ spec fn fils_in(row: Row, plan: Plan, mark: Mark) -> Fils? {
 }
 
 // The plan allows this order and mark, and every row has a date and a number in them.
-pub spec fn can_read(file: Sheet, plan: Plan, order: Order, mark: Mark) -> Bool {
+spec fn can_read(file: Sheet, plan: Plan, order: Order, mark: Mark) -> Bool {
   (plan.order is none or plan.order == order)
     and (plan.mark is none or plan.mark == mark)
     and every row in file.rows {
@@ -28,14 +28,18 @@ spec fn has_reading(file: Sheet, plan: Plan) -> Bool {
   }
 }
 
+// The figures are what the file's cells come to, in every way that the plan allows them to be read.
+pub spec fn Reading.is_of(self, file: Sheet, plan: Plan) -> Bool {
+  opaque
+  has_reading(file, plan)
+    and is_learned(@format.plan, plan, file)
+    and every order: Order, mark: Mark {
+      if can_read(file, plan, order, mark) { are_sums(@days, file.rows, plan, order, mark) }
+    }
+}
+
 // Every row is a whole number of fils, and is counted once, for its own day.
-pub spec fn are_sums(
-  days: Map<Date, Fils>,
-  rows: [Row],
-  plan: Plan,
-  order: Order,
-  mark: Mark,
-) -> Bool {
+spec fn are_sums(days: Map<Date, Fils>, rows: [Row], plan: Plan, order: Order, mark: Mark) -> Bool {
   are_whole = every row in rows { fils_in(row, plan, mark) is not none }
   are_whole and every day: Date {
     days.has(day) == rows.any(row => day_in(row, plan, order) == day)
@@ -85,7 +89,7 @@ spec fn sums_others(sale: Sale, sales: [Sale]) -> Bool {
     and (sale.fils == rest_of_day or sale.fils == rest_of_file)
 }
 
-pub spec fn describes(format: Format, file: Sheet) -> Bool {
+spec fn describes(format: Format, file: Sheet) -> Bool {
   format.separator == file.separator
     and format.names == file.names
     and format.ends_with_line_break == file.ends_with_line_break
@@ -96,7 +100,7 @@ pub spec fn describes(format: Format, file: Sheet) -> Bool {
 }
 
 // It's the same plan, except that it may settle an order or a mark that was open.
-pub spec fn is_within(learned: Plan, plan: Plan) -> Bool {
+spec fn is_within(learned: Plan, plan: Plan) -> Bool {
   learned.date_column == plan.date_column
     and learned.amount_column == plan.amount_column
     and learned.unit == plan.unit

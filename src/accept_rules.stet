@@ -1,0 +1,81 @@
+// NOTES.md's rules for what an accepted file may take from its shop's profile, as the claims on
+// `resolve` state them.
+part of accept
+
+spec fn follows_answers(used: Plan, given: Answers) -> Bool {
+  (given.date_column is none or given.date_column == used.date_column)
+    and (given.amount_column is none or given.amount_column == used.amount_column)
+    and (given.order is none or given.order == used.order)
+    and (given.mark is none or given.mark == used.mark)
+    and (given.unit is none or given.unit == used.unit)
+}
+
+spec fn is_known_column(file: Sheet, column: Int, known: Format, known_column: Int) -> Bool {
+  file.names.get(column) is some(name)
+    and if name == "" {
+      file.names == known.names and column == known_column
+    } else {
+      known.names.get(known_column) is some(known_name) and name.equals_no_case_ascii(known_name)
+    }
+}
+
+// The shop's order carries over if the date column has the same name and style, and raises no
+// doubt.
+spec fn carried_order(file: Sheet, column: Size, shop: Ledger, arrived: Date) -> Order? {
+  known = try shop.format
+  order = try known.plan.order
+  if not is_known_column(file, column, known, known.plan.date_column) { return none }
+  cells = file.column(column)
+  if dates.style(try cells.first()) != known.date_style { return none }
+  days = try dates.read_all(cells, order)
+  if doubts.about_dates(cells, days, shop, arrived) is none { order } else { none }
+}
+
+// The profile's plan, if this is the column that it has for amounts.
+spec fn earlier_plan(file: Sheet, amount_column: Size, shop: Ledger) -> Plan? {
+  known = try shop.format
+  if is_known_column(file, amount_column, known, known.plan.amount_column) {
+    known.plan
+  } else {
+    none
+  }
+}
+
+// The shop's mark may fill an open one, for the same column, if the amounts are then typical.
+spec fn is_read_with(found: Reading, file: Sheet, plan: Plan, shop: Ledger) -> Bool {
+  found.is_of(file, plan)
+    or (plan.mark is none
+      and earlier_plan(file, plan.amount_column, shop) is some(earlier)
+      and found.is_of(file, Plan { ..plan, mark: earlier.mark })
+      and doubts.about_amounts(found.days, shop) is none)
+}
+
+// The shop's unit only carries over to the same column, and a new column has to show its own.
+// Either way the other unit isn't nearer to a usual day, unless the same column's amounts are all
+// typical.
+spec fn has_plain_unit(found: Reading, file: Sheet, shop: Ledger) -> Bool {
+  used = found.format.plan
+  if earlier_plan(file, used.amount_column, shop) is some(earlier) {
+    used.unit == earlier.unit
+      and (doubts.about_amounts(found.days, shop) is none or is_in_scale(found, shop))
+  } else {
+    shows_unit(file, used.amount_column, used.unit) and is_in_scale(found, shop)
+  }
+}
+
+spec fn shows_unit(file: Sheet, column: Size, unit: Unit) -> Bool {
+  file.names.get(column) is some(name) and match unit {
+    :fils => mentions(name, ["fils"])
+    :dirhams => not mentions(name, ["fils"])
+      and (mentions(name, money.dirham_names) or any row in file.rows {
+        row.cells.get(column) is some(cell) and money.looks_like_dirhams(cell)
+      })
+  }
+}
+
+// By ratio, the file's middle day is nearer to a usual one than it would be in the other unit.
+spec fn is_in_scale(found: Reading, shop: Ledger) -> Bool {
+  usual = doubts.typical(shop).usual else return true
+  middle = doubts.median_sales(found.days.values()) else return true
+  if found.format.plan.unit is :dirhams { middle < 10 * usual } else { usual < 10 * middle }
+}
