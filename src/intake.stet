@@ -128,7 +128,15 @@ fn Intake.report(edit self, failure: io.Error) {
   @complain("{failure}")
 }
 
-fn Intake.ledger_of(self, shop: Str) -> Ledger { @ledgers.get(shop) else Ledger.new() }
+fn Intake.ledger_of(self, shop: Str) -> Ledger {
+  claim if @ledgers.get(shop) is some(known) {
+    identical(result, known)
+  } else {
+    result.format is none and result.days.is_empty()
+  }
+
+  @ledgers.get(shop) else Ledger.new()
+}
 
 fn Intake.save(edit self, shop: Str, take changed: Ledger) {
   proved require @is_table_stale or identical(changed.days, @ledger_of(shop).days)
@@ -207,6 +215,15 @@ fn Intake.take_uploads(edit self, shop: Str) {
 }
 
 fn Intake.take_upload(edit self, shop: Str, name: Str) {
+  // Its number is higher than any before it, and is saved before the file is given it.
+  claim before Intake.review_taken(_, _, upload) {
+    upload.shop == shop and upload.number > (old self).ledger_of(shop).last_number
+  }
+
+  claim before Delivery.file_name(upload, _) {
+    last Site.save_ledger(_, shop, saved) returned _ and saved.last_number == upload.number
+  }
+
   var numbered = @ledger_of(shop)
   number = numbered.issue_number()
   @save(shop, numbered)
@@ -268,6 +285,13 @@ fn Intake.review(edit self, folder: Str, name: Str, upload: Delivery) {
       and shop == upload.shop
       and saved.has_converted((old self).ledger_of(shop), upload.number, found)
   }
+
+  // It's only archived once its figures are saved, and not entered again after that.
+  claim before Intake.archive {
+    (old self).is_accepted(upload) or Site.save_ledger returned _
+  }
+
+  claim if (old self).is_accepted(upload) { Site.save_ledger never called }
 
   claim if judge.judge returned :doubtful(_) { Site.save_ledger never called }
 
@@ -440,6 +464,9 @@ fn Intake.archive(self, folder: Str, name: Str, upload: Delivery) {
 }
 
 fn Intake.hold(self, folder: Str, name: Str, upload: Delivery, reasons: [Text], file: read Sheet?) {
+  // No file reaches held/ before its note.
+  claim before Site.move { io.Folder.save returned _ }
+
   held = "held/{upload.shop}"
   written = note.write(upload, reasons, file, @ledger_of(upload.shop))
   for needed in written.folders + [held] { @site.top.make_folders(needed) }

@@ -51,6 +51,9 @@ pub type Ledger {
       and identical(@format, old @format)
   }
 
+  // No number is ever given out again.
+  claim every pub method { @last_number >= old @last_number }
+
 pub Ledger is Json { is_saved = true }
 
 pub fn Ledger.new() -> Ledger { Ledger {} }

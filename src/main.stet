@@ -11,6 +11,9 @@ import ./site { DamagedLedger, Site }
 import ./status
 import ./watcher
 
+// No other command or helper changes a shop's record, so the claims on a pass cover them all.
+claim never uses Site.save_ledger except [Intake.run_pass]
+
 // Converts shops' daily sales files to one table, and holds those that have changed shape.
 data Options {
   max_megabytes: Megabytes = 16,  // hold a larger file without reading it

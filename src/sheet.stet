@@ -41,9 +41,17 @@ spec fn is_relabeled(row: Row, above: Row) -> Bool {
   labels_in(row) != labels_in(above) and every day in days_in(row) { days_in(above).has(day) }
 }
 
-pub fn Sheet.column(self, index: Int) -> List<Text> { @rows.map(row => copy row.cells[index]) }
+pub fn Sheet.column(self, index: Int) -> List<Text> {
+  claim result.size == @rows.size and every at, row in @rows { result[at] == row.cells[index] }
 
-pub fn Sheet.has_only_totals(self) -> Bool { @rows.all(row => says_total(row)) }
+  @rows.map(row => copy row.cells[index])
+}
+
+pub fn Sheet.has_only_totals(self) -> Bool {
+  claim result == any row in @rows { says_total(row) }
+
+  @rows.all(row => says_total(row))
+}
 
 pub fn parse(contents: [u8]) -> Sheet {
   // No row is dropped or repeated. Each is a title or the header, a sale, or the total.

@@ -60,6 +60,21 @@ pub fn Site.names(self, folder: Str) -> List<Text> {
 pub fn Site.move(self, from: Str, folder: Str, name: Str) {
   require from.cut_last('/').0 != folder
 
+  // No file is overwritten, and a name is only removed if its file has another.
+  claim never uses files except [
+    files.read,
+    io.Folder.make_folders,
+    io.Folder.rename_new,
+    io.Folder.remove,
+  ]
+  claim before io.Folder.remove(_, removed) {
+    removed == from and last Site.is_same_file(_, from) returned true
+  }
+
+  claim if succeeds {
+    io.Folder.rename_new(_, from) returned _ or io.Folder.remove returned _
+  }
+
   @top.make_folders(folder)
   var to = "{folder}/{name}", copies = 1
   while @top.stat(to) is not none {
