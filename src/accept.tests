@@ -75,3 +75,18 @@ test "a shop that leaves fils is asked about" {
   expect accepted("Date,Sales\n02/06/2027,{each("1000", "1000.50")}\n", shop: shop)
     == "dirhams or fils"
 }
+
+test "the shop's columns are known by their names, among others that could be meant" {
+  expect accepted("Sent,VAT,DATE,sales\n03/06/2027,50.00,02/06/2027,1000.00\n", shop: bakery())
+    == "2027-06-02=100000"
+}
+
+test "a count or a code isn't the amount, unless its name is about money too" {
+  expect accepted("Date,Items,Receipt Total\n2027-05-31,3,12.50\n") == "2027-05-31=1250"
+}
+
+test "the old unit doesn't carry over to a column with another name" {
+  expect accepted("Date,Takings\n02/06/2027,1000\n", shop: bakery()) == "dirhams or fils"
+  expect accepted("Date,Takings in fils\n02/06/2027,100000\n", shop: bakery())
+    == "2027-06-02=100000"
+}

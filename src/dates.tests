@@ -22,6 +22,13 @@ test "a timestamp with a zone falls on Dubai's day" {
   expect not is_date("2027-01-06 22:00 UTC")
 }
 
+test "years run from 2000 to 2099" {
+  expect is_date(each("01/01/2000", "31/12/2099", "1999-12-31T20:00:00Z"))
+  expect not is_date(
+    each("31/12/1999", "01/01/2100", "1970-01-01T00:00:00Z", "2099-12-31T20:00:00Z")
+  )
+}
+
 test "what isn't a date has no reading" {
   expect not is_date(
     each("", "Total", "29/02/2027", "13/13/2027", "1/2", "1/2/3/4", "12:30", "1250")

@@ -42,4 +42,20 @@ test "a delivery is known by its name, whatever the upload was called" (
   expect parse(delivery.note_name()) is none and is_note(delivery.note_name())
 }
 
+test "the longest names still make one that Linux allows" {
+  delivery = Delivery {
+    shop: "s".repeat(100),
+    number: 1_000_000,
+    arrived: Date { year: 2027, month: 1, day: 7 },
+  }
+
+  expect is_shop_name(delivery.shop) and not is_shop_name("{delivery.shop}s")
+  expect "{delivery.file_name("x".repeat(255))}.1000".size <= 255
+}
+
+test "the names of unfinished files are known" {
+  expect is_temporary(each(".a.csv", "a.csv~", "a.csv.part", "a.csv.filepart", "a.tmp"))
+  expect not is_temporary(each("a.csv", "a~b", "a.part.csv"))
+}
+
 expect parse("sales.csv") is none and parse("..~1~2027-01-07~a") is none

@@ -107,3 +107,12 @@ test "a day can go back to an old file that was accepted after its resend" {
   ledger.post(2, reading_of([(2, 200)]), by_person: true)
   expect ledger.shown() == "1=100 2=200"
 }
+
+test "a figure isn't confirmed by being repeated" {
+  var ledger = Ledger.new()
+  for number in 1..=2 {
+    ledger.post(number, reading_of([(1, 100)]), by_person: false)
+  }
+
+  expect not ledger.recent_figures(1)[0].is_confirmed
+}

@@ -20,6 +20,10 @@ test "what isn't plainly an amount in dirhams is refused" {
   expect parse(cell, :point) is none
 }
 
+test "a separator between groups is refused where a decimal mark may have been meant" {
+  expect parse(each("1250,500", "1,2500", "1,25", "1,250,5", "1,,250", "1,250 000"), :point) is none
+}
+
 test "a point that touches the currency isn't taken for a decimal point" {
   expect parse(each("AED.500", "Dh.50", "-Dirhams.5", "Dhs..5"), each(Mark.all)) is none
   expect fils(each("Dhs.50", "د.إ.50", "AED 50.00")) == 5000

@@ -67,6 +67,14 @@ test "another currency is refused" {
     == `On line 3, "USD" is a currency other than dirhams.`
 }
 
+test "a currency is noticed however its column is headed" {
+  code = each("EUR", "GBP", "SAR", "QAR", "OMR", "KWD", "BHD", "INR", "CNY", "$", "€", "£")
+  expect shown("D,Sales {code}\n2027-01-06,1\n").ends_with("isn't in dirhams.")
+  header = "D,A,{each("Currency", "currency code", "CCY")}\n"
+  expect shown("{header}2027-01-06,1,{code}\n").ends_with("other than dirhams.")
+  expect shown("{header}2027-01-06,1,784\n2027-01-06,1,\n2027-01-06,1,Dhs\n") == "2027-01-06=300"
+}
+
 type Day = Int where 1 <= it <= 3
 
 test "a written file converts to the totals that it was made from" (

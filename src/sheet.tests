@@ -38,6 +38,20 @@ test "UTF-16, older code pages and Arabic digits are read" {
   expect shown("a,b\n\u{200f}٠٦/٠١/٢٠٢٧,١٬٢٥٠٫٥\n") == "a/b: 06/01/2027/1,250.5"
 }
 
+test "a typeset minus or space is read as a plain one" {
+  expect shown("a;b\nx;\u{2212}1{each("\u{a0}", "\u{202f}")}250\n") == "a/b: x/-1 250"
+}
+
+test "a total is known in any column, and in Arabic" {
+  var cells: List<Text> = ["", "", "", "", "3"]
+  cells[each(0..4)] = each("Total", "المجموع", "الإجمالي:")
+  expect shown("a,b,c,d,e\nw,x,y,z,3\n{cells.join(",")}\n") == "a/b/c/d/e: w/x/y/z/3"
+}
+
+test "the labels that README.md gives as sales aren't totals" {
+  expect not is_total_label(each("Sum", "Total incl. VAT", "Till 1 Total", "Till Total"))
+}
+
 test "a total is kept apart from the sales" {
   expect shown("a,b\nx,1\ny,2\nTOTAL:,3\n") == "a/b: x/1 y/2"
   expect shown("a,b\nTotal,1\nTotal,2\n") == "a/b: Total/1 Total/2"
