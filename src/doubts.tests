@@ -12,7 +12,7 @@ fn shop_with(days: [(Int, Int)]) -> Ledger {
 
 test "a usual day is the median of the 28 that were accepted last, whatever their dates" {
   // With one day more or less, or with the newest dates, the median would be another.
-  amounts: List<Int> = [1] + List.filled_by(28, at => 2000 - at)
+  amounts: List<Int> = [each(1, 3000)] + List.filled_by(28, at => 2000 - at)
   expect typical(shop_with(List.filled_by(29, at => (100 - at, amounts[at])))).usual == 198_700
 }
 

@@ -76,6 +76,8 @@ pub fn Intake.run_pass(edit self) {
 
 // Keeps track of which files are complete, for when the system can't be asked.
 pub fn Intake.notice(edit self, path: Str, change: unix.Change) {
+  claim if change.kind is :created | :written | :events_lost { not @finished.has(path) }
+
   match change.kind {
     :closed_after_write | :moved_here => if not change.was_listed { _ = @finished.add(path) }
     :created | :written | :removed | :moved_away => _ = @finished.swap_remove(path)
@@ -222,6 +224,11 @@ fn Intake.take_upload(edit self, shop: Str, name: Str) {
 
   claim before Delivery.file_name(upload, _) {
     last Site.save_ledger(_, shop, saved) returned _ and saved.last_number == upload.number
+  }
+
+  // It's looked at again after that save.
+  claim before Delivery.file_name {
+    after Site.save_ledger returned _ { Intake.readiness returned some(:ready) }
   }
 
   var numbered = @ledger_of(shop)
@@ -398,6 +405,8 @@ fn Intake.accept_file(edit self, folder: Str, name: Str, upload: Delivery, given
   }
 
   // A correction that was cut off is finished before the profile can change again.
+  claim before Intake.post_accepted { Intake.judge_recalled(_, upload.shop) returned _ }
+
   @judge_recalled(upload.shop)
   file = @read_sheet("{folder}/{name}") catch Unreadable(problem) {
     return @send_back(folder, name, upload, problem.why, none)

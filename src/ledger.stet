@@ -67,6 +67,7 @@ pub fn Ledger.issue_number(edit self) -> Int {
 
 pub fn Ledger.finish_reopening(edit self) {
   claim identical(self, Ledger { ..old self, must_reopen: false, suspects: @suspects })
+  claim @suspects.is_empty()
 
   @must_reopen = false
   @suspects.clear()
@@ -74,6 +75,7 @@ pub fn Ledger.finish_reopening(edit self) {
 
 pub fn Ledger.finish_recall(edit self) {
   claim identical(self, Ledger { ..old self, recalled: @recalled })
+  claim @recalled.is_empty()
 
   @recalled.clear()
 }
@@ -183,6 +185,10 @@ pub fn Ledger.post(edit self, number: Int, accepted: Reading, by_person: Bool) {
   claim @must_reopen == (by_person or old @must_reopen)
   claim every other: Int {
     @recalled.has(other) == (other != number and (old @recalled).has(other))
+  }
+
+  claim every other: Int {
+    @suspects.has(other) == (other != number and (old @suspects).has(other))
   }
 
   // How it was read is recorded, for a correction to find.

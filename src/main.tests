@@ -1,10 +1,12 @@
 // These tests run the real main on a simulated machine, whose date is 1 March 2027.
 import file_details
 import io
+import sim
+import system
 import tasks
 import server/scenarios {
-  CommandResult, main_host, power_loss, read_file, remove_file, run_command, start_command, wait,
-  write_file,
+  CommandResult, main_host, move_clock, power_loss, read_file, remove_file, run_command,
+  start_command, wait, write_file,
 }
 
 fn with_mall(scene: fn()) { scenarios.run(main, autostart: false, scene) }
@@ -392,6 +394,123 @@ test "another user's file is taken once it's seen to be finished, or has long be
   })
 }
 
+test "a later upload doesn't overtake one that may be complete" with scenarios {
+  with_mall(() => {
+    upload("cafe/b.csv", "first")
+    main_host().run_function(() => {
+      file_details.chown("mall/inbox/cafe/b.csv", 2000, none) catch e { panic("{e}") }
+    })
+
+    main_host().edit_disk(disk => disk.user = 1000)
+    wait(1s)
+    upload("cafe/a.csv", "second")
+    _ = start_command("watch mall")
+    wait(6m)
+    expect [1, 2].map(
+      number => read_file("mall/{path_of("held", "cafe", number) else "none"}") else ""
+    ) == ["first", "second"]
+  })
+}
+
+test "a resend that carries an old modification time is still the later one" with scenarios {
+  with_mall(() => {
+    open_cafe()
+    upload("cafe/b.csv", "Date,Sales\n21/02/2027,800.00\n")
+    upload("cafe/a.csv", "Date,Sales\n21/02/2027,900.00\n")
+    main_host().run_function(() => {
+      long_ago = system.FileTime.of(Clock.now() - 24h)
+      file_details.set_times("mall/inbox/cafe/a.csv", long_ago, long_ago) catch e { panic("{e}") }
+    })
+
+    _ = once()
+    expect rows()[1..] == ["cafe,2027-02-21,90000,3"]
+  })
+}
+
+// Begins a day's file over any that's there, and stalls where what has come so far would fit.
+fn begin_writing(path: Str) -> io.File {
+  main_host().run_function(() => {
+    {
+      file = io.Folder.open_to_edit("mall").open_to_write(path)
+      file.resize(0)
+      file.add("Date,Sales\n21/02/2027,400.00\n")
+      file
+    } catch e {
+      panic("{e}")
+    }
+  })
+}
+
+fn finish_writing(take file: io.File) {
+  wait(10m)
+  var open: io.File? = file
+  main_host().run_function(() => {
+    closing = open.take() else panic("it's only finished once")
+    closing.add("21/02/2027,500.00\n") catch e { panic("{e}") }
+  })
+
+  wait(5s)
+}
+
+test "a file that's sent again just as it's taken isn't read until it's whole" with scenarios {
+  set_time_limit(120s)
+  operation = each(1..=200)
+  with_mall(() => {
+    open_cafe()
+    upload("cafe/a.csv", "Date,Sales\n21/02/2027,800.00\n")
+    wait(5s)
+    (_, begun) = sim.pause_at_file_operation(
+      operation,
+      1m,
+      () => once(),
+      _ => begin_writing("inbox/cafe/a.csv"),
+    )
+    if operation == 200 { expect begun is none }  // So no operation was left out.
+    file = take begun else return
+    _ = once()
+    expect not figures().has("cafe,2027-02-21,40000")
+    finish_writing(file)
+    _ = once()
+    expect figures()[1..] == ["cafe,2027-02-21,90000"]
+  })
+}
+
+test "a file that's being copied into accept/ isn't read until it's whole" with scenarios {
+  with_mall(() => {
+    upload("cafe/a.csv", "Date,Sales\n21/02/2027,400.00\n21/02/2027,500.00\n")
+    _ = once()
+    _ = start_command("watch mall")
+    finish_writing(begin_writing("accept/cafe~000001~2027-03-01~a.csv"))
+    wait(2m)
+    expect rows() == ["cafe,2027-02-21,90000,1"]
+  })
+}
+
+test "a file arrives on the day that it is in Dubai" with scenarios {
+  with_mall(() => {
+    open_cafe()
+    move_clock(12h)  // It's then just past one in the morning there.
+    upload("cafe/a.csv", "Date,Sales\n02/03/2027,900.00\n")
+    _ = once()
+    expect rows()[1..] == ["cafe,2027-03-02,90000,2"]
+  })
+}
+
+test "an acceptance doesn't reopen another shop's file that has strayed into its folder"
+    with scenarios {
+  with_mall(() => {
+    open_cafe()
+    upload("cafe/a.csv", "Date,Sales\n21/02/2027,6000.00\n")
+    upload("cafe/b.csv", "Date,Sales\n22/02/2027,4000.00\n23/02/2027,4000.00\n")
+    upload("toys/a.csv", "Date,Sales\n21/02/2027,10.00\n")
+    _ = once()
+    drag("cafe", 2, "held/toys")
+    drag("toys", 1, "accept")
+    _ = once()
+    expect rows().size == 4 and not rows().has("cafe,2027-02-21,600000,2")
+  })
+}
+
 // Gives the bakery a profile: a row for each item, and about 8,000 dirhams a day.
 fn open_bakery() {
   upload("bakery/sales.csv", "Date,Item,Amount\n2027-01-01,Tea,8000.00\n")
@@ -758,5 +877,18 @@ test "an earlier release's file that keeps its reading corrects nothing" with sc
     _ = once()
     before = rows()
     expect before.size == 4 and correct(1, "fils").lines().size == 1 and rows() == before
+  })
+}
+
+test "an earlier release's file can be corrected after the layout has changed" with scenarios {
+  with_mall(() => {
+    open_old_folder()
+    upload("cafe/3.csv", "Date,Till,Takings\n2027-01-03,1,1003\n")
+    _ = once()
+    drag("cafe", 3, "accept/fils")
+    _ = once()
+    _ = correct(1, "dirhams")
+    expect rows()
+      == ["cafe,2027-01-01,100100,1", "cafe,2027-01-02,1002,2", "cafe,2027-01-03,1003,3"]
   })
 }
