@@ -53,7 +53,7 @@ pub fn Intake.run_pass(edit self) {
   claim never uses Site.save_ledger except [Intake.save]
   claim never uses Intake.accept_file except [Intake.take_acceptances]
 
-  // It ends by bringing the table up to date, unless an earlier pass's failure is still in the way.
+  // It tries to bring the table up to date, unless an earlier pass's failure is still in the way.
   claim Intake.publish called or Site.sync_folders failed _
 
   @earlier_complaints = replace(edit @complaints, Set())
