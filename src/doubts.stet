@@ -50,12 +50,6 @@ proof fn middle_is_median(sales: [Fils]) {
     sales.count(fils => fils < median) <= sales.size / 2
       and sales.count(fils => fils > median) <= sales.size / 2
   }
-
-  half = sales.size / 2
-  if sales.get(half) is some(median) {
-    prove sales[half..].count(fils => fils < median) == 0
-    prove sales[..half + 1].count(fils => fils > median) == 0
-  }
 }
 
 fn is_near(fils: Fils, other: Fils?) -> Bool {

@@ -64,6 +64,8 @@ fn split_numeral(text: Str) -> (Bool, Str) {
   signed = without_currency(text)
   (is_negative, unsigned) = split_sign(signed)
   numeral = without_currency(unsigned)
+
+  // Each of the three steps keeps a core of what it's given.
   proof core_of_core(unsigned, signed, text)
   proof core_of_core(numeral, unsigned, text)
   (is_negative, numeral)
@@ -90,7 +92,6 @@ fn parse_numeral(text: Str, mark: Mark) -> Number? {
   }
 
   prove if fraction is not none { text == whole + [mark.sign] + decimals } else { text == whole }
-  prove digits_in(text) == digits_in(whole + decimals)
   Number { digits, scale }
 }
 
@@ -149,9 +150,7 @@ pub fn looks_like_dirhams(cell: Str) -> Bool {
 fn without_currency(text: Str) -> Str {
   claim is_core_of(result, text) and is_refund(result) == is_refund(text)
 
-  proof wrapping([], text, [])
   for name in dirham_names {
-    prove is_plain(name)
     if text.strip_prefix(name) is some(rest) {
       proof trimming(name, rest, [])
 

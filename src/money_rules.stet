@@ -32,7 +32,6 @@ proof fn wrapping(before: [u8], core: [u8], after: [u8]) {
 
   claim is_core_of(core, before + core + after)
 
-  prove digits_in(before).size == 0 and digits_in(after).size == 0
   prove appears_at(before + core + after, core, before.size)
 }
 
@@ -58,12 +57,10 @@ proof fn trimming(before: [u8], rest: [u8], after: [u8]) {
 
   start = spaces_from(rest, 0)
   end = spaces_back(rest, start, rest.size)
-  prove every at in 0..start { rest[at] <= ' ' }
-  prove every at in end..rest.size { rest[at] <= ' ' }
-  prove is_plain(rest[..start]) and is_plain(rest[end..])
-  prove rest == rest[..start] + rest.trim() + rest[end..]
   wrapping(rest[..start], rest.trim(), rest[end..])
   wrapping(before, rest, after)
+
+  // The spaces wrap what's left, and the currency wraps both.
   core_of_core(rest.trim(), rest, before + rest + after)
 }
 
@@ -75,7 +72,6 @@ proof fn signs_wrap(text: [u8]) {
       }
     }
   } by {
-    prove text == text[..start] + text[start..end] + text[end..]
     wrapping(text[..start], text[start..end], text[end..])
   }
 }
@@ -94,9 +90,5 @@ proof fn ungrouping(text: [u8], separator: u8) {
 
   end = text.find_or_end(separator)
   prove digits_in(text[..end]) == text[..end]
-  if end < text.size {
-    prove text.parts(separator) == [text[..end]] + text[end + 1..].parts(separator)
-    ungrouping(text[end + 1..], separator)
-    prove text == text[..end] + [separator] + text[end + 1..]
-  }
+  if end < text.size { ungrouping(text[end + 1..], separator) }
 }

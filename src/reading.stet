@@ -104,7 +104,6 @@ fn read_sales(file: Sheet, plan: Plan) -> (List<Sale>, Plan) {
 
   var sales = List<Sale>()
   for index, row in file.rows {
-    invariant every sale in sales { dated.days.has(sale.day) }
     invariant sales.size == index and every at, sale in sales {
       sale.day == dated.days[at] and priced.numbers[at].to_fils(plan.unit) == sale.fils
     }

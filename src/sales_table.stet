@@ -36,7 +36,6 @@ pub fn write(ledgers: Map<Text, Ledger>) -> Text {
     write_shop(edit out, shop, ledgers[shop].days)
   }
 
-  prove every shop, _ in ledgers { shops.has(shop) }
   out.take_text()
 }
 
