@@ -154,6 +154,19 @@ test "an ambiguous file comes back until its order is given" with scenarios {
   })
 }
 
+test "a month-to-date file that switches order on 2 February doesn't overwrite 2 January"
+    with scenarios {
+  with_mall(() => {
+    upload("cafe/a.csv", "Date,Sales\n02/01/2027,1000.00\n31/01/2027,1100.00\n")
+    _ = once()
+    drag("cafe", 1, "accept")
+    upload("cafe/b.csv", "Date,Sales\n02/01/2027,800.00\n02/02/2027,900.00\n")
+    _ = once()
+    expect figures() == ["cafe,2027-01-02,100000", "cafe,2027-01-31,110000"]
+    expect note_of("cafe", 2).contains("accept/month-first/")
+  })
+}
+
 test "held files teach the profile nothing, however many there are" with scenarios {
   with_mall(() => {
     open_cafe()
