@@ -137,6 +137,13 @@ pub fn about_dates(cells: [Text], days: [Date], shop: Ledger, arrived: Date) -> 
     }
   }
 
+  // Nor are days that belong together in the past scattered over other months or years.
+  claim every order: Order {
+    if result is none and cells.size > 0 and dates.read_all(cells, order) is some(rivals) {
+      span(days) <= span(rivals) or any rival in rivals { rival > arrived }
+    }
+  }
+
   latest = days.max() else panic("a sheet has rows")
   known = shop.days.keys()
   for order in Order.all {
@@ -156,6 +163,15 @@ pub fn about_dates(cells: [Text], days: [Date], shop: Ledger, arrived: Date) -> 
   }
 
   none
+}
+
+// The number of days from the first to the last.
+fn span(days: [Date]) -> Int {
+  if days.min() is some(first) and days.max() is some(last) {
+    time.days_between(first, last)
+  } else {
+    0
+  }
 }
 
 // These are NOTES.md's rules for a file's last day.

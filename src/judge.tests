@@ -44,6 +44,34 @@ test "a silent switch to month-first is held on every day of the year that it ma
   }
 }
 
+fn written(day: Date, order: dates.Order, has_short_year: Bool) -> Text {
+  year = if has_short_year { day.year % 100 } else { day.year }
+  match order {
+    :day_first => "{day.day}/{day.month}/{year}"
+    :month_first => "{day.month}/{day.day}/{year}"
+    :year_first => "{year}/{day.month}/{day.day}"
+  }
+}
+
+test "several days in a row go in as themselves or are held, in whichever order they're written" {
+  (usual, used) = (each(dates.Order.all), each(dates.Order.all))
+  has_short_year = each(false, true)
+  var shop = Ledger.new()
+  opening = written(date("2026-12-31"), usual, has_short_year)
+  confirm(edit shop, "Date,Sales\n{opening},1000\n", Plan { ..day_first, order: usual })
+  for last in date("2027-01-02").through(date("2027-12-31")) {
+    for (earlier, late) in [(1, 0), (6, 1), (max(last.day - 1, 1), 1), (3, 14), (11, 270)] {
+      days = (last.plus_days(-earlier) else panic("that's a date")).through(last)
+      rows = days.map(day => "{written(day, used, has_short_year)},900\n").join("")
+      arrived = last.plus_days(late) else panic("that's a date")
+      match judge(sheet.parse("Date,Sales\n{rows}"), shop, arrived) {
+        :fits(found) => expect found.days.keys() == days
+        :doubtful(_) => expect used != usual or late > 14
+      }
+    }
+  }
+}
+
 test "a backlog fits, unless it has switched" {
   expect verdict("Date,Sales\n02/06/2027,900\n", arrived: "2028-03-01") == "2027-06-02=90000"
   expect verdict("Date,Sales\n06/02/2027,900\n", arrived: "2028-03-01").ends_with("changed.")
