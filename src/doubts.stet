@@ -121,8 +121,7 @@ pub fn about_amounts(days: Map<Date, Fils>, shop: Ledger) -> Text? {
 
 // `days` are the `cells` as they were read, and there's at least one.
 pub fn about_dates(cells: [Text], days: [Date], shop: Ledger, arrived: Date) -> Text? {
-  claim days.max() is some(latest)
-    and (result is none) == is_believable(latest, cells, shop, arrived)
+  claim (result is none) == are_believable(days, cells, shop, arrived)
 
   // So no day is in the future, and no file passes for an old one if another order makes it recent.
   claim if result is none {
@@ -147,10 +146,16 @@ pub fn about_dates(cells: [Text], days: [Date], shop: Ledger, arrived: Date) -> 
   latest = days.max() else panic("a sheet has rows")
   known = shop.days.keys()
   for order in Order.all {
-    rival = dates.read_all(cells, order)?.max() else continue
+    rivals = dates.read_all(cells, order) else continue
+    rival = rivals.max() else panic("a sheet has rows")
     if timeliness(rival, arrived, known.max()) > timeliness(latest, arrived, known.max()) {
       return "Its last day would be {latest}, but read {order.label} it's {rival}, which is likelier. "
         + "The date order may have changed."
+    }
+
+    if rival <= arrived and span(rivals) < span(days) {
+      return "Its days would run over {span(days) + 1} days, but read {order.label} they run over "
+        + "{span(rivals) + 1}, which is likelier. The date order may have changed."
     }
   }
 
@@ -174,12 +179,15 @@ fn span(days: [Date]) -> Int {
   }
 }
 
-// These are NOTES.md's rules for a file's last day.
-spec fn is_believable(latest: Date, cells: [Text], shop: Ledger, arrived: Date) -> Bool {
+// These are NOTES.md's rules for a file's days.
+spec fn are_believable(days: [Date], cells: [Text], shop: Ledger, arrived: Date) -> Bool {
+  latest = days.max() else return false
   known = shop.days.keys()
   has_rival = any order in Order.all {
-    dates.read_all(cells, order)?.max() is some(rival)
-      and is_likelier(rival, latest, arrived, known.max())
+    dates.read_all(cells, order) is some(rivals)
+      and rivals.max() is some(rival)
+      and (is_likelier(rival, latest, arrived, known.max())
+        or (rival <= arrived and span(rivals) < span(days)))
   }
 
   is_too_old = known.min() is some(first) and time.days_between(latest, first) > 366
