@@ -83,6 +83,11 @@ test "a wrong clock is held" {
   expect verdict("Date,Sales\n01/01/2000,900\n").ends_with("The clock may be wrong.")
 }
 
+test "a clock that's reset partway through the day is held" {
+  expect verdict("Date,Sales\n31/05/2027,500\n01/01/2000,450\n")
+    .ends_with("The clock may be wrong.")
+}
+
 test "an order that no file has shown isn't guessed, and is learned from one that shows it" {
   var shop = Ledger.new()
   confirm(edit shop, "Date,Sales\n05/05/2027,1000\n", Plan { ..day_first, order: none })
