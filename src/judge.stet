@@ -44,6 +44,11 @@ pub fn judge(file: Sheet, shop: Ledger, arrived: Date) -> Verdict {
     }
   }
 
+  // Nor does one from long before all that the shop has sent.
+  claim if result is :fits(found) and shop.days.keys().min() is some(first) {
+    every day in found.days.keys() { time.days_between(day, first) <= 366 }
+  }
+
   claim if result is :doubtful(reasons) { reasons.size > 0 }
 
   known = shop.format else return :doubtful(["This shop has no accepted file to compare it with."])
