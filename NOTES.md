@@ -49,7 +49,7 @@ Reading a file
 
 What's held, besides a first file and a change of separator, header, date style or decimal mark
 - A file without a final line break, if the shop's last accepted file had one.
-- A day after the file's arrival, or a file that ends over a year before the shop's first day.
+- A day after the file's arrival, or over a year before the shop's first day.
 - A file whose last date would be likelier in another order. The likeliest dates are in the 14 days
   before arrival, and the next likeliest are within 14 days of the shop's newest day.
 - A file whose days would be closer together in another order, with none of them after its arrival.

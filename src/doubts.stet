@@ -163,8 +163,10 @@ pub fn about_dates(cells: [Text], days: [Date], shop: Ledger, arrived: Date) -> 
     return "It has sales for {latest}, but it arrived on {arrived}."
   }
 
-  if known.min() is some(first) and time.days_between(latest, first) > 366 {
-    return "Its last day is {latest}, over a year before this shop's first. The clock may be wrong."
+  earliest = days.min() else panic("a sheet has rows")
+  if known.min() is some(first) and time.days_between(earliest, first) > 366 {
+    return "It has sales for {earliest}, over a year before this shop's first day. "
+      + "The clock may be wrong."
   }
 
   none
@@ -190,7 +192,8 @@ spec fn are_believable(days: [Date], cells: [Text], shop: Ledger, arrived: Date)
         or (rival <= arrived and span(rivals) < span(days)))
   }
 
-  is_too_old = known.min() is some(first) and time.days_between(latest, first) > 366
+  is_too_old = known.min() is some(first)
+    and any day in days { time.days_between(day, first) > 366 }
   latest <= arrived and not has_rival and not is_too_old
 }
 
