@@ -206,6 +206,21 @@ test "a mistaken acceptance is corrected from the archive" with scenarios {
   })
 }
 
+test "a blank amount on the first line doesn't turn the VAT into the shop's sales" with scenarios {
+  with_mall(() => {
+    upload("cafe/a.csv", "Date,Sales,VAT\n2027-02-20,1000.00,50.00\n")
+    upload("cafe/b.csv", "Date,Sales,VAT\n2027-02-21,,25.00\n2027-02-21,500.00,25.00\n")
+    _ = once()
+    drag("cafe", 1, "accept/amount-column-2")
+    _ = once()
+    drag("cafe", 2, "accept")
+    upload("cafe/c.csv", "Date,Sales,VAT\n2027-02-22,900.00,45.00\n")
+    _ = once()
+    expect figures() == ["cafe,2027-02-20,100000", "cafe,2027-02-22,90000"]
+    expect note_of("cafe", 2).contains("It can't be accepted")
+  })
+}
+
 test "only a held file in a folder that's an answer is accepted" with scenarios {
   with_mall(() => {
     upload("cafe/sales.csv", "Date,Sales\n20/02/2027,1000.00\n")
