@@ -27,6 +27,15 @@ pub fn resolve(file: Sheet, given: Answers, shop: Ledger, arrived: Date) -> Read
 
   claim if succeeds and given.unit is none { has_plain_unit(result, file, shop) }
 
+  // Only a person moves a shop to another column, while its files still have the old one.
+  claim if succeeds and shop.format is some(known) {
+    used = result.format.plan
+    (given.date_column is not none
+        or stays_with(file, used.date_column, known, known.plan.date_column))
+      and (given.amount_column is not none
+        or stays_with(file, used.amount_column, known, known.plan.amount_column))
+  }
+
   date_column = choose_date_column(file, given, shop)
   amount_column = choose_amount_column(file, given, shop, date_column)
   order = established_order(file, date_column, given, shop, arrived)

@@ -90,3 +90,21 @@ test "the old unit doesn't carry over to a column with another name" {
   expect accepted("Date,Takings in fils\n02/06/2027,100000\n", shop: bakery())
     == "2027-06-02=100000"
 }
+
+test "a bad date or amount on any line never has another column read in its place" {
+  header = each("Date,Printed,Sales,VAT\n", "")
+  good: List<Text> = ["31/05/2027", "01/06/2027", "1000.00", "50.00"]
+  var shop = Ledger.new()
+  is_new = each(false, true)
+  if not is_new {
+    confirm(edit shop, "{header}{good.join(",")}\n", Plan { ..day_first, amount_column: 2 })
+  }
+
+  // A new shop's only row doesn't show that a column is damaged.
+  var rows = List.filled(each(1..=3) + if is_new { 1 } else { 0 }, good)
+  column = each(0, 2)
+  rows[each(0..rows.size)][column] = each("", "n/a")
+  text = header + rows.map(row => "{row.join(",")}\n").join("")
+  expect not accepted(text, if column == 0 { "amount-column-3" } else { "date-column-1" }, shop)
+    .starts_with("2027-")
+}

@@ -19,6 +19,12 @@ spec fn is_known_column(file: Sheet, column: Int, known: Format, known_column: I
     }
 }
 
+// This is the column that the profile knows, unless the file has no such column.
+spec fn stays_with(file: Sheet, column: Int, known: Format, known_column: Int) -> Bool {
+  is_known_column(file, column, known, known_column)
+    or every other in 0..file.names.size { not is_known_column(file, other, known, known_column) }
+}
+
 // The shop's order carries over if the date column has the same name and style, and raises no
 // doubt.
 spec fn carried_order(file: Sheet, column: Size, shop: Ledger, arrived: Date) -> Order? {
