@@ -59,6 +59,8 @@ What's held, besides a first file and a change of separator, header, date style 
 
 Accepting
 - The profile takes the format of the file that was accepted last. A shop has one format at a time.
+- The shop's date and amount columns carry over by name, or by place if there's no header. While a
+  file still has them, another is only read if its folder is chosen.
 - The date order carries over only if the date column has the same name and style, and raises no
   doubt. The unit is asked for if the other one is nearer to a usual day, or if a new amount column
   has only whole numbers and names no unit.

@@ -58,44 +58,61 @@ pub fn resolve(file: Sheet, given: Answers, shop: Ledger, arrived: Date) -> Read
 }
 
 fn choose_date_column(file: Sheet, given: Answers, shop: Ledger) -> Size {
-  if given.date_column is some(column) { return existing_column(file, column) }
-  candidates = columns_where(file, cell => dates.is_date(cell))
-  if shop.format is some(known)
-      and candidates.filter(at => is_same_column(file, at, known, known.plan.date_column))
-        is [same] {
-    return same
+  claim if succeeds and given.date_column is some(column) { result == column }
+  claim if succeeds and given.date_column is none and shop.format is some(known) {
+    stays_with(file, result, known, known.plan.date_column)
   }
 
-  if candidates is [only] { return only }
+  if given.date_column is some(column) { return existing_column(file, column) }
+  candidates = columns_where(file, cell => dates.is_date(cell))
+  usual = if shop.format is some(known) {
+    same_columns(file, known, known.plan.date_column)
+  } else {
+    Set()
+  }
+
+  if candidates.filter(at => usual.has(at)) is [same] { return same }
+  if usual.is_empty() and candidates is [only] { return only }
   if candidates.is_empty() {
     fail Unreadable { why: "Line {file.rows[0].line} has no date." }
   }
 
   fail Question {
-    why: "More than one column could be the date.",
+    why: which_column("date", candidates),
     choices: candidates.map(column => Answers { ..given, date_column: column }),
   }
 }
 
 fn choose_amount_column(file: Sheet, given: Answers, shop: Ledger, date_column: Size) -> Size {
-  if given.amount_column is some(column) { return existing_column(file, column) }
-  numeric = columns_where(file, cell => money.is_amount(cell)).filter(at => at != date_column)
-  if shop.format is some(known)
-      and numeric.filter(at => is_same_column(file, at, known, known.plan.amount_column))
-        is [same] {
-    return same
+  claim if succeeds and given.amount_column is some(column) { result == column }
+  claim if succeeds and given.amount_column is none and shop.format is some(known) {
+    stays_with(file, result, known, known.plan.amount_column)
   }
 
+  if given.amount_column is some(column) { return existing_column(file, column) }
+  numeric = columns_where(file, cell => money.is_amount(cell)).filter(at => at != date_column)
+  usual = if shop.format is some(known) {
+    same_columns(file, known, known.plan.amount_column)
+  } else {
+    Set()
+  }
+
+  if numeric.filter(at => usual.has(at)) is [same] { return same }
   candidates = numeric.filter(at => not is_count_or_code(file.names[at]))
-  if candidates is [only] { return only }
+  if usual.is_empty() and candidates is [only] { return only }
   if candidates.is_empty() {
     fail Unreadable { why: "Line {file.rows[0].line} has no amount." }
   }
 
   fail Question {
-    why: "More than one column could be the amount.",
+    why: which_column("amount", candidates),
     choices: candidates.map(column => Answers { ..given, amount_column: column }),
   }
+}
+
+fn which_column(part: Str, candidates: [Size]) -> Text {
+  if candidates.size > 1 { return "More than one column could be the {part}." }
+  "The {part} is missing from this shop's usual column, but another column has one."
 }
 
 fn existing_column(file: Sheet, column: Size) -> Size {
@@ -103,10 +120,28 @@ fn existing_column(file: Sheet, column: Size) -> Size {
   column
 }
 
+// One bad cell mustn't hide a column, but searching every row for every reading would be slow.
+const sampled_rows = 20
+
 fn columns_where(file: Sheet, suits: fn(Str) -> Bool) -> List<Size> {
+  sample = file.rows.first_items(sampled_rows)
   var columns = List<Size>()
-  for column, cell in file.rows[0].cells {
-    if suits(cell) { columns.push(column) }
+  for column in 0..file.names.size {
+    if sample.any(row => suits(row.cells[column])) { columns.push(column) }
+  }
+
+  columns
+}
+
+// There can be several, if the header repeats a name.
+fn same_columns(file: Sheet, known: Format, known_column: Size) -> Set<Size> {
+  claim every column: Size {
+    result.has(column) == is_known_column(file, column, known, known_column)
+  }
+
+  var columns = Set<Size>()
+  for column in 0..file.names.size {
+    if is_same_column(file, column, known, known_column) { columns.add(column) }
   }
 
   columns
@@ -117,7 +152,7 @@ fn is_same_column(file: Sheet, column: Size, known: Format, known_column: Size) 
   claim result == is_known_column(file, column, known, known_column)
 
   name = file.names[column]
-  if name.is_empty() { return file.names == known.names and column == known_column }
+  if name.is_empty() { return column == known_column and file.names == known.names }
   name.equals_no_case_ascii(known.names[known_column])
 }
 

@@ -108,3 +108,10 @@ test "a bad date or amount on any line never has another column read in its plac
   expect not accepted(text, if column == 0 { "amount-column-3" } else { "date-column-1" }, shop)
     .starts_with("2027-")
 }
+
+test "columns that have changed places under the same header are asked about" {
+  text = "Date,Sales\n1000.00,02/06/2027\n"
+  expect accepted(text, shop: bakery()) == "date-column-2"
+  expect accepted(text, "date-column-2", bakery()) == "date-column-2/amount-column-1"
+  expect accepted(text, "date-column-2/amount-column-1/day-first", bakery()) == "2027-06-02=100000"
+}
