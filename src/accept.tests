@@ -85,6 +85,12 @@ test "a count or a code isn't the amount, unless its name is about money too" {
   expect accepted("Date,Items,Receipt Total\n2027-05-31,3,12.50\n") == "2027-05-31=1250"
 }
 
+test "a column called Till Sales isn't passed over" {
+  expect accepted("Date,Till Sales,VAT\n2027-05-31,1000.00,50.00\n")
+    == "amount-column-2 or amount-column-3"
+  expect accepted("Date,Till Sales\n2027-05-31,1000\n", "dirhams") == "2027-05-31=100000"
+}
+
 test "the old unit doesn't carry over to a column with another name" {
   expect accepted("Date,Takings\n02/06/2027,1000\n", shop: bakery()) == "dirhams or fils"
   expect accepted("Date,Takings in fils\n02/06/2027,100000\n", shop: bakery())
