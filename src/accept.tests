@@ -91,6 +91,15 @@ test "a column called Till Sales isn't passed over" {
   expect accepted("Date,Till Sales\n2027-05-31,1000\n", "dirhams") == "2027-05-31=100000"
 }
 
+test "a column that's written as money is offered, whatever it's called" {
+  word = count_words[each(0..count_words.size)]
+  name = each("{word}", "{word} Turnover", "Takings per {word}")
+  amount = each("1000.00", "AED 1000")
+  expect accepted("Date,{name}\n2027-05-31,{amount}\n") == "2027-05-31=100000"
+  expect accepted("Date,{name},VAT\n2027-05-31,{amount},50.00\n")
+    == "amount-column-2 or amount-column-3"
+}
+
 test "the old unit doesn't carry over to a column with another name" {
   expect accepted("Date,Takings\n02/06/2027,1000\n", shop: bakery()) == "dirhams or fils"
   expect accepted("Date,Takings in fils\n02/06/2027,100000\n", shop: bakery())
