@@ -61,6 +61,8 @@ Accepting
 - The profile takes the format of the file that was accepted last. A shop has one format at a time.
 - The shop's date and amount columns carry over by name, or by place if there's no header. While a
   file still has them, another is only read if its folder is chosen.
+- A column of bare whole numbers isn't offered as the amount if its name is that of a count or a
+  code, such as Qty or Receipt No.
 - The date order carries over only if the date column has the same name and style, and raises no
   doubt. The unit is asked for if the other one is nearer to a usual day, or if a new amount column
   has only whole numbers and names no unit.

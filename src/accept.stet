@@ -98,7 +98,9 @@ fn choose_amount_column(file: Sheet, given: Answers, shop: Ledger, date_column: 
   }
 
   if numeric.filter(at => usual.has(at)) is [same] { return same }
-  candidates = numeric.filter(at => not is_count_or_code(file.names[at]))
+  priced =
+    Set.of(columns_where(file, cell => money.is_amount(cell) and money.looks_like_dirhams(cell)))
+  candidates = numeric.filter(at => priced.has(at) or not is_count_or_code(file.names[at]))
   if usual.is_empty() and candidates is [only] { return only }
   if candidates.is_empty() {
     fail Unreadable { why: "Line {file.rows[0].line} has no amount." }
@@ -156,7 +158,9 @@ fn is_same_column(file: Sheet, column: Size, known: Format, known_column: Size) 
   name.equals_no_case_ascii(known.names[known_column])
 }
 
-const money_words: List<Text> = ["amount", "total", "value", "net", "gross", "price", "aed", "fils"]
+const money_words: List<Text> = [
+  "amount", "amt", "sales", "total", "value", "net", "gross", "price", "aed", "fils",
+]
 
 const count_words: List<Text> = [
   "qty", "quantity", "count", "items", "transactions", "no", "number", "id", "code", "sku",
