@@ -503,6 +503,28 @@ test "a file that's sent again just as it's taken isn't read until it's whole" w
   })
 }
 
+test "a day that's sent a third time during a slow pass keeps its last figure" with scenarios {
+  with_mall(() => {
+    open_cafe()
+    upload("cafe/a.csv", "Date,Sales\n22/02/2027,600.00\n")
+    upload("cafe/b.csv", "Date,Sales\n21/02/2027,700.00\n")
+    upload("cafe/c.csv", "Date,Sales\n21/02/2027,800.00\n")
+    wait(5s)
+    _ = sim.pause_at_file_operation(
+      150,
+      1m,
+      () => once(),
+      _ => {
+        expect files_in("inbox") == ["cafe/b.csv", "cafe/c.csv"]
+        upload("cafe/b.csv", "Date,Sales\n21/02/2027,900.00\n")
+        wait(5s)
+      },
+    )
+
+    expect figures().has("cafe,2027-02-21,90000")
+  })
+}
+
 test "a file that's being copied into accept/ isn't read until it's whole" with scenarios {
   with_mall(() => {
     upload("cafe/a.csv", "Date,Sales\n21/02/2027,400.00\n21/02/2027,500.00\n")
