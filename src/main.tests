@@ -503,25 +503,70 @@ test "a file that's sent again just as it's taken isn't read until it's whole" w
   })
 }
 
-test "a day that's sent a third time during a slow pass keeps its last figure" with scenarios {
+test "whenever in a pass a day is sent again, it ends with its last figure" with scenarios {
+  set_time_limit(120s)
+  operation = each(1..=300)
   with_mall(() => {
     open_cafe()
-    upload("cafe/a.csv", "Date,Sales\n22/02/2027,600.00\n")
-    upload("cafe/b.csv", "Date,Sales\n21/02/2027,700.00\n")
-    upload("cafe/c.csv", "Date,Sales\n21/02/2027,800.00\n")
+    upload("cafe/a.csv", "Date,Sales\n21/02/2027,700.00\n")
+    upload("cafe/b.csv", "Date,Sales\n21/02/2027,800.00\n")
     wait(5s)
-    _ = sim.pause_at_file_operation(
-      150,
+    (_, resent) = sim.pause_at_file_operation(
+      operation,
       1m,
       () => once(),
       _ => {
-        expect files_in("inbox") == ["cafe/b.csv", "cafe/c.csv"]
-        upload("cafe/b.csv", "Date,Sales\n21/02/2027,900.00\n")
+        upload("cafe/a.csv", "Date,Sales\n21/02/2027,900.00\n")
         wait(5s)
       },
     )
 
-    expect figures().has("cafe,2027-02-21,90000")
+    if operation == 300 { expect resent is none }  // So no operation was left out.
+    _ = once()
+    expect figures()[1..] == ["cafe,2027-02-21,{if resent is none { 800 } else { 900 }}00"]
+    expect files_in("inbox").is_empty() and files_in("working").is_empty()
+  })
+}
+
+fn give_to_another_user(path: Str) {
+  main_host().edit_disk(disk => disk.user = 0)
+  main_host().run_function(() => {
+    {
+      mall = io.Folder.open_to_edit("mall")
+      file_details.set_metadata(mall, path, user: 2000)
+    } catch e {
+      panic("{e}")
+    }
+  })
+
+  main_host().edit_disk(disk => disk.user = 1000)
+}
+
+test "whenever in a pass another user's upload starts over and stalls, half of it isn't read"
+    with scenarios {
+  set_time_limit(120s)
+  operation = each(1..=200)
+  with_mall(() => {
+    open_cafe()
+    _ = start_command("watch mall")
+    wait(5s)
+    write_file("mall/inbox/cafe/a.csv", "Date,Sales\n21/02/2027,800.00\n")
+    give_to_another_user("inbox/cafe/a.csv")
+    (_, begun) = sim.pause_at_file_operation(
+      operation,
+      1m,
+      () => wait(10s),
+      _ => {
+        file = begin_writing("inbox/cafe/a.csv")
+        wait(5s)
+        file
+      },
+    )
+
+    if operation == 200 { expect begun is none }  // So no operation was left out.
+    wait(1m)
+    expect not figures().has("cafe,2027-02-21,40000")
+    _ = begun
   })
 }
 
