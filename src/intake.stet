@@ -30,6 +30,8 @@ pub type Intake {
   pub readonly has_failed: Bool = false,  // Something in the last pass has to be tried again.
   pub readonly next_due: Duration? = none,  // How soon a file that the last pass left may be ready.
   finished: Set<Text> = Set(),  // The paths of files that were seen to be closed or renamed.
+  put_back: Set<Text> = Set(),  // The watcher renamed these itself, which doesn't finish them.
+  pass_began: MonotonicTime,
   published: ProofOnly<Map<Text, Ledger>> = proof_only(Map()),  // sales.csv was written from these.
 }
   // No figure changes without the table being due to be written again.
@@ -43,7 +45,7 @@ spec fn have_same_figures(ledgers: Map<Text, Ledger>, others: Map<Text, Ledger>)
 
 pub fn Intake.new(take home: Site, max_bytes: Size) -> Intake {
   ledgers = home.load_ledgers()
-  Intake { site: home, max_bytes, ledgers }
+  Intake { site: home, max_bytes, ledgers, pass_began: Clock.monotonic() }
 }
 
 pub fn Intake.run_pass(edit self) {
@@ -58,6 +60,7 @@ pub fn Intake.run_pass(edit self) {
 
   @earlier_complaints = replace(edit @complaints, Set())
   @next_due = none
+  @pass_began = Clock.monotonic()
   if @has_failed {
     @site.sync_folders() catch e { return @report(e) }
   }
@@ -79,6 +82,7 @@ pub fn Intake.notice(edit self, path: Str, change: unix.Change) {
   claim if change.kind is :created | :written | :events_lost { not @finished.has(path) }
 
   match change.kind {
+    :moved_here if @put_back.has(path) => _ = @put_back.swap_remove(path)
     :closed_after_write | :moved_here => if not change.was_listed { _ = @finished.add(path) }
     :created | :written | :removed | :moved_away => _ = @finished.swap_remove(path)
     :events_lost | :watch_ended => @finished.clear()
@@ -93,6 +97,7 @@ fn Intake.readiness(edit self, path: Str) -> Readiness? {
   state = settling.readiness(Signs {
     since_changed: now - metadata.changed.moment(),
     since_written: now - metadata.modified.moment(),
+    since_pass_began: Clock.monotonic() - @pass_began,
     is_open: @site.top.is_open_for_writing(path),
     was_finished: @finished.has(path),
   })
@@ -237,10 +242,18 @@ fn Intake.take_upload(edit self, shop: Str, name: Str) {
 
   // The shop may have begun to send it again during that save. The number then goes unused.
   path = "inbox/{shop}/{name}"
+  settled = @site.version_of(path)
   if @readiness(path) != :ready { return }
   upload = Delivery { shop, number, arrived: dates.day_in_dubai(Clock.now()) }
   new_name = upload.file_name(name)
   @site.move(path, "working", new_name)
+
+  // It may even have begun just before the move.
+  if @site.version_of("working/{new_name}") != settled {
+    _ = @put_back.add(path)
+    return @site.move("working/{new_name}", "inbox/{shop}", name)
+  }
+
   @review_taken(new_name, upload)
 }
 

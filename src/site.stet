@@ -3,6 +3,7 @@
 import file_changes
 import io
 import json
+import system
 import ./delivery
 import ./ledger { Ledger }
 
@@ -91,6 +92,11 @@ pub fn Site.is_same_file(self, path: Str, other_path: Str) -> Bool {
   @top.stat(path) is some(file)
     and @top.stat(other_path) is some(other)
     and file.is_same_file(other)
+}
+
+// A write changes this, and a move doesn't. On some disks a move does change the inode.
+pub fn Site.version_of(self, path: Str) -> (Int, system.FileTime)? {
+  @top.stat(path).map(file => (file.size, file.modified))
 }
 
 pub fn Site.load_ledgers(self) -> Map<Text, Ledger> {
