@@ -249,6 +249,20 @@ test "an acceptance reopens that shop's other held files, and no other shop's" w
   })
 }
 
+test "the file that's dragged last sets the profile, though one pass takes both" with scenarios {
+  with_mall(() => {
+    upload("cafe/a.csv", "Date,Sales\n2027-02-20,1000.00\n")
+    upload("cafe/b.csv", "Date;Sales\n2027-02-21;110000\n")
+    upload("cafe/c.csv", "Date;Sales\n2027-02-22;120000\n")
+    _ = once()
+    drag("cafe", 1, "accept/dirhams")
+    drag("cafe", 2, "accept/decimal-point/fils")
+    wait(5s)
+    _ = once()
+    expect files_in("held").is_empty() and rows().size == 3
+  })
+}
+
 test "a reopened file can establish the order that an earlier one needs" with scenarios {
   with_mall(() => {
     for day in ["02/02", "12/02", "13/02"] { upload("cafe/{day[..2]}", "D,AED\n{day}/2027,900\n") }
