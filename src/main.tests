@@ -263,6 +263,23 @@ test "the file that's dragged last sets the profile, though one pass takes both"
   })
 }
 
+test "files are accepted in the order they were dragged, whatever their folders" with scenarios {
+  folders = ["accept", "accept/dirhams", "accept/dirhams/year-first", "accept/year-first"]
+  (first, second) = each((1, 2), (2, 1))
+  (one, other) = (folders[each(0..4)], folders[each(0..4)])
+  with_mall(() => {
+    for day in 1..=2 {
+      upload("cafe/{day}.csv", "Date,Sales\n2027-02-0{day},1000.00\n")
+    }
+
+    _ = once()
+    drag("cafe", first, one)
+    drag("cafe", second, other)
+    wait(5s)
+    expect logged(once(), "accepted") == [first, second]
+  })
+}
+
 test "a reopened file can establish the order that an earlier one needs" with scenarios {
   with_mall(() => {
     for day in ["02/02", "12/02", "13/02"] { upload("cafe/{day[..2]}", "D,AED\n{day}/2027,900\n") }
