@@ -59,6 +59,8 @@ What's held, besides a first file and a change of separator, header, date style 
 
 Accepting
 - The profile takes the format of the file that was accepted last. A shop has one format at a time.
+- Files that are waiting in accept/ together are accepted in the order they were dragged. The held
+  files are then judged once, against the last one's format.
 - The shop's date and amount columns carry over by name, or by place if there's no header. While a
   file still has them, another is only read if its folder is chosen.
 - A column of bare whole numbers isn't offered as the amount if its name is that of a count or a

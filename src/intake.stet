@@ -68,7 +68,7 @@ pub fn Intake.run_pass(edit self) {
   @has_failed = false
   @site.make_folders() catch e { @report(e) }
   @resume_working() catch e { @report(e) }
-  @take_acceptances([]) catch e { @report(e) }
+  @take_acceptances() catch e { @report(e) }
   for shop in @ledgers.keys() {
     @reopen(shop) catch e { @report(e) }
   }
@@ -211,7 +211,8 @@ fn Intake.take_uploads(edit self, shop: Str) {
     return @complain("{folder} is ignored: it isn't a shop's folder")
   }
 
-  for name in @files_by_arrival(folder) {
+  for file in @files_in(folder).sorted_by(file => file.arrival) {
+    name = file.name
     match @readiness("{folder}/{name}") {
       some(:ready) => @take_upload(shop, name)
       some(:wait(_)) => return  // It may well be complete, so later files mustn't overtake it.
@@ -257,20 +258,22 @@ fn Intake.take_upload(edit self, shop: Str, name: Str) {
   @review_taken(new_name, upload)
 }
 
-// A sender can set a file's modification time, but not the time of its last change.
-fn Intake.files_by_arrival(edit self, folder: Str) -> List<Text> {
-  var files = List<(Text, unix.Metadata)>()
+data Waiting { folder: Text, name: Text, arrival: (system.FileTime, system.FileTime) }
+
+fn Intake.files_in(edit self, folder: Str) -> List<Waiting> {
+  var files = List<Waiting>()
   for name in @site.names(folder) {
     path = "{folder}/{name}"
     metadata = file_details.metadata_in(@site.top, path) else continue
     if metadata.kind is :file {
-      files.push((name, metadata))
+      // A sender can set a file's modification time, but not the time of its last change.
+      files.push(Waiting { folder, name, arrival: (metadata.changed, metadata.modified) })
     } else if metadata.kind is not :folder or folder.starts_with("inbox/") {
       @complain("{path} is ignored: it isn't a regular file")
     }
   }
 
-  files.sorted_by(((_, metadata)) => (metadata.changed, metadata.modified)).map(((name, _)) => name)
+  files
 }
 
 fn Intake.read_sheet(self, path: Str) -> Sheet {
@@ -378,27 +381,41 @@ fn Intake.name_suspects(self, shop: Str) {
   }
 }
 
-// Deals with the files in one folder below accept/, and in the folders inside it.
-fn Intake.take_acceptances(edit self, below: [Text]) {
+// The file that was dragged last sets its shop's profile, whichever folder it's in.
+fn Intake.take_acceptances(edit self) {
+  for (file, given) in @dragged_into([]).sorted_by(((file, _)) => file.arrival) {
+    path = "{file.folder}/{file.name}"
+    {
+      if @readiness(path) != :ready { continue }
+      if @recognize(file.name) is some(upload) {
+        @accept_file(file.folder, file.name, upload, given)
+      } else if delivery.is_note(file.name) {
+        @site.top.remove(path)  // It was dragged along with its file.
+      } else {
+        @complain("{path} is ignored: it hasn't the name of a held file")
+      }
+    } catch e {
+      @report(e)
+    }
+  }
+}
+
+// Lists the files in one folder below accept/, and in the folders inside it.
+fn Intake.dragged_into(edit self, below: [Text]) -> List<(Waiting, Answers)> {
   folder = (["accept"] + below).join("/")
-  given = answers.parse(below.map(name => name[..]))
-    else return @complain("{folder} is ignored: it isn't named for an answer")
+  given = answers.parse(below.map(name => name[..])) else {
+    @complain("{folder} is ignored: it isn't named for an answer")
+    return []
+  }
+
+  var files = @files_in(folder).map(file => (file, given))
   for entry in @site.top.list(folder) {
     if entry.stat.kind is :folder {
-      @take_acceptances(below + [entry.name]) catch e { @report(e) }
+      files.append(@dragged_into(below + [entry.name])) catch e { @report(e) }
     }
   }
 
-  for name in @files_by_arrival(folder) {
-    if @readiness("{folder}/{name}") != :ready { continue }
-    if @recognize(name) is some(upload) {
-      @accept_file(folder, name, upload, given) catch e { @report(e) }
-    } else if delivery.is_note(name) {
-      @site.top.remove("{folder}/{name}")  // It was dragged along with its file.
-    } else {
-      @complain("{folder}/{name} is ignored: it hasn't the name of a held file")
-    }
-  }
+  files
 }
 
 fn Intake.accept_file(edit self, folder: Str, name: Str, upload: Delivery, given: Answers) {
