@@ -333,6 +333,19 @@ test "the watcher deals with uploads and drags as they happen, until it's stoppe
   })
 }
 
+test "a shop that uploads a tree of folders doesn't stop the watcher" with scenarios {
+  with_mall(() => {
+    open_cafe()
+    main_host().edit_disk(disk => disk.max_watches = 20)
+    _ = start_command("watch mall")
+    wait(5s)
+    for folder in 0..30 { upload("toys/backup/{folder}/a.csv", "") }
+    upload("cafe/a.csv", "Date,Sales\n21/02/2027,800.00\n")
+    wait(5s)
+    expect figures()[1..] == ["cafe,2027-02-21,80000"]
+  })
+}
+
 test "shops that upload at the same time each end with their last figure" with scenarios {
   with_mall(() => {
     _ = start_command("watch mall")
