@@ -333,13 +333,22 @@ test "the watcher deals with uploads and drags as they happen, until it's stoppe
   })
 }
 
-test "a shop that uploads a tree of folders doesn't stop the watcher" with scenarios {
+test "whatever folders a shop makes, and whenever, the watcher carries on" with scenarios {
+  is_running = each(true, false)
+  (prefix, is_nested) = (each("", ".", "inbox", "accept"), each(false, true))
   with_mall(() => {
     open_cafe()
     main_host().edit_disk(disk => disk.max_watches = 20)
-    _ = start_command("watch mall")
+    if is_running { _ = start_command("watch mall") }
+    for count in 1..=30 {
+      upload(
+        "toys/{if is_nested { "{prefix}a/".repeat(count) } else { "{prefix}{count}/" }}a.csv",
+        "",
+      )
+    }
+
+    if not is_running { _ = start_command("watch mall") }
     wait(5s)
-    for folder in 0..30 { upload("toys/backup/{folder}/a.csv", "") }
     upload("cafe/a.csv", "Date,Sales\n21/02/2027,800.00\n")
     wait(5s)
     expect figures()[1..] == ["cafe,2027-02-21,80000"]
