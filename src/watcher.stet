@@ -15,10 +15,19 @@ pub fn run_once(edit work: Intake) {
   if work.next_due is not none and tasks.sleep(settle_time) is :woke { work.run_pass() }
 }
 
+// Linux allows only so many watches, and no shop may use them up.
+fn is_shops_subfolder(path: [u8], is_folder: Bool) -> Bool {
+  is_folder and path.starts_with("inbox/") and path.count(byte => byte == '/') > 1
+}
+
 // Runs until the task is canceled.
 pub fn watch(edit work: Intake, path: Path) {
   // The watch begins before the first pass, so that no file can arrive unseen between the two.
-  var tree = file_watch.watch_tree(path, ["/working", "/held", "/archive", "/state"])
+  var tree = file_watch.watch_tree_filtered(
+    path,
+    ["/working", "/held", "/archive", "/state"],
+    is_shops_subfolder,
+  )
   Log.line("watching {path.display()}")
   while not tasks.is_canceled() {
     work.run_pass()
@@ -27,7 +36,10 @@ pub fn watch(edit work: Intake, path: Path) {
     pause = min(max(work.next_due else sweep_interval, settle_time / 2), sweep_interval)
     var due = Clock.monotonic() + pause
     while not tasks.is_canceled() and Clock.monotonic() < due {
-      changes = tasks.limit_waits(due - Clock.monotonic(), () => tree.next()) else continue
+      changes = tasks.limit_waits(
+        due - Clock.monotonic(),
+        () => tree.next_skipping(is_shops_subfolder),
+      ) else continue
       for change in changes {
         if change.kind is :watch_ended { fail io.error(path, :missing) }
         name = system.decode_file_name(change.name)
