@@ -29,6 +29,11 @@ test "a change of layout is held" {
   expect verdict("Date,Sales\n02/06/2027,1000").contains("cut off")
 }
 
+test "a switch of decimal mark is held, though only a thousands separator shows it" {
+  text = "Date,Sales\n02/06/2027,1.250\n02/06/2027,900\n"
+  expect verdict(text).ends_with("The decimal mark may have changed.")
+}
+
 test "a silent switch to month-first is held on every day of the year that it matters" {
   day = date("2028-01-01").plus_days(each(0..366)) else panic("that's a date")
   eve = day.plus_days(-1) else panic("that's a date")
