@@ -1,3 +1,6 @@
+import ./accept
+import ./answers
+import ./money
 import ./helpers { bakery, confirm, date, day_first }
 import ./reading { Plan }
 
@@ -32,6 +35,32 @@ test "a change of layout is held" {
 test "a switch of decimal mark is held, though only a thousands separator shows it" {
   text = "Date,Sales\n02/06/2027,1.250\n02/06/2027,900\n"
   expect verdict(text).ends_with("The decimal mark may have changed.")
+}
+
+type Dirhams = Int where 1 <= it <= 2500
+
+test "whole amounts go in as themselves or are held, whichever mark groups their thousands" (
+  first: Dirhams,
+  rest: List<Dirhams>,
+  usual: money.Mark,
+  used: money.Mark,
+) {
+  amounts = ([first] + rest).map(dirhams => Int(dirhams) / 10 * 10 + 10)
+  total = amounts.sum()
+  var shop = Ledger.new()
+  confirm(edit shop, "Date;Sales\n01/06/2027;{total}\n", Plan { ..day_first, mark: usual })
+  cells = amounts.map(dirhams => dirhams.with_commas().replace(",", "{Char(used.grouping)}"))
+  file = sheet.parse("Date;Sales\n" + cells.map(cell => "02/06/2027;{cell}\n").join(""))
+  match judge(file, shop, date("2027-06-03")) {
+    :fits(found) => expect found.days.values() == [total * 100]
+    :doubtful(_) => {
+      expect used != usual
+
+      // Nor does accepting it settle the mark.
+      found = accept.resolve(file, answers.Answers {}, shop, date("2027-06-03")) catch _ { return }
+      expect found.days.values() == [total * 100]
+    }
+  }
 }
 
 test "a silent switch to month-first is held on every day of the year that it matters" {
