@@ -53,6 +53,8 @@ What's held, besides a first file and a change of separator, header, date style 
 - A file whose last date would be likelier in another order. The likeliest dates are in the 14 days
   before arrival, and the next likeliest are within 14 days of the shop's newest day.
 - A file whose days would be closer together in another order, with none of them after its arrival.
+- Amounts such as 1.250 and 900 together, if either decimal mark can read them all, and the shop's
+  would give some three decimal places and some none. Accepting the file then asks for the mark.
 - A day whose total is zero, negative, or over 5 times above or below the median of the 28 days that
   were accepted last. It passes if it repeats the table's figure, or is within 5 times of an
   exceptional day among those 28 that a person accepted.

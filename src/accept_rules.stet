@@ -47,13 +47,15 @@ spec fn earlier_plan(file: Sheet, amount_column: Size, shop: Ledger) -> Plan? {
   }
 }
 
-// The shop's mark may fill an open one, for the same column, if the amounts are then typical.
+// The shop's mark may fill an open one, for the same column, if the amounts are then typical, and
+// it doesn't seem to group them.
 spec fn is_read_with(found: Reading, file: Sheet, plan: Plan, shop: Ledger) -> Bool {
   found.is_of(file, plan)
     or (plan.mark is none
       and earlier_plan(file, plan.amount_column, shop) is some(earlier)
       and found.is_of(file, Plan { ..plan, mark: earlier.mark })
-      and doubts.about_amounts(found.days, shop) is none)
+      and doubts.about_amounts(found.days, shop) is none
+      and not money.seems_to_group(file.column(plan.amount_column), earlier.mark))
 }
 
 // The shop's unit only carries over to the same column, and a new column has to show its own.

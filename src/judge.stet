@@ -3,6 +3,7 @@ import time { Date }
 import ./dates
 import ./doubts
 import ./ledger { Ledger }
+import ./money
 import ./reading { Ambiguity, Format, Reading }
 import ./sheet { Sheet, Unreadable, quote }
 
@@ -71,6 +72,13 @@ pub fn judge(file: Sheet, shop: Ledger, arrived: Date) -> Verdict {
     reasons.push("Its last line isn't finished, so the upload may have been cut off.")
   }
 
+  if money.seems_to_group(file.column(known.plan.amount_column), known.plan.mark) {
+    reasons.push(
+      "Some of its amounts would have three decimal places and some none. "
+        + "The decimal mark may have changed."
+    )
+  }
+
   cells = file.column(known.plan.date_column)
   if doubts.about_dates(cells, found.days.keys(), shop, arrived) is some(doubt) {
     reasons.push(doubt)
@@ -89,6 +97,7 @@ spec fn raises_no_doubt(
 ) -> Bool {
   found.format.date_style == known.date_style
     and (file.ends_with_line_break or not known.ends_with_line_break)
+    and not money.seems_to_group(file.column(known.plan.amount_column), known.plan.mark)
     and doubts.about_dates(file.column(known.plan.date_column), found.days.keys(), shop, arrived)
       is none
     and doubts.about_amounts(found.days, shop) is none

@@ -1,6 +1,5 @@
 import ./accept
 import ./answers
-import ./money
 import ./helpers { bakery, confirm, date, day_first }
 import ./reading { Plan }
 
@@ -35,6 +34,11 @@ test "a change of layout is held" {
 test "a switch of decimal mark is held, though only a thousands separator shows it" {
   text = "Date,Sales\n02/06/2027,1.250\n02/06/2027,900\n"
   expect verdict(text).ends_with("The decimal mark may have changed.")
+}
+
+test "a register that always writes three decimal places fits" {
+  expect verdict("Date,Sales\n02/06/2027,12.500\n02/06/2027,900.000\n02/06/2027,0\n")
+    == "2027-06-02=91250"
 }
 
 type Dirhams = Int where 1 <= it <= 2500

@@ -138,6 +138,16 @@ fn read_all(cells: [Text], mark: Mark) -> List<Number>? {
   numbers
 }
 
+// Beside 900, the point in 1.250 is likelier to group thousands than to begin three decimal places.
+pub fn seems_to_group(cells: [Text], established: Mark?) -> Bool {
+  mark = established else return false
+  other: Mark = if mark is :point { :comma } else { :point }
+  if read_all(cells, other) is none { return false }
+  numbers = read_all(cells, mark) else return false
+  numbers.any(number => number.scale > 1)
+    and numbers.any(number => number.scale == 1 and number.digits != 0)
+}
+
 pub fn is_amount(cell: Str) -> Bool { Mark.all.any(mark => parse(cell, mark) is not none) }
 
 // An amount in fils would have no currency, and no decimal places.
