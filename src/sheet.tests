@@ -70,6 +70,11 @@ test "among totals, one with a new label and no new day is kept apart" {
 expect is_total_label("المجموع:") and is_total_label("*** Grand Total ***")
 expect not is_total_label("") and not is_total_label("Today's Total")
 
+test "a stray quote doesn't swallow the rows up to the next one" {
+  expect shown("D,I,A\n2027-01-03,\"Big tea,50\n2027-01-03,Cake,70\n2027-01-03,Pizza 12\",60\n")
+    == "On line 2, a quote runs on over other rows of sales."
+}
+
 test "a broken file is explained" {
   expect shown("") == "It has no rows with both a date and an amount."
   expect shown("Date,Amount\n") == "It has no rows of sales."
