@@ -196,3 +196,35 @@ test "a file's total isn't added to a last day with no sales" {
   expect shown_items([(1, "Total", 0), (1, "Total", 0)]) == "2027-01-01=0"
   expect shown_items([(1, "Total", 8), (1, "Total", 0)]) == "2027-01-01=800"
 }
+
+type Item = plain | opens_quote | closes_quote | ditto
+
+test "whatever quotes its items have, a file is refused or counts every line" (
+  first: Item,
+  rest: List<Item>,
+  separator: Separator,
+) {
+  item_at = each(0..=2)
+  var text = ""
+  for item in [first] + rest {
+    var cells: List<Text> = ["2027-01-03", "1"]
+    cells.insert(item_at, match item {
+      :plain => "Tea"
+      :opens_quote => `"Big tea`
+      :closes_quote => `Pizza 12"`
+      :ditto => `"`
+    })
+
+    text.add(cells.join("{Char(separator.sign)}") + "\n")
+  }
+
+  plan = Plan {
+    ..unaided,
+    date_column: if item_at == 0 { 1 } else { 0 },
+    amount_column: if item_at == 2 { 1 } else { 2 },
+  }
+
+  header = ["A", "B", "C"].join("{Char(separator.sign)}")
+  found = convert(sheet.parse("{header}\n{text}"), plan) catch Unreadable(_) { return }
+  expect found.days.values() == [100 * (1 + rest.size)]
+}
