@@ -39,6 +39,8 @@ Reading a file
 - The header is optional, and has no date or number in it. Rows with one cell above it are titles.
 - A last row that says "Total" has to equal the sum, and isn't counted. A total among the sales, or
   one bad date or amount, makes the whole file unacceptable. A blank amount is a bad one.
+- A quoted cell may have several lines. But if they have a whole row's separators, date and amount,
+  its quotes are taken for stray ones, and the file is unacceptable.
 - Years run from 2000 to 2099. A timestamp with an offset counts for the day that it is in Dubai.
 - Any real calendar date is a plausible reading. So 06/01/2027 has two even on 7 January, when one
   of them is in the future.

@@ -129,11 +129,26 @@ fn read_rows(text: Str, separator: csv.Separator) -> List<Row> {
   while reader.next() catch e {
     fail Unreadable { why: "On line {e.line}, {e.kind.message()}." }
   } {
+    if reader.row.any(cell => has_swallowed_rows(cell, separator, reader.row.size)) {
+      fail Unreadable { why: "On line {reader.line}, a quote runs on over other rows of sales." }
+    }
+
     cells = reader.row.map(cell => clean(cell))
     if cells.any(cell => not cell.is_empty()) { rows.push(Row { line: reader.line, cells }) }
   }
 
   rows
+}
+
+// If a register doesn't escape quotes, two stray ones make one cell of all that's between them.
+// That cell has a line break, and a whole row's separators, date and amount.
+fn has_swallowed_rows(cell: Str, separator: csv.Separator, width: Size) -> Bool {
+  if not cell.has('\n') and not cell.has('\r') { return false }
+  sign = "{Char(separator)}"
+  one_line = cell.replace("\r", sign).replace("\n", sign)
+  cell.count(sign) >= max(width - 1, 1)
+    and one_line.split(separator).any(piece => dates.is_date(clean(piece)))
+    and one_line.split(separator).any(piece => money.is_amount(clean(piece)))
 }
 
 // Trims a cell, writes Arabic digits and signs in ASCII, and drops invisible direction marks.

@@ -75,6 +75,11 @@ test "a stray quote doesn't swallow the rows up to the next one" {
     == "On line 2, a quote runs on over other rows of sales."
 }
 
+test "a cell may still have several lines" {
+  cell = each("Tea\nwith milk", "Flat 12, Marina\nDubai, 5", "Order\n03/01/2027\n2")
+  expect shown("D,I,A\n2027-01-03,\"{cell}\",50\n") == "D/I/A: 2027-01-03/{cell}/50"
+}
+
 test "a broken file is explained" {
   expect shown("") == "It has no rows with both a date and an amount."
   expect shown("Date,Amount\n") == "It has no rows of sales."
