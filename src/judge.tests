@@ -60,9 +60,13 @@ test "whole amounts go in as themselves or are held, whichever mark groups their
     :doubtful(_) => {
       expect used != usual
 
-      // Nor does accepting it settle the mark.
-      found = accept.resolve(file, answers.Answers {}, shop, date("2027-06-03")) catch _ { return }
-      expect found.days.values() == [total * 100]
+      // Accepting it doesn't settle the mark either.
+      expect accept.resolve(
+        file,
+        answers.Answers {},
+        shop,
+        date("2027-06-03"),
+      ) fails accept.Question { .. }
     }
   }
 }
