@@ -75,6 +75,11 @@ test "a currency is noticed however its column is headed" {
   expect shown("{header}2027-01-06,1,784\n2027-01-06,1,\n2027-01-06,1,Dhs\n") == "2027-01-06=300"
 }
 
+test "dollars aren't read as dirhams under Currency_Code or US$" {
+  expect shown("D,A,Currency_Code\n2027-01-06,280,USD\n").ends_with("other than dirhams.")
+  expect shown("D,Sales (US$)\n2027-01-06,280\n").ends_with("isn't in dirhams.")
+}
+
 type Day = Int where 1 <= it <= 3
 
 test "a written file converts to the totals that it was made from" (
