@@ -80,6 +80,35 @@ test "dollars aren't read as dirhams under Currency_Code or US$" {
   expect shown("D,Sales (US$)\n2027-01-06,280\n").ends_with("isn't in dirhams.")
 }
 
+// Writes a column's name in each of the ways that registers do.
+fn spelled(first: Str, second: Str) -> Text {
+  name = each(
+    "{first} {second}",
+    "{first}_{second}",
+    "{first}{second}",
+    "{first} [{second}]",
+    "{first}/{second}*",
+    "{first}2{second}",
+  )
+  each(name, "{name} ", "#{name}")
+}
+
+test "another currency is noticed however its name is joined to the column's" {
+  currency = each("USD", "JPY", "CHF", "PKR", "Euro", "Dollars", "Riyals", "US$", "€", "₹")
+  expect shown("D;{spelled("Sales", currency)}\n2027-01-06;1\n").ends_with("isn't in dirhams.")
+}
+
+test "a currency column is noticed however it's spelled" {
+  name = spelled(each("Currency", "currency", "Ccy"), each("Code", "CODE"))
+  expect shown("D;A;{name}\n2027-01-06;1;AED\n") == "2027-01-06=100"
+  expect shown("D;A;{name}\n2027-01-06;1;USD\n").ends_with("other than dirhams.")
+}
+
+test "an ordinary name isn't taken for a currency" {
+  name = each("ALL SALES", "Top Line", "Europe Mall", "SalesAED", "Current Sales", "المبيعات")
+  expect shown("D;{name};Payment Currency\n2027-01-06;1;USD\n") == "2027-01-06=100"
+}
+
 type Day = Int where 1 <= it <= 3
 
 test "a written file converts to the totals that it was made from" (
