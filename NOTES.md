@@ -46,7 +46,8 @@ Reading a file
   of them is in the future.
 - All of a file's dates are in one order and style, so one such as 13/01/2027 settles the others.
 - Refunds are written -5, 5- or (5). Arabic digits are read. A file is unacceptable if it names
-  another currency in an amount, in the amount column's name or in a Currency column.
+  another currency in an amount, in the amount column's name or in a Currency column. That's one
+  called Currency, Ccy or العملة, with or without Code or ISO, and not one such as Payment Currency.
 - Dhs.50 is 50 dirhams. AED.50 could be that or half a dirham, so it's a bad amount.
 
 What's held, besides a first file and a change of separator, header, date style or decimal mark

@@ -8,7 +8,7 @@ import ./dates { Order }
 import ./doubts
 import ./ledger { Ledger }
 import ./money { Mark, Unit }
-import ./reading { Ambiguity, Format, Plan, Reading, mentions }
+import ./reading { Ambiguity, Format, Plan, Reading }
 import ./sheet { Sheet, Unreadable }
 
 // Each choice is the answers so far, and one more.
@@ -156,6 +156,12 @@ fn is_same_column(file: Sheet, column: Size, known: Format, known_column: Size) 
   name = file.names[column]
   if name.is_empty() { return column == known_column and file.names == known.names }
   name.equals_no_case_ascii(known.names[known_column])
+}
+
+// Returns whether a column's name has one of these lower-case words.
+fn mentions(name: Str, words: [Text]) -> Bool {
+  breaks = ascii_set(" _-/.:()[]")
+  name.lower_ascii().split_in(breaks).any(word => words.any(listed => listed == word))
 }
 
 const money_words: List<Text> = [

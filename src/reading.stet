@@ -2,6 +2,7 @@
 part reading_rules
 
 import time { Date }
+import ./currency
 import ./dates { Order }
 import ./money { Fils, Mark, Unit }
 import ./sheet { Row, Separator, Sheet, Unreadable, quote }
@@ -164,29 +165,19 @@ fn read_numbers(file: Sheet, plan: Plan) -> money.Column {
   }
 }
 
-// Returns whether a column's name has one of these lower-case words.
-pub fn mentions(name: Str, words: [Text]) -> Bool {
-  breaks = ascii_set(" _-/.:()[]")
-  name.lower_ascii().split_in(breaks).any(word => words.any(listed => listed == word))
-}
-
-const foreign_currencies: List<Text> = [
-  "usd", "eur", "gbp", "sar", "qar", "omr", "kwd", "bhd", "inr", "cny", "$", "€", "£",
-]
-
 fn check_currency(file: Sheet, amount_column: Size) {
   name = file.names[amount_column]
-  if mentions(name, foreign_currencies) {
+  if currency.names_another(name) {
     fail Unreadable { why: "The column {quote(name)} isn't in dirhams." }
   }
 
-  column = file.names.find_where(
-    other => other.lower_ascii() is "currency" | "currency code" | "ccy"
-  ) else return
-  for row in file.rows {
-    currency = row.cells[column].lower_ascii()
-    if not (currency is "" | "784" or money.dirham_names.has(currency)) {
-      fail bad_cell(row, column, "is a currency other than dirhams")
+  for column, other in file.names {
+    if not currency.is_currency_column(other) { continue }
+    for row in file.rows {
+      named = row.cells[column].lower_ascii()
+      if not (named is "" | "784" or money.dirham_names.has(named)) {
+        fail bad_cell(row, column, "is a currency other than dirhams")
+      }
     }
   }
 }
