@@ -16,6 +16,10 @@ test "titles, blank rows, quotes and a byte-order mark are seen through" {
     == "Date/Amount: 2027-01-06/1,250"
 }
 
+test "a file that's separated by bars may have a title" {
+  expect shown("Daily report\nDate|Sales\n2027-01-06|12.50\n") == "Date/Sales: 2027-01-06/12.50"
+}
+
 test "a file without a header keeps its first row, even if that's damaged" {
   expect shown("06/01/2027;12,50\n") == "/: 06/01/2027/12,50"
   expect shown("05/01/2027,\n06/01/2027,7\n") == "/: 05/01/2027/ 06/01/2027/7"
