@@ -16,8 +16,14 @@ test "titles, blank rows, quotes and a byte-order mark are seen through" {
     == "Date/Amount: 2027-01-06/1,250"
 }
 
-test "a file that's separated by bars may have a title" {
-  expect shown("Daily report\nDate|Sales\n2027-01-06|12.50\n") == "Date/Sales: 2027-01-06/12.50"
+test "each separator is found below titles, and beside others in the cells" {
+  separator = each(Separator.all)
+  sign = "{Char(separator.sign)}"
+  title = each("", "Daily report\n", "Cafe\n\nDaily report\n", "Daily report{sign}{sign}\n")
+  item = each("Tea", "Tea, hot", "Tea|Cake", "Tea;Cake").replace(sign, " ")
+  rows = "2027-01-06{sign}{item}{sign}12.50\n".repeat(each(1, 30))
+  sheet = parse("{title}Date{sign}Item{sign}Sales\n{rows}")
+  expect sheet.separator == separator and sheet.names == ["Date", "Item", "Sales"]
 }
 
 test "a file without a header keeps its first row, even if that's damaged" {
