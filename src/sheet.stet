@@ -60,7 +60,7 @@ pub fn parse(contents: [u8]) -> Sheet {
   }
 
   text = decode(contents)
-  sign = csv.guess_separator(text)
+  sign = guess_separator(text)
   separator = Separator.all.first_where(known => known.sign == sign)
     else panic("the guess is one of these four")
   var rows = read_rows(text, sign)
@@ -116,6 +116,12 @@ fn decode_utf16(contents: [u8], is_little_endian: Bool) -> Text {
   }
 
   Text.from_utf16(units)
+}
+
+// The library looks below a title for tabs, but not for bars.
+fn guess_separator(text: Str) -> csv.Separator {
+  guess = csv.guess_separator(text)
+  if guess != '\t' and csv.guess_separator(text.replace("|", "\t")) == '\t' { '|' } else { guess }
 }
 
 // This is as wide as a spreadsheet goes. One row of millions of cells would take gigabytes.
