@@ -80,6 +80,22 @@ test "an oversized file is held" with scenarios {
   })
 }
 
+test "a file that the watcher may not read is held, and doesn't hold up the next" with scenarios {
+  with_mall(() => {
+    open_cafe()
+    upload("cafe/a.csv", "Date,Sales\n21/02/2027,800.00\n")
+    main_host().run_function(() => {
+      file_details.chmod("mall/inbox/cafe/a.csv", 0) catch e { panic("{e}") }
+    })
+
+    upload("cafe/b.csv", "Date,Sales\n22/02/2027,900.00\n")
+    wait(10m)
+    _ = once()
+    expect note_of("cafe", 2).contains("no permission")
+      and rows()[1..] == ["cafe,2027-02-22,90000,3"]
+  })
+}
+
 test "a damaged ledger stops the program, and isn't overwritten" with scenarios {
   with_mall(() => {
     write_file("mall/state/cafe.json", "\{")
@@ -1038,5 +1054,22 @@ test "an earlier release's file can be corrected after the layout has changed" w
     _ = correct(1, "dirhams")
     expect rows()
       == ["cafe,2027-01-01,100100,1", "cafe,2027-01-02,1002,2", "cafe,2027-01-03,1003,3"]
+  })
+}
+
+test "an earlier release's file whose day was resent can't show what followed it" with scenarios {
+  with_mall(() => {
+    open_old_folder()
+    saved = read_file("mall/state/cafe.json") else panic("it was just written")
+    write_file("mall/state/cafe.json", saved.replace(`1001,"delivery":1`, `1001,"delivery":2`))
+    write_file(
+      "mall/archive/cafe/cafe~000002~2027-01-07~2.csv",
+      "Date,Sales\n2027-01-01,1001\n2027-01-02,1002\n",
+    )
+    upload("cafe/3.csv", "Date,Sales\n2027-01-03,1003\n")
+    _ = once()
+    expect logged(correct(1, "dirhams"), "judging").is_empty()
+    expect logged(correct(2, "dirhams"), "judging") == [3]
+    expect rows()[2] == rows_in_dirhams()[2]
   })
 }
