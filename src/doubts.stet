@@ -174,6 +174,14 @@ pub fn about_dates(cells: [Text], days: [Date], shop: Ledger, arrived: Date) -> 
 
 // The number of days from the first to the last.
 fn span(days: [Date]) -> Int {
+  claim every day in days {
+    every other in days { time.days_between(day, other) <= result }
+  }
+
+  claim days.is_empty() or any day in days {
+    any other in days { time.days_between(day, other) == result }
+  }
+
   if days.min() is some(first) and days.max() is some(last) {
     time.days_between(first, last)
   } else {
