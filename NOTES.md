@@ -5,10 +5,23 @@
    several tills, unless one seems to sum the others. README.md says when that is. So tills that are
    all labeled "Total" can't be accepted if one took exactly as much as the others together.
 2. **Which is the mistaken acceptance if the corrected file went in by itself?** Here, the last one
-   before it went in. So files that went in between the two are judged again as well.
+   before it went in. So files that went in between the two are judged again as well. But that
+   acceptance may only have carried the mistake over, as when Gross was chosen for Net and a big day
+   was accepted later. Older files then keep the mistake and aren't named, until the first file is
+   corrected. Reaching back further would also change the right figures of a shop that has switched.
 3. **Does a file in a later layout have the mistaken reading?** Here it does if it has the very
    choice that was corrected, for a column of the same name, since that choice carries over. It then
    doesn't fit the corrected profile, and is held until a file of its own layout is accepted.
+4. **Should an accepted exception let in a day that looks like a change of unit?** Here it does, by
+   the agreed thresholds. If a usual day is AED 1,000 and someone has accepted one of 22,000, a
+   switch to fils goes in by itself as AED 100,000. Such days could be held whenever the other unit
+   would make them usual, but a real twentyfold rise would then be held for about two weeks.
+5. **Should a row that equals the rest of its day be held, whatever its label?** Here it isn't, by
+   the agreed list of words. So a row such as "Today's Total" or إجمالي doubles its day unannounced.
+   Holding these would also hold a day whose only sales were 100, 50 and 150.
+6. **What should happen when state/ is restored from an older backup?** Here nothing notices. Files
+   that went in since are missing from the table, and their numbers are given out again, so a held
+   file may be taken for one that's accepted. The watcher could refuse to start instead.
 
 ## Rules that must always hold
 1. A held file changes neither a profile nor the table until someone accepts it, or accepts another
@@ -94,5 +107,6 @@ Taking files
 - A file is taken 2 seconds after its last change, unless it's open for writing. Where Linux won't
   say, as for another user's file, it has to be seen to close, or be unwritten for 5 minutes.
 - Deliveries are numbered for each shop in the order they were finished. A number may be skipped.
+  A file that changes while the watcher is going through the folders waits for its next look.
 - The watcher also looks every minute, and then retries what has failed. A damaged file in state/
   stops it from starting, and so does a second copy on the same folder.
