@@ -1,24 +1,15 @@
 # Notes
 
 ## Open questions about the spec
-1. **May a file of nothing but totals have several for one day?** Here they're added up, as for
-   several tills, unless one seems to sum the others. README.md says when that is. So tills that are
-   all labeled "Total" can't be accepted if one took exactly as much as the others together.
 2. **Which is the mistaken acceptance if the corrected file went in by itself?** Here, the last one
    before it went in. So files that went in between the two are judged again as well. But that
    acceptance may only have carried the mistake over, as when Gross was chosen for Net and a big day
    was accepted later. Older files then keep the mistake and aren't named, until the first file is
    corrected. Reaching back further would also change the right figures of a shop that has switched.
-3. **Does a file in a later layout have the mistaken reading?** Here it does if it has the very
-   choice that was corrected, for a column of the same name, since that choice carries over. It then
-   doesn't fit the corrected profile, and is held until a file of its own layout is accepted.
 4. **Should an accepted exception let in a day that looks like a change of unit?** Here it does, by
    the agreed thresholds. If a usual day is AED 1,000 and someone has accepted one of 22,000, a
    switch to fils goes in by itself as AED 100,000. Such days could be held whenever the other unit
    would make them usual, but a real twentyfold rise would then be held for about two weeks.
-5. **Should a row that equals the rest of its day be held, whatever its label?** Here it isn't, by
-   the agreed list of words. So a row such as "Today's Total" or إجمالي doubles its day unannounced.
-   Holding these would also hold a day whose only sales were 100, 50 and 150.
 6. **What should happen when state/ is restored from an older backup?** Here nothing notices. Files
    that went in since are missing from the table, and their numbers are given out again, so a held
    file may be taken for one that's accepted. The watcher could refuse to start instead.
@@ -52,6 +43,8 @@ Reading a file
 - The header is optional, and has no date or number in it. Rows with one cell above it are titles.
 - A last row that says "Total" has to equal the sum, and isn't counted. A total among the sales, or
   one bad date or amount, makes the whole file unacceptable. A blank amount is a bad one.
+- In a file of nothing but totals, a day's are added up, as for several tills, unless one seems to
+  sum the others. A row that doesn't say "Total" is a sale, even if it equals the rest of its day.
 - A quoted cell may have several lines. But if they have a whole row's separators, date and amount,
   its quotes are taken for stray ones, and the file is unacceptable.
 - Years run from 2000 to 2099. A timestamp with an offset counts for the day that it is in Dubai.
@@ -94,6 +87,8 @@ Correcting
 - Giving a date order or a decimal mark for a file that was read without one isn't a correction.
 - The mistaken acceptance is the one that made the choice that's corrected. So correcting a file's
   unit, and later its date order, still reaches all that has followed that order.
+- A file in a later layout has the mistaken reading if it has the very choice that was corrected,
+  for a column of the same name.
 - Accepting a file again, even with the same reading, makes it one that a person accepted. Like any
   acceptance, it sets the profile, and the shop's held files are judged again.
 - Mistaken figures that a person accepted are left out while the shop's files are judged again,
