@@ -1073,3 +1073,63 @@ test "an earlier release's file whose day was resent can't show what followed it
     expect rows()[2] == rows_in_dirhams()[2]
   })
 }
+
+fn send_sales(row: Str) {
+  upload("cafe/sales.csv", "Date,Sales\n{row}\n")
+  _ = once()
+}
+
+fn accept_held(number: Int, into: Str = "accept") {
+  drag("cafe", number, into)
+  _ = once()
+}
+
+// A person accepts four usual days, and then an odd one.
+fn accept_odd_day(usual: Int, odd: Int, unit: Str) {
+  send_sales([28, 29, 30, 31].map(day => "2026-12-{day},{usual}").join("\n"))
+  accept_held(1, "accept/{unit}")
+  send_sales("2027-01-01,{odd}")
+  accept_held(2, "accept/{unit}")
+}
+
+test "a switch to fils is held after a big day was accepted" with scenarios {
+  with_mall(() => {
+    accept_odd_day(1000, 22_000, "dirhams")
+    send_sales("2027-01-02,100000")
+    expect rows().size == 5
+    note = note_of("cafe", 3)
+    expect note.contains("The unit may have changed.")
+    expect note.contains("accept/dirhams/") and note.contains("accept/fils/")
+    accept_held(3)
+    expect rows().size == 5 and note_of("cafe", 3).contains("It came back")
+    accept_held(3, "accept/fils")
+    expect rows()[5..] == ["cafe,2027-01-02,100000,3"]
+  })
+}
+
+test "a big day still lets in those that wouldn't be usual in fils, and its own resend"
+    with scenarios {
+  (sent, entered) = each(
+    ("2027-01-02,20000", "cafe,2027-01-01,2200000,2"),
+    ("2027-01-02,19999", "cafe,2027-01-02,1999900,3"),
+    ("2027-01-02,23000.50", "cafe,2027-01-02,2300050,3"),
+    ("2027-01-01,22000", "cafe,2027-01-01,2200000,3"),
+  )
+
+  with_mall(() => {
+    accept_odd_day(1000, 22_000, "dirhams")
+    send_sales(sent)
+    expect rows().last() == entered
+    expect (path_of("held", "cafe", 3) is none) == entered.ends_with(",3")
+  })
+}
+
+test "a switch to dirhams is held after a small day was accepted" with scenarios {
+  with_mall(() => {
+    accept_odd_day(100_000, 3000, "fils")
+    send_sales("2027-01-02,1000")
+    send_sales("2027-01-03,12000")
+    expect rows()[5..] == ["cafe,2027-01-03,12000,4"]
+    expect note_of("cafe", 3).contains("The unit may have changed.")
+  })
+}
