@@ -45,6 +45,20 @@ pub fn judge(file: Sheet, shop: Ledger, arrived: Date) -> Verdict {
     }
   }
 
+  // Nor does one that would be usual in the other unit, unless it repeats the table's figure.
+  claim every unit: money.Unit {
+    if result is :fits(found)
+        and shop.format is some(known)
+        and unit != known.plan.unit
+        and doubts.typical(shop).usual is some(usual) {
+      if reading.convert(file, reading.Plan { ..known.plan, unit }) returns rival {
+        every day, fils in rival.days {
+          not doubts.is_like(fils, usual) or shop.days.get(day)?.fils == found.days.get(day)
+        }
+      }
+    }
+  }
+
   // Nor does one from long before all that the shop has sent.
   claim if result is :fits(found) and shop.days.keys().min() is some(first) {
     every day in found.days.keys() { time.days_between(day, first) <= 366 }

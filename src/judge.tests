@@ -159,3 +159,40 @@ test "an accepted exception lets its like through for a while" {
   expect verdict("Date,Sales\n02/06/2027,9000\n30/06/2027,900\n", shop, "2027-07-01")
     == "2027-06-02=900000 2027-06-30=90000"
 }
+
+type Level = Int where 1 <= it <= 10_000
+
+// The day that's meant is from a fifth of a usual one to five times it, and so is the accepted odd
+// day of the number that's sent.
+test "whatever has been accepted, a day that's usual in the other unit is held and asked about" (
+  level: Level,
+  share: u16,
+  odd_percent: u16,
+) {
+  unit = each(money.Unit.all)
+  usual = level * 500  // This is in fils.
+  meant = (level + Int(share) % (24 * level + 1)) * 100
+  sent = if unit is :dirhams { meant } else { meant / 100 }
+  plan = Plan { ..day_first, unit }
+  var shop = Ledger.new()
+  for day in 20..=24 {
+    confirm(edit shop, "Date,Sales\n{day}/05/2027,{usual / unit.in_fils}\n", plan)
+  }
+
+  odd = sent * (20 + Int(odd_percent) % 481) / 100
+  confirm(edit shop, "Date,Sales\n25/05/2027,{odd}\n", plan)
+  text = "Date,Sales\n02/06/2027,{sent}\n"
+  expect judge(sheet.parse(text), shop, date("2027-06-03")) is :doubtful(_)
+  expect accept.resolve(
+    sheet.parse(text),
+    answers.Answers {},
+    shop,
+    date("2027-06-03"),
+  ) fails accept.Question { .. }
+
+  // A month-to-date file repeats the odd day, which neither holds it nor hides the new one.
+  repeat = "25/05/2027,{odd}\n"
+  expect verdict("Date,Sales\n{repeat}", shop) == "2027-05-25={odd * unit.in_fils}"
+  both = each(text + repeat, "Date,Sales\n{repeat}02/06/2027,{sent}\n")
+  expect judge(sheet.parse(both), shop, date("2027-06-03")) is :doubtful(_)
+}
