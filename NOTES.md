@@ -6,10 +6,6 @@
    acceptance may only have carried the mistake over, as when Gross was chosen for Net and a big day
    was accepted later. Older files then keep the mistake and aren't named, until the first file is
    corrected. Reaching back further would also change the right figures of a shop that has switched.
-4. **Should an accepted exception let in a day that looks like a change of unit?** Here it does, by
-   the agreed thresholds. If a usual day is AED 1,000 and someone has accepted one of 22,000, a
-   switch to fils goes in by itself as AED 100,000. Such days could be held whenever the other unit
-   would make them usual, but a real twentyfold rise would then be held for about two weeks.
 6. **What should happen when state/ is restored from an older backup?** Here nothing notices. Files
    that went in since are missing from the table, and their numbers are given out again, so a held
    file may be taken for one that's accepted. The watcher could refuse to start instead.
@@ -29,6 +25,8 @@
    power fails partway.
 9. A correction never lets an earlier delivery overwrite a later one that still stands, and never
    loses a file.
+10. A day that would be usual in the other unit never goes in by itself, unless it repeats the
+    table's figure.
 
 ## Other rules
 The table
@@ -67,6 +65,8 @@ What's held, besides a first file and a change of separator, header, date style 
 - A day whose total is zero, negative, or over 5 times above or below the median of the 28 days that
   were accepted last. It passes if it repeats the table's figure, or is within 5 times of an
   exceptional day among those 28 that a person accepted.
+- Whatever the exceptions, a day that would be within 5 times of that median in the other unit, if
+  the whole file can be read in that unit. It passes if it repeats the table's figure.
 
 Accepting
 - The profile takes the format of the file that was accepted last. A shop has one format at a time.

@@ -231,6 +231,7 @@ fn read_amounts(file: Sheet, plan: Plan, given: Answers, shop: Ledger) -> Readin
 
     if try_convert(file, as_before) is some(found)
         and doubts.about_amounts(found.days, shop) is none
+        and (given.unit is not none or doubts.about_unit(file, as_before, found, shop) is none)
         and not money.seems_to_group(file.column(plan.amount_column), as_before.mark) {
       return found
     }

@@ -4,6 +4,8 @@ import time { Date }
 import ./dates { Order }
 import ./ledger { Ledger }
 import ./money { Fils }
+import ./reading { Plan, Reading }
+import ./sheet { Sheet }
 
 const remembered_days = 28
 
@@ -117,6 +119,61 @@ pub fn about_amounts(days: Map<Date, Fils>, shop: Ledger) -> Text? {
   }
 
   "{total}, but a usual day is {money.show(usual)}.{hint}"
+}
+
+// An accepted exception may be near a usual day in the wrong unit, so none counts here. `found` is
+// the file as the plan reads it.
+pub fn about_unit(file: Sheet, plan: Plan, found: Reading, shop: Ledger) -> Text? {
+  proved require found.is_of(file, plan)
+
+  claim if reading.convert(file, Plan { ..plan, unit: plan.unit.other() }) returns rival {
+    (result is none) == every day, fils in rival.days {
+      shop.days.get(day)?.fils == found.days.get(day) or not is_usual(fils, shop)
+    }
+  }
+
+  claim if reading.convert(file, Plan { ..plan, unit: plan.unit.other() }) fails _ {
+    result is none
+  }
+
+  usual = try typical(shop).usual
+
+  // No day is usual in both units, so most files needn't be read again.
+  unit = plan.unit.other()
+  proof usual_in_one_unit(file, plan, found, usual)
+  if found.days.all((_, fils) => is_near(fils, usual)) { return none }
+  rival = reading.convert(file, Plan { ..plan, unit }) catch _ { return none }
+  for day, fils in rival.days {
+    if is_near(fils, usual) and shop.days.get(day)?.fils != found.days.get(day) {
+      return "Read in {unit.name}, the total for {day} is {money.show(fils)}, which is usual. "
+        + "The unit may have changed."
+    }
+  }
+
+  none
+}
+
+proof fn usual_in_one_unit(file: Sheet, plan: Plan, found: Reading, usual: Int) {
+  require found.is_of(file, plan), usual > 0
+
+  claim every rival: Reading {
+    if rival.is_of(file, Plan { ..plan, unit: plan.unit.other() }) {
+      every day, fils in rival.days {
+        found.days.get(day) is some(own) and not (is_like(fils, usual) and is_like(own, usual))
+      }
+    }
+  } by {
+    other = Plan { ..plan, unit: plan.unit.other() }
+    if plan.unit is :dirhams {
+      reading.units_scale(file, plan, other, found, rival)
+    } else {
+      reading.units_scale(file, other, plan, rival, found)
+    }
+  }
+}
+
+spec fn is_usual(fils: Int, shop: Ledger) -> Bool {
+  typical(shop).usual is some(usual) and is_like(fils, usual)
 }
 
 // `days` are the `cells` as they were read, and there's at least one.

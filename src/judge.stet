@@ -99,6 +99,7 @@ pub fn judge(file: Sheet, shop: Ledger, arrived: Date) -> Verdict {
   }
 
   if doubts.about_amounts(found.days, shop) is some(doubt) { reasons.push(doubt) }
+  if doubts.about_unit(file, known.plan, found, shop) is some(doubt) { reasons.push(doubt) }
   if reasons.is_empty() { :fits(found) } else { :doubtful(reasons) }
 }
 
@@ -115,6 +116,7 @@ spec fn raises_no_doubt(
     and doubts.about_dates(file.column(known.plan.date_column), found.days.keys(), shop, arrived)
       is none
     and doubts.about_amounts(found.days, shop) is none
+    and doubts.about_unit(file, known.plan, found, shop) is none
 }
 
 spec fn keeps(now: Format, was: Format) -> Bool {

@@ -145,7 +145,9 @@ test "a day has to be within a factor of five of the usual one" {
     .ends_with("but a usual day is AED 1,000.00.")
   expect verdict("Date,Sales\n01/06/2027,1100\n02/06/2027,105000\n")
     == "The total for 2027-06-02 is AED 105,000.00, but a usual day is AED 1,000.00. "
-      + "The register may have switched from dirhams to fils."
+      + "The register may have switched from dirhams to fils. "
+      + "Read in fils, the total for 2027-06-02 is AED 1,050.00, which is usual. "
+      + "The unit may have changed."
 }
 
 test "an accepted exception lets its like through for a while" {

@@ -11,6 +11,10 @@ pub table Unit | in_fils: Int {
   fils         | 1
 }
 
+pub fn Unit.other(self) -> Unit {
+  if self is :dirhams { :fils } else { :dirhams }
+}
+
 // The decimal mark. The other sign may then group thousands.
 pub table Mark | sign: Ascii | grouping: Ascii {
   point        | '.'         | ','

@@ -132,6 +132,56 @@ proof fn sums_agree(days: Map<Date, Fils>, sales: [Sale], rows: [Row], plan: Pla
   }
 }
 
+// A day that's read in dirhams is a hundred times what it is in fils.
+pub proof fn units_scale(
+  file: Sheet,
+  large: Plan,
+  small: Plan,
+  in_dirhams: Reading,
+  in_fils: Reading,
+) {
+  require large.unit is :dirhams, small == Plan { ..large, unit: :fils }
+  require in_dirhams.is_of(file, large), in_fils.is_of(file, small)
+
+  claim every day: Date {
+    in_dirhams.days.has(day) == in_fils.days.has(day)
+      and (in_dirhams.days.get(day) else 0) == 100 * (in_fils.days.get(day) else 0)
+  }
+
+  prove has_reading(file, large) by { unfold in_dirhams.is_of(file, large) }
+  prove every order: Order, mark: Mark {
+    if can_read(file, large, order, mark) {
+      are_sums(in_dirhams.days, file.rows, large, order, mark)
+        and are_sums(in_fils.days, file.rows, small, order, mark)
+    }
+  } by {
+    unfold in_dirhams.is_of(file, large)
+    unfold in_fils.is_of(file, small)
+  }
+
+  prove every order: Order, mark: Mark, day: Date {
+    if can_read(file, large, order, mark) {
+      sum_on(day, file.rows, large, order, mark) == 100 * sum_on(day, file.rows, small, order, mark)
+    }
+  } by {
+    sums_scale(day, file.rows, large, small, order, mark)
+  }
+}
+
+proof fn sums_scale(day: Date, rows: [Row], large: Plan, small: Plan, order: Order, mark: Mark) {
+  require large.unit is :dirhams, small == Plan { ..large, unit: :fils }
+  require every row in rows {
+    fils_in(row, large, mark) is not none and fils_in(row, small, mark) is not none
+  }
+
+  claim sum_on(day, rows, large, order, mark) == 100 * sum_on(day, rows, small, order, mark)
+
+  if rows.last() is some(last) {
+    prove (fils_in(last, large, mark) else 0) == 100 * (fils_in(last, small, mark) else 0)
+    sums_scale(day, rows[..rows.size - 1], large, small, order, mark)
+  }
+}
+
 proof fn totals_agree(sales: [Sale], rows: [Row], plan: Plan) {
   claim every order: Order, mark: Mark {
     if are_sales_of(sales, rows, plan, order, mark) {
