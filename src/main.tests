@@ -1133,3 +1133,41 @@ test "a switch to dirhams is held after a small day was accepted" with scenarios
     expect note_of("cafe", 3).contains("The unit may have changed.")
   })
 }
+
+fn back_up() -> List<(Text, Text)> {
+  files_in("state").map(name => (name, read_file("mall/state/{name}") else panic("it's listed")))
+}
+
+fn restore(backup: [(Text, Text)]) {
+  main_host().run_function(() => {
+    {
+      mall = io.Folder.open_to_edit("mall")
+      mall.remove_tree("state")
+      for (name, contents) in backup {
+        mall.make_folders("state")
+        mall.save("state/{name}", contents)
+      }
+    } catch e {
+      panic("{e}")
+    }
+  })
+}
+
+// Delivery 1 is accepted and state/ is backed up. Then 2 and 3 go in. Returns the backup.
+fn outgrow_backup() -> List<(Text, Text)> {
+  send_sales("2027-01-01,1000.00")
+  accept_held(1)
+  backup = back_up()
+  send_sales("2027-01-02,1100.00")
+  send_sales("2027-01-01,900.00")
+  backup
+}
+
+test "after a restore, the next upload doesn't get the number of a file in the archive"
+    with scenarios {
+  with_mall(() => {
+    restore(outgrow_backup())
+    send_sales("2027-01-04,1200.00")
+    expect rows().last() == "cafe,2027-01-04,120000,4"
+  })
+}
