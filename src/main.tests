@@ -1171,3 +1171,50 @@ test "after a restore, the next upload doesn't get the number of a file in the a
     expect rows().last() == "cafe,2027-01-04,120000,4"
   })
 }
+
+test "wherever a shop's last file is when state/ is restored, the next gets a higher number"
+    with scenarios {
+  set_time_limit(120s)
+  folder = each(
+    "held/cafe",
+    "held/toys",
+    "working",
+    "accept",
+    "accept/day-first/dirhams",
+    "accept/later",
+    "archive/cafe",
+    "archive/cafe/2026",
+    "rejected",
+  )
+
+  is_missing = each(false, true)
+  with_mall(() => {
+    open_cafe()
+    backup = back_up()
+    for _ in 2..=3 { send_sales("21/02/2027,9000.00") }
+    drag("cafe", 3, folder)
+    remove_file("mall/held/cafe/cafe~000003.why.txt")
+    restore(if is_missing { [] } else { backup })
+    upload("cafe/new.csv", "Day,Sales\n22/02/2027,1000.00\n")
+    _ = once()
+    expect path_of("held", "cafe", 4)?.ends_with("new.csv") == true
+  })
+}
+
+test "the note of a file that has been taken away keeps its number in use" with scenarios {
+  with_mall(() => {
+    send_sales("2027-01-01,1000.00")
+    remove_file("mall/{path_of("held", "cafe", 1) else panic("it's a first file")}")
+    restore([])
+    send_sales("2027-01-02,1000.00")
+    expect path_of("held", "cafe", 2) is not none
+  })
+}
+
+test "an upload's own name doesn't use up any shop's numbers" with scenarios {
+  with_mall(() => {
+    upload("{each("cafe", "toys")}/cafe~{Int.max_value()}~2027-03-01~a.csv", "")
+    upload("cafe/b.csv", "")
+    expect logged(once(), "held").all(number => number <= 2) and files_in("held").size == 4
+  })
+}
