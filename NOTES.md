@@ -27,6 +27,7 @@
    loses a file.
 10. A day that would be usual in the other unit never goes in by itself, unless it repeats the
     table's figure.
+11. No new delivery gets the number of a file that its shop already has.
 
 ## Other rules
 The table
@@ -103,5 +104,8 @@ Taking files
   say, as for another user's file, it has to be seen to close, or be unwritten for 5 minutes.
 - Deliveries are numbered for each shop in the order they were finished. A number may be skipped.
   A file that changes while the watcher is going through the folders waits for its next look.
+- At the start, numbering goes on above every delivery and note in FOLDER, apart from those in
+  inbox/, state/ and folders that are hidden or can't be read. A file in accept/ that has a
+  delivery's name is taken for that delivery, even if state/ doesn't know its number.
 - The watcher also looks every minute, and then retries what has failed. A damaged file in state/
   stops it from starting, and so does a second copy on the same folder.

@@ -31,6 +31,13 @@ pub fn parse(file_name: Str) -> Delivery? {
   Delivery { shop, number: try number.parse_digits(10), arrived: try Date.parse(arrived) }
 }
 
+// Returns the shop and the number in the name of a delivery, or of its note.
+pub fn number_in(name: Str) -> (Text, Int)? {
+  if parse(name) is some(upload) { return (upload.shop, upload.number) }
+  (shop, some(digits)) = (try name.strip_suffix(".why.txt")).cut('~') else return none
+  if is_shop_name(shop) { (copy shop, try digits.parse_digits(10)) } else { none }
+}
+
 test "a delivery is known by its name, whatever the upload was called" (
   number: u32,
   arrived: Date,
@@ -40,6 +47,8 @@ test "a delivery is known by its name, whatever the upload was called" (
   name = delivery.file_name(uploaded_as + each("", ".why.txt"))
   expect parse(name) == delivery and not is_note(name)
   expect parse(delivery.note_name()) is none and is_note(delivery.note_name())
+  expect number_in(name) == ("H&M", Int(number))
+  expect number_in(delivery.note_name()) == number_in(name)
 }
 
 test "the longest names still make one that Linux allows" {

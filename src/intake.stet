@@ -22,7 +22,10 @@ import ./sales_table
 pub type Intake {
   site: Site,
   max_bytes: Size,
-  ledgers: Map<Text, Ledger>,   // These are as they were last saved.
+  ledgers: Map<Text, Ledger>,  // These are as they were last saved.
+  // state/ may have been restored from a backup. Nothing else is done for these shops until their
+  // records have caught up with their files, whose highest numbers these are.
+  behind: Map<Text, Int>,
   is_table_stale: Bool = true,  // An earlier run may have stopped before it wrote the table.
   // A complaint is logged once for as long as it lasts, and not in every pass.
   complaints: Set<Text> = Set(),
@@ -45,7 +48,8 @@ spec fn have_same_figures(ledgers: Map<Text, Ledger>, others: Map<Text, Ledger>)
 
 pub fn Intake.new(take home: Site, max_bytes: Size) -> Intake {
   ledgers = home.load_ledgers()
-  Intake { site: home, max_bytes, ledgers, pass_began: Clock.monotonic() }
+  behind = home.highest_numbers()
+  Intake { site: home, max_bytes, ledgers, behind, pass_began: Clock.monotonic() }
 }
 
 pub fn Intake.run_pass(edit self) {
@@ -67,9 +71,14 @@ pub fn Intake.run_pass(edit self) {
 
   @has_failed = false
   @site.make_folders() catch e { @report(e) }
+  for shop in @behind.keys() {
+    @catch_up(shop) catch e { @report(e) }
+  }
+
   @resume_working() catch e { @report(e) }
   @take_acceptances() catch e { @report(e) }
   for shop in @ledgers.keys() {
+    if @behind.has(shop) { continue }
     @reopen(shop) catch e { @report(e) }
   }
 
@@ -163,7 +172,7 @@ fn Intake.save(edit self, shop: Str, take changed: Ledger) {
   @ledgers[shop] = changed
 }
 
-// Returns the delivery that a file's name stands for, if this watcher gave that name.
+// Returns the delivery that a file's name stands for, if its number has been given out.
 fn Intake.recognize(self, name: Str) -> Delivery? {
   upload = try delivery.parse(name)
   shop = try @ledgers.get(upload.shop)
@@ -177,9 +186,24 @@ fn Intake.deliveries_in(self, stage: Str, shop: Str) -> List<(Text, Delivery)> {
   })
 }
 
+fn Intake.catch_up(edit self, shop: Str) {
+  @reserve_numbers(shop, @behind[shop])
+  _ = @behind.swap_remove(shop)
+}
+
+fn Intake.reserve_numbers(edit self, shop: Str, through: Int) {
+  claim if succeeds { @ledger_of(shop).last_number >= through }
+
+  if through <= (@ledgers.get(shop)?.last_number else 0) { return }
+  var numbered = @ledger_of(shop)
+  numbered.skip_numbers(through)
+  @save(shop, numbered)
+}
+
 fn Intake.resume_working(edit self) {
   for name in @site.names("working") {
     upload = @recognize(name) else continue
+    if @behind.has(upload.shop) { continue }
     @resume(name, upload) catch e { @report(e) }
   }
 }
@@ -201,6 +225,7 @@ fn Intake.review_taken(edit self, name: Str, upload: Delivery) {
 fn Intake.take_all_uploads(edit self) {
   for shop in @site.names("inbox") {
     if tasks.is_canceled() { return }
+    if @behind.has(shop) { continue }
     @take_uploads(shop) catch e { @report(e) }
   }
 }
@@ -386,6 +411,11 @@ fn Intake.take_acceptances(edit self) {
   for (file, given) in @dragged_into([]).sorted_by(((file, _)) => file.arrival) {
     path = "{file.folder}/{file.name}"
     {
+      if delivery.parse(file.name) is some(named) {
+        if @behind.has(named.shop) { continue }
+        @reserve_numbers(named.shop, named.number)  // It may have been outside FOLDER at the start.
+      }
+
       if @readiness(path) != :ready { continue }
       if @recognize(file.name) is some(upload) {
         @accept_file(file.folder, file.name, upload, given)

@@ -65,6 +65,12 @@ pub fn Ledger.issue_number(edit self) -> Int {
   @last_number
 }
 
+pub fn Ledger.skip_numbers(edit self, through: Int) {
+  claim identical(self, Ledger { ..old self, last_number: max(old @last_number, through) })
+
+  @last_number = max(@last_number, through)
+}
+
 pub fn Ledger.finish_reopening(edit self) {
   claim identical(self, Ledger { ..old self, must_reopen: false, suspects: @suspects })
   claim @suspects.is_empty()

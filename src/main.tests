@@ -242,7 +242,7 @@ test "only a held file in a folder that's an answer is accepted" with scenarios 
     upload("cafe/sales.csv", "Date,Sales\n20/02/2027,1000.00\n")
     _ = once()
     drag("cafe", 1, "accept/later")
-    for name in ["sales.csv", "cafe~000002~2027-03-01~a.csv", "cafe~000001.why.txt"] {
+    for name in ["sales.csv", "cafe~000000~2027-03-01~a.csv", "cafe~000001.why.txt"] {
       write_file("mall/accept/{name}", "Date,Sales\n20/02/2027,1000.00\n")
     }
 
@@ -1208,6 +1208,18 @@ test "the note of a file that has been taken away keeps its number in use" with 
     restore([])
     send_sales("2027-01-02,1000.00")
     expect path_of("held", "cafe", 2) is not none
+  })
+}
+
+test "a file that was away at the start keeps its number once it's in accept/" with scenarios {
+  with_mall(() => {
+    open_cafe()
+    _ = start_command("watch mall")
+    wait(5s)
+    write_file("mall/inbox/cafe/b.csv", "Date,Sales\n22/02/2027,900.00\n")
+    write_file("mall/accept/cafe~000002~2027-03-01~a.csv", "Date,Sales\n21/02/2027,800.00\n")
+    wait(10s)
+    expect rows()[1..] == ["cafe,2027-02-21,80000,2", "cafe,2027-02-22,90000,3"]
   })
 }
 

@@ -57,6 +57,29 @@ pub fn Site.names(self, folder: Str) -> List<Text> {
   names.filter(name => not delivery.is_temporary(name))
 }
 
+// Returns the highest number that each shop's files have, wherever they've been dragged. Shops
+// choose the names in inbox/, so those don't count.
+pub fn Site.highest_numbers(self) -> Map<Text, Int> {
+  var highest = Map<Text, Int>(), unvisited: List<Text> = [""]
+  while unvisited.pop() is some(folder) {
+    {
+      for name in @names(folder) {
+        if delivery.number_in(name) is some((shop, number)) {
+          highest[shop] = max(number, highest.get(shop) else 0)
+          continue
+        }
+
+        path: Text = if folder == "" { name } else { "{folder}/{name}" }
+        if path is not "inbox" | "state" and @top.stat(path)?.kind == :folder {
+          unvisited.push(path)
+        }
+      }
+    } catch io.Error { reason: :denied, .. } {}  // As lost+found is.
+  }
+
+  highest
+}
+
 // Moves a file into a folder. If the name is taken there, it gets a number after it.
 pub fn Site.move(self, from: Str, folder: Str, name: Str) {
   require from.cut_last('/').0 != folder
