@@ -1230,3 +1230,54 @@ test "an upload's own name doesn't use up any shop's numbers" with scenarios {
     expect logged(once(), "held").all(number => number <= 2) and files_in("held").size == 4
   })
 }
+
+const caught_up: List<Text> = ["cafe,2027-01-01,90000,3", "cafe,2027-01-02,110000,2"]
+
+test "after a restore, the files that went in since the backup get their figures back"
+    with scenarios {
+  with_mall(() => {
+    restore(outgrow_backup())
+    upload("cafe/sales.csv", "Date,Sales\n2027-01-04,1200.00\n")
+    log = once()
+    expect rows() == caught_up + ["cafe,2027-01-04,120000,4"] and files_in("held").is_empty()
+    expect logged(log, "catching up") == [2, 3] and logged(log, "converted") == [2, 3, 4]
+  })
+}
+
+// Delivery 2 is held when state/ is backed up. It's then accepted, and 3 goes in.
+fn restore_to_before_big_day() {
+  send_sales("2027-01-01,1000.00")
+  accept_held(1)
+  send_sales("2027-01-02,8000.00")
+  backup = back_up()
+  accept_held(2)
+  send_sales("2027-01-03,1100.00")
+  restore(backup)
+}
+
+fn is_held_for_restore(number: Int) -> Bool {
+  path_of("held", "cafe", number) is not none and note_of("cafe", number).contains("restore")
+}
+
+test "after a restore, the first file that doesn't fit is held, and so are the later ones"
+    with scenarios {
+  with_mall(() => {
+    restore_to_before_big_day()
+    _ = once()
+    expect rows() == ["cafe,2027-01-01,100000,1"] and [2, 3].all(is_held_for_restore)
+    expect note_of("cafe", 2).contains("but a usual day is AED 1,000.00")
+    accept_held(2)
+    expect rows()[1..] == ["cafe,2027-01-02,800000,2", "cafe,2027-01-03,110000,3"]
+  })
+}
+
+test "without state/, every file is held until the first is accepted again" with scenarios {
+  with_mall(() => {
+    _ = outgrow_backup()
+    if each(true, false) { restore([]) } else { remove_file("mall/state/cafe.json") }
+    _ = once()
+    expect rows().is_empty() and [1, 2, 3].all(is_held_for_restore)
+    accept_held(1)
+    expect rows() == caught_up
+  })
+}
