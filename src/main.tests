@@ -1281,3 +1281,91 @@ test "without state/, every file is held until the first is accepted again" with
     expect rows() == caught_up
   })
 }
+
+type Takings = usual | big | new_layout
+type Event = send(Day, Takings) | accept(pick: u8)
+type Events = List<Event> where it.size <= 4
+
+fn numbers_in(stage: Str) -> List<Int> {
+  paths = files_in(stage).filter(path => path.ends_with(".csv"))
+  paths.filter_map(path => path.split('~').get(1)?.parse_digits(10))
+}
+
+// `sent` has each delivery's row of the table.
+fn play(events: [Event], edit sent: List<Text>) {
+  for event in events {
+    match event {
+      :send(day, takings) => {
+        dirhams = sent.size + if takings is :big { 8000 } else { 1000 }
+        column = if takings is :new_layout { "Takings" } else { "Sales" }
+        upload("cafe/sales.csv", "Date,{column}\n2027-01-0{day},{dirhams}.50\n")
+        _ = once()
+        sent.push("cafe,2027-01-0{day},{dirhams}50,{sent.size + 1}")
+      }
+      :accept(pick) => {
+        held = numbers_in("held")
+        if not held.is_empty() { accept_held(held[Int(pick) % held.size], "accept/dirhams") }
+      }
+    }
+  }
+}
+
+// Each day has the figure of the latest of these deliveries.
+fn rows_from(numbers: [Int], sent: [Text]) -> List<Text> {
+  latest = Map.of(numbers.sorted(), number => (copy sent[number - 1][..15], sent[number - 1]))
+  latest.values().sorted()
+}
+
+test "whenever the backup was made, each archived file has gone in or is held after a restore" (
+  earlier: Events,
+  later: Events,
+  is_lost: Bool,
+) with scenarios {
+  set_time_limit(120s)
+  with_mall(() => {
+    var sent = List<Text>()
+    play([:send(1, :usual), :accept(0)] + earlier, edit sent)
+    backup = if is_lost { [] } else { back_up() }
+    known = if is_lost { [] } else { numbers_in("archive") }
+    play(later + [:send(2, :usual)], edit sent)
+    missing = numbers_in("archive").filter(number => not known.has(number))
+    were_held = numbers_in("held")
+
+    restore(backup)
+    log = once()
+    expect rows() == rows_from(numbers_in("archive"), sent)
+    expect logged(log, "catching up") == missing
+    returned = missing.last_items(numbers_in("held").size - were_held.size)
+    expect numbers_in("held") == (were_held + returned).sorted()
+    expect returned.all(is_held_for_restore) and once() == ""
+
+    while numbers_in("held").first() is some(number) { accept_held(number, "accept/dirhams") }
+    expect rows() == rows_from(List.filled_by(sent.size, at => at + 1), sent)
+  })
+}
+
+test "whatever fails after a restore, the files that fit get their figures back" with scenarios {
+  set_time_limit(120s)
+  with_mall(() => {
+    restore(outgrow_backup())
+    upload("cafe/sales.csv", "Date,Sales\n2027-01-04,1200.00\n")
+    wait(5s)
+    simulate(() => { _ = run_command("once mall") })
+    _ = once()
+    power_loss()
+    expect rows()[..2] == caught_up and figures()[2..] == ["cafe,2027-01-04,120000"]
+    expect numbers_in("archive") is [1, 2, 3, _] and files_in("held").is_empty()
+  })
+}
+
+test "whatever fails after a restore, no file goes in behind one that doesn't fit" with scenarios {
+  set_time_limit(120s)
+  with_mall(() => {
+    restore_to_before_big_day()
+    simulate(() => { _ = run_command("once mall") })
+    _ = once()
+    power_loss()
+    expect rows() == ["cafe,2027-01-01,100000,1"] and [2, 3].all(is_held_for_restore)
+    expect numbers_in("archive") == [1] and numbers_in("held") == [2, 3]
+  })
+}
