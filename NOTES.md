@@ -6,9 +6,10 @@
    acceptance may only have carried the mistake over, as when Gross was chosen for Net and a big day
    was accepted later. Older files then keep the mistake and aren't named, until the first file is
    corrected. Reaching back further would also change the right figures of a shop that has switched.
-6. **What should happen when state/ is restored from an older backup?** Here nothing notices. Files
-   that went in since are missing from the table, and their numbers are given out again, so a held
-   file may be taken for one that's accepted. The watcher could refuse to start instead.
+1. **What should become of two files that an earlier release gave one number, after a restore?**
+   state/ knows deliveries by number, so here only one of them counts, and the other is taken for a
+   second copy. README.md says how to find them and put them right by hand. A new number could be
+   given unasked, but the old file would then overwrite any day that has been resent since.
 
 ## Rules that must always hold
 1. A held file changes neither a profile nor the table until someone accepts it, or accepts another
@@ -28,6 +29,8 @@
 10. A day that would be usual in the other unit never goes in by itself, unless it repeats the
     table's figure.
 11. No new delivery gets the number of a file that its shop already has.
+12. After a restore, each delivery that was in archive/ has either gone in or is held, even if the
+    power fails partway.
 
 ## Other rules
 The table
@@ -95,6 +98,13 @@ Correcting
 - Mistaken figures that a person accepted are left out while the shop's files are judged again,
   including its held ones. After that they count toward a usual day until they're corrected.
 - A file that's to be judged again, but is no longer in archive/, loses its figures and is logged.
+
+Catching up after a restore
+- A shop that can't catch up, as when its archive can't be read, is logged and tried again in each
+  pass. Its uploads and acceptances wait, and the other shops go on.
+- If the backup was made partway through an acceptance or a correction, that's finished first.
+- An archived file that still has a note in held/ counts as one that doesn't fit. So dragging a held
+  file into archive/ doesn't accept it, and it goes back at the next start.
 
 Taking files
 - A shop's name is its folder's, of up to 100 bytes and without a ~. Links, pipes, subfolders and

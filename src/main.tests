@@ -1369,3 +1369,94 @@ test "whatever fails after a restore, no file goes in behind one that doesn't fi
     expect numbers_in("archive") == [1] and numbers_in("held") == [2, 3]
   })
 }
+
+test "a file that's caught up with is judged by its own day of arrival" with scenarios {
+  with_mall(() => {
+    open_cafe()
+    write_file("mall/archive/cafe/cafe~000002~2027-02-21~a.csv", "Date,Sales\n22/02/2027,900.00\n")
+    _ = once()
+    expect note_of("cafe", 2).contains("but it arrived on 2027-02-21")
+  })
+}
+
+test "catching up goes by number, even past six digits, and counts a second copy once"
+    with scenarios {
+  with_mall(() => {
+    open_cafe()
+    for name in ["999999~2027-03-01~a.csv", "999999~2027-03-01~a.csv.2"] {
+      write_file("mall/archive/cafe/cafe~{name}", "Date,Sales\n21/02/2027,900.00\n")
+    }
+
+    write_file("mall/archive/cafe/cafe~1000000~2027-03-01~b.csv", "Day,Sales\n")
+    expect logged(once(), "converted") == [999_999] and numbers_in("held") == [1_000_000]
+  })
+}
+
+test "a shop that can't catch up waits with its uploads and acceptances, and the others go on"
+    with scenarios {
+  mode = each(0, 0o400)
+  with_mall(() => {
+    backup = outgrow_backup()
+    send_sales("2027-01-03,9000.00")
+    restore(backup)
+    drag("cafe", 4, "accept")
+    for shop in ["cafe", "toys"] { upload("{shop}/a.csv", "Date,Sales\n2027-01-04,1200.00\n") }
+    set_mode("mall/archive/cafe", mode)
+    process = start_command("watch mall")
+    wait(10s)
+    expect rows() == ["cafe,2027-01-01,100000,1"] and path_of("held", "toys", 1) is not none
+    set_mode("mall/archive/cafe", 0o700)
+    wait(2m)
+    expect rows() == caught_up + ["cafe,2027-01-03,900000,4", "cafe,2027-01-04,120000,5"]
+
+    // A file that's listed but can't be read gets a note, and is then held until 4 is accepted.
+    expect logged(process.stderr(), `ed "cafe~`)
+      == if mode == 0 { [2, 3, 4, 5] } else { [2, 4, 3, 5] }
+  })
+}
+
+fn set_mode(path: Path, mode: Int) {
+  main_host().run_function(() => {
+    file_details.chmod(path, mode) catch e { panic("{e}") }
+  })
+}
+
+test "a backup from partway through a correction is finished, and then caught up" with scenarios {
+  set_time_limit(120s)
+  operation = each(1..=40) * 10
+  with_mall(() => {
+    mistake_unit()
+    drag("cafe", 1, "accept/dirhams", "archive")
+    wait(5s)
+    (_, backup) = sim.pause_at_file_operation(operation, 1m, () => once(), _ => back_up())
+    if operation == 400 { expect backup is none }  // So no part of it was left out.
+    send_sales("2027-01-05,9000")
+    accept_held(5)
+    send_sales("2027-01-06,1006")
+    restore(backup else return)
+    _ = once()
+    expect [5, 6].all(is_held_for_restore)
+    if rows()[0] != rows_in_dirhams()[0] { _ = correct(1, "dirhams") }
+    expect rows()[..4] == rows_in_dirhams()
+  })
+}
+
+test "a held file that's dragged into archive/ goes back, though it would fit by now"
+    with scenarios {
+  with_mall(() => {
+    open_cafe()
+    send_sales("21/02/2027,6000.00")
+    send_sales("22/02/2027,4000.00\n23/02/2027,4000.00")
+    drag("cafe", 2, "archive/cafe")
+    _ = once()
+    expect numbers_in("held") == [2] and rows().size == 3
+  })
+}
+
+test "a start changes nothing if state/ is up to date, whichever release wrote it" with scenarios {
+  with_mall(() => {
+    if each(true, false) { open_old_folder() } else { mistake_unit() }
+    before = (back_up(), files_in("archive"))
+    expect once() == "" and (back_up(), files_in("archive")) == before
+  })
+}

@@ -58,7 +58,8 @@ pub fn Site.names(self, folder: Str) -> List<Text> {
 }
 
 // Returns the highest number that each shop's files have, wherever they've been dragged. Shops
-// choose the names in inbox/, so those don't count.
+// choose the names in inbox/, so those don't count. A shop with an archive is listed even if that
+// can't be read.
 pub fn Site.highest_numbers(self) -> Map<Text, Int> {
   var highest = Map<Text, Int>(), unvisited: List<Text> = [""]
   while unvisited.pop() is some(folder) {
@@ -72,6 +73,7 @@ pub fn Site.highest_numbers(self) -> Map<Text, Int> {
         path: Text = if folder == "" { name } else { "{folder}/{name}" }
         if path is not "inbox" | "state" and @top.stat(path)?.kind == :folder {
           unvisited.push(path)
+          if folder == "archive" { _ = highest.get_or_insert(name, 0) }
         }
       }
     } catch io.Error { reason: :denied, .. } {}  // As lost+found is.
