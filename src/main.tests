@@ -1460,3 +1460,14 @@ test "a start changes nothing if state/ is up to date, whichever release wrote i
     expect once() == "" and (back_up(), files_in("archive")) == before
   })
 }
+
+test "a table that's deleted while nothing arrives is back after the next look" with scenarios {
+  with_mall(() => {
+    open_cafe()
+    _ = start_command("watch mall")
+    wait(5s)
+    remove_file("mall/sales.csv")
+    wait(1m)
+    expect rows() == ["cafe,2027-02-20,100000,1"]
+  })
+}
