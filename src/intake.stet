@@ -125,6 +125,9 @@ fn Intake.publish(edit self) {
     not @is_table_stale and (io.Folder.save returned _ or not old @is_table_stale)
   }
 
+  // Whatever has become of the table, it's there afterwards.
+  claim if succeeds { io.Folder.save returned _ or io.Folder.exists(_, "sales.csv") returned true }
+
   if not @is_table_stale { return }
   @site.top.save("sales.csv", sales_table.write(@ledgers))
   @published = proof_only(@ledgers)
