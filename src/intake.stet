@@ -126,9 +126,11 @@ fn Intake.publish(edit self) {
   }
 
   // Whatever has become of the table, it's there afterwards.
-  claim if succeeds { io.Folder.save returned _ or io.Folder.exists(_, "sales.csv") returned true }
+  claim if succeeds {
+    io.Folder.save returned _ or io.Folder.exists(_, "sales.csv") returned true
+  }
 
-  if not @is_table_stale { return }
+  if not @is_table_stale and @site.top.exists("sales.csv") { return }
   @site.top.save("sales.csv", sales_table.write(@ledgers))
   @published = proof_only(@ledgers)
   @is_table_stale = false
