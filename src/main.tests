@@ -1471,3 +1471,27 @@ test "a table that's deleted while nothing arrives is back after the next look" 
     expect rows() == ["cafe,2027-02-20,100000,1"]
   })
 }
+
+// Gross is chosen for Net, a big day is accepted without noticing, and one more file goes in.
+fn carry_mistake_over() {
+  send_net_and_gross("2027-01-01,1000.00,1050.00")
+  accept_held(1, "accept/amount-column-3")
+  send_net_and_gross("2027-01-02,1100.00,1155.00")
+  send_net_and_gross("2027-01-03,8000.00,8400.00")
+  accept_held(3)
+  send_net_and_gross("2027-01-04,1200.00,1260.00")
+}
+
+fn amounts() -> List<Int> { rows().filter_map(row => row.split(',').get(2)?.to_int()) }
+
+test "a correction names the first of the older files that have the same mistake" with scenarios {
+  with_mall(() => {
+    carry_mistake_over()
+    log = correct(4, "amount-column-2")
+    expect amounts() == [105_000, 115_500, 840_000, 120_000]
+    expect logged(log, "look at") == [1, 3]
+    expect logged(log, "the file to correct if they're wrong too") == [1]
+    expect logged(correct(1, "amount-column-2"), "look at") == [3]
+    expect amounts() == [100_000, 110_000, 840_000, 120_000]
+  })
+}
