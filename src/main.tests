@@ -856,7 +856,8 @@ type Action = send(Day, blank: Column?) | accept(pick: u8, Column)
 type Actions = List<Action> where it.size <= 8
 
 // The times are positions in the list of actions. `since` is that of the acceptance behind it.
-data Entered { column: Column, by_person: Bool, at: Int, since: Int }
+// `first` is when it first went in with this column, and whether that was by itself.
+data Entered { column: Column, by_person: Bool, at: Int, since: Int, first: (Int, Bool) }
 data Sent { day: Day, blank: Column?, entered: Entered? = none }
 
 // The ticket's rules, for a shop whose files only fail to fit if their amount is blank.
@@ -864,20 +865,25 @@ data Model { files: List<Sent> = [], profile: Entered? = none }
 
 // Returns the numbers that the log has to name for a person to look at.
 fn Model.accept(edit self, index: Size, column: Column, now: Int) -> List<Int> {
-  var named = List<Int>(), since = now
+  var named = List<Int>(), since = now, first = (now, false)
   if @files[index].blank == column { return named }
   if @files[index].entered is some(was) {
-    if was.column == column { since = was.since }
+    if was.column == column { (since, first) = (was.since, was.first) }
+    var older = List<((Int, Bool), Int)>()
     for at in 0..@files.size {
       other = @files[at].entered else continue
       is_mistaken = was.column != column and other.column == was.column
       if is_mistaken and at != index and other.at >= was.since {
         if other.by_person { named.push(at + 1) } else { @files[at].entered = none }
       }
+
+      if is_mistaken and other.at < was.since { older.push((other.first, at + 1)) }
     }
+
+    if older.sorted().first() is some((_, number)) { named.insert(0, number) }
   }
 
-  @profile = Entered { column, by_person: true, at: now, since }
+  @profile = Entered { column, by_person: true, at: now, since, first }
   @files[index].entered = @profile
   for at in 0..@files.size { @judge(at, now) }
   named
@@ -887,7 +893,7 @@ fn Model.judge(edit self, index: Size, now: Int) {
   known = @profile else return
   edit file = @files[index]
   if file.entered is none and file.blank != known.column {
-    file.entered = Entered { ..known, by_person: false, at: now }
+    file.entered = Entered { ..known, by_person: false, at: now, first: (now, true) }
   }
 }
 
@@ -923,7 +929,7 @@ test "after any uploads, acceptances and corrections, the table is as the rules 
           index = Int(pick) % model.files.size
           stage = if model.files[index].entered is none { "held" } else { "archive" }
           drag("cafe", index + 1, "accept/amount-column-{column.number}", stage)
-          expect logged(once(), "look at").sorted() == model.accept(index, column, now)
+          expect logged(once(), "look at") == model.accept(index, column, now)
         }
       }
 
@@ -1493,5 +1499,38 @@ test "a correction names the first of the older files that have the same mistake
     expect logged(log, "the file to correct if they're wrong too") == [1]
     expect logged(correct(1, "amount-column-2"), "look at") == [3]
     expect amounts() == [100_000, 110_000, 840_000, 120_000]
+  })
+}
+
+test "whichever file is corrected, following the log leaves no mistaken figure" with scenarios {
+  set_time_limit(120s)
+  (accepted_again, noticed) = (each(0..=4), each(1..=6))
+  with_mall(() => {
+    carry_mistake_over()
+    if accepted_again > 0 { _ = correct(accepted_again, "amount-column-3") }
+    send_net_and_gross("2027-01-05,50000.00,52500.00")
+    accept_held(5, "accept/amount-column-3/dirhams")
+    send_net_and_gross("2027-01-06,1300.00,1365.00")
+
+    var log = correct(noticed, "amount-column-2")
+    if noticed >= 5 { expect logged(log, "the file to correct") == [1] }
+    var corrected = Set.of([noticed])
+    while logged(log, "look at").first_where(number => not corrected.has(number)) is some(number) {
+      log.add(correct(number, "amount-column-2/dirhams"))
+      corrected.add(number)
+    }
+
+    expect amounts() == [100_000, 110_000, 800_000, 120_000, 5_000_000, 130_000]
+  })
+}
+
+test "whatever fails during a correction, the first older file is named" with scenarios {
+  set_time_limit(120s)
+  with_mall(() => {
+    carry_mistake_over()
+    drag("cafe", 4, "accept/amount-column-2", "archive")
+    wait(5s)
+    log = simulate(() => run_command("once mall").stderr) + once()
+    expect Set.of(logged(log, "look at")) == Set.of([1, 3]) and once() == ""
   })
 }
