@@ -1,11 +1,6 @@
 # Notes
 
 ## Open questions about the spec
-2. **Which is the mistaken acceptance if the corrected file went in by itself?** Here, the last one
-   before it went in. So files that went in between the two are judged again as well. But that
-   acceptance may only have carried the mistake over, as when Gross was chosen for Net and a big day
-   was accepted later. Older files then keep the mistake and aren't named, until the first file is
-   corrected. Reaching back further would also change the right figures of a shop that has switched.
 1. **What should become of two files that an earlier release gave one number, after a restore?**
    state/ knows deliveries by number, so here only one of them counts, and the other is taken for a
    second copy. README.md says how to find them and put them right by hand. A new number could be
@@ -22,8 +17,8 @@
    that says why.
 6. No upload is lost, overwritten or counted twice, even if the power fails.
 7. A row that says it's a total is never added to the sales that it sums.
-8. After a correction, no figure that went in by itself rests on the mistaken reading, even if the
-   power fails partway.
+8. After a correction, no figure that went in by itself since the mistaken acceptance rests on the
+   mistaken reading, even if the power fails partway.
 9. A correction never lets an earlier delivery overwrite a later one that still stands, and never
    loses a file.
 10. A day that would be usual in the other unit never goes in by itself, unless it repeats the
@@ -91,6 +86,10 @@ Correcting
 - Giving a date order or a decimal mark for a file that was read without one isn't a correction.
 - The mistaken acceptance is the one that made the choice that's corrected. So correcting a file's
   unit, and later its date order, still reaches all that has followed that order.
+- If the corrected file went in by itself, that's the last acceptance before it went in.
+- An older file with the mistaken reading keeps its place as the first if it's accepted again with
+  that reading. It's named even if its days have been resent, and its figures still count toward a
+  usual day.
 - A file in a later layout has the mistaken reading if it has the very choice that was corrected,
   for a column of the same name.
 - Accepting a file again, even with the same reading, makes it one that a person accepted. Like any

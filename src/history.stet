@@ -23,6 +23,7 @@ data Batch {
   numbers: List<Int>,
   // If that acceptance wasn't the file's first, the choices that it kept date from these positions.
   kept_since: Map<Choice, Size> = Map(),
+  first_at: Size? = none,  // This is the position at which such a file first went in.
 }
 
 fn Batch.origin_of(self, choice: Choice) -> Size { @kept_since.get(choice) else @origin }
@@ -61,6 +62,7 @@ pub fn History.record(edit self, number: Int, format: Format, by_person: Bool) {
       if is_kept(choice, was.format, format) { batch.kept_since[choice] = was.origin_of(choice) }
     }
 
+    batch.first_at = was.first_at else @batches.find_where(other => other.numbers.has(number))
     edit plan = batch.format.plan
     if is_kept(:order, was.format, format) { plan.order = plan.order else was.format.plan.order }
     if is_kept(:mark, was.format, format) { plan.mark = plan.mark else was.format.plan.mark }
@@ -109,17 +111,53 @@ pub fn History.followers(self, number: Int, corrected: Format) -> Followers {
         == (other != number and has_follower(@batches[..at], was, other, corrected, by_person))
     }
 
-    is_follower = Choice.all.any(
-      choice => at >= was.origin_of(choice)
-        and has_mistake(choice, batch.format, was.format, corrected)
-    )
-    prove is_follower == follows(batch.format, at, was, corrected)
-    if not is_follower { continue }
+    if not is_follower(batch.format, at, was, corrected) { continue }
     edit numbers = if batch.by_person { found.by_person } else { found.by_itself }
     numbers.extend(batch.numbers.filter(other => other != number))
   }
 
   found
+}
+
+fn is_follower(format: Format, at: Size, mistaken: Batch, corrected: Format) -> Bool {
+  claim result == follows(format, at, mistaken, corrected)
+
+  Choice.all.any(
+    choice => at >= mistaken.origin_of(choice)
+      and has_mistake(choice, format, mistaken.format, corrected)
+  )
+}
+
+// A forerunner shares a mistake that `corrected` puts right in this delivery, but went in before
+// that choice was made for it. Returns the one that went in first with the mistake.
+pub fn History.first_forerunner(self, number: Int, corrected: Format) -> Int? {
+  claim if result is some(first) { first != number and @preceded(first, number, corrected) }
+  claim if result is none {
+    every other: Int { not @preceded(other, number, corrected) }
+  }
+
+  was = try @batch_of(number)
+  prove identical(@batch_with(number), some(was))
+  var found = List<(Size, Int)>()  // Each has the position at which it went in with the mistake.
+  for at, batch in @batches {
+    invariant every (_, other) in found {
+      other != number and has_forerunner(@batches[..at], was, other, corrected)
+    }
+
+    invariant every other: Int {
+      if has_forerunner(@batches[..at], was, other, corrected) { found.size > 0 }
+    }
+
+    if is_follower(batch.format, at, was, corrected) { continue }
+    other = batch.numbers.first() else continue
+    for choice in Choice.all {
+      if has_mistake(choice, batch.format, was.format, corrected) {
+        found.push((max(batch.first_at else at, batch.origin_of(choice)), other))
+      }
+    }
+  }
+
+  found.min_by(entry => entry)?.1
 }
 
 // Choosing another column chooses afresh how it's read.

@@ -83,3 +83,23 @@ test "a corrected column's order and unit date from the correction" {
     each(Plan { ..other, order: :month_first }, Plan { ..other, unit: :fils }),
   ) == "[] []"
 }
+
+test "the first older file with a mistake is found, even if it has been accepted again since" {
+  var history = begun()
+  history.record(3, format_of(day_first), by_person: true)
+  history.record(1, format_of(Plan { ..day_first, order: :month_first }), by_person: true)
+  history.record(4, format_of(day_first), by_person: true)
+  expect history.first_forerunner(4, format_of(in_fils)) == 1
+  expect history.first_forerunner(4, format_of(Plan { ..day_first, order: :month_first })) == 2
+  expect history.first_forerunner(4, format_of(day_first)) is none
+  expect history.first_forerunner(2, format_of(in_fils)) is none
+}
+
+test "the first to go in isn't always the first to arrive" {
+  var history = History.new()
+  for number in [3, 1, 2] {
+    history.record(number, format_of(day_first), by_person: number != 1)
+  }
+
+  expect history.first_forerunner(2, format_of(in_fils)) == 3
+}

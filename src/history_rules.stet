@@ -15,6 +15,21 @@ pub spec fn History.followed(
     and has_follower(@batches, mistaken, other, corrected, by_person)
 }
 
+// The other delivery shares such a mistake, and went in before that mistake was made for this one.
+pub spec fn History.preceded(self, other: Int, number: Int, corrected: Format) -> Bool {
+  @batch_with(number) is some(mistaken) and has_forerunner(@batches, mistaken, other, corrected)
+}
+
+spec fn has_forerunner(batches: [Batch], mistaken: Batch, other: Int, corrected: Format) -> Bool {
+  any at, batch in batches {
+    batch.numbers.has(other)
+      and not follows(batch.format, at, mistaken, corrected)
+      and any choice in Choice.all {
+        shares_mistake(choice, batch.format, mistaken.format, corrected)
+      }
+  }
+}
+
 spec fn History.batch_with(self, number: Int) -> Batch? {
   @batches[try @batches.find_where(batch => batch.numbers.has(number))]
 }

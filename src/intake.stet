@@ -466,12 +466,18 @@ fn Intake.judge_recalled(edit self, shop: Str) {
 }
 
 fn Intake.name_suspects(self, shop: Str) {
-  suspects = @ledgers[shop].suspects
-  if suspects.is_empty() { return }
+  (forerunners, suspects) = (@ledgers[shop].forerunners, @ledgers[shop].suspects)
+  if forerunners.is_empty() and suspects.is_empty() { return }
   names = Map.of(@deliveries_in("archive", shop), ((name, upload)) => (upload.number, name))
-  for number in suspects.keys().sorted() {
+  for number in forerunners.keys().sorted() + suspects.difference(forerunners).keys().sorted() {
     name = names.get(number) else "delivery {number} from {shop}"
-    Log.line("look at {name}: a person accepted it with the mistaken reading, which it keeps")
+    why: LogLine = if forerunners.has(number) {
+      "it's the first of the older files with the mistaken reading, and the file to correct if they're wrong too"
+    } else {
+      "a person accepted it with the mistaken reading, which it keeps"
+    }
+
+    Log.line("look at {name}: {why}")
   }
 }
 

@@ -26,6 +26,9 @@ pub type Ledger {
   // A person accepted these with a reading that has since been corrected. They're listed until the
   // reopening is finished.
   pub readonly suspects: Set<Int> = Set(),
+  // Each of these is the first of the older files that have such a reading, which may be right for
+  // them. They're listed for as long.
+  pub readonly forerunners: Set<Int> = Set(),
   postings: Int = 0,
   history: History = History.new(),
   // A day goes back to one of these if its figure is withdrawn.
@@ -72,11 +75,18 @@ pub fn Ledger.skip_numbers(edit self, through: Int) {
 }
 
 pub fn Ledger.finish_reopening(edit self) {
-  claim identical(self, Ledger { ..old self, must_reopen: false, suspects: @suspects })
-  claim @suspects.is_empty()
+  claim identical(self, Ledger {
+    ..old self,
+    must_reopen: false,
+    suspects: @suspects,
+    forerunners: @forerunners,
+  })
+
+  claim @suspects.is_empty() and @forerunners.is_empty()
 
   @must_reopen = false
   @suspects.clear()
+  @forerunners.clear()
 }
 
 pub fn Ledger.finish_recall(edit self) {
@@ -127,10 +137,15 @@ pub fn Ledger.recall(edit self, number: Int, corrected: Format) {
         or (old @history).followed(other, number, corrected, by_person: true))
   }
 
+  // If older files have the mistake too, one of them is listed.
+  claim (old self).is_named_in(@forerunners, number, corrected)
+
   // Every other delivery stays in the history, for a later correction to find.
   claim @history.has_forgotten(old @history, (old @history).followers(number, corrected).by_itself)
 
   found = @history.followers(number, corrected)
+  @forerunners.retain(other => not found.by_itself.has(other))
+  if @history.first_forerunner(number, corrected) is some(first) { @forerunners.add(first) }
   @withdraw(found.by_itself)
   @history.forget(found.by_itself)
   @recalled.add_all(found.by_itself)
@@ -140,6 +155,16 @@ pub fn Ledger.recall(edit self, number: Int, corrected: Format) {
 // The other delivery went in by itself, with a mistake that `corrected` puts right in this one.
 spec fn Ledger.is_misled(self, other: Int, number: Int, corrected: Format) -> Bool {
   @history.followed(other, number, corrected, by_person: false)
+}
+
+spec fn Ledger.is_named_in(self, named: Set<Int>, number: Int, corrected: Format) -> Bool {
+  every older: Int {
+    if @history.preceded(older, number, corrected) {
+      any other in named {
+        other != number and @history.preceded(other, number, corrected)
+      }
+    }
+  }
 }
 
 // Returns the ledger that files are judged against.
@@ -197,6 +222,10 @@ pub fn Ledger.post(edit self, number: Int, accepted: Reading, by_person: Bool) {
     @suspects.has(other) == (other != number and (old @suspects).has(other))
   }
 
+  claim every other: Int {
+    @forerunners.has(other) == (other != number and (old @forerunners).has(other))
+  }
+
   // How it was read is recorded, for a correction to find.
   claim @history.has_recorded(old @history, number, accepted.format, by_person)
 
@@ -238,6 +267,7 @@ pub fn Ledger.post(edit self, number: Int, accepted: Reading, by_person: Bool) {
   @history.record(number, accepted.format, by_person)
   _ = @recalled.swap_remove(number)
   _ = @suspects.swap_remove(number)
+  _ = @forerunners.swap_remove(number)
   if by_person { @must_reopen = true }
 }
 
@@ -263,7 +293,8 @@ pub spec fn Ledger.has_accepted(self, earlier: Ledger, number: Int, found: Readi
     and (not earlier.knows_reading(number) or @has_recalled(earlier, number, found.format))
 }
 
-// Just the deliveries that followed a mistake in this one are withdrawn, and wait to be judged.
+// Just the deliveries that followed a mistake in this one are withdrawn, and wait to be judged. If
+// older ones have it too, one of them is listed.
 spec fn Ledger.has_recalled(self, earlier: Ledger, number: Int, corrected: Format) -> Bool {
   are_withdrawn = every day: Date, figure: Figure {
     if figure.delivery != number and earlier.stands(day, figure) {
@@ -271,7 +302,7 @@ spec fn Ledger.has_recalled(self, earlier: Ledger, number: Int, corrected: Forma
     }
   }
 
-  are_withdrawn and every other: Int {
+  are_withdrawn and earlier.is_named_in(@forerunners, number, corrected) and every other: Int {
     if earlier.is_misled(other, number, corrected) {
       @recalled.has(other) and not @accepted.has(other)
     }

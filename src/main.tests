@@ -1512,7 +1512,7 @@ test "whichever file is corrected, following the log leaves no mistaken figure" 
     accept_held(5, "accept/amount-column-3/dirhams")
     send_net_and_gross("2027-01-06,1300.00,1365.00")
 
-    var log = correct(noticed, "amount-column-2")
+    var log = correct(noticed, "amount-column-2/dirhams")
     if noticed >= 5 { expect logged(log, "the file to correct") == [1] }
     var corrected = Set.of([noticed])
     while logged(log, "look at").first_where(number => not corrected.has(number)) is some(number) {
