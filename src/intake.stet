@@ -36,9 +36,26 @@ pub type Intake {
   put_back: Set<Text> = Set(),  // The watcher renamed these itself, which doesn't finish them.
   pass_began: MonotonicTime,
   published: ProofOnly<Map<Text, Ledger>> = proof_only(Map()),  // sales.csv was written from these.
+  numbers_at_start: ProofOnly<Map<Text, Int>>,  // The highest that each shop's files had.
 }
   // No figure changes without the table being due to be written again.
   claim @is_table_stale or have_same_figures(@published, @ledgers)
+
+  // A shop is behind until its record has passed the numbers of all its files.
+  claim every shop, number in @numbers_at_start {
+    @behind.get(shop) == number or number <= last_number_of(@ledgers, shop)
+  }
+
+  // And no record goes back to a lower number.
+  claim every method {
+    every shop: Text {
+      last_number_of(@ledgers, shop) >= last_number_of(old @ledgers, shop)
+    }
+  }
+
+spec fn last_number_of(ledgers: Map<Text, Ledger>, shop: Text) -> Int {
+  ledgers.get(shop)?.last_number else 0
+}
 
 spec fn have_same_figures(ledgers: Map<Text, Ledger>, others: Map<Text, Ledger>) -> Bool {
   every shop: Text, day: Date {
@@ -49,7 +66,14 @@ spec fn have_same_figures(ledgers: Map<Text, Ledger>, others: Map<Text, Ledger>)
 pub fn Intake.new(take home: Site, max_bytes: Size) -> Intake {
   ledgers = home.load_ledgers()
   behind = home.highest_numbers()
-  Intake { site: home, max_bytes, ledgers, behind, pass_began: Clock.monotonic() }
+  Intake {
+    site: home,
+    max_bytes,
+    ledgers,
+    numbers_at_start: proof_only(behind),
+    behind,
+    pass_began: Clock.monotonic(),
+  }
 }
 
 pub fn Intake.run_pass(edit self) {
@@ -153,7 +177,7 @@ fn Intake.ledger_of(self, shop: Str) -> Ledger {
   claim if @ledgers.get(shop) is some(known) {
     identical(result, known)
   } else {
-    result.format is none and result.days.is_empty()
+    result.format is none and result.days.is_empty() and result.last_number == 0
   }
 
   @ledgers.get(shop) else Ledger.new()
@@ -161,6 +185,7 @@ fn Intake.ledger_of(self, shop: Str) -> Ledger {
 
 fn Intake.save(edit self, shop: Str, take changed: Ledger) {
   proved require @is_table_stale or identical(changed.days, @ledger_of(shop).days)
+  proved require changed.last_number >= @ledger_of(shop).last_number
 
   claim before Site.save_ledger(_, name, saved) { name == shop and identical(saved, changed) }
   claim if succeeds {
@@ -192,6 +217,13 @@ fn Intake.deliveries_in(self, stage: Str, shop: Str) -> List<(Text, Delivery)> {
 }
 
 fn Intake.catch_up(edit self, shop: Str) {
+  // A shop stays behind until all that it missed has been dealt with.
+  claim if fails { identical(@behind, old @behind) }
+  claim if succeeds {
+    Intake.judge_missed(_, shop) returned _
+      or (last Intake.missed(_, shop) returned found and found.is_empty())
+  }
+
   last_missed = @missed(shop).last()?.1.number
   @reserve_numbers(shop, max(@behind[shop], last_missed else 0))
   if last_missed is not none {
@@ -278,6 +310,8 @@ fn Intake.resume_working(edit self) {
 }
 
 fn Intake.resume(edit self, name: Str, upload: Delivery) {
+  proved require not @behind.has(upload.shop)
+
   for uploaded_as in @site.names("inbox/{upload.shop}") {
     path = "inbox/{upload.shop}/{uploaded_as}"
     if @site.is_same_file(path, "working/{name}") { @site.top.remove(path) }
@@ -288,6 +322,8 @@ fn Intake.resume(edit self, name: Str, upload: Delivery) {
 
 // A sender may have opened the file again just as it was taken. It's then left for a later pass.
 fn Intake.review_taken(edit self, name: Str, upload: Delivery) {
+  proved require not @behind.has(upload.shop)
+
   if @site.top.is_open_for_writing("working/{name}") != true { @review("working", name, upload) }
 }
 
@@ -300,6 +336,8 @@ fn Intake.take_all_uploads(edit self) {
 }
 
 fn Intake.take_uploads(edit self, shop: Str) {
+  proved require not @behind.has(shop)
+
   folder = "inbox/{shop}"
   if not delivery.is_shop_name(shop) or @site.top.stat(folder)?.kind != :folder {
     return @complain("{folder} is ignored: it isn't a shop's folder")
@@ -317,9 +355,16 @@ fn Intake.take_uploads(edit self, shop: Str) {
 }
 
 fn Intake.take_upload(edit self, shop: Str, name: Str) {
+  proved require not @behind.has(shop)
+
   // Its number is higher than any before it, and is saved before the file is given it.
   claim before Intake.review_taken(_, _, upload) {
     upload.shop == shop and upload.number > (old self).ledger_of(shop).last_number
+  }
+
+  // It's also higher than that of any file that the shop had at the start.
+  claim before Delivery.file_name(upload, _) {
+    if (old @numbers_at_start).get(shop) is some(highest) { upload.number > highest }
   }
 
   claim before Delivery.file_name(upload, _) {
@@ -524,6 +569,8 @@ fn Intake.dragged_into(edit self, below: [Text]) -> List<(Waiting, Answers)> {
 }
 
 fn Intake.accept_file(edit self, folder: Str, name: Str, upload: Delivery, given: Answers) {
+  proved require not @behind.has(upload.shop)
+
   claim before Ledger.post(_, number, posted, by_person) {
     if by_person { Ledger.recall(_, number, posted.format) called }
   }
@@ -595,6 +642,8 @@ fn Intake.is_accepted(self, upload: Delivery) -> Bool {
 }
 
 fn Intake.post(edit self, take shop: Ledger, upload: Delivery, found: Reading, by_person: Bool) {
+  proved require shop.last_number >= @ledger_of(upload.shop).last_number
+
   shop.post(upload.number, found, by_person)
   @is_table_stale = true
   @save(upload.shop, shop)
