@@ -139,9 +139,10 @@ pub fn about_unit(file: Sheet, plan: Plan, found: Reading, shop: Ledger) -> Text
   usual = try typical(shop).usual
 
   // No day is usual in both units, so most files needn't be read again.
-  unit = plan.unit.other()
   proof usual_in_one_unit(file, plan, found, usual)
   if found.days.all((_, fils) => is_near(fils, usual)) { return none }
+
+  unit = plan.unit.other()
   rival = reading.convert(file, Plan { ..plan, unit }) catch _ { return none }
   for day, fils in rival.days {
     if is_near(fils, usual) and shop.days.get(day)?.fils != found.days.get(day) {

@@ -148,15 +148,13 @@ pub proof fn units_scale(
       and (in_dirhams.days.get(day) else 0) == 100 * (in_fils.days.get(day) else 0)
   }
 
-  prove has_reading(file, large) by { unfold in_dirhams.is_of(file, large) }
+  // Some order and mark read the file in both units, and each row then differs a hundredfold.
+  prove has_reading(file, large)
   prove every order: Order, mark: Mark {
     if can_read(file, large, order, mark) {
       are_sums(in_dirhams.days, file.rows, large, order, mark)
         and are_sums(in_fils.days, file.rows, small, order, mark)
     }
-  } by {
-    unfold in_dirhams.is_of(file, large)
-    unfold in_fils.is_of(file, small)
   }
 
   prove every order: Order, mark: Mark, day: Date {
