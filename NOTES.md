@@ -5,6 +5,9 @@
    state/ knows deliveries by number, so here only one of them counts, and the other is taken for a
    second copy. README.md says how to find them and put them right by hand. A new number could be
    given unasked, but the old file would then overwrite any day that has been resent since.
+2. **Should a day that's usual in fils be held if another of its file's days can't be fils?** Here
+   that's no reason to hold it, since a register writes a whole file in one unit. So after a day of
+   22,000 has been accepted, a file with both 1000.50 and 100000 goes in by itself, as dirhams.
 
 ## Rules that must always hold
 1. A held file changes neither a profile nor the table until someone accepts it, or accepts another
