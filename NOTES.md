@@ -1,21 +1,22 @@
 # Notes
 
 ## Open questions about the spec
-1. **What should become of two files that an earlier release gave one number, after a restore?**
-   state/ knows deliveries by number, so here only one of them counts, and the other is taken for a
-   second copy. README.md says how to find them and put them right by hand. A new number could be
-   given unasked, but the old file would then overwrite any day that has been resent since.
-2. **Should a day that's usual in fils be held if another of its file's days can't be fils?** Here
-   that's no reason to hold it, since a register writes a whole file in one unit. So after a day of
-   22,000 has been accepted, a file with both 1000.50 and 100000 goes in by itself, as dirhams.
+1. **What if a shop with a late end of day cuts its files at midnight?** With `day-ends-6`, the
+   00:40 sale in Tuesday's file is then a resend of Monday, and replaces Monday's figure. Here it's
+   only held if that figure is unusual. Such a shop should keep `day-ends-0`.
+2. **Should a shop be asked again when a till column comes back?** Here `no-tills` carries over like
+   any choice, even if it was only given for one file that had no such column. The next file with
+   tills is held for its layout, but plain accept/ then reads it as the whole day.
+3. **Should a Time column outrank a date whose time is always 00:00?** Here the date's cell comes
+   first, as the ticket says. So with a late end of day, all such sales count for the day before.
 
 ## Rules that must always hold
 1. A held file changes neither a profile nor the table until someone accepts it, or accepts another
    of that shop's files after which it fits.
 2. A date that can be read in two ways is never guessed. The shop's order has to be established.
 3. Every amount becomes exactly its value in fils. Nothing is rounded, and no row is dropped.
-4. A resent day replaces the earlier figures. It's never added to them, and an earlier delivery
-   never overwrites a later one.
+4. A resent day replaces the earlier figures, or with tills, those of the tills that it has. It's
+   never added to what it replaces, and an earlier delivery never overwrites a later one.
 5. A file whose separator, columns, date style or size of amounts has changed is held, with a note
    that says why.
 6. No upload is lost, overwritten or counted twice, even if the power fails.
@@ -25,10 +26,13 @@
 9. A correction never lets an earlier delivery overwrite a later one that still stands, and never
    loses a file.
 10. A day that would be usual in the other unit never goes in by itself, unless it repeats the
-    table's figure.
+    table's figure. With tills, that holds for each till's day.
 11. No new delivery gets the number of a file that its shop already has.
 12. After a restore, each delivery that was in archive/ has either gone in or is held, even if the
     power fails partway.
+13. Each till counts once in its day, with its latest standing figure, whatever the order of uploads,
+    acceptances and corrections, and even if the power fails.
+14. Moving the end of the day never changes what a file's sales add up to.
 
 ## Other rules
 The table
@@ -36,6 +40,7 @@ The table
   currency is converted.
 - "Earlier" means that it arrived first. An old held file that's accepted late doesn't overwrite a
   day that the shop has sent again since.
+- A till's figure that a whole day has replaced stays replaced when another till replaces that.
 
 Reading a file
 - Cells are separated by commas, semicolons, tabs or bars, with at most 16,384 in a row. Text is
@@ -48,6 +53,8 @@ Reading a file
 - A quoted cell may have several lines. But if they have a whole row's separators, date and amount,
   its quotes are taken for stray ones, and the file is unacceptable.
 - Years run from 2000 to 2099. A timestamp with an offset counts for the day that it is in Dubai.
+- A time is written 9:05, 09:05:30 or 09:05:30.250, or with an hour from 1 to 12 and AM or PM. A
+  Time column, in any case, may also have 9 PM. It's only read for a date whose cell has no time.
 - Any real calendar date is a plausible reading. So 06/01/2027 has two even on 7 January, when one
   of them is in the future.
 - All of a file's dates are in one order and style, so one such as 13/01/2027 settles the others.
@@ -68,7 +75,12 @@ What's held, besides a first file and a change of separator, header, date style 
   were accepted last. It passes if it repeats the table's figure, or is within 5 times of an
   exceptional day among those 28 that a person accepted.
 - Whatever the exceptions, a day that would be within 5 times of that median in the other unit, if
-  the whole file can be read in that unit. It passes if it repeats the table's figure.
+  the whole file can be read in that unit. It passes if it repeats the table's figure. A register
+  writes a whole file in one unit, so one with both 1000.50 and 100000 isn't held for this.
+- With tills, those two rules go by each till's own rows of tills.csv. Without, they go by sales.csv,
+  where a day of several tills is an accepted exception only if a person accepted them all.
+- Until tills are chosen, a file with a till's column. Spaces and punctuation in its name don't
+  matter, so TILL_ID and Till No. are such columns. Till Sales and Till Number aren't.
 
 Accepting
 - The profile takes the format of the file that was accepted last. A shop has one format at a time.
@@ -76,6 +88,12 @@ Accepting
   files are then judged once, against the last one's format.
 - The shop's date and amount columns carry over by name, or by place if there's no header. While a
   file still has them, another is only read if its folder is chosen.
+- The till's column can't be the date's or the amount's.
+- A new till has no usual day, so it takes the shop's unit for the same column without a question.
+- A file lacks the times if none of its sales has one. If only some lack a time or a till, its note
+  doesn't offer to change the shop's choice, though `day-ends-0` or `no-tills` would still work.
+- If a held file changes the tills or the end of the day, the old way is the profile's, and a file of
+  that layout has the same separator and header. One file is named, even if both have changed.
 - A column of bare whole numbers isn't offered as the amount if its name is that of a count or a
   code, such as Qty or Receipt No.
 - The date order carries over only if the date column has the same name and style, and raises no
@@ -94,7 +112,8 @@ Correcting
   that reading. It's named even if its days have been resent, and its figures still count toward a
   usual day.
 - A file in a later layout has the mistaken reading if it has the very choice that was corrected,
-  for a column of the same name.
+  for a column of the same name. The end of the day goes with the date column. `no-tills` goes with
+  the column that the correction names.
 - Accepting a file again, even with the same reading, makes it one that a person accepted. Like any
   acceptance, it sets the profile, and the shop's held files are judged again.
 - Mistaken figures that a person accepted are left out while the shop's files are judged again,
@@ -105,6 +124,8 @@ Catching up after a restore
 - A shop that can't catch up, as when its archive can't be read, is logged and tried again in each
   pass. Its uploads and acceptances wait, and the other shops go on.
 - If the backup was made partway through an acceptance or a correction, that's finished first.
+- If an earlier release gave two files one number, only one counts, and the other is taken for a
+  second copy. Neither gets a new number, since it would then overwrite any day that was resent.
 - An archived file that still has a note in held/ counts as one that doesn't fit. So dragging a held
   file into archive/ doesn't accept it, and it goes back at the next start.
 
