@@ -230,7 +230,7 @@ fn read_amounts(file: Sheet, plan: Plan, given: Answers, shop: Ledger) -> Readin
     }
 
     if try_convert(file, as_before) is some(found)
-        and doubts.about_amounts(found.days, shop) is none
+        and doubts.about_amounts(found.figures, shop) is none
         and (given.unit is not none or doubts.about_unit(file, as_before, found, shop) is none)
         and not money.seems_to_group(file.column(plan.amount_column), as_before.mark) {
       return found
@@ -268,7 +268,7 @@ fn evident_unit(file: Sheet, column: Size) -> Unit? {
 // The units differ by a factor of 100, so the other is nearer to a usual day beyond a factor of 10.
 fn suits_other_unit(found: Reading, shop: Ledger) -> Bool {
   usual = doubts.typical(shop).usual else return false
-  level = doubts.median_sales(found.days.values()) else return false
+  level = doubts.median_sales(found.figures.values()) else return false
   match found.format.plan.unit {
     :dirhams => level >= usual * 10
     :fils => level * 10 <= usual

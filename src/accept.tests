@@ -10,7 +10,7 @@ fn accepted(text: Str, path: Str = "", shop: Ledger = Ledger.new()) -> Text {
     }
   }
 
-  found.days.map((day, fils) => "{day}={fils}").join(" ")
+  found.figures.map((day, fils) => "{day}={fils}").join(" ")
 }
 
 const any_order = "day-first or month-first or year-first"

@@ -54,7 +54,7 @@ spec fn is_read_with(found: Reading, file: Sheet, plan: Plan, shop: Ledger) -> B
     or (plan.mark is none
       and earlier_plan(file, plan.amount_column, shop) is some(earlier)
       and found.is_of(file, Plan { ..plan, mark: earlier.mark })
-      and doubts.about_amounts(found.days, shop) is none
+      and doubts.about_amounts(found.figures, shop) is none
       and not money.seems_to_group(file.column(plan.amount_column), earlier.mark))
 }
 
@@ -65,7 +65,7 @@ spec fn has_plain_unit(found: Reading, file: Sheet, shop: Ledger) -> Bool {
   used = found.format.plan
   if earlier_plan(file, used.amount_column, shop) is some(earlier) {
     used.unit == earlier.unit
-      and (doubts.about_amounts(found.days, shop) is none or is_in_scale(found, shop))
+      and (doubts.about_amounts(found.figures, shop) is none or is_in_scale(found, shop))
   } else {
     shows_unit(file, used.amount_column, used.unit) and is_in_scale(found, shop)
   }
@@ -84,6 +84,6 @@ spec fn shows_unit(file: Sheet, column: Size, unit: Unit) -> Bool {
 // By ratio, the file's middle day is nearer to a usual one than it would be in the other unit.
 spec fn is_in_scale(found: Reading, shop: Ledger) -> Bool {
   usual = doubts.typical(shop).usual else return true
-  middle = doubts.median_sales(found.days.values()) else return true
+  middle = doubts.median_sales(found.figures.values()) else return true
   if found.format.plan.unit is :dirhams { middle < 10 * usual } else { usual < 10 * middle }
 }

@@ -6,6 +6,7 @@ import ./ledger { Ledger }
 import ./money { Fils }
 import ./reading { Plan, Reading }
 import ./sheet { Sheet }
+import ./slots { Slot }
 
 const remembered_days = 28
 
@@ -19,11 +20,11 @@ pub data Typical { usual: Fils?, exceptions: List<Fils> }
 pub fn typical(shop: Ledger) -> Typical {
   // Both come from the shop's own table, and no exception was let in without a person.
   claim if result.usual is some(usual) {
-    usual > 0 and any _, figure in shop.days { figure.fils == usual }
+    usual > 0 and any _, figure in shop.latest { figure.fils == usual }
   }
 
   claim every fils in result.exceptions {
-    any _, figure in shop.days { figure.fils == fils and figure.is_confirmed }
+    any _, figure in shop.latest { figure.fils == fils and figure.is_confirmed }
   }
 
   recent = shop.recent_figures(remembered_days)
@@ -86,29 +87,29 @@ pub proof fn wrong_unit_is_noticed(known: Typical, fils: Fils, inflated: Fils) {
   claim not (known.allows(fils) and known.allows(inflated))
 }
 
-pub fn about_amounts(days: Map<Date, Fils>, shop: Ledger) -> Text? {
-  claim (result is none) == every day, fils in days {
-    shop.days.get(day)?.fils == fils or typical(shop).allows(fils)
+pub fn about_amounts(figures: Map<Slot, Fils>, shop: Ledger) -> Text? {
+  claim (result is none) == every slot, fils in figures {
+    shop.latest.get(slot)?.fils == fils or typical(shop).allows(fils)
   }
 
   // So no day passes that's unlike every figure that the shop has.
   claim if result is none {
-    every _, fils in days {
-      any _, figure in shop.days { is_like(fils, figure.fils) }
+    every _, fils in figures {
+      any _, figure in shop.latest { is_like(fils, figure.fils) }
     }
   }
 
   known = typical(shop)
-  var example: (Date, Fils)? = none
-  for day, fils in days {
-    if shop.days.get(day)?.fils != fils and not known.allows(fils) {
-      example = (day, fils)
+  var example: (Slot, Fils)? = none
+  for slot, fils in figures {
+    if shop.latest.get(slot)?.fils != fils and not known.allows(fils) {
+      example = (slot, fils)
       break
     }
   }
 
-  (day, fils) = try example
-  total = "The total for {day} is {money.show(fils)}"
+  (slot, fils) = try example
+  total = "The total for {slot.day} is {money.show(fils)}"
   usual = known.usual else return "{total}, and this shop has no usual day to compare it with."
   hint = if fils >= usual * 20 {
     " The register may have switched from dirhams to fils."
@@ -127,8 +128,8 @@ pub fn about_unit(file: Sheet, plan: Plan, found: Reading, shop: Ledger) -> Text
   proved require found.is_of(file, plan)
 
   claim if reading.convert(file, Plan { ..plan, unit: plan.unit.other() }) returns rival {
-    (result is none) == every day, fils in rival.days {
-      shop.days.get(day)?.fils == found.days.get(day) or not is_usual(fils, shop)
+    (result is none) == every slot, fils in rival.figures {
+      shop.latest.get(slot)?.fils == found.figures.get(slot) or not is_usual(fils, shop)
     }
   }
 
@@ -140,13 +141,13 @@ pub fn about_unit(file: Sheet, plan: Plan, found: Reading, shop: Ledger) -> Text
 
   // No day is usual in both units, so most files needn't be read again.
   proof usual_in_one_unit(file, plan, found, usual)
-  if found.days.all((_, fils) => is_near(fils, usual)) { return none }
+  if found.figures.all((_, fils) => is_near(fils, usual)) { return none }
 
   unit = plan.unit.other()
   rival = reading.convert(file, Plan { ..plan, unit }) catch _ { return none }
-  for day, fils in rival.days {
-    if is_near(fils, usual) and shop.days.get(day)?.fils != found.days.get(day) {
-      return "Read in {unit.name}, the total for {day} is {money.show(fils)}, which is usual. "
+  for slot, fils in rival.figures {
+    if is_near(fils, usual) and shop.latest.get(slot)?.fils != found.figures.get(slot) {
+      return "Read in {unit.name}, the total for {slot.day} is {money.show(fils)}, which is usual. "
         + "The unit may have changed."
     }
   }
@@ -159,8 +160,8 @@ proof fn usual_in_one_unit(file: Sheet, plan: Plan, found: Reading, usual: Int) 
 
   claim every rival: Reading {
     if rival.is_of(file, Plan { ..plan, unit: plan.unit.other() }) {
-      every day, fils in rival.days {
-        found.days.get(day) is some(own) and not (is_like(fils, usual) and is_like(own, usual))
+      every slot, fils in rival.figures {
+        found.figures.get(slot) is some(own) and not (is_like(fils, usual) and is_like(own, usual))
       }
     }
   } by {
@@ -202,7 +203,7 @@ pub fn about_dates(cells: [Text], days: [Date], shop: Ledger, arrived: Date) -> 
   }
 
   latest = days.max() else panic("a sheet has rows")
-  known = shop.days.keys()
+  known = shop.days()
   for order in Order.all {
     rivals = dates.read_all(cells, order) else continue
     rival = rivals.max() else panic("a sheet has rows")
@@ -250,7 +251,7 @@ fn span(days: [Date]) -> Int {
 // These are NOTES.md's rules for a file's days.
 spec fn are_believable(days: [Date], cells: [Text], shop: Ledger, arrived: Date) -> Bool {
   latest = days.max() else return false
-  known = shop.days.keys()
+  known = shop.days()
   has_rival = any order in Order.all {
     dates.read_all(cells, order) is some(rivals)
       and rivals.max() is some(rival)

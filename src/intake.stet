@@ -4,7 +4,6 @@ import file_details
 import io
 import system
 import tasks
-import time { Date }
 import unix
 import ./accept { Question }
 import ./answers { Answers }
@@ -18,6 +17,7 @@ import ./settling { Readiness, Signs }
 import ./sheet { Sheet, Unreadable }
 import ./site { Site }
 import ./sales_table
+import ./slots { Slot }
 
 pub type Intake {
   site: Site,
@@ -58,8 +58,8 @@ spec fn last_number_of(ledgers: Map<Text, Ledger>, shop: Text) -> Int {
 }
 
 spec fn have_same_figures(ledgers: Map<Text, Ledger>, others: Map<Text, Ledger>) -> Bool {
-  every shop: Text, day: Date {
-    ledgers.get(shop)?.days.get(day) == others.get(shop)?.days.get(day)
+  every shop: Text, slot: Slot {
+    ledgers.get(shop)?.latest.get(slot) == others.get(shop)?.latest.get(slot)
   }
 }
 
@@ -177,14 +177,14 @@ fn Intake.ledger_of(self, shop: Str) -> Ledger {
   claim if @ledgers.get(shop) is some(known) {
     identical(result, known)
   } else {
-    result.format is none and result.days.is_empty() and result.last_number == 0
+    result.format is none and result.latest.is_empty() and result.last_number == 0
   }
 
   @ledgers.get(shop) else Ledger.new()
 }
 
 fn Intake.save(edit self, shop: Str, take changed: Ledger) {
-  proved require @is_table_stale or identical(changed.days, @ledger_of(shop).days)
+  proved require @is_table_stale or identical(changed.latest, @ledger_of(shop).latest)
   proved require changed.last_number >= @ledger_of(shop).last_number
 
   claim before Site.save_ledger(_, name, saved) { name == shop and identical(saved, changed) }
@@ -603,12 +603,12 @@ fn Intake.accept_file(edit self, folder: Str, name: Str, upload: Delivery, given
     return @send_back(folder, name, upload, why, file)
   }
 
-  earlier_days = @ledgers[upload.shop].days.keys()
+  earlier_days = Set.of(@ledgers[upload.shop].days())
   @post_accepted(upload, file, found)
   Log.line("accepted {name}")
   @archive(folder, name, upload)
   @judge_recalled(upload.shop)
-  for day in earlier_days.filter(day => not @ledgers[upload.shop].days.has(day)) {
+  for day in earlier_days.difference(Set.of(@ledgers[upload.shop].days())) {
     Log.line("withdrew {day}, for which {upload.shop} now has no figure")
   }
 }

@@ -40,8 +40,8 @@ pub fn judge(file: Sheet, shop: Ledger, arrived: Date) -> Verdict {
   // No day goes in by itself that's in the future, or over five times off every figure of the
   // shop's.
   claim if result is :fits(found) {
-    every day, fils in found.days {
-      day <= arrived and any _, figure in shop.days { doubts.is_like(fils, figure.fils) }
+    every slot, fils in found.figures {
+      slot.day <= arrived and any _, figure in shop.latest { doubts.is_like(fils, figure.fils) }
     }
   }
 
@@ -52,16 +52,16 @@ pub fn judge(file: Sheet, shop: Ledger, arrived: Date) -> Verdict {
         and unit != known.plan.unit
         and doubts.typical(shop).usual is some(usual) {
       if reading.convert(file, reading.Plan { ..known.plan, unit }) returns rival {
-        every day, fils in rival.days {
-          not doubts.is_like(fils, usual) or shop.days.get(day)?.fils == found.days.get(day)
+        every slot, fils in rival.figures {
+          not doubts.is_like(fils, usual) or shop.latest.get(slot)?.fils == found.figures.get(slot)
         }
       }
     }
   }
 
   // Nor does one from long before all that the shop has sent.
-  claim if result is :fits(found) and shop.days.keys().min() is some(first) {
-    every day in found.days.keys() { time.days_between(day, first) <= 366 }
+  claim if result is :fits(found) and shop.days().min() is some(first) {
+    every day in found.days() { time.days_between(day, first) <= 366 }
   }
 
   claim if result is :doubtful(reasons) { reasons.size > 0 }
@@ -94,11 +94,9 @@ pub fn judge(file: Sheet, shop: Ledger, arrived: Date) -> Verdict {
   }
 
   cells = file.column(known.plan.date_column)
-  if doubts.about_dates(cells, found.days.keys(), shop, arrived) is some(doubt) {
-    reasons.push(doubt)
-  }
+  if doubts.about_dates(cells, found.days(), shop, arrived) is some(doubt) { reasons.push(doubt) }
 
-  if doubts.about_amounts(found.days, shop) is some(doubt) { reasons.push(doubt) }
+  if doubts.about_amounts(found.figures, shop) is some(doubt) { reasons.push(doubt) }
   if doubts.about_unit(file, known.plan, found, shop) is some(doubt) { reasons.push(doubt) }
   if reasons.is_empty() { :fits(found) } else { :doubtful(reasons) }
 }
@@ -113,9 +111,8 @@ spec fn raises_no_doubt(
   found.format.date_style == known.date_style
     and (file.ends_with_line_break or not known.ends_with_line_break)
     and not money.seems_to_group(file.column(known.plan.amount_column), known.plan.mark)
-    and doubts.about_dates(file.column(known.plan.date_column), found.days.keys(), shop, arrived)
-      is none
-    and doubts.about_amounts(found.days, shop) is none
+    and doubts.about_dates(file.column(known.plan.date_column), found.days(), shop, arrived) is none
+    and doubts.about_amounts(found.figures, shop) is none
     and doubts.about_unit(file, known.plan, found, shop) is none
 }
 

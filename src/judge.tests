@@ -5,7 +5,7 @@ import ./reading { Plan }
 
 fn verdict(text: Str, shop: Ledger = bakery(), arrived: Str = "2027-06-03") -> Text {
   match judge(sheet.parse(text), shop, date(arrived)) {
-    :fits(found) => found.days.map((day, fils) => "{day}={fils}").join(" ")
+    :fits(found) => found.figures.map((day, fils) => "{day}={fils}").join(" ")
     :doubtful(reasons) => reasons.join(" ")
   }
 }
@@ -56,7 +56,7 @@ test "whole amounts go in as themselves or are held, whichever mark groups their
   cells = amounts.map(dirhams => dirhams.with_commas().replace(",", "{Char(used.grouping)}"))
   file = sheet.parse("Date;Sales\n" + cells.map(cell => "02/06/2027;{cell}\n").join(""))
   match judge(file, shop, date("2027-06-03")) {
-    :fits(found) => expect found.days.values() == [total * 100]
+    :fits(found) => expect found.figures.values() == [total * 100]
     :doubtful(_) => {
       expect used != usual
 
@@ -107,7 +107,7 @@ test "several days in a row go in as themselves or are held, in whichever order 
       rows = days.map(day => "{written(day, used, has_short_year)},900\n").join("")
       arrived = last.plus_days(late) else panic("that's a date")
       match judge(sheet.parse("Date,Sales\n{rows}"), shop, arrived) {
-        :fits(found) => expect found.days.keys() == days
+        :fits(found) => expect found.days() == days
         :doubtful(_) => expect used != usual or late > 14
       }
     }

@@ -1,4 +1,4 @@
-// All that's kept about one shop: how it writes its files, and its figure for each day.
+// All that's kept about one shop: how it writes its files, and its figures for each day.
 import json { Json }
 import time { Date }
 import ./history { History }
@@ -6,6 +6,7 @@ import ./money { Fils }
 import ./reading { Format, Reading }
 import ./runs { Run }
 import ./sheet { Sheet }
+import ./slots { Slot }
 
 pub data Figure {
   fils: Fils,
@@ -17,7 +18,7 @@ pub data Figure {
 pub type Ledger {
   pub readonly last_number: Int = 0,  // Deliveries are numbered from 1, in order of arrival.
   pub readonly format: Format? = none,
-  pub readonly days: Map<Date, Figure> = Map(),
+  pub readonly latest: Map<Slot, Figure> = Map(),
   pub readonly accepted: Set<Int> = Set(),
   // A person has accepted a file, and the other held files haven't all been judged again yet.
   pub readonly must_reopen: Bool = false,
@@ -31,16 +32,16 @@ pub type Ledger {
   pub readonly forerunners: Set<Int> = Set(),
   postings: Int = 0,
   history: History = History.new(),
-  // A day goes back to one of these if its figure is withdrawn.
-  replaced: Map<Date, List<Run>> = Map(),
+  // A slot goes back to one of these if its figure is withdrawn.
+  replaced: Map<Slot, List<Run>> = Map(),
 }
-  // The table has the latest delivery that stands for each day.
-  claim every day, earlier in @replaced {
-    @days.get(day) is some(now) and every run in earlier { run.last.delivery <= now.delivery }
+  // Each slot has the latest delivery that stands for it.
+  claim every slot, earlier in @replaced {
+    @latest.get(slot) is some(now) and every run in earlier { run.last.delivery <= now.delivery }
   }
 
   // Only an accepted delivery has figures.
-  claim every _, figure in @days { @accepted.has(figure.delivery) }
+  claim every _, figure in @latest { @accepted.has(figure.delivery) }
   claim every _, earlier in @replaced {
     every run in earlier {
       every number in run.first..=run.last.delivery { @accepted.has(number) }
@@ -49,7 +50,7 @@ pub type Ledger {
 
   // Only these two change a figure or the profile.
   claim every pub method except [post, recall] {
-    identical(@days, old @days)
+    identical(@latest, old @latest)
       and identical(@replaced, old @replaced)
       and identical(@format, old @format)
   }
@@ -57,9 +58,15 @@ pub type Ledger {
   // No number is ever given out again.
   claim every pub method { @last_number >= old @last_number }
 
-pub Ledger is Json { is_saved = true }
+pub Ledger is Json {
+  is_saved = true
+  latest as "days"
+}
 
 pub fn Ledger.new() -> Ledger { Ledger {} }
+
+// The days that have figures. One is listed again for each of its tills.
+pub fn Ledger.days(self) -> List<Date> { @latest.keys().map(slot => slot.day) }
 
 pub fn Ledger.issue_number(edit self) -> Int {
   claim result > old @last_number and identical(self, Ledger { ..old self, last_number: result })
@@ -106,9 +113,9 @@ pub fn Ledger.recover_reading(edit self, number: Int, file: Sheet) {
   format = @history.first_format() else return
   if file.names != format.names { return }
   found = reading.convert(file, format.plan) catch _ { return }
-  all = @days.map((day, figure) => (day, figure)) + @replaced_figures()
+  all = @latest.map((slot, figure) => (slot, figure)) + @replaced_figures()
   own = all.filter(((_, figure)) => figure.delivery == number)
-  if not own.is_empty() and own.all(((day, figure)) => found.days.get(day) == figure.fils) {
+  if not own.is_empty() and own.all(((slot, figure)) => found.figures.get(slot) == figure.fils) {
     @history.backdate(number)
   }
 }
@@ -116,10 +123,10 @@ pub fn Ledger.recover_reading(edit self, number: Int, file: Sheet) {
 // Prepares for a person to accept this delivery. If that corrects its reading, those that followed
 // the mistake in by themselves are withdrawn.
 pub fn Ledger.recall(edit self, number: Int, corrected: Format) {
-  // None of their figures stays, even for a day to go back to. Every other figure does.
-  claim every day: Date, figure: Figure {
-    @stands(day, figure)
-      == ((old self).stands(day, figure)
+  // None of their figures stays, even for a slot to go back to. Every other figure does.
+  claim every slot: Slot, figure: Figure {
+    @stands(slot, figure)
+      == ((old self).stands(slot, figure)
         and not (old self).is_misled(figure.delivery, number, corrected))
   }
 
@@ -170,9 +177,9 @@ spec fn Ledger.is_named_in(self, named: Set<Int>, number: Int, corrected: Format
 // Returns the ledger that files are judged against.
 pub fn Ledger.without_suspects(self) -> Ledger {
   claim identical(result.format, @format)
-  claim every _, figure in result.days { not @suspects.has(figure.delivery) }
-  claim every day, figure in @days {
-    @suspects.has(figure.delivery) or result.days.get(day) == figure
+  claim every _, figure in result.latest { not @suspects.has(figure.delivery) }
+  claim every slot, figure in @latest {
+    @suspects.has(figure.delivery) or result.latest.get(slot) == figure
   }
 
   var trusted = copy self
@@ -182,29 +189,31 @@ pub fn Ledger.without_suspects(self) -> Ledger {
 
 // Enters an accepted delivery. Posting one again replaces its earlier reading.
 pub fn Ledger.post(edit self, number: Int, accepted: Reading, by_person: Bool) {
-  // Each of its days gets exactly its figure, unless a later delivery has already given that day.
-  claim every day, fils in accepted.days {
-    if not is_superseded(old @days, day, number) { has_figure(@days, day, fils, number) }
+  // Each of its slots gets exactly its figure, unless a later delivery has already filled it.
+  claim every slot, fils in accepted.figures {
+    if not is_superseded(old @latest, slot, number) { has_figure(@latest, slot, fils, number) }
   }
 
-  // Even then its figure stands, for the day to go back to.
-  claim every day, fils in accepted.days { @has_standing(day, fils, number) }
+  // Even then its figure stands, for the slot to go back to.
+  claim every slot, fils in accepted.figures { @has_standing(slot, fils, number) }
 
-  // Another delivery's figure is lost only to a later delivery of that same day.
-  claim every day, was in old @days {
-    if was.delivery > number or (was.delivery < number and not accepted.days.has(day)) {
-      @days.get(day) == was
+  // Another delivery's figure is lost only to a later delivery of that same slot.
+  claim every slot, was in old @latest {
+    if was.delivery > number or (was.delivery < number and not accepted.figures.has(slot)) {
+      @latest.get(slot) == was
     }
   }
 
   // One that's replaced still stands too. And none appears from nowhere.
-  claim every day: Date, figure: Figure {
-    if figure.delivery != number { @stands(day, figure) == (old self).stands(day, figure) }
+  claim every slot: Slot, figure: Figure {
+    if figure.delivery != number { @stands(slot, figure) == (old self).stands(slot, figure) }
   }
 
   // Nothing stays from an earlier reading of this delivery.
-  claim every day: Date, figure: Figure {
-    if figure.delivery == number and @stands(day, figure) { accepted.days.get(day) == figure.fils }
+  claim every slot: Slot, figure: Figure {
+    if figure.delivery == number and @stands(slot, figure) {
+      accepted.figures.get(slot) == figure.fils
+    }
   }
 
   // It's counted, and sets the profile. Only a person's acceptance has the held files reopened.
@@ -233,34 +242,36 @@ pub fn Ledger.post(edit self, number: Int, accepted: Reading, by_person: Bool) {
   @accepted.add(number)
   @postings += 1
   spec start = self
-  for day, fils in accepted.days {
-    invariant every any_day: Date, figure: Figure {
+  for slot, fils in accepted.figures {
+    invariant every any_slot: Slot, figure: Figure {
       if figure.delivery != number {
-        @stands(any_day, figure) == start.stands(any_day, figure)
+        @stands(any_slot, figure) == start.stands(any_slot, figure)
       } else {
-        if @stands(any_day, figure) {
-          accepted.days.get(any_day) == figure.fils and not _rest.has(any_day)
+        if @stands(any_slot, figure) {
+          accepted.figures.get(any_slot) == figure.fils and not _rest.has(any_slot)
         }
       }
     }
 
-    invariant every any_day, was in start.days {
-      if was.delivery > number or not accepted.days.has(any_day) { @days.get(any_day) == was }
+    invariant every any_slot, was in start.latest {
+      if was.delivery > number or not accepted.figures.has(any_slot) {
+        @latest.get(any_slot) == was
+      }
     }
 
-    invariant every done, total in accepted.days {
+    invariant every done, total in accepted.figures {
       _rest.has(done)
-        or is_superseded(start.days, done, number)
-        or has_figure(@days, done, total, number)
+        or is_superseded(start.latest, done, number)
+        or has_figure(@latest, done, total, number)
     }
 
-    invariant every done, total in accepted.days {
+    invariant every done, total in accepted.figures {
       _rest.has(done) or @has_standing(done, total, number)
     }
 
     is_confirmed =
-      by_person or (@days.get(day) is some(was) and was.is_confirmed and was.fils == fils)
-    @enter(day, Figure { fils, delivery: number, posting: @postings, is_confirmed })
+      by_person or (@latest.get(slot) is some(was) and was.is_confirmed and was.fils == fils)
+    @enter(slot, Figure { fils, delivery: number, posting: @postings, is_confirmed })
   }
 
   @format = accepted.format
@@ -273,18 +284,18 @@ pub fn Ledger.post(edit self, number: Int, accepted: Reading, by_person: Bool) {
 
 // This is `earlier`, after a delivery has gone in by itself.
 pub spec fn Ledger.has_converted(self, earlier: Ledger, number: Int, found: Reading) -> Bool {
-  @has_entered(number, found) and every day: Date, figure: Figure {
-    figure.delivery == number or @stands(day, figure) == earlier.stands(day, figure)
+  @has_entered(number, found) and every slot: Slot, figure: Figure {
+    figure.delivery == number or @stands(slot, figure) == earlier.stands(slot, figure)
   }
 }
 
 // This is `earlier`, after a person has accepted a delivery. No other delivery gains a figure, or
 // loses one without being listed to be judged again.
 pub spec fn Ledger.has_accepted(self, earlier: Ledger, number: Int, found: Reading) -> Bool {
-  keeps_others = every day: Date, figure: Figure {
+  keeps_others = every slot: Slot, figure: Figure {
     figure.delivery == number
-      or @stands(day, figure) == earlier.stands(day, figure)
-      or (earlier.stands(day, figure) and @recalled.has(figure.delivery))
+      or @stands(slot, figure) == earlier.stands(slot, figure)
+      or (earlier.stands(slot, figure) and @recalled.has(figure.delivery))
   }
 
   @has_entered(number, found)
@@ -296,9 +307,9 @@ pub spec fn Ledger.has_accepted(self, earlier: Ledger, number: Int, found: Readi
 // Just the deliveries that followed a mistake in this one are withdrawn, and wait to be judged. If
 // older ones have it too, one of them is listed.
 spec fn Ledger.has_recalled(self, earlier: Ledger, number: Int, corrected: Format) -> Bool {
-  are_withdrawn = every day: Date, figure: Figure {
-    if figure.delivery != number and earlier.stands(day, figure) {
-      @stands(day, figure) != earlier.is_misled(figure.delivery, number, corrected)
+  are_withdrawn = every slot: Slot, figure: Figure {
+    if figure.delivery != number and earlier.stands(slot, figure) {
+      @stands(slot, figure) != earlier.is_misled(figure.delivery, number, corrected)
     }
   }
 
@@ -311,9 +322,11 @@ spec fn Ledger.has_recalled(self, earlier: Ledger, number: Int, corrected: Forma
 
 // The delivery stands for just the figures that were found in it, and has set the profile.
 spec fn Ledger.has_entered(self, number: Int, found: Reading) -> Bool {
-  has_all = every day, fils in found.days { @has_standing(day, fils, number) }
-  has_no_more = every day: Date, figure: Figure {
-    if figure.delivery == number and @stands(day, figure) { found.days.get(day) == figure.fils }
+  has_all = every slot, fils in found.figures { @has_standing(slot, fils, number) }
+  has_no_more = every slot: Slot, figure: Figure {
+    if figure.delivery == number and @stands(slot, figure) {
+      found.figures.get(slot) == figure.fils
+    }
   }
 
   has_all and has_no_more and @accepted.has(number) and @format == found.format
@@ -324,89 +337,91 @@ spec fn Ledger.knows_reading(self, number: Int) -> Bool {
   @history.has(number) or not @accepted.has(number)
 }
 
-// The figure is in the table, or would be but for a later delivery.
-spec fn Ledger.stands(self, day: Date, figure: Figure) -> Bool {
-  @days.get(day) == figure or (@replaced.get(day) is some(earlier) and runs.has(earlier, figure))
+// The figure is its slot's latest, or would be but for a later delivery.
+spec fn Ledger.stands(self, slot: Slot, figure: Figure) -> Bool {
+  @latest.get(slot) == figure
+    or (@replaced.get(slot) is some(earlier) and runs.has(earlier, figure))
 }
 
-// This amount stands for the day, from the delivery that was posted last.
-spec fn Ledger.has_standing(self, day: Date, fils: Fils, delivery: Int) -> Bool {
-  @stands(day, Figure { fils, delivery, posting: @postings, is_confirmed: true })
-    or @stands(day, Figure { fils, delivery, posting: @postings, is_confirmed: false })
+// This amount stands for the slot, from the delivery that was posted last.
+spec fn Ledger.has_standing(self, slot: Slot, fils: Fils, delivery: Int) -> Bool {
+  @stands(slot, Figure { fils, delivery, posting: @postings, is_confirmed: true })
+    or @stands(slot, Figure { fils, delivery, posting: @postings, is_confirmed: false })
 }
 
-spec fn is_superseded(figures: Map<Date, Figure>, day: Date, number: Int) -> Bool {
-  figures.get(day) is some(figure) and figure.delivery > number
+spec fn is_superseded(figures: Map<Slot, Figure>, slot: Slot, number: Int) -> Bool {
+  figures.get(slot) is some(figure) and figure.delivery > number
 }
 
-spec fn has_figure(figures: Map<Date, Figure>, day: Date, fils: Fils, number: Int) -> Bool {
-  figures.get(day) is some(figure) and figure.fils == fils and figure.delivery == number
+spec fn has_figure(figures: Map<Slot, Figure>, slot: Slot, fils: Fils, number: Int) -> Bool {
+  figures.get(slot) is some(figure) and figure.fils == fils and figure.delivery == number
 }
 
-// Of this figure and the one that the day has, the later delivery's goes in the table.
-fn Ledger.enter(edit self, day: Date, figure: Figure) {
+// Of this figure and the one that the slot has, the later delivery's is kept as the latest.
+fn Ledger.enter(edit self, slot: Slot, figure: Figure) {
   proved require @accepted.has(figure.delivery)
 
-  claim every any_day: Date, other: Figure {
-    @stands(any_day, other)
-      == ((any_day == day and other == figure) or (old self).stands(any_day, other))
+  claim every any_slot: Slot, other: Figure {
+    @stands(any_slot, other)
+      == ((any_slot == slot and other == figure) or (old self).stands(any_slot, other))
   }
 
-  claim every any_day, was in old @days {
-    if any_day != day or was.delivery >= figure.delivery { @days.get(any_day) == was }
+  claim every any_slot, was in old @latest {
+    if any_slot != slot or was.delivery >= figure.delivery { @latest.get(any_slot) == was }
   }
 
-  match @days.get(day) {
-    none => @days[day] = figure
+  match @latest.get(slot) {
+    none => @latest[slot] = figure
     some(was) if was.delivery >= figure.delivery =>
-      runs.add(edit @replaced.get_or_insert(day, []), figure)
+      runs.add(edit @replaced.get_or_insert(slot, []), figure)
     some(was) => {
-      runs.add(edit @replaced.get_or_insert(day, []), was)
-      @days[day] = figure
+      runs.add(edit @replaced.get_or_insert(slot, []), was)
+      @latest[slot] = figure
     }
   }
 }
 
-// Takes these deliveries out. Each of their days goes back to the latest one that still stands.
+// Takes these deliveries out. Each of their slots goes back to the latest one that still stands.
 fn Ledger.withdraw(edit self, numbers: Set<Int>) {
-  claim every day: Date, figure: Figure {
-    @stands(day, figure) == ((old self).stands(day, figure) and not numbers.has(figure.delivery))
+  claim every slot: Slot, figure: Figure {
+    @stands(slot, figure) == ((old self).stands(slot, figure) and not numbers.has(figure.delivery))
   }
 
-  claim every day, was in old @days { numbers.has(was.delivery) or @days.get(day) == was }
+  claim every slot, was in old @latest { numbers.has(was.delivery) or @latest.get(slot) == was }
   claim every number: Int {
     @accepted.has(number) == ((old @accepted).has(number) and not numbers.has(number))
   }
 
   kept = @replaced_figures().filter(((_, figure)) => not numbers.has(figure.delivery))
   @replaced = Map()
-  @days.retain((_, figure) => not numbers.has(figure.delivery))
+  @latest.retain((_, figure) => not numbers.has(figure.delivery))
   @accepted.retain(number => not numbers.has(number))
   @put_back(kept)
 }
 
-fn Ledger.put_back(edit self, figures: [(Date, Figure)]) {
+fn Ledger.put_back(edit self, figures: [(Slot, Figure)]) {
   proved require every (_, figure) in figures { @accepted.has(figure.delivery) }
-  proved require every (day, figure) in figures {
-    if @days.get(day) is some(now) { figure.delivery <= now.delivery }
+  proved require every (slot, figure) in figures {
+    if @latest.get(slot) is some(now) { figure.delivery <= now.delivery }
   }
 
-  claim every day: Date, figure: Figure {
-    @stands(day, figure) == (figures.has((day, figure)) or (old self).stands(day, figure))
+  claim every slot: Slot, figure: Figure {
+    @stands(slot, figure) == (figures.has((slot, figure)) or (old self).stands(slot, figure))
   }
 
-  claim every day, was in old @days { @days.get(day) == was }
+  claim every slot, was in old @latest { @latest.get(slot) == was }
 
-  for (day, figure) in figures { @enter(day, figure) }
+  for (slot, figure) in figures { @enter(slot, figure) }
 }
 
-fn Ledger.replaced_figures(self) -> List<(Date, Figure)> {
-  claim every day: Date, figure: Figure {
-    result.has((day, figure)) == (@replaced.get(day) is some(earlier) and runs.has(earlier, figure))
+fn Ledger.replaced_figures(self) -> List<(Slot, Figure)> {
+  claim every slot: Slot, figure: Figure {
+    result.has((slot, figure))
+      == (@replaced.get(slot) is some(earlier) and runs.has(earlier, figure))
   }
 
-  claim every (day, figure) in result {
-    @days.get(day) is some(now)
+  claim every (slot, figure) in result {
+    @latest.get(slot) is some(now)
       and figure.delivery <= now.delivery
       and @accepted.has(figure.delivery)
   }
@@ -417,11 +432,11 @@ fn Ledger.replaced_figures(self) -> List<(Date, Figure)> {
 
 // Returns the figures that were accepted last, oldest first.
 pub fn Ledger.recent_figures(self, count: Size) -> List<Figure> {
-  claim result.size == min(count, @days.size)
+  claim result.size == min(count, @latest.size)
   claim every figure in result {
-    any _, recorded in @days { recorded == figure }
+    any _, recorded in @latest { recorded == figure }
   }
 
-  entries = @days.entry_list().sorted_by(entry => (entry.value.posting, entry.key))
+  entries = @latest.entry_list().sorted_by(entry => (entry.value.posting, entry.key.day))
   entries.last_items(count).map(entry => entry.value)
 }

@@ -12,15 +12,15 @@ fn reading_of(totals: [(Day, Fils)]) -> Reading {
       ends_with_line_break: true,
       plan,
     },
-    days: Map.of(
+    figures: Map.of(
       totals,
-      ((day, fils)) => (Date.of(2027, 1, day) else panic("that's a date"), fils),
+      ((day, fils)) => (slots.whole(Date.of(2027, 1, day) else panic("that's a date")), fils),
     ),
   }
 }
 
 fn Ledger.shown(self) -> Text {
-  @days.map((day, figure) => "{day.day}={figure.fils}").sorted().join(" ")
+  @latest.map((slot, figure) => "{slot.day.day}={figure.fils}").sorted().join(" ")
 }
 
 test "a resent day replaces the earlier figure, and leaves the other days" {
@@ -88,12 +88,12 @@ test "each day always has the figure of the latest delivery that stands for it" 
       ledger.post(standing.size, found, by_person: false)
     }
 
-    var expected = Map<Date, (Fils, Int)>()
+    var expected = Map<Slot, (Fils, Int)>()
     for at, each_reading in standing {
-      for day, fils in each_reading.days { expected[day] = (fils, at + 1) }
+      for slot, fils in each_reading.figures { expected[slot] = (fils, at + 1) }
     }
 
-    expect Map.of_pairs(ledger.days.map((day, figure) => (day, (figure.fils, figure.delivery))))
+    expect Map.of_pairs(ledger.latest.map((slot, figure) => (slot, (figure.fils, figure.delivery))))
       == expected
     ledger = json.decode_saved<Ledger>(json.encode(ledger))
   }
@@ -115,4 +115,16 @@ test "a figure isn't confirmed by being repeated" {
   }
 
   expect not ledger.recent_figures(1)[0].is_confirmed
+}
+
+// Delivery 2 has replaced delivery 1's day.
+test "a record from before there were tills is read, and saved again just as it was" {
+  saved = `{"last_number":0,"days":{"2027-01-01":{"fils":200,"delivery":2,"posting":2,`
+    + `"is_confirmed":false}},"accepted":[1,2],"must_reopen":false,"recalled":[],"suspects":[],`
+    + `"forerunners":[],"postings":2,"history":{"batches":[]},"replaced":{"2027-01-01":[`
+    + `{"first":1,"last":{"fils":100,"delivery":1,"posting":1,"is_confirmed":true}}]}}`
+  var ledger = json.decode_saved<Ledger>(saved)
+  expect json.encode(ledger) == saved and ledger.shown() == "1=200"
+  ledger.post(2, reading_of([(2, 200)]), by_person: true)
+  expect ledger.shown() == "1=100 2=200"
 }

@@ -7,6 +7,7 @@ import ./ledger { Ledger }
 import ./reading { Reading }
 import ./sheet { Sheet, Unreadable, quote }
 import ./money
+import ./slots
 
 // A file with many columns has too many readings to try or to list.
 const max_trials = 24
@@ -82,16 +83,16 @@ fn preview(found: Reading, upload: Delivery, shop: Ledger) -> Text {
   plan = found.format.plan
   var text = "  Dates are in {column_label(found.format.names, plan.date_column)}, "
   text.add("and {plan.unit.name} in {column_label(found.format.names, plan.amount_column)}.\n")
-  days = found.days.keys().sorted()
+  days = found.days().sorted()
   for day in days.first_items(days_shown) {
-    effect = match shop.days.get(day) {
+    effect = match shop.latest.get(slots.whole(day)) {
       some(was) if was.delivery > upload.number =>
         ", not used, since delivery {was.delivery} is later"
       some(was) => ", in place of {money.show(was.fils)}"
       none => ""
     }
 
-    text.add("  {day}  {money.show(found.days[day])}{effect}\n")
+    text.add("  {day}  {money.show(found.figures[slots.whole(day)])}{effect}\n")
   }
 
   if days.size > days_shown {

@@ -6,6 +6,7 @@ import ./currency
 import ./dates { Order }
 import ./money { Fils, Mark, Unit }
 import ./sheet { Row, Separator, Sheet, Unreadable, quote }
+import ./slots { Slot }
 
 // An order or a mark of none isn't established, and has to be plain from the file itself.
 pub data Plan { date_column: Size, amount_column: Size, order: Order?, mark: Mark?, unit: Unit }
@@ -19,7 +20,10 @@ pub data Format {
   plan: Plan,
 } where plan.date_column < names.size and plan.amount_column < names.size
 
-pub data Reading { format: Format, days: Map<Date, Fils> }
+pub data Reading { format: Format, figures: Map<Slot, Fils> }
+
+// A day is listed again for each of its tills.
+pub fn Reading.days(self) -> List<Date> { @figures.keys().map(slot => slot.day) }
 
 // The file has more than one reading.
 pub table Ambiguity | why: Str {
@@ -35,14 +39,14 @@ pub fn convert(file: Sheet, plan: Plan) -> Reading {
     every meant: Order {
       if (plan.order is none or plan.order == meant)
           and dates.read_all(file.column(plan.date_column), meant) is some(days) {
-        every day, _ in result.days { days.has(day) }
+        every slot, _ in result.figures { days.has(slot.day) }
       }
     }
   }
 
-  // The days are the sums of the file's own cells, in any order and with any mark that the plan
+  // The figures are the sums of the file's own cells, in any order and with any mark that the plan
   // allows and that can read them all. There is such a way to read them.
-  claim if succeeds { result.is_of(file, plan) and result.days.size > 0 }
+  claim if succeeds { result.is_of(file, plan) and result.figures.size > 0 }
 
   // A total below the sales is their sum. If the rows are all totals, none is the sum of the
   // others.
@@ -66,9 +70,9 @@ pub fn convert(file: Sheet, plan: Plan) -> Reading {
   (sales, learned) = read_sales(file, plan)
   if file.footer is some(footer) { check_total(footer, sales, learned) }
   if file.has_only_totals() { check_separate_totals(file.rows, sales) }
-  days = total_by_day(sales) else fail Unreadable { why: "A day's total is too large." }
-  prove days.has(sales[0].day)
-  proof sums_agree(days, sales, file.rows, plan)
+  figures = total_by_slot(sales) else fail Unreadable { why: "A day's total is too large." }
+  prove figures.has(sales[0].slot)
+  proof sums_agree(figures, sales, file.rows, plan)
   proof totals_agree(sales, file.rows, plan)
   Reading {
     format: Format {
@@ -78,7 +82,7 @@ pub fn convert(file: Sheet, plan: Plan) -> Reading {
       ends_with_line_break: file.ends_with_line_break,
       plan: learned,
     },
-    days,
+    figures,
   }
 }
 
@@ -95,7 +99,7 @@ fn read_sales(file: Sheet, plan: Plan) -> (List<Sale>, Plan) {
     every meant: Order {
       if (plan.order is none or plan.order == meant)
           and dates.read_all(file.column(plan.date_column), meant) is some(days) {
-        every sale in result.0 { days.has(sale.day) }
+        every sale in result.0 { days.has(sale.slot.day) }
       }
     }
   }
@@ -106,12 +110,13 @@ fn read_sales(file: Sheet, plan: Plan) -> (List<Sale>, Plan) {
   var sales = List<Sale>()
   for index, row in file.rows {
     invariant sales.size == index and every at, sale in sales {
-      sale.day == dated.days[at] and priced.numbers[at].to_fils(plan.unit) == sale.fils
+      sale.slot == slots.whole(dated.days[at])
+        and priced.numbers[at].to_fils(plan.unit) == sale.fils
     }
 
     fils = priced.numbers[index].to_fils(plan.unit)
       else fail bad_cell(row, plan.amount_column, "isn't a whole number of fils, or is too large")
-    sales.push(Sale { day: dated.days[index], fils })
+    sales.push(Sale { slot: slots.whole(dated.days[index]), fils })
   }
 
   (sales, Plan { ..plan, order: dated.order, mark: priced.mark })
@@ -206,20 +211,20 @@ fn check_separate_totals(rows: [Row], sales: [Sale]) {
   for at, sale in sales {
     invariant every day: Date {
       (sums.get(day) else 0)
-          == sales[..at].sum(other => if other.day == day { other.fils } else { 0 })
-        and (counts.get(day) else 0) == sales[..at].count(other => other.day == day)
+          == sales[..at].sum(other => if other.slot.day == day { other.fils } else { 0 })
+        and (counts.get(day) else 0) == sales[..at].count(other => other.slot.day == day)
     }
 
-    sums.get_or_insert(sale.day, 0) += sale.fils
-    counts.get_or_insert(sale.day, 0) += 1
+    sums.get_or_insert(sale.slot.day, 0) += sale.fils
+    counts.get_or_insert(sale.slot.day, 0) += 1
   }
 
   whole = sales.sum(sale => i128(sale.fils))
   for index, sale in reverse sales {
     invariant every later in sales[index..] { not sums_others(later, sales) }
 
-    if sale.fils == 0 or counts[sale.day] == 1 { continue }
-    if sums[sale.day] == 2 * sale.fils or whole == 2 * sale.fils {
+    if sale.fils == 0 or counts[sale.slot.day] == 1 { continue }
+    if sums[sale.slot.day] == 2 * sale.fils or whole == 2 * sale.fils {
       fail Unreadable {
         why: "Line {rows[index].line} equals the other totals together, and would count twice.",
       }
@@ -227,25 +232,26 @@ fn check_separate_totals(rows: [Row], sales: [Sale]) {
   }
 }
 
-data Sale { day: Date, fils: Fils }
+data Sale { slot: Slot, fils: Fils }
 
 // Returns none if a total leaves the range of Fils.
-fn total_by_day(sales: [Sale]) -> Map<Date, Fils>? {
+fn total_by_slot(sales: [Sale]) -> Map<Slot, Fils>? {
   claim if result is some(totals) { are_totals_of(totals, sales) }
 
-  var totals = Map<Date, Fils>()
+  var totals = Map<Slot, Fils>()
   for index, sale in sales {
     invariant are_totals_of(totals, sales[..index])
 
-    totals[sale.day] = try Fils.of((totals.get(sale.day) else 0) + sale.fils)
+    totals[sale.slot] = try Fils.of((totals.get(sale.slot) else 0) + sale.fils)
   }
 
   totals
 }
 
-spec fn are_totals_of(totals: Map<Date, Fils>, sales: [Sale]) -> Bool {
-  every day: Date {
-    totals.has(day) == sales.any(sale => sale.day == day)
-      and (totals.get(day) else 0) == sales.sum(sale => if sale.day == day { sale.fils } else { 0 })
+spec fn are_totals_of(totals: Map<Slot, Fils>, sales: [Sale]) -> Bool {
+  every slot: Slot {
+    totals.has(slot) == sales.any(sale => sale.slot == slot)
+      and (totals.get(slot) else 0)
+        == sales.sum(sale => if sale.slot == slot { sale.fils } else { 0 })
   }
 }

@@ -8,7 +8,7 @@ fn shown(text: Str, plan: Plan = unaided) -> Text {
     }
   }
 
-  reading.days.map((day, fils) => "{day}={fils}").join(" ")
+  reading.figures.map((day, fils) => "{day}={fils}").join(" ")
 }
 
 test "rows add up by day, with refunds" {
@@ -119,17 +119,18 @@ test "a written file converts to the totals that it was made from" (
   is_day_first: Bool,
 ) {
   between = Char(separator.sign)
-  var text = "Date{between}Amount\n", expected = Map<Date, Fils>()
+  var text = "Date{between}Amount\n", expected = Map<Slot, Fils>()
   for (day, fils) in [first] + rest {
     date = if is_day_first { "{day}/2/2027" } else { "2/{day}/2027" }
     pointed = money.show(fils)
     amount = if mark is :point { pointed } else { pointed.replace(",", " ").replace(".", ",") }
     text.add("{date}{between}\"{amount}\"\n")
-    expected.get_or_insert(Date.of(2027, 2, day) else panic("that's a date"), 0) += fils
+    slot = slots.whole(Date.of(2027, 2, day) else panic("that's a date"))
+    expected.get_or_insert(slot, 0) += fils
   }
 
   order: Order = if is_day_first { :day_first } else { :month_first }
-  expect convert(sheet.parse(text), Plan { ..unaided, order }).days == expected
+  expect convert(sheet.parse(text), Plan { ..unaided, order }).figures == expected
 }
 
 // These are the words of README.md's rule.
@@ -260,5 +261,5 @@ test "whatever quotes its items have, a file is refused or counts every line" (
 
   header = ["A", "B", "C"].join("{Char(separator.sign)}")
   found = convert(sheet.parse("{header}\n{text}"), plan) catch Unreadable(_) { return }
-  expect found.days.values() == [100 * (1 + rest.size)]
+  expect found.figures.values() == [100 * (1 + rest.size)]
 }

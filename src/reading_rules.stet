@@ -5,6 +5,10 @@ spec fn day_in(row: Row, plan: Plan, order: Order) -> Date? {
   dates.parse(try row.cells.get(plan.date_column), order)
 }
 
+spec fn slot_in(row: Row, plan: Plan, order: Order) -> Slot? {
+  Slot { day: try day_in(row, plan, order), till: none }
+}
+
 spec fn number_in(row: Row, plan: Plan, mark: Mark) -> money.Number? {
   money.parse(row.cells.get(plan.amount_column) else "", mark)
 }
@@ -34,17 +38,31 @@ pub spec fn Reading.is_of(self, file: Sheet, plan: Plan) -> Bool {
   has_reading(file, plan)
     and is_learned(@format.plan, plan, file)
     and every order: Order, mark: Mark {
-      if can_read(file, plan, order, mark) { are_sums(@days, file.rows, plan, order, mark) }
+      if can_read(file, plan, order, mark) { are_sums(@figures, file.rows, plan, order, mark) }
     }
 }
 
-// Every row is a whole number of fils, and is counted once, for its own day.
-spec fn are_sums(days: Map<Date, Fils>, rows: [Row], plan: Plan, order: Order, mark: Mark) -> Bool {
+// Every row is a whole number of fils, and is counted once, in its own slot.
+spec fn are_sums(
+  figures: Map<Slot, Fils>,
+  rows: [Row],
+  plan: Plan,
+  order: Order,
+  mark: Mark,
+) -> Bool {
   are_whole = every row in rows { fils_in(row, plan, mark) is not none }
-  are_whole and every day: Date {
-    days.has(day) == rows.any(row => day_in(row, plan, order) == day)
-      and (days.get(day) else 0) == sum_on(day, rows, plan, order, mark)
+  are_whole and every slot: Slot {
+    figures.has(slot) == rows.any(row => slot_in(row, plan, order) == slot)
+      and (figures.get(slot) else 0) == sum_in(slot, rows, plan, order, mark)
   }
+}
+
+spec fn sum_in(slot: Slot, rows: [Row], plan: Plan, order: Order, mark: Mark) -> Int {
+  rows.sum(row => if slot_in(row, plan, order) == slot {
+    fils_in(row, plan, mark) else 0
+  } else {
+    0
+  })
 }
 
 spec fn sum_on(day: Date, rows: [Row], plan: Plan, order: Order, mark: Mark) -> Int {
@@ -82,10 +100,11 @@ spec fn are_separate(rows: [Row], plan: Plan, order: Order, mark: Mark) -> Bool 
 }
 
 spec fn sums_others(sale: Sale, sales: [Sale]) -> Bool {
-  rest_of_day = sales.sum(other => if other.day == sale.day { other.fils } else { 0 }) - sale.fils
+  rest_of_day =
+    sales.sum(other => if other.slot.day == sale.slot.day { other.fils } else { 0 }) - sale.fils
   rest_of_file = sales.sum(other => other.fils) - sale.fils
   sale.fils != 0
-    and sales.count(other => other.day == sale.day) != 1
+    and sales.count(other => other.slot.day == sale.slot.day) != 1
     and (sale.fils == rest_of_day or sale.fils == rest_of_file)
 }
 
@@ -120,15 +139,15 @@ spec fn is_learned(learned: Plan, plan: Plan, file: Sheet) -> Bool {
 
 spec fn are_sales_of(sales: [Sale], rows: [Row], plan: Plan, order: Order, mark: Mark) -> Bool {
   sales.size == rows.size and every at, row in rows {
-    day_in(row, plan, order) == sales[at].day and fils_in(row, plan, mark) == sales[at].fils
+    slot_in(row, plan, order) == sales[at].slot and fils_in(row, plan, mark) == sales[at].fils
   }
 }
 
-proof fn sums_agree(days: Map<Date, Fils>, sales: [Sale], rows: [Row], plan: Plan) {
-  require are_totals_of(days, sales)
+proof fn sums_agree(figures: Map<Slot, Fils>, sales: [Sale], rows: [Row], plan: Plan) {
+  require are_totals_of(figures, sales)
 
   claim every order: Order, mark: Mark {
-    if are_sales_of(sales, rows, plan, order, mark) { are_sums(days, rows, plan, order, mark) }
+    if are_sales_of(sales, rows, plan, order, mark) { are_sums(figures, rows, plan, order, mark) }
   }
 }
 
@@ -143,40 +162,41 @@ pub proof fn units_scale(
   require large.unit is :dirhams, small == Plan { ..large, unit: :fils }
   require in_dirhams.is_of(file, large), in_fils.is_of(file, small)
 
-  claim every day: Date {
-    in_dirhams.days.has(day) == in_fils.days.has(day)
-      and (in_dirhams.days.get(day) else 0) == 100 * (in_fils.days.get(day) else 0)
+  claim every slot: Slot {
+    in_dirhams.figures.has(slot) == in_fils.figures.has(slot)
+      and (in_dirhams.figures.get(slot) else 0) == 100 * (in_fils.figures.get(slot) else 0)
   }
 
   // Some order and mark read the file in both units, and each row then differs a hundredfold.
   prove has_reading(file, large)
   prove every order: Order, mark: Mark {
     if can_read(file, large, order, mark) {
-      are_sums(in_dirhams.days, file.rows, large, order, mark)
-        and are_sums(in_fils.days, file.rows, small, order, mark)
+      are_sums(in_dirhams.figures, file.rows, large, order, mark)
+        and are_sums(in_fils.figures, file.rows, small, order, mark)
     }
   }
 
-  prove every order: Order, mark: Mark, day: Date {
+  prove every order: Order, mark: Mark, slot: Slot {
     if can_read(file, large, order, mark) {
-      sum_on(day, file.rows, large, order, mark) == 100 * sum_on(day, file.rows, small, order, mark)
+      sum_in(slot, file.rows, large, order, mark)
+        == 100 * sum_in(slot, file.rows, small, order, mark)
     }
   } by {
-    sums_scale(day, file.rows, large, small, order, mark)
+    sums_scale(slot, file.rows, large, small, order, mark)
   }
 }
 
-proof fn sums_scale(day: Date, rows: [Row], large: Plan, small: Plan, order: Order, mark: Mark) {
+proof fn sums_scale(slot: Slot, rows: [Row], large: Plan, small: Plan, order: Order, mark: Mark) {
   require large.unit is :dirhams, small == Plan { ..large, unit: :fils }
   require every row in rows {
     fils_in(row, large, mark) is not none and fils_in(row, small, mark) is not none
   }
 
-  claim sum_on(day, rows, large, order, mark) == 100 * sum_on(day, rows, small, order, mark)
+  claim sum_in(slot, rows, large, order, mark) == 100 * sum_in(slot, rows, small, order, mark)
 
   if rows.last() is some(last) {
     prove (fils_in(last, large, mark) else 0) == 100 * (fils_in(last, small, mark) else 0)
-    sums_scale(day, rows[..rows.size - 1], large, small, order, mark)
+    sums_scale(slot, rows[..rows.size - 1], large, small, order, mark)
   }
 }
 
@@ -196,12 +216,12 @@ proof fn totals_agree(sales: [Sale], rows: [Row], plan: Plan) {
     prove sum_of(rows, plan, mark) == sales.sum(sale => sale.fils)
     prove every day: Date {
       sum_on(day, rows, plan, order, mark)
-        == sales.sum(other => if other.day == day { other.fils } else { 0 })
+        == sales.sum(other => if other.slot.day == day { other.fils } else { 0 })
     }
 
     prove every day: Date {
       rows.count(other => day_in(other, plan, order) == day)
-        == sales.count(other => other.day == day)
+        == sales.count(other => other.slot.day == day)
     }
   }
 }

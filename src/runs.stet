@@ -1,5 +1,5 @@
-// The figures of one day that later deliveries have replaced. Month-to-date files repeat each day's
-// figure many times, so those that follow one another are kept as one run.
+// The figures of one slot that later deliveries have replaced. Month-to-date files repeat each
+// day's figure many times, so those that follow one another are kept as one run.
 import ./ledger { Figure }
 
 // The deliveries from `first` to that of `last` each gave this figure, and were posted in turn.

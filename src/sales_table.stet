@@ -1,14 +1,14 @@
 // The common table, which has a row for each shop and day.
 import csv
-import time { Date }
 import ./ledger { Figure, Ledger }
+import ./slots { Slot }
 
 pub fn write(ledgers: Map<Text, Ledger>) -> Text {
   // After the header, each row is a figure that's recorded for its shop and day.
   claim before csv.Writer.write_row(_, cells) {
     if csv.Writer.write_row called {
       any shop, ledger in ledgers {
-        any day, figure in ledger.days { shows(cells, shop, day, figure) }
+        any day, figure in ledger.latest { shows(cells, shop, day, figure) }
       }
     } else {
       cells == ["shop", "date", "amount_fils", "delivery"]
@@ -17,7 +17,7 @@ pub fn write(ledgers: Map<Text, Ledger>) -> Text {
 
   // Every figure has its row, and there are no more rows than figures.
   claim every shop, ledger in ledgers {
-    every day, figure in ledger.days { is_written(shop, day, figure) }
+    every day, figure in ledger.latest { is_written(shop, day, figure) }
   }
 
   claim if succeeds {
@@ -30,16 +30,16 @@ pub fn write(ledgers: Map<Text, Ledger>) -> Text {
   for at, shop in shops {
     invariant csv.Writer.write_row.calls.size == 1 + count_figures(ledgers, shops[..at])
     invariant every done in shops[..at] {
-      every day, figure in ledgers[done].days { is_written(done, day, figure) }
+      every day, figure in ledgers[done].latest { is_written(done, day, figure) }
     }
 
-    write_shop(edit out, shop, ledgers[shop].days)
+    write_shop(edit out, shop, ledgers[shop].latest)
   }
 
   out.take_text()
 }
 
-fn write_shop(edit out: csv.Writer, shop: Text, days: Map<Date, Figure>) {
+fn write_shop(edit out: csv.Writer, shop: Text, days: Map<Slot, Figure>) {
   claim before csv.Writer.write_row(_, cells) {
     any day, figure in days { shows(cells, shop, day, figure) }
   }
@@ -47,12 +47,12 @@ fn write_shop(edit out: csv.Writer, shop: Text, days: Map<Date, Figure>) {
   claim every day, figure in days { is_written(shop, day, figure) }
   claim csv.Writer.write_row.calls.size == days.size
 
-  for entry in days.entry_list().sorted_by(entry => entry.key) {
+  for entry in days.entry_list().sorted_by(entry => entry.key.day) {
     out.write_row([shop, "{entry.key}", "{entry.value.fils}", "{entry.value.delivery}"])
   }
 }
 
-spec fn shows(cells: [Text], shop: Text, day: Date, figure: Figure) -> Bool {
+spec fn shows(cells: [Text], shop: Text, day: Slot, figure: Figure) -> Bool {
   cells.size == 4
     and cells[0] == shop
     and cells[1] == "{day}"
@@ -60,10 +60,10 @@ spec fn shows(cells: [Text], shop: Text, day: Date, figure: Figure) -> Bool {
     and cells[3] == "{figure.delivery}"
 }
 
-spec fn is_written(shop: Text, day: Date, figure: Figure) -> Bool {
+spec fn is_written(shop: Text, day: Slot, figure: Figure) -> Bool {
   any csv.Writer.write_row(_, cells) returned _ { shows(cells, shop, day, figure) }
 }
 
 spec fn count_figures(ledgers: Map<Text, Ledger>, shops: [Text]) -> Int {
-  shops.sum(shop => ledgers.get(shop)?.days.size else 0)
+  shops.sum(shop => ledgers.get(shop)?.latest.size else 0)
 }

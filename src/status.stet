@@ -24,7 +24,7 @@ fn describe(shop: Ledger) -> Text {
   plan = format.plan
   order = plan.order?.label else "in an order that isn't established"
   usual = doubts.typical(shop).usual.map(fils => money.show(fils)) else "unknown"
-  last_day = shop.days.keys().max().map(day => "{day}") else "none"
+  last_day = shop.days().max().map(day => "{day}") else "none"
   lines: List<Text> = [
     "Files have {judge.describe_columns(format.names)}, separated by {format.separator.label}.",
     "Dates are in {column_label(format.names, plan.date_column)}, {format.date_style}, {order}.",
