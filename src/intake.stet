@@ -18,6 +18,7 @@ import ./sheet { Sheet, Unreadable }
 import ./site { Site }
 import ./sales_table
 import ./slots { Slot }
+import ./tills_table
 
 pub type Intake {
   site: Site,
@@ -26,7 +27,7 @@ pub type Intake {
   // state/ may have been restored from a backup. Nothing else is done for these shops until their
   // records have caught up with their files, whose highest numbers these are.
   behind: Map<Text, Int>,
-  is_table_stale: Bool = true,  // An earlier run may have stopped before it wrote the table.
+  are_tables_stale: Bool = true,  // An earlier run may have stopped before it wrote them.
   // A complaint is logged once for as long as it lasts, and not in every pass.
   complaints: Set<Text> = Set(),
   earlier_complaints: Set<Text> = Set(),
@@ -35,11 +36,11 @@ pub type Intake {
   finished: Set<Text> = Set(),  // The paths of files that were seen to be closed or renamed.
   put_back: Set<Text> = Set(),  // The watcher renamed these itself, which doesn't finish them.
   pass_began: MonotonicTime,
-  published: ProofOnly<Map<Text, Ledger>> = proof_only(Map()),  // sales.csv was written from these.
+  published: ProofOnly<Map<Text, Ledger>> = proof_only(Map()),  // The tables show these.
   numbers_at_start: ProofOnly<Map<Text, Int>>,  // The highest that each shop's files had.
 }
-  // No figure changes without the table being due to be written again.
-  claim @is_table_stale or have_same_figures(@published, @ledgers)
+  // No figure changes without the tables being due to be written again.
+  claim @are_tables_stale or have_same_figures(@published, @ledgers)
 
   // A shop is behind until its record has passed the numbers of all its files.
   claim every shop, number in @numbers_at_start {
@@ -83,7 +84,7 @@ pub fn Intake.run_pass(edit self) {
   claim never uses Site.save_ledger except [Intake.save]
   claim never uses Intake.accept_file except [Intake.take_acceptances]
 
-  // It tries to bring the table up to date, unless an earlier pass's failure is still in the way.
+  // It tries to bring the tables up to date, unless an earlier pass's failure is still in the way.
   claim Intake.publish called or Site.sync_folders failed _
 
   @earlier_complaints = replace(edit @complaints, Set())
@@ -141,23 +142,34 @@ fn Intake.readiness(edit self, path: Str) -> Readiness? {
 
 fn Intake.publish(edit self) {
   claim before sales_table.write(ledgers) { identical(ledgers, old @ledgers) }
+  claim before tills_table.write(ledgers) { identical(ledgers, old @ledgers) }
   claim before io.Folder.save(_, path, contents) {
-    path == "sales.csv" and last sales_table.write returned text and contents == text.bytes
+    (path == "sales.csv" and last sales_table.write returned sales and contents == sales.bytes)
+      or (path == "tills.csv" and last tills_table.write returned tills and contents == tills.bytes)
   }
 
   claim if succeeds {
-    not @is_table_stale and (io.Folder.save returned _ or not old @is_table_stale)
+    not @are_tables_stale
+      and (not old @are_tables_stale
+        or (io.Folder.save(_, "sales.csv") returned _
+          and io.Folder.save(_, "tills.csv") returned _))
   }
 
-  // Whatever has become of the table, it's there afterwards.
+  // Whatever has become of the tables, they're there afterwards.
   claim if succeeds {
-    io.Folder.save returned _ or io.Folder.exists(_, "sales.csv") returned true
+    (io.Folder.save(_, "sales.csv") returned _ or io.Folder.exists(_, "sales.csv") returned true)
+      and (io.Folder.save(_, "tills.csv") returned _
+        or io.Folder.exists(_, "tills.csv") returned true)
   }
 
-  if not @is_table_stale and @site.top.exists("sales.csv") { return }
+  if not @are_tables_stale and @site.top.exists("sales.csv") and @site.top.exists("tills.csv") {
+    return
+  }
+
   @site.top.save("sales.csv", sales_table.write(@ledgers))
+  @site.top.save("tills.csv", tills_table.write(@ledgers))
   @published = proof_only(@ledgers)
-  @is_table_stale = false
+  @are_tables_stale = false
 }
 
 fn Intake.complain(edit self, message: LogLine) {
@@ -184,7 +196,7 @@ fn Intake.ledger_of(self, shop: Str) -> Ledger {
 }
 
 fn Intake.save(edit self, shop: Str, take changed: Ledger) {
-  proved require @is_table_stale or identical(changed.latest, @ledger_of(shop).latest)
+  proved require @are_tables_stale or identical(changed.latest, @ledger_of(shop).latest)
   proved require changed.last_number >= @ledger_of(shop).last_number
 
   claim before Site.save_ledger(_, name, saved) { name == shop and identical(saved, changed) }
@@ -645,7 +657,7 @@ fn Intake.post(edit self, take shop: Ledger, upload: Delivery, found: Reading, b
   proved require shop.last_number >= @ledger_of(upload.shop).last_number
 
   shop.post(upload.number, found, by_person)
-  @is_table_stale = true
+  @are_tables_stale = true
   @save(upload.shop, shop)
 }
 

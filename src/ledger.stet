@@ -1,4 +1,6 @@
 // All that's kept about one shop: how it writes its files, and its figures for each day.
+part tally
+
 import json { Json }
 import time { Date }
 import ./history { History }
@@ -18,7 +20,7 @@ pub data Figure {
 pub type Ledger {
   pub readonly last_number: Int = 0,  // Deliveries are numbered from 1, in order of arrival.
   pub readonly format: Format? = none,
-  pub readonly latest: Map<Slot, Figure> = Map(),
+  pub readonly latest: Map<Slot, Figure> = Map(),  // tally.stet says which of these count.
   pub readonly accepted: Set<Int> = Set(),
   // A person has accepted a file, and the other held files haven't all been judged again yet.
   pub readonly must_reopen: Bool = false,

@@ -128,3 +128,69 @@ test "a record from before there were tills is read, and saved again just as it 
   ledger.post(2, reading_of([(2, 200)]), by_person: true)
   expect ledger.shown() == "1=100 2=200"
 }
+
+type Lane = a | b
+
+// A delivery has either whole days or tills.
+type Sent = whole(List<(Day, Amount)>) | by_till(List<(Day, Lane, Amount)>)
+
+fn Sent.reading(self) -> Reading {
+  match self {
+    :whole(totals) => reading_of(totals.map(((day, amount)) => (day, Fils(amount))))
+    :by_till(totals) => Reading {
+      ..reading_of([]),
+      figures: Map.of(totals, ((day, lane, amount)) => (at_till(day, lane.name), Fils(amount))),
+    }
+  }
+}
+
+fn at_till(day: Day, till: Str) -> Slot {
+  Slot { day: Date.of(2027, 1, day) else panic("that's a date"), till: copy till }
+}
+
+// The ticket's rules, for deliveries that go in as they arrive. Each row has fils and a delivery.
+fn replay(deliveries: Map<Int, Sent>) -> Map<Slot, (Int, Int)> {
+  var rows = Map<Slot, (Int, Int)>()
+  for number in deliveries.keys().sorted() {
+    for slot, fils in deliveries[number].reading().figures {
+      rows.retain(
+        (other, _) => other.day != slot.day or (other.till is not none and slot.till is not none)
+      )
+      rows[slot] = (fils, number)
+    }
+  }
+
+  rows
+}
+
+test "each till counts once with its latest figure, in whatever order deliveries go in or are reread" (
+  steps: List<(u8, Sent)>,
+) {
+  var ledger = Ledger.new(), standing = Map<Int, Sent>()
+  for (pick, sent) in steps {
+    number = 1 + Int(pick) % 6
+    standing[number] = sent
+    ledger.post(number, sent.reading(), by_person: true)
+    ledger = json.decode_saved<Ledger>(json.encode(ledger))
+
+    var rows = replay(standing), days = Map<Date, (i128, Int)>()
+    for slot, (fils, delivery) in rows {
+      (sum, highest) = days.get(slot.day) else (0, 0)
+      days[slot.day] = (sum + fils, max(highest, delivery))
+    }
+
+    rows.retain((slot, _) => slot.till is not none)
+    expect Map.of_pairs(
+      ledger.till_figures().map((slot, row) => (slot, (Int(row.fils), row.delivery)))
+    ) == rows
+    expect Map.of_pairs(ledger.totals().map((day, row) => (day, (row.fils, row.delivery)))) == days
+  }
+}
+
+test "a day's tills add up exactly, however large and many they are" {
+  figures =
+    Map.of(List.filled_by(10_000, at => at), at => (at_till(1, "{at}"), Fils(money.max_fils)))
+  var ledger = Ledger.new()
+  ledger.post(1, Reading { ..reading_of([]), figures }, by_person: true)
+  expect ledger.totals().values().map(total => "{total.fils}") == ["10000000000000000000"]
+}

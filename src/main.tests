@@ -1534,3 +1534,21 @@ test "whatever fails during a correction, the first older file is named" with sc
     expect Set.of(logged(log, "look at")) == Set.of([1, 3]) and once() == ""
   })
 }
+
+// The rows of tills.csv, without its header.
+fn till_rows() -> List<Text> {
+  lines = (read_file("mall/tills.csv") else "").lines().map(line => copy line)
+  expect lines.first() == "shop,date,till,amount_fils,delivery"
+  copy lines[1..]
+}
+
+test "tills.csv has no whole days, and is back after the next look if it's deleted" with scenarios {
+  with_mall(() => {
+    open_cafe()
+    _ = start_command("watch mall")
+    wait(5s)
+    remove_file("mall/tills.csv")
+    wait(1m)
+    expect till_rows().is_empty() and rows().size == 1
+  })
+}
