@@ -1,4 +1,5 @@
-// Converts a sheet to a total for each day, given a plan for how to read it.
+// Converts a sheet to a total for each day, or each till of each day, given a plan for how to read
+// it.
 part reading_rules
 
 import time { Date }
@@ -9,7 +10,20 @@ import ./sheet { Row, Separator, Sheet, Unreadable, quote }
 import ./slots { Slot }
 
 // An order or a mark of none isn't established, and has to be plain from the file itself.
-pub data Plan { date_column: Size, amount_column: Size, order: Order?, mark: Mark?, unit: Unit }
+pub data Plan {
+  date_column: Size,
+  amount_column: Size,
+  order: Order?,
+  mark: Mark?,
+  unit: Unit,
+  tills: Tills? = none,  // Until a person has chosen, there are no tills.
+}
+
+pub type Tills = no_tills | column(Size)
+
+pub fn Plan.till_column(self) -> Size? {
+  if @tills is some(:column(column)) { column } else { none }
+}
 
 // How a file is written.
 pub data Format {
@@ -18,7 +32,10 @@ pub data Format {
   date_style: Text,
   ends_with_line_break: Bool,
   plan: Plan,
-} where plan.date_column < names.size and plan.amount_column < names.size
+}
+  where plan.date_column < names.size
+    and plan.amount_column < names.size
+    and (if plan.tills is some(:column(column)) { column < names.size })
 
 pub data Reading { format: Format, figures: Map<Slot, Fils> }
 
@@ -110,16 +127,25 @@ fn read_sales(file: Sheet, plan: Plan) -> (List<Sale>, Plan) {
   var sales = List<Sale>()
   for index, row in file.rows {
     invariant sales.size == index and every at, sale in sales {
-      sale.slot == slots.whole(dated.days[at])
+      slot_on(dated.days[at], file.rows[at], plan) == sale.slot
         and priced.numbers[at].to_fils(plan.unit) == sale.fils
     }
 
     fils = priced.numbers[index].to_fils(plan.unit)
       else fail bad_cell(row, plan.amount_column, "isn't a whole number of fils, or is too large")
-    sales.push(Sale { slot: slots.whole(dated.days[index]), fils })
+    sales.push(Sale { slot: read_slot(dated.days[index], row, plan), fils })
   }
 
   (sales, Plan { ..plan, order: dated.order, mark: priced.mark })
+}
+
+fn read_slot(date: Date, row: Row, plan: Plan) -> Slot {
+  claim if succeeds { slot_on(date, row, plan) == result }
+
+  column = plan.till_column() else return slots.whole(date)
+  till = slots.till_named(row.cells[column])
+    else fail Unreadable { why: "On line {row.line}, the till is blank." }
+  Slot { day: date, till }
 }
 
 fn bad_cell(row: Row, column: Size, complaint: Str) -> Unreadable {

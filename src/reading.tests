@@ -263,3 +263,25 @@ test "whatever quotes its items have, a file is refused or counts every line" (
   found = convert(sheet.parse("{header}\n{text}"), plan) catch Unreadable(_) { return }
   expect found.figures.values() == [100 * (1 + rest.size)]
 }
+
+const by_till = Plan { ..unaided, amount_column: 2, tills: :column(1) }
+
+test "rows add up by till, whose names are trimmed and put in lower case" {
+  expect shown(
+    "D,T,A\n2027-01-06,A,1\n2027-01-06,CAFÉ 2,2\n2027-01-06,\" a\u{3000}\",4\n2027-01-07,a,8\n",
+    by_till,
+  ) == "2027-01-06 a=500 2027-01-06 café 2=200 2027-01-07 a=800"
+}
+
+test "a sale with a blank till refuses the whole file, but a total needs none" {
+  text = "D,T,A\n2027-01-06,A,1\n2027-01-06,{each("", " ", "\u{3000}")},2\n"
+  expect shown(text, by_till) == "On line 3, the till is blank."
+  expect shown(text, Plan { ..by_till, tills: :no_tills }) == "2027-01-06=300"
+  expect shown("D,T,A\n2027-01-06,A,1\n2027-01-06,B,2\nTotal,,3\n", by_till)
+    == "2027-01-06 a=100 2027-01-06 b=200"
+}
+
+test "a total of the tills' totals isn't taken for another till" {
+  rows = ["A,1", "B,2", "All,3"].map(row => "2027-01-06,{row},Total\n").join("")
+  expect shown("D,T,A,Label\n{rows}", by_till).ends_with("would count twice.")
+}

@@ -6,7 +6,14 @@ spec fn day_in(row: Row, plan: Plan, order: Order) -> Date? {
 }
 
 spec fn slot_in(row: Row, plan: Plan, order: Order) -> Slot? {
-  Slot { day: try day_in(row, plan, order), till: none }
+  slot_on(try day_in(row, plan, order), row, plan)
+}
+
+// The slot of a row whose cell has this date.
+spec fn slot_on(date: Date, row: Row, plan: Plan) -> Slot? {
+  some(:column(column)) = plan.tills else return Slot { day: date, till: none }
+  till = try slots.till_named(try row.cells.get(column))
+  Slot { day: date, till }
 }
 
 spec fn number_in(row: Row, plan: Plan, mark: Mark) -> money.Number? {
@@ -50,7 +57,10 @@ spec fn are_sums(
   order: Order,
   mark: Mark,
 ) -> Bool {
-  are_whole = every row in rows { fils_in(row, plan, mark) is not none }
+  are_whole = every row in rows {
+    fils_in(row, plan, mark) is not none and slot_in(row, plan, order) is not none
+  }
+
   are_whole and every slot: Slot {
     figures.has(slot) == rows.any(row => slot_in(row, plan, order) == slot)
       and (figures.get(slot) else 0) == sum_in(slot, rows, plan, order, mark)
@@ -123,6 +133,7 @@ spec fn is_within(learned: Plan, plan: Plan) -> Bool {
   learned.date_column == plan.date_column
     and learned.amount_column == plan.amount_column
     and learned.unit == plan.unit
+    and learned.tills == plan.tills
     and (plan.order is none or learned.order == plan.order)
     and (plan.mark is none or learned.mark == plan.mark)
 }
