@@ -2,11 +2,11 @@
 // a sentence for the operator.
 import time { Date }
 import ./dates { Order }
-import ./ledger { Ledger }
+import ./ledger { Figure, Ledger }
 import ./money { Fils }
 import ./reading { Plan, Reading }
-import ./sheet { Sheet }
-import ./slots { Slot }
+import ./sheet { Sheet, quote }
+import ./slots { Slot, Till }
 
 const remembered_days = 28
 
@@ -17,17 +17,43 @@ const tolerance = 5
 // person accepted, so that a real change of level only has to be accepted once.
 pub data Typical { usual: Fils?, exceptions: List<Fils> }
 
-pub fn typical(shop: Ledger) -> Typical {
-  // Both come from the shop's own table, and no exception was let in without a person.
+// What's typical of each till, and of a whole day.
+pub data Norms { by_till: Map<Till, Typical> }
+
+pub fn Norms.of(self, till: Till) -> Typical {
+  @by_till.get(till) else Typical { usual: none, exceptions: [] }
+}
+
+pub fn norms(shop: Ledger) -> Norms {
+  // A till's come from its own rows, and no exception was let in without a person.
+  claim every till, known in result.by_till {
+    if known.usual is some(usual) {
+      usual > 0 and any slot, figure in shop.rows() { slot.till == till and figure.fils == usual }
+    }
+  }
+
+  claim every till, known in result.by_till {
+    every fils in known.exceptions {
+      any slot, figure in shop.rows() {
+        slot.till == till and figure.fils == fils and figure.is_confirmed
+      }
+    }
+  }
+
+  var by_till = Map<Till, Typical>()
+  for till, recent in shop.recent_figures(remembered_days) { by_till[till] = typical(recent) }
+  Norms { by_till }
+}
+
+fn typical(recent: [Figure]) -> Typical {
   claim if result.usual is some(usual) {
-    usual > 0 and any _, figure in shop.latest { figure.fils == usual }
+    usual > 0 and any figure in recent { figure.fils == usual }
   }
 
   claim every fils in result.exceptions {
-    any _, figure in shop.latest { figure.fils == fils and figure.is_confirmed }
+    any figure in recent { figure.fils == fils and figure.is_confirmed }
   }
 
-  recent = shop.recent_figures(remembered_days)
   usual = median_sales(recent.map(figure => figure.fils))
   exceptions = recent.filter(figure => figure.is_confirmed and not is_near(figure.fils, usual))
   Typical { usual, exceptions: exceptions.map(figure => figure.fils) }
@@ -89,28 +115,30 @@ pub proof fn wrong_unit_is_noticed(known: Typical, fils: Fils, inflated: Fils) {
 
 pub fn about_amounts(figures: Map<Slot, Fils>, shop: Ledger) -> Text? {
   claim (result is none) == every slot, fils in figures {
-    shop.latest.get(slot)?.fils == fils or typical(shop).allows(fils)
+    shop.rows().get(slot)?.fils == fils or norms(shop).of(slot.till).allows(fils)
   }
 
-  // So no day passes that's unlike every figure that the shop has.
+  // So no day passes that's unlike every figure that its till has.
   claim if result is none {
-    every _, fils in figures {
-      any _, figure in shop.latest { is_like(fils, figure.fils) }
+    every slot, fils in figures {
+      any other, figure in shop.rows() { other.till == slot.till and is_like(fils, figure.fils) }
     }
   }
 
-  known = typical(shop)
+  (rows, known) = (shop.rows(), norms(shop))
   var example: (Slot, Fils)? = none
   for slot, fils in figures {
-    if shop.latest.get(slot)?.fils != fils and not known.allows(fils) {
+    if rows.get(slot)?.fils != fils and not known.of(slot.till).allows(fils) {
       example = (slot, fils)
       break
     }
   }
 
   (slot, fils) = try example
-  total = "The total for {slot.day} is {money.show(fils)}"
-  usual = known.usual else return "{total}, and this shop has no usual day to compare it with."
+  total = "The total for {describe(slot)} is {money.show(fils)}"
+  owner = if slot.till is none { "this shop" } else { "that till" }
+  usual = known.of(slot.till).usual
+    else return "{total}, and {owner} has no usual day to compare it with."
   hint = if fils >= usual * 20 {
     " The register may have switched from dirhams to fils."
   } else if 0 < fils * 20 <= usual {
@@ -122,6 +150,25 @@ pub fn about_amounts(figures: Map<Slot, Fils>, shop: Ledger) -> Text? {
   "{total}, but a usual day is {money.show(usual)}.{hint}"
 }
 
+fn describe(slot: Slot) -> Text {
+  if slot.till is some(name) { "{slot.day} at till {quote(name)}" } else { "{slot.day}" }
+}
+
+// Returns the tills of these figures that aren't in the shop's rows of tills.csv.
+pub fn new_tills(figures: Map<Slot, Fils>, shop: Ledger) -> List<Text> {
+  claim result.is_empty() == every slot, _ in figures {
+    slot.till is none or any other, _ in shop.till_figures() { other.till == slot.till }
+  }
+
+  known = Set.of(shop.till_figures().keys().map(slot => slot.till))
+  var tills = Set<Text>()
+  for slot, _ in figures {
+    if slot.till is some(name) and not known.has(slot.till) { tills.add(name) }
+  }
+
+  tills.keys()
+}
+
 // An accepted exception may be near a usual day in the wrong unit, so none counts here. `found` is
 // the file as the plan reads it.
 pub fn about_unit(file: Sheet, plan: Plan, found: Reading, shop: Ledger) -> Text? {
@@ -129,7 +176,7 @@ pub fn about_unit(file: Sheet, plan: Plan, found: Reading, shop: Ledger) -> Text
 
   claim if reading.convert(file, Plan { ..plan, unit: plan.unit.other() }) returns rival {
     (result is none) == every slot, fils in rival.figures {
-      shop.latest.get(slot)?.fils == found.figures.get(slot) or not is_usual(fils, shop)
+      shop.rows().get(slot)?.fils == found.figures.get(slot) or not is_usual(fils, slot.till, shop)
     }
   }
 
@@ -137,29 +184,35 @@ pub fn about_unit(file: Sheet, plan: Plan, found: Reading, shop: Ledger) -> Text
     result is none
   }
 
-  usual = try typical(shop).usual
+  known = norms(shop)
 
   // No day is usual in both units, so most files needn't be read again.
-  proof usual_in_one_unit(file, plan, found, usual)
-  if found.figures.all((_, fils) => is_near(fils, usual)) { return none }
+  proof usual_in_one_unit(file, plan, found)
+  if found.figures.all(
+    (slot, fils) => known.of(slot.till).usual is none or is_near(fils, known.of(slot.till).usual)
+  ) {
+    return none
+  }
 
   unit = plan.unit.other()
   rival = reading.convert(file, Plan { ..plan, unit }) catch _ { return none }
+  rows = shop.rows()
   for slot, fils in rival.figures {
-    if is_near(fils, usual) and shop.latest.get(slot)?.fils != found.figures.get(slot) {
-      return "Read in {unit.name}, the total for {slot.day} is {money.show(fils)}, which is usual. "
-        + "The unit may have changed."
+    if is_near(fils, known.of(slot.till).usual)
+        and rows.get(slot)?.fils != found.figures.get(slot) {
+      return "Read in {unit.name}, the total for {describe(slot)} is {money.show(fils)}, "
+        + "which is usual. The unit may have changed."
     }
   }
 
   none
 }
 
-proof fn usual_in_one_unit(file: Sheet, plan: Plan, found: Reading, usual: Int) {
-  require found.is_of(file, plan), usual > 0
+proof fn usual_in_one_unit(file: Sheet, plan: Plan, found: Reading) {
+  require found.is_of(file, plan)
 
-  claim every rival: Reading {
-    if rival.is_of(file, Plan { ..plan, unit: plan.unit.other() }) {
+  claim every rival: Reading, usual: Int {
+    if usual > 0 and rival.is_of(file, Plan { ..plan, unit: plan.unit.other() }) {
       every slot, fils in rival.figures {
         found.figures.get(slot) is some(own) and not (is_like(fils, usual) and is_like(own, usual))
       }
@@ -174,8 +227,8 @@ proof fn usual_in_one_unit(file: Sheet, plan: Plan, found: Reading, usual: Int) 
   }
 }
 
-spec fn is_usual(fils: Int, shop: Ledger) -> Bool {
-  typical(shop).usual is some(usual) and is_like(fils, usual)
+spec fn is_usual(fils: Int, till: Till, shop: Ledger) -> Bool {
+  norms(shop).of(till).usual is some(usual) and is_like(fils, usual)
 }
 
 // `days` are the `cells` as they were read, and there's at least one.

@@ -37,23 +37,31 @@ pub fn judge(file: Sheet, shop: Ledger, arrived: Date) -> Verdict {
     }
   }
 
-  // No day goes in by itself that's in the future, or over five times off every figure of the
-  // shop's.
+  // No day goes in by itself that's in the future, or over five times off every figure of its
+  // till's, or of the shop's days if it has no till.
   claim if result is :fits(found) {
     every slot, fils in found.figures {
-      slot.day <= arrived and any _, figure in shop.latest { doubts.is_like(fils, figure.fils) }
+      slot.day <= arrived and any other, figure in shop.rows() {
+        other.till == slot.till and doubts.is_like(fils, figure.fils)
+      }
     }
   }
 
-  // Nor does one that would be usual in the other unit, unless it repeats the table's figure.
+  // Nor does a till that isn't in tills.csv, since it may be another one renamed.
+  claim if result is :fits(found) {
+    every slot, _ in found.figures {
+      slot.till is none or any other, _ in shop.till_figures() { other.till == slot.till }
+    }
+  }
+
+  // Nor does a day that would be usual in the other unit, unless it repeats the table's figure.
   claim every unit: money.Unit {
-    if result is :fits(found)
-        and shop.format is some(known)
-        and unit != known.plan.unit
-        and doubts.typical(shop).usual is some(usual) {
+    if result is :fits(found) and shop.format is some(known) and unit != known.plan.unit {
       if reading.convert(file, reading.Plan { ..known.plan, unit }) returns rival {
         every slot, fils in rival.figures {
-          not doubts.is_like(fils, usual) or shop.latest.get(slot)?.fils == found.figures.get(slot)
+          if doubts.norms(shop).of(slot.till).usual is some(usual) and doubts.is_like(fils, usual) {
+            shop.rows().get(slot)?.fils == found.figures.get(slot)
+          }
         }
       }
     }
@@ -93,6 +101,14 @@ pub fn judge(file: Sheet, shop: Ledger, arrived: Date) -> Verdict {
     )
   }
 
+  new_tills = doubts.new_tills(found.figures, shop)
+  if not new_tills.is_empty() {
+    reasons.push(
+      "It has {if new_tills.size == 1 { "a new till" } else { "new tills" }}, {quote_all(new_tills)}. "
+        + "A till that has only been renamed would count twice."
+    )
+  }
+
   cells = file.column(known.plan.date_column)
   if doubts.about_dates(cells, found.days(), shop, arrived) is some(doubt) { reasons.push(doubt) }
 
@@ -112,6 +128,7 @@ spec fn raises_no_doubt(
     and (file.ends_with_line_break or not known.ends_with_line_break)
     and not money.seems_to_group(file.column(known.plan.amount_column), known.plan.mark)
     and doubts.about_dates(file.column(known.plan.date_column), found.days(), shop, arrived) is none
+    and doubts.new_tills(found.figures, shop).is_empty()
     and doubts.about_amounts(found.figures, shop) is none
     and doubts.about_unit(file, known.plan, found, shop) is none
 }
@@ -121,6 +138,7 @@ spec fn keeps(now: Format, was: Format) -> Bool {
     and now.plan.date_column == was.plan.date_column
     and now.plan.amount_column == was.plan.amount_column
     and now.plan.unit == was.plan.unit
+    and now.plan.tills == was.plan.tills
     and (was.plan.order is none or now.plan.order == was.plan.order)
     and (was.plan.mark is none or now.plan.mark == was.plan.mark)
 }
@@ -142,6 +160,10 @@ fn layout_changes(file: Sheet, known: Format) -> List<Text> {
 
 pub fn describe_columns(names: [Text]) -> Text {
   if names.all(name => name.is_empty()) { return "{names.size} columns with no header" }
+  "the columns {quote_all(names)}"
+}
+
+pub fn quote_all(names: [Text]) -> Text {
   shown = names.first_items(40).map(name => quote(name)).join(", ")
-  "the columns {shown}{if names.size > 40 { " and {names.size - 40} more" } else { "" }}"
+  "{shown}{if names.size > 40 { " and {names.size - 40} more" } else { "" }}"
 }

@@ -1,6 +1,6 @@
 import ./accept
 import ./answers
-import ./helpers { bakery, confirm, date, day_first }
+import ./helpers { bakery, by_till, confirm, date, day_first, diner }
 import ./reading { Plan }
 
 fn verdict(text: Str, shop: Ledger = bakery(), arrived: Str = "2027-06-03") -> Text {
@@ -197,4 +197,53 @@ test "whatever has been accepted, a day that's usual in the other unit is held a
   expect verdict("Date,Sales\n{repeat}", shop) == "2027-05-25={odd * unit.in_fils}"
   both = each(text + repeat, "Date,Sales\n{repeat}02/06/2027,{sent}\n")
   expect judge(sheet.parse(both), shop, date("2027-06-03")) is :doubtful(_)
+}
+
+fn till_verdict(rows: Str, shop: Ledger = diner()) -> Text {
+  verdict("Date,Till,Sales\n{rows}\n", shop)
+}
+
+test "a till that isn't in the table is held, and named" {
+  expect till_verdict("02/06/2027,A,8000\n02/06/2027,Bar,300")
+    .starts_with(`It has a new till, "bar".`)
+
+  // Whole days have replaced all that till B had.
+  var shop = diner()
+  confirm(edit shop, "Date,Sales\n30/05/2027,8300\n31/05/2027,8300\n01/06/2027,8300\n")
+  confirm(edit shop, "Date,Till,Sales\n01/06/2027,A,8000\n", by_till)
+  expect till_verdict("02/06/2027,B,300", shop).starts_with(`It has a new till, "b".`)
+}
+
+test "each till has its own usual day, exceptions and repeated figures" {
+  expect till_verdict("02/06/2027,B,250") == "2027-06-02 b=25000"
+  expect till_verdict("02/06/2027,A,8000\n02/06/2027,B,3000")
+    == `The total for 2027-06-02 at till "b" is AED 3,000.00, but a usual day is AED 300.00.`
+
+  var shop = diner()
+  confirm(edit shop, "Date,Till,Sales\n02/06/2027,B,0\n", by_till)
+  expect till_verdict("03/06/2027,B,0", shop) == "2027-06-03 b=0"
+  expect till_verdict("0{each(2, 3)}/06/2027,A,0", shop).starts_with("The total")
+}
+
+test "a busy till doesn't push a quiet one's usual day out" {
+  var shop = diner()
+  for day in 2..=30 {
+    confirm(edit shop, "Date,Till,Sales\n{day}/06/2027,A,8000\n", by_till)
+  }
+
+  expect verdict("Date,Till,Sales\n30/06/2027,B,250\n", shop, "2027-07-01") == "2027-06-30 b=25000"
+}
+
+test "a till's day that's usual for it in the other unit is held" {
+  var shop = diner()
+  confirm(edit shop, "Date,Till,Sales\n02/06/2027,B,7000\n", by_till)
+  expect till_verdict("03/06/2027,A,30000", shop) == "2027-06-03 a=3000000"
+  expect till_verdict("02/06/2027,B,7000", shop) == "2027-06-02 b=700000"
+  expect till_verdict("03/06/2027,B,30000", shop).ends_with("The unit may have changed.")
+}
+
+test "a whole day is compared with the sum of its tills" {
+  var shop = diner()
+  confirm(edit shop, "Date,Sales\n02/06/2027,9000\n")
+  expect verdict("Date,Sales\n03/06/2027,1600\n", shop).ends_with("a usual day is AED 8,300.00.")
 }

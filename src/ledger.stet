@@ -8,7 +8,7 @@ import ./money { Fils }
 import ./reading { Format, Reading }
 import ./runs { Run }
 import ./sheet { Sheet }
-import ./slots { Slot }
+import ./slots { Slot, Till }
 
 pub data Figure {
   fils: Fils,
@@ -430,15 +430,4 @@ fn Ledger.replaced_figures(self) -> List<(Slot, Figure)> {
 
   @replaced.entry_list()
     .flat_map(entry => runs.figures(entry.value).map(figure => (entry.key, figure)))
-}
-
-// Returns the figures that were accepted last, oldest first.
-pub fn Ledger.recent_figures(self, count: Size) -> List<Figure> {
-  claim result.size == min(count, @latest.size)
-  claim every figure in result {
-    any _, recorded in @latest { recorded == figure }
-  }
-
-  entries = @latest.entry_list().sorted_by(entry => (entry.value.posting, entry.key.day))
-  entries.last_items(count).map(entry => entry.value)
 }

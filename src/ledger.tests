@@ -28,7 +28,7 @@ test "a resent day replaces the earlier figure, and leaves the other days" {
   ledger.post(1, reading_of([(1, 100), (2, 200)]), by_person: true)
   ledger.post(2, reading_of([(2, 150), (3, 300)]), by_person: false)
   expect ledger.shown() == "1=100 2=150 3=300"
-  expect ledger.recent_figures(2).map(figure => figure.fils) == [150, 300]
+  expect ledger.recent_figures(2)[none].map(figure => figure.fils) == [150, 300]
 }
 
 test "reading a delivery again withdraws its mistaken days" {
@@ -42,7 +42,7 @@ test "a confirmed figure stays so until its amount changes" {
   var ledger = Ledger.new()
   ledger.post(1, reading_of([(1, 100), (2, 200)]), by_person: true)
   ledger.post(2, reading_of([(1, 100), (2, 201)]), by_person: false)
-  expect ledger.recent_figures(2).map(figure => figure.is_confirmed) == [true, false]
+  expect ledger.recent_figures(2)[none].map(figure => figure.is_confirmed) == [true, false]
 }
 
 test "the figures don't depend on the order of acceptance, and survive saving" (
@@ -114,7 +114,7 @@ test "a figure isn't confirmed by being repeated" {
     ledger.post(number, reading_of([(1, 100)]), by_person: false)
   }
 
-  expect not ledger.recent_figures(1)[0].is_confirmed
+  expect not ledger.recent_figures(1)[none][0].is_confirmed
 }
 
 // Delivery 2 has replaced delivery 1's day.

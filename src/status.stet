@@ -23,7 +23,7 @@ fn describe(shop: Ledger) -> Text {
   format = shop.format else return "  No file has been accepted yet.\n"
   plan = format.plan
   order = plan.order?.label else "in an order that isn't established"
-  usual = doubts.typical(shop).usual.map(fils => money.show(fils)) else "unknown"
+  usual = doubts.norms(shop).of(none).usual.map(fils => money.show(fils)) else "unknown"
   last_day = shop.days().max().map(day => "{day}") else "none"
   lines: List<Text> = [
     "Files have {judge.describe_columns(format.names)}, separated by {format.separator.label}.",

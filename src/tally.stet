@@ -111,3 +111,50 @@ spec fn adds_up(total: Total, day: Date, tills: [MapEntry<Slot, Figure>]) -> Boo
 spec fn sum_on(day: Date, tills: [MapEntry<Slot, Figure>]) -> Int {
   tills.sum(entry => if entry.key.day == day { entry.value.fils } else { 0 })
 }
+
+// Returns the rows of both tables, which a new figure is compared with. A total that no file could
+// repeat is left out.
+pub fn Ledger.rows(self) -> Map<Slot, Figure> {
+  claim every slot: Slot {
+    result.get(slot)
+      == if slot.till is none {
+        as_figure(@totals().get(slot.day))
+      } else {
+        @till_figures().get(slot)
+      }
+  }
+
+  var rows = @till_figures()
+  for day, total in @totals() {
+    if as_figure(total) is some(figure) { rows[slots.whole(day)] = figure }
+  }
+
+  rows
+}
+
+fn as_figure(total: Total?) -> Figure? {
+  Total { fils, delivery, posting, is_confirmed } = try total
+  Figure { fils: try Fils.of(try Int.of(fils)), delivery, posting, is_confirmed }
+}
+
+// Returns the rows that were accepted last, oldest first, for each till and for whole days.
+pub fn Ledger.recent_figures(self, count: Size) -> Map<Till, List<Figure>> {
+  claim every till: Till {
+    (result.get(till)?.size else 0)
+      == min(count, @rows().entry_list().count(entry => entry.key.till == till))
+  }
+
+  claim every till, figures in result {
+    every figure in figures {
+      any slot, row in @rows() { slot.till == till and row == figure }
+    }
+  }
+
+  entries = @rows().entry_list().sorted_by(entry => (entry.value.posting, entry.key.day))
+  var recent = Map<Till, List<Figure>>()
+  for till, own in entries.group_by(entry => entry.key.till) {
+    recent[till] = own.last_items(count).map(entry => entry.value)
+  }
+
+  recent
+}
