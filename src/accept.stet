@@ -8,8 +8,9 @@ import ./dates { Order }
 import ./doubts
 import ./ledger { Ledger }
 import ./money { Mark, Unit }
-import ./reading { Ambiguity, Format, Plan, Reading }
+import ./reading { Ambiguity, Format, Plan, Reading, Tills }
 import ./sheet { Sheet, Unreadable }
+import ./slots
 
 // Each choice is the answers so far, and one more.
 pub data Question { why: Text, choices: List<Answers> }
@@ -36,8 +37,15 @@ pub fn resolve(file: Sheet, given: Answers, shop: Ledger, arrived: Date) -> Read
         or stays_with(file, used.amount_column, known, known.plan.amount_column))
   }
 
-  date_column = choose_date_column(file, given, shop)
-  amount_column = choose_amount_column(file, given, shop, date_column)
+  claim if succeeds and given.tills is none { keeps_tills(result.format.plan.tills, file, shop) }
+
+  tills = choose_tills(file, given, shop)
+  date_column = choose_date_column(file, given, shop, tills)
+  amount_column = choose_amount_column(file, given, shop, date_column, tills)
+  if tills is some(:column(column)) and (column == date_column or column == amount_column) {
+    fail Unreadable { why: "Column {column + 1} can't be the till as well as the date or amount." }
+  }
+
   order = established_order(file, date_column, given, shop, arrived)
   plan = Plan {
     date_column,
@@ -45,6 +53,7 @@ pub fn resolve(file: Sheet, given: Answers, shop: Ledger, arrived: Date) -> Read
     order,
     mark: given.mark,
     unit: given.unit else :dirhams,
+    tills,
   }
 
   read_amounts(file, plan, given, shop) catch Ambiguity(kind) {
@@ -57,14 +66,38 @@ pub fn resolve(file: Sheet, given: Answers, shop: Ledger, arrived: Date) -> Read
   }
 }
 
-fn choose_date_column(file: Sheet, given: Answers, shop: Ledger) -> Size {
+fn choose_tills(file: Sheet, given: Answers, shop: Ledger) -> Tills? {
+  claim if succeeds {
+    if given.tills is none { keeps_tills(result, file, shop) } else { result == given.tills }
+  }
+
+  if given.tills is some(:column(column)) { return :column(existing_column(file, column)) }
+  if given.tills is some(:no_tills) or shop.format?.plan.tills is some(:no_tills) {
+    return :no_tills
+  }
+
+  var candidates = slots.till_columns(file.names)
+  why = if shop.format is some(known) and known.plan.till_column() is some(usual) {
+    same = same_columns(file, known, usual).keys()
+    if same is [only] { return :column(only) }
+    if not same.is_empty() { candidates = same }
+    "It doesn't show which column is this shop's till. Choose till-column-N or no-tills."
+  } else {
+    try doubts.about_till_column(file)
+  }
+
+  choices = candidates.map(column => Answers { ..given, tills: :column(column) })
+  fail Question { why, choices: choices + [Answers { ..given, tills: :no_tills }] }
+}
+
+fn choose_date_column(file: Sheet, given: Answers, shop: Ledger, tills: Tills?) -> Size {
   claim if succeeds and given.date_column is some(column) { result == column }
   claim if succeeds and given.date_column is none and shop.format is some(known) {
     stays_with(file, result, known, known.plan.date_column)
   }
 
   if given.date_column is some(column) { return existing_column(file, column) }
-  candidates = columns_where(file, cell => dates.is_date(cell))
+  candidates = columns_where(file, cell => dates.is_date(cell)).filter(at => tills != :column(at))
   usual = if shop.format is some(known) {
     same_columns(file, known, known.plan.date_column)
   } else {
@@ -83,14 +116,21 @@ fn choose_date_column(file: Sheet, given: Answers, shop: Ledger) -> Size {
   }
 }
 
-fn choose_amount_column(file: Sheet, given: Answers, shop: Ledger, date_column: Size) -> Size {
+fn choose_amount_column(
+  file: Sheet,
+  given: Answers,
+  shop: Ledger,
+  date_column: Size,
+  tills: Tills?,
+) -> Size {
   claim if succeeds and given.amount_column is some(column) { result == column }
   claim if succeeds and given.amount_column is none and shop.format is some(known) {
     stays_with(file, result, known, known.plan.amount_column)
   }
 
   if given.amount_column is some(column) { return existing_column(file, column) }
-  numeric = columns_where(file, cell => money.is_amount(cell)).filter(at => at != date_column)
+  numeric = columns_where(file, cell => money.is_amount(cell))
+    .filter(at => at != date_column and tills != :column(at))
   usual = if shop.format is some(known) {
     same_columns(file, known, known.plan.amount_column)
   } else {
@@ -206,6 +246,7 @@ fn read_amounts(file: Sheet, plan: Plan, given: Answers, shop: Ledger) -> Readin
     used = result.format.plan
     used.date_column == plan.date_column
       and used.amount_column == plan.amount_column
+      and used.tills == plan.tills
       and (plan.order is none or used.order == plan.order)
       and (given.mark is none or used.mark == given.mark)
       and if given.unit is some(unit) {

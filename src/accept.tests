@@ -1,4 +1,4 @@
-import ./helpers { bakery, confirm, date, day_first }
+import ./helpers { bakery, by_till, confirm, date, day_first, diner }
 
 // Accepts a file by the folders in `path`, and describes the figures or the question.
 fn accepted(text: Str, path: Str = "", shop: Ledger = Ledger.new()) -> Text {
@@ -95,9 +95,10 @@ test "a column that's written as money is offered, whatever it's called" {
   word = count_words[each(0..count_words.size)]
   name = each("{word}", "{word} Turnover", "Takings per {word}")
   amount = each("1000.00", "AED 1000")
-  expect accepted("Date,{name}\n2027-05-31,{amount}\n") == "2027-05-31=100000"
-  expect accepted("Date,{name},VAT\n2027-05-31,{amount},50.00\n")
-    == "amount-column-2 or amount-column-3"
+  (tills, after) = if name == "till" { ("no-tills", "/no-tills") } else { ("", "") }
+  expect accepted("Date,{name}\n2027-05-31,{amount}\n", tills) == "2027-05-31=100000"
+  expect accepted("Date,{name},VAT\n2027-05-31,{amount},50.00\n", tills)
+    == "amount-column-2{after} or amount-column-3{after}"
 }
 
 test "the old unit doesn't carry over to a column with another name" {
@@ -129,4 +130,41 @@ test "columns that have changed places under the same header are asked about" {
   expect accepted(text, shop: bakery()) == "date-column-2"
   expect accepted(text, "date-column-2", bakery()) == "date-column-2/amount-column-1"
   expect accepted(text, "date-column-2/amount-column-1/day-first", bakery()) == "2027-06-02=100000"
+}
+
+test "a till's column is asked about until a person has chosen" {
+  text = "Date,Till,Sales\n31/05/2027,A,1000.00\n"
+  expect accepted(text, shop: each(Ledger.new(), bakery())) == "till-column-2 or no-tills"
+  expect accepted(text, "till-column-2") == "2027-05-31 a=100000"
+
+  var shop = Ledger.new()
+  confirm(edit shop, "Date,Sales\n30/05/2027,1000\n", Plan { ..day_first, tills: :no_tills })
+  expect accepted(text, shop: shop) == "2027-05-31=100000"
+}
+
+test "the till's column carries over by name, or by place without a header" {
+  expect accepted("TILL;POS;Date;Sales\nB;x;02/06/2027;300\n", shop: diner())
+    == "2027-06-02 b=30000"
+  expect accepted("Date,POS,Sales\n02/06/2027,B,300\n", shop: diner())
+    == "till-column-2 or no-tills"
+  expect accepted("Date,Sales\n02/06/2027,300\n", shop: diner()) == "no-tills"
+
+  var shop = Ledger.new()
+  confirm(edit shop, "01/06/2027,B,300\n", by_till)
+  expect accepted("02/06/2027;B;300\n", shop: shop) == "2027-06-02 b=30000"
+  expect accepted("02/06/2027,300\n", shop: shop) == "no-tills"
+}
+
+test "the till's column is never the date's or the amount's" {
+  text = "Date,Terminal,Sales\n2027-05-31,20270101,12.50\n"
+  expect accepted(text, "till-column-2") == "2027-05-31 20270101=1250"
+  expect accepted(text, "till-column-2/{each("date", "amount")}-column-2")
+    .contains("can't be the till")
+  expect accepted(text, "till-column-4") == "It has no column 4."
+}
+
+test "the unit is asked about till by till" {
+  expect accepted("Date,Till,Sales\n02/06/2027,A,8000\n02/06/2027,B,8000\n", shop: diner())
+    == "dirhams or fils"
+  expect accepted("Date,Till,Sales\n02/06/2027,C,90000\n", shop: diner()) == "2027-06-02 c=9000000"
 }

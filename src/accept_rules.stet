@@ -8,6 +8,20 @@ spec fn follows_answers(used: Plan, given: Answers) -> Bool {
     and (given.order is none or given.order == used.order)
     and (given.mark is none or given.mark == used.mark)
     and (given.unit is none or given.unit == used.unit)
+    and (given.tills is none or given.tills == used.tills)
+}
+
+// The shop's choice of tills carries over. If it has made none, the file has no column for them.
+spec fn keeps_tills(used: Tills?, file: Sheet, shop: Ledger) -> Bool {
+  if shop.format is some(known) and known.plan.tills is some(chosen) {
+    match chosen {
+      :no_tills => used == :no_tills
+      :column(usual) =>
+        used is some(:column(column)) and is_known_column(file, column, known, usual)
+    }
+  } else {
+    used is none and every name in file.names { not slots.is_till_column(name) }
+  }
 }
 
 spec fn is_known_column(file: Sheet, column: Int, known: Format, known_column: Int) -> Bool {

@@ -2,6 +2,7 @@
 // nest, as in accept/day-first/fils.
 import ./dates { Order }
 import ./money { Mark, Unit }
+import ./reading { Tills }
 
 pub data Answers {
   date_column: Size? = none,  // These count from 0, and their folders' names count from 1.
@@ -9,6 +10,7 @@ pub data Answers {
   order: Order? = none,
   mark: Mark? = none,
   unit: Unit? = none,
+  tills: Tills? = none,
 }
 
 pub fn Answers.folders(self) -> List<Text> {
@@ -18,6 +20,12 @@ pub fn Answers.folders(self) -> List<Text> {
   if @order is some(order) { names.push(copy order.label) }
   if @mark is some(mark) { names.push("decimal-{mark.name}") }
   if @unit is some(unit) { names.push(copy unit.name) }
+  match @tills {
+    some(:column(column)) => names.push("till-column-{column + 1}")
+    some(:no_tills) => names.push("no-tills")
+    none => {}
+  }
+
   names
 }
 
@@ -32,6 +40,10 @@ pub fn parse(folders: [Str]) -> Answers? {
       answers.date_column = try parse_column(number)
     } else if name.strip_prefix("amount-column-") is some(number) {
       answers.amount_column = try parse_column(number)
+    } else if name.strip_prefix("till-column-") is some(number) {
+      answers.tills = :column(try parse_column(number))
+    } else if name == "no-tills" {
+      answers.tills = :no_tills
     } else if name.strip_prefix("decimal-") is some(mark) {
       answers.mark = try Mark.from_name(mark)
     } else if Unit.from_name(name) is some(unit) {
@@ -53,4 +65,5 @@ test "answers are read back from their folders" (answers: Answers) {
 
 expect parse(["fils", "day-first"])?.path() == "accept/day-first/fils"
 expect parse(["day-first", "month-first"]) is none
+expect parse(["till-column-2", "no-tills"]) is none
 expect parse(["later"]) is none and parse(["amount-column-0"]) is none

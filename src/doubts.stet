@@ -154,6 +154,15 @@ fn describe(slot: Slot) -> Text {
   if slot.till is some(name) { "{slot.day} at till {quote(name)}" } else { "{slot.day}" }
 }
 
+// This is only a doubt until a person has chosen whether the shop has tills.
+pub fn about_till_column(file: Sheet) -> Text? {
+  claim (result is none) == every name in file.names { not slots.is_till_column(name) }
+
+  column = try slots.till_columns(file.names).first()
+  "The column {quote(file.names[column])} may name tills, whose figures would be added up. "
+    + "Choose till-column-{column + 1} or no-tills."
+}
+
 // Returns the tills of these figures that aren't in the shop's rows of tills.csv.
 pub fn new_tills(figures: Map<Slot, Fils>, shop: Ledger) -> List<Text> {
   claim result.is_empty() == every slot, _ in figures {

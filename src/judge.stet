@@ -101,6 +101,10 @@ pub fn judge(file: Sheet, shop: Ledger, arrived: Date) -> Verdict {
     )
   }
 
+  if known.plan.tills is none and doubts.about_till_column(file) is some(doubt) {
+    reasons.push(doubt)
+  }
+
   new_tills = doubts.new_tills(found.figures, shop)
   if not new_tills.is_empty() {
     reasons.push(
@@ -128,6 +132,7 @@ spec fn raises_no_doubt(
     and (file.ends_with_line_break or not known.ends_with_line_break)
     and not money.seems_to_group(file.column(known.plan.amount_column), known.plan.mark)
     and doubts.about_dates(file.column(known.plan.date_column), found.days(), shop, arrived) is none
+    and (known.plan.tills is not none or doubts.about_till_column(file) is none)
     and doubts.new_tills(found.figures, shop).is_empty()
     and doubts.about_amounts(found.figures, shop) is none
     and doubts.about_unit(file, known.plan, found, shop) is none

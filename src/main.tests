@@ -1055,7 +1055,7 @@ test "an earlier release's file can be corrected after the layout has changed" w
     open_old_folder()
     upload("cafe/3.csv", "Date,Till,Takings\n2027-01-03,1,1003\n")
     _ = once()
-    drag("cafe", 3, "accept/fils")
+    drag("cafe", 3, "accept/fils/no-tills")
     _ = once()
     _ = correct(1, "dirhams")
     expect rows()
@@ -1550,5 +1550,111 @@ test "tills.csv has no whole days, and is back after the next look if it's delet
     remove_file("mall/tills.csv")
     wait(1m)
     expect till_rows().is_empty() and rows().size == 1
+  })
+}
+
+// Sends a file that has these rows, and returns the log.
+fn send(header: Str, sales: [Str]) -> Text {
+  upload("cafe/sales.csv", "{header}\n{sales.join("\n")}\n")
+  once()
+}
+
+fn send_tills(sales: [Str]) { _ = send("Date,Till,Sales", sales) }
+
+fn comes_back(number: Int, folder: Str = "accept") -> Bool {
+  accept_held(number, folder)
+  numbers_in("held").has(number)
+    and note_of("cafe", number).contains("It came back from {folder}/.")
+}
+
+// The note lists just these folders below accept/.
+fn offers(number: Int, folders: [Str]) -> Bool {
+  note = note_of("cafe", number)
+  note.lines().filter(line => line.starts_with("accept/")).join(" ")
+    == folders.map(folder => "accept/{folder}/").join(" ")
+}
+
+fn open_two_tills() {
+  send_tills(["2027-01-01,A,8000.00"])
+  expect comes_back(1) and offers(1, ["till-column-2", "no-tills"])
+  accept_held(1, "accept/till-column-2")
+  send_tills(["2027-01-01,B,6000.00"])
+  expect note_of("cafe", 2).contains(`a new till, "b"`)
+    and note_of("cafe", 2).contains("would total AED 14,000.00")
+  accept_held(2)
+  expect rows() == ["cafe,2027-01-01,1400000,2"]
+  send_tills(["2027-01-01, a ,7000.00"])
+}
+
+test "a day's tills are added up, and a file replaces only its own" with scenarios {
+  with_mall(() => {
+    open_two_tills()
+    expect rows() == ["cafe,2027-01-01,1300000,3"]
+    expect till_rows() == ["cafe,2027-01-01,a,700000,3", "cafe,2027-01-01,b,600000,2"]
+  })
+}
+
+test "a late acceptance only adds the tills that weren't resent, and a whole day replaces them all"
+    with scenarios {
+  with_mall(() => {
+    open_two_tills()
+    send_tills(["2027-01-02,A,50000.00", "2027-01-02,B,6100.00"])
+    send_tills(["2027-01-02,A,7500.00"])
+    expect numbers_in("held") == [4]
+    accept_held(4, "accept/dirhams")
+    expect rows()[1..] == ["cafe,2027-01-02,1360000,5"]
+    send_sales("2027-01-01,12500.00")
+    expect comes_back(6) and offers(6, ["no-tills"])
+    accept_held(6, "accept/no-tills")
+    expect rows() == ["cafe,2027-01-01,1250000,6", "cafe,2027-01-02,1360000,5"]
+    expect till_rows() == ["cafe,2027-01-02,a,750000,5", "cafe,2027-01-02,b,610000,4"]
+  })
+}
+
+test "a small till has its own usual day, and a blank one can't be accepted" with scenarios {
+  with_mall(() => {
+    send_tills(["2027-01-01,A,8000.00", "2027-01-01,B,300.00"])
+    accept_held(1, "accept/till-column-2")
+    for row in ["2027-01-02,B,250.00", "2027-01-03,B,8000.00", "2027-01-04,,8000.00"] {
+      send_tills([row])
+    }
+
+    expect numbers_in("held") == [3, 4] and comes_back(4, "accept/till-column-2")
+    expect rows() == ["cafe,2027-01-01,830000,1", "cafe,2027-01-02,25000,2"]
+  })
+}
+
+// This is a folder as the last release left it, with one file that a person accepted.
+fn open_folder_before_tills() {
+  format = `{"separator":"comma","names":["Date","Till","Sales"],"date_style":"yyyy-nn-nn",`
+    + `"ends_with_line_break":true,"plan":{"date_column":0,"amount_column":2,`
+    + `"order":"year_first","mark":"point","unit":"dirhams"}}`
+  write_file(
+    "mall/state/cafe.json",
+    `{"last_number":1,"format":`
+      + format
+      + `,"days":{"2027-01-01":{"fils":800000,"delivery":1,"posting":1,"is_confirmed":true}},`
+      + `"accepted":[1],"must_reopen":false,"recalled":[],"suspects":[],"forerunners":[],`
+      + `"postings":1,"history":{"batches":[{"format":`
+      + format
+      + `,"by_person":true,"origin":0,"numbers":[1],"kept_since":[]}]},"replaced":{}}`,
+  )
+
+  write_file(
+    "mall/archive/cafe/cafe~000001~2027-01-07~1.csv",
+    "Date,Till,Sales\n2027-01-01,A,8000.00\n",
+  )
+}
+
+test "a shop that we already have is asked about its tills, and keeps its figures meanwhile"
+    with scenarios {
+  with_mall(() => {
+    open_folder_before_tills()
+    send_tills(["2027-01-02,A,8100.00"])
+    expect rows() == ["cafe,2027-01-01,800000,1"] and offers(2, ["till-column-2", "no-tills"])
+    drag("cafe", 2, "accept/no-tills")
+    expect logged(once(), "look at").is_empty() and rows()[1..] == ["cafe,2027-01-02,810000,2"]
+    send_tills(["2027-01-02,B,6000.00"])
+    expect rows()[1..] == ["cafe,2027-01-02,600000,3"] and till_rows().is_empty()
   })
 }

@@ -233,7 +233,7 @@ fn append_digit(digits: Int, byte: u8) -> Int? {
 }
 
 // Writes an amount for a person, as in AED 1,250.50.
-pub fn show(fils: Fils) -> Text {
+pub fn show(fils: i128) -> Text {
   sign = if fils < 0 { "-" } else { "" }
-  "AED {sign}{(fils.abs() / 100).with_commas()}.{(fils.abs() % 100).zero_pad(2)}"
+  "AED {sign}{(fils.abs() / 100).text().with_commas()}.{Int(fils.abs() % 100).zero_pad(2)}"
 }

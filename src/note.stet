@@ -1,16 +1,20 @@
 // The note that's kept beside a held file. It says why the file is held, and shows what each way of
 // accepting it would put in the table.
+import time { Date }
 import ./accept { Question }
 import ./answers { Answers }
 import ./delivery { Delivery }
+import ./doubts
+import ./judge
 import ./ledger { Ledger }
-import ./reading { Reading }
+import ./reading { Reading, Tills }
 import ./sheet { Sheet, Unreadable, quote }
 import ./money
-import ./slots
 
-// A file with many columns has too many readings to try or to list.
+// A file with many columns has too many readings to try or to list. Each answer about tills gets
+// this many trials, so that one doesn't crowd out the others.
 const max_trials = 24
+const max_trials_in_all = 3 * max_trials
 const days_shown = 5
 
 // `folders` are those that the text tells the operator to drag the file into.
@@ -57,9 +61,14 @@ data Outlook {
 
 // Tries accepting the file, with each answer to each question that comes up.
 fn explore(file: Sheet, upload: Delivery, shop: Ledger) -> Outlook {
-  var outlook = Outlook {}, untried: List<Answers> = [Answers {}]
-  for _ in 0..max_trials {
-    given = untried.pop() else break
+  var outlook = Outlook {}, untried: List<Answers> = [Answers {}], trials = Map<Tills?, Int>()
+  while untried.pop() is some(given) {
+    if trials.get(given.tills) == max_trials or trials.values().sum() == max_trials_in_all {
+      outlook.is_partial = true
+      continue
+    }
+
+    trials.increment(given.tills)
     found = accept.resolve(file, given, shop, upload.arrived) catch e {
       match e {
         Unreadable(problem) => if outlook.obstacle is none { outlook.obstacle = problem.why }
@@ -75,7 +84,6 @@ fn explore(file: Sheet, upload: Delivery, shop: Ledger) -> Outlook {
     outlook.choices.push((given, found))
   }
 
-  outlook.is_partial = not untried.is_empty()
   outlook
 }
 
@@ -83,20 +91,35 @@ fn preview(found: Reading, upload: Delivery, shop: Ledger) -> Text {
   plan = found.format.plan
   var text = "  Dates are in {column_label(found.format.names, plan.date_column)}, "
   text.add("and {plan.unit.name} in {column_label(found.format.names, plan.amount_column)}.\n")
-  days = found.days().sorted()
-  for day in days.first_items(days_shown) {
-    effect = match shop.latest.get(slots.whole(day)) {
-      some(was) if was.delivery > upload.number =>
+  new_tills = doubts.new_tills(found.figures, shop)
+  if plan.till_column() is some(column) {
+    text.add("  Tills are in {column_label(found.format.names, column)}")
+    text.add(if new_tills.is_empty() { ".\n" } else { ". New: {judge.quote_all(new_tills)}.\n" })
+  }
+
+  var sent = Map<Date, i128>()
+  for slot, fils in found.figures { sent.get_or_insert(slot.day, 0) += fils }
+  (before, after) = (shop.totals(), shop.totals_with(upload.number, found))
+
+  // Any one of the days may show that a new till is counted twice.
+  days = sent.keys().sorted()
+  shown = if new_tills.is_empty() { days_shown } else { days.size }
+  for day in days.first_items(shown) {
+    total = after[day].fils
+    effect = match before.get(day) {
+      some(was) if was.delivery > upload.number and was.fils == total =>
         ", not used, since delivery {was.delivery} is later"
+      some(was) if total != sent[day] =>
+        ", and the day would total {money.show(total)}, in place of {money.show(was.fils)}"
       some(was) => ", in place of {money.show(was.fils)}"
       none => ""
     }
 
-    text.add("  {day}  {money.show(found.figures[slots.whole(day)])}{effect}\n")
+    text.add("  {day}  {money.show(sent[day])}{effect}\n")
   }
 
-  if days.size > days_shown {
-    text.add("  and {days.size - days_shown} more, up to {days[days.size - 1]}\n")
+  if days.size > shown {
+    text.add("  and {days.size - shown} more, up to {days[days.size - 1]}\n")
   }
 
   text

@@ -1,5 +1,4 @@
-import ./judge
-import ./helpers { bakery, date }
+import ./helpers { bakery, date, diner }
 
 fn note_for(text: Str, shop: Ledger = bakery(), number: Int = 2) -> Note {
   upload = Delivery { shop: "bakery", number, arrived: date("2027-06-03") }
@@ -64,4 +63,31 @@ test "a damaged file can be judged and explained" (position: u16, byte: u8?, is_
   if judge.judge(file, shop, upload.arrived) is :doubtful(reasons) {
     expect write(upload, reasons, file, shop).text.contains(reasons[0])
   }
+}
+
+test "a note names a new till, and shows what every one of its days would then total" {
+  rows = List.filled_by(7, at => "{25 + at}/05/2027,C,100\n").join("")
+  expect note_for("Date,Till,Sales\n{rows}", diner()).text.ends_with("""
+      Tills are in "Till". New: "c".
+      2027-05-25  AED 100.00
+      2027-05-26  AED 100.00
+      2027-05-27  AED 100.00
+      2027-05-28  AED 100.00
+      2027-05-29  AED 100.00
+      2027-05-30  AED 100.00, and the day would total AED 8,400.00, in place of AED 8,300.00
+      2027-05-31  AED 100.00, and the day would total AED 8,400.00, in place of AED 8,300.00
+
+    """)
+}
+
+test "a note shows that an old file's till is used, though a later delivery has the day" {
+  expect note_for("Date,Till,Sales\n01/06/2027,A,7000\n01/06/2027,C,100\n", diner(), number: 0).text
+    .contains("AED 7,100.00, and the day would total AED 8,400.00")
+}
+
+test "a wide file's note offers both its till column and no-tills" {
+  note =
+    note_for("Date,Till{",Sales".repeat(50)}\n2027-06-01,A{",1.00".repeat(50)}\n", Ledger.new())
+  expect note.folders.has("accept/amount-column-3/{each("till-column-2", "no-tills")}")
+  expect note.folders.size < 2 * max_trials and note.text.contains("It has more readings.")
 }

@@ -62,6 +62,17 @@ pub fn Ledger.totals(self) -> Map<Date, Total> {
   totals
 }
 
+// Returns the totals that there would be if this held delivery were accepted.
+pub fn Ledger.totals_with(self, number: Int, found: Reading) -> Map<Date, Total> {
+  var trial = copy self
+  trial.accepted.add(number)
+  for slot, fils in found.figures {
+    trial.enter(slot, Figure { fils, delivery: number, posting: @postings, is_confirmed: true })
+  }
+
+  trial.totals()
+}
+
 fn alone(figure: Figure) -> Total {
   claim result.fils == figure.fils and result.delivery == figure.delivery
 
