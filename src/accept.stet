@@ -11,6 +11,7 @@ import ./money { Mark, Unit }
 import ./reading { Ambiguity, Format, Plan, Reading, Tills }
 import ./sheet { Sheet, Unreadable }
 import ./slots
+import ./times { Dating, DayEnd }
 
 // Each choice is the answers so far, and one more.
 pub data Question { why: Text, choices: List<Answers> }
@@ -22,7 +23,7 @@ pub fn resolve(file: Sheet, given: Answers, shop: Ledger, arrived: Date) -> Read
   // figures then have to be the same whichever was meant.
   claim if succeeds {
     used = result.format.plan
-    order = given.order else carried_order(file, used.date_column, shop, arrived)
+    order = given.order else carried_order(file, used.dating(), shop, arrived)
     is_read_with(result, file, Plan { ..used, order, mark: given.mark }, shop)
   }
 
@@ -38,6 +39,9 @@ pub fn resolve(file: Sheet, given: Answers, shop: Ledger, arrived: Date) -> Read
   }
 
   claim if succeeds and given.tills is none { keeps_tills(result.format.plan.tills, file, shop) }
+  claim if succeeds {
+    result.format.plan.day_end == (given.day_end else shop.format?.plan.day_end)
+  }
 
   tills = choose_tills(file, given, shop)
   date_column = choose_date_column(file, given, shop, tills)
@@ -46,7 +50,9 @@ pub fn resolve(file: Sheet, given: Answers, shop: Ledger, arrived: Date) -> Read
     fail Unreadable { why: "Column {column + 1} can't be the till as well as the date or amount." }
   }
 
-  order = established_order(file, date_column, given, shop, arrived)
+  day_end = choose_day_end(file, given, shop, date_column)
+  dating = Dating { column: date_column, day_end: day_end else 0 }
+  order = established_order(file, dating, given, shop, arrived)
   plan = Plan {
     date_column,
     amount_column,
@@ -54,6 +60,7 @@ pub fn resolve(file: Sheet, given: Answers, shop: Ledger, arrived: Date) -> Read
     mark: given.mark,
     unit: given.unit else :dirhams,
     tills,
+    day_end,
   }
 
   read_amounts(file, plan, given, shop) catch Ambiguity(kind) {
@@ -152,6 +159,21 @@ fn choose_amount_column(
   }
 }
 
+fn choose_day_end(file: Sheet, given: Answers, shop: Ledger, date_column: Size) -> DayEnd? {
+  claim if succeeds { result == (given.day_end else shop.format?.plan.day_end) }
+
+  if given.day_end is some(hour) { return hour }
+  hour = try shop.format?.plan.day_end
+  if hour > 0 and file.rows.all(row => times.of_sale(row, file.names, date_column) is none) {
+    fail Question {
+      why: "This shop's days end at 0{hour}:00, but its sales have no times. Choose day-ends-0.",
+      choices: [Answers { ..given, day_end: 0 }],
+    }
+  }
+
+  hour
+}
+
 fn which_column(part: Str, candidates: [Size]) -> Text {
   if candidates.size > 1 { return "More than one column could be the {part}." }
   "The {part} is missing from this shop's usual column, but another column has one."
@@ -221,21 +243,24 @@ fn is_count_or_code(name: Str) -> Bool {
 // doubt. Otherwise the order may be the very thing that has changed.
 fn established_order(
   file: Sheet,
-  column: Size,
+  dating: Dating,
   given: Answers,
   shop: Ledger,
   arrived: Date,
 ) -> Order? {
-  claim result == (given.order else carried_order(file, column, shop, arrived))
+  claim result == (given.order else carried_order(file, dating, shop, arrived))
 
   if given.order is some(order) { return order }
   known = try shop.format
   order = try known.plan.order
-  cells = file.column(column)
-  days = try dates.read_all(cells, order)
-  is_unchanged = is_same_column(file, column, known, known.plan.date_column)
-    and dates.style(cells[0]) == known.date_style
-  if is_unchanged and doubts.about_dates(cells, days, shop, arrived) is none { order } else { none }
+  days = try dating.read_all(file, order)
+  is_unchanged = is_same_column(file, dating.column, known, known.plan.date_column)
+    and dates.style(file.rows[0].cells[dating.column]) == known.date_style
+  if is_unchanged and doubts.about_dates(file, dating, days, shop, arrived) is none {
+    order
+  } else {
+    none
+  }
 }
 
 // Settles the plan's mark and unit. The shop's own carry over if they give typical amounts.
@@ -247,6 +272,7 @@ fn read_amounts(file: Sheet, plan: Plan, given: Answers, shop: Ledger) -> Readin
     used.date_column == plan.date_column
       and used.amount_column == plan.amount_column
       and used.tills == plan.tills
+      and used.day_end == plan.day_end
       and (plan.order is none or used.order == plan.order)
       and (given.mark is none or used.mark == given.mark)
       and if given.unit is some(unit) {

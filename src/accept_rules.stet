@@ -9,6 +9,7 @@ spec fn follows_answers(used: Plan, given: Answers) -> Bool {
     and (given.mark is none or given.mark == used.mark)
     and (given.unit is none or given.unit == used.unit)
     and (given.tills is none or given.tills == used.tills)
+    and (given.day_end is none or given.day_end == used.day_end)
 }
 
 // The shop's choice of tills carries over. If it has made none, the file has no column for them.
@@ -41,14 +42,16 @@ spec fn stays_with(file: Sheet, column: Int, known: Format, known_column: Int) -
 
 // The shop's order carries over if the date column has the same name and style, and raises no
 // doubt.
-spec fn carried_order(file: Sheet, column: Size, shop: Ledger, arrived: Date) -> Order? {
+spec fn carried_order(file: Sheet, dating: Dating, shop: Ledger, arrived: Date) -> Order? {
   known = try shop.format
   order = try known.plan.order
-  if not is_known_column(file, column, known, known.plan.date_column) { return none }
-  cells = file.column(column)
-  if dates.style(try cells.first()) != known.date_style { return none }
-  days = try dates.read_all(cells, order)
-  if doubts.about_dates(cells, days, shop, arrived) is none { order } else { none }
+  if not is_known_column(file, dating.column, known, known.plan.date_column) { return none }
+  if dates.style(try file.rows.first()?.cells.get(dating.column)) != known.date_style {
+    return none
+  }
+
+  days = try dating.read_all(file, order)
+  if doubts.about_dates(file, dating, days, shop, arrived) is none { order } else { none }
 }
 
 // The profile's plan, if this is the column that it has for amounts.

@@ -3,6 +3,7 @@
 import ./dates { Order }
 import ./money { Mark, Unit }
 import ./reading { Tills }
+import ./times { DayEnd }
 
 pub data Answers {
   date_column: Size? = none,  // These count from 0, and their folders' names count from 1.
@@ -11,6 +12,7 @@ pub data Answers {
   mark: Mark? = none,
   unit: Unit? = none,
   tills: Tills? = none,
+  day_end: DayEnd? = none,
 }
 
 pub fn Answers.folders(self) -> List<Text> {
@@ -26,6 +28,7 @@ pub fn Answers.folders(self) -> List<Text> {
     none => {}
   }
 
+  if @day_end is some(hour) { names.push("day-ends-{hour}") }
   names
 }
 
@@ -44,6 +47,8 @@ pub fn parse(folders: [Str]) -> Answers? {
       answers.tills = :column(try parse_column(number))
     } else if name == "no-tills" {
       answers.tills = :no_tills
+    } else if name.strip_prefix("day-ends-") is some(hour) {
+      answers.day_end = try DayEnd.of(try hour.parse_digits(10))
     } else if name.strip_prefix("decimal-") is some(mark) {
       answers.mark = try Mark.from_name(mark)
     } else if Unit.from_name(name) is some(unit) {
@@ -65,5 +70,5 @@ test "answers are read back from their folders" (answers: Answers) {
 
 expect parse(["fils", "day-first"])?.path() == "accept/day-first/fils"
 expect parse(["day-first", "month-first"]) is none
-expect parse(["till-column-2", "no-tills"]) is none
+expect parse(["till-column-2", "no-tills"]) is none and parse(["day-ends-7"]) is none
 expect parse(["later"]) is none and parse(["amount-column-0"]) is none

@@ -150,7 +150,9 @@ spec fn is_month_name(part: Str, month: Int) -> Bool {
 }
 
 // Dubai is four hours ahead of UTC all year.
-pub fn day_in_dubai(moment: Moment) -> Date { time.date(moment + 4h) }
+pub fn in_dubai(moment: Moment) -> Moment { moment + 4h }
+
+pub fn day_in_dubai(moment: Moment) -> Date { time.date(in_dubai(moment)) }
 
 // Describes how a date is written, whatever its order, as in nn/nn/yyyy or nn-mon-nn.
 pub fn style(cell: Str) -> Text {

@@ -7,6 +7,7 @@ import ./money { Fils }
 import ./reading { Plan, Reading }
 import ./sheet { Sheet, quote }
 import ./slots { Slot, Till }
+import ./times { Dating }
 
 const remembered_days = 28
 
@@ -240,9 +241,15 @@ spec fn is_usual(fils: Int, till: Till, shop: Ledger) -> Bool {
   norms(shop).of(till).usual is some(usual) and is_like(fils, usual)
 }
 
-// `days` are the `cells` as they were read, and there's at least one.
-pub fn about_dates(cells: [Text], days: [Date], shop: Ledger, arrived: Date) -> Text? {
-  claim (result is none) == are_believable(days, cells, shop, arrived)
+// `days` are those that the file's sales count for as it was read, and there's at least one.
+pub fn about_dates(
+  file: Sheet,
+  dating: Dating,
+  days: [Date],
+  shop: Ledger,
+  arrived: Date,
+) -> Text? {
+  claim (result is none) == are_believable(days, file, dating, shop, arrived)
 
   // So no day is in the future, and no file passes for an old one if another order makes it recent.
   claim if result is none {
@@ -251,7 +258,7 @@ pub fn about_dates(cells: [Text], days: [Date], shop: Ledger, arrived: Date) -> 
 
   claim every order: Order {
     if result is none
-        and dates.read_all(cells, order)?.max() is some(rival)
+        and dating.read_all(file, order)?.max() is some(rival)
         and is_recent(rival, arrived) {
       any day in days { is_recent(day, arrived) }
     }
@@ -259,7 +266,7 @@ pub fn about_dates(cells: [Text], days: [Date], shop: Ledger, arrived: Date) -> 
 
   // Nor are days that belong together in the past scattered over other months or years.
   claim every order: Order {
-    if result is none and cells.size > 0 and dates.read_all(cells, order) is some(rivals) {
+    if result is none and dating.read_all(file, order) is some(rivals) {
       span(days) <= span(rivals) or any rival in rivals { rival > arrived }
     }
   }
@@ -267,7 +274,7 @@ pub fn about_dates(cells: [Text], days: [Date], shop: Ledger, arrived: Date) -> 
   latest = days.max() else panic("a sheet has rows")
   known = shop.days()
   for order in Order.all {
-    rivals = dates.read_all(cells, order) else continue
+    rivals = dating.read_all(file, order) else continue
     rival = rivals.max() else panic("a sheet has rows")
     if timeliness(rival, arrived, known.max()) > timeliness(latest, arrived, known.max()) {
       return "Its last day would be {latest}, but read {order.label} it's {rival}, which is likelier. "
@@ -311,11 +318,17 @@ fn span(days: [Date]) -> Int {
 }
 
 // These are NOTES.md's rules for a file's days.
-spec fn are_believable(days: [Date], cells: [Text], shop: Ledger, arrived: Date) -> Bool {
+spec fn are_believable(
+  days: [Date],
+  file: Sheet,
+  dating: Dating,
+  shop: Ledger,
+  arrived: Date,
+) -> Bool {
   latest = days.max() else return false
   known = shop.days()
   has_rival = any order in Order.all {
-    dates.read_all(cells, order) is some(rivals)
+    dating.read_all(file, order) is some(rivals)
       and rivals.max() is some(rival)
       and (is_likelier(rival, latest, arrived, known.max())
         or (rival <= arrived and span(rivals) < span(days)))

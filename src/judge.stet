@@ -113,8 +113,9 @@ pub fn judge(file: Sheet, shop: Ledger, arrived: Date) -> Verdict {
     )
   }
 
-  cells = file.column(known.plan.date_column)
-  if doubts.about_dates(cells, found.days(), shop, arrived) is some(doubt) { reasons.push(doubt) }
+  if doubts.about_dates(file, known.plan.dating(), found.days(), shop, arrived) is some(doubt) {
+    reasons.push(doubt)
+  }
 
   if doubts.about_amounts(found.figures, shop) is some(doubt) { reasons.push(doubt) }
   if doubts.about_unit(file, known.plan, found, shop) is some(doubt) { reasons.push(doubt) }
@@ -131,7 +132,7 @@ spec fn raises_no_doubt(
   found.format.date_style == known.date_style
     and (file.ends_with_line_break or not known.ends_with_line_break)
     and not money.seems_to_group(file.column(known.plan.amount_column), known.plan.mark)
-    and doubts.about_dates(file.column(known.plan.date_column), found.days(), shop, arrived) is none
+    and doubts.about_dates(file, known.plan.dating(), found.days(), shop, arrived) is none
     and (known.plan.tills is not none or doubts.about_till_column(file) is none)
     and doubts.new_tills(found.figures, shop).is_empty()
     and doubts.about_amounts(found.figures, shop) is none
@@ -144,6 +145,7 @@ spec fn keeps(now: Format, was: Format) -> Bool {
     and now.plan.amount_column == was.plan.amount_column
     and now.plan.unit == was.plan.unit
     and now.plan.tills == was.plan.tills
+    and now.plan.day_end == was.plan.day_end
     and (was.plan.order is none or now.plan.order == was.plan.order)
     and (was.plan.mark is none or now.plan.mark == was.plan.mark)
 }

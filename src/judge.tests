@@ -247,3 +247,19 @@ test "a whole day is compared with the sum of its tills" {
   confirm(edit shop, "Date,Sales\n02/06/2027,9000\n")
   expect verdict("Date,Sales\n03/06/2027,1600\n", shop).ends_with("a usual day is AED 8,300.00.")
 }
+
+test "the rules about days go by the day that a sale counts for" {
+  var shop = Ledger.new()
+  confirm(edit shop, "Date,Sales\n01/06/2027 20:00,1000\n", Plan { ..day_first, day_end: 6 })
+
+  // Neither is the last sale in the future, nor too small for a day.
+  expect verdict("Date,Sales\n03/06/2027 20:00,900\n04/06/2027 00:30,10\n", shop)
+    == "2027-06-03=91000"
+  expect verdict("Date,Sales\n04/06/2027 06:00,900\n", shop).ends_with("it arrived on 2027-06-03.")
+
+  // One date that has two days doesn't seem to be scattered, and a switch of order is still seen.
+  expect verdict("Date,Sales\n02/06/2027 01:00,800\n02/06/2027 20:00,900\n", shop)
+    == "2027-06-01=80000 2027-06-02=90000"
+  expect verdict("Date,Sales\n06/04/2027 01:00,900\n", shop)
+    .contains("it's 2027-06-03, which is likelier")
+}

@@ -1658,3 +1658,23 @@ test "a shop that we already have is asked about its tills, and keeps its figure
     expect rows()[1..] == ["cafe,2027-01-02,600000,3"] and till_rows().is_empty()
   })
 }
+
+test "times are read from the dates' cells, and a file without them needs a new answer"
+    with scenarios {
+  with_mall(() => {
+    _ = send("Date,Sales", [
+      "2027-01-01 03:59:59,100.00",
+      "2027-01-01 04:00,200.00",
+      "2027-01-02 12:30 AM,400.00",
+      "2027-01-02 12:30 PM,800.00",
+      "2027-01-02T22:30:00Z,1600.00",
+    ])
+
+    accept_held(1, "accept/day-ends-4")
+    expect figures() == ["cafe,2026-12-31,10000", "cafe,2027-01-01,60000", "cafe,2027-01-02,240000"]
+    send_sales("2027-01-03,700.00")
+    expect comes_back(2) and offers(2, ["day-ends-0"])
+    accept_held(2, "accept/day-ends-0")
+    expect rows()[3..] == ["cafe,2027-01-03,70000,2"]
+  })
+}

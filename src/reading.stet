@@ -8,6 +8,7 @@ import ./dates { Order }
 import ./money { Fils, Mark, Unit }
 import ./sheet { Row, Separator, Sheet, Unreadable, quote }
 import ./slots { Slot }
+import ./times { Dating, DayEnd }
 
 // An order or a mark of none isn't established, and has to be plain from the file itself.
 pub data Plan {
@@ -16,7 +17,8 @@ pub data Plan {
   order: Order?,
   mark: Mark?,
   unit: Unit,
-  tills: Tills? = none,  // Until a person has chosen, there are no tills.
+  tills: Tills? = none,     // Until a person has chosen, there are no tills.
+  day_end: DayEnd? = none,  // And days end at midnight.
 }
 
 pub type Tills = no_tills | column(Size)
@@ -24,6 +26,8 @@ pub type Tills = no_tills | column(Size)
 pub fn Plan.till_column(self) -> Size? {
   if @tills is some(:column(column)) { column } else { none }
 }
+
+pub fn Plan.dating(self) -> Dating { Dating { column: @date_column, day_end: @day_end else 0 } }
 
 // How a file is written.
 pub data Format {
@@ -55,7 +59,7 @@ pub fn convert(file: Sheet, plan: Plan) -> Reading {
   claim if succeeds {
     every meant: Order {
       if (plan.order is none or plan.order == meant)
-          and dates.read_all(file.column(plan.date_column), meant) is some(days) {
+          and plan.dating().read_all(file, meant) is some(days) {
         every slot, _ in result.figures { days.has(slot.day) }
       }
     }
@@ -71,7 +75,7 @@ pub fn convert(file: Sheet, plan: Plan) -> Reading {
     every order: Order, mark: Mark {
       if can_read(file, plan, order, mark) {
         has_right_total(file, plan, mark)
-          and (not file.has_only_totals() or are_separate(file.rows, plan, order, mark))
+          and (not file.has_only_totals() or are_separate(file.rows, file.names, plan, order, mark))
       }
     }
   }
@@ -89,8 +93,8 @@ pub fn convert(file: Sheet, plan: Plan) -> Reading {
   if file.has_only_totals() { check_separate_totals(file.rows, sales) }
   figures = total_by_slot(sales) else fail Unreadable { why: "A day's total is too large." }
   prove figures.has(sales[0].slot)
-  proof sums_agree(figures, sales, file.rows, plan)
-  proof totals_agree(sales, file.rows, plan)
+  proof sums_agree(figures, sales, file.rows, file.names, plan)
+  proof totals_agree(sales, file.rows, file.names, plan)
   Reading {
     format: Format {
       separator: file.separator,
@@ -108,14 +112,16 @@ fn read_sales(file: Sheet, plan: Plan) -> (List<Sale>, Plan) {
   claim if succeeds { has_reading(file, plan) and is_learned(result.1, plan, file) }
   claim if succeeds {
     every order: Order, mark: Mark {
-      if can_read(file, plan, order, mark) { are_sales_of(result.0, file.rows, plan, order, mark) }
+      if can_read(file, plan, order, mark) {
+        are_sales_of(result.0, file.rows, file.names, plan, order, mark)
+      }
     }
   }
 
   claim if succeeds {
     every meant: Order {
       if (plan.order is none or plan.order == meant)
-          and dates.read_all(file.column(plan.date_column), meant) is some(days) {
+          and plan.dating().read_all(file, meant) is some(days) {
         every sale in result.0 { days.has(sale.slot.day) }
       }
     }
@@ -127,25 +133,29 @@ fn read_sales(file: Sheet, plan: Plan) -> (List<Sale>, Plan) {
   var sales = List<Sale>()
   for index, row in file.rows {
     invariant sales.size == index and every at, sale in sales {
-      slot_on(dated.days[at], file.rows[at], plan) == sale.slot
+      slot_on(dated.days[at], file.rows[at], file.names, plan) == sale.slot
         and priced.numbers[at].to_fils(plan.unit) == sale.fils
     }
 
     fils = priced.numbers[index].to_fils(plan.unit)
       else fail bad_cell(row, plan.amount_column, "isn't a whole number of fils, or is too large")
-    sales.push(Sale { slot: read_slot(dated.days[index], row, plan), fils })
+    sales.push(Sale { slot: read_slot(dated.days[index], row, file.names, plan), fils })
   }
 
   (sales, Plan { ..plan, order: dated.order, mark: priced.mark })
 }
 
-fn read_slot(date: Date, row: Row, plan: Plan) -> Slot {
-  claim if succeeds { slot_on(date, row, plan) == result }
+fn read_slot(date: Date, row: Row, names: [Text], plan: Plan) -> Slot {
+  claim if succeeds { slot_on(date, row, names, plan) == result }
 
-  column = plan.till_column() else return slots.whole(date)
+  day = plan.dating().day_of(date, row, names) else fail Unreadable {
+    why: "Line {row.line} has no readable time, to tell which day it counts for.",
+  }
+
+  column = plan.till_column() else return slots.whole(day)
   till = slots.till_named(row.cells[column])
     else fail Unreadable { why: "On line {row.line}, the till is blank." }
-  Slot { day: date, till }
+  Slot { day, till }
 }
 
 fn bad_cell(row: Row, column: Size, complaint: Str) -> Unreadable {

@@ -285,3 +285,28 @@ test "a total of the tills' totals isn't taken for another till" {
   rows = ["A,1", "B,2", "All,3"].map(row => "2027-01-06,{row},Total\n").join("")
   expect shown("D,T,A,Label\n{rows}", by_till).ends_with("would count twice.")
 }
+
+test "a sale with no readable time refuses the whole file, unless days end at midnight" {
+  text = "D,A,Time\n2027-01-06,1,13:00\n2027-01-06,2,{each("", "late", "25:00")}\n"
+  expect shown(text, Plan { ..unaided, day_end: each(1..=6) })
+    .starts_with("Line 3 has no readable time")
+  expect shown(text, Plan { ..unaided, day_end: 0 }) == "2027-01-06=300"
+}
+
+type Minute = Int where 0 <= it < 3 * 24 * 60
+
+test "each sale counts for the day that had last begun, wherever the day ends" (
+  first: (Minute, i32),
+  rest: List<(Minute, i32)>,
+  day_end: DayEnd,
+) {
+  var text = "Date,Amount\n", expected = Map<Slot, Fils>()
+  new_year = Date { year: 2027, month: 1, day: 1 }.start_of_day()
+  for (minute, fils) in [first] + rest {
+    local = new_year + 1m * minute
+    text.add("{time.date(local)} {time.time_of_day(local)},{fils}\n")
+    expected.get_or_insert(slots.whole(time.date(local - 1h * day_end)), 0) += fils
+  }
+
+  expect convert(sheet.parse(text), Plan { ..unaided, unit: :fils, day_end }).figures == expected
+}

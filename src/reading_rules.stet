@@ -1,19 +1,25 @@
 // What a file's cells come to, as the claims on `convert` state it.
 part of reading
 
-spec fn day_in(row: Row, plan: Plan, order: Order) -> Date? {
+spec fn date_in(row: Row, plan: Plan, order: Order) -> Date? {
   dates.parse(try row.cells.get(plan.date_column), order)
 }
 
-spec fn slot_in(row: Row, plan: Plan, order: Order) -> Slot? {
-  slot_on(try day_in(row, plan, order), row, plan)
+spec fn slot_in(row: Row, names: [Text], plan: Plan, order: Order) -> Slot? {
+  slot_on(try date_in(row, plan, order), row, names, plan)
 }
 
 // The slot of a row whose cell has this date.
-spec fn slot_on(date: Date, row: Row, plan: Plan) -> Slot? {
-  some(:column(column)) = plan.tills else return Slot { day: date, till: none }
+spec fn slot_on(date: Date, row: Row, names: [Text], plan: Plan) -> Slot? {
+  day = try plan.dating().day_of(date, row, names)
+  some(:column(column)) = plan.tills else return Slot { day, till: none }
   till = try slots.till_named(try row.cells.get(column))
-  Slot { day: date, till }
+  Slot { day, till }
+}
+
+// The day that the row counts for.
+spec fn day_in(row: Row, names: [Text], plan: Plan, order: Order) -> Date? {
+  slot_in(row, names, plan, order)?.day
 }
 
 spec fn number_in(row: Row, plan: Plan, mark: Mark) -> money.Number? {
@@ -29,7 +35,7 @@ spec fn can_read(file: Sheet, plan: Plan, order: Order, mark: Mark) -> Bool {
   (plan.order is none or plan.order == order)
     and (plan.mark is none or plan.mark == mark)
     and every row in file.rows {
-      day_in(row, plan, order) is not none and number_in(row, plan, mark) is not none
+      date_in(row, plan, order) is not none and number_in(row, plan, mark) is not none
     }
 }
 
@@ -45,7 +51,9 @@ pub spec fn Reading.is_of(self, file: Sheet, plan: Plan) -> Bool {
   has_reading(file, plan)
     and is_learned(@format.plan, plan, file)
     and every order: Order, mark: Mark {
-      if can_read(file, plan, order, mark) { are_sums(@figures, file.rows, plan, order, mark) }
+      if can_read(file, plan, order, mark) {
+        are_sums(@figures, file.rows, file.names, plan, order, mark)
+      }
     }
 }
 
@@ -53,30 +61,42 @@ pub spec fn Reading.is_of(self, file: Sheet, plan: Plan) -> Bool {
 spec fn are_sums(
   figures: Map<Slot, Fils>,
   rows: [Row],
+  names: [Text],
   plan: Plan,
   order: Order,
   mark: Mark,
 ) -> Bool {
   are_whole = every row in rows {
-    fils_in(row, plan, mark) is not none and slot_in(row, plan, order) is not none
+    fils_in(row, plan, mark) is not none and slot_in(row, names, plan, order) is not none
   }
 
   are_whole and every slot: Slot {
-    figures.has(slot) == rows.any(row => slot_in(row, plan, order) == slot)
-      and (figures.get(slot) else 0) == sum_in(slot, rows, plan, order, mark)
+    figures.has(slot) == rows.any(row => slot_in(row, names, plan, order) == slot)
+      and (figures.get(slot) else 0) == sum_in(slot, rows, names, plan, order, mark)
   }
 }
 
-spec fn sum_in(slot: Slot, rows: [Row], plan: Plan, order: Order, mark: Mark) -> Int {
-  rows.sum(row => if slot_in(row, plan, order) == slot {
+spec fn sum_in(
+  slot: Slot,
+  rows: [Row],
+  names: [Text],
+  plan: Plan,
+  order: Order,
+  mark: Mark,
+) -> Int {
+  rows.sum(row => if slot_in(row, names, plan, order) == slot {
     fils_in(row, plan, mark) else 0
   } else {
     0
   })
 }
 
-spec fn sum_on(day: Date, rows: [Row], plan: Plan, order: Order, mark: Mark) -> Int {
-  rows.sum(row => if day_in(row, plan, order) == day { fils_in(row, plan, mark) else 0 } else { 0 })
+spec fn sum_on(day: Date, rows: [Row], names: [Text], plan: Plan, order: Order, mark: Mark) -> Int {
+  rows.sum(row => if day_in(row, names, plan, order) == day {
+    fils_in(row, plan, mark) else 0
+  } else {
+    0
+  })
 }
 
 spec fn sum_of(rows: [Row], plan: Plan, mark: Mark) -> Int {
@@ -97,13 +117,13 @@ spec fn states(footer: Row, plan: Plan, sum: Int) -> Bool {
 }
 
 // No row that's added to another of its day equals the rest of that day, or of the file.
-spec fn are_separate(rows: [Row], plan: Plan, order: Order, mark: Mark) -> Bool {
+spec fn are_separate(rows: [Row], names: [Text], plan: Plan, order: Order, mark: Mark) -> Bool {
   every row in rows {
-    if day_in(row, plan, order) is some(day)
+    if day_in(row, names, plan, order) is some(day)
         and fils_in(row, plan, mark) is some(fils)
         and fils != 0
-        and rows.count(other => day_in(other, plan, order) == day) != 1 {
-      fils != sum_on(day, rows, plan, order, mark) - fils
+        and rows.count(other => day_in(other, names, plan, order) == day) != 1 {
+      fils != sum_on(day, rows, names, plan, order, mark) - fils
         and fils != sum_of(rows, plan, mark) - fils
     }
   }
@@ -134,6 +154,7 @@ spec fn is_within(learned: Plan, plan: Plan) -> Bool {
     and learned.amount_column == plan.amount_column
     and learned.unit == plan.unit
     and learned.tills == plan.tills
+    and learned.day_end == plan.day_end
     and (plan.order is none or learned.order == plan.order)
     and (plan.mark is none or learned.mark == plan.mark)
 }
@@ -148,17 +169,33 @@ spec fn is_learned(learned: Plan, plan: Plan, file: Sheet) -> Bool {
   }
 }
 
-spec fn are_sales_of(sales: [Sale], rows: [Row], plan: Plan, order: Order, mark: Mark) -> Bool {
+spec fn are_sales_of(
+  sales: [Sale],
+  rows: [Row],
+  names: [Text],
+  plan: Plan,
+  order: Order,
+  mark: Mark,
+) -> Bool {
   sales.size == rows.size and every at, row in rows {
-    slot_in(row, plan, order) == sales[at].slot and fils_in(row, plan, mark) == sales[at].fils
+    slot_in(row, names, plan, order) == sales[at].slot
+      and fils_in(row, plan, mark) == sales[at].fils
   }
 }
 
-proof fn sums_agree(figures: Map<Slot, Fils>, sales: [Sale], rows: [Row], plan: Plan) {
+proof fn sums_agree(
+  figures: Map<Slot, Fils>,
+  sales: [Sale],
+  rows: [Row],
+  names: [Text],
+  plan: Plan,
+) {
   require are_totals_of(figures, sales)
 
   claim every order: Order, mark: Mark {
-    if are_sales_of(sales, rows, plan, order, mark) { are_sums(figures, rows, plan, order, mark) }
+    if are_sales_of(sales, rows, names, plan, order, mark) {
+      are_sums(figures, rows, names, plan, order, mark)
+    }
   }
 }
 
@@ -182,56 +219,65 @@ pub proof fn units_scale(
   prove has_reading(file, large)
   prove every order: Order, mark: Mark {
     if can_read(file, large, order, mark) {
-      are_sums(in_dirhams.figures, file.rows, large, order, mark)
-        and are_sums(in_fils.figures, file.rows, small, order, mark)
+      are_sums(in_dirhams.figures, file.rows, file.names, large, order, mark)
+        and are_sums(in_fils.figures, file.rows, file.names, small, order, mark)
     }
   }
 
   prove every order: Order, mark: Mark, slot: Slot {
     if can_read(file, large, order, mark) {
-      sum_in(slot, file.rows, large, order, mark)
-        == 100 * sum_in(slot, file.rows, small, order, mark)
+      sum_in(slot, file.rows, file.names, large, order, mark)
+        == 100 * sum_in(slot, file.rows, file.names, small, order, mark)
     }
   } by {
-    sums_scale(slot, file.rows, large, small, order, mark)
+    sums_scale(slot, file.rows, file.names, large, small, order, mark)
   }
 }
 
-proof fn sums_scale(slot: Slot, rows: [Row], large: Plan, small: Plan, order: Order, mark: Mark) {
+proof fn sums_scale(
+  slot: Slot,
+  rows: [Row],
+  names: [Text],
+  large: Plan,
+  small: Plan,
+  order: Order,
+  mark: Mark,
+) {
   require large.unit is :dirhams, small == Plan { ..large, unit: :fils }
   require every row in rows {
     fils_in(row, large, mark) is not none and fils_in(row, small, mark) is not none
   }
 
-  claim sum_in(slot, rows, large, order, mark) == 100 * sum_in(slot, rows, small, order, mark)
+  claim sum_in(slot, rows, names, large, order, mark)
+    == 100 * sum_in(slot, rows, names, small, order, mark)
 
   if rows.last() is some(last) {
     prove (fils_in(last, large, mark) else 0) == 100 * (fils_in(last, small, mark) else 0)
-    sums_scale(slot, rows[..rows.size - 1], large, small, order, mark)
+    sums_scale(slot, rows[..rows.size - 1], names, large, small, order, mark)
   }
 }
 
-proof fn totals_agree(sales: [Sale], rows: [Row], plan: Plan) {
+proof fn totals_agree(sales: [Sale], rows: [Row], names: [Text], plan: Plan) {
   claim every order: Order, mark: Mark {
-    if are_sales_of(sales, rows, plan, order, mark) {
+    if are_sales_of(sales, rows, names, plan, order, mark) {
       sum_of(rows, plan, mark) == sales.sum(sale => sale.fils)
     }
   }
 
   claim every order: Order, mark: Mark {
-    if are_sales_of(sales, rows, plan, order, mark)
+    if are_sales_of(sales, rows, names, plan, order, mark)
         and every sale in sales { not sums_others(sale, sales) } {
-      are_separate(rows, plan, order, mark)
+      are_separate(rows, names, plan, order, mark)
     }
   } by {
     prove sum_of(rows, plan, mark) == sales.sum(sale => sale.fils)
     prove every day: Date {
-      sum_on(day, rows, plan, order, mark)
+      sum_on(day, rows, names, plan, order, mark)
         == sales.sum(other => if other.slot.day == day { other.fils } else { 0 })
     }
 
     prove every day: Date {
-      rows.count(other => day_in(other, plan, order) == day)
+      rows.count(other => day_in(other, names, plan, order) == day)
         == sales.count(other => other.slot.day == day)
     }
   }

@@ -1,0 +1,64 @@
+fn shown(text: Str) -> Text? {
+  parse(text).map(timed => "{timed.hour}:{timed.minute.zero_pad(2)}")
+}
+
+test "every minute of the day is read back from either clock" {
+  for hour in 0..24 {
+    for minute in 0..60 {
+      (twelve, mm) = ((hour + 11) % 12 + 1, minute.zero_pad(2))
+      half = if hour < 12 { "AM" } else { "PM" }
+      written = [
+        "{hour}:{mm}",
+        "{hour.zero_pad(2)}:{mm}:59.999",
+        "{twelve}:{mm} {half}",
+        "{twelve.zero_pad(2)}:{mm}:30{half.lower_ascii()}",
+      ]
+
+      for text in written { expect shown(text) == "{hour}:{mm}" }
+    }
+  }
+}
+
+test "an hour alone needs AM or PM, and what isn't a time has no reading" {
+  expect shown("9 PM") == "21:00" and shown("12am") == "0:00"
+  expect parse(
+    each(
+      "",
+      "9",
+      "0930",
+      "9:5",
+      "24:00",
+      "9:60",
+      "13:00 PM",
+      "0:30 AM",
+      "PM",
+      "-1:00",
+      "22:30Z",
+      "9:30:",
+    )
+  ) is none
+}
+
+fn timed(header: Str, cells: Str) -> Text? {
+  file = sheet.parse("{header},Sales\n{cells},1\n")
+  of_sale(file.rows[0], file.names, 0).map(found => "{found}")
+}
+
+test "the time is in the date's cell, or else in a column called Time" {
+  expect timed(
+    "Date,Time",
+    "{each("2027-01-02 1:30 am", "2027-01-02T01:30", "Jan 2 2027 1:30")},9:00",
+  ) == "01:30:00"
+  expect timed("Date,{each("Time", "TIME")}", "2027-01-02,1:30") == "01:30:00"
+  expect timed("Date,Opened", "2027-01-02,1:30") is none
+  expect timed("Date,Time", "2027-01-02 25:00,1:30") is none
+}
+
+test "a timestamp with a zone has Dubai's time" {
+  expect timed("Date", each("2027-01-02T22:30:00Z", "2027-01-03T04:00:00+05:30")) == "02:30:00"
+}
+
+test "no text makes the parser panic" (start: Text, end: Text) {
+  cell = "{start}{each("", " 1:", "é:")}{end}{each("", "pm")}"
+  _ = (parse(cell), of_sale(Row { line: 1, cells: [cell] }, ["Time"], 0))
+}
