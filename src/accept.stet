@@ -43,6 +43,11 @@ pub fn resolve(file: Sheet, given: Answers, shop: Ledger, arrived: Date) -> Read
     result.format.plan.day_end == (given.day_end else shop.format?.plan.day_end)
   }
 
+  // A late night isn't accepted until a person has said when the day ends.
+  claim if succeeds and result.format.plan.day_end is none {
+    doubts.about_late_night(file, result.format.plan) is none
+  }
+
   tills = choose_tills(file, given, shop)
   date_column = choose_date_column(file, given, shop, tills)
   amount_column = choose_amount_column(file, given, shop, date_column, tills)
@@ -63,7 +68,7 @@ pub fn resolve(file: Sheet, given: Answers, shop: Ledger, arrived: Date) -> Read
     day_end,
   }
 
-  read_amounts(file, plan, given, shop) catch Ambiguity(kind) {
+  found = read_amounts(file, plan, given, shop) catch Ambiguity(kind) {
     choices = match kind {
       :date_order => Order.all.map(each_order => Answers { ..given, order: each_order })
       :decimal_mark => Mark.all.map(mark => Answers { ..given, mark })
@@ -71,6 +76,15 @@ pub fn resolve(file: Sheet, given: Answers, shop: Ledger, arrived: Date) -> Read
 
     fail Question { why: kind.why, choices }
   }
+
+  if day_end is none and doubts.about_late_night(file, found.format.plan) is some(why) {
+    fail Question {
+      why,
+      choices: [Answers { ..given, day_end: 0 }, Answers { ..given, day_end: 6 }],
+    }
+  }
+
+  found
 }
 
 fn choose_tills(file: Sheet, given: Answers, shop: Ledger) -> Tills? {

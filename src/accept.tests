@@ -168,3 +168,21 @@ test "the unit is asked about till by till" {
     == "dirhams or fils"
   expect accepted("Date,Till,Sales\n02/06/2027,C,90000\n", shop: diner()) == "2027-06-02 c=9000000"
 }
+
+test "a late night is asked about in the order that makes it one, until a person has chosen" {
+  text = "Date,Sales\n01/06/2027 20:00,900.00\n02/06/2027 01:00,100.00\n"
+  expect accepted(text, "day-first") == "day-first/day-ends-0 or day-first/day-ends-6"
+  expect accepted(text, "month-first") == "2027-01-06=90000 2027-02-06=10000"
+
+  var shop = Ledger.new()
+  confirm(edit shop, "Date,Sales\n30/05/2027,1000\n", Plan { ..day_first, day_end: 0 })
+  expect accepted(text, shop: shop) == "2027-06-01=90000 2027-06-02=10000"
+}
+
+test "the end of the day carries over to a new layout, but not over a sale that has no time" {
+  var shop = Ledger.new()
+  confirm(edit shop, "Date,Sales\n30/05/2027 20:00,1000\n", Plan { ..day_first, day_end: 3 })
+  text = "Date,Time,Sales\n2027-06-02,02:00,900\n"
+  expect accepted(text, shop: shop) == "2027-06-01=90000"
+  expect accepted("{text}2027-06-02,,100\n", shop: shop).starts_with("Line 3 has no readable time")
+}

@@ -164,6 +164,15 @@ pub fn about_till_column(file: Sheet) -> Text? {
     + "Choose till-column-{column + 1} or no-tills."
 }
 
+// This is only a doubt until a person has chosen when the shop's days end.
+pub fn about_late_night(file: Sheet, plan: Plan) -> Text? {
+  claim (result is none) == (times.late_night(file, plan.date_column, plan.order) is none)
+
+  last = try times.late_night(file, plan.date_column, plan.order)
+  "Its sales on {last} are all before 06:00, and may belong to the day before. "
+    + "Choose day-ends-0 or day-ends-6."
+}
+
 // Returns the tills of these figures that aren't in the shop's rows of tills.csv.
 pub fn new_tills(figures: Map<Slot, Fils>, shop: Ledger) -> List<Text> {
   claim result.is_empty() == every slot, _ in figures {

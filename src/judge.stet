@@ -105,6 +105,11 @@ pub fn judge(file: Sheet, shop: Ledger, arrived: Date) -> Verdict {
     reasons.push(doubt)
   }
 
+  if known.plan.day_end is none
+      and doubts.about_late_night(file, found.format.plan) is some(doubt) {
+    reasons.push(doubt)
+  }
+
   new_tills = doubts.new_tills(found.figures, shop)
   if not new_tills.is_empty() {
     reasons.push(
@@ -134,6 +139,7 @@ spec fn raises_no_doubt(
     and not money.seems_to_group(file.column(known.plan.amount_column), known.plan.mark)
     and doubts.about_dates(file, known.plan.dating(), found.days(), shop, arrived) is none
     and (known.plan.tills is not none or doubts.about_till_column(file) is none)
+    and (known.plan.day_end is not none or doubts.about_late_night(file, found.format.plan) is none)
     and doubts.new_tills(found.figures, shop).is_empty()
     and doubts.about_amounts(found.figures, shop) is none
     and doubts.about_unit(file, known.plan, found, shop) is none

@@ -1678,3 +1678,42 @@ test "times are read from the dates' cells, and a file without them needs a new 
     expect rows()[3..] == ["cafe,2027-01-03,70000,2"]
   })
 }
+
+fn send_timed(sales: [Str]) { _ = send("Date,Time,Sales", sales) }
+
+// Delivery 1 is accepted, and delivery 2 runs past midnight.
+fn stay_open_late() {
+  send_timed(["2027-01-01,13:00,8000.00"])
+  accept_held(1)
+  send_timed(["2027-01-02,13:00,9000.00", "2027-01-03,00:40,2500.00"])
+}
+
+test "a late night is held until its day's end is chosen, and the next goes in by itself"
+    with scenarios {
+  with_mall(() => {
+    stay_open_late()
+    expect comes_back(2) and offers(2, ["day-ends-0", "day-ends-6"])
+    accept_held(2, "accept/day-ends-6")
+    expect rows() == ["cafe,2027-01-01,800000,1", "cafe,2027-01-02,1150000,2"]
+    send_timed(["2027-01-03,13:00,9000.00", "2027-01-04,00:10,120.00"])
+    expect rows()[2..] == ["cafe,2027-01-03,912000,3"]
+  })
+}
+
+test "tills and late nights are chosen together, and come back after a restore" with scenarios {
+  header = "Date,POS ID,Sales"
+  with_mall(() => {
+    _ = send(header, ["2027-01-01 20:00,P1,5000.00", "2027-01-02 01:00,P1,1000.00"])
+    _ = send(header, ["2027-01-01 21:00,P2,3000.00", "2027-01-02 02:00,P2,500.00"])
+    expect comes_back(1, "accept/till-column-2")
+    accept_held(1, "accept/till-column-2/day-ends-6")
+    accept_held(2)
+    backup = back_up()
+    _ = send(header, ["2027-01-01 20:00,P1,5200.00"])
+    expect rows() == ["cafe,2027-01-01,870000,3"]
+    restore(backup)
+    _ = once()
+    expect rows() == ["cafe,2027-01-01,870000,3"]
+    expect till_rows() == ["cafe,2027-01-01,p1,520000,3", "cafe,2027-01-01,p2,350000,2"]
+  })
+}

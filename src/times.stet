@@ -66,3 +66,29 @@ pub fn Dating.read_all(self, file: Sheet, order: Order) -> List<Date>? {
 pub fn Dating.read_row(self, row: Row, names: [Text], order: Order) -> Date? {
   @day_of(try dates.parse(try row.cells.get(@column), order), row, names)
 }
+
+// Returns the file's last date, if its sales look like the end of the night before. `order` is none
+// if every order that can read the dates agrees.
+pub fn late_night(file: Sheet, date_column: Size, order: Order?) -> Date? {
+  // Most files have no sale in the small hours, and their dates needn't be read again.
+  if not file.rows.any(
+    row => of_sale(row, file.names, date_column) is some(timed) and is_after_midnight(timed)
+  ) {
+    return none
+  }
+
+  written = dates.read_column(file.column(date_column), order).days catch _ { return none }
+  last = try written.max()
+  if not written.has(try last.plus_days(-1)) { return none }
+  var has_clock = false  // A register without one writes 00:00 for every sale.
+  for at, row in file.rows {
+    if written[at] != last { continue }
+    timed = try of_sale(row, file.names, date_column)
+    if timed.hour >= 6 { return none }
+    if is_after_midnight(timed) { has_clock = true }
+  }
+
+  if has_clock { last } else { none }
+}
+
+fn is_after_midnight(timed: TimeOfDay) -> Bool { timed.ms_since_midnight() > 0 and timed.hour < 6 }

@@ -62,3 +62,16 @@ test "no text makes the parser panic" (start: Text, end: Text) {
   cell = "{start}{each("", " 1:", "é:")}{end}{each("", "pm")}"
   _ = (parse(cell), of_sale(Row { line: 1, cells: [cell] }, ["Time"], 0))
 }
+
+fn is_late(sales: [Str]) -> Bool {
+  rows = sales.map(sale => "2027-01-0{sale.replace(" ", ",")},1\n").join("")
+  late_night(sheet.parse("Date,Time,Sales\n{rows}"), 0, none) is not none
+}
+
+test "a late night is a last date with only small hours, after a date with sales" {
+  expect is_late(["2 13:00", "3 00:40"]) and is_late(["3 05:59:59", "3 00:00", "2 ", "1 13:00"])
+  expect not is_late(["2 13:00", "3 00:40", each("3 06:00", "3 ")])
+  expect not is_late(["2 01:00", "3 00:00", "3 12:00:00AM"])
+  expect not is_late([each("1 13:00", "3 01:00"), "3 00:40"])
+  expect not is_late(["1 13:00", "2 00:40", "3 13:00"])
+}
