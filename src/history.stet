@@ -6,12 +6,13 @@ import json { Json }
 import ./reading { Format, Plan }
 
 // The parts of a reading that a correction can change.
-table Choice    | is_about_dates: Bool {
-  date_column   | true
-  order         | true
-  amount_column | false
-  mark          | false
-  unit          | false
+type Choice = date_column | order | amount_column | mark | unit | tills | day_end
+
+// The choice of the column that each is about.
+table column_of(choice: Choice) -> Choice {
+  :date_column or :order or :day_end => :date_column
+  :amount_column or :mark or :unit   => :amount_column
+  :tills                             => :tills
 }
 
 // Deliveries that went in one after another with one format. One that a person accepted has a batch
@@ -21,12 +22,17 @@ data Batch {
   by_person: Bool,
   origin: Size,  // The position of the batch whose acceptance chose this reading.
   numbers: List<Int>,
-  // If that acceptance wasn't the file's first, the choices that it kept date from these positions.
+  // If that acceptance wasn't the file's first, its choices date from these positions.
   kept_since: Map<Choice, Size> = Map(),
   first_at: Size? = none,  // This is the position at which such a file first went in.
 }
 
-fn Batch.origin_of(self, choice: Choice) -> Size { @kept_since.get(choice) else @origin }
+fn Batch.origin_of(self, choice: Choice) -> Size {
+  if @kept_since.get(choice) is some(since) { return since }
+
+  // Earlier releases kept these two without listing them, and for as long as the date column.
+  if choice is :tills | :day_end { @kept_since.get(:date_column) else @origin } else { @origin }
+}
 
 // The oldest batch is first. Empty ones are kept, so that positions don't change.
 pub type History { batches: List<Batch> = [] }
@@ -59,7 +65,11 @@ pub fn History.record(edit self, number: Int, format: Format, by_person: Bool) {
   } else if @batch_of(number) is some(was) {
     // Accepting it again doesn't make the choices that it keeps any newer, or undo them.
     for choice in Choice.all {
-      if is_kept(choice, was.format, format) { batch.kept_since[choice] = was.origin_of(choice) }
+      batch.kept_since[choice] = if is_kept(choice, was.format, format) {
+        was.origin_of(choice)
+      } else {
+        batch.origin
+      }
     }
 
     batch.first_at = was.first_at else @batches.find_where(other => other.numbers.has(number))
@@ -162,8 +172,7 @@ pub fn History.first_forerunner(self, number: Int, corrected: Format) -> Int? {
 
 // Choosing another column chooses afresh how it's read.
 fn is_kept(choice: Choice, was: Format, now: Format) -> Bool {
-  column: Choice = if choice.is_about_dates { :date_column } else { :amount_column }
-  not has_mistake(column, was, was, now) and not has_mistake(choice, was, was, now)
+  not has_mistake(column_of(choice), was, was, now) and not has_mistake(choice, was, was, now)
 }
 
 // A choice carries over to a new layout whose column has the same name, and so does a mistake.
@@ -177,14 +186,35 @@ fn has_mistake(choice: Choice, format: Format, mistaken: Format, corrected: Form
     :amount_column => was.amount_column != now.amount_column
     :mark => is_overruled(plan.mark, was.mark, now.mark)
     :unit => plan.unit == was.unit and was.unit != now.unit
+    :tills => was.till_column() != now.till_column()
+    :day_end => plan.end_hour() == was.end_hour() and was.end_hour() != now.end_hour()
   }
 
   if not is_wrong { return false }
-  if choice.is_about_dates {
-    is_same_column(format, plan.date_column, mistaken, was.date_column)
-  } else {
-    is_same_column(format, plan.amount_column, mistaken, was.amount_column)
+  match column_of(choice) {
+    :date_column => is_same_column(format, plan.date_column, mistaken, was.date_column)
+    :amount_column => is_same_column(format, plan.amount_column, mistaken, was.amount_column)
+    else => has_same_tills(format, mistaken)
+      and (was.till_column() is not none
+        or format.names == mistaken.names
+        or has_tills_of(format, corrected))
   }
+}
+
+fn has_same_tills(format: Format, other: Format) -> Bool {
+  claim result == share_tills(format, other)
+
+  match (format.plan.till_column(), other.plan.till_column()) {
+    (some(column), some(other_column)) => is_same_column(format, column, other, other_column)
+    (none, none) => true
+    else => false
+  }
+}
+
+// Reading a file without tills is no mistake if it lacks the column that names them.
+fn has_tills_of(format: Format, other: Format) -> Bool {
+  name = other.names[other.plan.till_column() else return false]
+  not name.is_empty() and format.names.any(own => own.equals_no_case_ascii(name))
 }
 
 // An order or a mark of none means that the file reads the same with any, so it's no mistake.

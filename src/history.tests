@@ -27,6 +27,8 @@ test "a change to any part of a reading is a correction" {
     Plan { ..day_first, order: :month_first },
     Plan { ..day_first, mark: :comma },
     in_fils,
+    Plan { ..day_first, tills: :column(2) },
+    Plan { ..day_first, day_end: 4 },
   )
 
   expect begun().shown(1, corrected) == "[2] []" and begun().shown(2, corrected) == "[] [1]"
@@ -102,4 +104,46 @@ test "the first to go in isn't always the first to arrive" {
   }
 
   expect history.first_forerunner(2, format_of(in_fils)) == 3
+}
+
+test "choosing what a shop starts with is no correction, but choosing it back is" {
+  chosen = Plan { ..day_first, tills: :no_tills, day_end: 0 }
+  expect begun().shown(1, chosen) == "[] []"
+  mistaken = each(Plan { ..chosen, tills: :column(2) }, Plan { ..chosen, day_end: 6 })
+  expect begun(mistaken).shown(1, chosen) == "[2] []"
+}
+
+test "a mistake about tills is followed into a new layout only if it has that column" {
+  by_gross = Plan { ..day_first, tills: :column(2) }
+  var history = begun()
+  history.record(3, format_of(day_first, "Date,Net,Sent,GROSS"), by_person: true)
+  history.record(4, format_of(day_first, "Date,Net"), by_person: true)
+  history.record(5, format_of(by_gross), by_person: true)
+  history.record(
+    6,
+    format_of(Plan { ..day_first, tills: :column(3) }, "Date,Net,Sent,GROSS"),
+    by_person: true,
+  )
+  history.record(7, format_of(by_gross, "Date,Net,Sent,GROSS"), by_person: true)
+  expect history.shown(1, by_gross) == "[2] [3]"
+  expect history.shown(5, Plan { ..day_first, tills: :no_tills }) == "[] [6]"
+}
+
+test "a correction of tills or of the day's end reaches back past an earlier release's acceptance" {
+  var history = begun()
+  history.record(1, format_of(day_first), by_person: true)
+  history.batches[2].kept_since.retain((choice, _) => choice is not :tills | :day_end)
+  expect history.shown(
+    1,
+    each(Plan { ..day_first, tills: :column(2) }, Plan { ..day_first, day_end: 4 }),
+  ) == "[2] []"
+}
+
+test "tills that a correction chose date from it" {
+  by_gross = Plan { ..day_first, tills: :column(2) }
+  var history = begun()
+  history.record(3, format_of(by_gross), by_person: true)
+  history.record(4, format_of(by_gross), by_person: false)
+  history.record(1, format_of(by_gross), by_person: true)
+  expect history.shown(1, Plan { ..day_first, tills: :no_tills }) == "[] []"
 }

@@ -71,6 +71,24 @@ spec fn shares_mistake(
     :amount_column => same_amounts
     :mark => same_amounts and used.mark == was.mark
     :unit => same_amounts and used.unit == was.unit
+    :day_end => same_dates and (used.day_end else 0) == (was.day_end else 0)
+    :tills => share_tills(format, mistaken)
+      and (was.tills is some(:column(_))
+        or format.names == mistaken.names
+        or (now.tills is some(:column(column))
+          and corrected.names.get(column) is some(name)
+          and name != ""
+          and any own in format.names { own.equals_no_case_ascii(name) }))
+  }
+}
+
+// Neither has tills, or both have them in the same column.
+spec fn share_tills(format: Format, other: Format) -> Bool {
+  if format.plan.tills is some(:column(column)) {
+    other.plan.tills is some(:column(other_column))
+      and is_known_as(format, column, other, other_column)
+  } else {
+    other.plan.tills is not some(:column(_))
   }
 }
 
@@ -81,6 +99,8 @@ spec fn changes(choice: Choice, was: Plan, now: Plan) -> Bool {
     :amount_column => now.amount_column != was.amount_column
     :mark => was.mark is some(mark) and now.mark is some(other) and other != mark
     :unit => now.unit != was.unit
+    :tills => now.till_column() != was.till_column()
+    :day_end => (now.day_end else 0) != (was.day_end else 0)
   }
 }
 
@@ -123,7 +143,12 @@ spec fn History.origin_for(
 ) -> Int {
   if not by_person { return @batches.last()?.origin_of(choice) else 0 }
   was = @batch_with(number) else return @batches.size
-  column: Choice = if choice is :date_column | :order { :date_column } else { :amount_column }
+  column: Choice = match choice {
+    :date_column | :order | :day_end => :date_column
+    :amount_column | :mark | :unit => :amount_column
+    :tills => :tills
+  }
+
   is_new =
     changes(choice, was.format.plan, format.plan) or changes(column, was.format.plan, format.plan)
   if is_new { @batches.size } else { was.origin_of(choice) }
@@ -135,6 +160,8 @@ spec fn is_filled_in(kept: Format, given: Format) -> Bool {
     and kept.plan.date_column == given.plan.date_column
     and kept.plan.amount_column == given.plan.amount_column
     and kept.plan.unit == given.plan.unit
+    and kept.plan.tills == given.plan.tills
+    and kept.plan.day_end == given.plan.day_end
     and (given.plan.order is none or kept.plan.order == given.plan.order)
     and (given.plan.mark is none or kept.plan.mark == given.plan.mark)
 }

@@ -114,6 +114,7 @@ pub fn Ledger.recover_reading(edit self, number: Int, file: Sheet) {
   if not @accepted.has(number) or @history.has(number) { return }
   format = @history.first_format() else return
   if file.names != format.names { return }
+  if format.plan.end_hour() > 0 { return }  // Their days all ended at midnight.
   found = reading.convert(file, format.plan) catch _ { return }
   all = @latest.map((slot, figure) => (slot, figure)) + @replaced_figures()
   own = all.filter(((_, figure)) => figure.delivery == number)

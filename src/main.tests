@@ -1717,3 +1717,70 @@ test "tills and late nights are chosen together, and come back after a restore" 
     expect till_rows() == ["cafe,2027-01-01,p1,520000,3", "cafe,2027-01-01,p2,350000,2"]
   })
 }
+
+// Nothing is asked about a column called Lane, so each day's second till replaces its first.
+fn mistake_lanes() {
+  _ = send("Date,Lane,Sales", ["2027-01-01,A,8000.00"])
+  accept_held(1)
+  for row in ["2027-01-01,B,6000.00", "2027-01-02,A,8100.00", "2027-01-02,B,6100.00"] {
+    _ = send("Date,Lane,Sales", [row])
+  }
+
+  expect rows() == ["cafe,2027-01-01,600000,2", "cafe,2027-01-02,610000,4"]
+}
+
+fn expect_first_lane() {
+  expect rows() == ["cafe,2027-01-01,800000,1", "cafe,2027-01-02,810000,3"]
+  expect till_rows() == ["cafe,2027-01-01,a,800000,1", "cafe,2027-01-02,a,810000,3"]
+  expect numbers_in("held") == [2, 4] and numbers_in("archive") == [1, 3]
+}
+
+fn expect_both_lanes() {
+  expect rows() == ["cafe,2027-01-01,1400000,2", "cafe,2027-01-02,1420000,4"]
+  expect till_rows() == [
+    "cafe,2027-01-01,a,800000,1",
+    "cafe,2027-01-01,b,600000,2",
+    "cafe,2027-01-02,a,810000,3",
+    "cafe,2027-01-02,b,610000,4",
+  ]
+
+  expect files_in("held").is_empty() and numbers_in("archive") == [1, 2, 3, 4]
+}
+
+test "whatever fails as tills are corrected, or as the second is accepted, each counts once"
+    with scenarios {
+  set_time_limit(120s)
+  failing = each(1, 2)
+  with_mall(() => {
+    mistake_lanes()
+    for number in [1, 2] {
+      if number == 1 {
+        drag("cafe", 1, "accept/till-column-2", "archive")
+      } else {
+        drag("cafe", 2, "accept")
+      }
+
+      wait(5s)
+      if number == failing {
+        simulate(() => { _ = run_command("once mall") })
+      }
+
+      _ = once()
+      power_loss()
+      if number == 1 { expect_first_lane() } else { expect_both_lanes() }
+    }
+  })
+}
+
+test "correcting the end of the day moves the sales of the files that followed" with scenarios {
+  with_mall(() => {
+    stay_open_late()
+    accept_held(2, "accept/day-ends-0")
+    send_timed(["2027-01-03,13:00,9000.00", "2027-01-04,00:10,3000.00"])
+    log = correct(2, "day-ends-6")
+    expect logged(log, "judging") == [3]
+      and logged(log, "look at") == [1]
+      and log.contains("withdrew 2027-01-04")
+    expect rows()[1..] == ["cafe,2027-01-02,1150000,2", "cafe,2027-01-03,1200000,3"]
+  })
+}

@@ -27,7 +27,9 @@ pub fn Plan.till_column(self) -> Size? {
   if @tills is some(:column(column)) { column } else { none }
 }
 
-pub fn Plan.dating(self) -> Dating { Dating { column: @date_column, day_end: @day_end else 0 } }
+pub fn Plan.end_hour(self) -> DayEnd { @day_end else 0 }
+
+pub fn Plan.dating(self) -> Dating { Dating { column: @date_column, day_end: @end_hour() } }
 
 // How a file is written.
 pub data Format {
