@@ -34,6 +34,11 @@ fn Batch.origin_of(self, choice: Choice) -> Size {
   if choice is :tills | :day_end { @kept_since.get(:date_column) else @origin } else { @origin }
 }
 
+// The position at which the files of this batch, which is at `at`, first went in with the choice.
+fn Batch.first_with(self, choice: Choice, at: Size) -> Size {
+  max(@first_at else at, @origin_of(choice))
+}
+
 // The oldest batch is first. Empty ones are kept, so that positions don't change.
 pub type History { batches: List<Batch> = [] }
   // No batch's reading was chosen after it went in.
@@ -162,8 +167,38 @@ pub fn History.first_forerunner(self, number: Int, corrected: Format) -> Int? {
     other = batch.numbers.first() else continue
     for choice in Choice.all {
       if has_mistake(choice, batch.format, was.format, corrected) {
-        found.push((max(batch.first_at else at, batch.origin_of(choice)), other))
+        found.push((batch.first_with(choice, at), other))
       }
+    }
+  }
+
+  found.min_by(entry => entry)?.1
+}
+
+// If `chosen` changes the profile's tills or the end of its day, returns the first delivery in that
+// layout that was read the profile's way.
+pub fn History.first_read_as(self, profile: Format, chosen: Format) -> Int? {
+  claim if result is some(first) { @was_read_as(first, profile, chosen) }
+  claim if result is none {
+    every other: Int { not @was_read_as(other, profile, chosen) }
+  }
+
+  var found = List<(Size, Int)>()  // Each has the position at which it went in that way.
+  for at, batch in @batches {
+    invariant every (_, other) in found { has_old_way(@batches[..at], other, profile, chosen) }
+    invariant every other: Int {
+      if has_old_way(@batches[..at], other, profile, chosen) { found.size > 0 }
+    }
+
+    (format, hour) = (batch.format, profile.plan.end_hour())
+    if format.separator != chosen.separator or format.names != chosen.names { continue }
+    other = batch.numbers.first() else continue
+    if has_same_tills(format, profile) and not has_same_tills(chosen, profile) {
+      found.push((batch.first_with(:tills, at), other))
+    }
+
+    if format.plan.end_hour() == hour and chosen.plan.end_hour() != hour {
+      found.push((batch.first_with(:day_end, at), other))
     }
   }
 

@@ -147,3 +147,22 @@ test "tills that a correction chose date from it" {
   history.record(1, format_of(by_gross), by_person: true)
   expect history.shown(1, Plan { ..day_first, tills: :no_tills }) == "[] []"
 }
+
+test "the first file that was read the old way has the new file's layout, and the profile's choice" {
+  (late, later) = (Plan { ..day_first, day_end: 4 }, Plan { ..day_first, day_end: 6 })
+  var history = History.new()
+  history.record(1, format_of(day_first, "Date,Net"), by_person: true)
+  history.record(2, Format { ..format_of(day_first), separator: :tab }, by_person: true)
+  history.record(3, format_of(day_first), by_person: true)
+  history.record(4, format_of(day_first), by_person: false)
+  history.record(5, format_of(late), by_person: true)
+  history.record(3, format_of(in_fils), by_person: true)
+  expect history.first_read_as(format_of(day_first), format_of(late)) == 3
+  expect history.first_read_as(format_of(late), format_of(later)) == 5
+  expect history.first_read_as(format_of(late), format_of(Plan { ..late, tills: :column(2) })) == 3
+  expect history.first_read_as(
+    format_of(late),
+    format_of(Plan { ..late, tills: :no_tills, unit: :fils }),
+  ) is none
+  expect history.first_read_as(format_of(late), format_of(later, "Date,Takings")) is none
+}

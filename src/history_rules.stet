@@ -30,6 +30,26 @@ spec fn has_forerunner(batches: [Batch], mistaken: Batch, other: Int, corrected:
   }
 }
 
+// The delivery has the chosen layout, and was read with tills or an end of day that the profile has
+// and `chosen` changes.
+pub spec fn History.was_read_as(self, number: Int, profile: Format, chosen: Format) -> Bool {
+  has_old_way(@batches, number, profile, chosen)
+}
+
+spec fn has_old_way(batches: [Batch], number: Int, profile: Format, chosen: Format) -> Bool {
+  any batch in batches {
+    batch.numbers.has(number) and is_old_way(batch.format, profile, chosen)
+  }
+}
+
+spec fn is_old_way(format: Format, profile: Format, chosen: Format) -> Bool {
+  hour = profile.plan.day_end else 0
+  format.separator == chosen.separator
+    and format.names == chosen.names
+    and ((share_tills(format, profile) and not share_tills(chosen, profile))
+      or ((format.plan.day_end else 0) == hour and (chosen.plan.day_end else 0) != hour))
+}
+
 spec fn History.batch_with(self, number: Int) -> Batch? {
   @batches[try @batches.find_where(batch => batch.numbers.has(number))]
 }

@@ -29,8 +29,8 @@ pub type Ledger {
   // A person accepted these with a reading that has since been corrected. They're listed until the
   // reopening is finished.
   pub readonly suspects: Set<Int> = Set(),
-  // Each of these is the first of the older files that have such a reading, which may be right for
-  // them. They're listed for as long.
+  // Each of these is the first of the older files that have such a reading, or the tills or end of
+  // day that a held file has changed. That may be right for them. They're listed for as long.
   pub readonly forerunners: Set<Int> = Set(),
   postings: Int = 0,
   history: History = History.new(),
@@ -150,12 +150,27 @@ pub fn Ledger.recall(edit self, number: Int, corrected: Format) {
   // If older files have the mistake too, one of them is listed.
   claim (old self).is_named_in(@forerunners, number, corrected)
 
+  // So is one that was read the old way, if a held file changes the tills or the end of the day.
+  claim every older: Int {
+    if not (old @accepted).has(number)
+        and @format is some(profile)
+        and (old @history).was_read_as(older, profile, corrected) {
+      any other in @forerunners { (old @history).was_read_as(other, profile, corrected) }
+    }
+  }
+
   // Every other delivery stays in the history, for a later correction to find.
   claim @history.has_forgotten(old @history, (old @history).followers(number, corrected).by_itself)
 
   found = @history.followers(number, corrected)
   @forerunners.retain(other => not found.by_itself.has(other))
   if @history.first_forerunner(number, corrected) is some(first) { @forerunners.add(first) }
+  if not @accepted.has(number)
+      and @format is some(profile)
+      and @history.first_read_as(profile, corrected) is some(first) {
+    @forerunners.add(first)
+  }
+
   @withdraw(found.by_itself)
   @history.forget(found.by_itself)
   @recalled.add_all(found.by_itself)

@@ -1693,7 +1693,8 @@ test "a late night is held until its day's end is chosen, and the next goes in b
   with_mall(() => {
     stay_open_late()
     expect comes_back(2) and offers(2, ["day-ends-0", "day-ends-6"])
-    accept_held(2, "accept/day-ends-6")
+    drag("cafe", 2, "accept/day-ends-6")
+    expect logged(once(), "look at") == [1]
     expect rows() == ["cafe,2027-01-01,800000,1", "cafe,2027-01-02,1150000,2"]
     send_timed(["2027-01-03,13:00,9000.00", "2027-01-04,00:10,120.00"])
     expect rows()[2..] == ["cafe,2027-01-03,912000,3"]
@@ -1782,5 +1783,21 @@ test "correcting the end of the day moves the sales of the files that followed" 
       and logged(log, "look at") == [1]
       and log.contains("withdrew 2027-01-04")
     expect rows()[1..] == ["cafe,2027-01-02,1150000,2", "cafe,2027-01-03,1200000,3"]
+  })
+}
+
+test "whatever fails as a held file brings tills, the older file keeps its figure and is named"
+    with scenarios {
+  set_time_limit(120s)
+  with_mall(() => {
+    open_folder_before_tills()
+    send_tills(["2027-01-02,A,8100.00"])
+    drag("cafe", 2, "accept/till-column-2")
+    wait(5s)
+    log = simulate(() => run_command("once mall").stderr) + once()
+    expect Set.of(logged(log, "look at")) == Set.of([1]) and once() == ""
+    expect rows() == ["cafe,2027-01-01,800000,1", "cafe,2027-01-02,810000,2"]
+    expect till_rows() == ["cafe,2027-01-02,a,810000,2"]
+    expect logged(correct(1, "till-column-2"), "look at").is_empty() and till_rows().size == 2
   })
 }
