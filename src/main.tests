@@ -454,6 +454,8 @@ test "status shows each shop's profile" with scenarios {
         Files have the columns "Date", "Sales", separated by commas.
         Dates are in "Date", nn/nn/yyyy, day-first.
         Amounts are in "Sales", in dirhams.
+        It has no tills (no-tills), until a person chooses.
+        Days end at 00:00 (day-ends-0), until a person chooses.
         A usual day is AED 1,000.00, and the last day is 2027-02-20.
       "toys": 1 held
         No file has been accepted yet.
@@ -1799,5 +1801,20 @@ test "whatever fails as a held file brings tills, the older file keeps its figur
     expect rows() == ["cafe,2027-01-01,800000,1", "cafe,2027-01-02,810000,2"]
     expect till_rows() == ["cafe,2027-01-02,a,810000,2"]
     expect logged(correct(1, "till-column-2"), "look at").is_empty() and till_rows().size == 2
+  })
+}
+
+test "status shows both choices, and each till's usual day" with scenarios {
+  with_mall(() => {
+    send_tills(["2027-01-01 20:00,B,300.00", "2027-01-01 21:00,A,8000.00"])
+    accept_held(1, "accept/till-column-2/day-ends-4")
+    expect run_command("status mall").stdout.ends_with("""
+        Tills are in "Till" (till-column-2).
+        Days end at 04:00 (day-ends-4).
+        A usual day is AED 8,300.00, and the last day is 2027-01-01.
+        A usual day for till "a" is AED 8,000.00.
+        A usual day for till "b" is AED 300.00.
+
+      """)
   })
 }

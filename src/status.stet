@@ -1,12 +1,14 @@
 // Describes each shop's profile, and how many of its files are held.
 import ./delivery
-import ./doubts
+import ./doubts { Norms }
 import ./judge
 import ./ledger { Ledger }
 import ./money
 import ./note { column_label }
+import ./reading { Format }
 import ./sheet { quote }
 import ./site { Site }
+import ./slots { Till }
 
 pub fn report(home: Site) -> Text {
   ledgers = home.load_ledgers()
@@ -23,14 +25,35 @@ fn describe(shop: Ledger) -> Text {
   format = shop.format else return "  No file has been accepted yet.\n"
   plan = format.plan
   order = plan.order?.label else "in an order that isn't established"
-  usual = doubts.norms(shop).of(none).usual.map(fils => money.show(fils)) else "unknown"
+  norms = doubts.norms(shop)
   last_day = shop.days().max().map(day => "{day}") else "none"
-  lines: List<Text> = [
+  var lines: List<Text> = [
     "Files have {judge.describe_columns(format.names)}, separated by {format.separator.label}.",
     "Dates are in {column_label(format.names, plan.date_column)}, {format.date_style}, {order}.",
     "Amounts are in {column_label(format.names, plan.amount_column)}, in {plan.unit.name}.",
-    "A usual day is {usual}, and the last day is {last_day}.",
+    describe_tills(format),
+    "Days end at 0{plan.end_hour()}:00 (day-ends-{plan.end_hour()}){if plan.day_end is none { unchosen } else { "" }}.",
+    "A usual day is {usual_day(norms, none)}, and the last day is {last_day}.",
   ]
 
+  for name in norms.by_till.keys().filter_map(till => till).sorted() {
+    lines.push("A usual day for till {quote(name)} is {usual_day(norms, name)}.")
+  }
+
   lines.map(line => "  {line}\n").join("")
+}
+
+const unchosen = ", until a person chooses"
+
+fn describe_tills(format: Format) -> Text {
+  match format.plan.tills {
+    some(:column(column)) =>
+      "Tills are in {column_label(format.names, column)} (till-column-{column + 1})."
+    some(:no_tills) => "It has no tills (no-tills)."
+    none => "It has no tills (no-tills){unchosen}."
+  }
+}
+
+fn usual_day(norms: Norms, till: Till) -> Text {
+  norms.of(till).usual.map(fils => money.show(fils)) else "unknown"
 }
