@@ -1818,3 +1818,81 @@ test "status shows both choices, and each till's usual day" with scenarios {
       """)
   })
 }
+
+type Lane = a | b
+data Sale { date: Day, is_after_midnight: Bool, lane: Lane }
+type Sales = List<Sale> where 1 <= it.size <= 3
+data Choices { has_tills: Bool, is_late: Bool }
+type Move = send(Sales) | accept(pick: u8, Choices)
+type Moves = List<Move> where it.size <= 7
+
+fn dirhams_in(number: Int) -> Int { 1000 + number }
+
+// The ticket's rules for both tables, given each file and how those that stand were read.
+fn tables_from(files: [Sales], read: Map<Int, Choices>) -> (List<Text>, List<Text>) {
+  var counted = Map<(Int, Text), (Int, Int)>()  // A day and a till have dirhams and a delivery.
+  for number in read.keys().sorted() {
+    for sale in files[number - 1] {
+      day = 10 + sale.date - if read[number].is_late and sale.is_after_midnight { 1 } else { 0 }
+      till: Text = if read[number].has_tills { sale.lane.name } else { "" }
+      counted.retain(
+        (key, row) => key.0 != day
+          or row.1 == number
+          or (till != "" and key.1 != "" and key.1 != till)
+      )
+      counted.get_or_insert((day, till), (0, number)).0 += dirhams_in(number)
+    }
+  }
+
+  var days = Map<Int, (Int, Int)>(), tills = List<Text>()
+  for (day, till), (dirhams, number) in counted {
+    (sum, highest) = days.get(day) else (0, 0)
+    days[day] = (sum + dirhams, max(highest, number))
+    if till != "" { tills.push("cafe,2027-01-{day},{till},{dirhams}00,{number}") }
+  }
+
+  (days.map((day, row) => "cafe,2027-01-{day},{row.0}00,{row.1}").sorted(), tills.sorted())
+}
+
+test "after any uploads, acceptances and corrections, each till counts once with its latest figure" (
+  moves: Moves,
+) with scenarios {
+  set_time_limit(120s)
+  with_mall(() => {
+    var files = List<Sales>(), read = Map<Int, Choices>()
+    var profile = Choices { has_tills: true, is_late: false }
+    opening: List<Move> = [
+      :send([Sale { date: 1, is_after_midnight: false, lane: :a }]),
+      :accept(0, profile),
+    ]
+
+    for move in opening + moves {
+      log = match move {
+        :send(sales) => {
+          files.push(sales)
+          lines = sales.map(sale => {
+            clock = if sale.is_after_midnight { "01:00" } else { "20:00" }
+            "2027-01-1{sale.date},{sale.lane.name},{clock},{dirhams_in(files.size)}.00"
+          })
+
+          send("Date,Till,Time,Sales", lines.map(line => line[..]))
+        }
+        :accept(pick, chosen) => {
+          number = 1 + Int(pick) % files.size
+          tills = if chosen.has_tills { "till-column-2" } else { "no-tills" }
+          folder = "accept/dirhams/{tills}/day-ends-{if chosen.is_late { 6 } else { 0 }}"
+          drag("cafe", number, folder, if read.has(number) { "archive" } else { "held" })
+          profile = chosen
+          read[number] = chosen
+          once()
+        }
+      }
+
+      for number in logged(log, "judging") { _ = read.swap_remove(number) }
+      for number in logged(log, "converted") { read[number] = profile }
+      expect (rows(), till_rows()) == tables_from(files, read)
+      expect numbers_in("archive") == read.keys().sorted()
+      expect numbers_in("held").size == files.size - read.size
+    }
+  })
+}
