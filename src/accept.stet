@@ -348,10 +348,12 @@ fn evident_unit(file: Sheet, column: Size) -> Unit? {
 
 // The units differ by a factor of 100, so the other is nearer to a usual day beyond a factor of 10.
 fn suits_other_unit(found: Reading, shop: Ledger) -> Bool {
+  claim result == not is_in_scale(found, shop)
+
   known = doubts.norms(shop)
-  found.figures.entry_list().group_by(entry => entry.key.till).any((till, entries) => {
+  found.by_till().any((till, totals) => {
     usual = known.of(till).usual else return false
-    level = doubts.median_sales(entries.map(entry => entry.value)) else return false
+    level = doubts.median_sales(totals) else return false
     match found.format.plan.unit {
       :dirhams => level >= usual * 10
       :fils => level * 10 <= usual

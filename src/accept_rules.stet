@@ -100,9 +100,9 @@ spec fn shows_unit(file: Sheet, column: Size, unit: Unit) -> Bool {
 
 // By ratio, each till's middle day is nearer to its usual one than it would be in the other unit.
 spec fn is_in_scale(found: Reading, shop: Ledger) -> Bool {
-  every till, entries in found.figures.entry_list().group_by(entry => entry.key.till) {
+  every till, totals in found.by_till() {
     if doubts.norms(shop).of(till).usual is some(usual)
-        and doubts.median_sales(entries.map(entry => entry.value)) is some(middle) {
+        and doubts.median_sales(totals) is some(middle) {
       if found.format.plan.unit is :dirhams { middle < 10 * usual } else { usual < 10 * middle }
     }
   }

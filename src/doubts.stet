@@ -182,6 +182,9 @@ pub fn new_tills(figures: Map<Slot, Fils>, shop: Ledger) -> List<Text> {
   known = Set.of(shop.till_figures().keys().map(slot => slot.till))
   var tills = Set<Text>()
   for slot, _ in figures {
+    invariant tills.is_empty()
+      == every done, _ in figures { _rest.has(done) or done.till is none or known.has(done.till) }
+
     if slot.till is some(name) and not known.has(slot.till) { tills.add(name) }
   }
 
@@ -215,12 +218,21 @@ pub fn about_unit(file: Sheet, plan: Plan, found: Reading, shop: Ledger) -> Text
 
   unit = plan.unit.other()
   rival = reading.convert(file, Plan { ..plan, unit }) catch _ { return none }
-  rows = shop.rows()
-  for slot, fils in rival.figures {
-    if is_near(fils, known.of(slot.till).usual)
-        and rows.get(slot)?.fils != found.figures.get(slot) {
-      return "Read in {unit.name}, the total for {describe(slot)} is {money.show(fils)}, "
-        + "which is usual. The unit may have changed."
+  slot = try first_usual(rival.figures, found.figures, shop)
+  "Read in {unit.name}, the total for {describe(slot)} is {money.show(rival.figures[slot])}, "
+    + "which is usual. The unit may have changed."
+}
+
+// Finds a rival figure that's usual, where the file's own doesn't repeat the table's.
+fn first_usual(rivals: Map<Slot, Fils>, own: Map<Slot, Fils>, shop: Ledger) -> Slot? {
+  claim (result is none) == every slot, fils in rivals {
+    shop.rows().get(slot)?.fils == own.get(slot) or not is_usual(fils, slot.till, shop)
+  }
+
+  (rows, known) = (shop.rows(), norms(shop))
+  for slot, fils in rivals {
+    if is_near(fils, known.of(slot.till).usual) and rows.get(slot)?.fils != own.get(slot) {
+      return slot
     }
   }
 

@@ -7,7 +7,7 @@ import ./currency
 import ./dates { Order }
 import ./money { Fils, Mark, Unit }
 import ./sheet { Row, Separator, Sheet, Unreadable, quote }
-import ./slots { Slot }
+import ./slots { Slot, Till }
 import ./times { Dating, DayEnd }
 
 // An order or a mark of none isn't established, and has to be plain from the file itself.
@@ -48,6 +48,12 @@ pub data Reading { format: Format, figures: Map<Slot, Fils> }
 // A day is listed again for each of its tills.
 pub fn Reading.days(self) -> List<Date> { @figures.keys().map(slot => slot.day) }
 
+pub fn Reading.by_till(self) -> Map<Till, List<Fils>> {
+  var totals = Map<Till, List<Fils>>()
+  for slot, fils in @figures { totals.get_or_insert(slot.till, []).push(fils) }
+  totals
+}
+
 // The file has more than one reading.
 pub table Ambiguity | why: Str {
   date_order        | "Its dates can be read in more than one order, and none is established for them."
@@ -70,6 +76,15 @@ pub fn convert(file: Sheet, plan: Plan) -> Reading {
   // The figures are the sums of the file's own cells, in any order and with any mark that the plan
   // allows and that can read them all. There is such a way to read them.
   claim if succeeds { result.is_of(file, plan) and result.figures.size > 0 }
+
+  // Whichever days and tills they go to, the figures add up to the file's sales.
+  claim if succeeds {
+    every order: Order, mark: Mark {
+      if can_read(file, plan, order, mark) {
+        result.figures.values().sum() == sum_of(file.rows, plan, mark)
+      }
+    }
+  }
 
   // A total below the sales is their sum. If the rows are all totals, none is the sum of the
   // others.
@@ -275,10 +290,12 @@ data Sale { slot: Slot, fils: Fils }
 // Returns none if a total leaves the range of Fils.
 fn total_by_slot(sales: [Sale]) -> Map<Slot, Fils>? {
   claim if result is some(totals) { are_totals_of(totals, sales) }
+  claim if result is some(totals) { totals.values().sum() == sales.sum(sale => sale.fils) }
 
   var totals = Map<Slot, Fils>()
   for index, sale in sales {
     invariant are_totals_of(totals, sales[..index])
+    invariant totals.values().sum() == sales[..index].sum(earlier => earlier.fils)
 
     totals[sale.slot] = try Fils.of((totals.get(sale.slot) else 0) + sale.fils)
   }

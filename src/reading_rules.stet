@@ -199,6 +199,14 @@ proof fn sums_agree(
   }
 }
 
+// Moving the end of the day never changes what a file's sales add up to.
+pub proof fn day_end_keeps_sum(file: Sheet, plan: Plan, day_end: DayEnd) {
+  claim if convert(file, plan) returns found
+      and convert(file, Plan { ..plan, day_end }) returns moved {
+    moved.figures.values().sum() == found.figures.values().sum()
+  }
+}
+
 // A day that's read in dirhams is a hundred times what it is in fils.
 pub proof fn units_scale(
   file: Sheet,

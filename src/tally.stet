@@ -27,8 +27,16 @@ pub fn Ledger.till_figures(self) -> Map<Slot, Figure> {
     }
   }
 
-  var counted = copy @latest
-  counted.retain((slot, figure) => slot.till is not none and not @is_covered(slot.day, figure))
+  var counted = Map<Slot, Figure>()
+  for slot, figure in @latest {
+    invariant every other: Slot {
+      counted.get(other)
+        == if @till_counts(other) and not _rest.has(other) { @latest.get(other) } else { none }
+    }
+
+    if slot.till is not none and not @is_covered(slot.day, figure) { counted[slot] = figure }
+  }
+
   counted
 }
 
@@ -55,7 +63,17 @@ pub fn Ledger.totals(self) -> Map<Date, Total> {
   }
 
   var totals = add_by_day(@till_figures().entry_list())
+  spec added = totals
   for slot, figure in @latest {
+    invariant every day: Date {
+      totals.get(day)
+        == if added.has(day) or _rest.has(slots.whole(day)) {
+          added.get(day)
+        } else {
+          @latest.get(slots.whole(day)).map(whole => alone(whole))
+        }
+    }
+
     if slot.till is none and not totals.has(slot.day) { totals[slot.day] = alone(figure) }
   }
 
@@ -136,7 +154,17 @@ pub fn Ledger.rows(self) -> Map<Slot, Figure> {
   }
 
   var rows = @till_figures()
-  for day, total in @totals() {
+  totals = @totals()
+  for day, total in totals {
+    invariant every slot: Slot {
+      rows.get(slot)
+        == if slot.till is none and not _rest.has(slot.day) {
+          as_figure(totals.get(slot.day))
+        } else {
+          @till_figures().get(slot)
+        }
+    }
+
     if as_figure(total) is some(figure) { rows[slots.whole(day)] = figure }
   }
 
@@ -163,8 +191,20 @@ pub fn Ledger.recent_figures(self, count: Size) -> Map<Till, List<Figure>> {
 
   entries = @rows().entry_list().sorted_by(entry => (entry.value.posting, entry.key.day))
   var recent = Map<Till, List<Figure>>()
-  for till, own in entries.group_by(entry => entry.key.till) {
-    recent[till] = own.last_items(count).map(entry => entry.value)
+  for at, entry in reverse entries {
+    invariant every till: Till {
+      (recent.get(till)?.size else 0)
+        == min(count, entries[at..].count(later => later.key.till == till))
+    }
+
+    invariant every till, figures in recent {
+      every figure in figures {
+        any slot, row in @rows() { slot.till == till and row == figure }
+      }
+    }
+
+    edit figures = recent.get_or_insert(entry.key.till, [])
+    if figures.size < count { figures.insert(0, entry.value) }
   }
 
   recent
