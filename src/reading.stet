@@ -49,8 +49,20 @@ pub data Reading { format: Format, figures: Map<Slot, Fils> }
 pub fn Reading.days(self) -> List<Date> { @figures.keys().map(slot => slot.day) }
 
 pub fn Reading.by_till(self) -> Map<Till, List<Fils>> {
+  claim every till: Till {
+    (result.get(till) else []) == figures_of(till, @figures.entry_list())
+  }
+
   var totals = Map<Till, List<Fils>>()
-  for slot, fils in @figures { totals.get_or_insert(slot.till, []).push(fils) }
+  entries = @figures.entry_list()
+  for at, entry in entries {
+    invariant every till: Till {
+      (totals.get(till) else []) == figures_of(till, entries[..at])
+    }
+
+    totals.get_or_insert(entry.key.till, []).push(entry.value)
+  }
+
   totals
 }
 
@@ -294,6 +306,7 @@ fn total_by_slot(sales: [Sale]) -> Map<Slot, Fils>? {
 
   var totals = Map<Slot, Fils>()
   for index, sale in sales {
+    // Each slot has its own sales so far, and between them the slots have them all.
     invariant are_totals_of(totals, sales[..index])
     invariant totals.values().sum() == sales[..index].sum(earlier => earlier.fils)
 

@@ -76,6 +76,10 @@ spec fn are_sums(
   }
 }
 
+spec fn figures_of(till: Till, entries: [MapEntry<Slot, Fils>]) -> [Fils] {
+  entries.filter(entry => entry.key.till == till).map(entry => entry.value)
+}
+
 spec fn sum_in(
   slot: Slot,
   rows: [Row],
