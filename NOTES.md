@@ -9,6 +9,9 @@
    tills is held for its layout, but plain accept/ then reads it as the whole day.
 3. **Should a Time column outrank a date whose time is always 00:00?** Here the date's cell comes
    first, as the ticket says. So with a late end of day, all such sales count for the day before.
+4. **Should a new till's unit be checked against the rest of its shop?** Here the rule goes till by
+   till, and a new till has no usual day. So if its column has the shop's name for amounts, it takes
+   the shop's unit without a question, and only the figures in its note would show a switch to fils.
 
 ## Rules that must always hold
 1. A held file changes neither a profile nor the table until someone accepts it, or accepts another
@@ -30,8 +33,8 @@
 11. No new delivery gets the number of a file that its shop already has.
 12. After a restore, each delivery that was in archive/ has either gone in or is held, even if the
     power fails partway.
-13. Each till counts once in its day, with its latest standing figure, whatever the order of uploads,
-    acceptances and corrections, and even if the power fails.
+13. Each till counts once in its day, with its latest standing figure, whatever the order of
+    uploads, acceptances and corrections, and even if the power fails.
 14. Moving the end of the day never changes what a file's sales add up to.
 
 ## Other rules
@@ -77,8 +80,9 @@ What's held, besides a first file and a change of separator, header, date style 
 - Whatever the exceptions, a day that would be within 5 times of that median in the other unit, if
   the whole file can be read in that unit. It passes if it repeats the table's figure. A register
   writes a whole file in one unit, so one with both 1000.50 and 100000 isn't held for this.
-- With tills, those two rules go by each till's own rows of tills.csv. Without, they go by sales.csv,
-  where a day of several tills is an accepted exception only if a person accepted them all.
+- With tills, those two rules go by each till's own rows of tills.csv. Without, they go by
+  sales.csv, where a day of several tills is an accepted exception only if a person accepted them
+  all.
 - Until tills are chosen, a file with a till's column. Spaces and punctuation in its name don't
   matter, so TILL_ID and Till No. are such columns. Till Sales and Till Number aren't.
 
@@ -89,11 +93,11 @@ Accepting
 - The shop's date and amount columns carry over by name, or by place if there's no header. While a
   file still has them, another is only read if its folder is chosen.
 - The till's column can't be the date's or the amount's.
-- A new till has no usual day, so it takes the shop's unit for the same column without a question.
+- The decimal mark only carries over to typical amounts, so a new till's 1,250 is asked about.
 - A file lacks the times if none of its sales has one. If only some lack a time or a till, its note
   doesn't offer to change the shop's choice, though `day-ends-0` or `no-tills` would still work.
-- If a held file changes the tills or the end of the day, the old way is the profile's, and a file of
-  that layout has the same separator and header. One file is named, even if both have changed.
+- If a held file changes the tills or the end of the day, the old way is the profile's, and a file
+  of that layout has the same separator and header. One file is named, even if both have changed.
 - A column of bare whole numbers isn't offered as the amount if its name is that of a count or a
   code, such as Qty or Receipt No.
 - The date order carries over only if the date column has the same name and style, and raises no
