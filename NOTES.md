@@ -1,17 +1,15 @@
 # Notes
 
 ## Open questions about the spec
-1. **What if a shop with a late end of day cuts its files at midnight?** With `day-ends-6`, the
-   00:40 sale in Tuesday's file is then a resend of Monday, and replaces Monday's figure. Here it's
-   only held if that figure is unusual. Such a shop should keep `day-ends-0`.
-2. **Should a shop be asked again when a till column comes back?** Here `no-tills` carries over like
-   any choice, even if it was only given for one file that had no such column. The next file with
-   tills is held for its layout, but plain accept/ then reads it as the whole day.
-3. **Should a Time column outrank a date whose time is always 00:00?** Here the date's cell comes
-   first, as the ticket says. So with a late end of day, all such sales count for the day before.
-4. **Should a new till's unit be checked against the rest of its shop?** Here the rule goes till by
-   till, and a new till has no usual day. So if its column has the shop's name for amounts, it takes
-   the shop's unit without a question, and only the figures in its note would show a switch to fils.
+1. **Should a copy be set aside if it puts back a figure that was replaced?** A shop sends 8,000 for
+   a day, then 9,000, and then the first file again. The ticket calls that a duplicate, which would
+   leave 9,000 in the table, but rule 4 says that a resent day replaces the earlier figures. Here
+   rule 4 wins, and the copy is judged like any upload. So software that repeats an outdated file
+   still undoes the shop's correction, as it did before.
+2. **And if the first file, or the one in between, is still held?** Here the copy is then set aside,
+   unless it fits by now and would replace a later delivery's amount. So after accepting the held
+   file, the day has the figure of the file in between. If the copy was the shop's last word, drag
+   it from duplicates/ into accept/.
 
 ## Rules that must always hold
 1. A held file changes neither a profile nor the table until someone accepts it, or accepts another
@@ -36,6 +34,8 @@
 13. Each till counts once in its day, with its latest standing figure, whatever the order of
     uploads, acceptances and corrections, and even if the power fails.
 14. Moving the end of the day never changes what a file's sales add up to.
+15. A file is only set aside if its own shop has an earlier delivery with the very same bytes.
+16. Every upload ends in just one place, unchanged, even if the power fails.
 
 ## Other rules
 The table
@@ -44,6 +44,8 @@ The table
 - "Earlier" means that it arrived first. An old held file that's accepted late doesn't overwrite a
   day that the shop has sent again since.
 - A till's figure that a whole day has replaced stays replaced when another till replaces that.
+- If a shop with a late end of day cuts its files at midnight, the small hours in one file are a
+  resend of the day before. They replace its figure, and are only held if they're unusual.
 
 Reading a file
 - Cells are separated by commas, semicolons, tabs or bars, with at most 16,384 in a row. Text is
@@ -57,7 +59,10 @@ Reading a file
   its quotes are taken for stray ones, and the file is unacceptable.
 - Years run from 2000 to 2099. A timestamp with an offset counts for the day that it is in Dubai.
 - A time is written 9:05, 09:05:30 or 09:05:30.250, or with an hour from 1 to 12 and AM or PM. A
-  Time column, in any case, may also have 9 PM. It's only read for a date whose cell has no time.
+  Time column, in any case, may also have 9 PM. It's only read for a date whose cell has no time,
+  or gives exactly midnight in Dubai. If it can't be read, midnight stands.
+- Figures that went in when midnight outranked a Time column stay, until their file is read again:
+  by being accepted again, or after a correction or a restore.
 - Any real calendar date is a plausible reading. So 06/01/2027 has two even on 7 January, when one
   of them is in the future.
 - All of a file's dates are in one order and style, so one such as 13/01/2027 settles the others.
@@ -93,6 +98,10 @@ Accepting
 - The shop's date and amount columns carry over by name, or by place if there's no header. While a
   file still has them, another is only read if its folder is chosen.
 - The till's column can't be the date's or the amount's.
+- `no-tills` only carries over to a file with tills' columns if the profile has a column of each of
+  those names, in any case. Otherwise accepting the file needs the answer again.
+- A new till has no usual day. So if its column has the shop's name for amounts, it takes the shop's
+  unit without a question.
 - The decimal mark only carries over to typical amounts, so a new till's 1,250 is asked about.
 - A file lacks the times if none of its sales has one. If only some lack a time or a till, its note
   doesn't offer to change the shop's choice, though `day-ends-0` or `no-tills` would still work.
@@ -106,6 +115,17 @@ Accepting
 - Held files are judged again only after an acceptance, and not after other uploads or a restart.
   Those that then fit go in like any upload that fits, with no acceptance of their own.
 - A second copy of an accepted file that's left in held/ is archived, with a number after its name.
+
+Setting aside
+- An upload is compared with its shop's deliveries that have lower numbers, and are directly in
+  archive/SHOP/ or held/SHOP/, as they are at that moment. One that's waiting in accept/ doesn't
+  count, and nor does one that the watcher may not read.
+- Of several matches, the one with the highest number is named, and decides whether it's a resend.
+- A copy is a resend, and not a duplicate, if a later delivery has given another amount for a day or
+  till of the file that it matches. If that file's figures aren't on record, because it's held or
+  went in before corrections, the copy also has to fit.
+- Only uploads are set aside. Copies that are already held or archived are treated as before.
+- A file that's over the size limit is still compared, and may be set aside.
 
 Correcting
 - Giving a date order or a decimal mark for a file that was read without one isn't a correction.
