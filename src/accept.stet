@@ -93,7 +93,10 @@ fn choose_tills(file: Sheet, given: Answers, shop: Ledger) -> Tills? {
   }
 
   if given.tills is some(:column(column)) { return :column(existing_column(file, column)) }
-  if given.tills is some(:no_tills) or shop.format?.plan.tills is some(:no_tills) {
+  if given.tills is some(:no_tills) { return :no_tills }
+  if shop.format is some(known)
+      and known.plan.tills is some(:no_tills)
+      and not has_new_till_column(file, known) {
     return :no_tills
   }
 
@@ -109,6 +112,14 @@ fn choose_tills(file: Sheet, given: Answers, shop: Ledger) -> Tills? {
 
   choices = candidates.map(column => Answers { ..given, tills: :column(column) })
   fail Question { why, choices: choices + [Answers { ..given, tills: :no_tills }] }
+}
+
+// `no-tills` was only an answer about the columns that the profile has.
+fn has_new_till_column(file: Sheet, known: Format) -> Bool {
+  file.names.any(
+    name => slots.is_till_column(name)
+      and not known.names.any(known_name => name.equals_no_case_ascii(known_name))
+  )
 }
 
 fn choose_date_column(file: Sheet, given: Answers, shop: Ledger, tills: Tills?) -> Size {

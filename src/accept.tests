@@ -136,10 +136,20 @@ test "a till's column is asked about until a person has chosen" {
   text = "Date,Till,Sales\n31/05/2027,A,1000.00\n"
   expect accepted(text, shop: each(Ledger.new(), bakery())) == "till-column-2 or no-tills"
   expect accepted(text, "till-column-2") == "2027-05-31 a=100000"
+}
 
+test "no-tills only carries over to a till's column whose name the profile has" {
+  (text, plan) = ("Date,Till,Sales\n31/05/2027,A,1000.00\n", Plan { ..day_first, tills: :no_tills })
   var shop = Ledger.new()
-  confirm(edit shop, "Date,Sales\n30/05/2027,1000\n", Plan { ..day_first, tills: :no_tills })
+  confirm(edit shop, each("Date,Sales\n30/05/2027,1000\n", "30/05/2027,1000\n"), plan)
+  expect accepted(text, shop: shop) == "till-column-2 or no-tills"
+  expect accepted(text, "no-tills", shop) == "2027-05-31=100000"
+
+  confirm(edit shop, "Date,Sales,TILL\n30/05/2027,1000,A\n", plan)
   expect accepted(text, shop: shop) == "2027-05-31=100000"
+  expect accepted("Date,Lane,Sales\n31/05/2027,A,1000.00\n", shop: shop) == "2027-05-31=100000"
+  expect accepted("Date,Till,POS,Sales\n31/05/2027,A,B,1000.00\n", shop: shop)
+    == "till-column-2 or till-column-3 or no-tills"
 }
 
 test "the till's column carries over by name, or by place without a header" {

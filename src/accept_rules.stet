@@ -12,11 +12,16 @@ spec fn follows_answers(used: Plan, given: Answers) -> Bool {
     and (given.day_end is none or given.day_end == used.day_end)
 }
 
-// The shop's choice of tills carries over. If it has made none, the file has no column for them.
+// The shop's choice of tills carries over, but `no-tills` only past till's columns that the profile
+// has. If it has made none, the file has no column for them.
 spec fn keeps_tills(used: Tills?, file: Sheet, shop: Ledger) -> Bool {
   if shop.format is some(known) and known.plan.tills is some(chosen) {
     match chosen {
-      :no_tills => used == :no_tills
+      :no_tills => used == :no_tills and every name in file.names {
+        if slots.is_till_column(name) {
+          any known_name in known.names { name.equals_no_case_ascii(known_name) }
+        }
+      }
       :column(usual) =>
         used is some(:column(column)) and is_known_column(file, column, known, usual)
     }

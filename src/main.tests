@@ -1626,6 +1626,20 @@ test "a small till has its own usual day, and a blank one can't be accepted" wit
   })
 }
 
+test "a shop is asked again when its till's column comes back" with scenarios {
+  with_mall(() => {
+    send_tills(["2027-01-01,A,8000.00", "2027-01-01,B,6000.00"])
+    accept_held(1, "accept/till-column-2")
+    send_sales("2027-01-02,14100.00")
+    accept_held(2, "accept/no-tills")
+    for row in ["2027-01-03,A,8000.00", "2027-01-03,B,6000.00"] { send_tills([row]) }
+    expect numbers_in("held") == [3, 4]
+    expect comes_back(3) and offers(3, ["till-column-2", "no-tills"])
+    accept_held(3, "accept/till-column-2")
+    expect rows()[2..] == ["cafe,2027-01-03,1400000,4"] and files_in("held").is_empty()
+  })
+}
+
 // This is a folder as the last release left it, with one file that a person accepted.
 fn open_folder_before_tills() {
   format = `{"separator":"comma","names":["Date","Till","Sales"],"date_style":"yyyy-nn-nn",`
