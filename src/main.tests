@@ -1717,6 +1717,15 @@ test "a late night is held until its day's end is chosen, and the next goes in b
   })
 }
 
+test "a late night is found in the Time column, if the dates all say midnight" with scenarios {
+  with_mall(() => {
+    send_timed(["2027-01-02 00:00:00,20:00,9000.00", "2027-01-03 00:00:00,00:40,2500.00"])
+    expect comes_back(1) and offers(1, ["day-ends-0", "day-ends-6"])
+    accept_held(1, "accept/day-ends-6")
+    expect rows() == ["cafe,2027-01-02,1150000,1"]
+  })
+}
+
 test "tills and late nights are chosen together, and come back after a restore" with scenarios {
   header = "Date,POS ID,Sales"
   with_mall(() => {

@@ -19,16 +19,23 @@ pub fn parse(text: Str) -> TimeOfDay? {
   TimeOfDay.parse("{(hour % 12 + noon).zero_pad(2)}:{minutes else "00"}")
 }
 
-// The time is in the date's cell, or else in a column called Time.
+// The time is in the date's cell, or else in a column called Time. That column also outranks
+// midnight, which some registers write after every date.
 pub fn of_sale(row: Row, names: [Text], date_column: Size) -> TimeOfDay? {
   cell = try row.cells.get(date_column)
-  colon = cell.find(':') else return parse(
-    try row.cells.get(try names.find_where(name => name.equals_no_case_ascii("time")))
-  )
+  colon = cell.find(':') else return in_time_column(row, names)
+  timed = try in_date_cell(cell, colon)
+  if timed.ms_since_midnight() > 0 { timed } else { in_time_column(row, names) else timed }
+}
 
+fn in_date_cell(cell: Str, colon: Size) -> TimeOfDay? {
   if time.parse(cell) is some(moment) { return time.time_of_day(dates.in_dubai(moment)) }
   start = try cell.bytes[..colon].find_last_where(byte => byte is ' ' | 'T')
   parse(cell[start + 1..])
+}
+
+fn in_time_column(row: Row, names: [Text]) -> TimeOfDay? {
+  parse(try row.cells.get(try names.find_where(name => name.equals_no_case_ascii("time"))))
 }
 
 // Where a file has its dates, and when its days end.

@@ -54,6 +54,15 @@ test "the time is in the date's cell, or else in a column called Time" {
   expect timed("Date,Time", "2027-01-02 25:00,1:30") is none
 }
 
+test "a readable time in a Time column outranks exactly midnight in Dubai" {
+  midnight = each("2027-01-02 00:00:00", "2027-01-02 12:00 AM", "2027-01-01T20:00:00Z")
+  expect timed("Date,Time", "{midnight},8 PM") == "20:00:00"
+  expect timed("Date,Time", "{midnight},{each("", "late")}") == "00:00:00"
+  expect timed("Date,Opened", "{midnight},20:00") == "00:00:00"
+  expect timed("Date,Time", "2027-01-02 00:00:01,20:00") == "00:00:01"
+  expect timed("Date,Time", "2027-01-02T00:00:00Z,20:00") == "04:00:00"
+}
+
 test "a timestamp with a zone has Dubai's time" {
   expect timed("Date", each("2027-01-02T22:30:00Z", "2027-01-03T04:00:00+05:30")) == "02:30:00"
 }
