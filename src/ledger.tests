@@ -194,3 +194,38 @@ test "a day's tills add up exactly, however large and many they are" {
   ledger.post(1, Reading { ..reading_of([]), figures }, by_person: true)
   expect ledger.totals().values().map(total => "{total.fils}") == ["10000000000000000000"]
 }
+
+// The amounts in sales.csv, and those in tills.csv.
+fn amounts_in(rows: Map<Slot, (Int, Int)>) -> (Map<Date, Int>, Map<Slot, Int>) {
+  var days = Map<Date, Int>(), tills = Map<Slot, Int>()
+  for slot, (fils, _) in rows {
+    days.get_or_insert(slot.day, 0) += fils
+    if slot.till is not none { tills[slot] = fils }
+  }
+
+  (days, tills)
+}
+
+test "a delivery has been replaced just if sending it again would put an amount back" (
+  steps: List<(u8, Sent)>,
+) {
+  var ledger = Ledger.new(), standing = Map<Int, Sent>()
+  for (pick, sent) in steps {
+    standing[1 + Int(pick) % 6] = sent
+    ledger.post(1 + Int(pick) % 6, sent.reading(), by_person: true)
+  }
+
+  (days, tills) = amounts_in(replay(standing))
+  for number, sent in standing {
+    figures = sent.reading().figures
+    expect ledger.figures_of(number) == figures
+
+    var resent = copy standing
+    resent[7] = sent
+    (new_days, new_tills) = amounts_in(replay(resent))
+    is_same = new_days == days and new_tills.all((slot, fils) => tills.get(slot) == fils)
+    expect ledger.has_replaced(number, figures) == not is_same
+  }
+
+  expect ledger.figures_of(7) is none
+}

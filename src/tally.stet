@@ -171,6 +171,33 @@ pub fn Ledger.rows(self) -> Map<Slot, Figure> {
   rows
 }
 
+// Returns the amounts that a delivery stands for, even those that have been replaced. They aren't
+// on record if it's held, or went in under a release from before corrections.
+pub fn Ledger.figures_of(self, number: Int) -> Map<Slot, Fils>? {
+  if not @history.has(number) { return none }
+  var figures = Map<Slot, Fils>()
+  for slot, figure in @latest {
+    if figure.delivery == number { figures[slot] = figure.fils }
+  }
+
+  for slot, earlier in @replaced {
+    if earlier.first_where(run => run.first <= number <= run.last.delivery) is some(run) {
+      figures[slot] = run.last.fils
+    }
+  }
+
+  figures
+}
+
+// Returns whether a delivery later than `number` has put another amount in place of one of these.
+pub fn Ledger.has_replaced(self, number: Int, figures: Map<Slot, Fils>) -> Bool {
+  rows = @rows()
+  figures.any((slot, fils) => match rows.get(slot) {
+    some(row) => row.delivery > number and row.fils != fils
+    none => @latest.get(slots.whole(slot.day)) is some(whole) and whole.delivery > number
+  })
+}
+
 fn as_figure(total: Total?) -> Figure? {
   Total { fils, delivery, posting, is_confirmed } = try total
   Figure { fils: try Fils.of(try Int.of(fils)), delivery, posting, is_confirmed }
