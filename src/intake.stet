@@ -9,6 +9,7 @@ import ./accept { Question }
 import ./answers { Answers }
 import ./dates
 import ./delivery { Delivery }
+import ./duplicates
 import ./judge
 import ./ledger { Ledger }
 import ./note
@@ -336,7 +337,31 @@ fn Intake.resume(edit self, name: Str, upload: Delivery) {
 fn Intake.review_taken(edit self, name: Str, upload: Delivery) {
   proved require not @behind.has(upload.shop)
 
-  if @site.top.is_open_for_writing("working/{name}") != true { @review("working", name, upload) }
+  if @site.top.is_open_for_writing("working/{name}") == true { return }
+  if not @set_aside(name, upload) { @review("working", name, upload) }
+}
+
+// Moves an upload to duplicates/ if it's a duplicate, and returns whether it was.
+fn Intake.set_aside(self, name: Str, upload: Delivery) -> Bool {
+  path = "working/{name}"
+  earlier = duplicates.find_match(@site, path, upload) else return false
+  if @is_resend(path, upload, earlier.delivery.number) { return false }
+  @site.move(path, "duplicates/{upload.shop}", name)
+  Log.line("duplicate {name} of {earlier.name}")
+  true
+}
+
+// A resent day replaces the earlier figures, even if the shop goes back to a file that it has sent
+// before. This upload is a copy of delivery `number`.
+fn Intake.is_resend(self, path: Str, upload: Delivery, number: Int) -> Bool {
+  shop = @ledgers.get(upload.shop) else return false
+  if shop.figures_of(number) is some(figures) { return shop.has_replaced(number, figures) }
+
+  // A large file is slow to judge, and most copies come before any other file has gone in.
+  if not shop.accepted.any(other => other > number) { return false }
+  file = @read_sheet(path) catch Unreadable(_) { return false }
+  judge.judge(file, shop.without_suspects(), upload.arrived) is :fits(found)
+    and shop.has_replaced(number, found.figures)
 }
 
 fn Intake.take_all_uploads(edit self) {

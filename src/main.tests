@@ -1121,7 +1121,7 @@ test "a big day still lets in those that wouldn't be usual in fils, and its own 
     ("2027-01-02,20000", "cafe,2027-01-01,2200000,2"),
     ("2027-01-02,19999", "cafe,2027-01-02,1999900,3"),
     ("2027-01-02,23000.50", "cafe,2027-01-02,2300050,3"),
-    ("2027-01-01,22000", "cafe,2027-01-01,2200000,3"),
+    ("2027-01-01,21000\n2027-01-01,1000", "cafe,2027-01-01,2200000,3"),
   )
 
   with_mall(() => {
@@ -1199,7 +1199,7 @@ test "wherever a shop's last file is when state/ is restored, the next gets a hi
   with_mall(() => {
     open_cafe()
     backup = back_up()
-    for _ in 2..=3 { send_sales("21/02/2027,9000.00") }
+    for number in 2..=3 { send_sales("21/02/2027,900{number}.00") }
     drag("cafe", 3, folder)
     remove_file("mall/held/cafe/cafe~000003.why.txt")
     restore(if is_missing { [] } else { backup })
@@ -1234,7 +1234,7 @@ test "a file that was away at the start keeps its number once it's in accept/" w
 test "an upload's own name doesn't use up any shop's numbers" with scenarios {
   with_mall(() => {
     upload("{each("cafe", "toys")}/cafe~{Int.max_value()}~2027-03-01~a.csv", "")
-    upload("cafe/b.csv", "")
+    upload("cafe/b.csv", "other")
     expect logged(once(), "held").all(number => number <= 2) and files_in("held").size == 4
   })
 }
@@ -1917,5 +1917,160 @@ test "after any uploads, acceptances and corrections, each till counts once with
       expect numbers_in("archive") == read.keys().sorted()
       expect numbers_in("held").size == files.size - read.size
     }
+  })
+}
+
+const first_sales = "Date,Sales\n2027-01-01,8000.00\n"
+const big_sales = "Date,Sales\n2027-01-02,90000.00\n"
+
+// Sends a file that has just this text, and returns the log.
+fn send_text(text: Str) -> Text {
+  upload("cafe/again.csv", text)
+  once()
+}
+
+fn accept_first_sales() {
+  send_sales("2027-01-01,8000.00")
+  accept_held(1)
+}
+
+// The number of each duplicate in the log, and that of the delivery that it names.
+fn duplicates_in(log: Str) -> List<(Int, Int)> {
+  log.lines().filter(line => line.starts_with("duplicate ")).filter_map(line => {
+    parts = line.split('~').list()
+    (try parts[1].parse_digits(10), try parts[4].parse_digits(10))
+  })
+}
+
+test "a copy of an archived file is set aside, and the table stays as it is" with scenarios {
+  with_mall(() => {
+    accept_first_sales()
+    expect send_text(first_sales)
+      == `duplicate "cafe~000002~2027-03-01~again.csv" of "cafe~000001~2027-03-01~sales.csv"` + "\n"
+    send_sales("2027-01-02,8100.00")
+    expect duplicates_in(send_text(first_sales)) == [(4, 1)]
+    expect rows() == ["cafe,2027-01-01,800000,1", "cafe,2027-01-02,810000,3"]
+    expect numbers_in("duplicates") == [2, 4] and files_in("held").is_empty()
+    expect read_file("mall/duplicates/cafe/cafe~000002~2027-03-01~again.csv") == first_sales
+  })
+}
+
+test "three copies of a doubtful file get one note, and a duplicate can be accepted"
+    with scenarios {
+  with_mall(() => {
+    accept_first_sales()
+    for name in ["a", "b", "c"] { upload("cafe/{name}.csv", big_sales) }
+    wait(5s)
+    expect duplicates_in(once()) == [(3, 2), (4, 2)]
+    expect numbers_in("held") == [2] and files_in("held").size == 2
+    accept_held(2, "accept/dirhams")
+    expect rows()[1..] == ["cafe,2027-01-02,9000000,2"] and numbers_in("duplicates") == [3, 4]
+    drag("cafe", 4, "accept/dirhams", "duplicates")
+    _ = once()
+    expect rows()[1..] == ["cafe,2027-01-02,9000000,4"] and numbers_in("archive") == [1, 2, 4]
+
+    // One that needs an answer comes back to held/, as a held file would.
+    drag("cafe", 3, "accept/month-first", "duplicates")
+    _ = once()
+    expect numbers_in("held") == [3] and note_of("cafe", 3).contains("It came back")
+  })
+}
+
+fn reject(number: Int) {
+  remove_file("mall/{path_of("held", "cafe", number) else panic("it's held")}")
+  remove_file("mall/held/cafe/cafe~{number.zero_pad(6)}.why.txt")
+}
+
+test "a copy of a rejected file is held again" with scenarios {
+  with_mall(() => {
+    accept_first_sales()
+    for _ in 2..=3 { _ = send_text(big_sales) }
+    reject(2)
+    _ = send_text(big_sales)
+    expect numbers_in("duplicates") == [3] and numbers_in("held") == [4]
+    expect note_of("cafe", 4).contains("AED 90,000.00")
+  })
+}
+
+test "other line breaks, or another shop's file, don't make a duplicate" with scenarios {
+  with_mall(() => {
+    accept_first_sales()
+    _ = send_text(first_sales.replace("\n", "\r\n"))
+    write_file("mall/held/bakery/cafe~000000~2027-03-01~strayed.csv", first_sales)
+    upload("bakery/sales.csv", first_sales)
+    _ = once()
+    expect rows() == ["cafe,2027-01-01,800000,2"] and files_in("duplicates").is_empty()
+    expect note_of("bakery", 1).contains("no accepted file")
+  })
+}
+
+test "a copy that puts back a replaced amount is a resend, and one that wouldn't isn't"
+    with scenarios {
+  with_mall(() => {
+    accept_first_sales()
+    send_sales("2027-01-01,8000.00\n2027-01-02,8100.00")
+    expect duplicates_in(send_text(first_sales)) == [(3, 1)]
+    send_sales("2027-01-01,9000.00")
+    expect logged(send_text(first_sales), "converted") == [5]
+    expect duplicates_in(send_text(first_sales)) == [(6, 5)]
+    expect rows() == ["cafe,2027-01-01,800000,5", "cafe,2027-01-02,810000,2"]
+  })
+}
+
+test "a copy that's a resend is held if it no longer fits, but only once" with scenarios {
+  with_mall(() => {
+    accept_first_sales()
+    send_sales("2027-01-01,90000.00")
+    accept_held(2, "accept/dirhams")
+    expect logged(send_text(first_sales), "held") == [3]
+    expect duplicates_in(send_text(first_sales)) == [(4, 3)]
+    accept_held(3, "accept/dirhams")
+    expect rows() == ["cafe,2027-01-01,800000,3"]
+  })
+}
+
+test "a copy of a held file is only a resend if it fits by now, and its day has another amount"
+    with scenarios {
+  (since, is_resend) = each(
+    ("2027-01-02,8100.00", false),
+    ("2027-01-03,39000.00\n2027-01-04,39000.00", false),
+    ("2027-01-02,39000.00\n2027-01-04,39000.00", true),
+  )
+
+  with_mall(() => {
+    accept_first_sales()
+    _ = send_text(big_sales)
+    send_sales(since)
+    expect logged(send_text(big_sales), if is_resend { "converted" } else { "duplicate" }) == [4]
+    expect rows().has("cafe,2027-01-02,9000000,4") == is_resend and numbers_in("held") == [2]
+  })
+}
+
+test "a copy of an earlier release's file is only a resend once its day has another amount"
+    with scenarios {
+  with_mall(() => {
+    open_old_folder()
+    text = "Date,Sales\n2027-01-01,1001\n"
+    expect duplicates_in(send_text(text)) == [(3, 1)]
+    send_sales("2027-01-01,1100")
+    _ = send_text(text)
+    expect rows() == ["cafe,2027-01-01,1001,5", "cafe,2027-01-02,1002,2"]
+  })
+}
+
+test "a file that's empty or over the size limit is compared to its last byte" with scenarios {
+  with_mall(() => {
+    for at, end in ["a", "b", "a"] { upload("cafe/{at}.csv", "x".repeat(1_000_000) + end) }
+    for name in ["d", "e"] { upload("cafe/{name}.csv", "") }
+    wait(5s)
+    expect duplicates_in(run_command("--max-megabytes 1 once mall").stderr) == [(3, 1), (5, 4)]
+  })
+}
+
+test "a file that the watcher may not read isn't taken for a match" with scenarios {
+  with_mall(() => {
+    accept_first_sales()
+    set_mode("mall/archive/cafe/cafe~000001~2027-03-01~sales.csv", 0)
+    expect logged(send_text(first_sales), "converted") == [2]
   })
 }

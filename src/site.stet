@@ -17,7 +17,7 @@ pub fn Site.open_to_read(path: Path) -> Site { Site { top: io.Folder.open_to_rea
 
 // Someone may remove an empty folder at any time, so this is called often.
 pub fn Site.make_folders(self) {
-  for folder in ["inbox", "working", "held", "accept", "archive", "state"] {
+  for folder in ["inbox", "working", "held", "accept", "archive", "duplicates", "state"] {
     if not @top.exists(folder) { @top.make_folders(folder) }
   }
 }
@@ -32,8 +32,9 @@ pub fn Site.recover(self, path: Path) {
 // A move or a save that was cut off, or that failed, may be visible without being durable. Nothing
 // may be built on it until it is.
 pub fn Site.sync_folders(self) {
-  var folders: List<Text> = ["", "state", "working", "inbox", "held", "archive", "accept"]
-  for stage in ["inbox", "held", "archive"] { folders.append(@folders_in(stage)) }
+  stages: List<Text> = ["inbox", "held", "archive", "duplicates"]
+  var folders: List<Text> = ["", "state", "working"] + stages + ["accept"]
+  for stage in stages { folders.append(@folders_in(stage)) }
   var unvisited = @folders_in("accept")
   while unvisited.pop() is some(folder) {
     unvisited.append(@folders_in(folder))

@@ -25,7 +25,7 @@ pub fn watch(edit work: Intake, path: Path) {
   // The watch begins before the first pass, so that no file can arrive unseen between the two.
   var tree = file_watch.watch_tree_filtered(
     path,
-    ["/working", "/held", "/archive", "/state"],
+    ["/working", "/held", "/archive", "/duplicates", "/state"],
     is_shops_subfolder,
   )
   Log.line("watching {path.display()}")

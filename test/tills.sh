@@ -14,7 +14,7 @@ awk 'BEGIN {
 }' > mall/inbox/market/day.csv
 
 "$PROGRAM" once mall 2> log
-cp mall/held/diner/*night.csv again.csv
+sed '2s/20:00/20:01/' mall/held/diner/*night.csv > again.csv
 mv mall/held/diner/*night.csv mall/accept/till-column-3/day-ends-6/
 mv mall/held/market/*day.csv mall/accept/till-column-2/
 mv again.csv mall/inbox/diner/
