@@ -330,6 +330,10 @@ fn Intake.resume(edit self, name: Str, upload: Delivery) {
     if @site.is_same_file(path, "working/{name}") { @site.top.remove(path) }
   }
 
+  if @site.is_same_file("working/{name}", "duplicates/{upload.shop}/{name}") {
+    return @site.top.remove("working/{name}")
+  }
+
   @review_taken(name, upload)
 }
 
@@ -343,10 +347,18 @@ fn Intake.review_taken(edit self, name: Str, upload: Delivery) {
 
 // Moves an upload to duplicates/ if it's a duplicate, and returns whether it was.
 fn Intake.set_aside(self, name: Str, upload: Delivery) -> Bool {
-  path = "working/{name}"
+  // A pass that was cut off may have entered it or begun to hold it, which has to be finished.
+  if @is_accepted(upload) or @site.top.exists("held/{upload.shop}/{upload.note_name()}") {
+    return false
+  }
+
+  (path, folder) = ("working/{name}", "duplicates/{upload.shop}")
   earlier = duplicates.find_match(@site, path, upload) else return false
   if @is_resend(path, upload, earlier.delivery.number) { return false }
-  @site.move(path, "duplicates/{upload.shop}", name)
+  @site.move(path, folder, name) catch io.Error { reason: :missing, .. } {
+    @site.move(path, folder, name)  // Someone was emptying duplicates/, and removed the folder.
+  }
+
   Log.line("duplicate {name} of {earlier.name}")
   true
 }

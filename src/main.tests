@@ -2074,3 +2074,121 @@ test "a file that the watcher may not read isn't taken for a match" with scenari
     expect logged(send_text(first_sales), "converted") == [2]
   })
 }
+
+// This is a folder as the last release left it, after it let a copy in as delivery 2.
+fn open_folder_with_copy() {
+  format = `{"separator":"comma","names":["Date","Sales"],"date_style":"yyyy-nn-nn",`
+    + `"ends_with_line_break":true,"plan":{"date_column":0,"amount_column":1,`
+    + `"order":"year_first","mark":"point","unit":"dirhams"}}`
+  write_file(
+    "mall/state/cafe.json",
+    `{"last_number":2,"format":`
+      + format
+      + `,"days":{"2027-01-01":{"fils":800000,"delivery":2,"posting":2,"is_confirmed":true}},`
+      + `"accepted":[1,2],"must_reopen":false,"recalled":[],"suspects":[],"forerunners":[],`
+      + `"postings":2,"history":{"batches":[{"format":`
+      + format
+      + `,"by_person":true,"origin":0,"numbers":[1],"kept_since":[]},{"format":`
+      + format
+      + `,"by_person":false,"origin":0,"numbers":[2],"kept_since":[]}]},"replaced":{"2027-01-01":[`
+      + `{"first":1,"last":{"fils":800000,"delivery":1,"posting":1,"is_confirmed":true}}]}}`,
+  )
+
+  for number in 1..=2 {
+    write_file("mall/archive/cafe/cafe~00000{number}~2027-01-07~a.csv", first_sales)
+  }
+}
+
+test "whatever fails, a third copy is set aside once, and the last release's two stay"
+    with scenarios {
+  set_time_limit(120s)
+  is_failing = each(false, true)
+  with_mall(() => {
+    open_folder_with_copy()
+    upload("cafe/again.csv", first_sales)
+    wait(5s)
+    if is_failing {
+      simulate(() => { _ = run_command("once mall") })
+    }
+
+    log = once()
+    power_loss()
+    expect is_failing or duplicates_in(log) == [(3, 2)]
+    expect rows() == ["cafe,2027-01-01,800000,2"] and numbers_in("archive") == [1, 2]
+    expect files_in("duplicates").size == 1 and deliveries_in("duplicates") == [first_sales]
+    expect ["inbox", "working", "held"].all(folder => files_in(folder).is_empty())
+  })
+}
+
+test "whatever fails as a copy is set aside, it ends in one place though its match is rejected"
+    with scenarios {
+  set_time_limit(120s)
+  with_mall(() => {
+    accept_first_sales()
+    _ = send_text(big_sales)
+    upload("cafe/again.csv", big_sales)
+    wait(5s)
+    simulate(() => { _ = run_command("once mall") })
+    reject(2)
+    _ = once()
+    power_loss()
+    expect deliveries_in("held") + deliveries_in("duplicates") == [big_sales]
+    expect ["inbox", "working"].all(folder => files_in(folder).is_empty())
+  })
+}
+
+test "whatever fails as a copy is judged, it ends in one place though its match comes back"
+    with scenarios {
+  set_time_limit(120s)
+  (text, number, stage) = each((first_sales, 1, "archive"), (big_sales, 2, "held"))
+  with_mall(() => {
+    accept_first_sales()
+    _ = send_text(big_sales)
+    drag("cafe", number, "away/cafe", stage)
+    upload("cafe/again.csv", text)
+    wait(5s)
+    simulate(() => { _ = run_command("once mall") })
+    drag("cafe", number, "{stage}/cafe", "away")
+    _ = once()
+    power_loss()
+    everything = ["archive", "held", "duplicates"].flat_map(folder => deliveries_in(folder))
+    expect everything.sorted() == [first_sales, big_sales, text].map(sent => copy sent).sorted()
+    expect ["inbox", "working"].all(folder => files_in(folder).is_empty())
+    for aside in numbers_in("duplicates") {
+      expect rows() == ["cafe,2027-01-01,800000,1"] and note_of("cafe", aside) == "there's no note"
+    }
+  })
+}
+
+test "whenever in a pass duplicates/ is emptied or a match is rejected, nothing is left waiting"
+    with scenarios {
+  set_time_limit(120s)
+  (operation, is_rejected) = (each(1..=200), each(false, true))
+  with_mall(() => {
+    for _ in 1..=2 { _ = send_text(big_sales) }
+    upload("cafe/again.csv", big_sales)
+    wait(5s)
+    (ran, done) = sim.pause_at_file_operation(
+      operation,
+      1m,
+      () => run_command("once mall"),
+      _ => if is_rejected { reject(1) } else { empty_duplicates() },
+    )
+
+    if operation == 200 { expect done is none }  // So no operation was left out.
+    if done is none { return }
+    expect ran.exit_code == 0
+    expect ["inbox", "working"].all(folder => files_in(folder).is_empty())
+    if is_rejected {
+      expect numbers_in("duplicates") + numbers_in("held") == [2, 3]
+    } else {
+      expect numbers_in("duplicates") is [] | [3] and numbers_in("held") == [1]
+    }
+  })
+}
+
+fn empty_duplicates() {
+  main_host().run_function(() => {
+    io.remove_tree("mall/duplicates/cafe") catch e { panic("{e}") }
+  })
+}
