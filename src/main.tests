@@ -1192,6 +1192,7 @@ test "wherever a shop's last file is when state/ is restored, the next gets a hi
     "accept/later",
     "archive/cafe",
     "archive/cafe/2026",
+    "duplicates/cafe",
     "rejected",
   )
 
@@ -2190,5 +2191,19 @@ test "whenever in a pass duplicates/ is emptied or a match is rejected, nothing 
 fn empty_duplicates() {
   main_host().run_function(() => {
     io.remove_tree("mall/duplicates/cafe") catch e { panic("{e}") }
+  })
+}
+
+test "status counts the files that are set aside, until duplicates/ is emptied" with scenarios {
+  with_mall(() => {
+    accept_first_sales()
+    _ = send_text(first_sales)
+    send_sales("2027-01-02,8100.00")
+    _ = send_text(first_sales)
+    expect run_command("status mall").stdout.lines()[0] == `"cafe": 0 held, 2 set aside`
+    empty_duplicates()
+    expect run_command("status mall").stdout.lines()[0] == `"cafe": 0 held`
+    for _ in 5..=6 { _ = send_text(big_sales) }
+    expect run_command("status mall").stdout.lines()[0] == `"cafe": 1 held, 1 set aside`
   })
 }

@@ -1,4 +1,4 @@
-// Describes each shop's profile, and how many of its files are held.
+// Describes each shop's profile, and how many of its files are held or set aside.
 import ./delivery
 import ./doubts { Norms }
 import ./judge
@@ -14,11 +14,17 @@ pub fn report(home: Site) -> Text {
   ledgers = home.load_ledgers()
   var text = ""
   for shop in ledgers.keys().sorted() {
-    held = home.names("held/{shop}").count(name => delivery.parse(name) is not none)
-    text.add("{quote(shop)}: {held} held\n{describe(ledgers[shop])}")
+    text.add("{quote(shop)}: {count_deliveries(home, "held/{shop}")} held")
+    set_aside = count_deliveries(home, "duplicates/{shop}")
+    if set_aside > 0 { text.add(", {set_aside} set aside") }
+    text.add("\n{describe(ledgers[shop])}")
   }
 
   text
+}
+
+fn count_deliveries(home: Site, folder: Str) -> Int {
+  home.names(folder).count(name => delivery.parse(name) is not none)
 }
 
 fn describe(shop: Ledger) -> Text {
