@@ -125,6 +125,8 @@ Setting aside
   till of the file that it matches. If that file's figures aren't on record, because it's held or
   went in before corrections, the copy also has to fit.
 - Only uploads are set aside. Copies that are already held or archived are treated as before.
+- state/SHOP.fingerprints only saves reading files again. If it's missing or damaged, it's remade.
+  A file is read again if its size or its modification time has changed.
 - A file that's over the size limit is still compared, and may be set aside.
 
 Correcting
@@ -164,5 +166,5 @@ Taking files
 - At the start, numbering goes on above every delivery and note in FOLDER, apart from those in
   inbox/, state/ and folders that are hidden or can't be read. A file in accept/ that has a
   delivery's name is taken for that delivery, even if state/ doesn't know its number.
-- The watcher also looks every minute, and then retries what has failed. A damaged file in state/
+- The watcher also looks every minute, and then retries what has failed. A damaged record in state/
   stops it from starting, and so does a second copy on the same folder.

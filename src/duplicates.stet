@@ -1,42 +1,121 @@
-// Finds the delivery that an upload is a copy of.
+// Finds the delivery that an upload is a copy of. Sizes and fingerprints only narrow the search, so
+// that years of files needn't be read again. It's their bytes that show two files to be the same.
 import io
+import json { Json }
+import xxh
 import ./delivery { Delivery }
 import ./site { Site }
 
-// An earlier delivery's file, which is in archive/ or held/.
-pub data Earlier { folder: Text, name: Text, delivery: Delivery, stat: io.Stat }
+type Stage = archive | held
 
-pub fn Earlier.path(self) -> Text { "{@folder}/{@name}" }
+// A delivery's file, as it was when it was listed.
+pub type Listed {
+  pub readonly name: Text,
+  pub readonly delivery: Delivery,
+  stage: Stage,
+  stat: io.Stat,
+  fingerprint: u64? = none,  // It isn't needed until an upload has the same size.
+}
 
-// Returns the latest of the shop's earlier deliveries that has the same bytes as the file at
-// `path`.
-pub fn find_match(home: Site, path: Str, upload: Delivery) -> Earlier? {
+fn Listed.path(self) -> Text { "{@stage.name}/{@delivery.shop}/{@name}" }
+
+// A file that has been edited has another key, and so is read again.
+fn Listed.key(self) -> Text { "{@path()} {@stat.size} {@stat.modified}" }
+
+data Fingerprints { by_key: Map<Text, u64> = Map() }
+
+Fingerprints is Json { is_saved = true }
+
+// A shop's files in archive/ and held/. They're listed once for all the uploads that are waiting.
+pub type Index {
+  shop: Text,
+  files: List<Listed> = [],
+  is_listed: Bool = false,
+  has_unsaved: Bool = false,
+}
+
+pub fn Index.new(shop: Str) -> Index { Index { shop } }
+
+// Returns the latest of the shop's earlier deliveries that has the same bytes as this file.
+pub fn Index.find_match(edit self, home: Site, path: Str, upload: Delivery) -> Listed? {
+  if not @is_listed { @list(home) }
   size = try home.top.stat(path)?.size
-  files = files_before(home, upload, "archive") + files_before(home, upload, "held")
-  candidates = files.filter(file => file.stat.size == size)
+  if not @files.any(file => file.stat.size == size) { return none }
+  wanted = try fingerprint_of(home, path)
+  @take_fingerprints(home, size)
+  candidates = @files.filter(file => file.fingerprint == wanted)
   for file in candidates.sorted_by(file => -file.delivery.number) {
-    if is_copy(home, path, file.path()) { return file }
+    is_earlier = file.delivery.shop == upload.shop and file.delivery.number < upload.number
+    if is_earlier and is_copy(home, path, file.path()) { return file }
   }
 
   none
 }
 
-fn files_before(home: Site, upload: Delivery, stage: Str) -> List<Earlier> {
-  folder = "{stage}/{upload.shop}"
-  entries = home.top.list(folder) catch io.Error { reason: :missing | :not_folder, .. } { [] }
-  entries.filter_map(entry => {
-    if entry.stat.kind is not :file or delivery.is_temporary(entry.name) { return none }
-    other = try delivery.parse(entry.name)
-    if other.shop != upload.shop or other.number >= upload.number { return none }
-    Earlier { folder, name: entry.name, delivery: other, stat: entry.stat }
-  })
+// Adds an upload that has just been archived or held, since the next may be a copy of it.
+pub fn Index.add(edit self, home: Site, name: Str) {
+  for stage in Stage.all {
+    stat = home.top.stat("{stage.name}/{@shop}/{name}") else continue
+    if @as_delivery(stage, name, stat) is some(file) { @files.push(file) }
+  }
+}
+
+fn Index.as_delivery(self, stage: Stage, name: Str, stat: io.Stat) -> Listed? {
+  if stat.kind is not :file or delivery.is_temporary(name) { return none }
+  named = try delivery.parse(name)
+  if named.shop == @shop { Listed { name, delivery: named, stage, stat } } else { none }
+}
+
+fn Index.list(edit self, home: Site) {
+  var files = List<Listed>()
+  for stage in Stage.all {
+    folder = "{stage.name}/{@shop}"
+    entries = home.top.list(folder) catch io.Error { reason: :missing | :not_folder, .. } { [] }
+    files.append(entries.filter_map(entry => @as_delivery(stage, entry.name, entry.stat)))
+  }
+
+  saved = @load(home)
+  for edit file in files { file.fingerprint = saved.by_key.get(file.key()) }
+  (@files, @is_listed) = (files, true)
+}
+
+fn Index.take_fingerprints(edit self, home: Site, size: Int) {
+  for edit file in @files {
+    if file.stat.size != size or file.fingerprint is not none { continue }
+    file.fingerprint = fingerprint_of(home, file.path())
+    @has_unsaved = true
+  }
+}
+
+fn Index.saved_at(self) -> Text { "state/{@shop}.fingerprints" }
+
+// They can be taken again, so it does no harm if they're lost or damaged.
+fn Index.load(self, home: Site) -> Fingerprints {
+  saved = home.top.read(@saved_at()) catch io.Error { reason: :missing, .. } { [] }
+  json.decode_saved<Fingerprints>(saved) catch _ { Fingerprints {} }
+}
+
+pub fn Index.save(self, home: Site) {
+  if not @has_unsaved { return }
+  by_key = Map.of_pairs(@files.filter_map(file => (file.key(), try file.fingerprint)))
+  home.top.save(@saved_at(), json.encode(Fingerprints { by_key }), durable: false)
+}
+
+fn fingerprint_of(home: Site, path: Str) -> u64? {
+  var hash = xxh.Xxh64.new()
+  (try open(home, path)).read_with(piece => hash.add(piece))
+  hash.digest()
+}
+
+fn is_copy(home: Site, path: Str, other_path: Str) -> Bool {
+  file = open(home, path) else return false
+  other = open(home, other_path) else return false
+  have_same_bytes(file, other)
 }
 
 // A person may take a file away at any moment, and one that can't be read isn't known to match.
-fn is_copy(home: Site, path: Str, other_path: Str) -> Bool {
-  have_same_bytes(home.top.open(path), home.top.open(other_path)) catch e {
-    if e.reason is :missing | :denied { false } else { fail e }
-  }
+fn open(home: Site, path: Str) -> io.File? {
+  home.top.open(path) catch io.Error { reason: :missing | :denied, .. } { none }
 }
 
 // A file may be over the size limit, so it isn't read whole.

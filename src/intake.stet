@@ -9,7 +9,7 @@ import ./accept { Question }
 import ./answers { Answers }
 import ./dates
 import ./delivery { Delivery }
-import ./duplicates
+import ./duplicates { Index }
 import ./judge
 import ./ledger { Ledger }
 import ./note
@@ -334,26 +334,29 @@ fn Intake.resume(edit self, name: Str, upload: Delivery) {
     return @site.top.remove("working/{name}")
   }
 
-  @review_taken(name, upload)
+  var index = Index.new(upload.shop)
+  @review_taken(name, upload, edit index)
 }
 
 // A sender may have opened the file again just as it was taken. It's then left for a later pass.
-fn Intake.review_taken(edit self, name: Str, upload: Delivery) {
+fn Intake.review_taken(edit self, name: Str, upload: Delivery, edit index: Index) {
   proved require not @behind.has(upload.shop)
 
   if @site.top.is_open_for_writing("working/{name}") == true { return }
-  if not @set_aside(name, upload) { @review("working", name, upload) }
+  if @set_aside(name, upload, edit index) { return }
+  @review("working", name, upload)
+  index.add(@site, name)
 }
 
 // Moves an upload to duplicates/ if it's a duplicate, and returns whether it was.
-fn Intake.set_aside(self, name: Str, upload: Delivery) -> Bool {
+fn Intake.set_aside(self, name: Str, upload: Delivery, edit index: Index) -> Bool {
   // A pass that was cut off may have entered it or begun to hold it, which has to be finished.
   if @is_accepted(upload) or @site.top.exists("held/{upload.shop}/{upload.note_name()}") {
     return false
   }
 
   (path, folder) = ("working/{name}", "duplicates/{upload.shop}")
-  earlier = duplicates.find_match(@site, path, upload) else return false
+  earlier = index.find_match(@site, path, upload) else return false
   if @is_resend(path, upload, earlier.delivery.number) { return false }
   @site.move(path, folder, name) catch io.Error { reason: :missing, .. } {
     @site.move(path, folder, name)  // Someone was emptying duplicates/, and removed the folder.
@@ -392,18 +395,21 @@ fn Intake.take_uploads(edit self, shop: Str) {
     return @complain("{folder} is ignored: it isn't a shop's folder")
   }
 
+  var index = Index.new(shop)
   for file in @files_in(folder).sorted_by(file => file.arrival) {
     name = file.name
     match @readiness("{folder}/{name}") {
-      some(:ready) => @take_upload(shop, name)
-      some(:wait(_)) => return  // It may well be complete, so later files mustn't overtake it.
+      some(:ready) => @take_upload(shop, name, edit index)
+      some(:wait(_)) => break  // It may well be complete, so later files mustn't overtake it.
       some(:still_open) => @complain("{folder}/{name} is still being written")
       none => {}
     }
   }
+
+  index.save(@site)
 }
 
-fn Intake.take_upload(edit self, shop: Str, name: Str) {
+fn Intake.take_upload(edit self, shop: Str, name: Str, edit index: Index) {
   proved require not @behind.has(shop)
 
   // Its number is higher than any before it, and is saved before the file is given it.
@@ -443,7 +449,7 @@ fn Intake.take_upload(edit self, shop: Str, name: Str) {
     return @site.move("working/{new_name}", "inbox/{shop}", name)
   }
 
-  @review_taken(new_name, upload)
+  @review_taken(new_name, upload, edit index)
 }
 
 data Waiting { folder: Text, name: Text, arrival: (system.FileTime, system.FileTime) }
