@@ -2207,3 +2207,76 @@ test "status counts the files that are set aside, until duplicates/ is emptied" 
     expect run_command("status mall").stdout.lines()[0] == `"cafe": 1 held, 1 set aside`
   })
 }
+
+// The first two always fit, and the last never does.
+table Amount | cell: Str {
+  low        | "8000.00"
+  high       | "9000.00"
+  blank      | ""
+}
+
+type Turn = send(Day, Amount) | reject(pick: u8) | empty | pass
+type Turns = List<Turn> where it.size <= 12
+
+// The rules for duplicates, for a shop whose first file has been accepted.
+data Shelves {
+  kept: Map<Int, (Day, Amount)>,  // These are in archive/ or held/.
+  latest: Map<Day, (Amount, Int)>,
+  aside: List<Int> = [],
+  unlogged: List<(Int, Int)> = [],
+  last_number: Int = 1,
+}
+
+fn Shelves.receive(edit self, day: Day, amount: Amount) {
+  @last_number += 1
+  earlier = @kept.keys().filter(number => @kept[number] == (day, amount)).max()
+  if earlier is some(number) and (amount is :blank or @latest[day].0 == amount) {
+    @aside.push(@last_number)
+    @unlogged.push((@last_number, number))
+    return
+  }
+
+  @kept[@last_number] = (day, amount)
+  if amount is not :blank { @latest[day] = (amount, @last_number) }
+}
+
+fn Shelves.numbers(self, is_held: Bool) -> List<Int> {
+  @kept.keys().filter(number => (@kept[number].1 is :blank) == is_held).sorted()
+}
+
+test "however files are repeated, each day has the amount that was sent last, and copies are set aside" (
+  turns: Turns,
+) with scenarios {
+  set_time_limit(120s)
+  with_mall(() => {
+    accept_first_sales()
+    var model = Shelves { kept: Map(), latest: Map() }
+    model.kept[1] = (1, :low)
+    model.latest[1] = (:low, 1)
+    for at, turn in turns + [:pass] {
+      if turn is :send(day, amount) {
+        upload("cafe/{at}.csv", "Date,Sales\n2027-01-0{day},{amount.cell}\n")
+        model.receive(day, amount)
+        continue
+      }
+
+      expect duplicates_in(once()) == replace(edit model.unlogged, [])
+      expect rows()
+        == model.latest
+          .map((day, row) => "cafe,2027-01-0{day},{row.0.cell.replace(".", "")},{row.1}")
+          .sorted()
+      held = model.numbers(is_held: true)
+      expect numbers_in("held") == held and files_in("held").size == 2 * held.size
+      expect numbers_in("archive") == model.numbers(is_held: false)
+      expect numbers_in("duplicates") == model.aside
+      if turn is :reject(pick) and not held.is_empty() {
+        number = held[Int(pick) % held.size]
+        reject(number)
+        _ = model.kept.swap_remove(number)
+      } else if turn is :empty {
+        empty_duplicates()
+        model.aside.clear()
+      }
+    }
+  })
+}
