@@ -16,6 +16,7 @@ pub type Listed {
   stat: io.Stat,
   fingerprint: u64? = none,  // It isn't needed until an upload has the same size.
 }
+  claim delivery.parse(@name) == @delivery
 
 fn Listed.path(self) -> Text { "{@stage.name}/{@delivery.shop}/{@name}" }
 
@@ -38,6 +39,17 @@ pub fn Index.new(shop: Str) -> Index { Index { shop } }
 
 // Returns the latest of the shop's earlier deliveries that has the same bytes as this file.
 pub fn Index.find_match(edit self, home: Site, path: Str, upload: Delivery) -> Listed? {
+  // Whatever the listing and the fingerprints say, a match is the shop's own, is earlier, and has
+  // just been compared with this very file.
+  claim if succeeds and result is some(found) {
+    found.delivery.shop == upload.shop
+      and found.delivery.number < upload.number
+      and last is_copy(_, path, other_path) returned true
+      and other_path == "{found.stage.name}/{upload.shop}/{found.name}"
+  }
+
+  claim never uses files except [files.read]
+
   if not @is_listed { @list(home) }
   size = try home.top.stat(path)?.size
   if not @files.any(file => file.stat.size == size) { return none }
@@ -108,6 +120,15 @@ fn fingerprint_of(home: Site, path: Str) -> u64? {
 }
 
 fn is_copy(home: Site, path: Str, other_path: Str) -> Bool {
+  claim every contents: List<u8>, others: List<u8> {
+    if succeeds
+        and result
+        and io.holds(home.top.name_of(path), contents)
+        and io.holds(home.top.name_of(other_path), others) {
+      contents == others
+    }
+  }
+
   file = open(home, path) else return false
   other = open(home, other_path) else return false
   have_same_bytes(file, other)
@@ -122,10 +143,24 @@ fn open(home: Site, path: Str) -> io.File? {
 const piece_bytes = 65_536
 
 fn have_same_bytes(file: io.File, other: io.File) -> Bool {
+  claim never uses files except [files.read]
+  claim every contents: List<u8>, others: List<u8> {
+    if succeeds and io.holds(file.name, contents) and io.holds(other.name, others) {
+      result == (contents == others)
+    }
+  }
+
   size = file.size()
   if other.size() != size { return false }
   var at = 0
   while at < size {
+    invariant 0 <= at <= size
+    invariant every contents: List<u8>, others: List<u8> {
+      if io.holds(file.name, contents) and io.holds(other.name, others) {
+        contents.size == size and others.size == size and contents[..at] == others[..at]
+      }
+    }
+
     count = min(piece_bytes, size - at)
     piece = file.read_exact(at, count) else return false
     if other.read_exact(at, count) != piece { return false }

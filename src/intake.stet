@@ -342,6 +342,9 @@ fn Intake.resume(edit self, name: Str, upload: Delivery) {
 fn Intake.review_taken(edit self, name: Str, upload: Delivery, edit index: Index) {
   proved require not @behind.has(upload.shop)
 
+  // A file that's set aside isn't judged as well.
+  claim before Intake.review { last Intake.set_aside(_, name, upload) returned false }
+
   if @site.top.is_open_for_writing("working/{name}") == true { return }
   if @set_aside(name, upload, edit index) { return }
   @review("working", name, upload)
@@ -350,6 +353,21 @@ fn Intake.review_taken(edit self, name: Str, upload: Delivery, edit index: Index
 
 // Moves an upload to duplicates/ if it's a duplicate, and returns whether it was.
 fn Intake.set_aside(self, name: Str, upload: Delivery, edit index: Index) -> Bool {
+  // It only moves a file that has a match and isn't a resend, and never one that has gone in.
+  claim before Site.move(_, from, to) {
+    from == "working/{name}"
+      and to == "duplicates/{upload.shop}"
+      and last Index.find_match(_, _, from, upload) returned some(_)
+      and last Intake.is_resend(_, from, upload) returned false
+      and not @is_accepted(upload)
+  }
+
+  // It writes no note, record or table.
+  claim never uses files except [files.read, Site.move]
+  claim if succeeds {
+    if result { Site.move returned _ } else { Site.move never called }
+  }
+
   // A pass that was cut off may have entered it or begun to hold it, which has to be finished.
   if @is_accepted(upload) or @site.top.exists("held/{upload.shop}/{upload.note_name()}") {
     return false
