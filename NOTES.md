@@ -42,7 +42,7 @@ The table
 - A row is one shop's total for one day. Everything is in UAE dirhams, counted in fils, and no other
   currency is converted.
 - "Earlier" means that it arrived first. An old held file that's accepted late doesn't overwrite a
-  day that the shop has sent again since.
+  day that the shop has sent again since, unless that was set aside as a duplicate.
 - A till's figure that a whole day has replaced stays replaced when another till replaces that.
 - If a shop with a late end of day cuts its files at midnight, the small hours in one file are a
   resend of the day before. They replace its figure, and are only held if they're unusual.
