@@ -10,6 +10,9 @@
    unless it fits by now and would replace a later delivery's amount. So after accepting the held
    file, the day has the figure of the file in between. If the copy was the shop's last word, drag
    it from duplicates/ into accept/.
+3. **Should a file that's over the size limit be compared?** The ticket makes no exception, so here
+   it's read if its shop has another of just that size, and may be set aside. That takes little
+   memory, but the other shops wait, for about a second or two for each gigabyte.
 
 ## Rules that must always hold
 1. A held file changes neither a profile nor the table until someone accepts it, or accepts another
@@ -127,7 +130,6 @@ Setting aside
 - Only uploads are set aside. Copies that are already held or archived are treated as before.
 - state/SHOP.fingerprints only saves reading files again. If it's missing or damaged, it's remade.
   A file is read again if its size or its modification time has changed.
-- A file that's over the size limit is still compared, and may be set aside.
 
 Correcting
 - Giving a date order or a decimal mark for a file that was read without one isn't a correction.
