@@ -97,3 +97,104 @@ Each of these follows README.md or NOTES.md, and each was seen to do harm.
    plain accept/.
 8. **Some names of other currencies aren't known.** Columns called Sales (SR), Sales (KD) or
    المبيعات بالدولار, and USD under Currency Name or in a title, are offered as dirhams.
+
+## 2027-01-07, a second review, at 1a89d76
+
+Four more bugs, each seen in the built program, whose code hasn't changed since the review above.
+The shop is cafe, and ` / ` separates a file's lines.
+
+**Tried, and found right:** `watch` through a link to FOLDER, with its folders removed, inbox/
+renamed, and an upload opened over and over; 4,000 randomly damaged files (no panic, and none went
+missing); restoring a backup from before a new till, a resend, a duplicate or an odd day; each
+separator beside decimal commas, titles, `sep=;` and byte-order marks; stray quotes; and timestamps
+in the years 0 and 9999. A year of year-to-date files from four tills took 27 s to go in, and made a
+24 MB record. One more upload then took 0.1 s, and correcting the first took 14 s. Power cuts, a
+full disk and another user's uploads weren't tried.
+
+### Bugs, worst first
+
+**1. A correction undoes a later choice for the files that it judges again, and sales drop out.**
+This is the reverse of bug 1 above. There an old file took a newer choice. Here the old file is read
+rightly, and newer files take its choices.
+
+1. Delivery 1 is `Date,Sales / 2026-12-30,1100000`. It's in fils, but is accepted in `dirhams`.
+2. Deliveries 2 to 5 are the nights of 1 to 4 January, each like `Date,Sales /
+   2027-01-01 20:00,900000 / 2027-01-02 00:40,250000`. Delivery 2 is accepted in `day-ends-6`, and
+   the other three follow it in.
+3. Delivery 1 is dragged from archive/ into `accept/fils/`. The log says "Choose day-ends-0", so
+   it's dragged into `accept/fils/day-ends-0/`.
+4. The log says to look at delivery 2, which is corrected in `accept/fils/day-ends-6/`.
+
+- Right: 1150000 for each of 1 to 4 January, or else deliveries 3 to 5 are held. A person chose
+  `day-ends-6` for these nights, and has only corrected the unit.
+- Seen: deliveries 3 to 5 are read again with `day-ends-0`, and each replaces the small hours of the
+  one before. The rows are 900000 for each of 2 to 4 January, and 250000 for 5 January, so AED 5,000
+  is gone. The log only says `judging … again` and `converted` of them, nothing is held, and
+  `status` shows `day-ends-6`.
+- Tills are lost in the same way. With Date, Till, Sales, delivery 1 is accepted in
+  `dirhams/no-tills`, and a later file in `till-column-2`. Once both tills are known,
+  `2027-01-03,A,800000` and `2027-01-03,B,300000` go in by themselves, as two files. Correcting
+  delivery 1 in `fils/no-tills`, and the files that the log names in `fils/till-column-2`, leaves
+  300000 for that day, and not 1100000.
+- So is a later move from Gross to Net. Correcting the first file's date order, in
+  `amount-column-2/day-first`, changed a later file's 800000 to 840000.
+
+**2. An Arabic total is added to its sales, if the file isn't wholly valid UTF-8.**
+
+`Date,Item,Sales / 2027-01-01,قهوة,5000.00 / 2027-01-01,شاي,3000.00 / 2027-01-01,المجموع,8000.00` is
+accepted, in UTF-8, and gives 800000. The same rows then arrive for two more days. One file is in
+Windows-1256, the Arabic code page. The other is in UTF-8, but its first item has lost its last
+byte, as when a register cuts a name to a fixed size.
+
+- Right: 800000 for each day, or else the files are held. Rule 7 says that a row that says it's a
+  total is never added, and SPEC.md is about holding files that have silently changed. NOTES.md does
+  say that such text is read as Latin-1, but not that this can change a figure.
+- Seen: both go in by themselves, with 1600000. Whole UTF-8 and UTF-16 give 800000.
+
+**3. A copy of one till's old file isn't set aside, and cuts a whole day down to that till.**
+
+1. Deliveries 1 and 2 have Date, Till, Sales, with `2027-01-01,A,8000.00` and
+   `2027-01-01,B,6000.00`. They're accepted, the first in `till-column-2`.
+2. Delivery 3, `Date,Sales / 2027-01-01,14000.00`, repeats their sum, and is accepted in `no-tills`.
+3. Delivery 4, `Date,Till,Sales / 2027-01-02,A,8100.00`, is accepted in `till-column-2`.
+4. Delivery 1's bytes arrive again.
+
+- Right: it's set aside, and the day stays at 1400000. A copy is only a resend "if a later delivery
+  has given another amount for a day or till" (NOTES.md), and no amount has changed.
+- Seen: it's logged as `converted`, and the row is `cafe,2027-01-01,800000,5`.
+
+**4. Changing a waiting upload's permissions lets it overwrite a later one.** Both files have to be
+waiting, as between runs of `once`, so it's less likely.
+
+With `Date,Sales / 2027-01-01,8000.00` accepted, sales.csv arrives with `2027-01-02,3000.00`, and 3
+seconds later corrected.csv with `2027-01-02,8000.00`. After 3 more, someone runs
+`chmod 644 mall/inbox/cafe/sales.csv`, and then `once`.
+
+- Right: 800000, as without the chmod. "Earlier" means that it arrived first (NOTES.md), and an
+  earlier delivery never overwrites a later one (rule 4).
+- Seen: corrected.csv is delivery 2, sales.csv is delivery 3, and the row is
+  `cafe,2027-01-02,300000,3`. One chmod of all the files together kept their order, in 20 shops.
+
+### For the owner to decide
+
+Each of these follows README.md or NOTES.md, and each was seen to do harm without a warning.
+
+1. **A late night is only noticed if its column is called just Time.** With Date, Sale Time, Sales,
+   and a night in each file, nothing asks when the day ends, and `day-ends-6` is refused for having
+   "no readable time". Three nights of 11,500 came to 29,500, and not 34,500.
+2. **A renamed till counts twice once it's accepted.** Till 01 has 8,000 for 1 January. It's then
+   written 1, and accepted for 2 January, where the note shows no overlap. A resend of 1 January,
+   with 8,050, goes in by itself, and the day becomes 16,050.
+3. **One row from yesterday replaces all of yesterday.** `2027-01-01,1700.00 / 2027-01-02,8100.00`
+   goes in by itself, and 1 January falls from 8,000 to 1,700. A sale that's posted late looks so.
+4. **A stalled upload outranks its own retry.** One file stays open after its first row, of 3,000.
+   The shop sends the whole day of 8,000 under another name, and that goes in. When the first is
+   closed, it gets the higher number, and the day becomes 3,000.
+5. **A missing Total row isn't a change of shape.** The shop's accepted file ends with one. A copy
+   that's cut at a line break, and so has none, goes in by itself, and puts 5,000 in place of 8,000.
+6. **Punctuation hides an Arabic total, though not an English one.** `*** Total ***` is known, but
+   `*** المجموع ***` isn't, and nor is that word with a space before its colon. Each made a day of
+   8,000 into 16,000.
+7. **Accepting a duplicate with another reading counts its sales twice.** `01/12/2026,8000.00` is
+   accepted in `month-first` by mistake. Dragging its copy from duplicates/ into `accept/day-first/`
+   isn't a correction, so both 12 January and 1 December have 8,000, and nothing says `look at`.
