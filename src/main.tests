@@ -2280,3 +2280,43 @@ test "however files are repeated, each day has the amount that was sent last, an
     }
   })
 }
+
+// A day of 8,000 dirhams, with two items and then their total.
+fn send_arabic_day(day: Int, items: [List<u8>]) {
+  var contents = copy "Date,Item,Sales\n".bytes
+  for at, dirhams in [5000, 3000, 8000] {
+    contents.append(concat(["2027-01-0{day},", items[at], ",{dirhams}.00\n"]))
+  }
+
+  write_file("mall/inbox/cafe/sales.csv", contents)
+  _ = once()
+}
+
+// قهوة and شاي, and then المجموع and الإجمالي, in Windows-1256.
+const items_in_1256: List<List<u8>> = [[0xde, 0xe5, 0xe6, 0xc9], [0xd4, 0xc7, 0xed]]
+
+const totals_in_1256: List<List<u8>> = [
+  [0xc7, 0xe1, 0xe3, 0xcc, 0xe3, 0xe6, 0xda],
+  [0xc7, 0xe1, 0xc5, 0xcc, 0xe3, 0xc7, 0xe1, 0xed],
+]
+
+test "an Arabic total isn't added to its day in Windows-1256, or below a name that's cut short"
+    with scenarios {
+  with_mall(() => {
+    var items = ["قهوة", "شاي", "المجموع"].map(item => copy item.bytes)
+    send_arabic_day(1, items)
+    accept_held(1)
+    send_arabic_day(2, items_in_1256 + [totals_in_1256[0]])
+    _ = items[0].pop()
+    send_arabic_day(3, items)
+    expect amounts() == [800_000, 800_000, 800_000]
+  })
+}
+
+test "a first file in Windows-1256 is accepted without its total" with scenarios {
+  with_mall(() => {
+    send_arabic_day(2, items_in_1256 + [totals_in_1256[1]])
+    accept_held(1)
+    expect rows() == ["cafe,2027-01-02,800000,1"]
+  })
+}
