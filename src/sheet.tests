@@ -1,3 +1,5 @@
+import codec
+
 fn shown(contents: [u8]) -> Text {
   sheet = parse(contents) catch e { return e.why }
   "{sheet.names.join("/")}: {sheet.rows.map(row => row.cells.join("/")).join(" ")}"
@@ -102,3 +104,35 @@ test "a broken file is explained" {
 expect quote("a\u{1b}[2J\nb") == `"a?[2J?b"`
 
 test "no bytes make the parser panic" (contents: List<u8>) { _ = shown(contents) }
+
+// Each label is in UTF-8, and then in Windows-1256.
+fn any_label() -> List<u8> {
+  (text, hex) = each(
+    ("المجموع", "c7e1e3cce3e6da"),
+    ("الإجمالي:", "c7e1c5cce3c7e1ed3a"),
+    ("\u{200f}المجموع\u{a0}", "fec7e1e3cce3e6daa0"),
+    ("Sub\u{2013}total\u{200e}", "53756296746f74616cfd"),
+  )
+
+  each(copy text.bytes, codec.from_hex(hex) else panic("that's hex"))
+}
+
+test "a total is known in either encoding, whatever byte any other cell has" {
+  (label, damaged) = (any_label(), each(0..=5))
+  for byte in u8(0x80)..=0xff {
+    var cells = ["Report", "Item", "Note", "قهوة", "", ""].map(cell => copy cell.bytes)
+    cells[damaged].push(byte)
+    above = concat([cells[0], "\n", cells[1], ",", cells[2], ",Sales\n"])
+    sale = concat([cells[3], ",", cells[4], ",5\n"])
+    total = concat([cells[5], ",", label, ",5\n"])
+    expect parse(concat([above, sale, total])).footer?.line == 4
+    expect shown(concat([above, total, sale])).starts_with("Line 3 is a total among the sales")
+  }
+}
+
+// Profiles and tills.csv already have these names.
+test "columns and tills are still named in Latin-1 if the file isn't all UTF-8" {
+  label = any_label()
+  file = parse(concat([label, ",b\n", label, ",", [0xff], "\n"]))
+  expect file.names[0] == clean(Text.from_latin1(label)) and file.rows[0].cells[0] == file.names[0]
+}
