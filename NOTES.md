@@ -52,7 +52,8 @@ The table
 
 Reading a file
 - Cells are separated by commas, semicolons, tabs or bars, with at most 16,384 in a row. Text is
-  UTF-8, or UTF-16 with a byte-order mark, and anything else is read as Latin-1.
+  UTF-8, or UTF-16 with a byte-order mark, and anything else is read as Latin-1. In such a file,
+  only the word "Total" is looked for cell by cell, in UTF-8 or else in Windows-1256.
 - The header is optional, and has no date or number in it. Rows with one cell above it are titles.
 - A last row that says "Total" has to equal the sum, and isn't counted. A total among the sales, or
   one bad date or amount, makes the whole file unacceptable. A blank amount is a bad one.

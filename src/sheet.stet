@@ -2,6 +2,7 @@
 import csv
 import time { Date }
 import unicode
+import ./code_pages
 import ./dates { Order }
 import ./money
 
@@ -15,7 +16,8 @@ pub table Separator | sign: csv.Separator | label: Str {
   bar               | '|'                 | "bars"
 }
 
-pub data Row { line: Int, cells: List<Text> }
+// `labels` are the cells that say "Total", in the characters that the register meant.
+pub data Row { line: Int, cells: List<Text>, labels: List<Text> }
 
 pub type Sheet {
   pub readonly separator: Separator,
@@ -38,7 +40,7 @@ spec fn are_apart(rows: [Row]) -> Bool {
 }
 
 spec fn is_relabeled(row: Row, above: Row) -> Bool {
-  labels_in(row) != labels_in(above) and every day in days_in(row) { days_in(above).has(day) }
+  row.labels != above.labels and every day in days_in(row) { days_in(above).has(day) }
 }
 
 pub fn Sheet.column(self, index: Int) -> List<Text> {
@@ -59,11 +61,11 @@ pub fn parse(contents: [u8]) -> Sheet {
     last read_rows returned all and is_divided(all, result.rows, result.footer)
   }
 
-  text = decode(contents)
+  (text, is_latin1) = decode(contents)
   sign = guess_separator(text)
   separator = Separator.all.first_where(known => known.sign == sign)
     else panic("the guess is one of these four")
-  var rows = read_rows(text, sign)
+  var rows = read_rows(text, sign, is_latin1)
   names = take_header(edit rows)
   footer = take_footer(edit rows)
   if rows.is_empty() { fail Unreadable { why: "It has no rows of sales." } }
@@ -92,20 +94,22 @@ spec fn is_heading(row: Row) -> Bool {
     or every cell in row.cells { not dates.is_date(cell) and not money.is_amount(cell) }
 }
 
-// Older code pages are read as Latin-1. That garbles Arabic names, but in the same way each day,
-// and leaves dates and amounts alone.
-fn decode(contents: [u8]) -> Text {
-  text = match contents {
+// Returns the text, and whether it was read as Latin-1, as all but valid Unicode is. That garbles
+// Arabic names, but in the same way each day, and leaves dates and amounts alone.
+fn decode(contents: [u8]) -> (Text, Bool) {
+  valid: Text? = match contents {
     [0xff, 0xfe, ..] => decode_utf16(contents[2..], is_little_endian: true)
     [0xfe, 0xff, ..] => decode_utf16(contents[2..], is_little_endian: false)
-    else => if contents.utf8() is some(utf8) { copy utf8 } else { Text.from_latin1(contents) }
+    else => contents.utf8().map(utf8 => copy utf8)
   }
 
+  is_latin1 = valid is none
+  text = valid else Text.from_latin1(contents)
   if text.has(0) {
     fail Unreadable { why: "It isn't plain text. A workbook has to be sent as CSV." }
   }
 
-  text
+  (text, is_latin1)
 }
 
 fn decode_utf16(contents: [u8], is_little_endian: Bool) -> Text {
@@ -127,7 +131,7 @@ fn guess_separator(text: Str) -> csv.Separator {
 // This is as wide as a spreadsheet goes. One row of millions of cells would take gigabytes.
 const max_columns = 16_384
 
-fn read_rows(text: Str, separator: csv.Separator) -> List<Row> {
+fn read_rows(text: Str, separator: csv.Separator, is_latin1: Bool) -> List<Row> {
   leniency = csv.Leniency { quotes: :allow_bare, trim_around_quotes: true, allow_lone_cr: true }
   repaired = csv.repair(text, separator, leniency)
   var reader = csv.reader(repaired, separator), rows = List<Row>()
@@ -140,7 +144,14 @@ fn read_rows(text: Str, separator: csv.Separator) -> List<Row> {
     }
 
     cells = reader.row.map(cell => clean(cell))
-    if cells.any(cell => not cell.is_empty()) { rows.push(Row { line: reader.line, cells }) }
+    if cells.all(cell => cell.is_empty()) { continue }
+    labels = if is_latin1 {
+      labels_among(reader.row.map(cell => clean(code_pages.ungarble(cell))))
+    } else {
+      labels_among(cells)
+    }
+
+    rows.push(Row { line: reader.line, cells, labels })
   }
 
   rows
@@ -228,7 +239,9 @@ fn is_total_label(cell: Str) -> Bool {
 
 fn is_in_word(char: Char) -> Bool { unicode.is_letter(char) or char.is_digit() }
 
-fn says_total(row: Row) -> Bool { row.cells.any(cell => is_total_label(cell)) }
+fn labels_among(cells: [Text]) -> List<Text> { cells.filter(cell => is_total_label(cell)) }
+
+fn says_total(row: Row) -> Bool { not row.labels.is_empty() }
 
 // Totals mustn't be counted as sales, unless they're all that the file has. Even then, one may sum
 // the others.
@@ -263,15 +276,13 @@ fn find_total_of_totals(rows: [Row]) -> Size? {
   claim every at in 1..(result else rows.size) { not is_relabeled(rows[at], rows[at - 1]) }
 
   for at in 1..rows.size {
-    if labels_in(rows[at]) == labels_in(rows[at - 1]) { continue }
+    if rows[at].labels == rows[at - 1].labels { continue }
     days_above = Set.of(days_in(rows[at - 1]))
     if days_in(rows[at]).all(day => days_above.has(day)) { return at }
   }
 
   none
 }
-
-fn labels_in(row: Row) -> List<Text> { row.cells.filter(cell => is_total_label(cell)) }
 
 fn days_in(row: Row) -> List<Date> {
   row.cells.flat_map(cell => Order.all.filter_map(order => dates.parse(cell, order)))

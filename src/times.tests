@@ -69,7 +69,7 @@ test "a timestamp with a zone has Dubai's time" {
 
 test "no text makes the parser panic" (start: Text, end: Text) {
   cell = "{start}{each("", " 1:", "é:")}{end}{each("", "pm")}"
-  _ = (parse(cell), of_sale(Row { line: 1, cells: [cell] }, ["Time"], 0))
+  _ = (parse(cell), of_sale(Row { line: 1, cells: [cell], labels: [] }, ["Time"], 0))
 }
 
 fn is_late(sales: [Str]) -> Bool {
