@@ -2320,3 +2320,16 @@ test "a first file in Windows-1256 is accepted without its total" with scenarios
     expect rows() == ["cafe,2027-01-02,800000,1"]
   })
 }
+
+test "totals that are listed after all their sub-totals are held, and can't be accepted"
+    with scenarios {
+  (header, totals) = ("Date,Item,Sales", ["2027-01-02,Total,8400.00", "2027-01-03,Total,6300.00"])
+  with_mall(() => {
+    _ = send(header, ["2027-01-01,Total,8400.00"])
+    accept_held(1)
+    _ = send(header, ["2027-01-02,Sub-total,8000.00", "2027-01-03,Sub-total,6000.00"] + totals)
+    expect amounts() == [840_000] and comes_back(2) and offers(2, [])
+    _ = send(header, totals)
+    expect amounts() == [840_000, 840_000, 630_000]
+  })
+}
