@@ -109,6 +109,13 @@ pub fn convert(file: Sheet, plan: Plan) -> Reading {
     }
   }
 
+  // Wherever they are in the file, a total and its sub-total aren't added, whatever their amounts.
+  claim if succeeds {
+    every order: Order, mark: Mark {
+      if can_read(file, plan, order, mark) { has_one_label_a_day(file, plan, order) }
+    }
+  }
+
   // The format is the file's own. It keeps all that the plan has settled, and only learns an order
   // or a mark if no other can read the file.
   claim if succeeds {

@@ -310,3 +310,23 @@ test "each sale counts for the day that had last begun, wherever the day ends" (
 
   expect convert(sheet.parse(text), Plan { ..unaided, unit: :fils, day_end }).figures == expected
 }
+
+// The places put the rows in any order.
+data Closing { day: Day, dirhams: Dirhams, places: (u8, u8), is_printed_late: Bool }
+
+test "in whatever order they come, totals with VAT are refused beside their sub-totals" (
+  first: Closing,
+  rest: List<Closing>,
+  has_tills: Bool,
+) {
+  var rows = List<(u8, Text)>()
+  for Closing { day, dirhams, places, is_printed_late } in [first] + rest {
+    printed = if is_printed_late { "{day + 1} 00:30" } else { "{day} 23:30" }
+    rows.push((places.0, "2027-01-0{day} 23:00,A,{dirhams * 1000},Sub-total\n"))
+    rows.push((places.1, "2027-01-0{printed},All,{dirhams * 1050},Total\n"))
+  }
+
+  text = "Date,Till,Amount,Item\n" + rows.sorted().map(row => copy row.1).join("")
+  plan = Plan { ..by_till, tills: if has_tills { by_till.tills } else { :no_tills }, day_end: 6 }
+  expect convert(sheet.parse(text), plan) fails Unreadable { .. }
+}

@@ -133,6 +133,17 @@ spec fn are_separate(rows: [Row], names: [Text], plan: Plan, order: Order, mark:
   }
 }
 
+// Any two rows that count for one day say "Total" in the same words, or else neither says it.
+spec fn has_one_label_a_day(file: Sheet, plan: Plan, order: Order) -> Bool {
+  every row in file.rows {
+    every other in file.rows {
+      if day_in(row, file.names, plan, order) == day_in(other, file.names, plan, order) {
+        row.labels == other.labels
+      }
+    }
+  }
+}
+
 spec fn sums_others(sale: Sale, sales: [Sale]) -> Bool {
   rest_of_day =
     sales.sum(other => if other.slot.day == sale.slot.day { other.fils } else { 0 }) - sale.fils
