@@ -24,7 +24,7 @@
 5. A file whose separator, columns, date style or size of amounts has changed is held, with a note
    that says why.
 6. No upload is lost, overwritten or counted twice, even if the power fails.
-7. A row that says it's a total is never added to the sales that it sums.
+7. A row that says it's a total is never added to what it sums, whatever the order of the rows.
 8. After a correction, no figure that went in by itself since the mistaken acceptance rests on the
    mistaken reading, even if the power fails partway.
 9. A correction never lets an earlier delivery overwrite a later one that still stands, and never
@@ -57,8 +57,9 @@ Reading a file
 - The header is optional, and has no date or number in it. Rows with one cell above it are titles.
 - A last row that says "Total" has to equal the sum, and isn't counted. A total among the sales, or
   one bad date or amount, makes the whole file unacceptable. A blank amount is a bad one.
-- In a file of nothing but totals, a day's are added up, as for several tills, unless one seems to
-  sum the others. A row that doesn't say "Total" is a sale, even if it equals the rest of its day.
+- In a file of nothing but totals, a day's are added up, as for several tills, unless their labels
+  differ or one seems to sum the others. A row that doesn't say "Total" is a sale, even if it equals
+  the rest of its day.
 - A quoted cell may have several lines. But if they have a whole row's separators, date and amount,
   its quotes are taken for stray ones, and the file is unacceptable.
 - Years run from 2000 to 2099. A timestamp with an offset counts for the day that it is in Dubai.

@@ -126,7 +126,11 @@ pub fn convert(file: Sheet, plan: Plan) -> Reading {
   date_style = sole_date_style(file, plan.date_column)
   (sales, learned) = read_sales(file, plan)
   if file.footer is some(footer) { check_total(footer, sales, learned) }
-  if file.has_only_totals() { check_separate_totals(file.rows, sales) }
+  if file.has_only_totals() {
+    check_separate_totals(file.rows, sales)
+    check_labels(file.rows, sales)
+  }
+
   figures = total_by_slot(sales) else fail Unreadable { why: "A day's total is too large." }
   prove figures.has(sales[0].slot)
   proof sums_agree(figures, sales, file.rows, file.names, plan)
@@ -299,6 +303,32 @@ fn check_separate_totals(rows: [Row], sales: [Sale]) {
     if sums[sale.slot.day] == 2 * sale.fils or whole == 2 * sale.fils {
       fail Unreadable {
         why: "Line {rows[index].line} equals the other totals together, and would count twice.",
+      }
+    }
+  }
+}
+
+// A day's "Total" may be its "Sub-total" with VAT, so their amounts needn't show that one sums the
+// other.
+fn check_labels(rows: [Row], sales: [Sale]) {
+  require rows.size == sales.size
+
+  claim if succeeds {
+    every at, sale in sales {
+      every other_at, other in sales {
+        if sale.slot.day == other.slot.day { rows[at].labels == rows[other_at].labels }
+      }
+    }
+  }
+
+  var labels = Map<Date, List<Text>>()
+  for at, row in rows {
+    invariant every done in 0..at { labels.get(sales[done].slot.day) == rows[done].labels }
+
+    day = sales[at].slot.day
+    if labels.get_or_insert(day, row.labels) != row.labels {
+      fail Unreadable {
+        why: "Line {row.line} is another kind of total for {day}, and would count twice.",
       }
     }
   }

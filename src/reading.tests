@@ -328,5 +328,6 @@ test "in whatever order they come, totals with VAT are refused beside their sub-
 
   text = "Date,Till,Amount,Item\n" + rows.sorted().map(row => copy row.1).join("")
   plan = Plan { ..by_till, tills: if has_tills { by_till.tills } else { :no_tills }, day_end: 6 }
-  expect convert(sheet.parse(text), plan) fails Unreadable { .. }
+  refusal = shown(text, plan) catch Unreadable(problem) { problem.why }
+  expect refusal.ends_with("would count twice.") or refusal.ends_with("isn't the sum of the rows.")
 }
