@@ -2333,3 +2333,23 @@ test "totals that are listed after all their sub-totals are held, and can't be a
     expect amounts() == [840_000, 840_000, 630_000]
   })
 }
+
+test "decimal places are asked about in a shop that has only written whole fils" with scenarios {
+  with_mall(() => {
+    send_sales("2027-01-01,100000")
+    accept_held(1, "accept/fils")
+    send_sales("2027-01-02,30000.00")
+    expect amounts() == [100_000] and comes_back(2) and offers(2, ["dirhams", "fils"])
+    accept_held(2, "accept/dirhams")
+    expect rows()[1..] == ["cafe,2027-01-02,3000000,2"]
+  })
+}
+
+test "a shop that writes its fils with decimal places goes on doing so" with scenarios {
+  with_mall(() => {
+    send_sales("2027-01-01,100000.00")
+    accept_held(1, "accept/fils")
+    send_sales("2027-01-02,30000.00")
+    expect rows()[1..] == ["cafe,2027-01-02,30000,2"]
+  })
+}
