@@ -263,3 +263,34 @@ test "the rules about days go by the day that a sale counts for" {
   expect verdict("Date,Sales\n06/04/2027 01:00,900\n", shop)
     .contains("it's 2027-06-03, which is likelier")
 }
+
+type Places = Int where 1 <= it <= 4
+
+test "however they're written, decimal places don't pass for whole fils until a person says so" (
+  level: Level,
+  places: Places,
+  mark: money.Mark,
+  whole_rows: (Bool, Bool),
+  is_resend: Bool,
+) {
+  var shop = Ledger.new()
+  in_fils = Plan { ..day_first, mark: none, unit: :fils }
+  confirm(edit shop, "Date;Sales\n01/06/2027;{level}\n", in_fils)
+  whole = "31/05/2027;{level}\n"
+  expect verdict("Date;Sales\n{whole}", shop) == "2027-05-31={level}"
+
+  amount = "{level}{Char(mark.sign)}{"0".repeat(places)}"
+  var text = "Date;Sales\n"
+  if whole_rows.0 { text.add(whole) }
+  text.add("0{if is_resend { 1 } else { 2 }}/06/2027;{amount}\n")
+  if whole_rows.1 { text.add(whole) }
+  (file, arrived) = (sheet.parse(text), date("2027-06-03"))
+  expect judge(file, shop, arrived) is :doubtful(_)
+  for given in [answers.Answers {}, answers.Answers { mark }] {
+    expect accept.resolve(file, given, shop, arrived) fails accept.Question { .. }
+  }
+
+  found = accept.resolve(file, answers.Answers { mark, unit: :fils }, shop, arrived)
+  shop.post(shop.issue_number(), found, by_person: true)
+  expect verdict("Date;Sales\n03/06/2027;{amount}\n", shop) == "2027-06-03={level}"
+}
