@@ -93,6 +93,8 @@ What's held, besides a first file and a change of separator, header, date style 
 - With tills, those two rules go by each till's own rows of tills.csv. Without, they go by
   sales.csv, where a day of several tills is an accepted exception only if a person accepted them
   all.
+- An amount with decimal places, if the shop writes fils and its profile has no decimal mark, even
+  if it repeats the table's figure. Accepting the file needs the unit, in any layout.
 - Until tills are chosen, a file with a till's column. Spaces and punctuation in its name don't
   matter, so TILL_ID and Till No. are such columns. Till Sales and Till Number aren't.
 

@@ -28,6 +28,9 @@ pub fn resolve(file: Sheet, given: Answers, shop: Ledger, arrived: Date) -> Read
   }
 
   claim if succeeds and given.unit is none { has_plain_unit(result, file, shop) }
+  claim if succeeds and given.unit is none {
+    not doubts.has_new_decimal_places(file, result.format.plan, shop)
+  }
 
   // Only a person moves a shop to another column, while its files still have the old one.
   claim if succeeds and shop.format is some(known) {
@@ -75,6 +78,10 @@ pub fn resolve(file: Sheet, given: Answers, shop: Ledger, arrived: Date) -> Read
     }
 
     fail Question { why: kind.why, choices }
+  }
+
+  if given.unit is none and doubts.about_decimal_places(file, found.format.plan, shop) is not none {
+    fail which_unit(given)
   }
 
   if day_end is none and doubts.about_late_night(file, found.format.plan) is some(why) {
@@ -330,11 +337,7 @@ fn read_amounts(file: Sheet, plan: Plan, given: Answers, shop: Ledger) -> Readin
   }
 
   if given.unit is not none { return reading.convert(file, plan) }
-  question = Question {
-    why: "Its amounts could be in dirhams or in fils.",
-    choices: Unit.all.map(each_unit => Answers { ..given, unit: each_unit }),
-  }
-
+  question = which_unit(given)
   likely = unit else evident_unit(file, plan.amount_column) else fail question
   found = reading.convert(file, Plan { ..plan, unit: likely }) catch Unreadable(problem) {
     if likely is :fils { fail question }  // 12.50 can't be fils, but it can be dirhams.
@@ -343,6 +346,13 @@ fn read_amounts(file: Sheet, plan: Plan, given: Answers, shop: Ledger) -> Readin
 
   if suits_other_unit(found, shop) { fail question }
   found
+}
+
+fn which_unit(given: Answers) -> Question {
+  Question {
+    why: "Its amounts could be in dirhams or in fils.",
+    choices: Unit.all.map(unit => Answers { ..given, unit }),
+  }
 }
 
 fn try_convert(file: Sheet, plan: Plan) -> Reading? {

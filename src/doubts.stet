@@ -223,6 +223,32 @@ pub fn about_unit(file: Sheet, plan: Plan, found: Reading, shop: Ledger) -> Text
     + "which is usual. The unit may have changed."
 }
 
+// A very good day in dirhams is a usual one in fils, so only its decimal places may show the unit.
+// `used` is the plan that has read the file.
+pub fn about_decimal_places(file: Sheet, used: Plan, shop: Ledger) -> Text? {
+  claim (result is none) == not has_new_decimal_places(file, used, shop)
+
+  known = try shop.format?.plan
+  if known.unit is :dirhams or known.mark is not none { return none }
+  mark = used.mark else :point  // If it's still open, both marks give the same numbers.
+  row = try file.rows.first_where(
+    row => money.parse(row.cells[used.amount_column], mark) is some(number) and number.scale > 1
+  )
+
+  "Line {row.line} has decimal places, but this shop writes whole fils. The unit may have changed."
+}
+
+pub spec fn has_new_decimal_places(file: Sheet, used: Plan, shop: Ledger) -> Bool {
+  shop.format is some(known)
+    and known.plan.unit is :fils
+    and known.plan.mark is none
+    and any row in file.rows {
+      row.cells.get(used.amount_column) is some(cell)
+        and money.parse(cell, used.mark else :point) is some(number)
+        and number.scale != 1
+    }
+}
+
 // Finds a rival figure that's usual, where the file's own doesn't repeat the table's.
 fn first_usual(rivals: Map<Slot, Fils>, own: Map<Slot, Fils>, shop: Ledger) -> Slot? {
   claim (result is none) == every slot, fils in rivals {

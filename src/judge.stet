@@ -124,6 +124,10 @@ pub fn judge(file: Sheet, shop: Ledger, arrived: Date) -> Verdict {
 
   if doubts.about_amounts(found.figures, shop) is some(doubt) { reasons.push(doubt) }
   if doubts.about_unit(file, known.plan, found, shop) is some(doubt) { reasons.push(doubt) }
+  if doubts.about_decimal_places(file, found.format.plan, shop) is some(doubt) {
+    reasons.push(doubt)
+  }
+
   if reasons.is_empty() { :fits(found) } else { :doubtful(reasons) }
 }
 
@@ -143,6 +147,7 @@ spec fn raises_no_doubt(
     and doubts.new_tills(found.figures, shop).is_empty()
     and doubts.about_amounts(found.figures, shop) is none
     and doubts.about_unit(file, known.plan, found, shop) is none
+    and not doubts.has_new_decimal_places(file, found.format.plan, shop)
 }
 
 spec fn keeps(now: Format, was: Format) -> Bool {
