@@ -2353,3 +2353,37 @@ test "a shop that writes its fils with decimal places goes on doing so" with sce
     expect rows()[1..] == ["cafe,2027-01-02,30000,2"]
   })
 }
+
+test "a new shop's copy is its last word, unless the file in between is for another day"
+    with scenarios {
+  is_same_day = each(true, false)
+  with_mall(() => {
+    _ = send_text(first_sales)
+    send_sales("2027-01-0{if is_same_day { 1 } else { 2 }},9000.00")
+    _ = send_text(first_sales)
+    expect numbers_in(if is_same_day { "held" } else { "duplicates" }).has(3)
+    accept_held(1)
+    expect rows()[0] == "cafe,2027-01-01,800000,{if is_same_day { 3 } else { 1 }}"
+  })
+}
+
+test "a held file doesn't overwrite a day that a copy has sent again" with scenarios {
+  with_mall(() => {
+    accept_first_sales()
+    send_sales("2027-01-01,80000.00")
+    expect logged(send_text(first_sales), "converted") == [3]
+    expect duplicates_in(send_text(first_sales)) == [(4, 3)]
+    accept_held(2, "accept/dirhams")
+    expect rows() == ["cafe,2027-01-01,800000,3"]
+  })
+}
+
+test "a copy of a held file is held too, if its day has gone in since" with scenarios {
+  with_mall(() => {
+    accept_first_sales()
+    for dirhams in [50_000, 9000, 50_000] { send_sales("2027-01-02,{dirhams}.00") }
+    expect numbers_in("held") == [2, 4] and note_of("cafe", 4).contains("AED 50,000.00")
+    accept_held(4, "accept/dirhams")
+    expect rows()[1..] == ["cafe,2027-01-02,5000000,4"]
+  })
+}
