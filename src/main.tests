@@ -2387,3 +2387,59 @@ test "a copy of a held file is held too, if its day has gone in since" with scen
     expect rows()[1..] == ["cafe,2027-01-02,5000000,4"]
   })
 }
+
+// These all give a figure for the same day, each in a way that the others' profile would hold.
+table Version | header: Str  | row: Str           | dirhams: Int {
+  plain       | "Date,Sales" | "0D/01/2027 20:00" | 8000
+  big         | "Date,Sales" | "0D/01/2027 20:00" | 90_000
+  late        | "Day,Sales"  | "0N/01/2027 00:40" | 9000
+}
+
+type Step = send(is_next_day: Bool, Version) | drag(pick: u8) | pass
+type Steps = List<Step> where it.size <= 4
+
+// `steps` may leave an upload and a dragged file waiting together.
+fn expect_last_word(steps: [Step]) {
+  folder = "accept/day-first/dirhams/day-ends-6"
+  var last_word = Map<Int, Text>()
+  for at, step in steps + [:pass] {
+    match step {
+      :send(is_next_day, version) => {
+        day = if is_next_day { 3 } else { 2 }
+        date = version.row.replace("D", "{day}").replace("N", "{day + 1}")
+        upload("cafe/{at}.csv", "{version.header}\n{date},{version.dirhams}.50\n")
+        last_word[day] = "cafe,2027-01-0{day},{version.dirhams}50"
+      }
+      :drag(pick) => {
+        held = numbers_in("held")
+        if not held.is_empty() { drag("cafe", held[Int(pick) % held.size], folder) }
+      }
+      :pass => _ = once()
+    }
+  }
+
+  while numbers_in("held").last() is some(number) { accept_held(number, folder) }
+  expect figures() == last_word.values().sorted()
+}
+
+test "whatever was held or repeated, each day ends with the amount that was sent last" (
+  first: Version,
+  between: (Steps, Steps),
+  after: Steps,
+) with scenarios {
+  set_time_limit(120s)
+  second = Version.all[(Int(first) + 1) % Version.all.size]
+  var steps: List<Step> = [:send(false, first), :pass]
+  steps += between.0 + [:send(false, second)] + between.1 + [:send(false, first)] + after
+  with_mall(() => expect_last_word(steps))
+}
+
+test "a copy is the last word while the file in between is waiting in accept/" with scenarios {
+  with_mall(() => expect_last_word([
+    :send(false, :plain),
+    :send(false, :big),
+    :pass,
+    :send(false, :plain),
+    :drag(1),
+  ]))
+}
