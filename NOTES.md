@@ -1,18 +1,7 @@
 # Notes
 
 ## Open questions about the spec
-1. **Should a copy be set aside if it puts back a figure that was replaced?** A shop sends 8,000 for
-   a day, then 9,000, and then the first file again. The ticket calls that a duplicate, which would
-   leave 9,000 in the table, but rule 4 says that a resent day replaces the earlier figures. Here
-   rule 4 wins, and the copy is judged like any upload. So software that repeats an outdated file
-   still undoes the shop's correction, as it did before.
-2. **And if the first file, or the one in between, is still held?** Here the copy is then set aside,
-   unless it fits by now and would replace a later delivery's amount. So after accepting the held
-   file, the day has the figure of the file in between. If the copy was the shop's last word, drag
-   it from duplicates/ into accept/.
-3. **Should a file that's over the size limit be compared?** The ticket makes no exception, so here
-   it's read if its shop has another of just that size, and may be set aside. That takes little
-   memory, but the other shops wait, for about a second or two for each gigabyte.
+None.
 
 ## Rules that must always hold
 1. A held file changes neither a profile nor the table until someone accepts it, or accepts another
@@ -39,13 +28,14 @@
 14. Moving the end of the day never changes what a file's sales add up to.
 15. A file is only set aside if its own shop has an earlier delivery with the very same bytes.
 16. Every upload ends in just one place, unchanged, even if the power fails.
+17. Accepting a held file never overwrites a day that the shop has sent again since, even as a copy.
 
 ## Other rules
 The table
 - A row is one shop's total for one day. Everything is in UAE dirhams, counted in fils, and no other
   currency is converted.
 - "Earlier" means that it arrived first. An old held file that's accepted late doesn't overwrite a
-  day that the shop has sent again since, unless that was set aside as a duplicate.
+  day that the shop has sent again since.
 - A till's figure that a whole day has replaced stays replaced when another till replaces that.
 - If a shop with a late end of day cuts its files at midnight, the small hours in one file are a
   resend of the day before. They replace its figure, and are only held if they're unusual.
@@ -131,6 +121,10 @@ Setting aside
 - A copy is a resend, and not a duplicate, if a later delivery has given another amount for a day or
   till of the file that it matches. If that file's figures aren't on record, because it's held or
   went in before corrections, the copy also has to fit.
+- In the rule for a delivery between a copy and its match, a held file still counts while it's
+  waiting in accept/. It may have each day that any date column, order or end of day would give it,
+  whatever its tills. Its days can't be told if it can't be split into rows, has a bad date, or has
+  dates with two readings and no established order.
 - Only uploads are set aside. Copies that are already held or archived are treated as before.
 - state/SHOP.fingerprints only saves reading files again. If it's missing or damaged, it's remade.
   A file is read again if its size or its modification time has changed.

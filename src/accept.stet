@@ -136,7 +136,7 @@ fn choose_date_column(file: Sheet, given: Answers, shop: Ledger, tills: Tills?) 
   }
 
   if given.date_column is some(column) { return existing_column(file, column) }
-  candidates = columns_where(file, cell => dates.is_date(cell)).filter(at => tills != :column(at))
+  candidates = date_columns(file).filter(at => tills != :column(at))
   usual = if shop.format is some(known) {
     same_columns(file, known, known.plan.date_column)
   } else {
@@ -154,6 +154,8 @@ fn choose_date_column(file: Sheet, given: Answers, shop: Ledger, tills: Tills?) 
     choices: candidates.map(column => Answers { ..given, date_column: column }),
   }
 }
+
+pub fn date_columns(file: Sheet) -> List<Size> { columns_where(file, cell => dates.is_date(cell)) }
 
 fn choose_amount_column(
   file: Sheet,
@@ -283,16 +285,17 @@ fn established_order(
   claim result == (given.order else carried_order(file, dating, shop, arrived))
 
   if given.order is some(order) { return order }
-  known = try shop.format
-  order = try known.plan.order
+  order = try usual_order(file, dating.column, shop.format)
   days = try dating.read_all(file, order)
-  is_unchanged = is_same_column(file, dating.column, known, known.plan.date_column)
-    and dates.style(file.rows[0].cells[dating.column]) == known.date_style
-  if is_unchanged and doubts.about_dates(file, dating, days, shop, arrived) is none {
-    order
-  } else {
-    none
-  }
+  if doubts.about_dates(file, dating, days, shop, arrived) is none { order } else { none }
+}
+
+// Returns the profile's order, if this column has the name and the style of its dates.
+pub fn usual_order(file: Sheet, column: Size, profile: Format?) -> Order? {
+  known = try profile
+  is_unchanged = is_same_column(file, column, known, known.plan.date_column)
+    and dates.style(file.rows[0].cells[column]) == known.date_style
+  if is_unchanged { known.plan.order } else { none }
 }
 
 // Settles the plan's mark and unit. The shop's own carry over if they give typical amounts.

@@ -4,6 +4,7 @@ import io
 import json { Json }
 import xxh
 import ./delivery { Delivery }
+import ./overlap { Days }
 import ./site { Site }
 
 type Stage = archive | held
@@ -18,7 +19,7 @@ pub type Listed {
 }
   claim delivery.parse(@name) == @delivery
 
-fn Listed.path(self) -> Text { "{@stage.name}/{@delivery.shop}/{@name}" }
+pub fn Listed.path(self) -> Text { "{@stage.name}/{@delivery.shop}/{@name}" }
 
 // A file that has been edited has another key, and so is read again.
 fn Listed.key(self) -> Text { "{@path()} {@stat.size} {@stat.modified}" }
@@ -33,6 +34,7 @@ pub type Index {
   files: List<Listed> = [],
   is_listed: Bool = false,
   has_unsaved: Bool = false,
+  pub days: Map<Text, Days> = Map(),  // These are by path, so that many copies share one look.
 }
 
 pub fn Index.new(shop: Str) -> Index { Index { shop } }
@@ -62,6 +64,28 @@ pub fn Index.find_match(edit self, home: Site, path: Str, upload: Delivery) -> L
   }
 
   none
+}
+
+// Returns the number and path of each of the shop's deliveries between these two. A held one still
+// counts while it's waiting in accept/.
+pub fn Index.between(self, home: Site, low: Int, high: Int) -> List<(Int, Text)> {
+  var found = @files.filter_map(file => if low < file.delivery.number < high {
+    (file.delivery.number, file.path())
+  } else {
+    none
+  })
+
+  for folder in home.accept_folders() {
+    names = home.names(folder) catch io.Error { reason: :denied, .. } { continue }
+    for name in names {
+      named = delivery.parse(name) else continue
+      if named.shop == @shop and low < named.number < high {
+        found.push((named.number, "{folder}/{name}"))
+      }
+    }
+  }
+
+  found
 }
 
 // Adds an upload that has just been archived or held, since the next may be a copy of it.

@@ -9,10 +9,11 @@ import ./accept { Question }
 import ./answers { Answers }
 import ./dates
 import ./delivery { Delivery }
-import ./duplicates { Index }
+import ./duplicates { Index, Listed }
 import ./judge
 import ./ledger { Ledger }
 import ./note
+import ./overlap { Days }
 import ./reading { Reading }
 import ./settling { Readiness, Signs }
 import ./sheet { Sheet, Unreadable }
@@ -359,6 +360,7 @@ fn Intake.set_aside(self, name: Str, upload: Delivery, edit index: Index) -> Boo
       and to == "duplicates/{upload.shop}"
       and last Index.find_match(_, _, from, upload) returned some(_)
       and last Intake.is_resend(_, from, upload) returned false
+      and last Intake.may_be_last_word(_, upload) returned false
       and not @is_accepted(upload)
   }
 
@@ -376,6 +378,7 @@ fn Intake.set_aside(self, name: Str, upload: Delivery, edit index: Index) -> Boo
   (path, folder) = ("working/{name}", "duplicates/{upload.shop}")
   earlier = index.find_match(@site, path, upload) else return false
   if @is_resend(path, upload, earlier.delivery.number) { return false }
+  if @may_be_last_word(upload, earlier, edit index) { return false }
   @site.move(path, folder, name) catch io.Error { reason: :missing, .. } {
     @site.move(path, folder, name)  // Someone was emptying duplicates/, and removed the folder.
   }
@@ -395,6 +398,41 @@ fn Intake.is_resend(self, path: Str, upload: Delivery, number: Int) -> Bool {
   file = @read_sheet(path) catch Unreadable(_) { return false }
   judge.judge(file, shop.without_suspects(), upload.arrived) is :fits(found)
     and shop.has_replaced(number, found.figures)
+}
+
+// While the match or a delivery since is held, the table can't show whether this copy puts back an
+// amount. It may, if they share a day.
+fn Intake.may_be_last_word(self, upload: Delivery, earlier: Listed, edit index: Index) -> Bool {
+  shop = @ledgers[upload.shop]
+  first = earlier.delivery.number
+  for (number, path) in index.between(@site, first, upload.number) {
+    if shop.accepted.has(first) and shop.accepted.has(number) { continue }
+    days = @days_of(shop, first, earlier.path(), edit index)
+    if overlap.may_share(days, @days_of(shop, number, path, edit index)) { return true }
+  }
+
+  false
+}
+
+fn Intake.days_of(self, shop: Ledger, number: Int, path: Str, edit index: Index) -> Days {
+  if not index.days.has(path) { index.days[path] = @find_days(shop, number, path) }
+  index.days[path]
+}
+
+fn Intake.find_days(self, shop: Ledger, number: Int, path: Str) -> Days {
+  if shop.figures_of(number) is some(figures) {
+    return Set.of(figures.keys().map(slot => slot.day))
+  }
+
+  file = @read_sheet(path) catch e {
+    match e {
+      Unreadable(_) => return none
+      io.Error(failure) if failure.reason is :missing => return none  // It has just been dragged.
+      io.Error(failure) => fail failure
+    }
+  }
+
+  overlap.possible_days(file, shop.format)
 }
 
 fn Intake.take_all_uploads(edit self) {

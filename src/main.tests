@@ -2030,20 +2030,20 @@ test "a copy that's a resend is held if it no longer fits, but only once" with s
   })
 }
 
-test "a copy of a held file is only a resend if it fits by now, and its day has another amount"
-    with scenarios {
-  (since, is_resend) = each(
-    ("2027-01-02,8100.00", false),
-    ("2027-01-03,39000.00\n2027-01-04,39000.00", false),
-    ("2027-01-02,39000.00\n2027-01-04,39000.00", true),
+test "a copy of a held file is only judged if its day has been sent since" with scenarios {
+  (since, outcome) = each(
+    ("2027-01-02,8100.00", "held"),
+    ("2027-01-03,39000.00\n2027-01-04,39000.00", "duplicate"),
+    ("2027-01-02,39000.00\n2027-01-04,39000.00", "converted"),
   )
 
   with_mall(() => {
     accept_first_sales()
     _ = send_text(big_sales)
     send_sales(since)
-    expect logged(send_text(big_sales), if is_resend { "converted" } else { "duplicate" }) == [4]
-    expect rows().has("cafe,2027-01-02,9000000,4") == is_resend and numbers_in("held") == [2]
+    expect logged(send_text(big_sales), outcome) == [4]
+    expect rows().has("cafe,2027-01-02,9000000,4") == (outcome == "converted")
+    expect numbers_in("held") == if outcome == "held" { [2, 4] } else { [2] }
   })
 }
 
@@ -2061,10 +2061,11 @@ test "a copy of an earlier release's file is only a resend once its day has anot
 
 test "a file that's empty or over the size limit is compared to its last byte" with scenarios {
   with_mall(() => {
-    for at, end in ["a", "b", "a"] { upload("cafe/{at}.csv", "x".repeat(1_000_000) + end) }
+    for at, end in ["a", "b", "b", "a"] { upload("cafe/{at}.csv", "x".repeat(1_000_000) + end) }
     for name in ["d", "e"] { upload("cafe/{name}.csv", "") }
     wait(5s)
-    expect duplicates_in(run_command("--max-megabytes 1 once mall").stderr) == [(3, 1), (5, 4)]
+    expect duplicates_in(run_command("--max-megabytes 1 once mall").stderr) == [(3, 2), (6, 5)]
+    expect numbers_in("held") == [1, 2, 4, 5]  // Nothing tells whether 2 has one of 4's days.
   })
 }
 
@@ -2230,7 +2231,11 @@ data Shelves {
 fn Shelves.receive(edit self, day: Day, amount: Amount) {
   @last_number += 1
   earlier = @kept.keys().filter(number => @kept[number] == (day, amount)).max()
-  if earlier is some(number) and (amount is :blank or @latest[day].0 == amount) {
+  if earlier is some(number)
+      and (amount is :blank or @latest[day].0 == amount)
+      and not @kept.any(
+        (other, sent) => other > number and sent.0 == day and (amount is :blank or sent.1 is :blank)
+      ) {
     @aside.push(@last_number)
     @unlogged.push((@last_number, number))
     return

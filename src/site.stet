@@ -33,18 +33,23 @@ pub fn Site.recover(self, path: Path) {
 // may be built on it until it is.
 pub fn Site.sync_folders(self) {
   stages: List<Text> = ["inbox", "held", "archive", "duplicates"]
-  var folders: List<Text> = ["", "state", "working"] + stages + ["accept"]
+  var folders: List<Text> = ["", "state", "working"] + stages + @accept_folders()
   for stage in stages { folders.append(@folders_in(stage)) }
-  var unvisited = @folders_in("accept")
+  for folder in folders {
+    // Nothing can have been moved to or from a folder that can't be opened.
+    @top.sync(folder) catch io.Error { reason: :missing | :denied, .. } {}
+  }
+}
+
+// Lists accept/ and all the folders below it.
+pub fn Site.accept_folders(self) -> List<Text> {
+  var folders = List<Text>(), unvisited: List<Text> = ["accept"]
   while unvisited.pop() is some(folder) {
     unvisited.append(@folders_in(folder))
     folders.push(folder)
   }
 
-  for folder in folders {
-    // Nothing can have been moved to or from a folder that can't be opened.
-    @top.sync(folder) catch io.Error { reason: :missing | :denied, .. } {}
-  }
+  folders
 }
 
 fn Site.folders_in(self, folder: Str) -> List<Text> {
