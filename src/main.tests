@@ -2448,3 +2448,72 @@ test "a copy is the last word while the file in between is waiting in accept/" w
     :drag(1),
   ]))
 }
+
+// Each of these days of January has AED 11,500.
+fn full_nights(days: [Int]) -> List<Text> { days.map(day => "cafe,2027-01-0{day},1150000") }
+
+test "correcting an old file's unit keeps its end of day, and the new register's" with scenarios {
+  with_mall(() => {
+    for day in 1..=3 {
+      send_timed(["2027-01-0{day},00:40,250000", "2027-01-0{day},20:00,900000"])
+    }
+
+    accept_held(1, "accept/dirhams/day-ends-0")
+    _ = send("Date,Time,Amount", ["2027-01-05,20:00,9000.00", "2027-01-06,00:40,2500.00"])
+    accept_held(4, "accept/dirhams/day-ends-6")
+    _ = correct(1, "fils")
+    expect figures() == full_nights([1, 2, 3, 5])
+    _ = send("Date,Time,Amount", ["2027-01-06,20:00,9000.00", "2027-01-07,00:40,2500.00"])
+    expect rows()[4..] == ["cafe,2027-01-06,1150000,5"]
+  })
+}
+
+fn send_night(day: Int) {
+  send_sales("2027-01-0{day} 20:00,900000\n2027-01-0{day + 1} 00:40,250000")
+}
+
+// Fils are taken for dirhams, and then the shop begins to stay open late.
+fn mistake_unit_before_late_nights() {
+  send_sales("2026-12-30,1100000")
+  accept_held(1, "accept/dirhams")
+  for day in 1..=3 { send_night(day) }
+  accept_held(2, "accept/day-ends-6")
+}
+
+test "files that are judged again keep a later end of day" with scenarios {
+  (first, second) = each(("fils", "fils"), ("fils/day-ends-0", "fils/day-ends-6"))
+  with_mall(() => {
+    mistake_unit_before_late_nights()
+    expect logged(correct(1, first), "look at") == [2]
+    _ = correct(2, second)
+    expect figures() == ["cafe,2026-12-30,1100000"] + full_nights([1, 2, 3])
+  })
+}
+
+test "files that are judged again keep later tills" with scenarios {
+  with_mall(() => {
+    for day in 1..=2 {
+      send_tills(["2027-01-0{day},A,800000", "2027-01-0{day},B,300000"])
+    }
+
+    accept_held(1, "accept/dirhams/no-tills")
+    _ = correct(2, "till-column-2")
+    for row in ["2027-01-03,A,800000", "2027-01-03,B,300000"] { send_tills([row]) }
+    _ = correct(1, "fils/no-tills")
+    _ = correct(2, "fils/till-column-2")
+    expect rows().last() == "cafe,2027-01-03,1100000,4"
+  })
+}
+
+test "correcting an old file's date order keeps its amount column, and the shop's" with scenarios {
+  with_mall(() => {
+    _ = send("Date,Gross,Net", ["01/12/2026,8400.00,8000.00"])
+    accept_held(1, "accept/amount-column-2/month-first")
+    _ = send("Date,Gross,Net", ["13/12/2026,8400.00,8000.00"])
+    accept_held(2, "accept/amount-column-3/day-first")
+    _ = correct(1, "day-first")
+    _ = send("Date,Gross,Net", ["14/12/2026,8400.00,8000.00"])
+    expect rows()
+      == ["cafe,2026-12-01,840000,1", "cafe,2026-12-13,800000,2", "cafe,2026-12-14,800000,3"]
+  })
+}
