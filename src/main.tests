@@ -2517,3 +2517,64 @@ test "correcting an old file's date order keeps its amount column, and the shop'
       == ["cafe,2026-12-01,840000,1", "cafe,2026-12-13,800000,2", "cafe,2026-12-14,800000,3"]
   })
 }
+
+// Each of the seven choices can be made in two ways, and the way shows in the file's row.
+table Part      | usual: Str        | other: Str {
+  date_column   | "date-column-1"   | "date-column-2"
+  order         | "day-first"       | "month-first"
+  amount_column | "amount-column-4" | "amount-column-5"
+  mark          | "decimal-point"   | "decimal-comma"
+  unit          | "fils"            | "dirhams"
+  tills         | "no-tills"        | "till-column-3"
+  day_end       | "day-ends-0"      | "day-ends-6"
+}
+
+fn all_folders(others: [Part]) -> Text {
+  Part.all.map(part => if others.has(part) { part.other } else { part.usual }).join("/")
+}
+
+// Sends a file whose day is of a usual size with these choices, and returns its gross amount.
+fn send_two_way(number: Int, others: [Part]) -> Int {
+  gross = if others.has(:mark) { 1 } else if others.has(:unit) { 4 } else { 400 }
+  year = 2020 + number
+  row = "03/06/{year} 01:00;04/07/{year} 01:00;A;{gross}.000;{2 * gross}.000"
+  end = if number == 3 { "" } else { "\n" }  // This has delivery 3 held.
+  _ = send_text("Sold;Sent;Lane;Gross;Net\n{row}{end}")
+  gross
+}
+
+fn has_two_way(number: Int, gross: Int, others: [Part]) -> Bool {
+  (first, second) = if others.has(:date_column) { (4, 7) } else { (3, 6) }
+  (day, month) = if others.has(:order) { (second, first) } else { (first, second) }
+  date = "{2020 + number}-0{month}-0{if others.has(:day_end) { day - 1 } else { day }}"
+  var fils = gross
+  for (part, factor) in [(Part.amount_column, 2), (Part.mark, 1000), (Part.unit, 100)] {
+    if others.has(part) { fils *= factor }
+  }
+
+  rows().has("cafe,{date},{fils},{number}")
+    and till_rows().has("cafe,{date},a,{fils},{number}") == others.has(:tills)
+}
+
+test "whichever choice is corrected, and whichever was made later, each file changes in just the one"
+    with scenarios {
+  set_time_limit(120s)
+  (corrected, later, names_all) = (each(Part.all), each(Part.all), each(false, true))
+  if corrected == later { return }
+  with_mall(() => {
+    // A person accepts 1 and 3, which 2 and 4 follow. 5 comes after the correction.
+    choices: List<List<Part>> = [[], [], [later], [later], [later]]
+    var sent = List<Int>()
+    for at, own in choices {
+      if at == 4 {
+        _ = correct(1, if names_all { all_folders([corrected]) } else { copy corrected.other })
+      }
+
+      sent.push(send_two_way(at + 1, own))
+      if at is 0 | 2 { accept_held(at + 1, "accept/{all_folders(own)}") }
+    }
+
+    _ = correct(3, corrected.other)
+    for at, own in choices { expect has_two_way(at + 1, sent[at], own + [corrected]) }
+  })
+}
