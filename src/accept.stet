@@ -5,6 +5,7 @@ part accept_rules
 import time { Date }
 import ./answers { Answers }
 import ./dates { Order }
+import ./delivery { Delivery }
 import ./doubts
 import ./ledger { Ledger }
 import ./money { Mark, Unit }
@@ -15,6 +16,64 @@ import ./times { Dating, DayEnd }
 
 // Each choice is the answers so far, and one more.
 pub data Question { why: Text, choices: List<Answers> }
+
+// A file that has gone in before goes by its own choices, and not by the shop's current ones.
+pub fn resolve_delivery(file: Sheet, given: Answers, shop: Ledger, upload: Delivery) -> Reading {
+  claim if succeeds { follows_answers(result.format.plan, given) }
+  claim if succeeds {
+    last resolve(file) returned found and identical(found, result)
+  }
+
+  claim if succeeds and shop.accepted.has(upload.number) {
+    if shop.format_of(upload.number) is some(was) and was.names == file.names {
+      keeps_unanswered(result.format.plan, was.plan, given)
+    }
+  }
+
+  var kept = given
+  if shop.accepted.has(upload.number) {
+    if shop.format_of(upload.number) is some(was) and was.names == file.names {
+      kept = with_own_choices(file, given, was)
+    }
+
+    // It may have gone in before the shop had these two choices, and needn't be asked about them.
+    if shop.format is some(known) {
+      if known.plan.day_end is not none { kept.day_end = kept.day_end else 0 }
+      if known.plan.tills is not none and not has_new_till_column(file, known) {
+        kept.tills = kept.tills else :no_tills
+      }
+    }
+  }
+
+  resolve(file, kept, shop.for_delivery(upload.number), upload.arrived)
+}
+
+// Answers the rest as the file was read. But another column may be written in another way.
+fn with_own_choices(file: Sheet, given: Answers, was: Format) -> Answers {
+  plan = was.plan
+  if given.order is none and given.date_column is some(column) {
+    if dates.style(file.rows[0].cells[existing_column(file, column)]) != was.date_style {
+      fail Unreadable { why: "That column's dates are in another style. Choose their order too." }
+    }
+  }
+
+  if given.unit is none and given.amount_column is some(column) {
+    shown = evident_unit(file, existing_column(file, column))
+    if shown == plan.unit.other() and shown != evident_unit(file, plan.amount_column) {
+      fail Unreadable { why: "That column's amounts may be in another unit. Choose that too." }
+    }
+  }
+
+  Answers {
+    date_column: given.date_column else plan.date_column,
+    amount_column: given.amount_column else plan.amount_column,
+    order: given.order else plan.order,
+    mark: given.mark else plan.mark,
+    unit: given.unit else plan.unit,
+    tills: given.tills else plan.tills,
+    day_end: given.day_end else plan.day_end,
+  }
+}
 
 pub fn resolve(file: Sheet, given: Answers, shop: Ledger, arrived: Date) -> Reading {
   claim if succeeds { follows_answers(result.format.plan, given) }

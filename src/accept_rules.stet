@@ -12,6 +12,17 @@ spec fn follows_answers(used: Plan, given: Answers) -> Bool {
     and (given.day_end is none or given.day_end == used.day_end)
 }
 
+// Each choice that no folder names is as it was. An order or a mark that was open may be settled.
+spec fn keeps_unanswered(used: Plan, was: Plan, given: Answers) -> Bool {
+  (given.date_column is not none or used.date_column == was.date_column)
+    and (given.amount_column is not none or used.amount_column == was.amount_column)
+    and (given.order is not none or was.order is none or used.order == was.order)
+    and (given.mark is not none or was.mark is none or used.mark == was.mark)
+    and (given.unit is not none or used.unit == was.unit)
+    and (given.tills is not none or used.till_column() == was.till_column())
+    and (given.day_end is not none or used.end_hour() == was.end_hour())
+}
+
 // The shop's choice of tills carries over, but `no-tills` only past till's columns that the profile
 // has. If it has made none, the file has no column for them.
 spec fn keeps_tills(used: Tills?, file: Sheet, shop: Ledger) -> Bool {

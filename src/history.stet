@@ -95,6 +95,8 @@ pub fn History.forget(edit self, numbers: Set<Int>) {
 
 pub fn History.has(self, number: Int) -> Bool { @batch_of(number) is not none }
 
+pub fn History.format_of(self, number: Int) -> Format? { @batch_of(number)?.format }
+
 pub fn History.first_format(self) -> Format? { @batches.first()?.format }
 
 // Adds a delivery that was accepted before the history began, with its first format.

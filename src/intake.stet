@@ -693,7 +693,7 @@ fn Intake.accept_file(edit self, folder: Str, name: Str, upload: Delivery, given
       and last Intake.read_sheet(_, path) returned read
       and read == file
       and path == "{folder}/{name}"
-      and last accept.resolve(file, given, _, upload.arrived) returned resolved
+      and last accept.resolve_delivery(file, given, _, upload) returned resolved
       and identical(resolved, found)
   }
 
@@ -705,7 +705,7 @@ fn Intake.accept_file(edit self, folder: Str, name: Str, upload: Delivery, given
     return @send_back(folder, name, upload, problem.why, none)
   }
 
-  found = accept.resolve(file, given, @ledger_of(upload.shop), upload.arrived) catch e {
+  found = accept.resolve_delivery(file, given, @ledger_of(upload.shop), upload) catch e {
     why = match e {
       Unreadable(problem) => problem.why
       Question(question) => question.why

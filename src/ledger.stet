@@ -5,7 +5,7 @@ import json { Json }
 import time { Date }
 import ./history { History }
 import ./money { Fils }
-import ./reading { Format, Reading }
+import ./reading { Format, Plan, Reading }
 import ./runs { Run }
 import ./sheet { Sheet }
 import ./slots { Slot, Till }
@@ -190,6 +190,26 @@ spec fn Ledger.is_named_in(self, named: Set<Int>, number: Int, corrected: Format
       }
     }
   }
+}
+
+// Returns how a delivery that stands was read, if that's on record.
+pub fn Ledger.format_of(self, number: Int) -> Format? { @history.format_of(number) }
+
+// Returns how a delivery that has gone in before is to be read. For one from before the history
+// began, that's the oldest format known, without the tills and late nights that came later.
+fn Ledger.own_format(self, number: Int) -> Format? {
+  if not @accepted.has(number) { return none }
+  if @format_of(number) is some(format) { return format }
+  oldest = try (@history.first_format() else @format)
+  Format { ..oldest, plan: Plan { ..oldest.plan, tills: none, day_end: none } }
+}
+
+// Returns the ledger with the profile that this delivery goes by.
+pub fn Ledger.for_delivery(take self, number: Int) -> Ledger {
+  claim identical(result, Ledger { ..self, format: @own_format(number) else @format })
+
+  if @own_format(number) is some(format) { @format = format }
+  self
 }
 
 // Returns the ledger that files are judged against.

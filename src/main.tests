@@ -2578,3 +2578,30 @@ test "whichever choice is corrected, and whichever was made later, each file cha
     for at, own in choices { expect has_two_way(at + 1, sent[at], own + [corrected]) }
   })
 }
+
+test "a correction needs the order or the unit too, if its column is written in another way"
+    with scenarios {
+  (column, answer, row) = each(
+    ("date-column-2", "day-first", "cafe,2027-02-01,800000,1"),
+    ("amount-column-4", "fils", "cafe,2027-01-01,760000,1"),
+  )
+
+  with_mall(() => {
+    _ = send("Date,Sold,Gross,Net fils", ["2027-01-01,01/02/27,8000.00,760000"])
+    accept_held(1, "accept/date-column-1/amount-column-3")
+    expect correct(1, column).contains("keeps its earlier reading")
+    _ = correct(1, "{column}/{answer}")
+    expect rows() == [row]
+  })
+}
+
+test "an earlier release's file doesn't take the choices that were made since" with scenarios {
+  with_mall(() => {
+    open_old_folder()
+    send_sales("2027-01-03,1003")
+    send_sales("2027-01-04 20:00,10.04")
+    accept_held(4, "accept/dirhams/day-ends-6")
+    before = rows()
+    expect logged(correct(1, "year-first"), "accepted") == [1] and rows() == before
+  })
+}
