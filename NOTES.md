@@ -1,7 +1,13 @@
 # Notes
 
 ## Open questions about the spec
-None.
+1. **Should a file that's accepted again unchanged still set the shop's choices?** The ticket only
+   stops a correction from undoing a later choice. Here such a file gives the shop the choices that
+   its folders name, and no others. So dragging an old file into the `day-ends-0` that it already
+   has still ends a later `day-ends-6` for the next files.
+2. **Should a mark that a fils shop only has from 1,000,000, or from its days in dirhams, count?**
+   The ticket holds decimal places if the profile has no mark. Here any mark counts, so in such a
+   shop 30000.00 can still go in as AED 300.
 
 ## Rules that must always hold
 1. A held file changes neither a profile nor the table until someone accepts it, or accepts another
@@ -29,6 +35,7 @@ None.
 15. A file is only set aside if its own shop has an earlier delivery with the very same bytes.
 16. Every upload ends in just one place, unchanged, even if the power fails.
 17. Accepting a held file never overwrites a day that the shop has sent again since, even as a copy.
+18. A correction changes no choice but those that were corrected, for any file, old or new.
 
 ## Other rules
 The table
@@ -90,6 +97,8 @@ What's held, besides a first file and a change of separator, header, date style 
 
 Accepting
 - The profile takes the format of the file that was accepted last. A shop has one format at a time.
+  But if a file has gone in before, and that would undo another choice, the profile keeps its format
+  and only has the mistake put right.
 - Files that are waiting in accept/ together are accepted in the order they were dragged. The held
   files are then judged once, against the last one's format.
 - The shop's date and amount columns carry over by name, or by place if there's no header. While a
@@ -140,8 +149,14 @@ Correcting
 - A file in a later layout has the mistaken reading if it has the very choice that was corrected,
   for a column of the same name. The end of the day goes with the date column. `no-tills` goes with
   the column that the correction names.
-- Accepting a file again, even with the same reading, makes it one that a person accepted. Like any
-  acceptance, it sets the profile, and the shop's held files are judged again.
+- Accepting a file again, even with the same reading, makes it one that a person accepted. As after
+  any acceptance, the shop's held files are judged again. If it corrects nothing, the profile takes
+  the choices that its folders name, unless it's the file that was accepted last, or its layout
+  isn't the profile's and it differs in another choice too.
+- A file that a correction has held keeps its own choices, also when it's accepted. The corrected
+  ones follow a later acceptance in its layout.
+- If dirhams are corrected to fils for a file with no decimal mark, the profile and the files that
+  are judged again have to show their mark afresh. So 30000.00 and 1,250 are then held.
 - Mistaken figures that a person accepted are left out while the shop's files are judged again,
   including its held ones. After that they count toward a usual day until they're corrected.
 - A file that's to be judged again, but is no longer in archive/, loses its figures and is logged.

@@ -1,8 +1,9 @@
 // How each of a shop's accepted deliveries was read, so that a correction can find the others that
 // share its mistake.
-part history_rules
+part amending, history_rules
 
 import json { Json }
+import ./answers { Answers }
 import ./reading { Format, Plan }
 
 // The parts of a reading that a correction can change.
@@ -22,7 +23,7 @@ data Batch {
   by_person: Bool,
   origin: Size,  // The position of the batch whose acceptance chose this reading.
   numbers: List<Int>,
-  // If that acceptance wasn't the file's first, its choices date from these positions.
+  // Choices that other acceptances made date from these positions.
   kept_since: Map<Choice, Size> = Map(),
   first_at: Size? = none,  // This is the position at which such a file first went in.
 }
@@ -65,8 +66,10 @@ pub fn History.record(edit self, number: Int, format: Format, by_person: Bool) {
         return
       }
 
-      (batch.origin, batch.kept_since) = (last.origin, last.kept_since)
+      batch.origin = last.origin
     }
+
+    for choice in Choice.all { batch.kept_since[choice] = @inherited_origin(choice, format) }
   } else if @batch_of(number) is some(was) {
     // Accepting it again doesn't make the choices that it keeps any newer, or undo them.
     for choice in Choice.all {
@@ -87,6 +90,19 @@ pub fn History.record(edit self, number: Int, format: Format, by_person: Bool) {
   @batches.push(batch)
 }
 
+// A file that goes in by itself has each choice from the last batch that made it so. After a
+// correction, that may not be the last of all.
+fn History.inherited_origin(self, choice: Choice, format: Format) -> Size {
+  claim result <= @batches.size
+
+  source = @batches.last_where(
+    batch => has_choice(column_of(choice), format, batch.format)
+      and has_choice(choice, format, batch.format)
+  )
+
+  source?.origin_of(choice) else @batches.last()?.origin_of(choice) else 0
+}
+
 pub fn History.forget(edit self, numbers: Set<Int>) {
   claim @has_forgotten(old self, numbers)
 
@@ -98,6 +114,8 @@ pub fn History.has(self, number: Int) -> Bool { @batch_of(number) is not none }
 pub fn History.format_of(self, number: Int) -> Format? { @batch_of(number)?.format }
 
 pub fn History.first_format(self) -> Format? { @batches.first()?.format }
+
+pub fn History.began_by_person(self) -> Bool { @batches.first()?.by_person == true }
 
 // Adds a delivery that was accepted before the history began, with its first format.
 pub fn History.backdate(edit self, number: Int) {

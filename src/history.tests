@@ -166,3 +166,13 @@ test "the first file that was read the old way has the new file's layout, and th
   ) is none
   expect history.first_read_as(format_of(late), format_of(later, "Date,Takings")) is none
 }
+
+test "a choice that has outlasted a correction still dates from the acceptance that made it" {
+  late = Plan { ..day_first, day_end: 6 }
+  var history = begun()
+  history.record(3, format_of(late), by_person: true)
+  history.record(4, format_of(late), by_person: false)
+  history.record(1, format_of(Plan { ..day_first, day_end: 2 }), by_person: true)
+  history.record(5, format_of(late), by_person: false)
+  expect history.shown(5, Plan { ..day_first, day_end: 4 }) == "[4] [3]"
+}

@@ -132,6 +132,28 @@ spec fn is_known_as(format: Format, column: Int, other: Format, other_column: In
     and name.equals_no_case_ascii(other_name)
 }
 
+spec fn Amendment.corrects(self, choice: Choice, format: Format) -> Bool {
+  @was is some(was) and shares_mistake(choice, format, was, @now)
+}
+
+// `after` reads a file with the choice that `before` has made. Only a mark is ever left open again,
+// when dirhams become fils.
+spec fn is_carried(choice: Choice, before: Format, after: Format) -> Bool {
+  (was, now) = (before.plan, after.plan)
+  match choice {
+    :date_column => is_known_as(after, now.date_column, before, was.date_column)
+    :order => was.order is none or now.order == was.order
+    :amount_column => is_known_as(after, now.amount_column, before, was.amount_column)
+    :mark => was.mark is none
+      or now.mark == was.mark
+      or (now.mark is none and was.unit is :dirhams and now.unit is :fils)
+    :unit => now.unit == was.unit
+    :tills => share_tills(after, before) and (was.tills is none or now.tills is not none)
+    :day_end =>
+      now.end_hour() == was.end_hour() and (was.day_end is none or now.day_end is not none)
+  }
+}
+
 pub spec fn Followers.has(self, number: Int, by_person: Bool) -> Bool {
   if by_person { @by_person.has(number) } else { @by_itself.has(number) }
 }
@@ -152,8 +174,8 @@ pub spec fn History.has_recorded(
     and @keeps_all_but(earlier, number)
 }
 
-// A choice dates from the last acceptance, if the file goes in by itself. A person makes it anew,
-// unless this file already had it for the same column.
+// A choice is inherited if the file goes in by itself. A person makes it anew, unless this file
+// already had it for the same column.
 spec fn History.origin_for(
   self,
   choice: Choice,
@@ -161,7 +183,7 @@ spec fn History.origin_for(
   format: Format,
   by_person: Bool,
 ) -> Int {
-  if not by_person { return @batches.last()?.origin_of(choice) else 0 }
+  if not by_person { return @inherited_origin(choice, format) }
   was = @batch_with(number) else return @batches.size
   column: Choice = match choice {
     :date_column | :order | :day_end => :date_column

@@ -83,6 +83,7 @@ pub fn Intake.run_pass(edit self) {
   // A profile and its figures only change for a file that fits, or one that's in accept/.
   claim never uses Ledger.post except [Intake.review, Intake.accept_file]
   claim never uses Ledger.recall except [Intake.accept_file]
+  claim never uses Ledger.amend except [Intake.accept_file]
   claim never uses Site.save_ledger except [Intake.save]
   claim never uses Intake.accept_file except [Intake.take_acceptances]
 
@@ -295,7 +296,7 @@ fn Intake.examine(self, name: Str, upload: Delivery) -> Findings {
     return Findings { doubts: [problem.why], file: none }
   }
 
-  match judge.judge(file, @ledger_of(upload.shop), upload.arrived) {
+  match judge.judge(file, @ledger_of(upload.shop).for_delivery(upload.number), upload.arrived) {
     // A held file isn't accepted by being dragged into archive/.
     :fits(_) if @site.top.exists("held/{upload.shop}/{upload.note_name()}") => Findings {
       doubts: ["It already had a note in held/, so it may never have gone in."],
@@ -549,7 +550,10 @@ fn Intake.review(edit self, folder: Str, name: Str, upload: Delivery) {
     last Intake.read_sheet(_, path) returned read
       and read == file
       and path == "{folder}/{name}"
-      and identical(shop, (old self).ledger_of(upload.shop).without_suspects())
+      and identical(
+        shop,
+        (old self).ledger_of(upload.shop).without_suspects().for_delivery(upload.number),
+      )
       and arrived == upload.arrived
   }
 
@@ -573,7 +577,11 @@ fn Intake.review(edit self, folder: Str, name: Str, upload: Delivery) {
     return @hold(folder, name, upload, [problem.why], none)
   }
 
-  match judge.judge(file, @ledger_of(upload.shop).without_suspects(), upload.arrived) {
+  match judge.judge(
+    file,
+    @ledger_of(upload.shop).without_suspects().for_delivery(upload.number),
+    upload.arrived,
+  ) {
     :doubtful(reasons) => @hold(folder, name, upload, reasons, file)
     :fits(found) => {
       @post(@ledger_of(upload.shop), upload, found, by_person: false)
@@ -715,7 +723,7 @@ fn Intake.accept_file(edit self, folder: Str, name: Str, upload: Delivery, given
   }
 
   earlier_days = Set.of(@ledgers[upload.shop].days())
-  @post_accepted(upload, file, found)
+  @post_accepted(upload, file, found, given)
   Log.line("accepted {name}")
   @archive(folder, name, upload)
   @judge_recalled(upload.shop)
@@ -725,7 +733,7 @@ fn Intake.accept_file(edit self, folder: Str, name: Str, upload: Delivery, given
 }
 
 // One save has both the new reading and the withdrawal of all that followed the old one.
-fn Intake.post_accepted(edit self, upload: Delivery, file: Sheet, found: Reading) {
+fn Intake.post_accepted(edit self, upload: Delivery, file: Sheet, found: Reading, given: Answers) {
   claim before Site.save_ledger(_, name, saved) {
     name == upload.shop and saved.has_accepted((old self).ledger_of(name), upload.number, found)
   }
@@ -735,6 +743,7 @@ fn Intake.post_accepted(edit self, upload: Delivery, file: Sheet, found: Reading
   var shop = @ledger_of(upload.shop)
   shop.recover_reading(upload.number, file)
   shop.recall(upload.number, found.format)
+  shop.amend(upload.number, found.format, given)
   @post(shop, upload, found, by_person: true)
 }
 
@@ -772,7 +781,7 @@ fn Intake.hold(self, folder: Str, name: Str, upload: Delivery, reasons: [Text], 
   claim before Site.move { io.Folder.save returned _ }
 
   held = "held/{upload.shop}"
-  written = note.write(upload, reasons, file, @ledger_of(upload.shop))
+  written = note.write(upload, reasons, file, @ledger_of(upload.shop).for_delivery(upload.number))
   for needed in written.folders + [held] { @site.top.make_folders(needed) }
   @site.top.save("{held}/{upload.note_name()}", written.text)
   if folder == held { return }

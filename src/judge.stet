@@ -86,6 +86,10 @@ pub fn judge(file: Sheet, shop: Ledger, arrived: Date) -> Verdict {
   }
 
   var reasons = List<Text>()
+  if known.is_in_doubt {
+    reasons.push("A file in another layout was corrected, and this one may have the same mistake.")
+  }
+
   if found.format.date_style != known.date_style {
     reasons.push("Its dates are written {found.format.date_style}, and not {known.date_style}.")
   }
@@ -138,7 +142,8 @@ spec fn raises_no_doubt(
   shop: Ledger,
   arrived: Date,
 ) -> Bool {
-  found.format.date_style == known.date_style
+  not known.is_in_doubt
+    and found.format.date_style == known.date_style
     and (file.ends_with_line_break or not known.ends_with_line_break)
     and not money.seems_to_group(file.column(known.plan.amount_column), known.plan.mark)
     and doubts.about_dates(file, known.plan.dating(), found.days(), shop, arrived) is none

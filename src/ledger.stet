@@ -3,7 +3,8 @@ part tally
 
 import json { Json }
 import time { Date }
-import ./history { History }
+import ./answers { Answers }
+import ./history { Amendment, History, Withdrawn }
 import ./money { Fils }
 import ./reading { Format, Plan, Reading }
 import ./runs { Run }
@@ -36,6 +37,7 @@ pub type Ledger {
   history: History = History.new(),
   // A slot goes back to one of these if its figure is withdrawn.
   replaced: Map<Slot, List<Run>> = Map(),
+  withdrawn: List<Withdrawn> = [],  // These keep their own choices, even while they're held.
 }
   // Each slot has the latest delivery that stands for it.
   claim every slot, earlier in @replaced {
@@ -50,8 +52,8 @@ pub type Ledger {
     }
   }
 
-  // Only these two change a figure or the profile.
-  claim every pub method except [post, recall] {
+  // Only these change a figure or the profile.
+  claim every pub method except [post, recall, amend] {
     identical(@latest, old @latest)
       and identical(@replaced, old @replaced)
       and identical(@format, old @format)
@@ -153,7 +155,7 @@ pub fn Ledger.recall(edit self, number: Int, corrected: Format) {
   // So is one that was read the old way, if a held file changes the tills or the end of the day.
   claim every older: Int {
     if not (old @accepted).has(number)
-        and @format is some(profile)
+        and (old self).profile_for(number) is some(profile)
         and (old @history).was_read_as(older, profile, corrected) {
       any other in @forerunners { (old @history).was_read_as(other, profile, corrected) }
     }
@@ -166,15 +168,33 @@ pub fn Ledger.recall(edit self, number: Int, corrected: Format) {
   @forerunners.retain(other => not found.by_itself.has(other))
   if @history.first_forerunner(number, corrected) is some(first) { @forerunners.add(first) }
   if not @accepted.has(number)
-      and @format is some(profile)
+      and @profile_for(number) is some(profile)
       and @history.first_read_as(profile, corrected) is some(first) {
     @forerunners.add(first)
   }
 
+  @withdrawn.append(@history.readings_of(found.by_itself))
   @withdraw(found.by_itself)
   @history.forget(found.by_itself)
   @recalled.add_all(found.by_itself)
   @suspects.add_all(found.by_person)
+}
+
+// Passes a person's choices for this delivery on to the profile, and to the withdrawn deliveries.
+pub fn Ledger.amend(edit self, number: Int, now: Format, given: Answers) {
+  claim identical(self, Ledger { ..old self, format: @format, withdrawn: @withdrawn })
+
+  amendment = if @own_format(number) is some(own) {
+    // A person's choices since the history began say nothing about a delivery from before it.
+    is_guess = @accepted.has(number) and not @history.has(number) and @history.began_by_person()
+    was: Format? = if own.names == now.names and not is_guess { own } else { none }
+    @history.amendment(number, was, now, given)
+  } else {
+    Amendment.first(now)
+  }
+
+  @format = @format.map(profile => amendment.profile_after(profile))
+  @withdrawn = @withdrawn.map(group => group.amended(amendment))
 }
 
 // The other delivery went in by itself, with a mistake that `corrected` puts right in this one.
@@ -198,17 +218,22 @@ pub fn Ledger.format_of(self, number: Int) -> Format? { @history.format_of(numbe
 // Returns how a delivery that has gone in before is to be read. For one from before the history
 // began, that's the oldest format known, without the tills and late nights that came later.
 fn Ledger.own_format(self, number: Int) -> Format? {
-  if not @accepted.has(number) { return none }
+  if not @accepted.has(number) {
+    return @withdrawn.first_where(group => group.numbers.has(number))?.format
+  }
+
   if @format_of(number) is some(format) { return format }
   oldest = try (@history.first_format() else @format)
   Format { ..oldest, plan: Plan { ..oldest.plan, tills: none, day_end: none } }
 }
 
+fn Ledger.profile_for(self, number: Int) -> Format? { @own_format(number) else @format }
+
 // Returns the ledger with the profile that this delivery goes by.
 pub fn Ledger.for_delivery(take self, number: Int) -> Ledger {
-  claim identical(result, Ledger { ..self, format: @own_format(number) else @format })
+  claim identical(result, Ledger { ..self, format: @profile_for(number) })
 
-  if @own_format(number) is some(format) { @format = format }
+  @format = @profile_for(number)
   self
 }
 
@@ -254,12 +279,19 @@ pub fn Ledger.post(edit self, number: Int, accepted: Reading, by_person: Bool) {
     }
   }
 
-  // It's counted, and sets the profile. Only a person's acceptance has the held files reopened.
+  // It's counted, and sets the profile unless it has gone in before. Only a person's acceptance has
+  // the held files reopened.
   claim every other: Int {
     @accepted.has(other) == (other == number or (old @accepted).has(other))
   }
 
-  claim @format == accepted.format and @last_number == old @last_number
+  claim if (old self).own_format(number) is none {
+    @format == accepted.format
+  } else {
+    identical(@format, old @format)
+  }
+
+  claim @last_number == old @last_number
   claim @must_reopen == (by_person or old @must_reopen)
   claim every other: Int {
     @recalled.has(other) == (other != number and (old @recalled).has(other))
@@ -276,6 +308,9 @@ pub fn Ledger.post(edit self, number: Int, accepted: Reading, by_person: Bool) {
   // How it was read is recorded, for a correction to find.
   claim @history.has_recorded(old @history, number, accepted.format, by_person)
 
+  if @own_format(number) is none { @format = accepted.format }
+  for edit group in @withdrawn { group.numbers.retain(other => other != number) }
+  @withdrawn.retain(group => not group.numbers.is_empty())
   if @accepted.has(number) { @withdraw(Set.of([number])) }
   @accepted.add(number)
   @postings += 1
@@ -312,7 +347,6 @@ pub fn Ledger.post(edit self, number: Int, accepted: Reading, by_person: Bool) {
     @enter(slot, Figure { fils, delivery: number, posting: @postings, is_confirmed })
   }
 
-  @format = accepted.format
   @history.record(number, accepted.format, by_person)
   _ = @recalled.swap_remove(number)
   _ = @suspects.swap_remove(number)
@@ -322,7 +356,7 @@ pub fn Ledger.post(edit self, number: Int, accepted: Reading, by_person: Bool) {
 
 // This is `earlier`, after a delivery has gone in by itself.
 pub spec fn Ledger.has_converted(self, earlier: Ledger, number: Int, found: Reading) -> Bool {
-  @has_entered(number, found) and every slot: Slot, figure: Figure {
+  @has_entered(earlier, number, found) and every slot: Slot, figure: Figure {
     figure.delivery == number or @stands(slot, figure) == earlier.stands(slot, figure)
   }
 }
@@ -336,7 +370,7 @@ pub spec fn Ledger.has_accepted(self, earlier: Ledger, number: Int, found: Readi
       or (earlier.stands(slot, figure) and @recalled.has(figure.delivery))
   }
 
-  @has_entered(number, found)
+  @has_entered(earlier, number, found)
     and @must_reopen
     and keeps_others
     and (not earlier.knows_reading(number) or @has_recalled(earlier, number, found.format))
@@ -358,8 +392,9 @@ spec fn Ledger.has_recalled(self, earlier: Ledger, number: Int, corrected: Forma
   }
 }
 
-// The delivery stands for just the figures that were found in it, and has set the profile.
-spec fn Ledger.has_entered(self, number: Int, found: Reading) -> Bool {
+// The delivery stands for just the figures that were found in it, and has set the profile unless it
+// had gone in before.
+spec fn Ledger.has_entered(self, earlier: Ledger, number: Int, found: Reading) -> Bool {
   has_all = every slot, fils in found.figures { @has_standing(slot, fils, number) }
   has_no_more = every slot: Slot, figure: Figure {
     if figure.delivery == number and @stands(slot, figure) {
@@ -367,7 +402,10 @@ spec fn Ledger.has_entered(self, number: Int, found: Reading) -> Bool {
     }
   }
 
-  has_all and has_no_more and @accepted.has(number) and @format == found.format
+  has_all
+    and has_no_more
+    and @accepted.has(number)
+    and (earlier.own_format(number) is not none or @format == found.format)
 }
 
 // This is only false of a delivery that an earlier release accepted.

@@ -118,13 +118,13 @@ test "a figure isn't confirmed by being repeated" {
 }
 
 // Delivery 2 has replaced delivery 1's day.
-test "a record from before there were tills is read, and saved again just as it was" {
+test "a record from before there were tills is read, and saved again with all that it had" {
   saved = `{"last_number":0,"days":{"2027-01-01":{"fils":200,"delivery":2,"posting":2,`
     + `"is_confirmed":false}},"accepted":[1,2],"must_reopen":false,"recalled":[],"suspects":[],`
     + `"forerunners":[],"postings":2,"history":{"batches":[]},"replaced":{"2027-01-01":[`
     + `{"first":1,"last":{"fils":100,"delivery":1,"posting":1,"is_confirmed":true}}]}}`
   var ledger = json.decode_saved<Ledger>(saved)
-  expect json.encode(ledger) == saved and ledger.shown() == "1=200"
+  expect json.encode(ledger).replace(`,"withdrawn":[]`, "") == saved and ledger.shown() == "1=200"
   ledger.post(2, reading_of([(2, 200)]), by_person: true)
   expect ledger.shown() == "1=100 2=200"
 }

@@ -1846,7 +1846,7 @@ test "status shows both choices, and each till's usual day" with scenarios {
 type Lane = a | b
 data Sale { date: Day, is_after_midnight: Bool, lane: Lane }
 type Sales = List<Sale> where 1 <= it.size <= 3
-data Choices { has_tills: Bool, is_late: Bool }
+type Choices = [Bool; 2]  // Whether it has tills, and whether its days end late.
 type Move = send(Sales) | accept(pick: u8, Choices)
 type Moves = List<Move> where it.size <= 7
 
@@ -1856,9 +1856,10 @@ fn dirhams_in(number: Int) -> Int { 1000 + number }
 fn tables_from(files: [Sales], read: Map<Int, Choices>) -> (List<Text>, List<Text>) {
   var counted = Map<(Int, Text), (Int, Int)>()  // A day and a till have dirhams and a delivery.
   for number in read.keys().sorted() {
+    [has_tills, is_late] = read[number]
     for sale in files[number - 1] {
-      day = 10 + sale.date - if read[number].is_late and sale.is_after_midnight { 1 } else { 0 }
-      till: Text = if read[number].has_tills { sale.lane.name } else { "" }
+      day = 10 + sale.date - if is_late and sale.is_after_midnight { 1 } else { 0 }
+      till: Text = if has_tills { sale.lane.name } else { "" }
       counted.retain(
         (key, row) => key.0 != day
           or row.1 == number
@@ -1884,7 +1885,8 @@ test "after any uploads, acceptances and corrections, each till counts once with
   set_time_limit(120s)
   with_mall(() => {
     var files = List<Sales>(), read = Map<Int, Choices>()
-    var profile = Choices { has_tills: true, is_late: false }
+    var profile: Choices = [true, false], last_accepted = 0
+    var withdrawn = Map<Int, Choices>(), corrected = Set<(Int, Int)>()  // A delivery and a choice.
     opening: List<Move> = [
       :send([Sale { date: 1, is_after_midnight: false, lane: :a }]),
       :accept(0, profile),
@@ -1903,17 +1905,37 @@ test "after any uploads, acceptances and corrections, each till counts once with
         }
         :accept(pick, chosen) => {
           number = 1 + Int(pick) % files.size
-          tills = if chosen.has_tills { "till-column-2" } else { "no-tills" }
-          folder = "accept/dirhams/{tills}/day-ends-{if chosen.is_late { 6 } else { 0 }}"
+          [has_tills, is_late] = chosen
+          tills = if has_tills { "till-column-2" } else { "no-tills" }
+          folder = "accept/dirhams/{tills}/day-ends-{if is_late { 6 } else { 0 }}"
           drag("cafe", number, folder, if read.has(number) { "archive" } else { "held" })
-          profile = chosen
-          read[number] = chosen
-          once()
+          was = read.get(number) else withdrawn.swap_remove(number)
+          is_for_shop = was is none or (read.get(number) == chosen and number != last_accepted)
+          (read[number], last_accepted) = (chosen, number)
+          ran = once()
+          for other in logged(ran, "judging") {
+            withdrawn[other] = read.swap_remove(other) else panic("it had gone in")
+          }
+
+          for part, way in chosen {
+            is_changed = was is some(own) and own[part] != way
+            if is_changed or is_for_shop { profile[part] = way }
+            for other in withdrawn.keys() {
+              if is_changed and withdrawn[other][part] != way { corrected.add((other, part)) }
+              if (is_changed or is_for_shop) and corrected.has((other, part)) {
+                withdrawn[other][part] = way
+              }
+            }
+          }
+
+          ran
         }
       }
 
-      for number in logged(log, "judging") { _ = read.swap_remove(number) }
-      for number in logged(log, "converted") { read[number] = profile }
+      for number in logged(log, "converted") {
+        read[number] = withdrawn.swap_remove(number) else profile
+      }
+
       expect (rows(), till_rows()) == tables_from(files, read)
       expect numbers_in("archive") == read.keys().sorted()
       expect numbers_in("held").size == files.size - read.size
@@ -2603,5 +2625,79 @@ test "an earlier release's file doesn't take the choices that were made since" w
     accept_held(4, "accept/dirhams/day-ends-6")
     before = rows()
     expect logged(correct(1, "year-first"), "accepted") == [1] and rows() == before
+  })
+}
+
+test "whatever fails during a correction, the next night keeps the later end of day"
+    with scenarios {
+  set_time_limit(120s)
+  with_mall(() => {
+    mistake_unit_before_late_nights()
+    drag("cafe", 1, "accept/fils/day-ends-0", "archive")
+    wait(5s)
+    simulate(() => { _ = run_command("once mall") })
+    _ = once()
+    power_loss()
+    _ = correct(2, "fils")
+    send_night(4)
+    expect figures()[1..] == full_nights([1, 2, 3, 4])
+  })
+}
+
+test "a file that a correction has held is accepted with its own choices, and leaves the shop's"
+    with scenarios {
+  with_mall(() => {
+    send_sales("2027-01-01 01:00,1150000")
+    accept_held(1, "accept/dirhams/day-ends-0")
+    send_sales("2027-01-02 01:00,1150000.00")
+    send_sales("2027-01-04 01:00,9000000")
+    accept_held(3, "accept/day-ends-6")
+    _ = correct(1, "fils")
+    expect note_of("cafe", 2).contains("2027-01-02  AED 11,500.00") and comes_back(2)
+    accept_held(2, "accept/fils")
+    send_night(5)
+    expect figures() == full_nights([1, 2]) + ["cafe,2027-01-03,900000000"] + full_nights([5])
+  })
+}
+
+test "the files that a correction has held follow a person who chooses otherwise" with scenarios {
+  with_mall(() => {
+    mistake_column()
+    send_net_and_gross("2027-01-03,,1260.00")
+    _ = correct(1, "amount-column-2")
+    send_net_and_gross("2027-01-04,,1365.00")
+    accept_held(each(3, 5), "accept/amount-column-3")
+    expect amounts() == [115_500, 200_000, 126_000, 136_500]
+  })
+}
+
+test "a later layout with the mistake is held until one of its own files is accepted"
+    with scenarios {
+  (header, column) = ("Gross,Date,Net", each(1, 3))
+  with_mall(() => {
+    send_net_and_gross("2027-01-01,1000.00,1050.00")
+    accept_held(1, "accept/amount-column-3")
+    for day in 3..=4 { _ = send(header, ["1050.00,2027-01-0{day} 01:00,1000.00"]) }
+    accept_held(2, "accept/day-ends-6")
+    _ = correct(1, "amount-column-2")
+    _ = send(header, ["1050.00,2027-01-05 01:00,1000.00"])
+    expect [3, 4].all(number => note_of("cafe", number).contains("another layout was corrected"))
+    _ = correct(2, "amount-column-{column}")
+    fils = if column == 1 { 105_000 } else { 100_000 }
+    expect figures()[1..] == [2, 3, 4].map(day => "cafe,2027-01-0{day},{fils}")
+  })
+}
+
+test "a file that's accepted again unchanged only gives the shop the choices that are named"
+    with scenarios {
+  (folder, next) = each(("dirhams", 100_000), ("amount-column-3", 105_000))
+  with_mall(() => {
+    send_net_and_gross("2027-01-01,1000.00,1050.00")
+    accept_held(1, "accept/amount-column-3")
+    send_net_and_gross("2027-01-02,1000.00,")
+    accept_held(2, "accept/amount-column-2")
+    _ = correct(1, folder)
+    send_net_and_gross("2027-01-03,1000.00,1050.00")
+    expect amounts() == [105_000, 100_000, next]
   })
 }

@@ -38,6 +38,7 @@ pub data Format {
   date_style: Text,
   ends_with_line_break: Bool,
   plan: Plan,
+  is_in_doubt: Bool = false,  // The plan has a correction that was made for another layout.
 }
   where plan.date_column < names.size
     and plan.amount_column < names.size
