@@ -136,6 +136,15 @@ spec fn Amendment.corrects(self, choice: Choice, format: Format) -> Bool {
   @was is some(was) and shares_mistake(choice, format, was, @now)
 }
 
+// If reading a file as `now` corrects it, a profile only changes in the choices that are corrected.
+pub spec fn undoes_nothing(was: Format, now: Format, before: Format, after: Format) -> Bool {
+  if any choice in Choice.all { changes(choice, was.plan, now.plan) } {
+    every choice in Choice.all {
+      changes(choice, was.plan, now.plan) or is_carried(choice, before, after)
+    }
+  }
+}
+
 // `after` reads a file with the choice that `before` has made. Only a mark is ever left open again,
 // when dirhams become fils.
 spec fn is_carried(choice: Choice, before: Format, after: Format) -> Bool {

@@ -83,7 +83,6 @@ pub fn Intake.run_pass(edit self) {
   // A profile and its figures only change for a file that fits, or one that's in accept/.
   claim never uses Ledger.post except [Intake.review, Intake.accept_file]
   claim never uses Ledger.recall except [Intake.accept_file]
-  claim never uses Ledger.amend except [Intake.accept_file]
   claim never uses Site.save_ledger except [Intake.save]
   claim never uses Intake.accept_file except [Intake.take_acceptances]
 
@@ -738,12 +737,15 @@ fn Intake.post_accepted(edit self, upload: Delivery, file: Sheet, found: Reading
     name == upload.shop and saved.has_accepted((old self).ledger_of(name), upload.number, found)
   }
 
+  claim before Site.save_ledger(_, _, saved) {
+    if (old self).ledger_of(upload.shop).is_fresh(upload.number) { saved.format == found.format }
+  }
+
   claim if succeeds { Site.save_ledger returned _ }
 
   var shop = @ledger_of(upload.shop)
   shop.recover_reading(upload.number, file)
-  shop.recall(upload.number, found.format)
-  shop.amend(upload.number, found.format, given)
+  shop.recall(upload.number, found.format, given)
   @post(shop, upload, found, by_person: true)
 }
 

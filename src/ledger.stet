@@ -52,8 +52,8 @@ pub type Ledger {
     }
   }
 
-  // Only these change a figure or the profile.
-  claim every pub method except [post, recall, amend] {
+  // Only these two change a figure or the profile.
+  claim every pub method except [post, recall] {
     identical(@latest, old @latest)
       and identical(@replaced, old @replaced)
       and identical(@format, old @format)
@@ -126,8 +126,8 @@ pub fn Ledger.recover_reading(edit self, number: Int, file: Sheet) {
 }
 
 // Prepares for a person to accept this delivery. If that corrects its reading, those that followed
-// the mistake in by themselves are withdrawn.
-pub fn Ledger.recall(edit self, number: Int, corrected: Format) {
+// the mistake in by themselves are withdrawn, and the profile is put right.
+pub fn Ledger.recall(edit self, number: Int, corrected: Format, given: Answers) {
   // None of their figures stays, even for a slot to go back to. Every other figure does.
   claim every slot: Slot, figure: Figure {
     @stands(slot, figure)
@@ -164,6 +164,16 @@ pub fn Ledger.recall(edit self, number: Int, corrected: Format) {
   // Every other delivery stays in the history, for a later correction to find.
   claim @history.has_forgotten(old @history, (old @history).followers(number, corrected).by_itself)
 
+  claim if (old self).is_fresh(number) { @is_fresh(number) }
+
+  // A correction leaves the shop's next files every choice but those that it corrects.
+  claim if (old @accepted).has(number) and (old self).format_of(number) is some(was) {
+    if old @format is some(before) {
+      @format is some(after) and history.undoes_nothing(was, corrected, before, after)
+    }
+  }
+
+  amendment = @amendment(number, corrected, given)
   found = @history.followers(number, corrected)
   @forerunners.retain(other => not found.by_itself.has(other))
   if @history.first_forerunner(number, corrected) is some(first) { @forerunners.add(first) }
@@ -178,23 +188,17 @@ pub fn Ledger.recall(edit self, number: Int, corrected: Format) {
   @history.forget(found.by_itself)
   @recalled.add_all(found.by_itself)
   @suspects.add_all(found.by_person)
+  @withdrawn = @withdrawn.map(group => group.amended(amendment))
+  @format = @format.map(profile => amendment.profile_after(profile))
 }
 
-// Passes a person's choices for this delivery on to the profile, and to the withdrawn deliveries.
-pub fn Ledger.amend(edit self, number: Int, now: Format, given: Answers) {
-  claim identical(self, Ledger { ..old self, format: @format, withdrawn: @withdrawn })
+fn Ledger.amendment(self, number: Int, now: Format, given: Answers) -> Amendment {
+  own = @own_format(number) else return Amendment.first(now)
 
-  amendment = if @own_format(number) is some(own) {
-    // A person's choices since the history began say nothing about a delivery from before it.
-    is_guess = @accepted.has(number) and not @history.has(number) and @history.began_by_person()
-    was: Format? = if own.names == now.names and not is_guess { own } else { none }
-    @history.amendment(number, was, now, given)
-  } else {
-    Amendment.first(now)
-  }
-
-  @format = @format.map(profile => amendment.profile_after(profile))
-  @withdrawn = @withdrawn.map(group => group.amended(amendment))
+  // A person's choices since the history began say nothing about a delivery from before it.
+  is_guess = @accepted.has(number) and not @history.has(number) and @history.began_by_person()
+  was: Format? = if own.names == now.names and not is_guess { own } else { none }
+  @history.amendment(number, was, now, given)
 }
 
 // The other delivery went in by itself, with a mistake that `corrected` puts right in this one.
@@ -210,6 +214,11 @@ spec fn Ledger.is_named_in(self, named: Set<Int>, number: Int, corrected: Format
       }
     }
   }
+}
+
+// The delivery has never gone in.
+pub fn Ledger.is_fresh(self, number: Int) -> Bool {
+  not @accepted.has(number) and not @withdrawn.any(group => group.numbers.has(number))
 }
 
 // Returns how a delivery that stands was read, if that's on record.
@@ -285,7 +294,7 @@ pub fn Ledger.post(edit self, number: Int, accepted: Reading, by_person: Bool) {
     @accepted.has(other) == (other == number or (old @accepted).has(other))
   }
 
-  claim if (old self).own_format(number) is none {
+  claim if (old self).is_fresh(number) {
     @format == accepted.format
   } else {
     identical(@format, old @format)
@@ -308,7 +317,7 @@ pub fn Ledger.post(edit self, number: Int, accepted: Reading, by_person: Bool) {
   // How it was read is recorded, for a correction to find.
   claim @history.has_recorded(old @history, number, accepted.format, by_person)
 
-  if @own_format(number) is none { @format = accepted.format }
+  if @is_fresh(number) { @format = accepted.format }
   for edit group in @withdrawn { group.numbers.retain(other => other != number) }
   @withdrawn.retain(group => not group.numbers.is_empty())
   if @accepted.has(number) { @withdraw(Set.of([number])) }
@@ -356,7 +365,8 @@ pub fn Ledger.post(edit self, number: Int, accepted: Reading, by_person: Bool) {
 
 // This is `earlier`, after a delivery has gone in by itself.
 pub spec fn Ledger.has_converted(self, earlier: Ledger, number: Int, found: Reading) -> Bool {
-  @has_entered(earlier, number, found) and every slot: Slot, figure: Figure {
+  sets_profile = not earlier.is_fresh(number) or @format == found.format
+  sets_profile and @has_entered(number, found) and every slot: Slot, figure: Figure {
     figure.delivery == number or @stands(slot, figure) == earlier.stands(slot, figure)
   }
 }
@@ -370,7 +380,7 @@ pub spec fn Ledger.has_accepted(self, earlier: Ledger, number: Int, found: Readi
       or (earlier.stands(slot, figure) and @recalled.has(figure.delivery))
   }
 
-  @has_entered(earlier, number, found)
+  @has_entered(number, found)
     and @must_reopen
     and keeps_others
     and (not earlier.knows_reading(number) or @has_recalled(earlier, number, found.format))
@@ -392,9 +402,8 @@ spec fn Ledger.has_recalled(self, earlier: Ledger, number: Int, corrected: Forma
   }
 }
 
-// The delivery stands for just the figures that were found in it, and has set the profile unless it
-// had gone in before.
-spec fn Ledger.has_entered(self, earlier: Ledger, number: Int, found: Reading) -> Bool {
+// The delivery stands for just the figures that were found in it.
+spec fn Ledger.has_entered(self, number: Int, found: Reading) -> Bool {
   has_all = every slot, fils in found.figures { @has_standing(slot, fils, number) }
   has_no_more = every slot: Slot, figure: Figure {
     if figure.delivery == number and @stands(slot, figure) {
@@ -402,10 +411,7 @@ spec fn Ledger.has_entered(self, earlier: Ledger, number: Int, found: Reading) -
     }
   }
 
-  has_all
-    and has_no_more
-    and @accepted.has(number)
-    and (earlier.own_format(number) is not none or @format == found.format)
+  has_all and has_no_more and @accepted.has(number)
 }
 
 // This is only false of a delivery that an earlier release accepted.
