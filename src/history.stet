@@ -115,11 +115,12 @@ pub fn History.format_of(self, number: Int) -> Format? { @batch_of(number)?.form
 
 pub fn History.first_format(self) -> Format? { @batches.first()?.format }
 
-pub fn History.began_by_person(self) -> Bool { @batches.first()?.by_person == true }
-
-// Adds a delivery that was accepted before the history began, with its first format.
-pub fn History.backdate(edit self, number: Int) {
-  require @batches.size > 0
+// Adds a delivery that was accepted before the history began. `first` is its first format, if it
+// has one yet.
+pub fn History.backdate(edit self, number: Int, first: Format) {
+  if @batches.is_empty() {
+    @batches.push(Batch { format: first, by_person: false, origin: 0, numbers: [] })
+  }
 
   @batches[0].numbers.push(number)
 }

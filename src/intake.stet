@@ -712,7 +712,9 @@ fn Intake.accept_file(edit self, folder: Str, name: Str, upload: Delivery, given
     return @send_back(folder, name, upload, problem.why, none)
   }
 
-  found = accept.resolve_delivery(file, given, @ledger_of(upload.shop), upload) catch e {
+  var shop = @ledger_of(upload.shop)
+  shop.recover_reading(upload.number, file)
+  found = accept.resolve_delivery(file, given, shop, upload) catch e {
     why = match e {
       Unreadable(problem) => problem.why
       Question(question) => question.why

@@ -114,14 +114,14 @@ pub fn Ledger.recover_reading(edit self, number: Int, file: Sheet) {
   claim if (old self).knows_reading(number) { identical(self, old self) }
 
   if not @accepted.has(number) or @history.has(number) { return }
-  format = @history.first_format() else return
+  format = @history.first_format() else @format else return
   if file.names != format.names { return }
   if format.plan.end_hour() > 0 { return }  // Their days all ended at midnight.
   found = reading.convert(file, format.plan) catch _ { return }
   all = @latest.map((slot, figure) => (slot, figure)) + @replaced_figures()
   own = all.filter(((_, figure)) => figure.delivery == number)
   if not own.is_empty() and own.all(((slot, figure)) => found.figures.get(slot) == figure.fils) {
-    @history.backdate(number)
+    @history.backdate(number, format)
   }
 }
 
@@ -193,11 +193,9 @@ pub fn Ledger.recall(edit self, number: Int, corrected: Format, given: Answers) 
 }
 
 fn Ledger.amendment(self, number: Int, now: Format, given: Answers) -> Amendment {
-  own = @own_format(number) else return Amendment.first(now)
-
-  // A person's choices since the history began say nothing about a delivery from before it.
-  is_guess = @accepted.has(number) and not @history.has(number) and @history.began_by_person()
-  was: Format? = if own.names == now.names and not is_guess { own } else { none }
+  if @is_fresh(number) { return Amendment.first(now) }
+  own = @profile_for(number)
+  was = if own?.names == now.names { own } else { none }
   @history.amendment(number, was, now, given)
 }
 
@@ -224,19 +222,11 @@ pub fn Ledger.is_fresh(self, number: Int) -> Bool {
 // Returns how a delivery that stands was read, if that's on record.
 pub fn Ledger.format_of(self, number: Int) -> Format? { @history.format_of(number) }
 
-// Returns how a delivery that has gone in before is to be read. For one from before the history
-// began, that's the oldest format known, without the tills and late nights that came later.
-fn Ledger.own_format(self, number: Int) -> Format? {
-  if not @accepted.has(number) {
-    return @withdrawn.first_where(group => group.numbers.has(number))?.format
-  }
-
-  if @format_of(number) is some(format) { return format }
-  oldest = try (@history.first_format() else @format)
-  Format { ..oldest, plan: Plan { ..oldest.plan, tills: none, day_end: none } }
+// A delivery that has gone in before goes by its own format, or by none if that isn't on record.
+fn Ledger.profile_for(self, number: Int) -> Format? {
+  if @accepted.has(number) { return @format_of(number) }
+  @withdrawn.first_where(group => group.numbers.has(number))?.format else @format
 }
-
-fn Ledger.profile_for(self, number: Int) -> Format? { @own_format(number) else @format }
 
 // Returns the ledger with the profile that this delivery goes by.
 pub fn Ledger.for_delivery(take self, number: Int) -> Ledger {

@@ -2618,13 +2618,15 @@ test "a correction needs the order or the unit too, if its column is written in 
 }
 
 test "an earlier release's file doesn't take the choices that were made since" with scenarios {
+  is_followed = each(true, false)  // Only a file that followed it shows how it was read.
   with_mall(() => {
     open_old_folder()
-    send_sales("2027-01-03,1003")
-    send_sales("2027-01-04 20:00,10.04")
-    accept_held(4, "accept/dirhams/day-ends-6")
+    if is_followed { send_sales("2027-01-03,1003") }
+    send_sales("2027-01-04 20:00,1004.50\n2027-01-05 20:00,1005.50")
+    accept_held(numbers_in("held")[0], "accept/dirhams/day-ends-6")
     before = rows()
-    expect logged(correct(1, "year-first"), "accepted") == [1] and rows() == before
+    outcome = if is_followed { "accepted" } else { "could be in dirhams or in fils" }
+    expect logged(correct(1, "year-first"), outcome) == [1] and rows() == before
   })
 }
 
