@@ -24,3 +24,13 @@ mv mall/held/*/*~first.csv mall/accept/
 test "$(wc -l < mall/sales.csv)" = 602
 grep -qx 'market,2026-01-13,6999993,1' mall/sales.csv
 grep -qx 'shop300,2026-02-02,30075,2' mall/sales.csv
+
+# This one is in Windows-1256, and ends with المجموع.
+mkdir mall/inbox/souk
+LC_ALL=C awk 'BEGIN {
+  print "Date,Item,Sales"
+  for (i = 0; i < 760000; i++) print "2026-01-13,\336\345\346\311,0.07"
+  print "2026-01-13,\307\341\343\314\343\346\332,53200.00"
+}' > mall/inbox/souk/first.csv
+"$PROGRAM" once mall 2> log
+grep -q 'AED 53,200.00' mall/held/souk/*.why.txt
