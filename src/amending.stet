@@ -187,6 +187,8 @@ fn find_column(format: Format, other: Format, other_column: Size) -> Size? {
 
 // Returns whether `format` makes this choice as `other` does, if that has made it.
 fn has_choice(choice: Choice, format: Format, other: Format) -> Bool {
+  claim result == is_repeated(choice, other, format)
+
   (plan, made) = (format.plan, other.plan)
   match choice {
     :date_column => is_same_column(format, plan.date_column, other, made.date_column)

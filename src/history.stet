@@ -93,7 +93,7 @@ pub fn History.record(edit self, number: Int, format: Format, by_person: Bool) {
 // A file that goes in by itself has each choice from the last batch that made it so. After a
 // correction, that may not be the last of all.
 fn History.inherited_origin(self, choice: Choice, format: Format) -> Size {
-  claim result <= @batches.size
+  claim result <= @batches.size and result == @last_made(choice, column_of(choice), format)
 
   source = @batches.last_where(
     batch => has_choice(column_of(choice), format, batch.format)

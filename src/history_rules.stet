@@ -145,17 +145,23 @@ pub spec fn undoes_nothing(was: Format, now: Format, before: Format, after: Form
   }
 }
 
-// `after` reads a file with the choice that `before` has made. Only a mark is ever left open again,
-// when dirhams become fils.
+// Only a mark is ever left open again, when dirhams become fils.
 spec fn is_carried(choice: Choice, before: Format, after: Format) -> Bool {
+  is_repeated(choice, before, after)
+    or (choice is :mark
+      and after.plan.mark is none
+      and before.plan.unit is :dirhams
+      and after.plan.unit is :fils)
+}
+
+// `after` reads a file with the choice that `before` has made, if it has made one.
+spec fn is_repeated(choice: Choice, before: Format, after: Format) -> Bool {
   (was, now) = (before.plan, after.plan)
   match choice {
     :date_column => is_known_as(after, now.date_column, before, was.date_column)
     :order => was.order is none or now.order == was.order
     :amount_column => is_known_as(after, now.amount_column, before, was.amount_column)
-    :mark => was.mark is none
-      or now.mark == was.mark
-      or (now.mark is none and was.unit is :dirhams and now.unit is :fils)
+    :mark => was.mark is none or now.mark == was.mark
     :unit => now.unit == was.unit
     :tills => share_tills(after, before) and (was.tills is none or now.tills is not none)
     :day_end =>
@@ -192,17 +198,27 @@ spec fn History.origin_for(
   format: Format,
   by_person: Bool,
 ) -> Int {
-  if not by_person { return @inherited_origin(choice, format) }
-  was = @batch_with(number) else return @batches.size
   column: Choice = match choice {
     :date_column | :order | :day_end => :date_column
     :amount_column | :mark | :unit => :amount_column
     :tills => :tills
   }
 
+  if not by_person { return @last_made(choice, column, format) }
+  was = @batch_with(number) else return @batches.size
   is_new =
     changes(choice, was.format.plan, format.plan) or changes(column, was.format.plan, format.plan)
   if is_new { @batches.size } else { was.origin_of(choice) }
+}
+
+// The choice's origin in the last batch that has it for the same column, or else in the last of
+// all.
+spec fn History.last_made(self, choice: Choice, column: Choice, format: Format) -> Int {
+  found = @batches.find_last_where(
+    batch => is_repeated(column, batch.format, format) and is_repeated(choice, batch.format, format)
+  )
+
+  @batches.get(found else (@batches.size - 1))?.origin_of(choice) else 0
 }
 
 // An earlier reading may supply an order or a mark that this one didn't need.
