@@ -1,41 +1,28 @@
 # Notes
 
-## Open questions about the spec
-1. **Should a file that's accepted again unchanged still set the shop's choices?** The ticket only
-   stops a correction from undoing a later choice. Here such a file gives the shop the choices that
-   its folders name, and no others. So dragging an old file into the `day-ends-0` that it already
-   has still ends a later `day-ends-6` for the next files.
-2. **Should a mark that a fils shop only has from 1,000,000, or from its days in dirhams, count?**
-   The ticket holds decimal places if the profile has no mark. Here any mark counts, so in such a
-   shop 30000.00 can still go in as AED 300.
-
 ## Rules that must always hold
 1. A held file changes neither a profile nor the table until someone accepts it, or accepts another
    of that shop's files after which it fits.
 2. A date that can be read in two ways is never guessed. The shop's order has to be established.
-3. Every amount becomes exactly its value in fils. Nothing is rounded, and no row is dropped.
-4. A resent day replaces the earlier figures, or with tills, those of the tills that it has. It's
-   never added to what it replaces, and an earlier delivery never overwrites a later one.
+3. Every amount becomes exactly its value in fils. Nothing is rounded and no row is dropped, and
+   moving the end of the day never changes what a file's sales add up to.
+4. Each day, or each till's day, counts once, with the figure of the latest delivery that stands for
+   it. A resend replaces that figure and is never added to it, and an earlier delivery never
+   overwrites a later one, even if the later one is a copy. That holds whatever the order of
+   uploads, acceptances and corrections, and even if the power fails.
 5. A file whose separator, columns, date style or size of amounts has changed is held, with a note
    that says why.
-6. No upload is lost, overwritten or counted twice, even if the power fails.
+6. Every upload ends in just one place, unchanged. None is lost, overwritten or counted twice, even
+   in a correction or if the power fails.
 7. A row that says it's a total is never added to what it sums, whatever the order of the rows.
 8. After a correction, no figure that went in by itself since the mistaken acceptance rests on the
-   mistaken reading, even if the power fails partway.
-9. A correction never lets an earlier delivery overwrite a later one that still stands, and never
-   loses a file.
-10. A day that would be usual in the other unit never goes in by itself, unless it repeats the
-    table's figure. With tills, that holds for each till's day.
-11. No new delivery gets the number of a file that its shop already has.
-12. After a restore, each delivery that was in archive/ has either gone in or is held, even if the
+   mistaken reading, even if the power fails partway. No other choice changes, for any file.
+9. A day that would be usual in the other unit never goes in by itself, unless it repeats the
+   table's figure. With tills, that holds for each till's day.
+10. No new delivery gets the number of a file that its shop already has.
+11. After a restore, each delivery that was in archive/ has either gone in or is held, even if the
     power fails partway.
-13. Each till counts once in its day, with its latest standing figure, whatever the order of
-    uploads, acceptances and corrections, and even if the power fails.
-14. Moving the end of the day never changes what a file's sales add up to.
-15. A file is only set aside if its own shop has an earlier delivery with the very same bytes.
-16. Every upload ends in just one place, unchanged, even if the power fails.
-17. Accepting a held file never overwrites a day that the shop has sent again since, even as a copy.
-18. A correction changes no choice but those that were corrected, for any file, old or new.
+12. A file is only set aside if its own shop has an earlier delivery with the very same bytes.
 
 ## Other rules
 The table
