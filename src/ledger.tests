@@ -148,7 +148,8 @@ fn at_till(day: Day, till: Str) -> Slot {
   Slot { day: Date.of(2027, 1, day) else panic("that's a date"), till: copy till }
 }
 
-// The ticket's rules, for deliveries that go in as they arrive. Each row has fils and a delivery.
+// Enters the deliveries in order of arrival. A till replaces its own figure and the whole day's,
+// and a whole day replaces them all. Each row has fils and a delivery.
 fn replay(deliveries: Map<Int, Sent>) -> Map<Slot, (Int, Int)> {
   var rows = Map<Slot, (Int, Int)>()
   for number in deliveries.keys().sorted() {

@@ -11,8 +11,8 @@ import server/scenarios {
 
 fn with_mall(scene: fn()) { scenarios.run(main, autostart: false, scene) }
 
-fn upload(path: Str, text: Str) {
-  write_file("mall/inbox/{path}", text)
+fn upload(path: Str, contents: [u8]) {
+  write_file("mall/inbox/{path}", contents)
   wait(1s)
 }
 
@@ -21,6 +21,36 @@ fn once() -> Text {
   ran = run_command("once mall")
   expect ran.exit_code == 0
   ran.stderr
+}
+
+// The cafe uploads a file, which a pass deals with. Returns the log.
+fn send_file(contents: [u8], name: Str = "again.csv") -> Text {
+  upload("cafe/{name}", contents)
+  once()
+}
+
+const net_and_gross = "Date,Net,Gross"
+const with_tills = "Date,Till,Sales"
+const with_times = "Date,Time,Sales"
+
+fn send(lines: [Text], header: Str = "Date,Sales") {
+  _ = send_file("{header}\n{lines.join("\n")}\n", "sales.csv")
+}
+
+fn below_accept(folders: Str) -> Text {
+  if folders == "" { "accept" } else { "accept/{folders}" }
+}
+
+// Drags one of the cafe's held files into these folders below accept/, and runs a pass.
+fn accept_held(number: Int, folders: Str = "") {
+  drag("cafe", number, below_accept(folders))
+  _ = once()
+}
+
+// Does the same with an archived file, and returns the log.
+fn correct(number: Int, folders: Str) -> Text {
+  drag("cafe", number, below_accept(folders), "archive")
+  once()
 }
 
 // The paths of the files below a folder.
@@ -677,64 +707,66 @@ test "an acceptance doesn't reopen another shop's file that has strayed into its
   })
 }
 
-// Gives the bakery a profile: a row for each item, and about 8,000 dirhams a day.
-fn open_bakery() {
-  upload("bakery/sales.csv", "Date,Item,Amount\n2027-01-01,Tea,8000.00\n")
-  _ = once()
-  drag("bakery", 1, "accept")
-  _ = once()
-}
+const with_items = "Date,Item,Amount"
 
-fn send_items(items: [Str]) {
-  lines = items.map(item => "2027-01-03,{item}\n").join("")
-  upload("bakery/sales.csv", "Date,Item,Amount\n{lines}")
-  _ = once()
+// Gives the cafe a profile: a row for each item, and about 8,000 dirhams a day.
+fn accept_first_items() {
+  send(["2027-01-01,Tea,8000.00"], with_items)
+  accept_held(1)
 }
 
 test "a register's total row isn't added to its day" with scenarios {
   label = each("Total Sales", "Daily Total", "Sub-total", "TOTAL AED", "Total for the day:")
   with_mall(() => {
-    open_bakery()
-    send_items(["Tea,5000.00", "Cake,3000.00", "{label},8000.00"])
-    expect rows()[1..] == ["bakery,2027-01-03,800000,2"]
+    accept_first_items()
+    send(
+      ["2027-01-03,Tea,5000.00", "2027-01-03,Cake,3000.00", "2027-01-03,{label},8000.00"],
+      with_items,
+    )
+    expect rows()[1..] == ["cafe,2027-01-03,800000,2"]
   })
 }
 
 test "a first file's note leaves out its total row" with scenarios {
   with_mall(() => {
-    send_items(["Tea,5000.00", "Cake,3000.00", "Total Sales,8000.00"])
-    expect note_of("bakery", 1).contains("2027-01-03  AED 8,000.00")
+    send(
+      ["2027-01-03,Tea,5000.00", "2027-01-03,Cake,3000.00", "2027-01-03,Total Sales,8000.00"],
+      with_items,
+    )
+    expect note_of("cafe", 1).contains("2027-01-03  AED 8,000.00")
   })
 }
 
 test "a total row that's wrong or among the sales is held, and can't be accepted" with scenarios {
   with_mall(() => {
-    open_bakery()
-    send_items(["Tea,5000.00", "Cake,3000.00", "Total Sales,7999.00"])
-    send_items(["Tea,5000.00", "Total Sales,8000.00", "Cake,3000.00"])
+    accept_first_items()
+    send(
+      ["2027-01-03,Tea,5000.00", "2027-01-03,Cake,3000.00", "2027-01-03,Total Sales,7999.00"],
+      with_items,
+    )
+    send(
+      ["2027-01-03,Tea,5000.00", "2027-01-03,Total Sales,8000.00", "2027-01-03,Cake,3000.00"],
+      with_items,
+    )
     for number in [2, 3] {
-      expect note_of("bakery", number).contains("It can't be accepted")
-      drag("bakery", number, "accept")
+      expect note_of("cafe", number).contains("It can't be accepted")
+      drag("cafe", number, "accept")
       _ = once()
-      expect path_of("held", "bakery", number) is not none and rows().size == 1
+      expect path_of("held", "cafe", number) is not none and rows().size == 1
     }
   })
 }
 
 test "a product called Total is a sale, and so is a total that stands alone" with scenarios {
   with_mall(() => {
-    open_bakery()
-    send_items(["Tea,5000.00", "Cake,3000.00", "Colgate Total 75ml,20.00"])
-    upload("bakery/sales.csv", "Date,Item,Amount\n2027-01-04,Total Sales,7500.00\n")
-    _ = once()
-    expect rows()[1..] == ["bakery,2027-01-03,802000,2", "bakery,2027-01-04,750000,3"]
+    accept_first_items()
+    send(
+      ["2027-01-03,Tea,5000.00", "2027-01-03,Cake,3000.00", "2027-01-03,Colgate Total 75ml,20.00"],
+      with_items,
+    )
+    send(["2027-01-04,Total Sales,7500.00"], with_items)
+    expect rows()[1..] == ["cafe,2027-01-03,802000,2", "cafe,2027-01-04,750000,3"]
   })
-}
-
-// Drags a file from archive/, and returns the log.
-fn correct(number: Int, into: Str) -> Text {
-  drag("cafe", number, "accept/{into}", "archive")
-  once()
 }
 
 test "a withdrawn day goes back to the delivery that it had replaced" with scenarios {
@@ -800,17 +832,12 @@ test "whatever fails during a correction, it's finished and no file is lost" wit
   })
 }
 
-fn send_net_and_gross(row: Str) {
-  upload("cafe/sales.csv", "Date,Net,Gross\n{row}\n")
-  _ = once()
-}
-
 // Gross is chosen for Net by mistake, and two files follow it in.
 fn mistake_column() {
-  send_net_and_gross("2027-01-01,1000.00,1050.00")
+  send(["2027-01-01,1000.00,1050.00"], net_and_gross)
   drag("cafe", 1, "accept/amount-column-3")
-  send_net_and_gross("2027-01-02,2000.00,2100.00")
-  send_net_and_gross("2027-01-01,,1155.00")
+  send(["2027-01-02,2000.00,2100.00"], net_and_gross)
+  send(["2027-01-01,,1155.00"], net_and_gross)
   expect rows() == ["cafe,2027-01-01,115500,3", "cafe,2027-01-02,210000,2"]
 }
 
@@ -827,7 +854,7 @@ test "a file that no longer fits is held, and its day goes back" with scenarios 
 test "a file that a person accepted keeps its reading, and is named" with scenarios {
   with_mall(() => {
     mistake_column()
-    send_net_and_gross("2027-01-03,15000.00,15750.00")
+    send(["2027-01-03,15000.00,15750.00"], net_and_gross)
     drag("cafe", 4, "accept/amount-column-3")
     _ = once()
     expect logged(correct(1, "amount-column-2"), "look at") == [4]
@@ -862,7 +889,7 @@ type Actions = List<Action> where it.size <= 8
 data Entered { column: Column, by_person: Bool, at: Int, since: Int, first: (Int, Bool) }
 data Sent { day: Day, blank: Column?, entered: Entered? = none }
 
-// The ticket's rules, for a shop whose files only fail to fit if their amount is blank.
+// README.md's rules for corrections, in a shop whose files only fail to fit for a blank amount.
 data Model { files: List<Sent> = [], profile: Entered? = none }
 
 // Returns the numbers that the log has to name for a person to look at.
@@ -923,7 +950,7 @@ test "after any uploads, acceptances and corrections, the table is as the rules 
           index = model.files.size
           cells =
             Column.all.map(column => if blank == column { "" } else { "{column.base + index}.00" })
-          send_net_and_gross("2027-01-0{day},{cells.join(",")}")
+          send(["2027-01-0{day},{cells.join(",")}"], net_and_gross)
           model.files.push(Sent { day, blank })
           model.judge(index, now)
         }
@@ -995,11 +1022,11 @@ test "a mistaken figure that a person accepted doesn't help a file to fit" with 
 
 test "a file's second correction reaches what followed its first acceptance" with scenarios {
   with_mall(() => {
-    send_net_and_gross("01/02/2026,1000.00,1050.00")
+    send(["01/02/2026,1000.00,1050.00"], net_and_gross)
     drag("cafe", 1, "accept/amount-column-3/day-first")
-    send_net_and_gross("02/02/2026,1100.00,")
+    send(["02/02/2026,1100.00,"], net_and_gross)
     drag("cafe", 2, "accept/amount-column-2/day-first")
-    send_net_and_gross("03/02/2026,1200.00,1260.00")
+    send(["03/02/2026,1200.00,1260.00"], net_and_gross)
     _ = correct(1, "amount-column-2/day-first")
     expect rows()[2] == "cafe,2026-02-03,120000,3"
     expect logged(correct(1, "amount-column-2/month-first"), "judging") == [3]
@@ -1082,35 +1109,25 @@ test "an earlier release's file whose day was resent can't show what followed it
   })
 }
 
-fn send_sales(row: Str) {
-  upload("cafe/sales.csv", "Date,Sales\n{row}\n")
-  _ = once()
-}
-
-fn accept_held(number: Int, into: Str = "accept") {
-  drag("cafe", number, into)
-  _ = once()
-}
-
 // A person accepts four usual days, and then an odd one.
 fn accept_odd_day(usual: Int, odd: Int, unit: Str) {
-  send_sales([28, 29, 30, 31].map(day => "2026-12-{day},{usual}").join("\n"))
-  accept_held(1, "accept/{unit}")
-  send_sales("2027-01-01,{odd}")
-  accept_held(2, "accept/{unit}")
+  send([28, 29, 30, 31].map(day => "2026-12-{day},{usual}"))
+  accept_held(1, "{unit}")
+  send(["2027-01-01,{odd}"])
+  accept_held(2, "{unit}")
 }
 
 test "a switch to fils is held after a big day was accepted" with scenarios {
   with_mall(() => {
     accept_odd_day(1000, 22_000, "dirhams")
-    send_sales("2027-01-02,100000")
+    send(["2027-01-02,100000"])
     expect rows().size == 5
     note = note_of("cafe", 3)
     expect note.contains("The unit may have changed.")
     expect note.contains("accept/dirhams/") and note.contains("accept/fils/")
     accept_held(3)
     expect rows().size == 5 and note_of("cafe", 3).contains("It came back")
-    accept_held(3, "accept/fils")
+    accept_held(3, "fils")
     expect rows()[5..] == ["cafe,2027-01-02,100000,3"]
   })
 }
@@ -1126,7 +1143,7 @@ test "a big day still lets in those that wouldn't be usual in fils, and its own 
 
   with_mall(() => {
     accept_odd_day(1000, 22_000, "dirhams")
-    send_sales(sent)
+    send([sent])
     expect rows().last() == entered
     expect (path_of("held", "cafe", 3) is none) == entered.ends_with(",3")
   })
@@ -1135,8 +1152,8 @@ test "a big day still lets in those that wouldn't be usual in fils, and its own 
 test "a switch to dirhams is held after a small day was accepted" with scenarios {
   with_mall(() => {
     accept_odd_day(100_000, 3000, "fils")
-    send_sales("2027-01-02,1000")
-    send_sales("2027-01-03,12000")
+    send(["2027-01-02,1000"])
+    send(["2027-01-03,12000"])
     expect rows()[5..] == ["cafe,2027-01-03,12000,4"]
     expect note_of("cafe", 3).contains("The unit may have changed.")
   })
@@ -1163,11 +1180,11 @@ fn restore(backup: [(Text, Text)]) {
 
 // Delivery 1 is accepted and state/ is backed up. Then 2 and 3 go in. Returns the backup.
 fn outgrow_backup() -> List<(Text, Text)> {
-  send_sales("2027-01-01,1000.00")
+  send(["2027-01-01,1000.00"])
   accept_held(1)
   backup = back_up()
-  send_sales("2027-01-02,1100.00")
-  send_sales("2027-01-01,900.00")
+  send(["2027-01-02,1100.00"])
+  send(["2027-01-01,900.00"])
   backup
 }
 
@@ -1175,7 +1192,7 @@ test "after a restore, the next upload doesn't get the number of a file in the a
     with scenarios {
   with_mall(() => {
     restore(outgrow_backup())
-    send_sales("2027-01-04,1200.00")
+    send(["2027-01-04,1200.00"])
     expect rows().last() == "cafe,2027-01-04,120000,4"
   })
 }
@@ -1200,7 +1217,7 @@ test "wherever a shop's last file is when state/ is restored, the next gets a hi
   with_mall(() => {
     open_cafe()
     backup = back_up()
-    for number in 2..=3 { send_sales("21/02/2027,900{number}.00") }
+    for number in 2..=3 { send(["21/02/2027,900{number}.00"]) }
     drag("cafe", 3, folder)
     remove_file("mall/held/cafe/cafe~000003.why.txt")
     restore(if is_missing { [] } else { backup })
@@ -1212,10 +1229,10 @@ test "wherever a shop's last file is when state/ is restored, the next gets a hi
 
 test "the note of a file that has been taken away keeps its number in use" with scenarios {
   with_mall(() => {
-    send_sales("2027-01-01,1000.00")
+    send(["2027-01-01,1000.00"])
     remove_file("mall/{path_of("held", "cafe", 1) else panic("it's a first file")}")
     restore([])
-    send_sales("2027-01-02,1000.00")
+    send(["2027-01-02,1000.00"])
     expect path_of("held", "cafe", 2) is not none
   })
 }
@@ -1255,12 +1272,12 @@ test "after a restore, the files that went in since the backup get their figures
 
 // Delivery 2 is held when state/ is backed up. It's then accepted, and 3 goes in.
 fn restore_to_before_big_day() {
-  send_sales("2027-01-01,1000.00")
+  send(["2027-01-01,1000.00"])
   accept_held(1)
-  send_sales("2027-01-02,8000.00")
+  send(["2027-01-02,8000.00"])
   backup = back_up()
   accept_held(2)
-  send_sales("2027-01-03,1100.00")
+  send(["2027-01-03,1100.00"])
   restore(backup)
 }
 
@@ -1313,7 +1330,7 @@ fn play(events: [Event], edit sent: List<Text>) {
       }
       :accept(pick) => {
         held = numbers_in("held")
-        if not held.is_empty() { accept_held(held[Int(pick) % held.size], "accept/dirhams") }
+        if not held.is_empty() { accept_held(held[Int(pick) % held.size], "dirhams") }
       }
     }
   }
@@ -1348,7 +1365,7 @@ test "whenever the backup was made, each archived file has gone in or is held af
     expect numbers_in("held") == (were_held + returned).sorted()
     expect returned.all(is_held_for_restore) and once() == ""
 
-    while numbers_in("held").first() is some(number) { accept_held(number, "accept/dirhams") }
+    while numbers_in("held").first() is some(number) { accept_held(number, "dirhams") }
     expect rows() == rows_from(List.filled_by(sent.size, at => at + 1), sent)
   })
 }
@@ -1406,7 +1423,7 @@ test "a shop that can't catch up waits with its uploads and acceptances, and the
   mode = each(0, 0o400)
   with_mall(() => {
     backup = outgrow_backup()
-    send_sales("2027-01-03,9000.00")
+    send(["2027-01-03,9000.00"])
     restore(backup)
     drag("cafe", 4, "accept")
     for shop in ["cafe", "toys"] { upload("{shop}/a.csv", "Date,Sales\n2027-01-04,1200.00\n") }
@@ -1439,9 +1456,9 @@ test "a backup from partway through a correction is finished, and then caught up
     wait(5s)
     (_, backup) = sim.pause_at_file_operation(operation, 1m, () => once(), _ => back_up())
     if operation == 400 { expect backup is none }  // So no part of it was left out.
-    send_sales("2027-01-05,9000")
+    send(["2027-01-05,9000"])
     accept_held(5)
-    send_sales("2027-01-06,1006")
+    send(["2027-01-06,1006"])
     restore(backup else return)
     _ = once()
     expect [5, 6].all(is_held_for_restore)
@@ -1454,8 +1471,8 @@ test "a held file that's dragged into archive/ goes back, though it would fit by
     with scenarios {
   with_mall(() => {
     open_cafe()
-    send_sales("21/02/2027,6000.00")
-    send_sales("22/02/2027,4000.00\n23/02/2027,4000.00")
+    send(["21/02/2027,6000.00"])
+    send(["22/02/2027,4000.00", "23/02/2027,4000.00"])
     drag("cafe", 2, "archive/cafe")
     _ = once()
     expect numbers_in("held") == [2] and rows().size == 3
@@ -1483,12 +1500,12 @@ test "a table that's deleted while nothing arrives is back after the next look" 
 
 // Gross is chosen for Net, a big day is accepted without noticing, and one more file goes in.
 fn carry_mistake_over() {
-  send_net_and_gross("2027-01-01,1000.00,1050.00")
-  accept_held(1, "accept/amount-column-3")
-  send_net_and_gross("2027-01-02,1100.00,1155.00")
-  send_net_and_gross("2027-01-03,8000.00,8400.00")
+  send(["2027-01-01,1000.00,1050.00"], net_and_gross)
+  accept_held(1, "amount-column-3")
+  send(["2027-01-02,1100.00,1155.00"], net_and_gross)
+  send(["2027-01-03,8000.00,8400.00"], net_and_gross)
   accept_held(3)
-  send_net_and_gross("2027-01-04,1200.00,1260.00")
+  send(["2027-01-04,1200.00,1260.00"], net_and_gross)
 }
 
 fn amounts() -> List<Int> { rows().filter_map(row => row.split(',').get(2)?.to_int()) }
@@ -1511,9 +1528,9 @@ test "whichever file is corrected, following the log leaves no mistaken figure" 
   with_mall(() => {
     carry_mistake_over()
     if accepted_again > 0 { _ = correct(accepted_again, "amount-column-3") }
-    send_net_and_gross("2027-01-05,50000.00,52500.00")
-    accept_held(5, "accept/amount-column-3/dirhams")
-    send_net_and_gross("2027-01-06,1300.00,1365.00")
+    send(["2027-01-05,50000.00,52500.00"], net_and_gross)
+    accept_held(5, "amount-column-3/dirhams")
+    send(["2027-01-06,1300.00,1365.00"], net_and_gross)
 
     var log = correct(noticed, "amount-column-2/dirhams")
     if noticed >= 5 { expect logged(log, "the file to correct") == [1] }
@@ -1556,18 +1573,11 @@ test "tills.csv has no whole days, and is back after the next look if it's delet
   })
 }
 
-// Sends a file that has these rows, and returns the log.
-fn send(header: Str, sales: [Str]) -> Text {
-  upload("cafe/sales.csv", "{header}\n{sales.join("\n")}\n")
-  once()
-}
-
-fn send_tills(sales: [Str]) { _ = send("Date,Till,Sales", sales) }
-
-fn comes_back(number: Int, folder: Str = "accept") -> Bool {
-  accept_held(number, folder)
+// Tries to accept a held file, and returns whether it's back in held/ with a note that says so.
+fn comes_back(number: Int, folders: Str = "") -> Bool {
+  accept_held(number, folders)
   numbers_in("held").has(number)
-    and note_of("cafe", number).contains("It came back from {folder}/.")
+    and note_of("cafe", number).contains("It came back from {below_accept(folders)}/.")
 }
 
 // The note lists just these folders below accept/.
@@ -1578,15 +1588,15 @@ fn offers(number: Int, folders: [Str]) -> Bool {
 }
 
 fn open_two_tills() {
-  send_tills(["2027-01-01,A,8000.00"])
+  send(["2027-01-01,A,8000.00"], with_tills)
   expect comes_back(1) and offers(1, ["till-column-2", "no-tills"])
-  accept_held(1, "accept/till-column-2")
-  send_tills(["2027-01-01,B,6000.00"])
+  accept_held(1, "till-column-2")
+  send(["2027-01-01,B,6000.00"], with_tills)
   expect note_of("cafe", 2).contains(`a new till, "b"`)
     and note_of("cafe", 2).contains("would total AED 14,000.00")
   accept_held(2)
   expect rows() == ["cafe,2027-01-01,1400000,2"]
-  send_tills(["2027-01-01, a ,7000.00"])
+  send(["2027-01-01, a ,7000.00"], with_tills)
 }
 
 test "a day's tills are added up, and a file replaces only its own" with scenarios {
@@ -1601,14 +1611,14 @@ test "a late acceptance only adds the tills that weren't resent, and a whole day
     with scenarios {
   with_mall(() => {
     open_two_tills()
-    send_tills(["2027-01-02,A,50000.00", "2027-01-02,B,6100.00"])
-    send_tills(["2027-01-02,A,7500.00"])
+    send(["2027-01-02,A,50000.00", "2027-01-02,B,6100.00"], with_tills)
+    send(["2027-01-02,A,7500.00"], with_tills)
     expect numbers_in("held") == [4]
-    accept_held(4, "accept/dirhams")
+    accept_held(4, "dirhams")
     expect rows()[1..] == ["cafe,2027-01-02,1360000,5"]
-    send_sales("2027-01-01,12500.00")
+    send(["2027-01-01,12500.00"])
     expect comes_back(6) and offers(6, ["no-tills"])
-    accept_held(6, "accept/no-tills")
+    accept_held(6, "no-tills")
     expect rows() == ["cafe,2027-01-01,1250000,6", "cafe,2027-01-02,1360000,5"]
     expect till_rows() == ["cafe,2027-01-02,a,750000,5", "cafe,2027-01-02,b,610000,4"]
   })
@@ -1616,27 +1626,27 @@ test "a late acceptance only adds the tills that weren't resent, and a whole day
 
 test "a small till has its own usual day, and a blank one can't be accepted" with scenarios {
   with_mall(() => {
-    send_tills(["2027-01-01,A,8000.00", "2027-01-01,B,300.00"])
-    accept_held(1, "accept/till-column-2")
+    send(["2027-01-01,A,8000.00", "2027-01-01,B,300.00"], with_tills)
+    accept_held(1, "till-column-2")
     for row in ["2027-01-02,B,250.00", "2027-01-03,B,8000.00", "2027-01-04,,8000.00"] {
-      send_tills([row])
+      send([row], with_tills)
     }
 
-    expect numbers_in("held") == [3, 4] and comes_back(4, "accept/till-column-2")
+    expect numbers_in("held") == [3, 4] and comes_back(4, "till-column-2")
     expect rows() == ["cafe,2027-01-01,830000,1", "cafe,2027-01-02,25000,2"]
   })
 }
 
 test "a shop is asked again when its till's column comes back" with scenarios {
   with_mall(() => {
-    send_tills(["2027-01-01,A,8000.00", "2027-01-01,B,6000.00"])
-    accept_held(1, "accept/till-column-2")
-    send_sales("2027-01-02,14100.00")
-    accept_held(2, "accept/no-tills")
-    for row in ["2027-01-03,A,8000.00", "2027-01-03,B,6000.00"] { send_tills([row]) }
+    send(["2027-01-01,A,8000.00", "2027-01-01,B,6000.00"], with_tills)
+    accept_held(1, "till-column-2")
+    send(["2027-01-02,14100.00"])
+    accept_held(2, "no-tills")
+    for row in ["2027-01-03,A,8000.00", "2027-01-03,B,6000.00"] { send([row], with_tills) }
     expect numbers_in("held") == [3, 4]
     expect comes_back(3) and offers(3, ["till-column-2", "no-tills"])
-    accept_held(3, "accept/till-column-2")
+    accept_held(3, "till-column-2")
     expect rows()[2..] == ["cafe,2027-01-03,1400000,4"] and files_in("held").is_empty()
   })
 }
@@ -1667,11 +1677,11 @@ test "a shop that we already have is asked about its tills, and keeps its figure
     with scenarios {
   with_mall(() => {
     open_folder_before_tills()
-    send_tills(["2027-01-02,A,8100.00"])
+    send(["2027-01-02,A,8100.00"], with_tills)
     expect rows() == ["cafe,2027-01-01,800000,1"] and offers(2, ["till-column-2", "no-tills"])
     drag("cafe", 2, "accept/no-tills")
     expect logged(once(), "look at").is_empty() and rows()[1..] == ["cafe,2027-01-02,810000,2"]
-    send_tills(["2027-01-02,B,6000.00"])
+    send(["2027-01-02,B,6000.00"], with_tills)
     expect rows()[1..] == ["cafe,2027-01-02,600000,3"] and till_rows().is_empty()
   })
 }
@@ -1679,7 +1689,7 @@ test "a shop that we already have is asked about its tills, and keeps its figure
 test "times are read from the dates' cells, and a file without them needs a new answer"
     with scenarios {
   with_mall(() => {
-    _ = send("Date,Sales", [
+    send([
       "2027-01-01 03:59:59,100.00",
       "2027-01-01 04:00,200.00",
       "2027-01-02 12:30 AM,400.00",
@@ -1687,22 +1697,20 @@ test "times are read from the dates' cells, and a file without them needs a new 
       "2027-01-02T22:30:00Z,1600.00",
     ])
 
-    accept_held(1, "accept/day-ends-4")
+    accept_held(1, "day-ends-4")
     expect figures() == ["cafe,2026-12-31,10000", "cafe,2027-01-01,60000", "cafe,2027-01-02,240000"]
-    send_sales("2027-01-03,700.00")
+    send(["2027-01-03,700.00"])
     expect comes_back(2) and offers(2, ["day-ends-0"])
-    accept_held(2, "accept/day-ends-0")
+    accept_held(2, "day-ends-0")
     expect rows()[3..] == ["cafe,2027-01-03,70000,2"]
   })
 }
 
-fn send_timed(sales: [Str]) { _ = send("Date,Time,Sales", sales) }
-
 // Delivery 1 is accepted, and delivery 2 runs past midnight.
 fn stay_open_late() {
-  send_timed(["2027-01-01,13:00,8000.00"])
+  send(["2027-01-01,13:00,8000.00"], with_times)
   accept_held(1)
-  send_timed(["2027-01-02,13:00,9000.00", "2027-01-03,00:40,2500.00"])
+  send(["2027-01-02,13:00,9000.00", "2027-01-03,00:40,2500.00"], with_times)
 }
 
 test "a late night is held until its day's end is chosen, and the next goes in by itself"
@@ -1713,16 +1721,16 @@ test "a late night is held until its day's end is chosen, and the next goes in b
     drag("cafe", 2, "accept/day-ends-6")
     expect logged(once(), "look at") == [1]
     expect rows() == ["cafe,2027-01-01,800000,1", "cafe,2027-01-02,1150000,2"]
-    send_timed(["2027-01-03,13:00,9000.00", "2027-01-04,00:10,120.00"])
+    send(["2027-01-03,13:00,9000.00", "2027-01-04,00:10,120.00"], with_times)
     expect rows()[2..] == ["cafe,2027-01-03,912000,3"]
   })
 }
 
 test "a late night is found in the Time column, if the dates all say midnight" with scenarios {
   with_mall(() => {
-    send_timed(["2027-01-02 00:00:00,20:00,9000.00", "2027-01-03 00:00:00,00:40,2500.00"])
+    send(["2027-01-02 00:00:00,20:00,9000.00", "2027-01-03 00:00:00,00:40,2500.00"], with_times)
     expect comes_back(1) and offers(1, ["day-ends-0", "day-ends-6"])
-    accept_held(1, "accept/day-ends-6")
+    accept_held(1, "day-ends-6")
     expect rows() == ["cafe,2027-01-02,1150000,1"]
   })
 }
@@ -1730,13 +1738,13 @@ test "a late night is found in the Time column, if the dates all say midnight" w
 test "tills and late nights are chosen together, and come back after a restore" with scenarios {
   header = "Date,POS ID,Sales"
   with_mall(() => {
-    _ = send(header, ["2027-01-01 20:00,P1,5000.00", "2027-01-02 01:00,P1,1000.00"])
-    _ = send(header, ["2027-01-01 21:00,P2,3000.00", "2027-01-02 02:00,P2,500.00"])
-    expect comes_back(1, "accept/till-column-2")
-    accept_held(1, "accept/till-column-2/day-ends-6")
+    send(["2027-01-01 20:00,P1,5000.00", "2027-01-02 01:00,P1,1000.00"], header)
+    send(["2027-01-01 21:00,P2,3000.00", "2027-01-02 02:00,P2,500.00"], header)
+    expect comes_back(1, "till-column-2")
+    accept_held(1, "till-column-2/day-ends-6")
     accept_held(2)
     backup = back_up()
-    _ = send(header, ["2027-01-01 20:00,P1,5200.00"])
+    send(["2027-01-01 20:00,P1,5200.00"], header)
     expect rows() == ["cafe,2027-01-01,870000,3"]
     restore(backup)
     _ = once()
@@ -1747,10 +1755,10 @@ test "tills and late nights are chosen together, and come back after a restore" 
 
 // Nothing is asked about a column called Lane, so each day's second till replaces its first.
 fn mistake_lanes() {
-  _ = send("Date,Lane,Sales", ["2027-01-01,A,8000.00"])
+  send(["2027-01-01,A,8000.00"], "Date,Lane,Sales")
   accept_held(1)
   for row in ["2027-01-01,B,6000.00", "2027-01-02,A,8100.00", "2027-01-02,B,6100.00"] {
-    _ = send("Date,Lane,Sales", [row])
+    send([row], "Date,Lane,Sales")
   }
 
   expect rows() == ["cafe,2027-01-01,600000,2", "cafe,2027-01-02,610000,4"]
@@ -1802,8 +1810,8 @@ test "whatever fails as tills are corrected, or as the second is accepted, each 
 test "correcting the end of the day moves the sales of the files that followed" with scenarios {
   with_mall(() => {
     stay_open_late()
-    accept_held(2, "accept/day-ends-0")
-    send_timed(["2027-01-03,13:00,9000.00", "2027-01-04,00:10,3000.00"])
+    accept_held(2, "day-ends-0")
+    send(["2027-01-03,13:00,9000.00", "2027-01-04,00:10,3000.00"], with_times)
     log = correct(2, "day-ends-6")
     expect logged(log, "judging") == [3]
       and logged(log, "look at") == [1]
@@ -1817,7 +1825,7 @@ test "whatever fails as a held file brings tills, the older file keeps its figur
   set_time_limit(120s)
   with_mall(() => {
     open_folder_before_tills()
-    send_tills(["2027-01-02,A,8100.00"])
+    send(["2027-01-02,A,8100.00"], with_tills)
     drag("cafe", 2, "accept/till-column-2")
     wait(5s)
     log = simulate(() => run_command("once mall").stderr) + once()
@@ -1830,8 +1838,8 @@ test "whatever fails as a held file brings tills, the older file keeps its figur
 
 test "status shows both choices, and each till's usual day" with scenarios {
   with_mall(() => {
-    send_tills(["2027-01-01 20:00,B,300.00", "2027-01-01 21:00,A,8000.00"])
-    accept_held(1, "accept/till-column-2/day-ends-4")
+    send(["2027-01-01 20:00,B,300.00", "2027-01-01 21:00,A,8000.00"], with_tills)
+    accept_held(1, "till-column-2/day-ends-4")
     expect run_command("status mall").stdout.ends_with("""
         Tills are in "Till" (till-column-2).
         Days end at 04:00 (day-ends-4).
@@ -1852,7 +1860,7 @@ type Moves = List<Move> where it.size <= 7
 
 fn dirhams_in(number: Int) -> Int { 1000 + number }
 
-// The ticket's rules for both tables, given each file and how those that stand were read.
+// README.md's rules for both tables, given each file and how those that stand were read.
 fn tables_from(files: [Sales], read: Map<Int, Choices>) -> (List<Text>, List<Text>) {
   var counted = Map<(Int, Text), (Int, Int)>()  // A day and a till have dirhams and a delivery.
   for number in read.keys().sorted() {
@@ -1901,7 +1909,7 @@ test "after any uploads, acceptances and corrections, each till counts once with
             "2027-01-1{sale.date},{sale.lane.name},{clock},{dirhams_in(files.size)}.00"
           })
 
-          send("Date,Till,Time,Sales", lines.map(line => line[..]))
+          send_file("Date,Till,Time,Sales\n{lines.join("\n")}\n")
         }
         :accept(pick, chosen) => {
           number = 1 + Int(pick) % files.size
@@ -1946,14 +1954,8 @@ test "after any uploads, acceptances and corrections, each till counts once with
 const first_sales = "Date,Sales\n2027-01-01,8000.00\n"
 const big_sales = "Date,Sales\n2027-01-02,90000.00\n"
 
-// Sends a file that has just this text, and returns the log.
-fn send_text(text: Str) -> Text {
-  upload("cafe/again.csv", text)
-  once()
-}
-
 fn accept_first_sales() {
-  send_sales("2027-01-01,8000.00")
+  send(["2027-01-01,8000.00"])
   accept_held(1)
 }
 
@@ -1968,10 +1970,10 @@ fn duplicates_in(log: Str) -> List<(Int, Int)> {
 test "a copy of an archived file is set aside, and the table stays as it is" with scenarios {
   with_mall(() => {
     accept_first_sales()
-    expect send_text(first_sales)
+    expect send_file(first_sales)
       == `duplicate "cafe~000002~2027-03-01~again.csv" of "cafe~000001~2027-03-01~sales.csv"` + "\n"
-    send_sales("2027-01-02,8100.00")
-    expect duplicates_in(send_text(first_sales)) == [(4, 1)]
+    send(["2027-01-02,8100.00"])
+    expect duplicates_in(send_file(first_sales)) == [(4, 1)]
     expect rows() == ["cafe,2027-01-01,800000,1", "cafe,2027-01-02,810000,3"]
     expect numbers_in("duplicates") == [2, 4] and files_in("held").is_empty()
     expect read_file("mall/duplicates/cafe/cafe~000002~2027-03-01~again.csv") == first_sales
@@ -1986,7 +1988,7 @@ test "three copies of a doubtful file get one note, and a duplicate can be accep
     wait(5s)
     expect duplicates_in(once()) == [(3, 2), (4, 2)]
     expect numbers_in("held") == [2] and files_in("held").size == 2
-    accept_held(2, "accept/dirhams")
+    accept_held(2, "dirhams")
     expect rows()[1..] == ["cafe,2027-01-02,9000000,2"] and numbers_in("duplicates") == [3, 4]
     drag("cafe", 4, "accept/dirhams", "duplicates")
     _ = once()
@@ -2007,9 +2009,9 @@ fn reject(number: Int) {
 test "a copy of a rejected file is held again" with scenarios {
   with_mall(() => {
     accept_first_sales()
-    for _ in 2..=3 { _ = send_text(big_sales) }
+    for _ in 2..=3 { _ = send_file(big_sales) }
     reject(2)
-    _ = send_text(big_sales)
+    _ = send_file(big_sales)
     expect numbers_in("duplicates") == [3] and numbers_in("held") == [4]
     expect note_of("cafe", 4).contains("AED 90,000.00")
   })
@@ -2018,7 +2020,7 @@ test "a copy of a rejected file is held again" with scenarios {
 test "other line breaks, or another shop's file, don't make a duplicate" with scenarios {
   with_mall(() => {
     accept_first_sales()
-    _ = send_text(first_sales.replace("\n", "\r\n"))
+    _ = send_file(first_sales.replace("\n", "\r\n"))
     write_file("mall/held/bakery/cafe~000000~2027-03-01~strayed.csv", first_sales)
     upload("bakery/sales.csv", first_sales)
     _ = once()
@@ -2031,11 +2033,11 @@ test "a copy that puts back a replaced amount is a resend, and one that wouldn't
     with scenarios {
   with_mall(() => {
     accept_first_sales()
-    send_sales("2027-01-01,8000.00\n2027-01-02,8100.00")
-    expect duplicates_in(send_text(first_sales)) == [(3, 1)]
-    send_sales("2027-01-01,9000.00")
-    expect logged(send_text(first_sales), "converted") == [5]
-    expect duplicates_in(send_text(first_sales)) == [(6, 5)]
+    send(["2027-01-01,8000.00", "2027-01-02,8100.00"])
+    expect duplicates_in(send_file(first_sales)) == [(3, 1)]
+    send(["2027-01-01,9000.00"])
+    expect logged(send_file(first_sales), "converted") == [5]
+    expect duplicates_in(send_file(first_sales)) == [(6, 5)]
     expect rows() == ["cafe,2027-01-01,800000,5", "cafe,2027-01-02,810000,2"]
   })
 }
@@ -2043,11 +2045,11 @@ test "a copy that puts back a replaced amount is a resend, and one that wouldn't
 test "a copy that's a resend is held if it no longer fits, but only once" with scenarios {
   with_mall(() => {
     accept_first_sales()
-    send_sales("2027-01-01,90000.00")
-    accept_held(2, "accept/dirhams")
-    expect logged(send_text(first_sales), "held") == [3]
-    expect duplicates_in(send_text(first_sales)) == [(4, 3)]
-    accept_held(3, "accept/dirhams")
+    send(["2027-01-01,90000.00"])
+    accept_held(2, "dirhams")
+    expect logged(send_file(first_sales), "held") == [3]
+    expect duplicates_in(send_file(first_sales)) == [(4, 3)]
+    accept_held(3, "dirhams")
     expect rows() == ["cafe,2027-01-01,800000,3"]
   })
 }
@@ -2061,9 +2063,9 @@ test "a copy of a held file is only judged if its day has been sent since" with 
 
   with_mall(() => {
     accept_first_sales()
-    _ = send_text(big_sales)
-    send_sales(since)
-    expect logged(send_text(big_sales), outcome) == [4]
+    _ = send_file(big_sales)
+    send([since])
+    expect logged(send_file(big_sales), outcome) == [4]
     expect rows().has("cafe,2027-01-02,9000000,4") == (outcome == "converted")
     expect numbers_in("held") == if outcome == "held" { [2, 4] } else { [2] }
   })
@@ -2074,9 +2076,9 @@ test "a copy of an earlier release's file is only a resend once its day has anot
   with_mall(() => {
     open_old_folder()
     text = "Date,Sales\n2027-01-01,1001\n"
-    expect duplicates_in(send_text(text)) == [(3, 1)]
-    send_sales("2027-01-01,1100")
-    _ = send_text(text)
+    expect duplicates_in(send_file(text)) == [(3, 1)]
+    send(["2027-01-01,1100"])
+    _ = send_file(text)
     expect rows() == ["cafe,2027-01-01,1001,5", "cafe,2027-01-02,1002,2"]
   })
 }
@@ -2095,7 +2097,7 @@ test "a file that the watcher may not read isn't taken for a match" with scenari
   with_mall(() => {
     accept_first_sales()
     set_mode("mall/archive/cafe/cafe~000001~2027-03-01~sales.csv", 0)
-    expect logged(send_text(first_sales), "converted") == [2]
+    expect logged(send_file(first_sales), "converted") == [2]
   })
 }
 
@@ -2149,7 +2151,7 @@ test "whatever fails as a copy is set aside, it ends in one place though its mat
   set_time_limit(120s)
   with_mall(() => {
     accept_first_sales()
-    _ = send_text(big_sales)
+    _ = send_file(big_sales)
     upload("cafe/again.csv", big_sales)
     wait(5s)
     simulate(() => { _ = run_command("once mall") })
@@ -2167,7 +2169,7 @@ test "whatever fails as a copy is judged, it ends in one place though its match 
   (text, number, stage) = each((first_sales, 1, "archive"), (big_sales, 2, "held"))
   with_mall(() => {
     accept_first_sales()
-    _ = send_text(big_sales)
+    _ = send_file(big_sales)
     drag("cafe", number, "away/cafe", stage)
     upload("cafe/again.csv", text)
     wait(5s)
@@ -2189,7 +2191,7 @@ test "whenever in a pass duplicates/ is emptied or a match is rejected, nothing 
   set_time_limit(120s)
   (operation, is_rejected) = (each(1..=200), each(false, true))
   with_mall(() => {
-    for _ in 1..=2 { _ = send_text(big_sales) }
+    for _ in 1..=2 { _ = send_file(big_sales) }
     upload("cafe/again.csv", big_sales)
     wait(5s)
     (ran, done) = sim.pause_at_file_operation(
@@ -2220,13 +2222,13 @@ fn empty_duplicates() {
 test "status counts the files that are set aside, until duplicates/ is emptied" with scenarios {
   with_mall(() => {
     accept_first_sales()
-    _ = send_text(first_sales)
-    send_sales("2027-01-02,8100.00")
-    _ = send_text(first_sales)
+    _ = send_file(first_sales)
+    send(["2027-01-02,8100.00"])
+    _ = send_file(first_sales)
     expect run_command("status mall").stdout.lines()[0] == `"cafe": 0 held, 2 set aside`
     empty_duplicates()
     expect run_command("status mall").stdout.lines()[0] == `"cafe": 0 held`
-    for _ in 5..=6 { _ = send_text(big_sales) }
+    for _ in 5..=6 { _ = send_file(big_sales) }
     expect run_command("status mall").stdout.lines()[0] == `"cafe": 1 held, 1 set aside`
   })
 }
@@ -2315,8 +2317,7 @@ fn send_arabic_day(day: Int, items: [List<u8>]) {
     contents.append(concat(["2027-01-0{day},", items[at], ",{dirhams}.00\n"]))
   }
 
-  write_file("mall/inbox/cafe/sales.csv", contents)
-  _ = once()
+  _ = send_file(contents)
 }
 
 // قهوة and شاي, and then المجموع and الإجمالي, in Windows-1256.
@@ -2350,33 +2351,34 @@ test "a first file in Windows-1256 is accepted without its total" with scenarios
 
 test "totals that are listed after all their sub-totals are held, and can't be accepted"
     with scenarios {
-  (header, totals) = ("Date,Item,Sales", ["2027-01-02,Total,8400.00", "2027-01-03,Total,6300.00"])
+  header = "Date,Item,Sales"
+  totals: List<Text> = ["2027-01-02,Total,8400.00", "2027-01-03,Total,6300.00"]
   with_mall(() => {
-    _ = send(header, ["2027-01-01,Total,8400.00"])
+    send(["2027-01-01,Total,8400.00"], header)
     accept_held(1)
-    _ = send(header, ["2027-01-02,Sub-total,8000.00", "2027-01-03,Sub-total,6000.00"] + totals)
+    send(["2027-01-02,Sub-total,8000.00", "2027-01-03,Sub-total,6000.00"] + totals, header)
     expect amounts() == [840_000] and comes_back(2) and offers(2, [])
-    _ = send(header, totals)
+    send(totals, header)
     expect amounts() == [840_000, 840_000, 630_000]
   })
 }
 
 test "decimal places are asked about in a shop that has only written whole fils" with scenarios {
   with_mall(() => {
-    send_sales("2027-01-01,100000")
-    accept_held(1, "accept/fils")
-    send_sales("2027-01-02,30000.00")
+    send(["2027-01-01,100000"])
+    accept_held(1, "fils")
+    send(["2027-01-02,30000.00"])
     expect amounts() == [100_000] and comes_back(2) and offers(2, ["dirhams", "fils"])
-    accept_held(2, "accept/dirhams")
+    accept_held(2, "dirhams")
     expect rows()[1..] == ["cafe,2027-01-02,3000000,2"]
   })
 }
 
 test "a shop that writes its fils with decimal places goes on doing so" with scenarios {
   with_mall(() => {
-    send_sales("2027-01-01,100000.00")
-    accept_held(1, "accept/fils")
-    send_sales("2027-01-02,30000.00")
+    send(["2027-01-01,100000.00"])
+    accept_held(1, "fils")
+    send(["2027-01-02,30000.00"])
     expect rows()[1..] == ["cafe,2027-01-02,30000,2"]
   })
 }
@@ -2385,9 +2387,9 @@ test "a new shop's copy is its last word, unless the file in between is for anot
     with scenarios {
   is_same_day = each(true, false)
   with_mall(() => {
-    _ = send_text(first_sales)
-    send_sales("2027-01-0{if is_same_day { 1 } else { 2 }},9000.00")
-    _ = send_text(first_sales)
+    _ = send_file(first_sales)
+    send(["2027-01-0{if is_same_day { 1 } else { 2 }},9000.00"])
+    _ = send_file(first_sales)
     expect numbers_in(if is_same_day { "held" } else { "duplicates" }).has(3)
     accept_held(1)
     expect rows()[0] == "cafe,2027-01-01,800000,{if is_same_day { 3 } else { 1 }}"
@@ -2397,10 +2399,10 @@ test "a new shop's copy is its last word, unless the file in between is for anot
 test "a held file doesn't overwrite a day that a copy has sent again" with scenarios {
   with_mall(() => {
     accept_first_sales()
-    send_sales("2027-01-01,80000.00")
-    expect logged(send_text(first_sales), "converted") == [3]
-    expect duplicates_in(send_text(first_sales)) == [(4, 3)]
-    accept_held(2, "accept/dirhams")
+    send(["2027-01-01,80000.00"])
+    expect logged(send_file(first_sales), "converted") == [3]
+    expect duplicates_in(send_file(first_sales)) == [(4, 3)]
+    accept_held(2, "dirhams")
     expect rows() == ["cafe,2027-01-01,800000,3"]
   })
 }
@@ -2408,9 +2410,9 @@ test "a held file doesn't overwrite a day that a copy has sent again" with scena
 test "a copy of a held file is held too, if its day has gone in since" with scenarios {
   with_mall(() => {
     accept_first_sales()
-    for dirhams in [50_000, 9000, 50_000] { send_sales("2027-01-02,{dirhams}.00") }
+    for dirhams in [50_000, 9000, 50_000] { send(["2027-01-02,{dirhams}.00"]) }
     expect numbers_in("held") == [2, 4] and note_of("cafe", 4).contains("AED 50,000.00")
-    accept_held(4, "accept/dirhams")
+    accept_held(4, "dirhams")
     expect rows()[1..] == ["cafe,2027-01-02,5000000,4"]
   })
 }
@@ -2427,7 +2429,7 @@ type Steps = List<Step> where it.size <= 4
 
 // `steps` may leave an upload and a dragged file waiting together.
 fn expect_last_word(steps: [Step]) {
-  folder = "accept/day-first/dirhams/day-ends-6"
+  folders = "day-first/dirhams/day-ends-6"
   var last_word = Map<Int, Text>()
   for at, step in steps + [:pass] {
     match step {
@@ -2439,13 +2441,15 @@ fn expect_last_word(steps: [Step]) {
       }
       :drag(pick) => {
         held = numbers_in("held")
-        if not held.is_empty() { drag("cafe", held[Int(pick) % held.size], folder) }
+        if not held.is_empty() {
+          drag("cafe", held[Int(pick) % held.size], below_accept(folders))
+        }
       }
       :pass => _ = once()
     }
   }
 
-  while numbers_in("held").last() is some(number) { accept_held(number, folder) }
+  while numbers_in("held").last() is some(number) { accept_held(number, folders) }
   expect figures() == last_word.values().sorted()
 }
 
@@ -2477,29 +2481,29 @@ fn full_nights(days: [Int]) -> List<Text> { days.map(day => "cafe,2027-01-0{day}
 test "correcting an old file's unit keeps its end of day, and the new register's" with scenarios {
   with_mall(() => {
     for day in 1..=3 {
-      send_timed(["2027-01-0{day},00:40,250000", "2027-01-0{day},20:00,900000"])
+      send(["2027-01-0{day},00:40,250000", "2027-01-0{day},20:00,900000"], with_times)
     }
 
-    accept_held(1, "accept/dirhams/day-ends-0")
-    _ = send("Date,Time,Amount", ["2027-01-05,20:00,9000.00", "2027-01-06,00:40,2500.00"])
-    accept_held(4, "accept/dirhams/day-ends-6")
+    accept_held(1, "dirhams/day-ends-0")
+    send(["2027-01-05,20:00,9000.00", "2027-01-06,00:40,2500.00"], "Date,Time,Amount")
+    accept_held(4, "dirhams/day-ends-6")
     _ = correct(1, "fils")
     expect figures() == full_nights([1, 2, 3, 5])
-    _ = send("Date,Time,Amount", ["2027-01-06,20:00,9000.00", "2027-01-07,00:40,2500.00"])
+    send(["2027-01-06,20:00,9000.00", "2027-01-07,00:40,2500.00"], "Date,Time,Amount")
     expect rows()[4..] == ["cafe,2027-01-06,1150000,5"]
   })
 }
 
 fn send_night(day: Int) {
-  send_sales("2027-01-0{day} 20:00,900000\n2027-01-0{day + 1} 00:40,250000")
+  send(["2027-01-0{day} 20:00,900000", "2027-01-0{day + 1} 00:40,250000"])
 }
 
 // Fils are taken for dirhams, and then the shop begins to stay open late.
 fn mistake_unit_before_late_nights() {
-  send_sales("2026-12-30,1100000")
-  accept_held(1, "accept/dirhams")
+  send(["2026-12-30,1100000"])
+  accept_held(1, "dirhams")
   for day in 1..=3 { send_night(day) }
-  accept_held(2, "accept/day-ends-6")
+  accept_held(2, "day-ends-6")
 }
 
 test "files that are judged again keep a later end of day" with scenarios {
@@ -2515,12 +2519,12 @@ test "files that are judged again keep a later end of day" with scenarios {
 test "files that are judged again keep later tills" with scenarios {
   with_mall(() => {
     for day in 1..=2 {
-      send_tills(["2027-01-0{day},A,800000", "2027-01-0{day},B,300000"])
+      send(["2027-01-0{day},A,800000", "2027-01-0{day},B,300000"], with_tills)
     }
 
-    accept_held(1, "accept/dirhams/no-tills")
+    accept_held(1, "dirhams/no-tills")
     _ = correct(2, "till-column-2")
-    for row in ["2027-01-03,A,800000", "2027-01-03,B,300000"] { send_tills([row]) }
+    for row in ["2027-01-03,A,800000", "2027-01-03,B,300000"] { send([row], with_tills) }
     _ = correct(1, "fils/no-tills")
     _ = correct(2, "fils/till-column-2")
     expect rows().last() == "cafe,2027-01-03,1100000,4"
@@ -2529,12 +2533,12 @@ test "files that are judged again keep later tills" with scenarios {
 
 test "correcting an old file's date order keeps its amount column, and the shop's" with scenarios {
   with_mall(() => {
-    _ = send("Date,Gross,Net", ["01/12/2026,8400.00,8000.00"])
-    accept_held(1, "accept/amount-column-2/month-first")
-    _ = send("Date,Gross,Net", ["13/12/2026,8400.00,8000.00"])
-    accept_held(2, "accept/amount-column-3/day-first")
+    send(["01/12/2026,8400.00,8000.00"], "Date,Gross,Net")
+    accept_held(1, "amount-column-2/month-first")
+    send(["13/12/2026,8400.00,8000.00"], "Date,Gross,Net")
+    accept_held(2, "amount-column-3/day-first")
     _ = correct(1, "day-first")
-    _ = send("Date,Gross,Net", ["14/12/2026,8400.00,8000.00"])
+    send(["14/12/2026,8400.00,8000.00"], "Date,Gross,Net")
     expect rows()
       == ["cafe,2026-12-01,840000,1", "cafe,2026-12-13,800000,2", "cafe,2026-12-14,800000,3"]
   })
@@ -2561,7 +2565,7 @@ fn send_two_way(number: Int, others: [Part]) -> Int {
   year = 2020 + number
   row = "03/06/{year} 01:00;04/07/{year} 01:00;A;{gross}.000;{2 * gross}.000"
   end = if number == 3 { "" } else { "\n" }  // This has delivery 3 held.
-  _ = send_text("Sold;Sent;Lane;Gross;Net\n{row}{end}")
+  _ = send_file("Sold;Sent;Lane;Gross;Net\n{row}{end}")
   gross
 }
 
@@ -2593,7 +2597,7 @@ test "whichever choice is corrected, and whichever was made later, each file cha
       }
 
       sent.push(send_two_way(at + 1, own))
-      if at is 0 | 2 { accept_held(at + 1, "accept/{all_folders(own)}") }
+      if at is 0 | 2 { accept_held(at + 1, "{all_folders(own)}") }
     }
 
     _ = correct(3, corrected.other)
@@ -2609,8 +2613,8 @@ test "a correction needs the order or the unit too, if its column is written in 
   )
 
   with_mall(() => {
-    _ = send("Date,Sold,Gross,Net fils", ["2027-01-01,01/02/27,8000.00,760000"])
-    accept_held(1, "accept/date-column-1/amount-column-3")
+    send(["2027-01-01,01/02/27,8000.00,760000"], "Date,Sold,Gross,Net fils")
+    accept_held(1, "date-column-1/amount-column-3")
     expect correct(1, column).contains("keeps its earlier reading")
     _ = correct(1, "{column}/{answer}")
     expect rows() == [row]
@@ -2621,9 +2625,9 @@ test "an earlier release's file doesn't take the choices that were made since" w
   is_followed = each(true, false)  // Only a file that followed it shows how it was read.
   with_mall(() => {
     open_old_folder()
-    if is_followed { send_sales("2027-01-03,1003") }
-    send_sales("2027-01-04 20:00,1004.50\n2027-01-05 20:00,1005.50")
-    accept_held(numbers_in("held")[0], "accept/dirhams/day-ends-6")
+    if is_followed { send(["2027-01-03,1003"]) }
+    send(["2027-01-04 20:00,1004.50", "2027-01-05 20:00,1005.50"])
+    accept_held(numbers_in("held")[0], "dirhams/day-ends-6")
     before = rows()
     outcome = if is_followed { "accepted" } else { "could be in dirhams or in fils" }
     expect logged(correct(1, "year-first"), outcome) == [1] and rows() == before
@@ -2649,14 +2653,14 @@ test "whatever fails during a correction, the next night keeps the later end of 
 test "a file that a correction has held is accepted with its own choices, and leaves the shop's"
     with scenarios {
   with_mall(() => {
-    send_sales("2027-01-01 01:00,1150000")
-    accept_held(1, "accept/dirhams/day-ends-0")
-    send_sales("2027-01-02 01:00,1150000.00")
-    send_sales("2027-01-04 01:00,9000000")
-    accept_held(3, "accept/day-ends-6")
+    send(["2027-01-01 01:00,1150000"])
+    accept_held(1, "dirhams/day-ends-0")
+    send(["2027-01-02 01:00,1150000.00"])
+    send(["2027-01-04 01:00,9000000"])
+    accept_held(3, "day-ends-6")
     _ = correct(1, "fils")
     expect note_of("cafe", 2).contains("2027-01-02  AED 11,500.00") and comes_back(2)
-    accept_held(2, "accept/fils")
+    accept_held(2, "fils")
     send_night(5)
     expect figures() == full_nights([1, 2]) + ["cafe,2027-01-03,900000000"] + full_nights([5])
   })
@@ -2665,10 +2669,10 @@ test "a file that a correction has held is accepted with its own choices, and le
 test "the files that a correction has held follow a person who chooses otherwise" with scenarios {
   with_mall(() => {
     mistake_column()
-    send_net_and_gross("2027-01-03,,1260.00")
+    send(["2027-01-03,,1260.00"], net_and_gross)
     _ = correct(1, "amount-column-2")
-    send_net_and_gross("2027-01-04,,1365.00")
-    accept_held(each(3, 5), "accept/amount-column-3")
+    send(["2027-01-04,,1365.00"], net_and_gross)
+    accept_held(each(3, 5), "amount-column-3")
     expect amounts() == [115_500, 200_000, 126_000, 136_500]
   })
 }
@@ -2677,12 +2681,12 @@ test "a later layout with the mistake is held until one of its own files is acce
     with scenarios {
   (header, column) = ("Gross,Date,Net", each(1, 3))
   with_mall(() => {
-    send_net_and_gross("2027-01-01,1000.00,1050.00")
-    accept_held(1, "accept/amount-column-3")
-    for day in 3..=4 { _ = send(header, ["1050.00,2027-01-0{day} 01:00,1000.00"]) }
-    accept_held(2, "accept/day-ends-6")
+    send(["2027-01-01,1000.00,1050.00"], net_and_gross)
+    accept_held(1, "amount-column-3")
+    for day in 3..=4 { send(["1050.00,2027-01-0{day} 01:00,1000.00"], header) }
+    accept_held(2, "day-ends-6")
     _ = correct(1, "amount-column-2")
-    _ = send(header, ["1050.00,2027-01-05 01:00,1000.00"])
+    send(["1050.00,2027-01-05 01:00,1000.00"], header)
     expect [3, 4].all(number => note_of("cafe", number).contains("another layout was corrected"))
     _ = correct(2, "amount-column-{column}")
     fils = if column == 1 { 105_000 } else { 100_000 }
@@ -2694,12 +2698,12 @@ test "a file that's accepted again unchanged only gives the shop the choices tha
     with scenarios {
   (folder, next) = each(("dirhams", 100_000), ("amount-column-3", 105_000))
   with_mall(() => {
-    send_net_and_gross("2027-01-01,1000.00,1050.00")
-    accept_held(1, "accept/amount-column-3")
-    send_net_and_gross("2027-01-02,1000.00,")
-    accept_held(2, "accept/amount-column-2")
+    send(["2027-01-01,1000.00,1050.00"], net_and_gross)
+    accept_held(1, "amount-column-3")
+    send(["2027-01-02,1000.00,"], net_and_gross)
+    accept_held(2, "amount-column-2")
     _ = correct(1, folder)
-    send_net_and_gross("2027-01-03,1000.00,1050.00")
+    send(["2027-01-03,1000.00,1050.00"], net_and_gross)
     expect amounts() == [105_000, 100_000, next]
   })
 }
