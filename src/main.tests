@@ -1034,27 +1034,23 @@ test "a file's second correction reaches what followed its first acceptance" wit
   })
 }
 
-// This is a folder as the release before corrections left it, with two files read as fils.
-fn open_old_folder() {
-  write_file(
-    "mall/state/cafe.json",
-    `{"last_number":2,"format":{"separator":"comma","names":["Date","Sales"],`
-      + `"date_style":"yyyy-nn-nn","ends_with_line_break":true,"plan":{"date_column":0,`
-      + `"amount_column":1,"order":"year_first","unit":"fils"}},"days":{`
-      + `"2027-01-01":{"fils":1001,"delivery":1,"posting":1,"is_confirmed":true},`
-      + `"2027-01-02":{"fils":1002,"delivery":2,"posting":2,"is_confirmed":false}},`
-      + `"accepted":[1,2],"must_reopen":false,"postings":2}`,
-  )
+// Each is named for what it didn't have yet, and old_folders/ has a folder as it left one.
+type Release =
+  | before_corrections  // Two files were read as fils.
+  | before_tills        // A person accepted one file, which has a column called Till.
+  | before_duplicates   // A copy of the first file went in as delivery 2.
 
-  for day in 1..=2 {
-    path = "mall/archive/cafe/cafe~00000{day}~2027-01-07~{day}.csv"
-    write_file(path, "Date,Sales\n2027-01-0{day},100{day}\n")
+const old_folders = embed "scenarios/old_folders/"
+
+fn open_old_folder(release: Release) {
+  for (path, contents) in old_folders {
+    if path.strip_prefix("{release.name}/") is some(rest) { write_file("mall/{rest}", contents) }
   }
 }
 
 test "correcting an earlier release's acceptance reaches what has gone in since" with scenarios {
   with_mall(() => {
-    open_old_folder()
+    open_old_folder(:before_corrections)
     upload("cafe/3.csv", "Date,Sales\n2027-01-03,1003\n")
     _ = once()
     expect rows() == ["cafe,2027-01-01,1001,1", "cafe,2027-01-02,1002,2", "cafe,2027-01-03,1003,3"]
@@ -1066,7 +1062,7 @@ test "correcting an earlier release's acceptance reaches what has gone in since"
 
 test "an earlier release's file that keeps its reading corrects nothing" with scenarios {
   with_mall(() => {
-    open_old_folder()
+    open_old_folder(:before_corrections)
     for day in 3..=4 {
       upload("cafe/{day}.csv", "Date,Sales\n2027-01-0{day},10.0{day}\n")
     }
@@ -1081,7 +1077,7 @@ test "an earlier release's file that keeps its reading corrects nothing" with sc
 
 test "an earlier release's file can be corrected after the layout has changed" with scenarios {
   with_mall(() => {
-    open_old_folder()
+    open_old_folder(:before_corrections)
     upload("cafe/3.csv", "Date,Till,Takings\n2027-01-03,1,1003\n")
     _ = once()
     drag("cafe", 3, "accept/fils/no-tills")
@@ -1094,7 +1090,7 @@ test "an earlier release's file can be corrected after the layout has changed" w
 
 test "an earlier release's file whose day was resent can't show what followed it" with scenarios {
   with_mall(() => {
-    open_old_folder()
+    open_old_folder(:before_corrections)
     saved = read_file("mall/state/cafe.json") else panic("it was just written")
     write_file("mall/state/cafe.json", saved.replace(`1001,"delivery":1`, `1001,"delivery":2`))
     write_file(
@@ -1481,7 +1477,7 @@ test "a held file that's dragged into archive/ goes back, though it would fit by
 
 test "a start changes nothing if state/ is up to date, whichever release wrote it" with scenarios {
   with_mall(() => {
-    if each(true, false) { open_old_folder() } else { mistake_unit() }
+    if each(true, false) { open_old_folder(:before_corrections) } else { mistake_unit() }
     before = (back_up(), files_in("archive"))
     expect once() == "" and (back_up(), files_in("archive")) == before
   })
@@ -1651,32 +1647,10 @@ test "a shop is asked again when its till's column comes back" with scenarios {
   })
 }
 
-// This is a folder as the last release left it, with one file that a person accepted.
-fn open_folder_before_tills() {
-  format = `{"separator":"comma","names":["Date","Till","Sales"],"date_style":"yyyy-nn-nn",`
-    + `"ends_with_line_break":true,"plan":{"date_column":0,"amount_column":2,`
-    + `"order":"year_first","mark":"point","unit":"dirhams"}}`
-  write_file(
-    "mall/state/cafe.json",
-    `{"last_number":1,"format":`
-      + format
-      + `,"days":{"2027-01-01":{"fils":800000,"delivery":1,"posting":1,"is_confirmed":true}},`
-      + `"accepted":[1],"must_reopen":false,"recalled":[],"suspects":[],"forerunners":[],`
-      + `"postings":1,"history":{"batches":[{"format":`
-      + format
-      + `,"by_person":true,"origin":0,"numbers":[1],"kept_since":[]}]},"replaced":{}}`,
-  )
-
-  write_file(
-    "mall/archive/cafe/cafe~000001~2027-01-07~1.csv",
-    "Date,Till,Sales\n2027-01-01,A,8000.00\n",
-  )
-}
-
 test "a shop that we already have is asked about its tills, and keeps its figures meanwhile"
     with scenarios {
   with_mall(() => {
-    open_folder_before_tills()
+    open_old_folder(:before_tills)
     send(["2027-01-02,A,8100.00"], with_tills)
     expect rows() == ["cafe,2027-01-01,800000,1"] and offers(2, ["till-column-2", "no-tills"])
     drag("cafe", 2, "accept/no-tills")
@@ -1824,7 +1798,7 @@ test "whatever fails as a held file brings tills, the older file keeps its figur
     with scenarios {
   set_time_limit(120s)
   with_mall(() => {
-    open_folder_before_tills()
+    open_old_folder(:before_tills)
     send(["2027-01-02,A,8100.00"], with_tills)
     drag("cafe", 2, "accept/till-column-2")
     wait(5s)
@@ -2074,7 +2048,7 @@ test "a copy of a held file is only judged if its day has been sent since" with 
 test "a copy of an earlier release's file is only a resend once its day has another amount"
     with scenarios {
   with_mall(() => {
-    open_old_folder()
+    open_old_folder(:before_corrections)
     text = "Date,Sales\n2027-01-01,1001\n"
     expect duplicates_in(send_file(text)) == [(3, 1)]
     send(["2027-01-01,1100"])
@@ -2101,36 +2075,12 @@ test "a file that the watcher may not read isn't taken for a match" with scenari
   })
 }
 
-// This is a folder as the last release left it, after it let a copy in as delivery 2.
-fn open_folder_with_copy() {
-  format = `{"separator":"comma","names":["Date","Sales"],"date_style":"yyyy-nn-nn",`
-    + `"ends_with_line_break":true,"plan":{"date_column":0,"amount_column":1,`
-    + `"order":"year_first","mark":"point","unit":"dirhams"}}`
-  write_file(
-    "mall/state/cafe.json",
-    `{"last_number":2,"format":`
-      + format
-      + `,"days":{"2027-01-01":{"fils":800000,"delivery":2,"posting":2,"is_confirmed":true}},`
-      + `"accepted":[1,2],"must_reopen":false,"recalled":[],"suspects":[],"forerunners":[],`
-      + `"postings":2,"history":{"batches":[{"format":`
-      + format
-      + `,"by_person":true,"origin":0,"numbers":[1],"kept_since":[]},{"format":`
-      + format
-      + `,"by_person":false,"origin":0,"numbers":[2],"kept_since":[]}]},"replaced":{"2027-01-01":[`
-      + `{"first":1,"last":{"fils":800000,"delivery":1,"posting":1,"is_confirmed":true}}]}}`,
-  )
-
-  for number in 1..=2 {
-    write_file("mall/archive/cafe/cafe~00000{number}~2027-01-07~a.csv", first_sales)
-  }
-}
-
-test "whatever fails, a third copy is set aside once, and the last release's two stay"
+test "whatever fails, a third copy is set aside once, and an earlier release's two stay"
     with scenarios {
   set_time_limit(120s)
   is_failing = each(false, true)
   with_mall(() => {
-    open_folder_with_copy()
+    open_old_folder(:before_duplicates)
     upload("cafe/again.csv", first_sales)
     wait(5s)
     if is_failing {
@@ -2624,7 +2574,7 @@ test "a correction needs the order or the unit too, if its column is written in 
 test "an earlier release's file doesn't take the choices that were made since" with scenarios {
   is_followed = each(true, false)  // Only a file that followed it shows how it was read.
   with_mall(() => {
-    open_old_folder()
+    open_old_folder(:before_corrections)
     if is_followed { send(["2027-01-03,1003"]) }
     send(["2027-01-04 20:00,1004.50", "2027-01-05 20:00,1005.50"])
     accept_held(numbers_in("held")[0], "dirhams/day-ends-6")

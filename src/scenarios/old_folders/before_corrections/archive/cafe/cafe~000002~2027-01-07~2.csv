@@ -1,0 +1,2 @@
+Date,Sales
+2027-01-02,1002

@@ -1,0 +1,1 @@
+{"last_number":2,"format":{"separator":"comma","names":["Date","Sales"],"date_style":"yyyy-nn-nn","ends_with_line_break":true,"plan":{"date_column":0,"amount_column":1,"order":"year_first","mark":"point","unit":"dirhams"}},"days":{"2027-01-01":{"fils":800000,"delivery":2,"posting":2,"is_confirmed":true}},"accepted":[1,2],"must_reopen":false,"recalled":[],"suspects":[],"forerunners":[],"postings":2,"history":{"batches":[{"format":{"separator":"comma","names":["Date","Sales"],"date_style":"yyyy-nn-nn","ends_with_line_break":true,"plan":{"date_column":0,"amount_column":1,"order":"year_first","mark":"point","unit":"dirhams"}},"by_person":true,"origin":0,"numbers":[1],"kept_since":[]},{"format":{"separator":"comma","names":["Date","Sales"],"date_style":"yyyy-nn-nn","ends_with_line_break":true,"plan":{"date_column":0,"amount_column":1,"order":"year_first","mark":"point","unit":"dirhams"}},"by_person":false,"origin":0,"numbers":[2],"kept_since":[]}]},"replaced":{"2027-01-01":[{"first":1,"last":{"fils":800000,"delivery":1,"posting":1,"is_confirmed":true}}]}}

@@ -1,0 +1,2 @@
+Date,Till,Sales
+2027-01-01,A,8000.00
