@@ -1,148 +1,60 @@
-// These tests run the real main on a simulated machine, whose date is 1 March 2027.
+// The helpers for the tests in scenarios/, which has a file for each subject. They run the real
+// main on a simulated machine, whose date is 1 March 2027.
 import file_details
 import io
 import sim
-import system
 import tasks
 import server/scenarios {
-  CommandResult, main_host, move_clock, power_loss, read_file, remove_file, run_command,
-  start_command, wait, write_file,
+  CommandResult, main_host, power_loss, read_file, remove_file, run_command, start_command, wait,
+  write_file,
 }
 
-fn with_mall(scene: fn()) { scenarios.run(main, autostart: false, scene) }
+pub fn with_mall(scene: fn()) { scenarios.run(main, autostart: false, scene) }
 
-fn upload(path: Str, contents: [u8]) {
+pub fn upload(path: Str, contents: [u8]) {
   write_file("mall/inbox/{path}", contents)
   wait(1s)
 }
 
 // Runs one pass, and returns its log.
-fn once() -> Text {
+pub fn once() -> Text {
   ran = run_command("once mall")
   expect ran.exit_code == 0
   ran.stderr
 }
 
 // The cafe uploads a file, which a pass deals with. Returns the log.
-fn send_file(contents: [u8], name: Str = "again.csv") -> Text {
+pub fn send_file(contents: [u8], name: Str = "again.csv") -> Text {
   upload("cafe/{name}", contents)
   once()
 }
 
-const net_and_gross = "Date,Net,Gross"
-const with_tills = "Date,Till,Sales"
-const with_times = "Date,Time,Sales"
+pub const net_and_gross = "Date,Net,Gross"
+pub const with_tills = "Date,Till,Sales"
+pub const with_times = "Date,Time,Sales"
 
-fn send(lines: [Text], header: Str = "Date,Sales") {
+pub fn send(lines: [Text], header: Str = "Date,Sales") {
   _ = send_file("{header}\n{lines.join("\n")}\n", "sales.csv")
 }
 
-fn below_accept(folders: Str) -> Text {
+pub fn below_accept(folders: Str) -> Text {
   if folders == "" { "accept" } else { "accept/{folders}" }
 }
 
 // Drags one of the cafe's held files into these folders below accept/, and runs a pass.
-fn accept_held(number: Int, folders: Str = "") {
+pub fn accept_held(number: Int, folders: Str = "") {
   drag("cafe", number, below_accept(folders))
   _ = once()
 }
 
 // Does the same with an archived file, and returns the log.
-fn correct(number: Int, folders: Str) -> Text {
+pub fn correct(number: Int, folders: Str) -> Text {
   drag("cafe", number, below_accept(folders), "archive")
   once()
 }
 
-// The paths of the files below a folder.
-fn files_in(folder: Str) -> List<Text> {
-  paths = main_host().edit_disk(disk => disk.files.keys())
-  paths.filter_map(path => path.strip_prefix("mall/{folder}/").map(rest => copy rest)).sorted()
-}
-
-fn note_of(shop: Str, number: Int) -> Text {
-  read_file("mall/held/{shop}/{shop}~{number.zero_pad(6)}.why.txt") else "there's no note"
-}
-
-test "a shop's first file is held untouched, with a note" with scenarios {
-  with_mall(() => {
-    upload("cafe/sales.csv", "Date,Sales\n27/02/2027,1000.00\n")
-    expect once().starts_with(`held "cafe~000001~2027-03-01~sales.csv": This shop has no accepted`)
-    expect files_in("inbox").is_empty()
-    expect read_file("mall/held/cafe/cafe~000001~2027-03-01~sales.csv")
-      == "Date,Sales\n27/02/2027,1000.00\n"
-    expect note_of("cafe", 1).contains("2027-02-27  AED 1,000.00")
-  })
-}
-
-test "deliveries are numbered in order of arrival, and none replaces another" with scenarios {
-  with_mall(() => {
-    upload("cafe/z.csv", "first")
-    upload("cafe/a.csv", "second")
-    _ = once()
-    upload("cafe/a.csv", "third")
-    _ = once()
-    held = files_in("held").filter(path => path.ends_with(".csv"))
-    expect held.map(path => read_file("mall/held/{path}") else "") == ["first", "second", "third"]
-  })
-}
-
-test "links, unfinished files and strays are left alone" with scenarios {
-  with_mall(() => {
-    write_file("secret", "a,b\n")
-    for path in ["stray.csv", "a~b/x.csv", "cafe/.x.csv", "cafe/x.part", "cafe/old/x.csv"] {
-      upload(path, "a,b\n")
-    }
-
-    main_host().run_function(() => {
-      file_details.make_symlink("/here/secret", "mall/inbox/cafe/link.csv") catch e { panic("{e}") }
-    })
-
-    log = once()
-    expect log.count("is ignored") == 4 and files_in("held").is_empty()
-  })
-}
-
-test "an oversized file is held" with scenarios {
-  with_mall(() => {
-    upload("cafe/big.csv", "x".repeat(1_000_001))
-    expect run_command("--max-megabytes 1 once mall").exit_code == 0
-    expect note_of("cafe", 1).contains("larger than --max-megabytes")
-  })
-}
-
-test "a file that the watcher may not read is held, and doesn't hold up the next" with scenarios {
-  with_mall(() => {
-    open_cafe()
-    upload("cafe/a.csv", "Date,Sales\n21/02/2027,800.00\n")
-    main_host().run_function(() => {
-      file_details.chmod("mall/inbox/cafe/a.csv", 0) catch e { panic("{e}") }
-    })
-
-    upload("cafe/b.csv", "Date,Sales\n22/02/2027,900.00\n")
-    wait(10m)
-    _ = once()
-    expect note_of("cafe", 2).contains("no permission")
-      and rows()[1..] == ["cafe,2027-02-22,90000,3"]
-  })
-}
-
-test "a damaged ledger stops the program, and isn't overwritten" with scenarios {
-  with_mall(() => {
-    write_file("mall/state/cafe.json", "\{")
-    upload("cafe/sales.csv", "a,b\n")
-    ran = run_command("once mall")
-    expect ran.exit_code == 1 and ran.stderr.contains("state/cafe.json is damaged")
-    expect read_file("mall/state/cafe.json") == "\{" and files_in("inbox") == ["cafe/sales.csv"]
-  })
-}
-
-fn path_of(stage: Str, shop: Str, number: Int) -> Text? {
-  prefix = "{shop}/{shop}~{number.zero_pad(6)}~"
-  files_in(stage).first_where(path => path.starts_with(prefix)).map(path => "{stage}/{path}")
-}
-
 // Moves a delivery as the operator would.
-fn drag(shop: Str, number: Int, into: Str, stage: Str = "held") {
+pub fn drag(shop: Str, number: Int, into: Str, stage: Str = "held") {
   from = path_of(stage, shop, number) else panic("{shop} has no delivery {number} in {stage}")
   name = from.cut_last('/').1 else panic("it's in a folder")
   main_host().run_function(() => {
@@ -158,20 +70,167 @@ fn drag(shop: Str, number: Int, into: Str, stage: Str = "held") {
   wait(1s)
 }
 
+// Tries to accept a held file, and returns whether it's back in held/ with a note that says so.
+pub fn comes_back(number: Int, folders: Str = "") -> Bool {
+  accept_held(number, folders)
+  numbers_in("held").has(number)
+    and note_of("cafe", number).contains("It came back from {below_accept(folders)}/.")
+}
+
+pub fn reject(number: Int) {
+  remove_file("mall/{path_of("held", "cafe", number) else panic("it's held")}")
+  remove_file("mall/held/cafe/cafe~{number.zero_pad(6)}.why.txt")
+}
+
+pub fn empty_duplicates() {
+  main_host().run_function(() => {
+    io.remove_tree("mall/duplicates/cafe") catch e { panic("{e}") }
+  })
+}
+
+pub fn set_mode(path: Path, mode: Int) {
+  main_host().run_function(() => {
+    file_details.chmod(path, mode) catch e { panic("{e}") }
+  })
+}
+
+pub fn back_up() -> List<(Text, Text)> {
+  files_in("state").map(name => (name, read_file("mall/state/{name}") else panic("it's listed")))
+}
+
+pub fn restore(backup: [(Text, Text)]) {
+  main_host().run_function(() => {
+    {
+      mall = io.Folder.open_to_edit("mall")
+      mall.remove_tree("state")
+      for (name, contents) in backup {
+        mall.make_folders("state")
+        mall.save("state/{name}", contents)
+      }
+    } catch e {
+      panic("{e}")
+    }
+  })
+}
+
+// The paths of the files below a folder.
+pub fn files_in(folder: Str) -> List<Text> {
+  paths = main_host().edit_disk(disk => disk.files.keys())
+  paths.filter_map(path => path.strip_prefix("mall/{folder}/").map(rest => copy rest)).sorted()
+}
+
+pub fn path_of(stage: Str, shop: Str, number: Int) -> Text? {
+  prefix = "{shop}/{shop}~{number.zero_pad(6)}~"
+  files_in(stage).first_where(path => path.starts_with(prefix)).map(path => "{stage}/{path}")
+}
+
+pub fn numbers_in(stage: Str) -> List<Int> {
+  paths = files_in(stage).filter(path => path.ends_with(".csv"))
+  paths.filter_map(path => path.split('~').get(1)?.parse_digits(10))
+}
+
+// The contents of the deliveries below a folder.
+pub fn deliveries_in(folder: Str) -> List<Text> {
+  paths = files_in(folder).filter(path => path.ends_with(".csv") and not path.contains("/."))
+  paths.map(path => read_file("mall/{folder}/{path}") else "").sorted()
+}
+
+pub fn note_of(shop: Str, number: Int) -> Text {
+  read_file("mall/held/{shop}/{shop}~{number.zero_pad(6)}.why.txt") else "there's no note"
+}
+
+// The note lists just these folders below accept/.
+pub fn offers(number: Int, folders: [Str]) -> Bool {
+  note = note_of("cafe", number)
+  note.lines().filter(line => line.starts_with("accept/")).join(" ")
+    == folders.map(folder => "accept/{folder}/").join(" ")
+}
+
 // The table's rows, without its header.
-fn rows() -> List<Text> {
+pub fn rows() -> List<Text> {
   text = read_file("mall/sales.csv") else ""
   lines = text.lines().map(line => copy line)
   expect lines.first() == "shop,date,amount_fils,delivery"
   copy lines[1..]
 }
 
+// A failure can leave a number unused, so this drops the delivery column.
+pub fn figures() -> List<Text> { rows().map(row => copy row.cut_last(',').0) }
+
+pub fn amounts() -> List<Int> { rows().filter_map(row => row.split(',').get(2)?.to_int()) }
+
+// The rows of tills.csv, without its header.
+pub fn till_rows() -> List<Text> {
+  lines = (read_file("mall/tills.csv") else "").lines().map(line => copy line)
+  expect lines.first() == "shop,date,till,amount_fils,delivery"
+  copy lines[1..]
+}
+
+// The numbers of the deliveries in the log's lines that have these words.
+pub fn logged(log: Str, words: Str) -> List<Int> {
+  lines = log.lines().filter(line => line.contains(words))
+  lines.filter_map(line => line.split('~').get(1)?.parse_digits(10))
+}
+
+// The number of each duplicate in the log, and that of the delivery that it names.
+pub fn duplicates_in(log: Str) -> List<(Int, Int)> {
+  log.lines().filter(line => line.starts_with("duplicate ")).filter_map(line => {
+    parts = line.split('~').list()
+    (try parts[1].parse_digits(10), try parts[4].parse_digits(10))
+  })
+}
+
+pub type Day = Int where 1 <= it <= 3
+
 // Gives the cafe a profile: day-first, and about 1,000 dirhams a day.
-fn open_cafe() {
+pub fn open_cafe() {
   upload("cafe/sales.csv", "Date,Sales\n20/02/2027,1000.00\n")
   _ = once()
   drag("cafe", 1, "accept")
   _ = once()
+}
+
+pub const first_sales = "Date,Sales\n2027-01-01,8000.00\n"
+pub const big_sales = "Date,Sales\n2027-01-02,90000.00\n"
+
+pub fn accept_first_sales() {
+  send(["2027-01-01,8000.00"])
+  accept_held(1)
+}
+
+// The first of four files is accepted as fils by mistake, and the others follow it in.
+pub fn mistake_unit() {
+  for day in 1..=4 {
+    upload("cafe/{day}.csv", "Date,Sales\n2027-01-0{day},100{day}\n")
+  }
+
+  _ = once()
+  drag("cafe", 1, "accept/fils")
+  _ = once()
+  expect rows()[3] == "cafe,2027-01-04,1004,4"
+}
+
+pub fn rows_in_dirhams() -> List<Text> {
+  [1, 2, 3, 4].map(day => "cafe,2027-01-0{day},100{day}00,{day}")
+}
+
+// Gross is chosen for Net by mistake, and two files follow it in.
+pub fn mistake_column() {
+  send(["2027-01-01,1000.00,1050.00"], net_and_gross)
+  drag("cafe", 1, "accept/amount-column-3")
+  send(["2027-01-02,2000.00,2100.00"], net_and_gross)
+  send(["2027-01-01,,1155.00"], net_and_gross)
+  expect rows() == ["cafe,2027-01-01,115500,3", "cafe,2027-01-02,210000,2"]
+}
+
+test "a damaged ledger stops the program, and isn't overwritten" with scenarios {
+  with_mall(() => {
+    write_file("mall/state/cafe.json", "\{")
+    upload("cafe/sales.csv", "a,b\n")
+    ran = run_command("once mall")
+    expect ran.exit_code == 1 and ran.stderr.contains("state/cafe.json is damaged")
+    expect read_file("mall/state/cafe.json") == "\{" and files_in("inbox") == ["cafe/sales.csv"]
+  })
 }
 
 test "after an acceptance, files that fit are converted, and a resent day is replaced"
@@ -429,32 +488,6 @@ test "one shop's trouble doesn't stop the others, and is tried again" with scena
   })
 }
 
-// The contents of the deliveries below a folder.
-fn deliveries_in(folder: Str) -> List<Text> {
-  paths = files_in(folder).filter(path => path.ends_with(".csv") and not path.contains("/."))
-  paths.map(path => read_file("mall/{folder}/{path}") else "").sorted()
-}
-
-// A failure can leave a number unused, so this drops the delivery column.
-fn figures() -> List<Text> { rows().map(row => copy row.cut_last(',').0) }
-
-test "whatever fails during intake, each upload ends in one place and counts once" with scenarios {
-  set_time_limit(120s)
-  with_mall(() => {
-    open_cafe()
-    sent = ["Date,Sales\n21/02/2027,800.00\n", "Date,Sales\n21/02/2027,900.00\n", "Date;Sales\n"]
-    for index, text in sent { upload("cafe/{9 - index}.csv", text) }
-    wait(5s)
-    simulate(() => { _ = run_command("once mall") })
-    _ = once()
-    power_loss()
-    expect figures() == ["cafe,2027-02-20,100000", "cafe,2027-02-21,90000"]
-    expect deliveries_in("archive")[1..] == [sent[0], sent[1]]
-      and deliveries_in("held") == [sent[2]]
-    expect files_in("inbox").is_empty() and files_in("working").is_empty()
-  })
-}
-
 test "whatever fails during an acceptance, the other files are reopened" with scenarios {
   set_time_limit(120s)
   with_mall(() => {
@@ -491,204 +524,6 @@ test "status shows each shop's profile" with scenarios {
         No file has been accepted yet.
 
       """
-  })
-}
-
-test "another user's file is taken once it's seen to be finished, or has long been quiet"
-    with scenarios {
-  with_mall(() => {
-    main_host().edit_disk(disk => disk.user = 1000)
-    for name in ["old.csv", ".new"] {
-      upload("cafe/{name}", "Date,Sales\n20/02/2027,1000.00\n")
-      main_host().edit_disk(disk => disk.user = 0)
-      main_host().run_function(() => {
-        file_details.chown("mall/inbox/cafe/{name}", 2000, none) catch e { panic("{e}") }
-      })
-
-      main_host().edit_disk(disk => disk.user = 1000)
-    }
-
-    _ = start_command("watch mall")
-    wait(4m)
-    expect files_in("held").is_empty()
-    wait(1m)
-    expect path_of("held", "cafe", 1) is not none
-    write_file("mall/inbox/cafe/.new", "Date,Sales\n21/02/2027,1000.00\n")
-    main_host().run_function(() => {
-      io.rename("mall/inbox/cafe/.new", "mall/inbox/cafe/new.csv") catch e { panic("{e}") }
-    })
-
-    wait(5s)
-    expect path_of("held", "cafe", 2) is not none
-  })
-}
-
-test "a later upload doesn't overtake one that may be complete" with scenarios {
-  with_mall(() => {
-    upload("cafe/b.csv", "first")
-    main_host().run_function(() => {
-      file_details.chown("mall/inbox/cafe/b.csv", 2000, none) catch e { panic("{e}") }
-    })
-
-    main_host().edit_disk(disk => disk.user = 1000)
-    wait(1s)
-    upload("cafe/a.csv", "second")
-    _ = start_command("watch mall")
-    wait(6m)
-    expect [1, 2].map(
-      number => read_file("mall/{path_of("held", "cafe", number) else "none"}") else ""
-    ) == ["first", "second"]
-  })
-}
-
-test "a resend that carries an old modification time is still the later one" with scenarios {
-  with_mall(() => {
-    open_cafe()
-    upload("cafe/b.csv", "Date,Sales\n21/02/2027,800.00\n")
-    upload("cafe/a.csv", "Date,Sales\n21/02/2027,900.00\n")
-    main_host().run_function(() => {
-      long_ago = system.FileTime.of(Clock.now() - 24h)
-      file_details.set_times("mall/inbox/cafe/a.csv", long_ago, long_ago) catch e { panic("{e}") }
-    })
-
-    _ = once()
-    expect rows()[1..] == ["cafe,2027-02-21,90000,3"]
-  })
-}
-
-// Begins a day's file over any that's there, and stalls where what has come so far would fit.
-fn begin_writing(path: Str) -> io.File {
-  main_host().run_function(() => {
-    {
-      file = io.Folder.open_to_edit("mall").open_to_write(path)
-      file.resize(0)
-      file.add("Date,Sales\n21/02/2027,400.00\n")
-      file
-    } catch e {
-      panic("{e}")
-    }
-  })
-}
-
-fn finish_writing(take file: io.File) {
-  wait(10m)
-  var open: io.File? = file
-  main_host().run_function(() => {
-    closing = open.take() else panic("it's only finished once")
-    closing.add("21/02/2027,500.00\n") catch e { panic("{e}") }
-  })
-
-  wait(5s)
-}
-
-test "a file that's sent again just as it's taken isn't read until it's whole" with scenarios {
-  set_time_limit(120s)
-  operation = each(1..=200)
-  with_mall(() => {
-    open_cafe()
-    upload("cafe/a.csv", "Date,Sales\n21/02/2027,800.00\n")
-    wait(5s)
-    (_, begun) = sim.pause_at_file_operation(
-      operation,
-      1m,
-      () => once(),
-      _ => begin_writing("inbox/cafe/a.csv"),
-    )
-    if operation == 200 { expect begun is none }  // So no operation was left out.
-    file = take begun else return
-    _ = once()
-    expect not figures().has("cafe,2027-02-21,40000")
-    finish_writing(file)
-    _ = once()
-    expect figures()[1..] == ["cafe,2027-02-21,90000"]
-  })
-}
-
-test "whenever in a pass a day is sent again, it ends with its last figure" with scenarios {
-  set_time_limit(120s)
-  operation = each(1..=300)
-  with_mall(() => {
-    open_cafe()
-    upload("cafe/a.csv", "Date,Sales\n21/02/2027,700.00\n")
-    upload("cafe/b.csv", "Date,Sales\n21/02/2027,800.00\n")
-    wait(5s)
-    (_, resent) = sim.pause_at_file_operation(
-      operation,
-      1m,
-      () => once(),
-      _ => {
-        upload("cafe/a.csv", "Date,Sales\n21/02/2027,900.00\n")
-        wait(5s)
-      },
-    )
-
-    if operation == 300 { expect resent is none }  // So no operation was left out.
-    _ = once()
-    expect figures()[1..] == ["cafe,2027-02-21,{if resent is none { 800 } else { 900 }}00"]
-    expect files_in("inbox").is_empty() and files_in("working").is_empty()
-  })
-}
-
-fn give_to_another_user(path: Str) {
-  main_host().edit_disk(disk => disk.user = 0)
-  main_host().run_function(() => {
-    {
-      mall = io.Folder.open_to_edit("mall")
-      file_details.set_metadata(mall, path, user: 2000)
-    } catch e {
-      panic("{e}")
-    }
-  })
-
-  main_host().edit_disk(disk => disk.user = 1000)
-}
-
-test "whenever in a pass another user's upload starts over and stalls, half of it isn't read"
-    with scenarios {
-  set_time_limit(120s)
-  operation = each(1..=200)
-  with_mall(() => {
-    open_cafe()
-    _ = start_command("watch mall")
-    wait(5s)
-    write_file("mall/inbox/cafe/a.csv", "Date,Sales\n21/02/2027,800.00\n")
-    give_to_another_user("inbox/cafe/a.csv")
-    (_, begun) = sim.pause_at_file_operation(
-      operation,
-      1m,
-      () => wait(10s),
-      _ => {
-        file = begin_writing("inbox/cafe/a.csv")
-        wait(5s)
-        file
-      },
-    )
-
-    if operation == 200 { expect begun is none }  // So no operation was left out.
-    wait(1m)
-    expect not figures().has("cafe,2027-02-21,40000")
-    _ = begun
-  })
-}
-
-test "a file that's being copied into accept/ isn't read until it's whole" with scenarios {
-  with_mall(() => {
-    upload("cafe/a.csv", "Date,Sales\n21/02/2027,400.00\n21/02/2027,500.00\n")
-    _ = once()
-    _ = start_command("watch mall")
-    finish_writing(begin_writing("accept/cafe~000001~2027-03-01~a.csv"))
-    wait(2m)
-    expect rows() == ["cafe,2027-02-21,90000,1"]
-  })
-}
-
-test "a file arrives on the day that it is in Dubai" with scenarios {
-  with_mall(() => {
-    open_cafe()
-    move_clock(12h)  // It's then just past one in the morning there.
-    upload("cafe/a.csv", "Date,Sales\n02/03/2027,900.00\n")
-    _ = once()
-    expect rows()[1..] == ["cafe,2027-03-02,90000,2"]
   })
 }
 
@@ -784,28 +619,6 @@ test "a withdrawn day goes back to the delivery that it had replaced" with scena
   })
 }
 
-// The first of four files is accepted as fils by mistake, and the others follow it in.
-fn mistake_unit() {
-  for day in 1..=4 {
-    upload("cafe/{day}.csv", "Date,Sales\n2027-01-0{day},100{day}\n")
-  }
-
-  _ = once()
-  drag("cafe", 1, "accept/fils")
-  _ = once()
-  expect rows()[3] == "cafe,2027-01-04,1004,4"
-}
-
-fn rows_in_dirhams() -> List<Text> {
-  [1, 2, 3, 4].map(day => "cafe,2027-01-0{day},100{day}00,{day}")
-}
-
-// The numbers of the deliveries in the log's lines that have these words.
-fn logged(log: Str, words: Str) -> List<Int> {
-  lines = log.lines().filter(line => line.contains(words))
-  lines.filter_map(line => line.split('~').get(1)?.parse_digits(10))
-}
-
 test "a correction reaches the files that followed the mistake" with scenarios {
   with_mall(() => {
     mistake_unit()
@@ -830,15 +643,6 @@ test "whatever fails during a correction, it's finished and no file is lost" wit
     expect deliveries_in("archive").size == 4 and files_in("archive").size == 4
     expect files_in("held").is_empty() and files_in("accept").is_empty()
   })
-}
-
-// Gross is chosen for Net by mistake, and two files follow it in.
-fn mistake_column() {
-  send(["2027-01-01,1000.00,1050.00"], net_and_gross)
-  drag("cafe", 1, "accept/amount-column-3")
-  send(["2027-01-02,2000.00,2100.00"], net_and_gross)
-  send(["2027-01-01,,1155.00"], net_and_gross)
-  expect rows() == ["cafe,2027-01-01,115500,3", "cafe,2027-01-02,210000,2"]
 }
 
 test "a file that no longer fits is held, and its day goes back" with scenarios {
@@ -877,8 +681,6 @@ table Column | number: Int | base: Int {
   net        | 2           | 1000
   gross      | 3           | 1100
 }
-
-type Day = Int where 1 <= it <= 3
 
 // `pick` chooses any delivery so far, whether it's held or in the archive.
 type Action = send(Day, blank: Column?) | accept(pick: u8, Column)
@@ -1155,25 +957,6 @@ test "a switch to dirhams is held after a small day was accepted" with scenarios
   })
 }
 
-fn back_up() -> List<(Text, Text)> {
-  files_in("state").map(name => (name, read_file("mall/state/{name}") else panic("it's listed")))
-}
-
-fn restore(backup: [(Text, Text)]) {
-  main_host().run_function(() => {
-    {
-      mall = io.Folder.open_to_edit("mall")
-      mall.remove_tree("state")
-      for (name, contents) in backup {
-        mall.make_folders("state")
-        mall.save("state/{name}", contents)
-      }
-    } catch e {
-      panic("{e}")
-    }
-  })
-}
-
 // Delivery 1 is accepted and state/ is backed up. Then 2 and 3 go in. Returns the backup.
 fn outgrow_backup() -> List<(Text, Text)> {
   send(["2027-01-01,1000.00"])
@@ -1245,14 +1028,6 @@ test "a file that was away at the start keeps its number once it's in accept/" w
   })
 }
 
-test "an upload's own name doesn't use up any shop's numbers" with scenarios {
-  with_mall(() => {
-    upload("{each("cafe", "toys")}/cafe~{Int.max_value()}~2027-03-01~a.csv", "")
-    upload("cafe/b.csv", "other")
-    expect logged(once(), "held").all(number => number <= 2) and files_in("held").size == 4
-  })
-}
-
 const caught_up: List<Text> = ["cafe,2027-01-01,90000,3", "cafe,2027-01-02,110000,2"]
 
 test "after a restore, the files that went in since the backup get their figures back"
@@ -1307,11 +1082,6 @@ test "without state/, every file is held until the first is accepted again" with
 type Takings = usual | big | new_layout
 type Event = send(Day, Takings) | accept(pick: u8)
 type Events = List<Event> where it.size <= 4
-
-fn numbers_in(stage: Str) -> List<Int> {
-  paths = files_in(stage).filter(path => path.ends_with(".csv"))
-  paths.filter_map(path => path.split('~').get(1)?.parse_digits(10))
-}
 
 // `sent` has each delivery's row of the table.
 fn play(events: [Event], edit sent: List<Text>) {
@@ -1437,12 +1207,6 @@ test "a shop that can't catch up waits with its uploads and acceptances, and the
   })
 }
 
-fn set_mode(path: Path, mode: Int) {
-  main_host().run_function(() => {
-    file_details.chmod(path, mode) catch e { panic("{e}") }
-  })
-}
-
 test "a backup from partway through a correction is finished, and then caught up" with scenarios {
   set_time_limit(120s)
   operation = each(1..=40) * 10
@@ -1504,8 +1268,6 @@ fn carry_mistake_over() {
   send(["2027-01-04,1200.00,1260.00"], net_and_gross)
 }
 
-fn amounts() -> List<Int> { rows().filter_map(row => row.split(',').get(2)?.to_int()) }
-
 test "a correction names the first of the older files that have the same mistake" with scenarios {
   with_mall(() => {
     carry_mistake_over()
@@ -1551,13 +1313,6 @@ test "whatever fails during a correction, the first older file is named" with sc
   })
 }
 
-// The rows of tills.csv, without its header.
-fn till_rows() -> List<Text> {
-  lines = (read_file("mall/tills.csv") else "").lines().map(line => copy line)
-  expect lines.first() == "shop,date,till,amount_fils,delivery"
-  copy lines[1..]
-}
-
 test "tills.csv has no whole days, and is back after the next look if it's deleted" with scenarios {
   with_mall(() => {
     open_cafe()
@@ -1567,20 +1322,6 @@ test "tills.csv has no whole days, and is back after the next look if it's delet
     wait(1m)
     expect till_rows().is_empty() and rows().size == 1
   })
-}
-
-// Tries to accept a held file, and returns whether it's back in held/ with a note that says so.
-fn comes_back(number: Int, folders: Str = "") -> Bool {
-  accept_held(number, folders)
-  numbers_in("held").has(number)
-    and note_of("cafe", number).contains("It came back from {below_accept(folders)}/.")
-}
-
-// The note lists just these folders below accept/.
-fn offers(number: Int, folders: [Str]) -> Bool {
-  note = note_of("cafe", number)
-  note.lines().filter(line => line.starts_with("accept/")).join(" ")
-    == folders.map(folder => "accept/{folder}/").join(" ")
 }
 
 fn open_two_tills() {
@@ -1925,22 +1666,6 @@ test "after any uploads, acceptances and corrections, each till counts once with
   })
 }
 
-const first_sales = "Date,Sales\n2027-01-01,8000.00\n"
-const big_sales = "Date,Sales\n2027-01-02,90000.00\n"
-
-fn accept_first_sales() {
-  send(["2027-01-01,8000.00"])
-  accept_held(1)
-}
-
-// The number of each duplicate in the log, and that of the delivery that it names.
-fn duplicates_in(log: Str) -> List<(Int, Int)> {
-  log.lines().filter(line => line.starts_with("duplicate ")).filter_map(line => {
-    parts = line.split('~').list()
-    (try parts[1].parse_digits(10), try parts[4].parse_digits(10))
-  })
-}
-
 test "a copy of an archived file is set aside, and the table stays as it is" with scenarios {
   with_mall(() => {
     accept_first_sales()
@@ -1973,11 +1698,6 @@ test "three copies of a doubtful file get one note, and a duplicate can be accep
     _ = once()
     expect numbers_in("held") == [3] and note_of("cafe", 3).contains("It came back")
   })
-}
-
-fn reject(number: Int) {
-  remove_file("mall/{path_of("held", "cafe", number) else panic("it's held")}")
-  remove_file("mall/held/cafe/cafe~{number.zero_pad(6)}.why.txt")
 }
 
 test "a copy of a rejected file is held again" with scenarios {
@@ -2160,12 +1880,6 @@ test "whenever in a pass duplicates/ is emptied or a match is rejected, nothing 
     } else {
       expect numbers_in("duplicates") is [] | [3] and numbers_in("held") == [1]
     }
-  })
-}
-
-fn empty_duplicates() {
-  main_host().run_function(() => {
-    io.remove_tree("mall/duplicates/cafe") catch e { panic("{e}") }
   })
 }
 
