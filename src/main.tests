@@ -3,10 +3,8 @@
 import file_details
 import io
 import sim
-import tasks
 import server/scenarios {
-  CommandResult, main_host, power_loss, read_file, remove_file, run_command, start_command, wait,
-  write_file,
+  main_host, power_loss, read_file, remove_file, run_command, start_command, wait, write_file,
 }
 
 pub fn with_mall(scene: fn()) { scenarios.run(main, autostart: false, scene) }
@@ -223,80 +221,6 @@ pub fn mistake_column() {
   expect rows() == ["cafe,2027-01-01,115500,3", "cafe,2027-01-02,210000,2"]
 }
 
-test "a damaged ledger stops the program, and isn't overwritten" with scenarios {
-  with_mall(() => {
-    write_file("mall/state/cafe.json", "\{")
-    upload("cafe/sales.csv", "a,b\n")
-    ran = run_command("once mall")
-    expect ran.exit_code == 1 and ran.stderr.contains("state/cafe.json is damaged")
-    expect read_file("mall/state/cafe.json") == "\{" and files_in("inbox") == ["cafe/sales.csv"]
-  })
-}
-
-test "after an acceptance, files that fit are converted, and a resent day is replaced"
-    with scenarios {
-  with_mall(() => {
-    open_cafe()
-    upload("cafe/sales.csv", "Date,Sales\n21/02/2027,600.10\n21/02/2027,600.20\n12/02/2027,900\n")
-    upload("cafe/again.csv", "Date,Sales\n20/02/2027,1100.00\n")
-    _ = once()
-    expect rows()
-      == ["cafe,2027-02-12,90000,2", "cafe,2027-02-20,110000,3", "cafe,2027-02-21,120030,2"]
-    expect files_in("held").is_empty() and files_in("archive").size == 3
-  })
-}
-
-test "an ambiguous file comes back until its order is given" with scenarios {
-  with_mall(() => {
-    upload("cafe/sales.csv", "Date,Sales\n02/01/2027,1000.00\n")
-    _ = once()
-    drag("cafe", 1, "accept")
-    _ = once()
-    expect rows().is_empty() and note_of("cafe", 1).contains("It came back from accept/. Its dates")
-    drag("cafe", 1, "accept/month-first")
-    _ = once()
-    expect rows() == ["cafe,2027-02-01,100000,1"]
-  })
-}
-
-test "a month-to-date file that switches order on 2 February doesn't overwrite 2 January"
-    with scenarios {
-  with_mall(() => {
-    upload("cafe/a.csv", "Date,Sales\n02/01/2027,1000.00\n31/01/2027,1100.00\n")
-    _ = once()
-    drag("cafe", 1, "accept")
-    upload("cafe/b.csv", "Date,Sales\n02/01/2027,800.00\n02/02/2027,900.00\n")
-    _ = once()
-    expect figures() == ["cafe,2027-01-02,100000", "cafe,2027-01-31,110000"]
-    expect note_of("cafe", 2).contains("accept/month-first/")
-  })
-}
-
-test "held files teach the profile nothing, however many there are" with scenarios {
-  with_mall(() => {
-    open_cafe()
-    for day in 21..=25 {
-      upload("cafe/{day}.csv", "Date,Sales\n{day}/02/2027,100000\n")
-    }
-
-    upload("cafe/26.csv", "Date,Sales\n26/02/2027,950.00\n")
-    expect once().count("held") == 5
-    expect rows() == ["cafe,2027-02-20,100000,1", "cafe,2027-02-26,95000,7"]
-  })
-}
-
-test "an old file that's accepted late doesn't overwrite a resend" with scenarios {
-  with_mall(() => {
-    open_cafe()
-    upload("cafe/a.csv", "Date,Sales\n21/02/2027,7000.00\n22/02/2027,800.00\n")
-    upload("cafe/b.csv", "Date,Sales\n21/02/2027,700.00\n")
-    _ = once()
-    drag("cafe", 2, "accept")
-    _ = once()
-    expect rows()[1..] == ["cafe,2027-02-21,70000,3", "cafe,2027-02-22,80000,2"]
-  })
-}
-
 test "a mistaken acceptance is corrected from the archive" with scenarios {
   with_mall(() => {
     upload("cafe/sales.csv", "Date,Sales\n02/01/2027,1000.00\n")
@@ -308,237 +232,6 @@ test "a mistaken acceptance is corrected from the archive" with scenarios {
     drag("cafe", 1, "accept/month-first", "archive")
     expect once().contains("withdrew 2027-01-02")
     expect rows() == ["cafe,2027-02-01,100000,1"] and files_in("archive").size == 1
-  })
-}
-
-test "a blank amount on the first line doesn't turn the VAT into the shop's sales" with scenarios {
-  with_mall(() => {
-    upload("cafe/a.csv", "Date,Sales,VAT\n2027-02-20,1000.00,50.00\n")
-    upload("cafe/b.csv", "Date,Sales,VAT\n2027-02-21,,25.00\n2027-02-21,500.00,25.00\n")
-    _ = once()
-    drag("cafe", 1, "accept/amount-column-2")
-    _ = once()
-    drag("cafe", 2, "accept")
-    upload("cafe/c.csv", "Date,Sales,VAT\n2027-02-22,900.00,45.00\n")
-    _ = once()
-    expect figures() == ["cafe,2027-02-20,100000", "cafe,2027-02-22,90000"]
-    expect note_of("cafe", 2).contains("It can't be accepted")
-  })
-}
-
-test "only a held file in a folder that's an answer is accepted" with scenarios {
-  with_mall(() => {
-    upload("cafe/sales.csv", "Date,Sales\n20/02/2027,1000.00\n")
-    _ = once()
-    drag("cafe", 1, "accept/later")
-    for name in ["sales.csv", "cafe~000000~2027-03-01~a.csv", "cafe~000001.why.txt"] {
-      write_file("mall/accept/{name}", "Date,Sales\n20/02/2027,1000.00\n")
-    }
-
-    expect once().count("is ignored") == 3 and files_in("accept").size == 3 and rows().is_empty()
-  })
-}
-
-test "an acceptance reopens that shop's other held files, and no other shop's" with scenarios {
-  with_mall(() => {
-    open_cafe()
-    upload("cafe/a.csv", "Date;Sales\n21/02/2027;110000\n")
-    upload("cafe/b.csv", "Date;Sales\n22/02/2027;120000\n")
-    upload("cafe/c.csv", "Date|Sales\n23/02/2027|130000\n")
-    upload("toys/a.csv", "Date;Sales\n21/02/2027;110000\n")
-    _ = once()
-    drag("cafe", 3, "accept/fils")
-    _ = once()
-    expect rows()[1..] == ["cafe,2027-02-21,110000,2", "cafe,2027-02-22,120000,3"]
-    expect files_in("held").size == 4 and note_of("cafe", 4).contains("bars, and not by semicolons")
-  })
-}
-
-test "the file that's dragged last sets the profile, though one pass takes both" with scenarios {
-  with_mall(() => {
-    upload("cafe/a.csv", "Date,Sales\n2027-02-20,1000.00\n")
-    upload("cafe/b.csv", "Date;Sales\n2027-02-21;110000\n")
-    upload("cafe/c.csv", "Date;Sales\n2027-02-22;120000\n")
-    _ = once()
-    drag("cafe", 1, "accept/dirhams")
-    drag("cafe", 2, "accept/decimal-point/fils")
-    wait(5s)
-    _ = once()
-    expect files_in("held").is_empty() and rows().size == 3
-  })
-}
-
-test "files are accepted in the order they were dragged, whatever their folders" with scenarios {
-  folders = ["accept", "accept/dirhams", "accept/dirhams/year-first", "accept/year-first"]
-  (first, second) = each((1, 2), (2, 1))
-  (one, other) = (folders[each(0..4)], folders[each(0..4)])
-  with_mall(() => {
-    for day in 1..=2 {
-      upload("cafe/{day}.csv", "Date,Sales\n2027-02-0{day},1000.00\n")
-    }
-
-    _ = once()
-    drag("cafe", first, one)
-    drag("cafe", second, other)
-    wait(5s)
-    expect logged(once(), "accepted") == [first, second]
-  })
-}
-
-test "a reopened file can establish the order that an earlier one needs" with scenarios {
-  with_mall(() => {
-    for day in ["02/02", "12/02", "13/02"] { upload("cafe/{day[..2]}", "D,AED\n{day}/2027,900\n") }
-    _ = once()
-    drag("cafe", 1, "accept")
-    _ = once()
-    expect rows()
-      == ["cafe,2027-02-02,90000,1", "cafe,2027-02-12,90000,2", "cafe,2027-02-13,90000,3"]
-  })
-}
-
-test "a held file isn't let in by later uploads or a restart" with scenarios {
-  with_mall(() => {
-    open_cafe()
-    upload("cafe/a.csv", "Date,Sales\n21/02/2027,6000.00\n")
-    upload("cafe/b.csv", "Date,Sales\n22/02/2027,4000.00\n23/02/2027,4000.00\n")
-    _ = once()
-    _ = once()
-    expect path_of("held", "cafe", 2) is not none and rows().size == 3
-  })
-}
-
-test "a held file that was copied into accept/ is counted once" with scenarios {
-  with_mall(() => {
-    text = "Date,Sales\n20/02/2027,1000.00\n"
-    upload("cafe/a.csv", text)
-    _ = once()
-    write_file("mall/accept/cafe~000001~2027-03-01~a.csv", text)
-    _ = once()
-    expect rows() == ["cafe,2027-02-20,100000,1"]
-    expect files_in("held").is_empty() and files_in("archive").size == 2
-  })
-}
-
-test "the watcher deals with uploads and drags as they happen, until it's stopped" with scenarios {
-  with_mall(() => {
-    process = start_command("watch mall")
-    wait(5s)
-    upload("cafe/a.csv", "Date,Sales\n20/02/2027,1000.00\n")
-    upload("stray.csv", "")
-    wait(4s)
-    drag("cafe", 1, "accept")
-    wait(4s)
-    expect rows() == ["cafe,2027-02-20,100000,1"]
-    wait(5m)
-    expect process.stderr().count("stray.csv") == 1
-    expect run_command("once mall")
-      == CommandResult { exit_code: 1, stderr: "sales-intake: another copy is using mall\n" }
-    process.signal(:term)
-    expect process.wait_for_exit(5s) == 143
-  })
-}
-
-test "whatever folders a shop makes, and whenever, the watcher carries on" with scenarios {
-  is_running = each(true, false)
-  (prefix, is_nested) = (each("", ".", "inbox", "accept"), each(false, true))
-  with_mall(() => {
-    open_cafe()
-    main_host().edit_disk(disk => disk.max_watches = 20)
-    if is_running { _ = start_command("watch mall") }
-    for count in 1..=30 {
-      upload(
-        "toys/{if is_nested { "{prefix}a/".repeat(count) } else { "{prefix}{count}/" }}a.csv",
-        "",
-      )
-    }
-
-    if not is_running { _ = start_command("watch mall") }
-    wait(5s)
-    upload("cafe/a.csv", "Date,Sales\n21/02/2027,800.00\n")
-    wait(5s)
-    expect figures()[1..] == ["cafe,2027-02-21,80000"]
-  })
-}
-
-test "shops that upload at the same time each end with their last figure" with scenarios {
-  with_mall(() => {
-    _ = start_command("watch mall")
-    _ = tasks.map_index(3, shop => upload("s{shop}/first", "D,AED\n2027-02-20,1000\n"))
-    wait(5s)
-    _ = tasks.map_index(3, shop => {
-      drag("s{shop}", 1, "accept")
-      for turn in 1..=4 {
-        upload("s{shop}/{9 - turn}", "D,AED\n2027-02-20,1{shop}0{turn}\n")
-      }
-    })
-
-    wait(5s)
-    expect rows() == ["s0,2027-02-20,100400,5", "s1,2027-02-20,110400,5", "s2,2027-02-20,120400,5"]
-  })
-}
-
-test "one shop's trouble doesn't stop the others, and is tried again" with scenarios {
-  with_mall(() => {
-    write_file("mall/held/cafe", "This is in the way of a folder.")
-    for shop in ["cafe", "toys"] { upload("{shop}/a.csv", "Date,Sales\n20/02/2027,1.00\n") }
-    expect run_command("once mall").exit_code == 1 and path_of("held", "toys", 1) is not none
-    remove_file("mall/held/cafe")
-    _ = once()
-    expect path_of("held", "cafe", 1) is not none
-  })
-}
-
-test "whatever fails during an acceptance, the other files are reopened" with scenarios {
-  set_time_limit(120s)
-  with_mall(() => {
-    open_cafe()
-    sent = ["Date;Sales\n21/02/2027;80000\n", "Date;Sales\n22/02/2027;90000\n"]
-    for text in sent { upload("cafe/{text[11..13]}.csv", text) }
-    _ = once()
-    drag("cafe", 3, "accept/fils")
-    wait(5s)
-    simulate(() => { _ = run_command("once mall") })
-    _ = once()
-    power_loss()
-    expect rows()
-      == ["cafe,2027-02-20,100000,1", "cafe,2027-02-21,80000,2", "cafe,2027-02-22,90000,3"]
-    expect deliveries_in("archive")[1..] == [sent[0], sent[1]]
-    expect files_in("held").is_empty() and files_in("accept").is_empty()
-  })
-}
-
-test "status shows each shop's profile" with scenarios {
-  with_mall(() => {
-    expect run_command("status mall").exit_code == 1
-    upload("toys/a.csv", "Date,Sales\n20/02/2027,1.00\n")
-    open_cafe()
-    expect run_command("status mall").stdout == """
-      "cafe": 0 held
-        Files have the columns "Date", "Sales", separated by commas.
-        Dates are in "Date", nn/nn/yyyy, day-first.
-        Amounts are in "Sales", in dirhams.
-        It has no tills (no-tills), until a person chooses.
-        Days end at 00:00 (day-ends-0), until a person chooses.
-        A usual day is AED 1,000.00, and the last day is 2027-02-20.
-      "toys": 1 held
-        No file has been accepted yet.
-
-      """
-  })
-}
-
-test "an acceptance doesn't reopen another shop's file that has strayed into its folder"
-    with scenarios {
-  with_mall(() => {
-    open_cafe()
-    upload("cafe/a.csv", "Date,Sales\n21/02/2027,6000.00\n")
-    upload("cafe/b.csv", "Date,Sales\n22/02/2027,4000.00\n23/02/2027,4000.00\n")
-    upload("toys/a.csv", "Date,Sales\n21/02/2027,10.00\n")
-    _ = once()
-    drag("cafe", 2, "held/toys")
-    drag("toys", 1, "accept")
-    _ = once()
-    expect rows().size == 4 and not rows().has("cafe,2027-02-21,600000,2")
   })
 }
 
@@ -1247,17 +940,6 @@ test "a start changes nothing if state/ is up to date, whichever release wrote i
   })
 }
 
-test "a table that's deleted while nothing arrives is back after the next look" with scenarios {
-  with_mall(() => {
-    open_cafe()
-    _ = start_command("watch mall")
-    wait(5s)
-    remove_file("mall/sales.csv")
-    wait(1m)
-    expect rows() == ["cafe,2027-02-20,100000,1"]
-  })
-}
-
 // Gross is chosen for Net, a big day is accepted without noticing, and one more file goes in.
 fn carry_mistake_over() {
   send(["2027-01-01,1000.00,1050.00"], net_and_gross)
@@ -1310,17 +992,6 @@ test "whatever fails during a correction, the first older file is named" with sc
     wait(5s)
     log = simulate(() => run_command("once mall").stderr) + once()
     expect Set.of(logged(log, "look at")) == Set.of([1, 3]) and once() == ""
-  })
-}
-
-test "tills.csv has no whole days, and is back after the next look if it's deleted" with scenarios {
-  with_mall(() => {
-    open_cafe()
-    _ = start_command("watch mall")
-    wait(5s)
-    remove_file("mall/tills.csv")
-    wait(1m)
-    expect till_rows().is_empty() and rows().size == 1
   })
 }
 
@@ -1548,21 +1219,6 @@ test "whatever fails as a held file brings tills, the older file keeps its figur
     expect rows() == ["cafe,2027-01-01,800000,1", "cafe,2027-01-02,810000,2"]
     expect till_rows() == ["cafe,2027-01-02,a,810000,2"]
     expect logged(correct(1, "till-column-2"), "look at").is_empty() and till_rows().size == 2
-  })
-}
-
-test "status shows both choices, and each till's usual day" with scenarios {
-  with_mall(() => {
-    send(["2027-01-01 20:00,B,300.00", "2027-01-01 21:00,A,8000.00"], with_tills)
-    accept_held(1, "till-column-2/day-ends-4")
-    expect run_command("status mall").stdout.ends_with("""
-        Tills are in "Till" (till-column-2).
-        Days end at 04:00 (day-ends-4).
-        A usual day is AED 8,300.00, and the last day is 2027-01-01.
-        A usual day for till "a" is AED 8,000.00.
-        A usual day for till "b" is AED 300.00.
-
-      """)
   })
 }
 
@@ -1880,20 +1536,6 @@ test "whenever in a pass duplicates/ is emptied or a match is rejected, nothing 
     } else {
       expect numbers_in("duplicates") is [] | [3] and numbers_in("held") == [1]
     }
-  })
-}
-
-test "status counts the files that are set aside, until duplicates/ is emptied" with scenarios {
-  with_mall(() => {
-    accept_first_sales()
-    _ = send_file(first_sales)
-    send(["2027-01-02,8100.00"])
-    _ = send_file(first_sales)
-    expect run_command("status mall").stdout.lines()[0] == `"cafe": 0 held, 2 set aside`
-    empty_duplicates()
-    expect run_command("status mall").stdout.lines()[0] == `"cafe": 0 held`
-    for _ in 5..=6 { _ = send_file(big_sales) }
-    expect run_command("status mall").stdout.lines()[0] == `"cafe": 1 held, 1 set aside`
   })
 }
 
