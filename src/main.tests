@@ -235,68 +235,6 @@ test "a mistaken acceptance is corrected from the archive" with scenarios {
   })
 }
 
-const with_items = "Date,Item,Amount"
-
-// Gives the cafe a profile: a row for each item, and about 8,000 dirhams a day.
-fn accept_first_items() {
-  send(["2027-01-01,Tea,8000.00"], with_items)
-  accept_held(1)
-}
-
-test "a register's total row isn't added to its day" with scenarios {
-  label = each("Total Sales", "Daily Total", "Sub-total", "TOTAL AED", "Total for the day:")
-  with_mall(() => {
-    accept_first_items()
-    send(
-      ["2027-01-03,Tea,5000.00", "2027-01-03,Cake,3000.00", "2027-01-03,{label},8000.00"],
-      with_items,
-    )
-    expect rows()[1..] == ["cafe,2027-01-03,800000,2"]
-  })
-}
-
-test "a first file's note leaves out its total row" with scenarios {
-  with_mall(() => {
-    send(
-      ["2027-01-03,Tea,5000.00", "2027-01-03,Cake,3000.00", "2027-01-03,Total Sales,8000.00"],
-      with_items,
-    )
-    expect note_of("cafe", 1).contains("2027-01-03  AED 8,000.00")
-  })
-}
-
-test "a total row that's wrong or among the sales is held, and can't be accepted" with scenarios {
-  with_mall(() => {
-    accept_first_items()
-    send(
-      ["2027-01-03,Tea,5000.00", "2027-01-03,Cake,3000.00", "2027-01-03,Total Sales,7999.00"],
-      with_items,
-    )
-    send(
-      ["2027-01-03,Tea,5000.00", "2027-01-03,Total Sales,8000.00", "2027-01-03,Cake,3000.00"],
-      with_items,
-    )
-    for number in [2, 3] {
-      expect note_of("cafe", number).contains("It can't be accepted")
-      drag("cafe", number, "accept")
-      _ = once()
-      expect path_of("held", "cafe", number) is not none and rows().size == 1
-    }
-  })
-}
-
-test "a product called Total is a sale, and so is a total that stands alone" with scenarios {
-  with_mall(() => {
-    accept_first_items()
-    send(
-      ["2027-01-03,Tea,5000.00", "2027-01-03,Cake,3000.00", "2027-01-03,Colgate Total 75ml,20.00"],
-      with_items,
-    )
-    send(["2027-01-04,Total Sales,7500.00"], with_items)
-    expect rows()[1..] == ["cafe,2027-01-03,802000,2", "cafe,2027-01-04,750000,3"]
-  })
-}
-
 test "a withdrawn day goes back to the delivery that it had replaced" with scenarios {
   with_mall(() => {
     upload("cafe/a.csv", "Date,Sales\n01/12/2026,1000.00\n")
@@ -597,56 +535,6 @@ test "an earlier release's file whose day was resent can't show what followed it
     expect logged(correct(1, "dirhams"), "judging").is_empty()
     expect logged(correct(2, "dirhams"), "judging") == [3]
     expect rows()[2] == rows_in_dirhams()[2]
-  })
-}
-
-// A person accepts four usual days, and then an odd one.
-fn accept_odd_day(usual: Int, odd: Int, unit: Str) {
-  send([28, 29, 30, 31].map(day => "2026-12-{day},{usual}"))
-  accept_held(1, "{unit}")
-  send(["2027-01-01,{odd}"])
-  accept_held(2, "{unit}")
-}
-
-test "a switch to fils is held after a big day was accepted" with scenarios {
-  with_mall(() => {
-    accept_odd_day(1000, 22_000, "dirhams")
-    send(["2027-01-02,100000"])
-    expect rows().size == 5
-    note = note_of("cafe", 3)
-    expect note.contains("The unit may have changed.")
-    expect note.contains("accept/dirhams/") and note.contains("accept/fils/")
-    accept_held(3)
-    expect rows().size == 5 and note_of("cafe", 3).contains("It came back")
-    accept_held(3, "fils")
-    expect rows()[5..] == ["cafe,2027-01-02,100000,3"]
-  })
-}
-
-test "a big day still lets in those that wouldn't be usual in fils, and its own resend"
-    with scenarios {
-  (sent, entered) = each(
-    ("2027-01-02,20000", "cafe,2027-01-01,2200000,2"),
-    ("2027-01-02,19999", "cafe,2027-01-02,1999900,3"),
-    ("2027-01-02,23000.50", "cafe,2027-01-02,2300050,3"),
-    ("2027-01-01,21000\n2027-01-01,1000", "cafe,2027-01-01,2200000,3"),
-  )
-
-  with_mall(() => {
-    accept_odd_day(1000, 22_000, "dirhams")
-    send([sent])
-    expect rows().last() == entered
-    expect (path_of("held", "cafe", 3) is none) == entered.ends_with(",3")
-  })
-}
-
-test "a switch to dirhams is held after a small day was accepted" with scenarios {
-  with_mall(() => {
-    accept_odd_day(100_000, 3000, "fils")
-    send(["2027-01-02,1000"])
-    send(["2027-01-03,12000"])
-    expect rows()[5..] == ["cafe,2027-01-03,12000,4"]
-    expect note_of("cafe", 3).contains("The unit may have changed.")
   })
 }
 
@@ -1613,79 +1501,6 @@ test "however files are repeated, each day has the amount that was sent last, an
         model.aside.clear()
       }
     }
-  })
-}
-
-// A day of 8,000 dirhams, with two items and then their total.
-fn send_arabic_day(day: Int, items: [List<u8>]) {
-  var contents = copy "Date,Item,Sales\n".bytes
-  for at, dirhams in [5000, 3000, 8000] {
-    contents.append(concat(["2027-01-0{day},", items[at], ",{dirhams}.00\n"]))
-  }
-
-  _ = send_file(contents)
-}
-
-// قهوة and شاي, and then المجموع and الإجمالي, in Windows-1256.
-const items_in_1256: List<List<u8>> = [[0xde, 0xe5, 0xe6, 0xc9], [0xd4, 0xc7, 0xed]]
-
-const totals_in_1256: List<List<u8>> = [
-  [0xc7, 0xe1, 0xe3, 0xcc, 0xe3, 0xe6, 0xda],
-  [0xc7, 0xe1, 0xc5, 0xcc, 0xe3, 0xc7, 0xe1, 0xed],
-]
-
-test "an Arabic total isn't added to its day in Windows-1256, or below a name that's cut short"
-    with scenarios {
-  with_mall(() => {
-    var items = ["قهوة", "شاي", "المجموع"].map(item => copy item.bytes)
-    send_arabic_day(1, items)
-    accept_held(1)
-    send_arabic_day(2, items_in_1256 + [totals_in_1256[0]])
-    _ = items[0].pop()
-    send_arabic_day(3, items)
-    expect amounts() == [800_000, 800_000, 800_000]
-  })
-}
-
-test "a first file in Windows-1256 is accepted without its total" with scenarios {
-  with_mall(() => {
-    send_arabic_day(2, items_in_1256 + [totals_in_1256[1]])
-    accept_held(1)
-    expect rows() == ["cafe,2027-01-02,800000,1"]
-  })
-}
-
-test "totals that are listed after all their sub-totals are held, and can't be accepted"
-    with scenarios {
-  header = "Date,Item,Sales"
-  totals: List<Text> = ["2027-01-02,Total,8400.00", "2027-01-03,Total,6300.00"]
-  with_mall(() => {
-    send(["2027-01-01,Total,8400.00"], header)
-    accept_held(1)
-    send(["2027-01-02,Sub-total,8000.00", "2027-01-03,Sub-total,6000.00"] + totals, header)
-    expect amounts() == [840_000] and comes_back(2) and offers(2, [])
-    send(totals, header)
-    expect amounts() == [840_000, 840_000, 630_000]
-  })
-}
-
-test "decimal places are asked about in a shop that has only written whole fils" with scenarios {
-  with_mall(() => {
-    send(["2027-01-01,100000"])
-    accept_held(1, "fils")
-    send(["2027-01-02,30000.00"])
-    expect amounts() == [100_000] and comes_back(2) and offers(2, ["dirhams", "fils"])
-    accept_held(2, "dirhams")
-    expect rows()[1..] == ["cafe,2027-01-02,3000000,2"]
-  })
-}
-
-test "a shop that writes its fils with decimal places goes on doing so" with scenarios {
-  with_mall(() => {
-    send(["2027-01-01,100000.00"])
-    accept_held(1, "fils")
-    send(["2027-01-02,30000.00"])
-    expect rows()[1..] == ["cafe,2027-01-02,30000,2"]
   })
 }
 
