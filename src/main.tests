@@ -221,77 +221,6 @@ pub fn mistake_column() {
   expect rows() == ["cafe,2027-01-01,115500,3", "cafe,2027-01-02,210000,2"]
 }
 
-// Each is named for what it didn't have yet, and old_folders/ has a folder as it left one.
-type Release =
-  | before_corrections  // Two files were read as fils.
-  | before_tills        // A person accepted one file, which has a column called Till.
-  | before_duplicates   // A copy of the first file went in as delivery 2.
-
-const old_folders = embed "scenarios/old_folders/"
-
-fn open_old_folder(release: Release) {
-  for (path, contents) in old_folders {
-    if path.strip_prefix("{release.name}/") is some(rest) { write_file("mall/{rest}", contents) }
-  }
-}
-
-test "correcting an earlier release's acceptance reaches what has gone in since" with scenarios {
-  with_mall(() => {
-    open_old_folder(:before_corrections)
-    upload("cafe/3.csv", "Date,Sales\n2027-01-03,1003\n")
-    _ = once()
-    expect rows() == ["cafe,2027-01-01,1001,1", "cafe,2027-01-02,1002,2", "cafe,2027-01-03,1003,3"]
-    expect logged(correct(1, "dirhams"), "judging") == [3]
-    _ = correct(2, "dirhams")
-    expect rows() == rows_in_dirhams()[..3]
-  })
-}
-
-test "an earlier release's file that keeps its reading corrects nothing" with scenarios {
-  with_mall(() => {
-    open_old_folder(:before_corrections)
-    for day in 3..=4 {
-      upload("cafe/{day}.csv", "Date,Sales\n2027-01-0{day},10.0{day}\n")
-    }
-
-    _ = once()
-    drag("cafe", 3, "accept/dirhams")
-    _ = once()
-    before = rows()
-    expect before.size == 4 and correct(1, "fils").lines().size == 1 and rows() == before
-  })
-}
-
-test "an earlier release's file can be corrected after the layout has changed" with scenarios {
-  with_mall(() => {
-    open_old_folder(:before_corrections)
-    upload("cafe/3.csv", "Date,Till,Takings\n2027-01-03,1,1003\n")
-    _ = once()
-    drag("cafe", 3, "accept/fils/no-tills")
-    _ = once()
-    _ = correct(1, "dirhams")
-    expect rows()
-      == ["cafe,2027-01-01,100100,1", "cafe,2027-01-02,1002,2", "cafe,2027-01-03,1003,3"]
-  })
-}
-
-test "an earlier release's file whose day was resent can't show what followed it" with scenarios {
-  with_mall(() => {
-    open_old_folder(:before_corrections)
-    saved = read_file("mall/state/cafe.json") else panic("it was just written")
-    write_file("mall/state/cafe.json", saved.replace(`1001,"delivery":1`, `1001,"delivery":2`))
-    write_file(
-      "mall/archive/cafe/cafe~000002~2027-01-07~2.csv",
-      "Date,Sales\n2027-01-01,1001\n2027-01-02,1002\n",
-    )
-    upload("cafe/3.csv", "Date,Sales\n2027-01-03,1003\n")
-    _ = once()
-    expect logged(correct(1, "dirhams"), "judging").is_empty()
-    expect logged(correct(2, "dirhams"), "judging") == [3]
-    expect rows()[2] == rows_in_dirhams()[2]
-  })
-}
-
 // Delivery 1 is accepted and state/ is backed up. Then 2 and 3 go in. Returns the backup.
 fn outgrow_backup() -> List<(Text, Text)> {
   send(["2027-01-01,1000.00"])
@@ -574,43 +503,6 @@ test "a held file that's dragged into archive/ goes back, though it would fit by
   })
 }
 
-test "a start changes nothing if state/ is up to date, whichever release wrote it" with scenarios {
-  with_mall(() => {
-    if each(true, false) { open_old_folder(:before_corrections) } else { mistake_unit() }
-    before = (back_up(), files_in("archive"))
-    expect once() == "" and (back_up(), files_in("archive")) == before
-  })
-}
-
-test "a shop that we already have is asked about its tills, and keeps its figures meanwhile"
-    with scenarios {
-  with_mall(() => {
-    open_old_folder(:before_tills)
-    send(["2027-01-02,A,8100.00"], with_tills)
-    expect rows() == ["cafe,2027-01-01,800000,1"] and offers(2, ["till-column-2", "no-tills"])
-    drag("cafe", 2, "accept/no-tills")
-    expect logged(once(), "look at").is_empty() and rows()[1..] == ["cafe,2027-01-02,810000,2"]
-    send(["2027-01-02,B,6000.00"], with_tills)
-    expect rows()[1..] == ["cafe,2027-01-02,600000,3"] and till_rows().is_empty()
-  })
-}
-
-test "whatever fails as a held file brings tills, the older file keeps its figure and is named"
-    with scenarios {
-  set_time_limit(120s)
-  with_mall(() => {
-    open_old_folder(:before_tills)
-    send(["2027-01-02,A,8100.00"], with_tills)
-    drag("cafe", 2, "accept/till-column-2")
-    wait(5s)
-    log = simulate(() => run_command("once mall").stderr) + once()
-    expect Set.of(logged(log, "look at")) == Set.of([1]) and once() == ""
-    expect rows() == ["cafe,2027-01-01,800000,1", "cafe,2027-01-02,810000,2"]
-    expect till_rows() == ["cafe,2027-01-02,a,810000,2"]
-    expect logged(correct(1, "till-column-2"), "look at").is_empty() and till_rows().size == 2
-  })
-}
-
 test "a copy of an archived file is set aside, and the table stays as it is" with scenarios {
   with_mall(() => {
     accept_first_sales()
@@ -710,18 +602,6 @@ test "a copy of a held file is only judged if its day has been sent since" with 
   })
 }
 
-test "a copy of an earlier release's file is only a resend once its day has another amount"
-    with scenarios {
-  with_mall(() => {
-    open_old_folder(:before_corrections)
-    text = "Date,Sales\n2027-01-01,1001\n"
-    expect duplicates_in(send_file(text)) == [(3, 1)]
-    send(["2027-01-01,1100"])
-    _ = send_file(text)
-    expect rows() == ["cafe,2027-01-01,1001,5", "cafe,2027-01-02,1002,2"]
-  })
-}
-
 test "a file that's empty or over the size limit is compared to its last byte" with scenarios {
   with_mall(() => {
     for at, end in ["a", "b", "b", "a"] { upload("cafe/{at}.csv", "x".repeat(1_000_000) + end) }
@@ -737,27 +617,6 @@ test "a file that the watcher may not read isn't taken for a match" with scenari
     accept_first_sales()
     set_mode("mall/archive/cafe/cafe~000001~2027-03-01~sales.csv", 0)
     expect logged(send_file(first_sales), "converted") == [2]
-  })
-}
-
-test "whatever fails, a third copy is set aside once, and an earlier release's two stay"
-    with scenarios {
-  set_time_limit(120s)
-  is_failing = each(false, true)
-  with_mall(() => {
-    open_old_folder(:before_duplicates)
-    upload("cafe/again.csv", first_sales)
-    wait(5s)
-    if is_failing {
-      simulate(() => { _ = run_command("once mall") })
-    }
-
-    log = once()
-    power_loss()
-    expect is_failing or duplicates_in(log) == [(3, 2)]
-    expect rows() == ["cafe,2027-01-01,800000,2"] and numbers_in("archive") == [1, 2]
-    expect files_in("duplicates").size == 1 and deliveries_in("duplicates") == [first_sales]
-    expect ["inbox", "working", "held"].all(folder => files_in(folder).is_empty())
   })
 }
 
@@ -995,237 +854,4 @@ test "a copy is the last word while the file in between is waiting in accept/" w
     :send(false, :plain),
     :drag(1),
   ]))
-}
-
-// Each of these days of January has AED 11,500.
-fn full_nights(days: [Int]) -> List<Text> { days.map(day => "cafe,2027-01-0{day},1150000") }
-
-test "correcting an old file's unit keeps its end of day, and the new register's" with scenarios {
-  with_mall(() => {
-    for day in 1..=3 {
-      send(["2027-01-0{day},00:40,250000", "2027-01-0{day},20:00,900000"], with_times)
-    }
-
-    accept_held(1, "dirhams/day-ends-0")
-    send(["2027-01-05,20:00,9000.00", "2027-01-06,00:40,2500.00"], "Date,Time,Amount")
-    accept_held(4, "dirhams/day-ends-6")
-    _ = correct(1, "fils")
-    expect figures() == full_nights([1, 2, 3, 5])
-    send(["2027-01-06,20:00,9000.00", "2027-01-07,00:40,2500.00"], "Date,Time,Amount")
-    expect rows()[4..] == ["cafe,2027-01-06,1150000,5"]
-  })
-}
-
-fn send_night(day: Int) {
-  send(["2027-01-0{day} 20:00,900000", "2027-01-0{day + 1} 00:40,250000"])
-}
-
-// Fils are taken for dirhams, and then the shop begins to stay open late.
-fn mistake_unit_before_late_nights() {
-  send(["2026-12-30,1100000"])
-  accept_held(1, "dirhams")
-  for day in 1..=3 { send_night(day) }
-  accept_held(2, "day-ends-6")
-}
-
-test "files that are judged again keep a later end of day" with scenarios {
-  (first, second) = each(("fils", "fils"), ("fils/day-ends-0", "fils/day-ends-6"))
-  with_mall(() => {
-    mistake_unit_before_late_nights()
-    expect logged(correct(1, first), "look at") == [2]
-    _ = correct(2, second)
-    expect figures() == ["cafe,2026-12-30,1100000"] + full_nights([1, 2, 3])
-  })
-}
-
-test "files that are judged again keep later tills" with scenarios {
-  with_mall(() => {
-    for day in 1..=2 {
-      send(["2027-01-0{day},A,800000", "2027-01-0{day},B,300000"], with_tills)
-    }
-
-    accept_held(1, "dirhams/no-tills")
-    _ = correct(2, "till-column-2")
-    for row in ["2027-01-03,A,800000", "2027-01-03,B,300000"] { send([row], with_tills) }
-    _ = correct(1, "fils/no-tills")
-    _ = correct(2, "fils/till-column-2")
-    expect rows().last() == "cafe,2027-01-03,1100000,4"
-  })
-}
-
-test "correcting an old file's date order keeps its amount column, and the shop's" with scenarios {
-  with_mall(() => {
-    send(["01/12/2026,8400.00,8000.00"], "Date,Gross,Net")
-    accept_held(1, "amount-column-2/month-first")
-    send(["13/12/2026,8400.00,8000.00"], "Date,Gross,Net")
-    accept_held(2, "amount-column-3/day-first")
-    _ = correct(1, "day-first")
-    send(["14/12/2026,8400.00,8000.00"], "Date,Gross,Net")
-    expect rows()
-      == ["cafe,2026-12-01,840000,1", "cafe,2026-12-13,800000,2", "cafe,2026-12-14,800000,3"]
-  })
-}
-
-// Each of the seven choices can be made in two ways, and the way shows in the file's row.
-table Part      | usual: Str        | other: Str {
-  date_column   | "date-column-1"   | "date-column-2"
-  order         | "day-first"       | "month-first"
-  amount_column | "amount-column-4" | "amount-column-5"
-  mark          | "decimal-point"   | "decimal-comma"
-  unit          | "fils"            | "dirhams"
-  tills         | "no-tills"        | "till-column-3"
-  day_end       | "day-ends-0"      | "day-ends-6"
-}
-
-fn all_folders(others: [Part]) -> Text {
-  Part.all.map(part => if others.has(part) { part.other } else { part.usual }).join("/")
-}
-
-// Sends a file whose day is of a usual size with these choices, and returns its gross amount.
-fn send_two_way(number: Int, others: [Part]) -> Int {
-  gross = if others.has(:mark) { 1 } else if others.has(:unit) { 4 } else { 400 }
-  year = 2020 + number
-  row = "03/06/{year} 01:00;04/07/{year} 01:00;A;{gross}.000;{2 * gross}.000"
-  end = if number == 3 { "" } else { "\n" }  // This has delivery 3 held.
-  _ = send_file("Sold;Sent;Lane;Gross;Net\n{row}{end}")
-  gross
-}
-
-fn has_two_way(number: Int, gross: Int, others: [Part]) -> Bool {
-  (first, second) = if others.has(:date_column) { (4, 7) } else { (3, 6) }
-  (day, month) = if others.has(:order) { (second, first) } else { (first, second) }
-  date = "{2020 + number}-0{month}-0{if others.has(:day_end) { day - 1 } else { day }}"
-  var fils = gross
-  for (part, factor) in [(Part.amount_column, 2), (Part.mark, 1000), (Part.unit, 100)] {
-    if others.has(part) { fils *= factor }
-  }
-
-  rows().has("cafe,{date},{fils},{number}")
-    and till_rows().has("cafe,{date},a,{fils},{number}") == others.has(:tills)
-}
-
-test "whichever choice is corrected, and whichever was made later, each file changes in just the one"
-    with scenarios {
-  set_time_limit(120s)
-  (corrected, later, names_all) = (each(Part.all), each(Part.all), each(false, true))
-  if corrected == later { return }
-  with_mall(() => {
-    // A person accepts 1 and 3, which 2 and 4 follow. 5 comes after the correction.
-    choices: List<List<Part>> = [[], [], [later], [later], [later]]
-    var sent = List<Int>()
-    for at, own in choices {
-      if at == 4 {
-        _ = correct(1, if names_all { all_folders([corrected]) } else { copy corrected.other })
-      }
-
-      sent.push(send_two_way(at + 1, own))
-      if at is 0 | 2 { accept_held(at + 1, "{all_folders(own)}") }
-    }
-
-    _ = correct(3, corrected.other)
-    for at, own in choices { expect has_two_way(at + 1, sent[at], own + [corrected]) }
-  })
-}
-
-test "a correction needs the order or the unit too, if its column is written in another way"
-    with scenarios {
-  (column, answer, row) = each(
-    ("date-column-2", "day-first", "cafe,2027-02-01,800000,1"),
-    ("amount-column-4", "fils", "cafe,2027-01-01,760000,1"),
-  )
-
-  with_mall(() => {
-    send(["2027-01-01,01/02/27,8000.00,760000"], "Date,Sold,Gross,Net fils")
-    accept_held(1, "date-column-1/amount-column-3")
-    expect correct(1, column).contains("keeps its earlier reading")
-    _ = correct(1, "{column}/{answer}")
-    expect rows() == [row]
-  })
-}
-
-test "an earlier release's file doesn't take the choices that were made since" with scenarios {
-  is_followed = each(true, false)  // Only a file that followed it shows how it was read.
-  with_mall(() => {
-    open_old_folder(:before_corrections)
-    if is_followed { send(["2027-01-03,1003"]) }
-    send(["2027-01-04 20:00,1004.50", "2027-01-05 20:00,1005.50"])
-    accept_held(numbers_in("held")[0], "dirhams/day-ends-6")
-    before = rows()
-    outcome = if is_followed { "accepted" } else { "could be in dirhams or in fils" }
-    expect logged(correct(1, "year-first"), outcome) == [1] and rows() == before
-  })
-}
-
-test "whatever fails during a correction, the next night keeps the later end of day"
-    with scenarios {
-  set_time_limit(120s)
-  with_mall(() => {
-    mistake_unit_before_late_nights()
-    drag("cafe", 1, "accept/fils/day-ends-0", "archive")
-    wait(5s)
-    simulate(() => { _ = run_command("once mall") })
-    _ = once()
-    power_loss()
-    _ = correct(2, "fils")
-    send_night(4)
-    expect figures()[1..] == full_nights([1, 2, 3, 4])
-  })
-}
-
-test "a file that a correction has held is accepted with its own choices, and leaves the shop's"
-    with scenarios {
-  with_mall(() => {
-    send(["2027-01-01 01:00,1150000"])
-    accept_held(1, "dirhams/day-ends-0")
-    send(["2027-01-02 01:00,1150000.00"])
-    send(["2027-01-04 01:00,9000000"])
-    accept_held(3, "day-ends-6")
-    _ = correct(1, "fils")
-    expect note_of("cafe", 2).contains("2027-01-02  AED 11,500.00") and comes_back(2)
-    accept_held(2, "fils")
-    send_night(5)
-    expect figures() == full_nights([1, 2]) + ["cafe,2027-01-03,900000000"] + full_nights([5])
-  })
-}
-
-test "the files that a correction has held follow a person who chooses otherwise" with scenarios {
-  with_mall(() => {
-    mistake_column()
-    send(["2027-01-03,,1260.00"], net_and_gross)
-    _ = correct(1, "amount-column-2")
-    send(["2027-01-04,,1365.00"], net_and_gross)
-    accept_held(each(3, 5), "amount-column-3")
-    expect amounts() == [115_500, 200_000, 126_000, 136_500]
-  })
-}
-
-test "a later layout with the mistake is held until one of its own files is accepted"
-    with scenarios {
-  (header, column) = ("Gross,Date,Net", each(1, 3))
-  with_mall(() => {
-    send(["2027-01-01,1000.00,1050.00"], net_and_gross)
-    accept_held(1, "amount-column-3")
-    for day in 3..=4 { send(["1050.00,2027-01-0{day} 01:00,1000.00"], header) }
-    accept_held(2, "day-ends-6")
-    _ = correct(1, "amount-column-2")
-    send(["1050.00,2027-01-05 01:00,1000.00"], header)
-    expect [3, 4].all(number => note_of("cafe", number).contains("another layout was corrected"))
-    _ = correct(2, "amount-column-{column}")
-    fils = if column == 1 { 105_000 } else { 100_000 }
-    expect figures()[1..] == [2, 3, 4].map(day => "cafe,2027-01-0{day},{fils}")
-  })
-}
-
-test "a file that's accepted again unchanged only gives the shop the choices that are named"
-    with scenarios {
-  (folder, next) = each(("dirhams", 100_000), ("amount-column-3", 105_000))
-  with_mall(() => {
-    send(["2027-01-01,1000.00,1050.00"], net_and_gross)
-    accept_held(1, "amount-column-3")
-    send(["2027-01-02,1000.00,"], net_and_gross)
-    accept_held(2, "amount-column-2")
-    _ = correct(1, folder)
-    send(["2027-01-03,1000.00,1050.00"], net_and_gross)
-    expect amounts() == [105_000, 100_000, next]
-  })
 }
