@@ -2,7 +2,7 @@
 import sim
 import server/scenarios { power_loss, read_file, run_command, wait, write_file }
 import ../main {
-  Day, accept_first_sales, accept_held, big_sales, deliveries_in, drag, duplicates_in,
+  Day, accept_first_sales, accept_held, big_sales, correct, deliveries_in, drag, duplicates_in,
   empty_duplicates, files_in, first_sales, logged, note_of, numbers_in, once, reject, rows, send,
   send_file, set_mode, upload, with_mall,
 }
@@ -38,6 +38,20 @@ test "three copies of a doubtful file get one note, and a duplicate can be accep
     drag("cafe", 3, "accept/month-first", "duplicates")
     _ = once()
     expect numbers_in("held") == [3] and note_of("cafe", 3).contains("It came back")
+  })
+}
+
+test "a duplicate that's accepted in another order counts twice, until its match is corrected"
+    with scenarios {
+  with_mall(() => {
+    send(["01/12/2026,8000.00"])
+    accept_held(1, "month-first")
+    send(["01/12/2026,8000.00"])
+    drag("cafe", 2, "accept/day-first", "duplicates")
+    _ = once()
+    expect rows() == ["cafe,2026-01-12,800000,1", "cafe,2026-12-01,800000,2"]
+    _ = correct(1, "day-first")
+    expect rows() == ["cafe,2026-12-01,800000,2"]
   })
 }
 

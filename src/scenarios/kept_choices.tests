@@ -8,7 +8,7 @@ import ../main {
 // Each of these days of January has AED 11,500.
 fn full_nights(days: [Int]) -> List<Text> { days.map(day => "cafe,2027-01-0{day},1150000") }
 
-fn send_night(day: Int) {
+fn send_night_in_fils(day: Int) {
   send(["2027-01-0{day} 20:00,900000", "2027-01-0{day + 1} 00:40,250000"])
 }
 
@@ -16,7 +16,7 @@ fn send_night(day: Int) {
 fn mistake_unit_before_late_nights() {
   send(["2026-12-30,1100000"])
   accept_held(1, "dirhams")
-  for day in 1..=3 { send_night(day) }
+  for day in 1..=3 { send_night_in_fils(day) }
   accept_held(2, "day-ends-6")
 }
 
@@ -101,7 +101,7 @@ test "a file that a correction has held is accepted with its own choices, and le
     _ = correct(1, "fils")
     expect note_of("cafe", 2).contains("2027-01-02  AED 11,500.00") and comes_back(2)
     accept_held(2, "fils")
-    send_night(5)
+    send_night_in_fils(5)
     expect figures() == full_nights([1, 2]) + ["cafe,2027-01-03,900000000"] + full_nights([5])
   })
 }
@@ -159,7 +159,7 @@ test "whatever fails during a correction, the next night keeps the later end of 
     _ = once()
     power_loss()
     _ = correct(2, "fils")
-    send_night(4)
+    send_night_in_fils(4)
     expect figures()[1..] == full_nights([1, 2, 3, 4])
   })
 }

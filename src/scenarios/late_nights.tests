@@ -1,8 +1,8 @@
 // Shops whose days end after midnight.
 import server/scenarios
 import ../main {
-  accept_held, comes_back, correct, drag, figures, logged, offers, once, rows, send, with_mall,
-  with_times,
+  accept_held, comes_back, correct, drag, figures, logged, numbers_in, offers, once, rows, send,
+  with_mall, with_times,
 }
 
 // Delivery 1 is accepted, and delivery 2 runs past midnight.
@@ -10,6 +10,10 @@ fn stay_open_late() {
   send(["2027-01-01,13:00,8000.00"], with_times)
   accept_held(1)
   send(["2027-01-02,13:00,9000.00", "2027-01-03,00:40,2500.00"], with_times)
+}
+
+fn send_night(day: Int) {
+  send(["2027-01-0{day} 20:00,9000.00", "2027-01-0{day + 1} 00:40,2500.00"])
 }
 
 test "times are read from the dates' cells, and a file without them needs a new answer"
@@ -64,5 +68,26 @@ test "correcting the end of the day moves the sales of the files that followed" 
       and logged(log, "look at") == [1]
       and log.contains("withdrew 2027-01-04")
     expect rows()[1..] == ["cafe,2027-01-02,1150000,2", "cafe,2027-01-03,1200000,3"]
+  })
+}
+
+test "late nights that a file without times has ended come back when the next is corrected"
+    with scenarios {
+  with_mall(() => {
+    send_night(1)
+    accept_held(1, "day-ends-6")
+    send(["2027-01-02,11000.00"])
+    accept_held(2, "day-ends-0")
+    for day in 3..=4 { send_night(day) }
+    expect numbers_in("archive") == [1, 2, 3, 4]
+    _ = correct(3, "day-ends-6")
+    send_night(5)
+    expect rows() == [
+      "cafe,2027-01-01,1150000,1",
+      "cafe,2027-01-02,1100000,2",
+      "cafe,2027-01-03,1150000,3",
+      "cafe,2027-01-04,1150000,4",
+      "cafe,2027-01-05,1150000,5",
+    ]
   })
 }

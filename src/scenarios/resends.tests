@@ -3,6 +3,7 @@ import server/scenarios
 import ../main {
   Day, accept_first_sales, accept_held, below_accept, big_sales, drag, duplicates_in, figures,
   first_sales, logged, note_of, numbers_in, once, rows, send, send_file, upload, with_mall,
+  with_tills,
 }
 
 test "a copy that puts back a replaced amount is a resend, and one that wouldn't isn't"
@@ -27,6 +28,27 @@ test "a copy that's a resend is held if it no longer fits, but only once" with s
     expect duplicates_in(send_file(first_sales)) == [(4, 3)]
     accept_held(3, "dirhams")
     expect rows() == ["cafe,2027-01-01,800000,3"]
+  })
+}
+
+test "a copy of one till's file replaces a whole day, and a copy of the other's completes it"
+    with scenarios {
+  with_mall(() => {
+    send(["2027-01-01,A,8000.00"], with_tills)
+    accept_held(1, "till-column-2")
+    send(["2027-01-01,B,6000.00"], with_tills)
+    accept_held(2)
+    send(["2027-01-01,14000.00"])
+    accept_held(3, "no-tills")
+    send(["2027-01-02,A,8100.00"], with_tills)
+    accept_held(4, "till-column-2")
+
+    send(["2027-01-01,A,8000.00"], with_tills)
+    expect rows()[0] == "cafe,2027-01-01,800000,5"
+    send(["2027-01-01,B,6000.00"], with_tills)
+    expect note_of("cafe", 6).contains(`a new till, "b"`)
+    accept_held(6)
+    expect rows()[0] == "cafe,2027-01-01,1400000,6"
   })
 }
 

@@ -17,12 +17,14 @@ fn open_two_tills() {
   send(["2027-01-01, a ,7000.00"], with_tills)
 }
 
+const with_lanes = "Date,Lane,Sales"
+
 // Nothing is asked about a column called Lane, so each day's second till replaces its first.
 fn mistake_lanes() {
-  send(["2027-01-01,A,8000.00"], "Date,Lane,Sales")
+  send(["2027-01-01,A,8000.00"], with_lanes)
   accept_held(1)
   for row in ["2027-01-01,B,6000.00", "2027-01-02,A,8100.00", "2027-01-02,B,6100.00"] {
-    send([row], "Date,Lane,Sales")
+    send([row], with_lanes)
   }
 
   expect rows() == ["cafe,2027-01-01,600000,2", "cafe,2027-01-02,610000,4"]
@@ -95,6 +97,35 @@ test "a shop is asked again when its till's column comes back" with scenarios {
     expect comes_back(3) and offers(3, ["till-column-2", "no-tills"])
     accept_held(3, "till-column-2")
     expect rows()[2..] == ["cafe,2027-01-03,1400000,4"] and files_in("held").is_empty()
+  })
+}
+
+test "a till's column that isn't asked about again can still be chosen again" with scenarios {
+  with_mall(() => {
+    send(["2027-01-01,A,8000.00", "2027-01-01,B,6000.00"], with_lanes)
+    accept_held(1, "till-column-2")
+    send(["2027-01-02,14100.00"])
+    accept_held(2, "no-tills")
+    for row in ["2027-01-03,A,8000.00", "2027-01-03,B,6000.00"] { send([row], with_lanes) }
+    expect numbers_in("held") == [3, 4]
+    accept_held(3, "till-column-2")
+    expect rows().last() == "cafe,2027-01-03,1400000,4" and files_in("held").is_empty()
+  })
+}
+
+test "a renamed till counts twice, until 0 is accepted for its old name" with scenarios {
+  with_mall(() => {
+    send(["2027-01-01,01,8000.00"], with_tills)
+    accept_held(1, "till-column-2")
+    send(["2027-01-02,1,8100.00"], with_tills)
+    expect note_of("cafe", 2).contains(`a new till, "1"`)
+    accept_held(2)
+    send(["2027-01-01,1,8050.00"], with_tills)
+    expect rows()[0] == "cafe,2027-01-01,1605000,3"
+    send(["2027-01-01,01,0.00"], with_tills)
+    expect numbers_in("held") == [4]
+    accept_held(4)
+    expect rows()[0] == "cafe,2027-01-01,805000,4"
   })
 }
 

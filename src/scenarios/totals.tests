@@ -13,11 +13,16 @@ fn accept_first_items() {
   accept_held(1)
 }
 
-// A day of 8,000 dirhams, with two items and then their total.
-fn send_arabic_day(day: Int, items: [List<u8>]) {
-  var contents = copy "Date,Item,Sales\n".bytes
-  for at, dirhams in [5000, 3000, 8000] {
-    contents.append(concat(["2027-01-0{day},", items[at], ",{dirhams}.00\n"]))
+// Sends a day that has a row for each item. Unless the amounts are given, the third is the total.
+fn send_arabic_day(
+  day: Int,
+  items: [List<u8>],
+  dirhams: [Int] = [5000, 3000, 8000],
+  header: [u8] = "Date,Item,Sales",
+) {
+  var contents = concat([header, "\n"])
+  for at, item in items {
+    contents.append(concat(["2027-01-0{day},", item, ",{dirhams[at]}.00\n"]))
   }
 
   _ = send_file(contents)
@@ -29,6 +34,13 @@ const items_in_1256: List<List<u8>> = [[0xde, 0xe5, 0xe6, 0xc9], [0xd4, 0xc7, 0x
 const totals_in_1256: List<List<u8>> = [
   [0xc7, 0xe1, 0xe3, 0xcc, 0xe3, 0xe6, 0xda],
   [0xc7, 0xe1, 0xc5, 0xcc, 0xe3, 0xc7, 0xe1, 0xed],
+]
+
+// التاريخ, الصنف and المبيعات, in Windows-1256.
+const names_in_1256: List<List<u8>> = [
+  [0xc7, 0xe1, 0xca, 0xc7, 0xd1, 0xed, 0xce],
+  [0xc7, 0xe1, 0xd5, 0xe4, 0xdd],
+  [0xc7, 0xe1, 0xe3, 0xc8, 0xed, 0xda, 0xc7, 0xca],
 ]
 
 test "a register's total row isn't added to its day" with scenarios {
@@ -117,5 +129,18 @@ test "a first file in Windows-1256 is accepted without its total" with scenarios
     send_arabic_day(2, items_in_1256 + [totals_in_1256[1]])
     accept_held(1)
     expect rows() == ["cafe,2027-01-02,800000,1"]
+  })
+}
+
+test "a total in Windows-1256 may have a colon, has to be the sum, and is a sale if it's alone"
+    with scenarios {
+  (header, coffee, total) = (names_in_1256.join(","), items_in_1256[0], totals_in_1256[0])
+  with_mall(() => {
+    send_arabic_day(1, items_in_1256 + [concat([total, ":"])], header: header)
+    accept_held(1)
+    send_arabic_day(2, [coffee, total], [5000, 4000], header)
+    expect note_of("cafe", 2).contains("isn't the sum of the rows")
+    send_arabic_day(3, [total], [4000], header)
+    expect rows() == ["cafe,2027-01-01,800000,1", "cafe,2027-01-03,400000,3"]
   })
 }

@@ -1,6 +1,9 @@
 // Switches between dirhams and fils.
 import server/scenarios
-import ../main { accept_held, amounts, comes_back, note_of, offers, path_of, rows, send, with_mall }
+import ../main {
+  accept_held, amounts, comes_back, correct, note_of, numbers_in, offers, path_of, rows, send,
+  with_mall,
+}
 
 // A person accepts four usual days, and then an odd one.
 fn accept_odd_day(usual: Int, odd: Int, unit: Str) {
@@ -69,5 +72,28 @@ test "a shop that writes its fils with decimal places goes on doing so" with sce
     accept_held(1, "fils")
     send(["2027-01-02,30000.00"])
     expect rows()[1..] == ["cafe,2027-01-02,30000,2"]
+  })
+}
+
+test "once dirhams are corrected to whole fils, decimal places are asked about" with scenarios {
+  with_mall(() => {
+    send(["2027-01-01,100000"])
+    accept_held(1, "dirhams")
+    send(["2027-01-02,110000.00"])
+    expect numbers_in("archive") == [1, 2]
+    _ = correct(1, "fils")
+    send(["2027-01-03,30000.00"])
+    expect numbers_in("held") == [2, 3] and offers(3, ["dirhams", "fils"])
+    send(["2027-01-04,120000"])
+    expect rows() == ["cafe,2027-01-01,100000,1", "cafe,2027-01-04,120000,4"]
+  })
+}
+
+test "a mark that has only grouped thousands lets decimal places pass for fils" with scenarios {
+  with_mall(() => {
+    send([`2027-01-01,"1,000,000"`])
+    accept_held(1, "fils")
+    send(["2027-01-02,300000.00"])
+    expect rows() == ["cafe,2027-01-01,1000000,1", "cafe,2027-01-02,300000,2"]
   })
 }
