@@ -2,8 +2,8 @@
 import server/scenarios { power_loss, read_file, run_command, wait, write_file }
 import ../main {
   accept_held, back_up, correct, deliveries_in, drag, duplicates_in, files_in, first_sales, logged,
-  mistake_unit, numbers_in, offers, once, rows, rows_in_dirhams, send, send_file, till_rows, upload,
-  with_mall, with_tills,
+  mistake_unit, note_of, numbers_in, offers, once, rows, rows_in_dirhams, send, send_file,
+  till_rows, upload, with_mall, with_tills,
 }
 
 // Each is named for what it didn't have yet, and old_folders/ has a folder as it left one.
@@ -11,6 +11,7 @@ type Release =
   | before_corrections  // Two files were read as fils.
   | before_tills        // A person accepted one file, which has a column called Till.
   | before_duplicates   // A copy of the first file went in as delivery 2.
+  | before_versions     // Correcting Gross to Net has let delivery 2 in again, and held 3.
 
 const old_folders = embed "old_folders/"
 
@@ -157,5 +158,20 @@ test "whatever fails, a third copy is set aside once, and an earlier release's t
     expect rows() == ["cafe,2027-01-01,800000,2"] and numbers_in("archive") == [1, 2]
     expect files_in("duplicates").size == 1 and deliveries_in("duplicates") == [first_sales]
     expect ["inbox", "working", "held"].all(folder => files_in(folder).is_empty())
+  })
+}
+
+test "a second correction reaches the files that an earlier release judged again or held"
+    with scenarios {
+  with_mall(() => {
+    open_old_folder(:before_versions)
+    log = correct(1, "dirhams")
+    expect logged(log, "judging") == [2] and not log.contains("look at")
+    expect rows() == ["cafe,2027-01-01,100000,1", "cafe,2027-01-02,200000,2"]
+
+    // Delivery 3 is still judged by its own layout, once the shop has another.
+    send(["2027-01-04,1200.00"])
+    accept_held(4)
+    expect note_of("cafe", 3).lines()[3].starts_with(`- On line 2, "" isn't an amount`)
   })
 }

@@ -1,0 +1,2 @@
+Date,Net,Gross
+2027-01-03,,1155
