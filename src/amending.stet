@@ -39,7 +39,7 @@ pub fn History.amendment(
   affirms = @has(number)
     and @batches.last_where(batch => batch.by_person)?.numbers.has(number) != true
     and was is some(own)
-    and not Choice.all.any(choice => has_mistake(choice, own, own, now))
+    and not Choice.all.any(choice => is_changed(choice, own.plan, now.plan))
   Amendment { was, now, affirmed: Choice.all.filter(choice => affirms and is_named(choice, given)) }
 }
 

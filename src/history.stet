@@ -73,7 +73,7 @@ pub fn History.record(edit self, number: Int, format: Format, by_person: Bool) {
   } else if @batch_of(number) is some(was) {
     // Accepting it again doesn't make the choices that it keeps any newer, or undo them.
     for choice in Choice.all {
-      batch.kept_since[choice] = if is_kept(choice, was.format, format) {
+      batch.kept_since[choice] = if is_kept(choice, was.format.plan, format.plan) {
         was.origin_of(choice)
       } else {
         batch.origin
@@ -82,8 +82,13 @@ pub fn History.record(edit self, number: Int, format: Format, by_person: Bool) {
 
     batch.first_at = was.first_at else @batches.find_where(other => other.numbers.has(number))
     edit plan = batch.format.plan
-    if is_kept(:order, was.format, format) { plan.order = plan.order else was.format.plan.order }
-    if is_kept(:mark, was.format, format) { plan.mark = plan.mark else was.format.plan.mark }
+    if is_kept(:order, was.format.plan, format.plan) {
+      plan.order = plan.order else was.format.plan.order
+    }
+
+    if is_kept(:mark, was.format.plan, format.plan) {
+      plan.mark = plan.mark else was.format.plan.mark
+    }
   }
 
   @forget(Set.of([number]))
@@ -227,26 +232,45 @@ pub fn History.first_read_as(self, profile: Format, chosen: Format) -> Int? {
 }
 
 // Choosing another column chooses afresh how it's read.
-fn is_kept(choice: Choice, was: Format, now: Format) -> Bool {
-  not has_mistake(column_of(choice), was, was, now) and not has_mistake(choice, was, was, now)
+fn is_kept(choice: Choice, was: Plan, now: Plan) -> Bool {
+  not is_changed(column_of(choice), was, now) and not is_changed(choice, was, now)
 }
 
-// A choice carries over to a new layout whose column has the same name, and so does a mistake.
+// Returns whether reading a file as `now`, and no longer as `was`, corrects this choice.
+fn is_changed(choice: Choice, was: Plan, now: Plan) -> Bool {
+  claim result == changes(choice, was, now)
+
+  match choice {
+    :date_column => was.date_column != now.date_column
+    :order => is_overruled(was.order, now.order)
+    :amount_column => was.amount_column != now.amount_column
+    :mark => is_overruled(was.mark, now.mark)
+    :unit => was.unit != now.unit
+    :tills => was.till_column() != now.till_column()
+    :day_end => was.end_hour() != now.end_hour()
+  }
+}
+
+// An order or a mark of none means that the file reads the same with any, so it's no mistake.
+fn is_overruled<T: Equal>(was: T?, now: T?) -> Bool {
+  was is not none and now is not none and was != now
+}
+
+// Returns whether `format` has the choice that `corrected` puts right in `mistaken`. A choice
+// carries over to a new layout whose column has the same name, and so does a mistake.
 fn has_mistake(choice: Choice, format: Format, mistaken: Format, corrected: Format) -> Bool {
   claim result == shares_mistake(choice, format, mistaken, corrected)
 
-  (plan, was, now) = (format.plan, mistaken.plan, corrected.plan)
-  is_wrong = match choice {
-    :date_column => was.date_column != now.date_column
-    :order => is_overruled(plan.order, was.order, now.order)
-    :amount_column => was.amount_column != now.amount_column
-    :mark => is_overruled(plan.mark, was.mark, now.mark)
-    :unit => plan.unit == was.unit and was.unit != now.unit
-    :tills => was.till_column() != now.till_column()
-    :day_end => plan.end_hour() == was.end_hour() and was.end_hour() != now.end_hour()
+  (plan, was) = (format.plan, mistaken.plan)
+  is_alike = match choice {
+    :order => plan.order == was.order
+    :mark => plan.mark == was.mark
+    :unit => plan.unit == was.unit
+    :day_end => plan.end_hour() == was.end_hour()
+    :date_column | :amount_column | :tills => true  // The columns are compared below.
   }
 
-  if not is_wrong { return false }
+  if not is_alike or not is_changed(choice, was, corrected.plan) { return false }
   match column_of(choice) {
     :date_column => is_same_column(format, plan.date_column, mistaken, was.date_column)
     :amount_column => is_same_column(format, plan.amount_column, mistaken, was.amount_column)
@@ -271,11 +295,6 @@ fn has_same_tills(format: Format, other: Format) -> Bool {
 fn has_tills_of(format: Format, other: Format) -> Bool {
   name = other.names[other.plan.till_column() else return false]
   not name.is_empty() and format.names.any(own => own.equals_no_case_ascii(name))
-}
-
-// An order or a mark of none means that the file reads the same with any, so it's no mistake.
-fn is_overruled<T: Equal>(used: T?, was: T?, now: T?) -> Bool {
-  used == was and was is not none and now is not none and was != now
 }
 
 fn is_same_column(format: Format, column: Size, other: Format, other_column: Size) -> Bool {
