@@ -1,12 +1,13 @@
 // How each of a shop's accepted deliveries was read, so that a correction can find the others that
 // share its mistake.
-part amending, history_rules
+part amending, history_rules, old_batches
 
+import arrays
 import json { Json }
 import ./answers { Answers }
 import ./reading { Format, Plan }
 
-// The parts of a reading that a correction can change.
+// The parts of a reading that a correction can change. Origins are saved in this order.
 type Choice = date_column | order | amount_column | mark | unit | tills | day_end
 
 // The choice of the column that each is about.
@@ -16,24 +17,30 @@ table column_of(choice: Choice) -> Choice {
   :tills                             => :tills
 }
 
+// For each choice, the position of the batch whose acceptance made it.
+type Origins = [Size; 7]
+
 // Deliveries that went in one after another with one format. One that a person accepted has a batch
 // of its own.
 data Batch {
   format: Format,
   by_person: Bool,
-  origin: Size,  // The position of the batch whose acceptance chose this reading.
   numbers: List<Int>,
-  // Choices that other acceptances made date from these positions.
-  kept_since: Map<Choice, Size> = Map(),
-  first_at: Size? = none,  // This is the position at which such a file first went in.
+  origins: Origins,
+  // If a person has accepted its file again, this is the position at which that first went in.
+  first_at: Size? = none,
 }
 
-fn Batch.origin_of(self, choice: Choice) -> Size {
-  if @kept_since.get(choice) is some(since) { return since }
-
-  // Earlier releases kept these two without listing them, and for as long as the date column.
-  if choice is :tills | :day_end { @kept_since.get(:date_column) else @origin } else { @origin }
+Batch is Json {
+  version = 2
+  fn upgrade(take old: BatchV1) -> Batch {
+    origins = arrays.map(Choice.all, choice => old.origin_of(choice))
+    BatchV1 { format, by_person, numbers, first_at, .. } = take old
+    Batch { format, by_person, numbers, origins, first_at }
+  }
 }
+
+fn Batch.origin_of(self, choice: Choice) -> Size { @origins[Int(choice)] }
 
 // The position at which the files of this batch, which is at `at`, first went in with the choice.
 fn Batch.first_with(self, choice: Choice, at: Size) -> Size {
@@ -44,7 +51,7 @@ fn Batch.first_with(self, choice: Choice, at: Size) -> Size {
 pub type History { batches: List<Batch> = [] }
   // No batch's reading was chosen after it went in.
   claim every at, batch in @batches {
-    batch.origin <= at and every _, since in batch.kept_since { since <= at }
+    every origin in batch.origins { origin <= at }
   }
 
 pub History is Json
@@ -58,41 +65,39 @@ pub fn History.record(edit self, number: Int, format: Format, by_person: Bool) {
       and since == (old self).origin_for(choice, number, format, by_person)
   }
 
-  var batch = Batch { format, by_person, origin: @batches.size, numbers: [number] }
-  if not by_person {
-    if edit @batches.last() is some(last) {
-      if not last.by_person and last.format == format {
-        last.numbers.push(number)
-        return
-      }
-
-      batch.origin = last.origin
-    }
-
-    for choice in Choice.all { batch.kept_since[choice] = @inherited_origin(choice, format) }
-  } else if @batch_of(number) is some(was) {
-    // Accepting it again doesn't make the choices that it keeps any newer, or undo them.
-    for choice in Choice.all {
-      batch.kept_since[choice] = if is_kept(choice, was.format.plan, format.plan) {
-        was.origin_of(choice)
-      } else {
-        batch.origin
-      }
-    }
-
-    batch.first_at = was.first_at else @batches.find_where(other => other.numbers.has(number))
-    edit plan = batch.format.plan
-    if is_kept(:order, was.format.plan, format.plan) {
-      plan.order = plan.order else was.format.plan.order
-    }
-
-    if is_kept(:mark, was.format.plan, format.plan) {
-      plan.mark = plan.mark else was.format.plan.mark
+  if edit @batches.last() is some(last) {
+    if not by_person and not last.by_person and last.format == format {
+      last.numbers.push(number)
+      return
     }
   }
 
+  batch = if by_person { @accepted_batch(number, format) } else { @following_batch(number, format) }
   @forget(Set.of([number]))
   @batches.push(batch)
+}
+
+// A person makes every choice anew. But accepting a file again doesn't make the choices that it
+// keeps any newer, or undo them.
+fn History.accepted_batch(self, number: Int, format: Format) -> Batch {
+  var batch = Batch { format, by_person: true, numbers: [number], origins: [@batches.size; 7] }
+  earlier = @batch_of(number) else return batch
+  (was, now) = (earlier.format.plan, format.plan)
+  batch.origins = arrays.map(Choice.all, choice => if is_kept(choice, was, now) {
+    earlier.origin_of(choice)
+  } else {
+    @batches.size
+  })
+
+  batch.first_at = earlier.first_at else @batches.find_where(other => other.numbers.has(number))
+  if is_kept(:order, was, now) { batch.format.plan.order = now.order else was.order }
+  if is_kept(:mark, was, now) { batch.format.plan.mark = now.mark else was.mark }
+  batch
+}
+
+fn History.following_batch(self, number: Int, format: Format) -> Batch {
+  origins = arrays.map(Choice.all, choice => @inherited_origin(choice, format))
+  Batch { format, by_person: false, numbers: [number], origins }
 }
 
 // A file that goes in by itself has each choice from the last batch that made it so. After a
@@ -124,7 +129,7 @@ pub fn History.first_format(self) -> Format? { @batches.first()?.format }
 // has one yet.
 pub fn History.backdate(edit self, number: Int, first: Format) {
   if @batches.is_empty() {
-    @batches.push(Batch { format: first, by_person: false, origin: 0, numbers: [] })
+    @batches.push(Batch { format: first, by_person: false, numbers: [], origins: [0; 7] })
   }
 
   @batches[0].numbers.push(number)

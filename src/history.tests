@@ -131,8 +131,19 @@ test "a mistake about tills is followed into a new layout only if it has that co
 
 test "a correction of tills or of the day's end reaches back past an earlier release's acceptance" {
   var history = begun()
-  history.record(1, format_of(day_first), by_person: true)
-  history.batches[2].kept_since.retain((choice, _) => choice is not :tills | :day_end)
+  history.forget(Set.of([1]))
+  history.batches.push(Batch.upgrade(BatchV1 {
+    format: format_of(day_first),
+    by_person: true,
+    origin: 2,
+    numbers: [1],
+    kept_since: Map.of(
+      Choice.all.filter(choice => choice is not :tills | :day_end),
+      choice => (choice, 0),
+    ),
+    first_at: 0,
+  }))
+
   expect history.shown(
     1,
     each(Plan { ..day_first, tills: :column(2) }, Plan { ..day_first, day_end: 4 }),

@@ -257,8 +257,7 @@ pub spec fn History.has_forgotten(self, earlier: History, numbers: Set<Int>) -> 
 spec fn is_read_alike(batch: Batch, other: Batch) -> Bool {
   identical(batch.format, other.format)
     and batch.by_person == other.by_person
-    and batch.origin == other.origin
-    and identical(batch.kept_since, other.kept_since)
+    and batch.origins == other.origins
 }
 
 // No file slips past a correction. If one goes in by itself, read just as an earlier one was, then
