@@ -8,14 +8,14 @@ pub type Amendment {
   affirmed: List<Choice>,  // The person chose these for the shop, and not to correct the file.
 }
 
-// Deliveries that a correction has withdrawn, and how they're to be read until they go in again.
-pub type Withdrawn {
+// How some deliveries that a correction has withdrawn are to be read, until they go in again.
+pub type KeptFormat {
   pub readonly format: Format,
   pub numbers: List<Int>,
-  corrected: List<Choice> = [],
+  corrected: List<Choice> = [],  // Corrections have changed these choices in the format.
 }
 
-pub Withdrawn is Json
+pub KeptFormat is Json
 
 // A file that has never gone in makes every choice anew.
 pub fn Amendment.first(now: Format) -> Amendment {
@@ -55,9 +55,9 @@ fn is_named(choice: Choice, given: Answers) -> Bool {
   }
 }
 
-// Returns these deliveries with the readings that they have.
-pub fn History.readings_of(self, numbers: Set<Int>) -> List<Withdrawn> {
-  all = @batches.map(batch => Withdrawn {
+// Returns the formats that these deliveries have, to keep when they leave the history.
+pub fn History.formats_of(self, numbers: Set<Int>) -> List<KeptFormat> {
+  all = @batches.map(batch => KeptFormat {
     format: batch.format,
     numbers: batch.numbers.filter(number => numbers.has(number)),
   })
@@ -82,7 +82,7 @@ pub fn Amendment.profile_after(self, profile: Format) -> Format {
 }
 
 // A later acceptance may settle a corrected choice in another way, as for any held file.
-pub fn Withdrawn.amended(self, amendment: Amendment) -> Withdrawn {
+pub fn KeptFormat.amended(self, amendment: Amendment) -> KeptFormat {
   claim result.numbers == @numbers
   claim every choice: Choice {
     result.corrected.has(choice) == (@corrected.has(choice) or amendment.corrects(choice, @format))
@@ -94,7 +94,7 @@ pub fn Withdrawn.amended(self, amendment: Amendment) -> Withdrawn {
 
   mistakes = amendment.mistakes_in(@format)
   settled = amendment.affirmed.filter(choice => @corrected.has(choice))
-  Withdrawn {
+  KeptFormat {
     format: amendment.apply(@format, mistakes, settled),
     numbers: @numbers,
     corrected: Choice.all.filter(choice => @corrected.has(choice) or mistakes.has(choice)),

@@ -252,7 +252,7 @@ fn Intake.catch_up(edit self, shop: Str) {
 fn Intake.missed(self, shop: Str) -> List<(Text, Delivery)> {
   found = @site.names("archive/{shop}").filter_map(name => {
     upload = try delivery.parse(name)
-    is_known = @is_accepted(upload) or @ledgers.get(shop)?.recalled.has(upload.number) == true
+    is_known = @is_accepted(upload) or @ledgers.get(shop)?.to_judge_again.has(upload.number) == true
     if upload.shop == shop and upload.number >= 1 and not is_known { (name, upload) } else { none }
   })
 
@@ -593,7 +593,7 @@ fn Intake.review(edit self, folder: Str, name: Str, upload: Delivery) {
 // Judges a shop's held files again, if a person has accepted one since they were last judged.
 fn Intake.reopen(edit self, shop: Str) {
   if not @ledgers[shop].must_reopen { return }
-  @judge_recalled(shop)
+  @judge_again(shop)
 
   // One that's let in may show the date order that an earlier one was waiting for.
   loop {
@@ -609,22 +609,22 @@ fn Intake.reopen(edit self, shop: Str) {
 }
 
 // Judges the files whose figures a correction has withdrawn. Those that fit stay in the archive.
-fn Intake.judge_recalled(edit self, shop: Str) {
-  if @ledgers[shop].recalled.is_empty() { return }
+fn Intake.judge_again(edit self, shop: Str) {
+  if @ledgers[shop].to_judge_again.is_empty() { return }
   if @has_failed { @site.sync_folders() }  // An earlier try may have left a move unfinished.
   for (name, upload) in @deliveries_in("archive", shop) {
-    if not @ledgers[shop].recalled.has(upload.number) { continue }
+    if not @ledgers[shop].to_judge_again.has(upload.number) { continue }
     Log.line("judging {name} again")
     @review("archive/{shop}", name, upload)
   }
 
   held = Set.of(@deliveries_in("held", shop).map(((_, upload)) => upload.number))
-  for number in @ledgers[shop].recalled.difference(held) {
+  for number in @ledgers[shop].to_judge_again.difference(held) {
     Log.line("withdrew delivery {number} from {shop}, whose file isn't in archive/ to be judged")
   }
 
   var judged = @ledger_of(shop)
-  judged.finish_recall()
+  judged.finish_judging_again()
   @save(shop, judged)
 }
 
@@ -694,7 +694,7 @@ fn Intake.accept_file(edit self, folder: Str, name: Str, upload: Delivery, given
   }
 
   // What's posted is the reading of this very file, with the person's answers.
-  claim never uses Ledger.post except [Intake.post_accepted, Intake.judge_recalled]
+  claim never uses Ledger.post except [Intake.post_accepted, Intake.judge_again]
   claim before Intake.post_accepted(_, posted, file, found) {
     posted == upload
       and last Intake.read_sheet(_, path) returned read
@@ -705,9 +705,9 @@ fn Intake.accept_file(edit self, folder: Str, name: Str, upload: Delivery, given
   }
 
   // A correction that was cut off is finished before the profile can change again.
-  claim before Intake.post_accepted { Intake.judge_recalled(_, upload.shop) returned _ }
+  claim before Intake.post_accepted { Intake.judge_again(_, upload.shop) returned _ }
 
-  @judge_recalled(upload.shop)
+  @judge_again(upload.shop)
   file = @read_sheet("{folder}/{name}") catch Unreadable(problem) {
     return @send_back(folder, name, upload, problem.why, none)
   }
@@ -727,7 +727,7 @@ fn Intake.accept_file(edit self, folder: Str, name: Str, upload: Delivery, given
   @post_accepted(upload, file, found, given)
   Log.line("accepted {name}")
   @archive(folder, name, upload)
-  @judge_recalled(upload.shop)
+  @judge_again(upload.shop)
   for day in earlier_days.difference(Set.of(@ledgers[upload.shop].days())) {
     Log.line("withdrew {day}, for which {upload.shop} now has no figure")
   }

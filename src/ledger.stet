@@ -4,7 +4,7 @@ part tally
 import json { Json }
 import time { Date }
 import ./answers { Answers }
-import ./history { Amendment, History, Withdrawn }
+import ./history { Amendment, History, KeptFormat }
 import ./money { Fils }
 import ./reading { Format, Plan, Reading }
 import ./runs { Run }
@@ -25,8 +25,8 @@ pub type Ledger {
   pub readonly accepted: Set<Int> = Set(),
   // A person has accepted a file, and the other held files haven't all been judged again yet.
   pub readonly must_reopen: Bool = false,
-  // A correction has withdrawn these, and they're still to be judged again.
-  pub readonly recalled: Set<Int> = Set(),
+  // A correction has withdrawn these. Each waits in archive/ for one verdict, whichever it is.
+  pub readonly to_judge_again: Set<Int> = Set(),
   // A person accepted these with a reading that has since been corrected. They're listed until the
   // reopening is finished.
   pub readonly suspects: Set<Int> = Set(),
@@ -37,7 +37,8 @@ pub type Ledger {
   history: History = History.new(),
   // A slot goes back to one of these if its figure is withdrawn.
   replaced: Map<Slot, List<Run>> = Map(),
-  withdrawn: List<Withdrawn> = [],  // These keep their own choices, even while they're held.
+  // A withdrawn delivery goes by one of these until it's back in, however long it's held.
+  kept_formats: List<KeptFormat> = [],
 }
   // Each slot has the latest delivery that stands for it.
   claim every slot, earlier in @replaced {
@@ -65,6 +66,8 @@ pub type Ledger {
 pub Ledger is Json {
   is_saved = true
   latest as "days"
+  to_judge_again as "recalled"
+  kept_formats as "withdrawn"
 }
 
 pub fn Ledger.new() -> Ledger { Ledger {} }
@@ -100,11 +103,11 @@ pub fn Ledger.finish_reopening(edit self) {
   @forerunners.clear()
 }
 
-pub fn Ledger.finish_recall(edit self) {
-  claim identical(self, Ledger { ..old self, recalled: @recalled })
-  claim @recalled.is_empty()
+pub fn Ledger.finish_judging_again(edit self) {
+  claim identical(self, Ledger { ..old self, to_judge_again: @to_judge_again })
+  claim @to_judge_again.is_empty()
 
-  @recalled.clear()
+  @to_judge_again.clear()
 }
 
 // Earlier releases kept no history, but files that have gone in since may follow one of their
@@ -138,7 +141,7 @@ pub fn Ledger.recall(edit self, number: Int, corrected: Format, given: Answers) 
   // None is forgotten before it has been judged again, or passed over as if it were still accepted.
   claim every other: Int {
     is_misled = (old self).is_misled(other, number, corrected)
-    @recalled.has(other) == ((old @recalled).has(other) or is_misled)
+    @to_judge_again.has(other) == ((old @to_judge_again).has(other) or is_misled)
       and @accepted.has(other) == ((old @accepted).has(other) and not is_misled)
   }
 
@@ -183,12 +186,12 @@ pub fn Ledger.recall(edit self, number: Int, corrected: Format, given: Answers) 
     @forerunners.add(first)
   }
 
-  @withdrawn.append(@history.readings_of(found.by_itself))
+  @kept_formats.append(@history.formats_of(found.by_itself))
   @withdraw(found.by_itself)
   @history.forget(found.by_itself)
-  @recalled.add_all(found.by_itself)
+  @to_judge_again.add_all(found.by_itself)
   @suspects.add_all(found.by_person)
-  @withdrawn = @withdrawn.map(group => group.amended(amendment))
+  @kept_formats = @kept_formats.map(group => group.amended(amendment))
   @format = @format.map(profile => amendment.profile_after(profile))
 }
 
@@ -216,7 +219,7 @@ spec fn Ledger.is_named_in(self, named: Set<Int>, number: Int, corrected: Format
 
 // The delivery has never gone in.
 pub fn Ledger.is_fresh(self, number: Int) -> Bool {
-  not @accepted.has(number) and not @withdrawn.any(group => group.numbers.has(number))
+  not @accepted.has(number) and not @kept_formats.any(group => group.numbers.has(number))
 }
 
 // Returns how a delivery that stands was read, if that's on record.
@@ -225,7 +228,7 @@ pub fn Ledger.format_of(self, number: Int) -> Format? { @history.format_of(numbe
 // A delivery that has gone in before goes by its own format, or by none if that isn't on record.
 fn Ledger.profile_for(self, number: Int) -> Format? {
   if @accepted.has(number) { return @format_of(number) }
-  @withdrawn.first_where(group => group.numbers.has(number))?.format else @format
+  @kept_formats.first_where(group => group.numbers.has(number))?.format else @format
 }
 
 // Returns the ledger with the profile that this delivery goes by.
@@ -293,7 +296,7 @@ pub fn Ledger.post(edit self, number: Int, accepted: Reading, by_person: Bool) {
   claim @last_number == old @last_number
   claim @must_reopen == (by_person or old @must_reopen)
   claim every other: Int {
-    @recalled.has(other) == (other != number and (old @recalled).has(other))
+    @to_judge_again.has(other) == (other != number and (old @to_judge_again).has(other))
   }
 
   claim every other: Int {
@@ -308,8 +311,8 @@ pub fn Ledger.post(edit self, number: Int, accepted: Reading, by_person: Bool) {
   claim @history.has_recorded(old @history, number, accepted.format, by_person)
 
   if @is_fresh(number) { @format = accepted.format }
-  for edit group in @withdrawn { group.numbers.retain(other => other != number) }
-  @withdrawn.retain(group => not group.numbers.is_empty())
+  for edit group in @kept_formats { group.numbers.retain(other => other != number) }
+  @kept_formats.retain(group => not group.numbers.is_empty())
   if @accepted.has(number) { @withdraw(Set.of([number])) }
   @accepted.add(number)
   @postings += 1
@@ -347,7 +350,7 @@ pub fn Ledger.post(edit self, number: Int, accepted: Reading, by_person: Bool) {
   }
 
   @history.record(number, accepted.format, by_person)
-  _ = @recalled.swap_remove(number)
+  _ = @to_judge_again.swap_remove(number)
   _ = @suspects.swap_remove(number)
   _ = @forerunners.swap_remove(number)
   if by_person { @must_reopen = true }
@@ -367,18 +370,24 @@ pub spec fn Ledger.has_accepted(self, earlier: Ledger, number: Int, found: Readi
   keeps_others = every slot: Slot, figure: Figure {
     figure.delivery == number
       or @stands(slot, figure) == earlier.stands(slot, figure)
-      or (earlier.stands(slot, figure) and @recalled.has(figure.delivery))
+      or (earlier.stands(slot, figure) and @to_judge_again.has(figure.delivery))
   }
 
   @has_entered(number, found)
     and @must_reopen
     and keeps_others
-    and (not earlier.knows_reading(number) or @has_recalled(earlier, number, found.format))
+    and (not earlier.knows_reading(number)
+      or @has_withdrawn_followers(earlier, number, found.format))
 }
 
 // Just the deliveries that followed a mistake in this one are withdrawn, and wait to be judged. If
 // older ones have it too, one of them is listed.
-spec fn Ledger.has_recalled(self, earlier: Ledger, number: Int, corrected: Format) -> Bool {
+spec fn Ledger.has_withdrawn_followers(
+  self,
+  earlier: Ledger,
+  number: Int,
+  corrected: Format,
+) -> Bool {
   are_withdrawn = every slot: Slot, figure: Figure {
     if figure.delivery != number and earlier.stands(slot, figure) {
       @stands(slot, figure) != earlier.is_misled(figure.delivery, number, corrected)
@@ -387,7 +396,7 @@ spec fn Ledger.has_recalled(self, earlier: Ledger, number: Int, corrected: Forma
 
   are_withdrawn and earlier.is_named_in(@forerunners, number, corrected) and every other: Int {
     if earlier.is_misled(other, number, corrected) {
-      @recalled.has(other) and not @accepted.has(other)
+      @to_judge_again.has(other) and not @accepted.has(other)
     }
   }
 }
