@@ -82,7 +82,7 @@ pub fn Intake.new(take home: Site, max_bytes: Size) -> Intake {
 pub fn Intake.run_pass(edit self) {
   // A profile and its figures only change for a file that fits, or one that's in accept/.
   claim never uses Ledger.post except [Intake.review, Intake.accept_file]
-  claim never uses Ledger.recall except [Intake.accept_file]
+  claim never uses Ledger.accept except [Intake.accept_file]
   claim never uses Site.save_ledger except [Intake.save]
   claim never uses Intake.accept_file except [Intake.take_acceptances]
 
@@ -214,6 +214,14 @@ fn Intake.save(edit self, shop: Str, take changed: Ledger) {
 
   @site.save_ledger(shop, changed)
   @ledgers[shop] = changed
+}
+
+// Saves a record whose figures may have changed.
+fn Intake.save_figures(edit self, shop: Str, take changed: Ledger) {
+  proved require changed.last_number >= @ledger_of(shop).last_number
+
+  @are_tables_stale = true
+  @save(shop, changed)
 }
 
 // Returns the delivery that a file's name stands for, if its number has been given out.
@@ -583,7 +591,9 @@ fn Intake.review(edit self, folder: Str, name: Str, upload: Delivery) {
   ) {
     :doubtful(reasons) => @hold(folder, name, upload, reasons, file)
     :fits(found) => {
-      @post(@ledger_of(upload.shop), upload, found, by_person: false)
+      var shop = @ledger_of(upload.shop)
+      shop.post(upload.number, found, by_person: false)
+      @save_figures(upload.shop, shop)
       Log.line("converted {name}")
       @archive(folder, name, upload)
     }
@@ -644,7 +654,8 @@ fn Intake.name_suspects(self, shop: Str) {
   }
 }
 
-// The file that was dragged last sets its shop's profile, whichever folder it's in.
+// Takes the files in the order they were dragged, whichever folders they're in, since each may
+// change the profile that the next goes by.
 fn Intake.take_acceptances(edit self) {
   for (file, given) in @dragged_into([]).sorted_by(((file, _)) => file.arrival) {
     path = "{file.folder}/{file.name}"
@@ -689,18 +700,13 @@ fn Intake.dragged_into(edit self, below: [Text]) -> List<(Waiting, Answers)> {
 fn Intake.accept_file(edit self, folder: Str, name: Str, upload: Delivery, given: Answers) {
   proved require not @behind.has(upload.shop)
 
-  claim before Ledger.post(_, number, posted, by_person) {
-    if by_person { Ledger.recall(_, number, posted.format) called }
-  }
-
   // What's posted is the reading of this very file, with the person's answers.
   claim never uses Ledger.post except [Intake.post_accepted, Intake.judge_again]
-  claim before Intake.post_accepted(_, posted, file, found) {
+  claim before Intake.post_accepted(_, _, posted, found) {
     posted == upload
       and last Intake.read_sheet(_, path) returned read
-      and read == file
       and path == "{folder}/{name}"
-      and last accept.resolve_delivery(file, given, _, upload) returned resolved
+      and last accept.resolve_delivery(read, given, _, upload) returned resolved
       and identical(resolved, found)
   }
 
@@ -724,7 +730,7 @@ fn Intake.accept_file(edit self, folder: Str, name: Str, upload: Delivery, given
   }
 
   earlier_days = Set.of(@ledgers[upload.shop].days())
-  @post_accepted(upload, file, found, given)
+  @post_accepted(shop, upload, found, given)
   Log.line("accepted {name}")
   @archive(folder, name, upload)
   @judge_again(upload.shop)
@@ -734,9 +740,18 @@ fn Intake.accept_file(edit self, folder: Str, name: Str, upload: Delivery, given
 }
 
 // One save has both the new reading and the withdrawal of all that followed the old one.
-fn Intake.post_accepted(edit self, upload: Delivery, file: Sheet, found: Reading, given: Answers) {
+fn Intake.post_accepted(
+  edit self,
+  take shop: Ledger,
+  upload: Delivery,
+  found: Reading,
+  given: Answers,
+) {
+  proved require shop.has_recovered(@ledger_of(upload.shop), upload.number)
+
+  claim never uses Ledger.post except [Ledger.accept]
   claim before Site.save_ledger(_, name, saved) {
-    name == upload.shop and saved.has_accepted((old self).ledger_of(name), upload.number, found)
+    name == upload.shop and saved.has_accepted(old shop, upload.number, found)
   }
 
   claim before Site.save_ledger(_, _, saved) {
@@ -745,10 +760,8 @@ fn Intake.post_accepted(edit self, upload: Delivery, file: Sheet, found: Reading
 
   claim if succeeds { Site.save_ledger returned _ }
 
-  var shop = @ledger_of(upload.shop)
-  shop.recover_reading(upload.number, file)
-  shop.recall(upload.number, found.format, given)
-  @post(shop, upload, found, by_person: true)
+  shop.accept(upload.number, found, given)
+  @save_figures(upload.shop, shop)
 }
 
 // Returns a file that couldn't be accepted to where it came from.
@@ -763,14 +776,6 @@ fn Intake.send_back(self, folder: Str, name: Str, upload: Delivery, why: Str, fi
 
 fn Intake.is_accepted(self, upload: Delivery) -> Bool {
   @ledgers.get(upload.shop) is some(shop) and shop.accepted.has(upload.number)
-}
-
-fn Intake.post(edit self, take shop: Ledger, upload: Delivery, found: Reading, by_person: Bool) {
-  proved require shop.last_number >= @ledger_of(upload.shop).last_number
-
-  shop.post(upload.number, found, by_person)
-  @are_tables_stale = true
-  @save(upload.shop, shop)
 }
 
 fn Intake.archive(self, folder: Str, name: Str, upload: Delivery) {

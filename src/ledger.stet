@@ -1,5 +1,5 @@
 // All that's kept about one shop: how it writes its files, and its figures for each day.
-part tally
+part correcting, tally
 
 import json { Json }
 import time { Date }
@@ -54,7 +54,7 @@ pub type Ledger {
   }
 
   // Only these two change a figure or the profile.
-  claim every pub method except [post, recall] {
+  claim every pub method except [post, accept] {
     identical(@latest, old @latest)
       and identical(@replaced, old @replaced)
       and identical(@format, old @format)
@@ -108,113 +108,6 @@ pub fn Ledger.finish_judging_again(edit self) {
   claim @to_judge_again.is_empty()
 
   @to_judge_again.clear()
-}
-
-// Earlier releases kept no history, but files that have gone in since may follow one of their
-// acceptances. They do if reading its file as they were read gives the figures that it has.
-pub fn Ledger.recover_reading(edit self, number: Int, file: Sheet) {
-  claim identical(self, Ledger { ..old self, history: @history })
-  claim if (old self).knows_reading(number) { identical(self, old self) }
-
-  if not @accepted.has(number) or @history.has(number) { return }
-  format = @history.first_format() else @format else return
-  if file.names != format.names { return }
-  if format.plan.end_hour() > 0 { return }  // Their days all ended at midnight.
-  found = reading.convert(file, format.plan) catch _ { return }
-  all = @latest.map((slot, figure) => (slot, figure)) + @replaced_figures()
-  own = all.filter(((_, figure)) => figure.delivery == number)
-  if not own.is_empty() and own.all(((slot, figure)) => found.figures.get(slot) == figure.fils) {
-    @history.backdate(number, format)
-  }
-}
-
-// Prepares for a person to accept this delivery. If that corrects its reading, those that followed
-// the mistake in by themselves are withdrawn, and the profile is put right.
-pub fn Ledger.recall(edit self, number: Int, corrected: Format, given: Answers) {
-  // None of their figures stays, even for a slot to go back to. Every other figure does.
-  claim every slot: Slot, figure: Figure {
-    @stands(slot, figure)
-      == ((old self).stands(slot, figure)
-        and not (old self).is_misled(figure.delivery, number, corrected))
-  }
-
-  // None is forgotten before it has been judged again, or passed over as if it were still accepted.
-  claim every other: Int {
-    is_misled = (old self).is_misled(other, number, corrected)
-    @to_judge_again.has(other) == ((old @to_judge_again).has(other) or is_misled)
-      and @accepted.has(other) == ((old @accepted).has(other) and not is_misled)
-  }
-
-  // Those that a person accepted with the mistake are listed.
-  claim every other: Int {
-    @suspects.has(other)
-      == ((old @suspects).has(other)
-        or (old @history).followed(other, number, corrected, by_person: true))
-  }
-
-  // If older files have the mistake too, one of them is listed.
-  claim (old self).is_named_in(@forerunners, number, corrected)
-
-  // So is one that was read the old way, if a held file changes the tills or the end of the day.
-  claim every older: Int {
-    if not (old @accepted).has(number)
-        and (old self).profile_for(number) is some(profile)
-        and (old @history).was_read_as(older, profile, corrected) {
-      any other in @forerunners { (old @history).was_read_as(other, profile, corrected) }
-    }
-  }
-
-  // Every other delivery stays in the history, for a later correction to find.
-  claim @history.has_forgotten(old @history, (old @history).followers(number, corrected).by_itself)
-
-  claim if (old self).is_fresh(number) { @is_fresh(number) }
-
-  // A correction leaves the shop's next files every choice but those that it corrects.
-  claim if (old @accepted).has(number) and (old self).format_of(number) is some(was) {
-    if old @format is some(before) {
-      @format is some(after) and history.undoes_nothing(was, corrected, before, after)
-    }
-  }
-
-  amendment = @amendment(number, corrected, given)
-  found = @history.followers(number, corrected)
-  @forerunners.retain(other => not found.by_itself.has(other))
-  if @history.first_forerunner(number, corrected) is some(first) { @forerunners.add(first) }
-  if not @accepted.has(number)
-      and @profile_for(number) is some(profile)
-      and @history.first_read_as(profile, corrected) is some(first) {
-    @forerunners.add(first)
-  }
-
-  @kept_formats.append(@history.formats_of(found.by_itself))
-  @withdraw(found.by_itself)
-  @history.forget(found.by_itself)
-  @to_judge_again.add_all(found.by_itself)
-  @suspects.add_all(found.by_person)
-  @kept_formats = @kept_formats.map(group => group.amended(amendment))
-  @format = @format.map(profile => amendment.profile_after(profile))
-}
-
-fn Ledger.amendment(self, number: Int, now: Format, given: Answers) -> Amendment {
-  if @is_fresh(number) { return Amendment.first(now) }
-  own = @profile_for(number)
-  was = if own?.names == now.names { own } else { none }
-  @history.amendment(number, was, now, given)
-}
-
-// The other delivery went in by itself, with a mistake that `corrected` puts right in this one.
-spec fn Ledger.is_misled(self, other: Int, number: Int, corrected: Format) -> Bool {
-  @history.followed(other, number, corrected, by_person: false)
-}
-
-spec fn Ledger.is_named_in(self, named: Set<Int>, number: Int, corrected: Format) -> Bool {
-  every older: Int {
-    if @history.preceded(older, number, corrected) {
-      any other in named {
-        other != number and @history.preceded(other, number, corrected)
-      }
-    }
-  }
 }
 
 // The delivery has never gone in.
@@ -364,43 +257,6 @@ pub spec fn Ledger.has_converted(self, earlier: Ledger, number: Int, found: Read
   }
 }
 
-// This is `earlier`, after a person has accepted a delivery. No other delivery gains a figure, or
-// loses one without being listed to be judged again.
-pub spec fn Ledger.has_accepted(self, earlier: Ledger, number: Int, found: Reading) -> Bool {
-  keeps_others = every slot: Slot, figure: Figure {
-    figure.delivery == number
-      or @stands(slot, figure) == earlier.stands(slot, figure)
-      or (earlier.stands(slot, figure) and @to_judge_again.has(figure.delivery))
-  }
-
-  @has_entered(number, found)
-    and @must_reopen
-    and keeps_others
-    and (not earlier.knows_reading(number)
-      or @has_withdrawn_followers(earlier, number, found.format))
-}
-
-// Just the deliveries that followed a mistake in this one are withdrawn, and wait to be judged. If
-// older ones have it too, one of them is listed.
-spec fn Ledger.has_withdrawn_followers(
-  self,
-  earlier: Ledger,
-  number: Int,
-  corrected: Format,
-) -> Bool {
-  are_withdrawn = every slot: Slot, figure: Figure {
-    if figure.delivery != number and earlier.stands(slot, figure) {
-      @stands(slot, figure) != earlier.is_misled(figure.delivery, number, corrected)
-    }
-  }
-
-  are_withdrawn and earlier.is_named_in(@forerunners, number, corrected) and every other: Int {
-    if earlier.is_misled(other, number, corrected) {
-      @to_judge_again.has(other) and not @accepted.has(other)
-    }
-  }
-}
-
 // The delivery stands for just the figures that were found in it.
 spec fn Ledger.has_entered(self, number: Int, found: Reading) -> Bool {
   has_all = every slot, fils in found.figures { @has_standing(slot, fils, number) }
@@ -411,11 +267,6 @@ spec fn Ledger.has_entered(self, number: Int, found: Reading) -> Bool {
   }
 
   has_all and has_no_more and @accepted.has(number)
-}
-
-// This is only false of a delivery that an earlier release accepted.
-spec fn Ledger.knows_reading(self, number: Int) -> Bool {
-  @history.has(number) or not @accepted.has(number)
 }
 
 // The figure is its slot's latest, or would be but for a later delivery.
