@@ -4,6 +4,7 @@ part accept_rules
 
 import time { Date }
 import ./answers { Answers }
+import ./columns
 import ./dates { Order }
 import ./delivery { Delivery }
 import ./doubts
@@ -282,12 +283,12 @@ const sampled_rows = 20
 
 fn columns_where(file: Sheet, suits: fn(Str) -> Bool) -> List<Size> {
   sample = file.rows.first_items(sampled_rows)
-  var columns = List<Size>()
+  var found = List<Size>()
   for column in 0..file.names.size {
-    if sample.any(row => suits(row.cells[column])) { columns.push(column) }
+    if sample.any(row => suits(row.cells[column])) { found.push(column) }
   }
 
-  columns
+  found
 }
 
 // There can be several, if the header repeats a name.
@@ -296,21 +297,12 @@ fn same_columns(file: Sheet, known: Format, known_column: Size) -> Set<Size> {
     result.has(column) == is_known_column(file, column, known, known_column)
   }
 
-  var columns = Set<Size>()
+  var found = Set<Size>()
   for column in 0..file.names.size {
-    if is_same_column(file, column, known, known_column) { columns.add(column) }
+    if columns.may_be_same(file.names, column, known.names, known_column) { found.add(column) }
   }
 
-  columns
-}
-
-// A column is known by its name, or by its place if it has none.
-fn is_same_column(file: Sheet, column: Size, known: Format, known_column: Size) -> Bool {
-  claim result == is_known_column(file, column, known, known_column)
-
-  name = file.names[column]
-  if name.is_empty() { return column == known_column and file.names == known.names }
-  name.equals_no_case_ascii(known.names[known_column])
+  found
 }
 
 // Returns whether a column's name has one of these lower-case words.
@@ -352,7 +344,7 @@ fn established_order(
 // Returns the profile's order, if this column has the name and the style of its dates.
 pub fn usual_order(file: Sheet, column: Size, profile: Format?) -> Order? {
   known = try profile
-  is_unchanged = is_same_column(file, column, known, known.plan.date_column)
+  is_unchanged = columns.may_be_same(file.names, column, known.names, known.plan.date_column)
     and dates.style(file.rows[0].cells[column]) == known.date_style
   if is_unchanged { known.plan.order } else { none }
 }
@@ -382,7 +374,9 @@ fn read_amounts(file: Sheet, plan: Plan, given: Answers, shop: Ledger) -> Readin
 
   var unit: Unit? = none
   if shop.format is some(known)
-      and is_same_column(file, plan.amount_column, known, known.plan.amount_column) {
+      and columns.may_be_same(
+        file.names, plan.amount_column, known.names, known.plan.amount_column,
+      ) {
     unit = known.plan.unit
     as_before = Plan {
       ..plan,

@@ -191,9 +191,10 @@ fn has_choice(choice: Choice, format: Format, other: Format) -> Bool {
 
   (plan, made) = (format.plan, other.plan)
   match choice {
-    :date_column => is_same_column(format, plan.date_column, other, made.date_column)
+    :date_column => columns.is_same(format.names, plan.date_column, other.names, made.date_column)
     :order => made.order is none or plan.order == made.order
-    :amount_column => is_same_column(format, plan.amount_column, other, made.amount_column)
+    :amount_column =>
+      columns.is_same(format.names, plan.amount_column, other.names, made.amount_column)
     :mark => made.mark is none or plan.mark == made.mark
     :unit => plan.unit == made.unit
     :tills => has_same_tills(format, other) and (made.tills is none or plan.tills is not none)

@@ -5,6 +5,7 @@ part amending, history_rules, old_batches
 import arrays
 import json { Json }
 import ./answers { Answers }
+import ./columns
 import ./reading { Format, Plan }
 
 // The parts of a reading that a correction can change. Origins are saved in this order.
@@ -277,8 +278,9 @@ fn has_mistake(choice: Choice, format: Format, mistaken: Format, corrected: Form
 
   if not is_alike or not is_changed(choice, was, corrected.plan) { return false }
   match column_of(choice) {
-    :date_column => is_same_column(format, plan.date_column, mistaken, was.date_column)
-    :amount_column => is_same_column(format, plan.amount_column, mistaken, was.amount_column)
+    :date_column => columns.is_same(format.names, plan.date_column, mistaken.names, was.date_column)
+    :amount_column =>
+      columns.is_same(format.names, plan.amount_column, mistaken.names, was.amount_column)
     else => has_same_tills(format, mistaken)
       and (was.till_column() is not none
         or format.names == mistaken.names
@@ -290,7 +292,8 @@ fn has_same_tills(format: Format, other: Format) -> Bool {
   claim result == share_tills(format, other)
 
   match (format.plan.till_column(), other.plan.till_column()) {
-    (some(column), some(other_column)) => is_same_column(format, column, other, other_column)
+    (some(column), some(other_column)) =>
+      columns.is_same(format.names, column, other.names, other_column)
     (none, none) => true
     else => false
   }
@@ -300,10 +303,4 @@ fn has_same_tills(format: Format, other: Format) -> Bool {
 fn has_tills_of(format: Format, other: Format) -> Bool {
   name = other.names[other.plan.till_column() else return false]
   not name.is_empty() and format.names.any(own => own.equals_no_case_ascii(name))
-}
-
-fn is_same_column(format: Format, column: Size, other: Format, other_column: Size) -> Bool {
-  if format.names == other.names { return column == other_column }
-  name = format.names[column]
-  not name.is_empty() and name.equals_no_case_ascii(other.names[other_column])
 }
