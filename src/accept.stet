@@ -18,7 +18,9 @@ import ./times { Dating, DayEnd }
 // Each choice is the answers so far, and one more.
 pub data Question { why: Text, choices: List<Answers> }
 
-// A file that has gone in before goes by its own choices, and not by the shop's current ones.
+// Both an acceptance and a note read a file through this. One that has never gone in goes by the
+// shop's profile. Any other has its own format for a profile, and if it still stands, its own
+// choices answer all that the folders don't.
 pub fn resolve_delivery(file: Sheet, given: Answers, shop: Ledger, upload: Delivery) -> Reading {
   claim if succeeds { follows_answers(result.format.plan, given) }
   claim if succeeds {
@@ -31,27 +33,37 @@ pub fn resolve_delivery(file: Sheet, given: Answers, shop: Ledger, upload: Deliv
     }
   }
 
-  var kept = given
-  if shop.accepted.has(upload.number) {
-    if shop.format_of(upload.number) is some(was) and was.names == file.names {
-      kept = with_own_choices(file, given, was)
-    }
-
-    // It may have gone in before the shop had these two choices, and needn't be asked about them.
-    if shop.format is some(known) {
-      if known.plan.day_end is not none { kept.day_end = kept.day_end else 0 }
-      if known.plan.tills is not none and not has_new_till_column(file, known) {
-        kept.tills = kept.tills else :no_tills
-      }
-    }
+  number = upload.number
+  if shop.is_fresh(number) { return resolve(file, given, shop, upload.arrived) }
+  var answered = given
+  if shop.accepted.has(number) {
+    recorded = shop.format_of(number)
+    was = if recorded?.names == file.names { recorded } else { none }  // Its header may be edited.
+    if was is some(own) { check_chosen_columns(file, given, own) }
+    answered = given.or_else(own_choices(file, was?.plan, shop.format))
   }
 
-  resolve(file, kept, shop.for_delivery(upload.number), upload.arrived)
+  resolve(file, answered, shop.for_delivery(number), upload.arrived)
 }
 
-// Answers the rest as the file was read. But another column may be written in another way.
-fn with_own_choices(file: Sheet, given: Answers, was: Format) -> Answers {
-  plan = was.plan
+// Returns the choices that an archived file has gone in with, as far as they're known. One from
+// before the shop chose its tills or its end of day had neither, and needn't be asked about them.
+fn own_choices(file: Sheet, was: Plan?, profile: Format?) -> Answers {
+  had_no_tills =
+    profile is some(known) and known.plan.tills is not none and not has_new_till_column(file, known)
+  Answers {
+    date_column: was?.date_column,
+    amount_column: was?.amount_column,
+    order: was?.order,
+    mark: was?.mark,
+    unit: was?.unit,
+    tills: was?.tills else if had_no_tills { :no_tills } else { none },
+    day_end: was?.day_end else if profile?.plan.day_end is none { none } else { 0 },
+  }
+}
+
+// A file's own order or unit can't be kept for another column that's written in another way.
+fn check_chosen_columns(file: Sheet, given: Answers, was: Format) {
   if given.order is none and given.date_column is some(column) {
     if dates.style(file.rows[0].cells[existing_column(file, column)]) != was.date_style {
       fail Unreadable { why: "That column's dates are in another style. Choose their order too." }
@@ -60,23 +72,13 @@ fn with_own_choices(file: Sheet, given: Answers, was: Format) -> Answers {
 
   if given.unit is none and given.amount_column is some(column) {
     shown = evident_unit(file, existing_column(file, column))
-    if shown == plan.unit.other() and shown != evident_unit(file, plan.amount_column) {
+    if shown == was.plan.unit.other() and shown != evident_unit(file, was.plan.amount_column) {
       fail Unreadable { why: "That column's amounts may be in another unit. Choose that too." }
     }
   }
-
-  Answers {
-    date_column: given.date_column else plan.date_column,
-    amount_column: given.amount_column else plan.amount_column,
-    order: given.order else plan.order,
-    mark: given.mark else plan.mark,
-    unit: given.unit else plan.unit,
-    tills: given.tills else plan.tills,
-    day_end: given.day_end else plan.day_end,
-  }
 }
 
-pub fn resolve(file: Sheet, given: Answers, shop: Ledger, arrived: Date) -> Reading {
+fn resolve(file: Sheet, given: Answers, shop: Ledger, arrived: Date) -> Reading {
   claim if succeeds { follows_answers(result.format.plan, given) }
 
   // An order that nobody gave, and that doesn't carry over, is left open, as is such a mark. The

@@ -32,6 +32,19 @@ pub fn Answers.folders(self) -> List<Text> {
   names
 }
 
+// Takes the other answer to each question that these leave open.
+pub fn Answers.or_else(self, others: Answers) -> Answers {
+  Answers {
+    date_column: @date_column else others.date_column,
+    amount_column: @amount_column else others.amount_column,
+    order: @order else others.order,
+    mark: @mark else others.mark,
+    unit: @unit else others.unit,
+    tills: @tills else others.tills,
+    day_end: @day_end else others.day_end,
+  }
+}
+
 // The folder for these answers, below the top one.
 pub fn Answers.path(self) -> Text { (["accept"] + @folders()).join("/") }
 

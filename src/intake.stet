@@ -790,7 +790,7 @@ fn Intake.hold(self, folder: Str, name: Str, upload: Delivery, reasons: [Text], 
   claim before Site.move { io.Folder.save returned _ }
 
   held = "held/{upload.shop}"
-  written = note.write(upload, reasons, file, @ledger_of(upload.shop).for_delivery(upload.number))
+  written = note.write(upload, reasons, file, @ledger_of(upload.shop))
   for needed in written.folders + [held] { @site.top.make_folders(needed) }
   @site.top.save("{held}/{upload.note_name()}", written.text)
   if folder == held { return }

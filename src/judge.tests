@@ -1,5 +1,6 @@
 import ./accept
-import ./answers
+import ./answers { Answers }
+import ./delivery { Delivery }
 import ./helpers { bakery, by_till, confirm, date, day_first, diner }
 import ./reading { Plan }
 
@@ -8,6 +9,12 @@ fn verdict(text: Str, shop: Ledger = bakery(), arrived: Str = "2027-06-03") -> T
     :fits(found) => found.figures.map((day, fils) => "{day}={fils}").join(" ")
     :doubtful(reasons) => reasons.join(" ")
   }
+}
+
+// Reads the shop's next delivery as if a person had accepted it.
+fn accept_new(file: Sheet, given: Answers, shop: Ledger) -> Reading {
+  upload = Delivery { shop: "bakery", number: shop.last_number + 1, arrived: date("2027-06-03") }
+  accept.resolve_delivery(file, given, shop, upload)
 }
 
 test "a file like the others fits, and its date is read in the established order" {
@@ -61,12 +68,7 @@ test "whole amounts go in as themselves or are held, whichever mark groups their
       expect used != usual
 
       // Accepting it doesn't settle the mark either.
-      expect accept.resolve(
-        file,
-        answers.Answers {},
-        shop,
-        date("2027-06-03"),
-      ) fails accept.Question { .. }
+      expect accept_new(file, Answers {}, shop) fails accept.Question { .. }
     }
   }
 }
@@ -185,12 +187,7 @@ test "whatever has been accepted, a day that's usual in the other unit is held a
   confirm(edit shop, "Date,Sales\n25/05/2027,{odd}\n", plan)
   text = "Date,Sales\n02/06/2027,{sent}\n"
   expect judge(sheet.parse(text), shop, date("2027-06-03")) is :doubtful(_)
-  expect accept.resolve(
-    sheet.parse(text),
-    answers.Answers {},
-    shop,
-    date("2027-06-03"),
-  ) fails accept.Question { .. }
+  expect accept_new(sheet.parse(text), Answers {}, shop) fails accept.Question { .. }
 
   // A month-to-date file repeats the odd day, which neither holds it nor hides the new one.
   repeat = "25/05/2027,{odd}\n"
@@ -286,11 +283,11 @@ test "however they're written, decimal places don't pass for whole fils until a 
   if whole_rows.1 { text.add(whole) }
   (file, arrived) = (sheet.parse(text), date("2027-06-03"))
   expect judge(file, shop, arrived) is :doubtful(_)
-  for given in [answers.Answers {}, answers.Answers { mark }] {
-    expect accept.resolve(file, given, shop, arrived) fails accept.Question { .. }
+  for given in [Answers {}, Answers { mark }] {
+    expect accept_new(file, given, shop) fails accept.Question { .. }
   }
 
-  found = accept.resolve(file, answers.Answers { mark, unit: :fils }, shop, arrived)
+  found = accept_new(file, Answers { mark, unit: :fils }, shop)
   shop.post(shop.issue_number(), found, by_person: true)
   expect verdict("Date;Sales\n03/06/2027;{amount}\n", shop) == "2027-06-03={level}"
 }

@@ -69,7 +69,7 @@ fn explore(file: Sheet, upload: Delivery, shop: Ledger) -> Outlook {
     }
 
     trials.increment(given.tills)
-    found = accept.resolve(file, given, shop, upload.arrived) catch e {
+    found = accept.resolve_delivery(file, given, shop, upload) catch e {
       match e {
         Unreadable(problem) => if outlook.obstacle is none { outlook.obstacle = problem.why }
         Question(question) => {
