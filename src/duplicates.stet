@@ -1,10 +1,15 @@
 // Finds the delivery that an upload is a copy of. Sizes and fingerprints only narrow the search, so
 // that years of files needn't be read again. It's their bytes that show two files to be the same.
+part resends
+
 import io
 import json { Json }
 import xxh
 import ./delivery { Delivery }
+import ./judge
+import ./ledger { Ledger }
 import ./overlap { Days }
+import ./sheet { Unreadable }
 import ./site { Site }
 
 type Stage = archive | held
@@ -12,14 +17,14 @@ type Stage = archive | held
 // A delivery's file, as it was when it was listed.
 pub type Listed {
   pub readonly name: Text,
-  pub readonly delivery: Delivery,
+  delivery: Delivery,
   stage: Stage,
   stat: io.Stat,
   fingerprint: u64? = none,  // It isn't needed until an upload has the same size.
 }
   claim delivery.parse(@name) == @delivery
 
-pub fn Listed.path(self) -> Text { "{@stage.name}/{@delivery.shop}/{@name}" }
+fn Listed.path(self) -> Text { "{@stage.name}/{@delivery.shop}/{@name}" }
 
 // A file that has been edited has another key, and so is read again.
 fn Listed.key(self) -> Text { "{@path()} {@stat.size} {@stat.modified}" }
@@ -31,16 +36,38 @@ Fingerprints is Json { is_saved = true }
 // A shop's files in archive/ and held/. They're listed once for all the uploads that are waiting.
 pub type Index {
   shop: Text,
+  max_bytes: Size,
   files: List<Listed> = [],
   is_listed: Bool = false,
   has_unsaved: Bool = false,
-  pub days: Map<Text, Days> = Map(),  // These are by path, so that many copies share one look.
+  days: Map<Text, Days> = Map(),  // These are by path, so that many copies share one look.
 }
 
-pub fn Index.new(shop: Str) -> Index { Index { shop } }
+pub fn Index.new(shop: Str, max_bytes: Size) -> Index { Index { shop, max_bytes } }
+
+// Returns the delivery that this upload is a duplicate of. It's none if the upload is to be judged.
+pub fn Index.find_original(
+  edit self,
+  home: Site,
+  path: Str,
+  upload: Delivery,
+  shop: Ledger,
+) -> Listed? {
+  claim if succeeds and result is some(original) {
+    last Index.find_match(_, _, path, upload) returned some(found)
+      and identical(found, original)
+      and last Index.is_resend(_, _, path, upload) returned false
+      and last Index.may_be_last_word(_, _, upload) returned false
+  }
+
+  earlier = try @find_match(home, path, upload)
+  if @is_resend(home, path, upload, earlier, shop) { return none }
+  if @may_be_last_word(home, upload, earlier, shop) { return none }
+  earlier
+}
 
 // Returns the latest of the shop's earlier deliveries that has the same bytes as this file.
-pub fn Index.find_match(edit self, home: Site, path: Str, upload: Delivery) -> Listed? {
+fn Index.find_match(edit self, home: Site, path: Str, upload: Delivery) -> Listed? {
   // Whatever the listing and the fingerprints say, a match is the shop's own, is earlier, and has
   // just been compared with this very file.
   claim if succeeds and result is some(found) {
@@ -64,28 +91,6 @@ pub fn Index.find_match(edit self, home: Site, path: Str, upload: Delivery) -> L
   }
 
   none
-}
-
-// Returns the number and path of each of the shop's deliveries between these two. A held one still
-// counts while it's waiting in accept/.
-pub fn Index.between(self, home: Site, low: Int, high: Int) -> List<(Int, Text)> {
-  var found = @files.filter_map(file => if low < file.delivery.number < high {
-    (file.delivery.number, file.path())
-  } else {
-    none
-  })
-
-  for folder in home.accept_folders() {
-    names = home.names(folder) catch io.Error { reason: :denied, .. } { continue }
-    for name in names {
-      named = delivery.parse(name) else continue
-      if named.shop == @shop and low < named.number < high {
-        found.push((named.number, "{folder}/{name}"))
-      }
-    }
-  }
-
-  found
 }
 
 // Adds an upload that has just been archived or held, since the next may be a copy of it.

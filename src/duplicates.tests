@@ -23,7 +23,7 @@ fn archive_of(texts: [Text]) -> Site {
 // Looks for an upload's match, as a new run would.
 fn match_for(home: Site, text: Str, number: Int = 1000) -> Int? {
   home.top.save("working/upload", text)
-  var index = Index.new("cafe")
+  var index = Index.new("cafe", max_bytes: 1000)
   found = index.find_match(home, "working/upload", numbered(number))
   index.save(home)
   found?.delivery.number
@@ -60,7 +60,7 @@ test "a fingerprint that's the same doesn't make a match" {
   texts = ["a", "b"].map(end => start + end)
   home = archive_of(texts)
   expect match_for(home, texts[0]) == 1
-  saved = Index.new("cafe").load(home).by_key
+  saved = Index.new("cafe", max_bytes: 1000).load(home).by_key
   by_key = Map.of(saved.keys(), key => (key, xxh.xxh64(texts[0])))
   home.top.save("state/cafe.fingerprints", json.encode(Fingerprints { by_key }))
   expect by_key.size == 2 and match_for(home, texts[0]) == 1

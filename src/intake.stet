@@ -9,11 +9,10 @@ import ./accept { Question }
 import ./answers { Answers }
 import ./dates
 import ./delivery { Delivery }
-import ./duplicates { Index, Listed }
+import ./duplicates { Index }
 import ./judge
 import ./ledger { Ledger }
 import ./note
-import ./overlap { Days }
 import ./reading { Reading }
 import ./settling { Readiness, Signs }
 import ./sheet { Sheet, Unreadable }
@@ -299,7 +298,7 @@ data Findings { doubts: List<Text>, file: Sheet? }
 
 // Judges an archived file, and changes nothing.
 fn Intake.examine(self, name: Str, upload: Delivery) -> Findings {
-  file = @read_sheet("archive/{upload.shop}/{name}") catch Unreadable(problem) {
+  file = @site.read_sheet("archive/{upload.shop}/{name}", @max_bytes) catch Unreadable(problem) {
     return Findings { doubts: [problem.why], file: none }
   }
 
@@ -343,7 +342,7 @@ fn Intake.resume(edit self, name: Str, upload: Delivery) {
     return @site.top.remove("working/{name}")
   }
 
-  var index = Index.new(upload.shop)
+  var index = Index.new(upload.shop, @max_bytes)
   @review_taken(name, upload, edit index)
 }
 
@@ -362,13 +361,11 @@ fn Intake.review_taken(edit self, name: Str, upload: Delivery, edit index: Index
 
 // Moves an upload to duplicates/ if it's a duplicate, and returns whether it was.
 fn Intake.set_aside(self, name: Str, upload: Delivery, edit index: Index) -> Bool {
-  // It only moves a file that has a match and isn't a resend, and never one that has gone in.
+  // It only moves a file that's a duplicate, and never one that has gone in.
   claim before Site.move(_, from, to) {
     from == "working/{name}"
       and to == "duplicates/{upload.shop}"
-      and last Index.find_match(_, _, from, upload) returned some(_)
-      and last Intake.is_resend(_, from, upload) returned false
-      and last Intake.may_be_last_word(_, upload) returned false
+      and last Index.find_original(_, _, from, upload) returned some(_)
       and not @is_accepted(upload)
   }
 
@@ -384,63 +381,13 @@ fn Intake.set_aside(self, name: Str, upload: Delivery, edit index: Index) -> Boo
   }
 
   (path, folder) = ("working/{name}", "duplicates/{upload.shop}")
-  earlier = index.find_match(@site, path, upload) else return false
-  if @is_resend(path, upload, earlier.delivery.number) { return false }
-  if @may_be_last_word(upload, earlier, edit index) { return false }
+  earlier = index.find_original(@site, path, upload, @ledgers[upload.shop]) else return false
   @site.move(path, folder, name) catch io.Error { reason: :missing, .. } {
     @site.move(path, folder, name)  // Someone was emptying duplicates/, and removed the folder.
   }
 
   Log.line("duplicate {name} of {earlier.name}")
   true
-}
-
-// A resent day replaces the earlier figures, even if the shop goes back to a file that it has sent
-// before. This upload is a copy of delivery `number`.
-fn Intake.is_resend(self, path: Str, upload: Delivery, number: Int) -> Bool {
-  shop = @ledgers.get(upload.shop) else return false
-  if shop.figures_of(number) is some(figures) { return shop.has_replaced(number, figures) }
-
-  // A large file is slow to judge, and most copies come before any other file has gone in.
-  if not shop.accepted.any(other => other > number) { return false }
-  file = @read_sheet(path) catch Unreadable(_) { return false }
-  judge.judge(file, shop.without_suspects(), upload.arrived) is :fits(found)
-    and shop.has_replaced(number, found.figures)
-}
-
-// While the match or a delivery since is held, the table can't show whether this copy puts back an
-// amount. It may, if they share a day.
-fn Intake.may_be_last_word(self, upload: Delivery, earlier: Listed, edit index: Index) -> Bool {
-  shop = @ledgers[upload.shop]
-  first = earlier.delivery.number
-  for (number, path) in index.between(@site, first, upload.number) {
-    if shop.accepted.has(first) and shop.accepted.has(number) { continue }
-    days = @days_of(shop, first, earlier.path(), edit index)
-    if overlap.may_share(days, @days_of(shop, number, path, edit index)) { return true }
-  }
-
-  false
-}
-
-fn Intake.days_of(self, shop: Ledger, number: Int, path: Str, edit index: Index) -> Days {
-  if not index.days.has(path) { index.days[path] = @find_days(shop, number, path) }
-  index.days[path]
-}
-
-fn Intake.find_days(self, shop: Ledger, number: Int, path: Str) -> Days {
-  if shop.figures_of(number) is some(figures) {
-    return Set.of(figures.keys().map(slot => slot.day))
-  }
-
-  file = @read_sheet(path) catch e {
-    match e {
-      Unreadable(_) => return none
-      io.Error(failure) if failure.reason is :missing => return none  // It has just been dragged.
-      io.Error(failure) => fail failure
-    }
-  }
-
-  overlap.possible_days(file, shop.format)
 }
 
 fn Intake.take_all_uploads(edit self) {
@@ -459,7 +406,7 @@ fn Intake.take_uploads(edit self, shop: Str) {
     return @complain("{folder} is ignored: it isn't a shop's folder")
   }
 
-  var index = Index.new(shop)
+  var index = Index.new(shop, @max_bytes)
   for file in @files_in(folder).sorted_by(file => file.arrival) {
     name = file.name
     match @readiness("{folder}/{name}") {
@@ -534,18 +481,6 @@ fn Intake.files_in(edit self, folder: Str) -> List<Waiting> {
   files
 }
 
-fn Intake.read_sheet(self, path: Str) -> Sheet {
-  contents = @site.top.read(path, @max_bytes) catch e {
-    match e.reason {
-      :too_large => fail Unreadable { why: "It's larger than --max-megabytes allows." }
-      :denied => fail Unreadable { why: "The watcher has no permission to read it." }
-      else => fail e
-    }
-  }
-
-  sheet.parse(contents)
-}
-
 // Judges a delivery that no person has accepted.
 fn Intake.review(edit self, folder: Str, name: Str, upload: Delivery) {
   claim before Ledger.post(_, number, posted, by_person) {
@@ -554,7 +489,7 @@ fn Intake.review(edit self, folder: Str, name: Str, upload: Delivery) {
 
   // It's this file that's judged, and just its figures are added to what's saved.
   claim before judge.judge(file, shop, arrived) {
-    last Intake.read_sheet(_, path) returned read
+    last Site.read_sheet(_, path) returned read
       and read == file
       and path == "{folder}/{name}"
       and identical(
@@ -580,7 +515,7 @@ fn Intake.review(edit self, folder: Str, name: Str, upload: Delivery) {
   claim if judge.judge returned :doubtful(_) { Site.save_ledger never called }
 
   if @is_accepted(upload) { return @archive(folder, name, upload) }
-  file = @read_sheet("{folder}/{name}") catch Unreadable(problem) {
+  file = @site.read_sheet("{folder}/{name}", @max_bytes) catch Unreadable(problem) {
     return @hold(folder, name, upload, [problem.why], none)
   }
 
@@ -704,7 +639,7 @@ fn Intake.accept_file(edit self, folder: Str, name: Str, upload: Delivery, given
   claim never uses Ledger.post except [Intake.post_accepted, Intake.judge_again]
   claim before Intake.post_accepted(_, _, posted, found) {
     posted == upload
-      and last Intake.read_sheet(_, path) returned read
+      and last Site.read_sheet(_, path) returned read
       and path == "{folder}/{name}"
       and last accept.resolve_delivery(read, given, _, upload) returned resolved
       and identical(resolved, found)
@@ -714,7 +649,7 @@ fn Intake.accept_file(edit self, folder: Str, name: Str, upload: Delivery, given
   claim before Intake.post_accepted { Intake.judge_again(_, upload.shop) returned _ }
 
   @judge_again(upload.shop)
-  file = @read_sheet("{folder}/{name}") catch Unreadable(problem) {
+  file = @site.read_sheet("{folder}/{name}", @max_bytes) catch Unreadable(problem) {
     return @send_back(folder, name, upload, problem.why, none)
   }
 

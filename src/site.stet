@@ -6,6 +6,7 @@ import json
 import system
 import ./delivery
 import ./ledger { Ledger }
+import ./sheet { Sheet, Unreadable }
 
 pub type Site { pub readonly top: io.Folder }
 
@@ -128,6 +129,18 @@ pub fn Site.is_same_file(self, path: Str, other_path: Str) -> Bool {
 // A write changes this, and a move doesn't. On some disks a move does change the inode.
 pub fn Site.version_of(self, path: Str) -> (Int, system.FileTime)? {
   @top.stat(path).map(file => (file.size, file.modified))
+}
+
+pub fn Site.read_sheet(self, path: Str, max_bytes: Size) -> Sheet {
+  contents = @top.read(path, max_bytes) catch e {
+    match e.reason {
+      :too_large => fail Unreadable { why: "It's larger than --max-megabytes allows." }
+      :denied => fail Unreadable { why: "The watcher has no permission to read it." }
+      else => fail e
+    }
+  }
+
+  sheet.parse(contents)
 }
 
 pub fn Site.load_ledgers(self) -> Map<Text, Ledger> {
