@@ -10,7 +10,7 @@ import ./answers { Answers }
 import ./dates
 import ./delivery { Delivery }
 import ./duplicates { Index }
-import ./judge
+import ./judge { Verdict }
 import ./ledger { Ledger }
 import ./note
 import ./reading { Reading }
@@ -302,7 +302,7 @@ fn Intake.examine(self, name: Str, upload: Delivery) -> Findings {
     return Findings { doubts: [problem.why], file: none }
   }
 
-  match judge.judge(file, @ledger_of(upload.shop).for_delivery(upload.number), upload.arrived) {
+  match @verdict_on(file, upload) {
     // A held file isn't accepted by being dragged into archive/.
     :fits(_) if @site.top.exists("held/{upload.shop}/{upload.note_name()}") => Findings {
       doubts: ["It already had a note in held/, so it may never have gone in."],
@@ -519,11 +519,7 @@ fn Intake.review(edit self, folder: Str, name: Str, upload: Delivery) {
     return @hold(folder, name, upload, [problem.why], none)
   }
 
-  match judge.judge(
-    file,
-    @ledger_of(upload.shop).without_suspects().for_delivery(upload.number),
-    upload.arrived,
-  ) {
+  match @verdict_on(file, upload) {
     :doubtful(reasons) => @hold(folder, name, upload, reasons, file)
     :fits(found) => {
       var shop = @ledger_of(upload.shop)
@@ -533,6 +529,13 @@ fn Intake.review(edit self, folder: Str, name: Str, upload: Delivery) {
       @archive(folder, name, upload)
     }
   }
+}
+
+// A mistaken figure mustn't help a file to fit, so the suspects' are left out. And a file that a
+// correction has withdrawn is judged by its own format.
+fn Intake.verdict_on(self, file: Sheet, upload: Delivery) -> Verdict {
+  shop = @ledger_of(upload.shop).without_suspects().for_delivery(upload.number)
+  judge.judge(file, shop, upload.arrived)
 }
 
 // Judges a shop's held files again, if a person has accepted one since they were last judged.
@@ -724,8 +727,9 @@ fn Intake.hold(self, folder: Str, name: Str, upload: Delivery, reasons: [Text], 
   // No file reaches held/ before its note.
   claim before Site.move { io.Folder.save returned _ }
 
-  held = "held/{upload.shop}"
+  // The note shows what accepting the file would do to the table, so the suspects' figures stay in.
   written = note.write(upload, reasons, file, @ledger_of(upload.shop))
+  held = "held/{upload.shop}"
   for needed in written.folders + [held] { @site.top.make_folders(needed) }
   @site.top.save("{held}/{upload.note_name()}", written.text)
   if folder == held { return }

@@ -133,16 +133,15 @@ pub fn Ledger.for_delivery(take self, number: Int) -> Ledger {
 }
 
 // Returns the ledger that files are judged against.
-pub fn Ledger.without_suspects(self) -> Ledger {
+pub fn Ledger.without_suspects(take self) -> Ledger {
   claim identical(result.format, @format)
   claim every _, figure in result.latest { not @suspects.has(figure.delivery) }
   claim every slot, figure in @latest {
     @suspects.has(figure.delivery) or result.latest.get(slot) == figure
   }
 
-  var trusted = copy self
-  if not @suspects.is_empty() { trusted.withdraw(@suspects) }
-  trusted
+  if not @suspects.is_empty() { @withdraw(@suspects) }
+  self
 }
 
 // Enters an accepted delivery. Posting one again replaces its earlier reading.

@@ -17,6 +17,8 @@ fn Index.is_resend(
   // A large file is slow to judge, and most copies come before any other file has gone in.
   if not shop.accepted.any(other => other > number) { return false }
   file = home.read_sheet(path, @max_bytes) catch Unreadable(_) { return false }
+
+  // That's how a review would judge it, since a new upload has no format of its own.
   judge.judge(file, shop.without_suspects(), upload.arrived) is :fits(found)
     and shop.has_replaced(number, found.figures)
 }
