@@ -1,5 +1,7 @@
 // One pass over the folders, which deals with every file that's waiting. Each step saves what it
 // has decided before it moves the file, so a pass can be cut off anywhere and run again.
+part intake/reviews, intake/uploads
+
 import file_details
 import io
 import system
@@ -322,147 +324,6 @@ fn Intake.reserve_numbers(edit self, shop: Str, through: Int) {
   @save(shop, numbered)
 }
 
-fn Intake.resume_working(edit self) {
-  for name in @site.names("working") {
-    upload = @recognize(name) else continue
-    if @behind.has(upload.shop) { continue }
-    @resume(name, upload) catch e { @report(e) }
-  }
-}
-
-fn Intake.resume(edit self, name: Str, upload: Delivery) {
-  proved require not @behind.has(upload.shop)
-
-  for uploaded_as in @site.names("inbox/{upload.shop}") {
-    path = "inbox/{upload.shop}/{uploaded_as}"
-    if @site.is_same_file(path, "working/{name}") { @site.top.remove(path) }
-  }
-
-  if @site.is_same_file("working/{name}", "duplicates/{upload.shop}/{name}") {
-    return @site.top.remove("working/{name}")
-  }
-
-  var index = Index.new(upload.shop, @max_bytes)
-  @review_taken(name, upload, edit index)
-}
-
-// A sender may have opened the file again just as it was taken. It's then left for a later pass.
-fn Intake.review_taken(edit self, name: Str, upload: Delivery, edit index: Index) {
-  proved require not @behind.has(upload.shop)
-
-  // A file that's set aside isn't judged as well.
-  claim before Intake.review { last Intake.set_aside(_, name, upload) returned false }
-
-  if @site.top.is_open_for_writing("working/{name}") == true { return }
-  if @set_aside(name, upload, edit index) { return }
-  @review("working", name, upload)
-  index.add(@site, name)
-}
-
-// Moves an upload to duplicates/ if it's a duplicate, and returns whether it was.
-fn Intake.set_aside(self, name: Str, upload: Delivery, edit index: Index) -> Bool {
-  // It only moves a file that's a duplicate, and never one that has gone in.
-  claim before Site.move(_, from, to) {
-    from == "working/{name}"
-      and to == "duplicates/{upload.shop}"
-      and last Index.find_original(_, _, from, upload) returned some(_)
-      and not @is_accepted(upload)
-  }
-
-  // It writes no note, record or table.
-  claim never uses files except [files.read, Site.move]
-  claim if succeeds {
-    if result { Site.move returned _ } else { Site.move never called }
-  }
-
-  // A pass that was cut off may have entered it or begun to hold it, which has to be finished.
-  if @is_accepted(upload) or @site.top.exists("held/{upload.shop}/{upload.note_name()}") {
-    return false
-  }
-
-  (path, folder) = ("working/{name}", "duplicates/{upload.shop}")
-  earlier = index.find_original(@site, path, upload, @ledgers[upload.shop]) else return false
-  @site.move(path, folder, name) catch io.Error { reason: :missing, .. } {
-    @site.move(path, folder, name)  // Someone was emptying duplicates/, and removed the folder.
-  }
-
-  Log.line("duplicate {name} of {earlier.name}")
-  true
-}
-
-fn Intake.take_all_uploads(edit self) {
-  for shop in @site.names("inbox") {
-    if tasks.is_canceled() { return }
-    if @behind.has(shop) { continue }
-    @take_uploads(shop) catch e { @report(e) }
-  }
-}
-
-fn Intake.take_uploads(edit self, shop: Str) {
-  proved require not @behind.has(shop)
-
-  folder = "inbox/{shop}"
-  if not delivery.is_shop_name(shop) or @site.top.stat(folder)?.kind != :folder {
-    return @complain("{folder} is ignored: it isn't a shop's folder")
-  }
-
-  var index = Index.new(shop, @max_bytes)
-  for file in @files_in(folder).sorted_by(file => file.arrival) {
-    name = file.name
-    match @readiness("{folder}/{name}") {
-      some(:ready) => @take_upload(shop, name, edit index)
-      some(:wait(_)) => break  // It may well be complete, so later files mustn't overtake it.
-      some(:still_open) => @complain("{folder}/{name} is still being written")
-      none => {}
-    }
-  }
-
-  index.save(@site)
-}
-
-fn Intake.take_upload(edit self, shop: Str, name: Str, edit index: Index) {
-  proved require not @behind.has(shop)
-
-  // Its number is higher than any before it, and is saved before the file is given it.
-  claim before Intake.review_taken(_, _, upload) {
-    upload.shop == shop and upload.number > (old self).ledger_of(shop).last_number
-  }
-
-  // It's also higher than that of any file that the shop had at the start.
-  claim before Delivery.file_name(upload, _) {
-    if (old @numbers_at_start).get(shop) is some(highest) { upload.number > highest }
-  }
-
-  claim before Delivery.file_name(upload, _) {
-    last Site.save_ledger(_, shop, saved) returned _ and saved.last_number == upload.number
-  }
-
-  // It's looked at again after that save.
-  claim before Delivery.file_name {
-    after Site.save_ledger returned _ { Intake.readiness returned some(:ready) }
-  }
-
-  var numbered = @ledger_of(shop)
-  number = numbered.issue_number()
-  @save(shop, numbered)
-
-  // The shop may have begun to send it again during that save. The number then goes unused.
-  path = "inbox/{shop}/{name}"
-  settled = @site.version_of(path)
-  if @readiness(path) != :ready { return }
-  upload = Delivery { shop, number, arrived: dates.day_in_dubai(Clock.now()) }
-  new_name = upload.file_name(name)
-  @site.move(path, "working", new_name)
-
-  // It may even have begun just before the move.
-  if @site.version_of("working/{new_name}") != settled {
-    _ = @put_back.add(path)
-    return @site.move("working/{new_name}", "inbox/{shop}", name)
-  }
-
-  @review_taken(new_name, upload, edit index)
-}
-
 data Waiting { folder: Text, name: Text, arrival: (system.FileTime, system.FileTime) }
 
 fn Intake.files_in(edit self, folder: Str) -> List<Waiting> {
@@ -479,63 +340,6 @@ fn Intake.files_in(edit self, folder: Str) -> List<Waiting> {
   }
 
   files
-}
-
-// Judges a delivery that no person has accepted.
-fn Intake.review(edit self, folder: Str, name: Str, upload: Delivery) {
-  claim before Ledger.post(_, number, posted, by_person) {
-    last judge.judge returned :fits(posted) and number == upload.number and not by_person
-  }
-
-  // It's this file that's judged, and just its figures are added to what's saved.
-  claim before judge.judge(file, shop, arrived) {
-    last Site.read_sheet(_, path) returned read
-      and read == file
-      and path == "{folder}/{name}"
-      and identical(
-        shop,
-        (old self).ledger_of(upload.shop).without_suspects().for_delivery(upload.number),
-      )
-      and arrived == upload.arrived
-  }
-
-  claim before Site.save_ledger(_, shop, saved) {
-    last judge.judge returned :fits(found)
-      and shop == upload.shop
-      and saved.has_converted((old self).ledger_of(shop), upload.number, found)
-  }
-
-  // It's only archived once its figures are saved, and not entered again after that.
-  claim before Intake.archive {
-    (old self).is_accepted(upload) or Site.save_ledger returned _
-  }
-
-  claim if (old self).is_accepted(upload) { Site.save_ledger never called }
-
-  claim if judge.judge returned :doubtful(_) { Site.save_ledger never called }
-
-  if @is_accepted(upload) { return @archive(folder, name, upload) }
-  file = @site.read_sheet("{folder}/{name}", @max_bytes) catch Unreadable(problem) {
-    return @hold(folder, name, upload, [problem.why], none)
-  }
-
-  match @verdict_on(file, upload) {
-    :doubtful(reasons) => @hold(folder, name, upload, reasons, file)
-    :fits(found) => {
-      var shop = @ledger_of(upload.shop)
-      shop.post(upload.number, found, by_person: false)
-      @save_figures(upload.shop, shop)
-      Log.line("converted {name}")
-      @archive(folder, name, upload)
-    }
-  }
-}
-
-// A mistaken figure mustn't help a file to fit, so the suspects' are left out. And a file that a
-// correction has withdrawn is judged by its own format.
-fn Intake.verdict_on(self, file: Sheet, upload: Delivery) -> Verdict {
-  shop = @ledger_of(upload.shop).without_suspects().for_delivery(upload.number)
-  judge.judge(file, shop, upload.arrived)
 }
 
 // Judges a shop's held files again, if a person has accepted one since they were last judged.
@@ -714,25 +518,4 @@ fn Intake.send_back(self, folder: Str, name: Str, upload: Delivery, why: Str, fi
 
 fn Intake.is_accepted(self, upload: Delivery) -> Bool {
   @ledgers.get(upload.shop) is some(shop) and shop.accepted.has(upload.number)
-}
-
-fn Intake.archive(self, folder: Str, name: Str, upload: Delivery) {
-  note_path = "held/{upload.shop}/{upload.note_name()}"
-  if @site.top.exists(note_path) { @site.top.remove(note_path) }
-  archived = "archive/{upload.shop}"
-  if folder != archived { @site.move("{folder}/{name}", archived, name) }
-}
-
-fn Intake.hold(self, folder: Str, name: Str, upload: Delivery, reasons: [Text], file: read Sheet?) {
-  // No file reaches held/ before its note.
-  claim before Site.move { io.Folder.save returned _ }
-
-  // The note shows what accepting the file would do to the table, so the suspects' figures stay in.
-  written = note.write(upload, reasons, file, @ledger_of(upload.shop))
-  held = "held/{upload.shop}"
-  for needed in written.folders + [held] { @site.top.make_folders(needed) }
-  @site.top.save("{held}/{upload.note_name()}", written.text)
-  if folder == held { return }
-  @site.move("{folder}/{name}", held, name)
-  Log.line("held {name}: {system.unquoted_line(reasons.join(" "))}")
 }
