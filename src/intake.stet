@@ -1,6 +1,6 @@
 // One pass over the folders, which deals with every file that's waiting. Each step saves what it
 // has decided before it moves the file, so a pass can be cut off anywhere and run again.
-part intake/reviews, intake/uploads
+part intake/acceptances, intake/reopening, intake/restores, intake/reviews, intake/uploads
 
 import file_details
 import io
@@ -239,82 +239,6 @@ fn Intake.deliveries_in(self, stage: Str, shop: Str) -> List<(Text, Delivery)> {
   })
 }
 
-fn Intake.catch_up(edit self, shop: Str) {
-  // A shop stays behind until all that it missed has been dealt with.
-  claim if fails { identical(@behind, old @behind) }
-  claim if succeeds {
-    Intake.judge_missed(_, shop) returned _
-      or (last Intake.missed(_, shop) returned found and found.is_empty())
-  }
-
-  last_missed = @missed(shop).last()?.1.number
-  @reserve_numbers(shop, max(@behind[shop], last_missed else 0))
-  if last_missed is not none {
-    @reopen(shop)  // The backup may have been made partway through an acceptance.
-    @judge_missed(shop)
-  }
-
-  _ = @behind.swap_remove(shop)
-}
-
-// Lists the archived deliveries that the shop's record has lost, in order of number.
-fn Intake.missed(self, shop: Str) -> List<(Text, Delivery)> {
-  found = @site.names("archive/{shop}").filter_map(name => {
-    upload = try delivery.parse(name)
-    is_known = @is_accepted(upload) or @ledgers.get(shop)?.to_judge_again.has(upload.number) == true
-    if upload.shop == shop and upload.number >= 1 and not is_known { (name, upload) } else { none }
-  })
-
-  found.sorted_by(((_, upload)) => upload.number)
-}
-
-fn Intake.judge_missed(edit self, shop: Str) {
-  missed = @missed(shop)
-  for (name, _) in missed {
-    @complain("catching up with {name}, which state/ doesn't have")
-  }
-
-  for at, (name, upload) in missed {
-    if @is_accepted(upload) { continue }  // It's a second copy.
-    if not @examine(name, upload).doubts.is_empty() { return @hold_missed(missed[at..]) }
-    @review("archive/{shop}", name, upload)
-  }
-}
-
-// The first is moved last. If this is cut off, it's then still there to stop the others going in.
-fn Intake.hold_missed(self, missed: [(Text, Delivery)]) {
-  for at, (name, upload) in reverse missed {
-    var reasons: List<Text> = [
-      "It was in archive/, but state/ doesn't have it, as after a restore.",
-    ]
-    if at > 0 {
-      reasons.push("It follows delivery {missed[0].1.number}, which was held too.")
-    }
-
-    found = @examine(name, upload)
-    @hold("archive/{upload.shop}", name, upload, reasons + found.doubts, found.file)
-  }
-}
-
-data Findings { doubts: List<Text>, file: Sheet? }
-
-// Judges an archived file, and changes nothing.
-fn Intake.examine(self, name: Str, upload: Delivery) -> Findings {
-  file = @site.read_sheet("archive/{upload.shop}/{name}", @max_bytes) catch Unreadable(problem) {
-    return Findings { doubts: [problem.why], file: none }
-  }
-
-  match @verdict_on(file, upload) {
-    // A held file isn't accepted by being dragged into archive/.
-    :fits(_) if @site.top.exists("held/{upload.shop}/{upload.note_name()}") => Findings {
-      doubts: ["It already had a note in held/, so it may never have gone in."],
-      file,
-    }
-    :fits(_) => Findings { doubts: [], file }
-    :doubtful(doubts) => Findings { doubts, file }
-  }
-}
-
 fn Intake.reserve_numbers(edit self, shop: Str, through: Int) {
   claim if succeeds { @ledger_of(shop).last_number >= through }
 
@@ -340,180 +264,6 @@ fn Intake.files_in(edit self, folder: Str) -> List<Waiting> {
   }
 
   files
-}
-
-// Judges a shop's held files again, if a person has accepted one since they were last judged.
-fn Intake.reopen(edit self, shop: Str) {
-  if not @ledgers[shop].must_reopen { return }
-  @judge_again(shop)
-
-  // One that's let in may show the date order that an earlier one was waiting for.
-  loop {
-    accepted_before = @ledgers[shop].accepted.size
-    for (name, upload) in @deliveries_in("held", shop) { @review("held/{shop}", name, upload) }
-    if @ledgers[shop].accepted.size == accepted_before { break }
-  }
-
-  @name_suspects(shop)
-  var reopened = @ledger_of(shop)
-  reopened.finish_reopening()
-  @save(shop, reopened)
-}
-
-// Judges the files whose figures a correction has withdrawn. Those that fit stay in the archive.
-fn Intake.judge_again(edit self, shop: Str) {
-  if @ledgers[shop].to_judge_again.is_empty() { return }
-  if @has_failed { @site.sync_folders() }  // An earlier try may have left a move unfinished.
-  for (name, upload) in @deliveries_in("archive", shop) {
-    if not @ledgers[shop].to_judge_again.has(upload.number) { continue }
-    Log.line("judging {name} again")
-    @review("archive/{shop}", name, upload)
-  }
-
-  held = Set.of(@deliveries_in("held", shop).map(((_, upload)) => upload.number))
-  for number in @ledgers[shop].to_judge_again.difference(held) {
-    Log.line("withdrew delivery {number} from {shop}, whose file isn't in archive/ to be judged")
-  }
-
-  var judged = @ledger_of(shop)
-  judged.finish_judging_again()
-  @save(shop, judged)
-}
-
-fn Intake.name_suspects(self, shop: Str) {
-  (forerunners, suspects) = (@ledgers[shop].forerunners, @ledgers[shop].suspects)
-  if forerunners.is_empty() and suspects.is_empty() { return }
-  names = Map.of(@deliveries_in("archive", shop), ((name, upload)) => (upload.number, name))
-  for number in forerunners.keys().sorted() + suspects.difference(forerunners).keys().sorted() {
-    name = names.get(number) else "delivery {number} from {shop}"
-    why: LogLine = if forerunners.has(number) {
-      "it's the first of the older files with the mistaken reading, and the file to correct if they're wrong too"
-    } else {
-      "a person accepted it with the mistaken reading, which it keeps"
-    }
-
-    Log.line("look at {name}: {why}")
-  }
-}
-
-// Takes the files in the order they were dragged, whichever folders they're in, since each may
-// change the profile that the next goes by.
-fn Intake.take_acceptances(edit self) {
-  for (file, given) in @dragged_into([]).sorted_by(((file, _)) => file.arrival) {
-    path = "{file.folder}/{file.name}"
-    {
-      if delivery.parse(file.name) is some(named) {
-        if @behind.has(named.shop) { continue }
-        @reserve_numbers(named.shop, named.number)  // It may have been outside FOLDER at the start.
-      }
-
-      if @readiness(path) != :ready { continue }
-      if @recognize(file.name) is some(upload) {
-        @accept_file(file.folder, file.name, upload, given)
-      } else if delivery.is_note(file.name) {
-        @site.top.remove(path)  // It was dragged along with its file.
-      } else {
-        @complain("{path} is ignored: it hasn't the name of a held file")
-      }
-    } catch e {
-      @report(e)
-    }
-  }
-}
-
-// Lists the files in one folder below accept/, and in the folders inside it.
-fn Intake.dragged_into(edit self, below: [Text]) -> List<(Waiting, Answers)> {
-  folder = (["accept"] + below).join("/")
-  given = answers.parse(below.map(name => name[..])) else {
-    @complain("{folder} is ignored: it isn't named for an answer")
-    return []
-  }
-
-  var files = @files_in(folder).map(file => (file, given))
-  for entry in @site.top.list(folder) {
-    if entry.stat.kind is :folder {
-      files.append(@dragged_into(below + [entry.name])) catch e { @report(e) }
-    }
-  }
-
-  files
-}
-
-fn Intake.accept_file(edit self, folder: Str, name: Str, upload: Delivery, given: Answers) {
-  proved require not @behind.has(upload.shop)
-
-  // What's posted is the reading of this very file, with the person's answers.
-  claim never uses Ledger.post except [Intake.post_accepted, Intake.judge_again]
-  claim before Intake.post_accepted(_, _, posted, found) {
-    posted == upload
-      and last Site.read_sheet(_, path) returned read
-      and path == "{folder}/{name}"
-      and last accept.resolve_delivery(read, given, _, upload) returned resolved
-      and identical(resolved, found)
-  }
-
-  // A correction that was cut off is finished before the profile can change again.
-  claim before Intake.post_accepted { Intake.judge_again(_, upload.shop) returned _ }
-
-  @judge_again(upload.shop)
-  file = @site.read_sheet("{folder}/{name}", @max_bytes) catch Unreadable(problem) {
-    return @send_back(folder, name, upload, problem.why, none)
-  }
-
-  var shop = @ledger_of(upload.shop)
-  shop.recover_reading(upload.number, file)
-  found = accept.resolve_delivery(file, given, shop, upload) catch e {
-    why = match e {
-      Unreadable(problem) => problem.why
-      Question(question) => question.why
-    }
-
-    return @send_back(folder, name, upload, why, file)
-  }
-
-  earlier_days = Set.of(@ledgers[upload.shop].days())
-  @post_accepted(shop, upload, found, given)
-  Log.line("accepted {name}")
-  @archive(folder, name, upload)
-  @judge_again(upload.shop)
-  for day in earlier_days.difference(Set.of(@ledgers[upload.shop].days())) {
-    Log.line("withdrew {day}, for which {upload.shop} now has no figure")
-  }
-}
-
-// One save has both the new reading and the withdrawal of all that followed the old one.
-fn Intake.post_accepted(
-  edit self,
-  take shop: Ledger,
-  upload: Delivery,
-  found: Reading,
-  given: Answers,
-) {
-  proved require shop.has_recovered(@ledger_of(upload.shop), upload.number)
-
-  claim never uses Ledger.post except [Ledger.accept]
-  claim before Site.save_ledger(_, name, saved) {
-    name == upload.shop and saved.has_accepted(old shop, upload.number, found)
-  }
-
-  claim before Site.save_ledger(_, _, saved) {
-    if (old self).ledger_of(upload.shop).is_fresh(upload.number) { saved.format == found.format }
-  }
-
-  claim if succeeds { Site.save_ledger returned _ }
-
-  shop.accept(upload.number, found, given)
-  @save_figures(upload.shop, shop)
-}
-
-// Returns a file that couldn't be accepted to where it came from.
-fn Intake.send_back(self, folder: Str, name: Str, upload: Delivery, why: Str, file: read Sheet?) {
-  if @is_accepted(upload) {
-    Log.line("{name} keeps its earlier reading: {system.unquoted_line(why)}")
-    @archive(folder, name, upload)
-  } else {
-    @hold(folder, name, upload, ["It came back from {folder}/. {why}"], file)
-  }
 }
 
 fn Intake.is_accepted(self, upload: Delivery) -> Bool {
