@@ -5,9 +5,10 @@ import ./dates { Order }
 import ./ledger { Figure, Ledger }
 import ./money { Fils }
 import ./reading { Plan, Reading }
-import ./sheet { Sheet, quote }
+import ./sheet { Sheet }
 import ./slots { Slot, Till }
 import ./times { Dating }
+import ./wording { quote }
 
 const remembered_days = 28
 

@@ -5,7 +5,8 @@ import ./doubts
 import ./ledger { Ledger }
 import ./money
 import ./reading { Ambiguity, Format, Reading }
-import ./sheet { Sheet, Unreadable, quote }
+import ./sheet { Sheet, Unreadable }
+import ./wording { describe_columns, quote_all }
 
 // The reasons are sentences for the operator.
 pub type Verdict = fits(Reading) | doubtful(reasons: List<Text>)
@@ -179,14 +180,4 @@ fn layout_changes(file: Sheet, known: Format) -> List<Text> {
   }
 
   changes
-}
-
-pub fn describe_columns(names: [Text]) -> Text {
-  if names.all(name => name.is_empty()) { return "{names.size} columns with no header" }
-  "the columns {quote_all(names)}"
-}
-
-pub fn quote_all(names: [Text]) -> Text {
-  shown = names.first_items(40).map(name => quote(name)).join(", ")
-  "{shown}{if names.size > 40 { " and {names.size - 40} more" } else { "" }}"
 }

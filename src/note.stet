@@ -5,11 +5,11 @@ import ./accept { Question }
 import ./answers { Answers }
 import ./delivery { Delivery }
 import ./doubts
-import ./judge
 import ./ledger { Ledger }
-import ./reading { Reading, Tills }
-import ./sheet { Sheet, Unreadable, quote }
 import ./money
+import ./reading { Reading, Tills }
+import ./sheet { Sheet, Unreadable }
+import ./wording { column_label, quote, quote_all }
 
 // A file with many columns has too many readings to try or to list. Each answer about tills gets
 // this many trials, so that one doesn't crowd out the others.
@@ -94,7 +94,7 @@ fn preview(found: Reading, upload: Delivery, shop: Ledger) -> Text {
   new_tills = doubts.new_tills(found.figures, shop)
   if plan.till_column() is some(column) {
     text.add("  Tills are in {column_label(found.format.names, column)}")
-    text.add(if new_tills.is_empty() { ".\n" } else { ". New: {judge.quote_all(new_tills)}.\n" })
+    text.add(if new_tills.is_empty() { ".\n" } else { ". New: {quote_all(new_tills)}.\n" })
   }
 
   var sent = Map<Date, i128>()
@@ -123,8 +123,4 @@ fn preview(found: Reading, upload: Delivery, shop: Ledger) -> Text {
   }
 
   text
-}
-
-pub fn column_label(names: [Text], column: Size) -> Text {
-  if names[column].is_empty() { "column {column + 1}" } else { quote(names[column]) }
 }

@@ -1,4 +1,5 @@
 import ./helpers { bakery, date, diner }
+import ./judge
 
 fn note_for(text: Str, shop: Ledger = bakery(), number: Int = 2) -> Note {
   upload = Delivery { shop: "bakery", number, arrived: date("2027-06-03") }

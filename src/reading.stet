@@ -6,9 +6,10 @@ import time { Date }
 import ./currency
 import ./dates { Order }
 import ./money { Fils, Mark, Unit }
-import ./sheet { Row, Separator, Sheet, Unreadable, quote }
+import ./sheet { Row, Separator, Sheet, Unreadable }
 import ./slots { Slot, Till }
 import ./times { Dating, DayEnd }
+import ./wording { quote }
 
 // An order or a mark of none isn't established, and has to be plain from the file itself.
 pub data Plan {

@@ -5,6 +5,7 @@ import unicode
 import ./code_pages
 import ./dates { Order }
 import ./money
+import ./wording { quote }
 
 // The file can't be converted as it is. `why` is a sentence for the operator.
 pub data Unreadable { why: Text }
@@ -286,14 +287,4 @@ fn find_total_of_totals(rows: [Row]) -> Size? {
 
 fn days_in(row: Row) -> List<Date> {
   row.cells.flat_map(cell => Order.all.filter_map(order => dates.parse(cell, order)))
-}
-
-// Quotes a shop's text for the operator, shortened and with nothing that a terminal would obey.
-pub fn quote(text: Str) -> Text {
-  var quoted = "\""
-  for char in text.first_bytes(60).chars {
-    quoted.push_char(if char.is_unsafe_to_print() or Int(char) < 32 { '?' } else { char })
-  }
-
-  quoted + if text.size > 60 { "...\"" } else { "\"" }
 }

@@ -1,14 +1,12 @@
 // Describes each shop's profile, and how many of its files are held or set aside.
 import ./delivery
 import ./doubts { Norms }
-import ./judge
 import ./ledger { Ledger }
 import ./money
-import ./note { column_label }
 import ./reading { Format }
-import ./sheet { quote }
 import ./site { Site }
 import ./slots { Till }
+import ./wording { column_label, describe_columns, quote }
 
 pub fn report(home: Site) -> Text {
   ledgers = home.load_ledgers()
@@ -34,7 +32,7 @@ fn describe(shop: Ledger) -> Text {
   norms = doubts.norms(shop)
   last_day = shop.days().max().map(day => "{day}") else "none"
   var lines: List<Text> = [
-    "Files have {judge.describe_columns(format.names)}, separated by {format.separator.label}.",
+    "Files have {describe_columns(format.names)}, separated by {format.separator.label}.",
     "Dates are in {column_label(format.names, plan.date_column)}, {format.date_style}, {order}.",
     "Amounts are in {column_label(format.names, plan.amount_column)}, in {plan.unit.name}.",
     describe_tills(format),
