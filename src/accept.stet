@@ -146,7 +146,7 @@ fn resolve(file: Sheet, given: Answers, shop: Ledger, arrived: Date) -> Reading 
     fail which_unit(given)
   }
 
-  if day_end is none and doubts.about_late_night(file, found.format.plan) is some(why) {
+  if doubts.about_late_night(file, found.format.plan) is some(why) {
     fail Question {
       why,
       choices: [Answers { ..given, day_end: 0 }, Answers { ..given, day_end: 6 }],
@@ -176,7 +176,7 @@ fn choose_tills(file: Sheet, given: Answers, shop: Ledger) -> Tills? {
     if not same.is_empty() { candidates = same }
     "It doesn't show which column is this shop's till. Choose till-column-N or no-tills."
   } else {
-    try doubts.about_till_column(file)
+    try doubts.about_till_column(file, chosen: none)
   }
 
   choices = candidates.map(column => Answers { ..given, tills: :column(column) })

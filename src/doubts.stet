@@ -1,14 +1,14 @@
-// The signs that a file's dates or units have changed, although it can still be read. Each doubt is
-// a sentence for the operator.
+// The signs that a file's layout, dates or units have changed. Each `about_` function returns a
+// sentence for the operator, or none if it has no doubt.
 import time { Date }
 import ./dates { Order }
 import ./ledger { Figure, Ledger }
 import ./money { Fils }
-import ./reading { Plan, Reading }
+import ./reading { Format, Plan, Reading, Tills }
 import ./sheet { Sheet }
 import ./slots { Slot, Till }
 import ./times { Dating }
-import ./wording { quote }
+import ./wording { describe_columns, quote, quote_all }
 
 const remembered_days = 28
 
@@ -115,6 +115,37 @@ pub proof fn wrong_unit_is_noticed(known: Typical, fils: Fils, inflated: Fils) {
   claim not (known.allows(fils) and known.allows(inflated))
 }
 
+pub fn about_separator(file: Sheet, known: Format) -> Text? {
+  if file.separator == known.separator { return none }
+  "It's separated by {file.separator.label}, and not by {known.separator.label}."
+}
+
+pub fn about_columns(file: Sheet, known: Format) -> Text? {
+  if file.names == known.names { return none }
+  "It has {describe_columns(file.names)}, where it used to have {describe_columns(known.names)}."
+}
+
+pub fn about_correction(known: Format) -> Text? {
+  if not known.is_in_doubt { return none }
+  "A file in another layout was corrected, and this one may have the same mistake."
+}
+
+pub fn about_date_style(found: Format, known: Format) -> Text? {
+  if found.date_style == known.date_style { return none }
+  "Its dates are written {found.date_style}, and not {known.date_style}."
+}
+
+pub fn about_last_line(file: Sheet, known: Format) -> Text? {
+  if file.ends_with_line_break or not known.ends_with_line_break { return none }
+  "Its last line isn't finished, so the upload may have been cut off."
+}
+
+pub fn about_mark(file: Sheet, plan: Plan) -> Text? {
+  if not money.seems_to_group(file.column(plan.amount_column), plan.mark) { return none }
+  "Some of its amounts would have three decimal places and some none. "
+    + "The decimal mark may have changed."
+}
+
 pub fn about_amounts(figures: Map<Slot, Fils>, shop: Ledger) -> Text? {
   claim (result is none) == every slot, fils in figures {
     shop.rows().get(slot)?.fils == fils or norms(shop).of(slot.till).allows(fils)
@@ -157,9 +188,11 @@ fn describe(slot: Slot) -> Text {
 }
 
 // This is only a doubt until a person has chosen whether the shop has tills.
-pub fn about_till_column(file: Sheet) -> Text? {
-  claim (result is none) == every name in file.names { not slots.is_till_column(name) }
+pub fn about_till_column(file: Sheet, chosen: Tills?) -> Text? {
+  claim (result is none)
+    == (chosen is not none or every name in file.names { not slots.is_till_column(name) })
 
+  if chosen is not none { return none }
   column = try slots.till_columns(file.names).first()
   "The column {quote(file.names[column])} may name tills, whose figures would be added up. "
     + "Choose till-column-{column + 1} or no-tills."
@@ -167,11 +200,20 @@ pub fn about_till_column(file: Sheet) -> Text? {
 
 // This is only a doubt until a person has chosen when the shop's days end.
 pub fn about_late_night(file: Sheet, plan: Plan) -> Text? {
-  claim (result is none) == (times.late_night(file, plan.date_column, plan.order) is none)
+  claim (result is none)
+    == (plan.day_end is not none or times.late_night(file, plan.date_column, plan.order) is none)
 
+  if plan.day_end is not none { return none }
   last = try times.late_night(file, plan.date_column, plan.order)
   "Its sales on {last} are all before 06:00, and may belong to the day before. "
     + "Choose day-ends-0 or day-ends-6."
+}
+
+pub fn about_new_tills(figures: Map<Slot, Fils>, shop: Ledger) -> Text? {
+  tills = new_tills(figures, shop)
+  if tills.is_empty() { return none }
+  "It has {if tills.size == 1 { "a new till" } else { "new tills" }}, {quote_all(tills)}. "
+    + "A till that has only been renamed would count twice."
 }
 
 // Returns the tills of these figures that aren't in the shop's rows of tills.csv.

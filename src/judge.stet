@@ -6,7 +6,6 @@ import ./ledger { Ledger }
 import ./money
 import ./reading { Ambiguity, Format, Reading }
 import ./sheet { Sheet, Unreadable }
-import ./wording { describe_columns, quote_all }
 
 // The reasons are sentences for the operator.
 pub type Verdict = fits(Reading) | doubtful(reasons: List<Text>)
@@ -76,7 +75,7 @@ pub fn judge(file: Sheet, shop: Ledger, arrived: Date) -> Verdict {
   claim if result is :doubtful(reasons) { reasons.size > 0 }
 
   known = shop.format else return :doubtful(["This shop has no accepted file to compare it with."])
-  changes = layout_changes(file, known)
+  changes = raised([doubts.about_separator(file, known), doubts.about_columns(file, known)])
   if not changes.is_empty() { return :doubtful(changes) }
 
   found = reading.convert(file, known.plan) catch e {
@@ -86,54 +85,27 @@ pub fn judge(file: Sheet, shop: Ledger, arrived: Date) -> Verdict {
     }
   }
 
-  var reasons = List<Text>()
-  if known.is_in_doubt {
-    reasons.push("A file in another layout was corrected, and this one may have the same mistake.")
-  }
-
-  if found.format.date_style != known.date_style {
-    reasons.push("Its dates are written {found.format.date_style}, and not {known.date_style}.")
-  }
-
-  if known.ends_with_line_break and not file.ends_with_line_break {
-    reasons.push("Its last line isn't finished, so the upload may have been cut off.")
-  }
-
-  if money.seems_to_group(file.column(known.plan.amount_column), known.plan.mark) {
-    reasons.push(
-      "Some of its amounts would have three decimal places and some none. "
-        + "The decimal mark may have changed."
-    )
-  }
-
-  if known.plan.tills is none and doubts.about_till_column(file) is some(doubt) {
-    reasons.push(doubt)
-  }
-
-  if known.plan.day_end is none
-      and doubts.about_late_night(file, found.format.plan) is some(doubt) {
-    reasons.push(doubt)
-  }
-
-  new_tills = doubts.new_tills(found.figures, shop)
-  if not new_tills.is_empty() {
-    reasons.push(
-      "It has {if new_tills.size == 1 { "a new till" } else { "new tills" }}, {quote_all(new_tills)}. "
-        + "A till that has only been renamed would count twice."
-    )
-  }
-
-  if doubts.about_dates(file, known.plan.dating(), found.days(), shop, arrived) is some(doubt) {
-    reasons.push(doubt)
-  }
-
-  if doubts.about_amounts(found.figures, shop) is some(doubt) { reasons.push(doubt) }
-  if doubts.about_unit(file, known.plan, found, shop) is some(doubt) { reasons.push(doubt) }
-  if doubts.about_decimal_places(file, found.format.plan, shop) is some(doubt) {
-    reasons.push(doubt)
-  }
+  reasons = raised([
+    doubts.about_correction(known),
+    doubts.about_date_style(found.format, known),
+    doubts.about_last_line(file, known),
+    doubts.about_mark(file, known.plan),
+    doubts.about_till_column(file, known.plan.tills),
+    doubts.about_late_night(file, found.format.plan),
+    doubts.about_new_tills(found.figures, shop),
+    doubts.about_dates(file, known.plan.dating(), found.days(), shop, arrived),
+    doubts.about_amounts(found.figures, shop),
+    doubts.about_unit(file, known.plan, found, shop),
+    doubts.about_decimal_places(file, found.format.plan, shop),
+  ])
 
   if reasons.is_empty() { :fits(found) } else { :doubtful(reasons) }
+}
+
+fn raised(checks: [Text?]) -> List<Text> {
+  claim result.is_empty() == every doubt in checks { doubt is none }
+
+  checks.filter_map(doubt => doubt)
 }
 
 spec fn raises_no_doubt(
@@ -148,7 +120,7 @@ spec fn raises_no_doubt(
     and (file.ends_with_line_break or not known.ends_with_line_break)
     and not money.seems_to_group(file.column(known.plan.amount_column), known.plan.mark)
     and doubts.about_dates(file, known.plan.dating(), found.days(), shop, arrived) is none
-    and (known.plan.tills is not none or doubts.about_till_column(file) is none)
+    and (known.plan.tills is not none or doubts.about_till_column(file, chosen: none) is none)
     and (known.plan.day_end is not none or doubts.about_late_night(file, found.format.plan) is none)
     and doubts.new_tills(found.figures, shop).is_empty()
     and doubts.about_amounts(found.figures, shop) is none
@@ -165,19 +137,4 @@ spec fn keeps(now: Format, was: Format) -> Bool {
     and now.plan.day_end == was.plan.day_end
     and (was.plan.order is none or now.plan.order == was.plan.order)
     and (was.plan.mark is none or now.plan.mark == was.plan.mark)
-}
-
-fn layout_changes(file: Sheet, known: Format) -> List<Text> {
-  var changes = List<Text>()
-  if file.separator != known.separator {
-    changes.push("It's separated by {file.separator.label}, and not by {known.separator.label}.")
-  }
-
-  if file.names != known.names {
-    changes.push(
-      "It has {describe_columns(file.names)}, where it used to have {describe_columns(known.names)}."
-    )
-  }
-
-  changes
 }
