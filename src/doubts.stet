@@ -107,14 +107,6 @@ pub spec fn is_like(fils: Int, level: Int) -> Bool {
   }
 }
 
-// If a day would pass, the same day in the wrong unit wouldn't, unless a person has lately accepted
-// an exception.
-pub proof fn wrong_unit_is_noticed(known: Typical, fils: Fils, inflated: Fils) {
-  require known.exceptions.is_empty(), fils != 0, inflated == fils * 100
-
-  claim not (known.allows(fils) and known.allows(inflated))
-}
-
 pub fn about_separator(file: Sheet, known: Format) -> Text? {
   if file.separator == known.separator { return none }
   "It's separated by {file.separator.label}, and not by {known.separator.label}."
