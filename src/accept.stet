@@ -33,6 +33,8 @@ pub fn resolve_delivery(file: Sheet, given: Answers, shop: Ledger, upload: Deliv
     }
   }
 
+  claim if succeeds { shop.leaves_nothing_open(upload.number, result.format) }
+
   number = upload.number
   if shop.is_fresh(number) { return resolve(file, given, shop, upload.arrived) }
   var answered = given

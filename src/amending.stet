@@ -71,6 +71,10 @@ pub fn Amendment.profile_after(self, profile: Format) -> Format {
     @corrects(choice, profile) or @affirmed.has(choice) or is_carried(choice, profile, result)
   }
 
+  claim if @was is some(was) and was.names == @now.names and stays_chosen(was.plan, @now.plan) {
+    takes_correction(was, @now, profile, result)
+  }
+
   mistakes = @mistakes_in(profile)
   if Choice.all.all(
     choice => mistakes.has(choice) or @affirmed.has(choice) or has_choice(choice, @now, profile)

@@ -3,6 +3,8 @@
 part of ledger
 
 pub fn Ledger.accept(edit self, number: Int, found: Reading, given: Answers) {
+  proved require @leaves_nothing_open(number, found.format)
+
   claim @has_accepted(old self, number, found)
   claim if (old self).is_fresh(number) { @format == found.format }
   claim every other in (old self).forerunners_of(number, found.format) {
@@ -15,6 +17,8 @@ pub fn Ledger.accept(edit self, number: Int, found: Reading, given: Answers) {
       @format is some(after) and history.undoes_nothing(was, found.format, before, after)
     }
   }
+
+  claim @has_taken_correction(old self, number, found.format)
 
   // Both of these go by the history as it is, before any delivery leaves it.
   amendment = @amendment(number, found.format, given)
@@ -143,6 +147,23 @@ pub spec fn Ledger.has_accepted(self, earlier: Ledger, number: Int, found: Readi
     and @must_reopen
     and keeps_others
     and @has_withdrawn_followers(earlier, number, found.format)
+}
+
+// If `now` corrects a delivery whose header is as it was, and the earlier profile had the mistake,
+// this one has the corrected choice or is in doubt.
+pub spec fn Ledger.has_taken_correction(self, earlier: Ledger, number: Int, now: Format) -> Bool {
+  if not earlier.is_fresh(number)
+      and earlier.profile_for(number) is some(was)
+      and was.names == now.names
+      and earlier.format is some(before) {
+    @format is some(after) and history.takes_correction(was, now, before, after)
+  }
+}
+
+// Reading the delivery as `now` leaves neither its tills nor its end of day open, once they're
+// chosen.
+pub spec fn Ledger.leaves_nothing_open(self, number: Int, now: Format) -> Bool {
+  if @profile_for(number) is some(was) { history.stays_chosen(was.plan, now.plan) }
 }
 
 // Just the deliveries that followed a mistake in this one are withdrawn, and wait to be judged. If

@@ -145,6 +145,20 @@ pub spec fn undoes_nothing(was: Format, now: Format, before: Format, after: Form
   }
 }
 
+// If a profile has a mistake that reading a file as `now` puts right, it comes to make that choice
+// as `now` does. Or else it's in doubt, and `judge` lets no file in by it.
+pub spec fn takes_correction(was: Format, now: Format, before: Format, after: Format) -> Bool {
+  after.is_in_doubt or every choice in Choice.all {
+    if shares_mistake(choice, before, was, now) { is_repeated(choice, now, after) }
+  }
+}
+
+// Once they're chosen, the tills and the end of the day may change, but they aren't left open
+// again.
+pub spec fn stays_chosen(was: Plan, now: Plan) -> Bool {
+  (was.tills is none or now.tills is not none) and (was.day_end is none or now.day_end is not none)
+}
+
 // Only a mark is ever left open again, when dirhams become fils.
 spec fn is_carried(choice: Choice, before: Format, after: Format) -> Bool {
   is_repeated(choice, before, after)

@@ -17,6 +17,9 @@ pub fn judge(file: Sheet, shop: Ledger, arrived: Date) -> Verdict {
     shop.format is some(known) and file.separator == known.separator and file.names == known.names
   }
 
+  // No file goes in by a profile that a correction has left in doubt.
+  claim if shop.format is some(known) and known.is_in_doubt { result is :doubtful(_) }
+
   // Its figures are its own cells', read as the profile says, and its dates are in the profile's
   // style.
   claim if result is :fits(found) {

@@ -119,7 +119,7 @@ pub fn Ledger.is_fresh(self, number: Int) -> Bool {
 pub fn Ledger.format_of(self, number: Int) -> Format? { @history.format_of(number) }
 
 // A delivery that has gone in before goes by its own format, or by none if that isn't on record.
-fn Ledger.profile_for(self, number: Int) -> Format? {
+pub fn Ledger.profile_for(self, number: Int) -> Format? {
   if @accepted.has(number) { return @format_of(number) }
   @kept_formats.first_where(group => group.numbers.has(number))?.format else @format
 }

@@ -95,6 +95,7 @@ fn Intake.post_accepted(
   given: Answers,
 ) {
   proved require shop.has_recovered(@ledger_of(upload.shop), upload.number)
+  proved require shop.leaves_nothing_open(upload.number, found.format)
 
   claim never uses Ledger.post except [Ledger.accept]
   claim before Site.save_ledger(_, name, saved) {
@@ -103,6 +104,11 @@ fn Intake.post_accepted(
 
   claim before Site.save_ledger(_, _, saved) {
     if (old self).ledger_of(upload.shop).is_fresh(upload.number) { saved.format == found.format }
+  }
+
+  // The shop's next files take a correction, or none goes in by itself.
+  claim before Site.save_ledger(_, _, saved) {
+    saved.has_taken_correction(old shop, upload.number, found.format)
   }
 
   claim if succeeds { Site.save_ledger returned _ }
