@@ -69,7 +69,7 @@ fn Intake.hold(self, folder: Str, name: Str, upload: Delivery, reasons: [Text], 
   claim before Site.move { io.Folder.save returned _ }
 
   // The note shows what accepting the file would do to the table, so the suspects' figures stay in.
-  written = note.write(upload, reasons, file, @ledger_of(upload.shop))
+  written = note.write(upload, reasons, file, @ledgers[upload.shop])
   held = "held/{upload.shop}"
   for needed in written.folders + [held] { @site.top.make_folders(needed) }
   @site.top.save("{held}/{upload.note_name()}", written.text)
