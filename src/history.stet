@@ -2,7 +2,6 @@
 // share its mistake.
 part amending, history_rules, old_batches
 
-import arrays
 import json { Json }
 import ./answers { Answers }
 import ./columns
@@ -21,6 +20,12 @@ table column_of(choice: Choice) -> Choice {
 // For each choice, the position of the batch whose acceptance made it.
 type Origins = [Size; 7]
 
+fn origins_by(origin_of: fn(Choice) -> Size) -> Origins {
+  var origins: Origins = [0; 7]
+  for choice in Choice.all { origins[Int(choice)] = origin_of(choice) }
+  origins
+}
+
 // Deliveries that went in one after another with one format. One that a person accepted has a batch
 // of its own.
 data Batch {
@@ -35,7 +40,7 @@ data Batch {
 Batch is Json {
   version = 2
   fn upgrade(take old: BatchV1) -> Batch {
-    origins = arrays.map(Choice.all, choice => old.origin_of(choice))
+    origins = origins_by(choice => old.origin_of(choice))
     BatchV1 { format, by_person, numbers, first_at, .. } = take old
     Batch { format, by_person, numbers, origins, first_at }
   }
@@ -84,7 +89,7 @@ fn History.accepted_batch(self, number: Int, format: Format) -> Batch {
   var batch = Batch { format, by_person: true, numbers: [number], origins: [@batches.size; 7] }
   earlier = @batch_of(number) else return batch
   (was, now) = (earlier.format.plan, format.plan)
-  batch.origins = arrays.map(Choice.all, choice => if is_kept(choice, was, now) {
+  batch.origins = origins_by(choice => if is_kept(choice, was, now) {
     earlier.origin_of(choice)
   } else {
     @batches.size
@@ -97,7 +102,7 @@ fn History.accepted_batch(self, number: Int, format: Format) -> Batch {
 }
 
 fn History.following_batch(self, number: Int, format: Format) -> Batch {
-  origins = arrays.map(Choice.all, choice => @inherited_origin(choice, format))
+  origins = origins_by(choice => @inherited_origin(choice, format))
   Batch { format, by_person: false, numbers: [number], origins }
 }
 
